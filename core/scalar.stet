@@ -1,0 +1,38 @@
+// How one number or flag is stored in bytes.
+
+import ./value { Value }
+
+pub type ByteOrder = little | big
+pub type Encoding = unsigned | signed | float32 | float64 | flag
+pub type ScalarSize = Int where it == 1 or it == 2 or it == 4 or it == 8
+
+pub data Scalar { encoding: Encoding, size: ScalarSize, order: ByteOrder }
+
+// Returns the scalar's bits, with zeros above them.
+pub inline fn Scalar.load(self, block: [u8], offset: Int) -> u64 {
+  word: u64 = match @size {
+    1 => block[offset]
+    2 => block.load_le16(offset)
+    4 => block.load_le32(offset)
+    else => block.load_le64(offset)
+  }
+
+  if @order is :big { word.swap_bytes() >> (64 - 8 * @size) } else { word }
+}
+
+pub fn Scalar.decode(self, bits: u64) -> Value {
+  match @encoding {
+    :unsigned | :signed => :int(@integer(bits))
+    :float32 | :float64 => :float(@float(bits))
+    :flag => :flag(bits != 0)
+  }
+}
+
+pub fn Scalar.integer(self, bits: u64) -> i128 {
+  unused = 64 - 8 * @size
+  if @encoding is :signed { i128(Int.wrap(bits <<% unused) >> unused) } else { i128(bits) }
+}
+
+pub fn Scalar.float(self, bits: u64) -> F64 {
+  if @encoding is :float32 { F64(F32.from_bits(u32.wrap(bits))) } else { F64.from_bits(bits) }
+}
