@@ -4,6 +4,8 @@ pub type Value =
   | int(i128)  // This has room for every u64 and every i64.
   | float(F64)
   | flag(Bool)
+  | record(List<(Text, Value)>)  // Each field with its name, in order of offset.
+  | array(List<Value>)
 
 pub Value is Shown {
   fn text(self) -> Text {
@@ -11,6 +13,8 @@ pub Value is Shown {
       :int(number) => "{number}"
       :float(number) => "{number}"
       :flag(is_set) => "{is_set}"
+      :record(fields) => "\{{fields.map(((name, field)) => "{name}: {field}").join(", ")}}"
+      :array(elements) => "[{elements.map(element => "{element}").join(", ")}]"
     }
   }
 }

@@ -1,0 +1,46 @@
+// How a caller describes a block.
+
+pub type Layout =
+  | u8
+  | u16
+  | u32
+  | u64
+  | i8
+  | i16
+  | i32
+  | i64
+  | f32
+  | f64
+  // One byte, which is true unless it's 0.
+  | flag
+  // Fields may be listed in any order. The bytes that none of them covers are padding.
+  | record(size: Size, fields: List<Field>)
+  | array(length: Size, element: Layout)
+  // These set the byte order of every number inside. It's little-endian to begin with.
+  | big_endian(Layout)
+  | little_endian(Layout)
+
+// The offset is in bytes, from the start of the field's own record.
+pub data Field { name: Text, offset: Size, layout: Layout }
+
+pub fn Field.new(name: Str, offset: Size, take layout: Layout) -> Field {
+  Field { name, offset, layout }
+}
+
+pub table LayoutProblem | description: Str {
+  bad_name              | "has a name that's empty, or that contains a dot or a square bracket"
+  duplicate_name        | "is declared twice"
+  outside_parent        | "doesn't fit in its parent"
+  overlap               | "overlaps another field"
+  empty_element         | "has elements of no size"
+  too_large             | "is larger than any block can be"
+}
+
+// The path has `[]` for any element of an array, as in "tanks[].level".
+pub data LayoutError { path: Text, problem: LayoutProblem }
+
+pub LayoutError is Shown {
+  fn text(self) -> Text {
+    "{if @path.is_empty() { "the layout" } else { @path }} {@problem.description}"
+  }
+}
