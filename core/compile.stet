@@ -2,46 +2,51 @@
 
 import ./layout { Field, Layout, LayoutError, LayoutProblem }
 import ./node { Kind, Node }
+import ./path { Step, spell }
 import ./scalar { ByteOrder, Encoding, Scalar, ScalarSize }
 
 // These separate the steps of a path, so a name that had one couldn't be selected.
 pub const separators = ascii_set(".[]")
 
 // Where in the layout a part is.
-type Site { name: Text = "", path: Text = "", offset: Size = 0, order: ByteOrder = :little }
+type Site {
+  name: Text = "",
+  template: List<Step> = [],
+  offset: Size = 0,
+  order: ByteOrder = :little,
+}
 
-fn Site.error(self, problem: LayoutProblem) -> LayoutError { LayoutError { path: @path, problem } }
+fn Site.error(self, problem: LayoutProblem) -> LayoutError {
+  LayoutError { path: spell(@template, []), problem }
+}
 
 fn Site.member(self, name: Str, offset: Size) -> Site {
-  site = Site { ..self, name, path: if @path.is_empty() { name } else { "{@path}.{name}" } }
+  site = Site { ..self, name, template: @template + [Step.member(name)] }
   if name.is_empty() or name.find_in(separators) is not none { fail site.error(:bad_name) }
   start = Size.of(@offset + offset) else fail site.error(:outside_parent)
   Site { ..site, offset: start }
 }
 
-fn Site.element(self) -> Site { Site { ..self, name: "", path: "{@path}[]" } }
+fn Site.element(self, stride: Size) -> Site {
+  Site { ..self, name: "", template: @template + [Step.element(stride)] }
+}
 
 fn Site.node(self, size: Size, take kind: Kind) -> Node {
-  Node { name: @name, offset: @offset, size, kind }
+  Node { name: @name, template: Frozen.of(@template), offset: @offset, size, kind }
 }
 
 pub fn compile(layout: Layout) -> Node fails LayoutError { compile_at(layout, Site {}) }
 
 fn compile_at(layout: Layout, site: Site) -> Node fails LayoutError {
+  size = layout.size() else fail site.error(:too_large)
   match layout {
-    :u8 => compile_scalar(:unsigned, 1, site)
-    :u16 => compile_scalar(:unsigned, 2, site)
-    :u32 => compile_scalar(:unsigned, 4, site)
-    :u64 => compile_scalar(:unsigned, 8, site)
-    :i8 => compile_scalar(:signed, 1, site)
-    :i16 => compile_scalar(:signed, 2, site)
-    :i32 => compile_scalar(:signed, 4, site)
-    :i64 => compile_scalar(:signed, 8, site)
-    :f32 => compile_scalar(:float32, 4, site)
-    :f64 => compile_scalar(:float64, 8, site)
-    :flag => compile_scalar(:flag, 1, site)
-    :record(size, fields) => compile_record(size, fields, site)
-    :array(length, element) => compile_array(length, element, site)
+    :u8 | :u16 | :u32 | :u64 => compile_scalar(:unsigned, size, site)
+    :i8 | :i16 | :i32 | :i64 => compile_scalar(:signed, size, site)
+    :f32 => compile_scalar(:float32, size, site)
+    :f64 => compile_scalar(:float64, size, site)
+    :flag => compile_scalar(:flag, size, site)
+    :record(_, fields) => compile_record(size, fields, site)
+    :array(length, element) => compile_array(size, length, element, site)
     :big_endian(inner) => compile_at(inner, Site { ..site, order: :big })
     :little_endian(inner) => compile_at(inner, Site { ..site, order: :little })
   }
@@ -66,13 +71,15 @@ fn compile_record(size: Size, fields: [Field], site: Site) -> Node {
   record
 }
 
-fn compile_array(capacity: Size, element: Layout, site: Site) -> Node {
-  child = compile_at(element, site.element())
+fn compile_array(size: Size, capacity: Size, element: Layout, site: Site) -> Node {
+  stride = element.size() else fail site.error(:too_large)
 
   // Elements are told apart by where they are, so they can't all be in one place.
-  if child.size == 0 { fail site.error(:empty_element) }
-  size = Size.of(i128(capacity) * child.size) else fail site.error(:too_large)
-  Node { ..site.node(size, :array(capacity)), children: [child] }
+  if stride == 0 { fail site.error(:empty_element) }
+  Node {
+    ..site.node(size, :array(capacity)),
+    children: [compile_at(element, site.element(stride))],
+  }
 }
 
 fn add_member(edit parent: Node, take child: Node, site: Site) {

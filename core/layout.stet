@@ -20,6 +20,19 @@ pub type Layout =
   | big_endian(Layout)
   | little_endian(Layout)
 
+// Returns the size in bytes, or none if no block could be that large.
+pub fn Layout.size(self) -> Size? {
+  match self {
+    :u8 | :i8 | :flag => 1
+    :u16 | :i16 => 2
+    :u32 | :i32 | :f32 => 4
+    :u64 | :i64 | :f64 => 8
+    :record(size, _) => size
+    :array(length, element) => Size.of(i128(length) * try element.size())
+    :big_endian(inner) | :little_endian(inner) => inner.size()
+  }
+}
+
 // The offset is in bytes, from the start of the field's own record.
 pub data Field { name: Text, offset: Size, layout: Layout }
 

@@ -4,6 +4,7 @@
 // depend on their lengths. A *shift* picks one instance: it's how many bytes that instance lies
 // after the first.
 
+import ./path { FieldPath, Step }
 import ./scalar { Scalar }
 import ./value { Value }
 
@@ -14,6 +15,7 @@ pub type Kind =
 
 pub data Node {
   name: Text,
+  template: Frozen<List<Step>>,
   offset: Size,  // Where the first instance is in the block.
   size: Size,
   kind: Kind,
@@ -23,6 +25,13 @@ pub data Node {
 
 // The children from `start` up to, but not including, `end`.
 pub data Span { start: Size, end: Size }
+
+// If they have nothing in common, the result ends no later than it starts.
+pub fn Span.intersection(self, other: Span) -> Span {
+  Span { start: max(@start, other.start), end: min(@end, other.end) }
+}
+
+pub fn Node.path(self, shift: Size) -> FieldPath { path.instance(@template, shift) }
 
 pub inline fn Node.child(self, index: Size) -> read Node {
   @children[if @kind is :array(_) { 0 } else { index }]

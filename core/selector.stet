@@ -1,0 +1,87 @@
+// Reads a selector, which is a path that may have ranges in it, such as "tanks[2..5].level".
+
+import scan
+import ./compile { separators }
+import ./node { Node, Span }
+import ./path { FieldPath }
+import ./value { Value }
+
+pub table SelectorProblem | description: Str {
+  malformed               | "isn't written as in a.b[2].c[0..4]"
+  unknown_name            | "has a name that isn't in the layout at that place"
+  not_an_array            | "indexes something that isn't an array"
+  out_of_range            | "has an index or a range that doesn't fit its array"
+}
+
+pub data SelectorError { selector: Text, problem: SelectorProblem }
+
+pub SelectorError is Shown {
+  fn text(self) -> Text { "\"{@selector}\" {@problem.description}" }
+}
+
+pub data Reading { path: FieldPath, value: Value }
+
+// Returns the children that the selector picks at each level, from the root down.
+pub fn resolve(root: Node, selector: Str) -> List<Span> fails SelectorError {
+  parse_steps(root, selector) catch problem { fail SelectorError { selector, problem } }
+}
+
+fn parse_steps(root: Node, selector: Str) -> List<Span> fails SelectorProblem {
+  var input = scan.new(selector), steps = List<Span>()
+  var parent: read Node = root
+  while not input.is_at_end() {
+    step = if input.eat("[") {
+      parse_elements(edit input, parent)
+    } else {
+      if not steps.is_empty() and not input.eat(".") { fail :malformed }
+      parse_member(edit input, parent)
+    }
+
+    steps.push(step)
+    parent = parent.child(step.start)
+  }
+
+  steps
+}
+
+fn parse_member(edit input: scan.Scanner, parent: Node) -> Span fails SelectorProblem {
+  name = input.eat_until_one_of(separators)
+  if name.is_empty() { fail :malformed }
+  index = parent.index_by_name.get(name) else fail :unknown_name
+  Span { start: index, end: index + 1 }
+}
+
+fn parse_elements(edit input: scan.Scanner, parent: Node) -> Span fails SelectorProblem {
+  (first, second) = input.eat_until(']').cut_text("..")
+  if not input.eat("]") { fail :malformed }
+  :array(capacity) = parent.kind else fail :not_an_array
+
+  start = if first.is_empty() and second is not none { 0 } else { parse_index(first) }
+  end = match second {
+    none => start + 1
+    some("") => capacity
+    some(digits) => parse_index(digits)
+  }
+
+  if not start <= end <= capacity { fail :out_of_range }
+  Span { start, end }
+}
+
+fn parse_index(digits: Str) -> Size fails SelectorProblem {
+  if digits.is_empty() or not digits.bytes.all(byte => byte.is_digit()) { fail :malformed }
+  index = digits.to_int() else fail :out_of_range
+  Size.of(index) else fail :out_of_range
+}
+
+// Adds a reading for each active part that the steps pick.
+pub fn collect(node: Node, shift: Size, steps: [Span], block: [u8], edit readings: List<Reading>) {
+  [step, ..] = steps else {
+    readings.push(Reading { path: node.path(shift), value: node.decode(block, shift) })
+    return
+  }
+
+  picked = step.intersection(node.active())
+  for index in picked.start..picked.end {
+    collect(node.child(index), node.child_shift(shift, index), steps[1..], block, edit readings)
+  }
+}
