@@ -2,12 +2,16 @@
 
 pub module
 
+import ./core/changes
 import ./core/compile { compile }
+import ./core/event
 import ./core/layout
 import ./core/node { Node }
 import ./core/path
 import ./core/selector as selectors
+import ./core/subscribers { Subscribers }
 import ./core/value
+import ./core/walk
 
 pub type Layout = layout.Layout
 pub type Field = layout.Field
@@ -19,6 +23,10 @@ pub type Value = value.Value
 pub type Reading = selectors.Reading
 pub type SelectorError = selectors.SelectorError
 pub type SelectorProblem = selectors.SelectorProblem
+
+pub type Subscription = event.Subscription
+pub type Event = event.Event
+pub type EventKind = event.EventKind
 
 // A block has to be exactly as large as its layout.
 pub data WrongSize { expected: Size, actual: Size }
@@ -32,16 +40,14 @@ pub WrongSize is Shown {
 pub type Watcher {
   root: Node,
   block: List<u8>,  // The last one that was accepted.
+  subscribers: Subscribers,
 }
 
 pub fn Watcher.new(description: Layout, first_block: [u8]) -> Watcher
     fails LayoutError | WrongSize {
   root = compile(description)
-  if first_block.size != root.size {
-    fail WrongSize { expected: root.size, actual: first_block.size }
-  }
-
-  Watcher { root, block: first_block }
+  check_size(root, first_block)
+  Watcher { root, block: first_block, subscribers: Subscribers() }
 }
 
 // Returns the current value of each active part that the selector picks, in order.
@@ -49,4 +55,29 @@ pub fn Watcher.read(self, selector: Str) -> List<Reading> fails SelectorError {
   var readings = List<Reading>()
   selectors.collect(@root, 0, selectors.resolve(@root, selector), @block, edit readings)
   readings
+}
+
+// Watches the parts that the selector picks, and everything inside them, from the next update on.
+pub fn Watcher.subscribe(edit self, selector: Str) -> Subscription fails SelectorError {
+  @subscribers.add(selectors.resolve(@root, selector))
+}
+
+// Returns false if the subscription had already ended.
+pub fn Watcher.unsubscribe(edit self, subscription: Subscription) -> Bool {
+  @subscribers.remove(subscription)
+}
+
+// Compares a block with the last one. The events are in order of position in the block, and those
+// for one path are in order of subscription.
+pub fn Watcher.update(edit self, block: [u8]) -> List<Event> fails WrongSize {
+  check_size(@root, block)
+  @subscribers.refresh_route()
+  lines = changes.compare(@block, block)
+  events = walk.find_events(@root, @subscribers, @block, block, lines)
+  changes.apply(edit @block, block, lines)
+  events
+}
+
+fn check_size(root: Node, block: [u8]) {
+  if block.size != root.size { fail WrongSize { expected: root.size, actual: block.size } }
 }

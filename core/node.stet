@@ -41,6 +41,12 @@ pub inline fn Node.child_shift(self, shift: Size, index: Size) -> Size {
   if @kind is :array(_) { shift + index * @children[0].size } else { shift }
 }
 
+// Returns the child that holds the byte at `offset`, or the next child if that byte is padding.
+pub inline fn Node.first_child_ending_after(self, shift: Size, offset: Int) -> Size {
+  if @kind is :array(_) { return (offset - shift - @offset) / @children[0].size }
+  @children.partition_point(child => child.offset + shift + child.size <= offset)
+}
+
 // Returns the children that are in use.
 pub fn Node.active(self) -> Span {
   match @kind {

@@ -28,6 +28,15 @@ pub fn Scalar.decode(self, bits: u64) -> Value {
   }
 }
 
+// Whether the bits stand for different values. All NaNs count as one value, and 0 and -0 as two.
+pub inline fn Scalar.differs(self, a: u64, b: u64) -> Bool {
+  match @encoding {
+    :unsigned | :signed => a != b
+    :float32 | :float64 => a != b and not (@float(a).is_nan() and @float(b).is_nan())
+    :flag => (a == 0) != (b == 0)
+  }
+}
+
 pub fn Scalar.integer(self, bits: u64) -> i128 {
   unused = 64 - 8 * @size
   if @encoding is :signed { i128(Int.wrap(bits <<% unused) >> unused) } else { i128(bits) }

@@ -1,0 +1,22 @@
+// What a subscriber is told.
+
+import ./path { FieldPath }
+import ./value { Value }
+
+// A watcher never gives out the same one twice. It only means something to that watcher.
+pub type Subscription = distinct Int
+
+pub type EventKind =
+  | changed  // A field has a new value.
+
+pub data Event {
+  subscription: Subscription,
+  kind: EventKind,
+  path: FieldPath,
+  old_value: Value,
+  new_value: Value,
+}
+
+pub Event is Shown {
+  fn text(self) -> Text { "{@path} {@kind.name}: {@old_value} -> {@new_value}" }
+}

@@ -1,0 +1,13 @@
+import fieldwatch { Layout, Watcher }
+
+// Returns a watcher with one subscription.
+pub fn watching(layout: Layout, block: [u8], selector: Str = "") -> Watcher {
+  var watcher = Watcher(layout, block)
+  _ = watcher.subscribe(selector)
+  watcher
+}
+
+// Gives the watcher a block, and returns its events on one line.
+pub fn feed(edit watcher: Watcher, block: [u8]) -> Text {
+  watcher.update(block).map(event => "{event}").join("; ")
+}
