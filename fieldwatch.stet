@@ -17,6 +17,7 @@ pub type Layout = layout.Layout
 pub type Field = layout.Field
 pub type LayoutError = layout.LayoutError
 pub type LayoutProblem = layout.LayoutProblem
+pub type BadCount = node.BadCount
 
 pub type FieldPath = path.FieldPath
 pub type Value = value.Value
@@ -44,9 +45,10 @@ pub type Watcher {
 }
 
 pub fn Watcher.new(description: Layout, first_block: [u8]) -> Watcher
-    fails LayoutError | WrongSize {
+    fails LayoutError | WrongSize | BadCount {
   root = compile(description)
   check_size(root, first_block)
+  root.check_all_counts(first_block, 0)
   Watcher { root, block: first_block, subscribers: Subscribers() }
 }
 
@@ -69,7 +71,7 @@ pub fn Watcher.unsubscribe(edit self, subscription: Subscription) -> Bool {
 
 // Compares a block with the last one. The events are in order of position in the block, and those
 // for one path are in order of subscription.
-pub fn Watcher.update(edit self, block: [u8]) -> List<Event> fails WrongSize {
+pub fn Watcher.update(edit self, block: [u8]) -> List<Event> fails WrongSize | BadCount {
   check_size(@root, block)
   @subscribers.refresh_route()
   lines = changes.compare(@block, block)

@@ -1,6 +1,7 @@
 // Checks a caller's layout, and turns it into a tree of nodes.
 
 import ./layout { Field, Layout, LayoutError, LayoutProblem }
+import ./link { link }
 import ./node { Kind, Node }
 import ./path { Step, spell }
 import ./scalar { ByteOrder, Encoding, Scalar, ScalarSize }
@@ -35,7 +36,7 @@ fn Site.node(self, size: Size, take kind: Kind) -> Node {
   Node { name: @name, template: Frozen.of(@template), offset: @offset, size, kind }
 }
 
-pub fn compile(layout: Layout) -> Node fails LayoutError { compile_at(layout, Site {}) }
+pub fn compile(layout: Layout) -> Node fails LayoutError { link(compile_at(layout, Site {}), []) }
 
 fn compile_at(layout: Layout, site: Site) -> Node fails LayoutError {
   size = layout.size() else fail site.error(:too_large)
@@ -47,6 +48,9 @@ fn compile_at(layout: Layout, site: Site) -> Node fails LayoutError {
     :flag => compile_scalar(:flag, size, site)
     :record(_, fields) => compile_record(size, fields, site)
     :array(length, element) => compile_array(size, length, element, site)
+    :counted(count, capacity, element) => {
+      Node { ..compile_array(size, capacity, element, site), control_name: count }
+    }
     :big_endian(inner) => compile_at(inner, Site { ..site, order: :big })
     :little_endian(inner) => compile_at(inner, Site { ..site, order: :little })
   }

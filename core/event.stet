@@ -8,6 +8,8 @@ pub type Subscription = distinct Int
 
 pub type EventKind =
   | changed  // A field has a new value.
+  | added    // A count grew, so this element, or the one around this part, is now active.
+  | removed  // A count shrank, so it no longer is.
 
 pub data Event {
   subscription: Subscription,

@@ -16,6 +16,9 @@ pub type Layout =
   // Fields may be listed in any order. The bytes that none of them covers are padding.
   | record(size: Size, fields: List<Field>)
   | array(length: Size, element: Layout)
+  // An array of which only the first few elements are active. `count` names the field that says how
+  // many, such as "size" or "header.size", in this record or one around it.
+  | counted(count: Text, capacity: Size, element: Layout)
   // These set the byte order of every number inside. It's little-endian to begin with.
   | big_endian(Layout)
   | little_endian(Layout)
@@ -28,7 +31,8 @@ pub fn Layout.size(self) -> Size? {
     :u32 | :i32 | :f32 => 4
     :u64 | :i64 | :f64 => 8
     :record(size, _) => size
-    :array(length, element) => Size.of(i128(length) * try element.size())
+    :array(length, element) | :counted(_, length, element) =>
+      Size.of(i128(length) * try element.size())
     :big_endian(inner) | :little_endian(inner) => inner.size()
   }
 }
@@ -46,6 +50,7 @@ pub table LayoutProblem | description: Str {
   outside_parent        | "doesn't fit in its parent"
   overlap               | "overlaps another field"
   empty_element         | "has elements of no size"
+  bad_reference         | "has a count that doesn't name an integer or a flag in a record around it"
   too_large             | "is larger than any block can be"
 }
 

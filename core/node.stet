@@ -21,6 +21,41 @@ pub data Node {
   kind: Kind,
   children: List<Node> = [],
   index_by_name: Map<Text, Size> = Map(),
+  control_name: Text? = none,
+
+  // The rest are filled in by link.stet.
+  control: Control? = none,
+  // The controls that can change what's active in a child without changing any of its bytes.
+  child_controls: List<Control> = [],
+  has_counts: Bool = false,  // Whether this is a counted array, or contains one.
+}
+
+// The field that says which of a node's children are active.
+pub data Control {
+  scalar: Scalar,
+  offset: Size,
+  scope_depth: Size,    // The depth of the record where its name was found.
+  is_shared: Bool,      // Whether there's an array between that record and the node.
+  strides: List<Size>,  // Those of the arrays around that record, outermost first.
+}
+
+// The shift can be that of any node from the control's record down to the node that it controls.
+pub inline fn Control.read(self, block: [u8], shift: Size) -> i128 {
+  // A shared control doesn't move with the elements of the arrays that it's outside of.
+  var inner_shift = 0
+  if @is_shared {
+    inner_shift = shift
+    for stride in @strides { inner_shift %= stride }
+  }
+
+  @scalar.integer(@scalar.load(block, @offset + shift - inner_shift))
+}
+
+// The count of the array at `path` is negative, or more than its capacity.
+pub data BadCount { path: Text, count: i128, capacity: Size }
+
+pub BadCount is Shown {
+  fn text(self) -> Text { "{@path} has a count of {@count}, but room for {@capacity}" }
 }
 
 // The children from `start` up to, but not including, `end`.
@@ -47,11 +82,31 @@ pub inline fn Node.first_child_ending_after(self, shift: Size, offset: Int) -> S
   @children.partition_point(child => child.offset + shift + child.size <= offset)
 }
 
-// Returns the children that are in use.
-pub fn Node.active(self) -> Span {
+// Returns the children that are in use. The block has to have passed `check_own_count`.
+pub inline fn Node.active(self, block: [u8], shift: Size) -> Span {
   match @kind {
     :scalar(_) | :record => Span { start: 0, end: @children.size }
-    :array(capacity) => Span { start: 0, end: capacity }
+    :array(capacity) => {
+      count = if @control is some(control) { Size(control.read(block, shift)) } else { capacity }
+      Span { start: 0, end: count }
+    }
+  }
+}
+
+pub fn Node.check_own_count(self, block: [u8], shift: Size) fails BadCount {
+  if @kind is :array(capacity) and @control is some(control) {
+    count = control.read(block, shift)
+    if not 0 <= count <= capacity { fail BadCount { path: "{@path(shift)}", count, capacity } }
+  }
+}
+
+// Checks every active count in this part.
+pub fn Node.check_all_counts(self, block: [u8], shift: Size) fails BadCount {
+  if not @has_counts { return }
+  @check_own_count(block, shift)
+  active = @active(block, shift)
+  for index in active.start..active.end {
+    @child(index).check_all_counts(block, @child_shift(shift, index))
   }
 }
 
@@ -60,7 +115,7 @@ pub fn Node.decode(self, block: [u8], shift: Size) -> Value {
     :scalar(scalar) => scalar.decode(scalar.load(block, @offset + shift))
     :record => :record(@children.map(field => (field.name, field.decode(block, shift))))
     :array(_) => {
-      count = @active().end
+      count = @active(block, shift).end
       :array(List.filled_by(count, i => @child(i).decode(block, @child_shift(shift, i))))
     }
   }

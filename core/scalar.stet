@@ -8,6 +8,8 @@ pub type ScalarSize = Int where it == 1 or it == 2 or it == 4 or it == 8
 
 pub data Scalar { encoding: Encoding, size: ScalarSize, order: ByteOrder }
 
+pub fn Scalar.is_float(self) -> Bool { @encoding is :float32 | :float64 }
+
 // Returns the scalar's bits, with zeros above them.
 pub inline fn Scalar.load(self, block: [u8], offset: Int) -> u64 {
   word: u64 = match @size {
@@ -39,7 +41,11 @@ pub inline fn Scalar.differs(self, a: u64, b: u64) -> Bool {
 
 pub fn Scalar.integer(self, bits: u64) -> i128 {
   unused = 64 - 8 * @size
-  if @encoding is :signed { i128(Int.wrap(bits <<% unused) >> unused) } else { i128(bits) }
+  match @encoding {
+    :signed => Int.wrap(bits <<% unused) >> unused
+    :flag => Int(bits != 0)
+    else => bits
+  }
 }
 
 pub fn Scalar.float(self, bits: u64) -> F64 {

@@ -80,7 +80,7 @@ pub fn collect(node: Node, shift: Size, steps: [Span], block: [u8], edit reading
     return
   }
 
-  picked = step.intersection(node.active())
+  picked = step.intersection(node.active(block, shift))
   for index in picked.start..picked.end {
     collect(node.child(index), node.child_shift(shift, index), steps[1..], block, edit readings)
   }

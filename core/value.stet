@@ -1,15 +1,17 @@
 // What a part of a block holds, once it's decoded.
 
 pub type Value =
+  | inactive   // The part isn't in use. Only an event's old or new value can be this.
   | int(i128)  // This has room for every u64 and every i64.
   | float(F64)
   | flag(Bool)
   | record(List<(Text, Value)>)  // Each field with its name, in order of offset.
-  | array(List<Value>)
+  | array(List<Value>)           // Just the active elements.
 
 pub Value is Shown {
   fn text(self) -> Text {
     match self {
+      :inactive => "inactive"
       :int(number) => "{number}"
       :float(number) => "{number}"
       :flag(is_set) => "{is_set}"

@@ -2,11 +2,13 @@
 // one changed byte to the next, so its work depends on what changed and not on the block's size.
 
 import ./changes { ChangedLine, Cursor }
-import ./event { Event }
-import ./node { Node, Span }
-import ./route { Route }
+import ./event { Event, EventKind }
+import ./node { BadCount, Node, Span }
+import ./path { FieldPath }
+import ./route { Branch, Route }
 import ./scalar { Scalar }
 import ./subscribers { Subscriber, Subscribers }
+import ./value { Value }
 
 type Walk {
   before: [u8],
@@ -15,6 +17,12 @@ type Walk {
   cursor: Cursor,
   events: List<Event> = [],
 }
+
+// Why a part became active or inactive, and which of those it did.
+type Transition { kind: EventKind, is_arriving: Bool }
+
+const addition = Transition { kind: :added, is_arriving: true }
+const removal = Transition { kind: :removed, is_arriving: false }
 
 pub fn find_events(
   root: Node,
@@ -28,17 +36,46 @@ pub fn find_events(
   take walk.events
 }
 
-fn Walk.visit(edit self, node: Node, shift: Size, route: Route) {
-  if not route.is_watched() { return }
+// Visits a part that's active in both blocks.
+fn Walk.visit(edit self, node: Node, shift: Size, route: Route) fails BadCount {
+  // Counts are checked even where nobody watches, since someone may subscribe or read there later.
+  if not route.is_watched() and not node.has_counts { return }
 
   match node.kind {
     :scalar(scalar) => @visit_scalar(node, scalar, shift, route)
-    :record | :array(_) => @visit_children(node, shift, route, node.active())
+    :record => @visit_children(node, shift, route, node.active(@after, shift))
+    :array(_) => @visit_array(node, shift, route)
   }
 }
 
-// Visits those of the given children that have changed.
+fn Walk.visit_array(edit self, node: Node, shift: Size, route: Route) {
+  node.check_own_count(@after, shift)
+  old_count = node.active(@before, shift).end
+  new_count = node.active(@after, shift).end
+  @visit_children(node, shift, route, Span { start: 0, end: min(old_count, new_count) })
+
+  transition = if new_count > old_count { addition } else { removal }
+  element = node.child(0)
+  for index in min(old_count, new_count)..max(old_count, new_count) {
+    element_shift = node.child_shift(shift, index)
+    if transition.is_arriving { element.check_all_counts(@after, element_shift) }
+    element_route = route.child(index)
+    @announce(element, element_shift, element_route, element_route.listeners, transition)
+  }
+}
+
+// Visits those of the given children that may have changed.
 fn Walk.visit_children(edit self, node: Node, shift: Size, route: Route, children: Span) {
+  if node.child_controls.any(
+    control => control.read(@before, shift) != control.read(@after, shift)
+  ) {
+    for index in children.start..children.end {
+      @visit(node.child(index), node.child_shift(shift, index), route.child(index))
+    }
+
+    return
+  }
+
   var offset = node.offset + shift
   end = offset + node.size
   while @cursor.seek(offset) is some(changed) and changed < end {
@@ -59,12 +96,48 @@ fn Walk.visit_scalar(edit self, node: Node, scalar: Scalar, shift: Size, route: 
   if not scalar.differs(old_bits, new_bits) { return }
 
   for listener in route.listeners {
-    @events.push(Event {
-      subscription: @subscribers[listener].id,
-      kind: :changed,
-      path: node.path(shift),
-      old_value: scalar.decode(old_bits),
-      new_value: scalar.decode(new_bits),
-    })
+    @emit(listener, :changed, node.path(shift), scalar.decode(old_bits), scalar.decode(new_bits))
   }
+}
+
+// Reports a part that's active in only one of the blocks. The listeners get the whole of it, and
+// those who selected something further in get just that.
+fn Walk.announce(
+  edit self,
+  node: Node,
+  shift: Size,
+  route: Route,
+  listeners: [Size],
+  transition: Transition,
+) {
+  block = if transition.is_arriving { @after } else { @before }
+  for listener in listeners {
+    value = node.decode(block, shift)
+    if transition.is_arriving {
+      @emit(listener, transition.kind, node.path(shift), :inactive, value)
+    } else {
+      @emit(listener, transition.kind, node.path(shift), value, :inactive)
+    }
+  }
+
+  active = node.active(block, shift)
+  for Branch { children, route: inner } in route.branches {
+    if not inner.is_watched() { continue }
+    picked = children.intersection(active)
+    for index in picked.start..picked.end {
+      child_shift = node.child_shift(shift, index)
+      @announce(node.child(index), child_shift, inner, inner.direct_listeners, transition)
+    }
+  }
+}
+
+inline fn Walk.emit(
+  edit self,
+  listener: Size,
+  kind: EventKind,
+  take path: FieldPath,
+  take old_value: Value,
+  take new_value: Value,
+) {
+  @events.push(Event { subscription: @subscribers[listener].id, kind, path, old_value, new_value })
 }

@@ -1,0 +1,54 @@
+// Finds the field that each count is named after. It's a pass of its own, since that field may come
+// later in the block than the part that depends on it.
+
+import ./layout { LayoutError }
+import ./node { Control, Node }
+import ./path { spell }
+
+// Returns the node with its controls filled in. Its ancestors are listed from the root down.
+pub fn link(node: Node, ancestors: [read Node]) -> Node fails LayoutError {
+  var lineage = ancestors.list()
+  lineage.push(node)
+  children = node.children.map(child => link(child, lineage))
+
+  control = if node.control_name is some(name) { find_control(name, ancestors) } else { none }
+  if node.control_name is not none and control is none {
+    fail LayoutError { path: spell(node.template.value, []), problem: :bad_reference }
+  }
+
+  var child_controls = List<Control>()
+  for child in children {
+    if child.control is some(own) { child_controls.push(own) }
+    child_controls.append(child.child_controls.filter(inner => inner.scope_depth <= ancestors.size))
+  }
+
+  is_counted = node.kind is :array(_) and control is not none
+  has_counts = is_counted or children.any(child => child.has_counts)
+  Node { ..node, children, control, child_controls, has_counts }
+}
+
+// A name is looked up in the nearest record that has a field by its first word.
+fn find_control(name: Str, ancestors: [read Node]) -> Control? {
+  first_word = name.cut('.').0
+  scope_depth = try ancestors.find_last_where(
+    ancestor => ancestor.kind is :record and ancestor.index_by_name.has(first_word)
+  )
+
+  // It can only lead through records, so that the control is active whenever its dependent is.
+  var field: read Node = ancestors[scope_depth]
+  for word in name.split('.') {
+    if field.kind is not :record { return none }
+    field = field.child(try field.index_by_name.get(word))
+  }
+
+  :scalar(scalar) = field.kind else return none
+  if scalar.is_float() { return none }
+
+  is_shared = ancestors[scope_depth..].any(ancestor => ancestor.kind is :array(_))
+  var strides = List<Size>()
+  for ancestor in ancestors[..scope_depth] {
+    if ancestor.kind is :array(_) { strides.push(ancestor.child(0).size) }
+  }
+
+  Control { scalar, offset: field.offset, scope_depth, is_shared, strides }
+}
