@@ -13,6 +13,8 @@ import ./core/subscribers { Subscribers }
 import ./core/value
 import ./core/walk
 
+pub type Alternative = layout.Alternative
+
 pub type Layout = layout.Layout
 pub type Field = layout.Field
 pub type LayoutError = layout.LayoutError

@@ -1,6 +1,6 @@
 // Checks a caller's layout, and turns it into a tree of nodes.
 
-import ./layout { Field, Layout, LayoutError, LayoutProblem }
+import ./layout { Alternative, Field, Layout, LayoutError, LayoutProblem }
 import ./link { link }
 import ./node { Kind, Node }
 import ./path { Step, spell }
@@ -51,6 +51,9 @@ fn compile_at(layout: Layout, site: Site) -> Node fails LayoutError {
     :counted(count, capacity, element) => {
       Node { ..compile_array(size, capacity, element, site), control_name: count }
     }
+    :union(tag, _, alternatives) => {
+      Node { ..compile_union(size, alternatives, site), control_name: tag }
+    }
     :big_endian(inner) => compile_at(inner, Site { ..site, order: :big })
     :little_endian(inner) => compile_at(inner, Site { ..site, order: :little })
   }
@@ -62,7 +65,7 @@ fn compile_scalar(encoding: Encoding, size: ScalarSize, site: Site) -> Node {
 
 fn compile_record(size: Size, fields: [Field], site: Site) -> Node {
   var record = site.node(size, :record), used = 0
-  for index in fields.sorted_indexes((a, b) => a.offset < b.offset) {
+  for index in fields.sorted_indexes((a, b) => sort_key(a) < sort_key(b)) {
     field = fields[index]
     field_site = site.member(field.name, field.offset)
     child = compile_at(field.layout, field_site)
@@ -75,6 +78,9 @@ fn compile_record(size: Size, fields: [Field], site: Site) -> Node {
   record
 }
 
+// A field of no size goes before another at the same offset, so that their ends are in order too.
+fn sort_key(field: Field) -> (Size, Bool) { (field.offset, field.layout.size() != 0) }
+
 fn compile_array(size: Size, capacity: Size, element: Layout, site: Site) -> Node {
   stride = element.size() else fail site.error(:too_large)
 
@@ -84,6 +90,21 @@ fn compile_array(size: Size, capacity: Size, element: Layout, site: Site) -> Nod
     ..site.node(size, :array(capacity)),
     children: [compile_at(element, site.element(stride))],
   }
+}
+
+fn compile_union(size: Size, alternatives: [Alternative], site: Site) -> Node {
+  var union = site.node(size, :union(alternatives.map(alternative => alternative.tag)))
+  var tags = Set<i128>()
+  for alternative in alternatives {
+    member_site = site.member(alternative.name, 0)
+    if tags.has(alternative.tag) { fail member_site.error(:duplicate_tag) }
+    tags.add(alternative.tag)
+    child = compile_at(alternative.layout, member_site)
+    if child.size > size { fail member_site.error(:outside_parent) }
+    add_member(edit union, child, member_site)
+  }
+
+  union
 }
 
 fn add_member(edit parent: Node, take child: Node, site: Site) {

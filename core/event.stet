@@ -7,9 +7,10 @@ import ./value { Value }
 pub type Subscription = distinct Int
 
 pub type EventKind =
-  | changed  // A field has a new value.
-  | added    // A count grew, so this element, or the one around this part, is now active.
-  | removed  // A count shrank, so it no longer is.
+  | changed   // A field has a new value.
+  | added     // A count grew, so this element, or the one around this part, is now active.
+  | removed   // A count shrank, so it no longer is.
+  | replaced  // The tag of this union, or of the one around this part, changed.
 
 pub data Event {
   subscription: Subscription,

@@ -19,6 +19,9 @@ pub type Layout =
   // An array of which only the first few elements are active. `count` names the field that says how
   // many, such as "size" or "header.size", in this record or one around it.
   | counted(count: Text, capacity: Size, element: Layout)
+  // The alternatives all start at the union's first byte. `tag` names the field that says which one
+  // is active, in the same way as a count.
+  | union(tag: Text, size: Size, alternatives: List<Alternative>)
   // These set the byte order of every number inside. It's little-endian to begin with.
   | big_endian(Layout)
   | little_endian(Layout)
@@ -30,7 +33,7 @@ pub fn Layout.size(self) -> Size? {
     :u16 | :i16 => 2
     :u32 | :i32 | :f32 => 4
     :u64 | :i64 | :f64 => 8
-    :record(size, _) => size
+    :record(size, _) | :union(_, size, _) => size
     :array(length, element) | :counted(_, length, element) =>
       Size.of(i128(length) * try element.size())
     :big_endian(inner) | :little_endian(inner) => inner.size()
@@ -44,13 +47,21 @@ pub fn Field.new(name: Str, offset: Size, take layout: Layout) -> Field {
   Field { name, offset, layout }
 }
 
+pub data Alternative { tag: i128, name: Text, layout: Layout }
+
+// Leave out the layout if the alternative holds nothing.
+pub fn Alternative.new(tag: i128, name: Str, take layout: Layout = :record(0, [])) -> Alternative {
+  Alternative { tag, name, layout }
+}
+
 pub table LayoutProblem | description: Str {
   bad_name              | "has a name that's empty, or that contains a dot or a square bracket"
   duplicate_name        | "is declared twice"
+  duplicate_tag         | "has the same tag as another alternative"
   outside_parent        | "doesn't fit in its parent"
   overlap               | "overlaps another field"
   empty_element         | "has elements of no size"
-  bad_reference         | "has a count that doesn't name an integer or a flag in a record around it"
+  bad_reference         | "has a count or a tag that doesn't name an integer or a flag in a record around it"
   too_large             | "is larger than any block can be"
 }
 

@@ -1,4 +1,4 @@
-// Finds the field that each count is named after. It's a pass of its own, since that field may come
+// Finds the field that each count or tag names. It's a pass of its own, since that field may come
 // later in the block than the part that depends on it.
 
 import ./layout { LayoutError }

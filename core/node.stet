@@ -10,8 +10,9 @@ import ./value { Value }
 
 pub type Kind =
   | scalar(Scalar)
-  | record                 // Its children are its fields, in order of offset.
-  | array(capacity: Size)  // Its one child stands for every element.
+  | record                   // Its children are its fields, in order of offset.
+  | array(capacity: Size)    // Its one child stands for every element.
+  | union(tags: List<i128>)  // Its children are its alternatives, one for each tag.
 
 pub data Node {
   name: Text,
@@ -30,7 +31,7 @@ pub data Node {
   has_counts: Bool = false,  // Whether this is a counted array, or contains one.
 }
 
-// The field that says which of a node's children are active.
+// The count or tag that says which of a node's children are active.
 pub data Control {
   scalar: Scalar,
   offset: Size,
@@ -90,7 +91,16 @@ pub inline fn Node.active(self, block: [u8], shift: Size) -> Span {
       count = if @control is some(control) { Size(control.read(block, shift)) } else { capacity }
       Span { start: 0, end: count }
     }
+    :union(tags) => match tags.find(@tag(block, shift)) {
+      some(index) => Span { start: index, end: index + 1 }
+      none => Span { start: 0, end: 0 }
+    }
   }
+}
+
+pub inline fn Node.tag(self, block: [u8], shift: Size) -> i128 {
+  control = @control else panic("every union is linked to its tag")
+  control.read(block, shift)
 }
 
 pub fn Node.check_own_count(self, block: [u8], shift: Size) fails BadCount {
@@ -117,6 +127,11 @@ pub fn Node.decode(self, block: [u8], shift: Size) -> Value {
     :array(_) => {
       count = @active(block, shift).end
       :array(List.filled_by(count, i => @child(i).decode(block, @child_shift(shift, i))))
+    }
+    :union(tags) => {
+      tag = @tag(block, shift)
+      index = tags.find(tag) else return :unknown_tag(tag)
+      :alternative(@children[index].name, @children[index].decode(block, shift))
     }
   }
 }

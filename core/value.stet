@@ -7,6 +7,8 @@ pub type Value =
   | flag(Bool)
   | record(List<(Text, Value)>)  // Each field with its name, in order of offset.
   | array(List<Value>)           // Just the active elements.
+  | alternative(name: Text, contents: Value)
+  | unknown_tag(i128)  // A union whose tag names none of its alternatives.
 
 pub Value is Shown {
   fn text(self) -> Text {
@@ -17,6 +19,9 @@ pub Value is Shown {
       :flag(is_set) => "{is_set}"
       :record(fields) => "\{{fields.map(((name, field)) => "{name}: {field}").join(", ")}}"
       :array(elements) => "[{elements.map(element => "{element}").join(", ")}]"
+      :alternative(name, :record([])) => name
+      :alternative(name, contents) => "{name}({contents})"
+      :unknown_tag(tag) => "unknown tag {tag}"
     }
   }
 }

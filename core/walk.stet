@@ -3,7 +3,7 @@
 
 import ./changes { ChangedLine, Cursor }
 import ./event { Event, EventKind }
-import ./node { BadCount, Node, Span }
+import ./node { BadCount, Control, Node, Span }
 import ./path { FieldPath }
 import ./route { Branch, Route }
 import ./scalar { Scalar }
@@ -23,6 +23,8 @@ type Transition { kind: EventKind, is_arriving: Bool }
 
 const addition = Transition { kind: :added, is_arriving: true }
 const removal = Transition { kind: :removed, is_arriving: false }
+const switch_out = Transition { kind: :replaced, is_arriving: false }
+const switch_in = Transition { kind: :replaced, is_arriving: true }
 
 pub fn find_events(
   root: Node,
@@ -45,6 +47,7 @@ fn Walk.visit(edit self, node: Node, shift: Size, route: Route) fails BadCount {
     :scalar(scalar) => @visit_scalar(node, scalar, shift, route)
     :record => @visit_children(node, shift, route, node.active(@after, shift))
     :array(_) => @visit_array(node, shift, route)
+    :union(_) => @visit_union(node, shift, route)
   }
 }
 
@@ -64,15 +67,32 @@ fn Walk.visit_array(edit self, node: Node, shift: Size, route: Route) {
   }
 }
 
+fn Walk.visit_union(edit self, node: Node, shift: Size, route: Route) {
+  if node.tag(@before, shift) == node.tag(@after, shift) {
+    @visit_each(node, shift, route, node.active(@after, shift))
+    return
+  }
+
+  node.check_all_counts(@after, shift)
+  for listener in route.listeners {
+    old_value = node.decode(@before, shift)
+    @emit(listener, :replaced, node.path(shift), old_value, node.decode(@after, shift))
+  }
+
+  @announce_inside(node, shift, route, switch_out)
+  @announce_inside(node, shift, route, switch_in)
+}
+
+fn Walk.visit_each(edit self, node: Node, shift: Size, route: Route, children: Span) {
+  for index in children.start..children.end {
+    @visit(node.child(index), node.child_shift(shift, index), route.child(index))
+  }
+}
+
 // Visits those of the given children that may have changed.
 fn Walk.visit_children(edit self, node: Node, shift: Size, route: Route, children: Span) {
-  if node.child_controls.any(
-    control => control.read(@before, shift) != control.read(@after, shift)
-  ) {
-    for index in children.start..children.end {
-      @visit(node.child(index), node.child_shift(shift, index), route.child(index))
-    }
-
+  if node.child_controls.any(control => @has_changed(control, shift)) {
+    @visit_each(node, shift, route, children)
     return
   }
 
@@ -88,6 +108,10 @@ fn Walk.visit_children(edit self, node: Node, shift: Size, route: Route, childre
     @visit(child, child_shift, route.child(index))
     offset = child.offset + child_shift + child.size
   }
+}
+
+inline fn Walk.has_changed(self, control: Control, shift: Size) -> Bool {
+  control.read(@before, shift) != control.read(@after, shift)
 }
 
 fn Walk.visit_scalar(edit self, node: Node, scalar: Scalar, shift: Size, route: Route) {
@@ -110,17 +134,19 @@ fn Walk.announce(
   listeners: [Size],
   transition: Transition,
 ) {
-  block = if transition.is_arriving { @after } else { @before }
   for listener in listeners {
-    value = node.decode(block, shift)
     if transition.is_arriving {
-      @emit(listener, transition.kind, node.path(shift), :inactive, value)
+      @emit(listener, transition.kind, node.path(shift), :inactive, node.decode(@after, shift))
     } else {
-      @emit(listener, transition.kind, node.path(shift), value, :inactive)
+      @emit(listener, transition.kind, node.path(shift), node.decode(@before, shift), :inactive)
     }
   }
 
-  active = node.active(block, shift)
+  @announce_inside(node, shift, route, transition)
+}
+
+fn Walk.announce_inside(edit self, node: Node, shift: Size, route: Route, transition: Transition) {
+  active = node.active(if transition.is_arriving { @after } else { @before }, shift)
   for Branch { children, route: inner } in route.branches {
     if not inner.is_watched() { continue }
     picked = children.intersection(active)
