@@ -2,6 +2,7 @@
 
 pub module
 
+import ./core/baseline { Baseline }
 import ./core/changes
 import ./core/compile { compile }
 import ./core/event
@@ -9,7 +10,8 @@ import ./core/layout
 import ./core/node { Node }
 import ./core/path
 import ./core/selector as selectors
-import ./core/subscribers { Subscribers }
+import ./core/subscribers { Filter, Subscribers }
+import ./core/threshold as thresholds { Threshold }
 import ./core/value
 import ./core/walk
 
@@ -30,6 +32,7 @@ pub type SelectorProblem = selectors.SelectorProblem
 pub type Subscription = event.Subscription
 pub type Event = event.Event
 pub type EventKind = event.EventKind
+pub type BadThreshold = thresholds.BadThreshold
 
 // A block has to be exactly as large as its layout.
 pub data WrongSize { expected: Size, actual: Size }
@@ -62,8 +65,15 @@ pub fn Watcher.read(self, selector: Str) -> List<Reading> fails SelectorError {
 }
 
 // Watches the parts that the selector picks, and everything inside them, from the next update on.
-pub fn Watcher.subscribe(edit self, selector: Str) -> Subscription fails SelectorError {
-  @subscribers.add(selectors.resolve(@root, selector))
+//
+// With a threshold, a number is reported once it's at least that far from the value that this
+// subscription was last given, or at first from its value now. Counts and tags are always reported.
+pub fn Watcher.subscribe(edit self, selector: Str, threshold: F64 = 0.0) -> Subscription
+    fails SelectorError | BadThreshold {
+  steps = selectors.resolve(@root, selector)
+  filter = Threshold.of(threshold)
+    .map(checked => Filter { threshold: checked, baseline: Baseline(@root, steps, @block) })
+  @subscribers.add(steps, filter)
 }
 
 // Returns false if the subscription had already ended.
@@ -77,7 +87,8 @@ pub fn Watcher.update(edit self, block: [u8]) -> List<Event> fails WrongSize | B
   check_size(@root, block)
   @subscribers.refresh_route()
   lines = changes.compare(@block, block)
-  events = walk.find_events(@root, @subscribers, @block, block, lines)
+  (events, receipts) = walk.find_events(@root, @subscribers, @block, block, lines)
+  @subscribers.move_baselines(receipts, block)
   changes.apply(edit @block, block, lines)
   events
 }

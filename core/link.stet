@@ -24,7 +24,20 @@ pub fn link(node: Node, ancestors: [read Node]) -> Node fails LayoutError {
 
   is_counted = node.kind is :array(_) and control is not none
   has_counts = is_counted or children.any(child => child.has_counts)
-  Node { ..node, children, control, child_controls, has_counts }
+  var linked = Node { ..node, children, control, child_controls, has_counts }
+  for inner in child_controls {
+    if inner.scope_depth == ancestors.size { mark_as_control(edit linked, inner.descent) }
+  }
+
+  linked
+}
+
+fn mark_as_control(edit node: Node, descent: [Size]) {
+  if descent is [index, ..] {
+    mark_as_control(edit node.children[index], descent[1..])
+  } else {
+    node.is_control = true
+  }
 }
 
 // A name is looked up in the nearest record that has a field by its first word.
@@ -36,9 +49,12 @@ fn find_control(name: Str, ancestors: [read Node]) -> Control? {
 
   // It can only lead through records, so that the control is active whenever its dependent is.
   var field: read Node = ancestors[scope_depth]
+  var descent = List<Size>()
   for word in name.split('.') {
     if field.kind is not :record { return none }
-    field = field.child(try field.index_by_name.get(word))
+    index = try field.index_by_name.get(word)
+    descent.push(index)
+    field = field.child(index)
   }
 
   :scalar(scalar) = field.kind else return none
@@ -50,5 +66,5 @@ fn find_control(name: Str, ancestors: [read Node]) -> Control? {
     if ancestor.kind is :array(_) { strides.push(ancestor.child(0).size) }
   }
 
-  Control { scalar, offset: field.offset, scope_depth, is_shared, strides }
+  Control { scalar, offset: field.offset, scope_depth, descent, is_shared, strides }
 }

@@ -29,6 +29,7 @@ pub data Node {
   // The controls that can change what's active in a child without changing any of its bytes.
   child_controls: List<Control> = [],
   has_counts: Bool = false,  // Whether this is a counted array, or contains one.
+  is_control: Bool = false,  // Whether this is some other node's count or tag.
 }
 
 // The count or tag that says which of a node's children are active.
@@ -36,6 +37,7 @@ pub data Control {
   scalar: Scalar,
   offset: Size,
   scope_depth: Size,    // The depth of the record where its name was found.
+  descent: List<Size>,  // The child to take at each level, from that record to the field.
   is_shared: Bool,      // Whether there's an array between that record and the node.
   strides: List<Size>,  // Those of the arrays around that record, outermost first.
 }
@@ -66,6 +68,11 @@ pub data Span { start: Size, end: Size }
 pub fn Span.intersection(self, other: Span) -> Span {
   Span { start: max(@start, other.start), end: min(@end, other.end) }
 }
+
+// Where one instance of a node is stored.
+pub data Extent { offset: Size, size: Size }
+
+pub fn Node.extent(self, shift: Size) -> Extent { Extent { offset: @offset + shift, size: @size } }
 
 pub fn Node.path(self, shift: Size) -> FieldPath { path.instance(@template, shift) }
 

@@ -1,10 +1,18 @@
 // A watcher's subscribers, and the route to them.
 
+import ./baseline { Baseline }
 import ./event { Subscription }
-import ./node { Span }
+import ./node { Extent, Span }
 import ./route as routes { Route }
+import ./threshold { Threshold }
 
-pub data Subscriber { id: Subscription, steps: List<Span>, has_left: Bool = false }
+pub data Subscriber { id: Subscription, steps: List<Span>, filter: Filter?, has_left: Bool = false }
+
+// A subscriber with no threshold needs no baseline, as it was told of everything in the last block.
+pub data Filter { threshold: Threshold, baseline: Baseline }
+
+// Says that a part was reported to the subscriber at this position.
+pub data Receipt { listener: Size, extent: Extent }
 
 // The route is rebuilt just before it's next needed, so that many calls of `add` or `remove` in a
 // row cost one rebuild. Those who have left stay in the list until then.
@@ -17,10 +25,10 @@ pub type Subscribers {
 
 pub fn Subscribers.new() -> Subscribers { Subscribers { list: [], route: routes.build([]) } }
 
-pub fn Subscribers.add(edit self, take steps: List<Span>) -> Subscription {
+pub fn Subscribers.add(edit self, take steps: List<Span>, take filter: Filter?) -> Subscription {
   id = @next_id
   @next_id += 1
-  @list.push(Subscriber { id, steps })
+  @list.push(Subscriber { id, steps, filter })
   @is_route_stale = true
   id
 }
@@ -39,4 +47,12 @@ pub fn Subscribers.refresh_route(edit self) {
   @list.retain(subscriber => not subscriber.has_left)
   @route = routes.build(@list.map(subscriber => subscriber.steps[..]))
   @is_route_stale = false
+}
+
+pub fn Subscribers.move_baselines(edit self, receipts: [Receipt], block: [u8]) {
+  for receipt in receipts {
+    if edit @list[receipt.listener].filter is some(filter) {
+      filter.baseline.record(receipt.extent, block)
+    }
+  }
 }

@@ -4,10 +4,9 @@
 import ./changes { ChangedLine, Cursor }
 import ./event { Event, EventKind }
 import ./node { BadCount, Control, Node, Span }
-import ./path { FieldPath }
 import ./route { Branch, Route }
 import ./scalar { Scalar }
-import ./subscribers { Subscriber, Subscribers }
+import ./subscribers { Receipt, Subscriber, Subscribers }
 import ./value { Value }
 
 type Walk {
@@ -16,6 +15,7 @@ type Walk {
   subscribers: [Subscriber],
   cursor: Cursor,
   events: List<Event> = [],
+  receipts: List<Receipt> = [],
 }
 
 // Why a part became active or inactive, and which of those it did.
@@ -26,16 +26,18 @@ const removal = Transition { kind: :removed, is_arriving: false }
 const switch_out = Transition { kind: :replaced, is_arriving: false }
 const switch_in = Transition { kind: :replaced, is_arriving: true }
 
+// It returns receipts and doesn't move the baselines itself, since a bad count further on would
+// mean that nothing was reported after all.
 pub fn find_events(
   root: Node,
   audience: Subscribers,
   before: [u8],
   after: [u8],
   lines: [ChangedLine],
-) -> List<Event> {
+) -> (List<Event>, List<Receipt>) {
   var walk = Walk { before, after, subscribers: audience.list, cursor: Cursor(lines) }
   walk.visit(root, 0, audience.route)
-  take walk.events
+  (take walk.events, take walk.receipts)
 }
 
 // Visits a part that's active in both blocks.
@@ -76,7 +78,7 @@ fn Walk.visit_union(edit self, node: Node, shift: Size, route: Route) {
   node.check_all_counts(@after, shift)
   for listener in route.listeners {
     old_value = node.decode(@before, shift)
-    @emit(listener, :replaced, node.path(shift), old_value, node.decode(@after, shift))
+    @emit(listener, :replaced, node, shift, old_value, node.decode(@after, shift))
   }
 
   @announce_inside(node, shift, route, switch_out)
@@ -120,7 +122,13 @@ fn Walk.visit_scalar(edit self, node: Node, scalar: Scalar, shift: Size, route: 
   if not scalar.differs(old_bits, new_bits) { return }
 
   for listener in route.listeners {
-    @emit(listener, :changed, node.path(shift), scalar.decode(old_bits), scalar.decode(new_bits))
+    var reported = old_bits
+    if @subscribers[listener].filter is some(filter) and not node.is_control {
+      reported = filter.baseline.load(scalar, node.offset + shift)
+      if not filter.threshold.is_reached(scalar, reported, new_bits) { continue }
+    }
+
+    @emit(listener, :changed, node, shift, scalar.decode(reported), scalar.decode(new_bits))
   }
 }
 
@@ -136,9 +144,9 @@ fn Walk.announce(
 ) {
   for listener in listeners {
     if transition.is_arriving {
-      @emit(listener, transition.kind, node.path(shift), :inactive, node.decode(@after, shift))
+      @emit(listener, transition.kind, node, shift, :inactive, node.decode(@after, shift))
     } else {
-      @emit(listener, transition.kind, node.path(shift), node.decode(@before, shift), :inactive)
+      @emit(listener, transition.kind, node, shift, node.decode(@before, shift), :inactive)
     }
   }
 
@@ -161,9 +169,14 @@ inline fn Walk.emit(
   edit self,
   listener: Size,
   kind: EventKind,
-  take path: FieldPath,
+  node: Node,
+  shift: Size,
   take old_value: Value,
   take new_value: Value,
 ) {
-  @events.push(Event { subscription: @subscribers[listener].id, kind, path, old_value, new_value })
+  subscription = @subscribers[listener].id
+  @events.push(Event { subscription, kind, path: node.path(shift), old_value, new_value })
+  if @subscribers[listener].filter is not none {
+    @receipts.push(Receipt { listener, extent: node.extent(shift) })
+  }
 }

@@ -1,9 +1,9 @@
 import fieldwatch { Layout, Watcher }
 
 // Returns a watcher with one subscription.
-pub fn watching(layout: Layout, block: [u8], selector: Str = "") -> Watcher {
+pub fn watching(layout: Layout, block: [u8], selector: Str = "", threshold: F64 = 0.0) -> Watcher {
   var watcher = Watcher(layout, block)
-  _ = watcher.subscribe(selector)
+  _ = watcher.subscribe(selector, threshold)
   watcher
 }
 

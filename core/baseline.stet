@@ -1,0 +1,69 @@
+// The bytes that one subscriber watches, as they were last reported to it.
+
+import ./node { Extent, Node, Span }
+import ./scalar { Scalar }
+
+// A range of elements that are `stride` bytes apart in the block, and `packed` in the baseline.
+type Level { stride: Size, packed: Size }
+
+// The selected parts are packed end to end, so "tanks[..].level" costs no more than the levels.
+pub type Baseline {
+  bytes: List<u8>,
+  origin: Size,         // Where the first selected part is in the block.
+  levels: List<Level>,  // The ranges that have gaps to squeeze out, outermost first.
+}
+
+pub fn Baseline.new(root: Node, steps: [Span], block: [u8]) -> Baseline {
+  var baseline = Baseline { bytes: [], origin: 0, levels: [] }
+  _ = baseline.add_levels(root, steps)
+  baseline.add_parts(root, 0, steps, block)
+  baseline
+}
+
+// Returns how many bytes the steps select in one instance of the node.
+fn Baseline.add_levels(edit self, node: Node, steps: [Span]) -> Size {
+  [step, ..] = steps else return node.size
+  child = node.child(step.start)
+  packed = @add_levels(child, steps[1..])
+  count = step.end - step.start
+  if count > 1 and packed < child.size { @levels.insert(0, Level { stride: child.size, packed }) }
+  count * packed
+}
+
+// Inactive parts are copied too, to hold their places. Each is reported when it becomes active,
+// which overwrites what's copied here.
+fn Baseline.add_parts(edit self, node: Node, shift: Size, steps: [Span], block: [u8]) {
+  [step, ..] = steps else {
+    offset = node.offset + shift
+    if @bytes.is_empty() { @origin = offset }
+    @bytes.extend(block[offset..offset + node.size])
+    return
+  }
+
+  for index in step.start..step.end {
+    @add_parts(node.child(index), node.child_shift(shift, index), steps[1..], block)
+  }
+}
+
+// Returns where the baseline keeps the block's byte at `offset`, which has to be a selected one.
+inline fn Baseline.position(self, offset: Int) -> Int {
+  var position = 0, rest = offset - @origin
+  for level in @levels {
+    position += rest / level.stride * level.packed
+    rest %= level.stride
+  }
+
+  position + rest
+}
+
+pub inline fn Baseline.load(self, scalar: Scalar, offset: Int) -> u64 {
+  scalar.load(@bytes, @position(offset))
+}
+
+// Notes that a part has been reported with the value that it has in this block.
+pub fn Baseline.record(edit self, extent: Extent, block: [u8]) {
+  Extent { offset, size } = extent
+  if size == 0 { return }
+  position = @position(offset)
+  @bytes[position..position + size].copy_from(block[offset..offset + size])
+}

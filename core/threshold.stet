@@ -1,0 +1,42 @@
+// How far a number has to move before it's reported.
+
+import ./scalar { Scalar }
+
+pub data BadThreshold { threshold: F64 }
+
+pub BadThreshold is Shown {
+  fn text(self) -> Text {
+    "a threshold has to be finite and not negative, but it's {@threshold}"
+  }
+}
+
+// Integers are compared as integers, since a float can't tell large ones apart.
+pub type Threshold { for_floats: F64, for_integers: i128 }
+
+// Returns none for 0, which asks for every change.
+pub fn Threshold.of(amount: F64) -> Threshold? fails BadThreshold {
+  if not amount.is_finite() or amount < 0.0 { fail BadThreshold { threshold: amount } }
+  if amount == 0.0 { return none }
+  Threshold { for_floats: amount, for_integers: whole_distance(amount) }
+}
+
+// Rounds up. The result stops at 2^64, which is further apart than any two integers in a field.
+fn whole_distance(amount: F64) -> i128 {
+  if amount.ceil().to_int() is some(distance) { return distance }
+
+  // A float that's too large for an Int is an even number.
+  if (amount / 2.0).to_int() is some(half) { 2 * i128(half) } else { 1 << 64 }
+}
+
+pub inline fn Threshold.is_reached(self, scalar: Scalar, reported: u64, current: u64) -> Bool {
+  match scalar.encoding {
+    :unsigned | :signed =>
+      (scalar.integer(current) - scalar.integer(reported)).abs() >= @for_integers
+    :float32 | :float64 => {
+      // The distance to or from a NaN is NaN, which isn't less than anything, so that's reported.
+      is_near = (scalar.float(current) - scalar.float(reported)).abs() < @for_floats
+      not is_near and scalar.differs(reported, current)
+    }
+    :flag => scalar.differs(reported, current)
+  }
+}
