@@ -14,11 +14,19 @@ import ./core/subscribers { Filter, Subscribers }
 import ./core/threshold as thresholds { Threshold }
 import ./core/value
 import ./core/walk
+import ./core/scalar
 
-pub type Alternative = layout.Alternative
+pub type BitCount = scalar.BitCount
+
+pub type BitNumber = scalar.BitNumber
+
+pub type ScalarSize = scalar.ScalarSize
 
 pub type Layout = layout.Layout
 pub type Field = layout.Field
+pub type BitField = layout.BitField
+pub type Bits = layout.Bits
+pub type Alternative = layout.Alternative
 pub type LayoutError = layout.LayoutError
 pub type LayoutProblem = layout.LayoutProblem
 pub type BadCount = node.BadCount

@@ -62,8 +62,15 @@ pub inline fn Baseline.load(self, scalar: Scalar, offset: Int) -> u64 {
 
 // Notes that a part has been reported with the value that it has in this block.
 pub fn Baseline.record(edit self, extent: Extent, block: [u8]) {
-  Extent { offset, size } = extent
+  Extent { offset, size, mask } = extent
   if size == 0 { return }
   position = @position(offset)
-  @bytes[position..position + size].copy_from(block[offset..offset + size])
+  if mask is some(bits) {
+    for i in 0..size {
+      own = u8.wrap(bits >> (8 * i))
+      @bytes[position + i] = (@bytes[position + i] & ~own) | (block[offset + i] & own)
+    }
+  } else {
+    @bytes[position..position + size].copy_from(block[offset..offset + size])
+  }
 }

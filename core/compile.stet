@@ -1,6 +1,6 @@
 // Checks a caller's layout, and turns it into a tree of nodes.
 
-import ./layout { Alternative, Field, Layout, LayoutError, LayoutProblem }
+import ./layout { Alternative, BitField, Field, Layout, LayoutError, LayoutProblem }
 import ./link { link }
 import ./node { Kind, Node }
 import ./path { Step, spell }
@@ -47,6 +47,7 @@ fn compile_at(layout: Layout, site: Site) -> Node fails LayoutError {
     :f64 => compile_scalar(:float64, size, site)
     :flag => compile_scalar(:flag, size, site)
     :record(_, fields) => compile_record(size, fields, site)
+    :bit_fields(_, fields) => compile_bit_fields(size, fields, site)
     :array(length, element) => compile_array(size, length, element, site)
     :counted(count, capacity, element) => {
       Node { ..compile_array(size, capacity, element, site), control_name: count }
@@ -60,7 +61,13 @@ fn compile_at(layout: Layout, site: Site) -> Node fails LayoutError {
 }
 
 fn compile_scalar(encoding: Encoding, size: ScalarSize, site: Site) -> Node {
-  site.node(size, :scalar(Scalar { encoding, size, order: site.order }))
+  site.node(size, :scalar(Scalar {
+    encoding,
+    size,
+    order: site.order,
+    low_bit: 0,
+    width: 8 * size,
+  }))
 }
 
 fn compile_record(size: Size, fields: [Field], site: Site) -> Node {
@@ -80,6 +87,26 @@ fn compile_record(size: Size, fields: [Field], site: Site) -> Node {
 
 // A field of no size goes before another at the same offset, so that their ends are in order too.
 fn sort_key(field: Field) -> (Size, Bool) { (field.offset, field.layout.size() != 0) }
+
+fn compile_bit_fields(size: ScalarSize, fields: [BitField], site: Site) -> Node {
+  var word = Node { ..site.node(size, :record), has_bit_fields: true }, used = 0
+  for field in fields.sorted_by(field => field.low_bit) {
+    (encoding, width) = match field.bits {
+      :flag => (Encoding.flag, 1)
+      :unsigned(count) => (Encoding.unsigned, count)
+      :signed(count) => (Encoding.signed, count)
+    }
+
+    field_site = site.member(field.name, 0)
+    if field.low_bit < used { fail field_site.error(:overlap) }
+    used = field.low_bit + width
+    if used > 8 * size { fail field_site.error(:outside_parent) }
+    scalar = Scalar { encoding, size, order: site.order, low_bit: field.low_bit, width }
+    add_member(edit word, field_site.node(size, :scalar(scalar)), field_site)
+  }
+
+  word
+}
 
 fn compile_array(size: Size, capacity: Size, element: Layout, site: Site) -> Node {
   stride = element.size() else fail site.error(:too_large)

@@ -1,5 +1,7 @@
 // How a caller describes a block.
 
+import ./scalar { BitCount, BitNumber, ScalarSize }
+
 pub type Layout =
   | u8
   | u16
@@ -15,6 +17,8 @@ pub type Layout =
   | flag
   // Fields may be listed in any order. The bytes that none of them covers are padding.
   | record(size: Size, fields: List<Field>)
+  // A word of 1, 2, 4 or 8 bytes. The bits that no field covers are padding.
+  | bit_fields(size: ScalarSize, fields: List<BitField>)
   | array(length: Size, element: Layout)
   // An array of which only the first few elements are active. `count` names the field that says how
   // many, such as "size" or "header.size", in this record or one around it.
@@ -34,6 +38,7 @@ pub fn Layout.size(self) -> Size? {
     :u32 | :i32 | :f32 => 4
     :u64 | :i64 | :f64 => 8
     :record(size, _) | :union(_, size, _) => size
+    :bit_fields(size, _) => size
     :array(length, element) | :counted(_, length, element) =>
       Size.of(i128(length) * try element.size())
     :big_endian(inner) | :little_endian(inner) => inner.size()
@@ -45,6 +50,14 @@ pub data Field { name: Text, offset: Size, layout: Layout }
 
 pub fn Field.new(name: Str, offset: Size, take layout: Layout) -> Field {
   Field { name, offset, layout }
+}
+
+// Bit 0 is the word's least significant, whatever its byte order.
+pub data BitField { name: Text, low_bit: BitNumber, bits: Bits }
+pub type Bits = flag | unsigned(width: BitCount) | signed(width: BitCount)
+
+pub fn BitField.new(name: Str, low_bit: BitNumber, bits: Bits) -> BitField {
+  BitField { name, low_bit, bits }
 }
 
 pub data Alternative { tag: i128, name: Text, layout: Layout }

@@ -22,6 +22,7 @@ pub data Node {
   kind: Kind,
   children: List<Node> = [],
   index_by_name: Map<Text, Size> = Map(),
+  has_bit_fields: Bool = false,  // Whether this is a record whose fields all share one word.
   control_name: Text? = none,
 
   // The rest are filled in by link.stet.
@@ -69,10 +70,17 @@ pub fn Span.intersection(self, other: Span) -> Span {
   Span { start: max(@start, other.start), end: min(@end, other.end) }
 }
 
-// Where one instance of a node is stored.
-pub data Extent { offset: Size, size: Size }
+// Where one instance of a node is stored. A bit field has only the bits in its mask.
+pub data Extent { offset: Size, size: Size, mask: u64? }
 
-pub fn Node.extent(self, shift: Size) -> Extent { Extent { offset: @offset + shift, size: @size } }
+pub fn Node.extent(self, shift: Size) -> Extent {
+  mask = match @kind {
+    :scalar(scalar) if scalar.width < 8 * @size => some(scalar.stored_mask())
+    else => none
+  }
+
+  Extent { offset: @offset + shift, size: @size, mask }
+}
 
 pub fn Node.path(self, shift: Size) -> FieldPath { path.instance(@template, shift) }
 

@@ -5,8 +5,17 @@ import ./value { Value }
 pub type ByteOrder = little | big
 pub type Encoding = unsigned | signed | float32 | float64 | flag
 pub type ScalarSize = Int where it == 1 or it == 2 or it == 4 or it == 8
+pub type BitNumber = Int where 0 <= it < 64
+pub type BitCount = Int where 1 <= it <= 64
 
-pub data Scalar { encoding: Encoding, size: ScalarSize, order: ByteOrder }
+// Some or all of the bits of a word that has `size` bytes.
+pub data Scalar {
+  encoding: Encoding,
+  size: ScalarSize,
+  order: ByteOrder,
+  low_bit: BitNumber,
+  width: BitCount,
+}
 
 pub fn Scalar.is_float(self) -> Bool { @encoding is :float32 | :float64 }
 
@@ -19,6 +28,16 @@ pub inline fn Scalar.load(self, block: [u8], offset: Int) -> u64 {
     else => block.load_le64(offset)
   }
 
+  (@reorder(word) >> @low_bit) & @value_mask()
+}
+
+// Returns the bits of the word that belong to this scalar, with its first byte in the block lowest.
+pub fn Scalar.stored_mask(self) -> u64 { @reorder(@value_mask() << @low_bit) }
+
+inline fn Scalar.value_mask(self) -> u64 { u64.max_value() >> (64 - @width) }
+
+// Converts a word between little-endian and this scalar's order.
+inline fn Scalar.reorder(self, word: u64) -> u64 {
   if @order is :big { word.swap_bytes() >> (64 - 8 * @size) } else { word }
 }
 
@@ -40,7 +59,7 @@ pub inline fn Scalar.differs(self, a: u64, b: u64) -> Bool {
 }
 
 pub fn Scalar.integer(self, bits: u64) -> i128 {
-  unused = 64 - 8 * @size
+  unused = 64 - @width
   match @encoding {
     :signed => Int.wrap(bits <<% unused) >> unused
     :flag => Int(bits != 0)

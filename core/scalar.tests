@@ -1,5 +1,5 @@
 fn decoded(encoding: Encoding, order: ByteOrder, bytes: List<u8>) -> Value {
-  scalar = Scalar { encoding, size: bytes.size, order }
+  scalar = Scalar { encoding, size: bytes.size, order, low_bit: 0, width: 8 * bytes.size }
   scalar.decode(scalar.load(bytes, 0))
 }
 

@@ -93,7 +93,8 @@ fn Walk.visit_each(edit self, node: Node, shift: Size, route: Route, children: S
 
 // Visits those of the given children that may have changed.
 fn Walk.visit_children(edit self, node: Node, shift: Size, route: Route, children: Span) {
-  if node.child_controls.any(control => @has_changed(control, shift)) {
+  // The changed bytes can't say which bit field changed, or which child a control has affected.
+  if node.has_bit_fields or node.child_controls.any(control => @has_changed(control, shift)) {
     @visit_each(node, shift, route, children)
     return
   }
