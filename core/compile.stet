@@ -46,6 +46,8 @@ fn compile_at(layout: Layout, site: Site) -> Node fails LayoutError {
     :f32 => compile_scalar(:float32, size, site)
     :f64 => compile_scalar(:float64, size, site)
     :flag => compile_scalar(:flag, size, site)
+    :text(_) => site.node(size, :text)
+    :bytes(_) => site.node(size, :bytes)
     :record(_, fields) => compile_record(size, fields, site)
     :bit_fields(_, fields) => compile_bit_fields(size, fields, site)
     :array(length, element) => compile_array(size, length, element, site)

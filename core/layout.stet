@@ -15,6 +15,10 @@ pub type Layout =
   | f64
   // One byte, which is true unless it's 0.
   | flag
+  // Text that ends at its first zero byte, if it has one. The bytes after that are inactive.
+  | text(size: Size)
+  // Bytes that are reported as one value.
+  | bytes(size: Size)
   // Fields may be listed in any order. The bytes that none of them covers are padding.
   | record(size: Size, fields: List<Field>)
   // A word of 1, 2, 4 or 8 bytes. The bits that no field covers are padding.
@@ -37,7 +41,7 @@ pub fn Layout.size(self) -> Size? {
     :u16 | :i16 => 2
     :u32 | :i32 | :f32 => 4
     :u64 | :i64 | :f64 => 8
-    :record(size, _) | :union(_, size, _) => size
+    :text(size) | :bytes(size) | :record(size, _) | :union(_, size, _) => size
     :bit_fields(size, _) => size
     :array(length, element) | :counted(_, length, element) =>
       Size.of(i128(length) * try element.size())

@@ -10,6 +10,8 @@ import ./value { Value }
 
 pub type Kind =
   | scalar(Scalar)
+  | text
+  | bytes
   | record                   // Its children are its fields, in order of offset.
   | array(capacity: Size)    // Its one child stands for every element.
   | union(tags: List<i128>)  // Its children are its alternatives, one for each tag.
@@ -101,7 +103,7 @@ pub inline fn Node.first_child_ending_after(self, shift: Size, offset: Int) -> S
 // Returns the children that are in use. The block has to have passed `check_own_count`.
 pub inline fn Node.active(self, block: [u8], shift: Size) -> Span {
   match @kind {
-    :scalar(_) | :record => Span { start: 0, end: @children.size }
+    :scalar(_) | :text | :bytes | :record => Span { start: 0, end: @children.size }
     :array(capacity) => {
       count = if @control is some(control) { Size(control.read(block, shift)) } else { capacity }
       Span { start: 0, end: count }
@@ -135,9 +137,20 @@ pub fn Node.check_all_counts(self, block: [u8], shift: Size) fails BadCount {
   }
 }
 
+pub fn Node.active_bytes(self, block: [u8], shift: Size) -> [u8] {
+  from block
+
+  bytes = block[@offset + shift..@offset + shift + @size]
+  if @kind is :text { bytes[..bytes.find_or_end(0)] } else { bytes }
+}
+
 pub fn Node.decode(self, block: [u8], shift: Size) -> Value {
   match @kind {
     :scalar(scalar) => scalar.decode(scalar.load(block, @offset + shift))
+    :text | :bytes => {
+      bytes = @active_bytes(block, shift)
+      if @kind is :text and bytes.utf8() is some(text) { :string(text) } else { :bytes(bytes) }
+    }
     :record => :record(@children.map(field => (field.name, field.decode(block, shift))))
     :array(_) => {
       count = @active(block, shift).end

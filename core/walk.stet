@@ -47,6 +47,7 @@ fn Walk.visit(edit self, node: Node, shift: Size, route: Route) fails BadCount {
 
   match node.kind {
     :scalar(scalar) => @visit_scalar(node, scalar, shift, route)
+    :text | :bytes => @visit_string(node, shift, route)
     :record => @visit_children(node, shift, route, node.active(@after, shift))
     :array(_) => @visit_array(node, shift, route)
     :union(_) => @visit_union(node, shift, route)
@@ -76,11 +77,7 @@ fn Walk.visit_union(edit self, node: Node, shift: Size, route: Route) {
   }
 
   node.check_all_counts(@after, shift)
-  for listener in route.listeners {
-    old_value = node.decode(@before, shift)
-    @emit(listener, :replaced, node, shift, old_value, node.decode(@after, shift))
-  }
-
+  @report_whole(:replaced, node, shift, route)
   @announce_inside(node, shift, route, switch_out)
   @announce_inside(node, shift, route, switch_in)
 }
@@ -130,6 +127,18 @@ fn Walk.visit_scalar(edit self, node: Node, scalar: Scalar, shift: Size, route: 
     }
 
     @emit(listener, :changed, node, shift, scalar.decode(reported), scalar.decode(new_bits))
+  }
+}
+
+fn Walk.visit_string(edit self, node: Node, shift: Size, route: Route) {
+  if node.active_bytes(@before, shift) != node.active_bytes(@after, shift) {
+    @report_whole(:changed, node, shift, route)
+  }
+}
+
+fn Walk.report_whole(edit self, kind: EventKind, node: Node, shift: Size, route: Route) {
+  for listener in route.listeners {
+    @emit(listener, kind, node, shift, node.decode(@before, shift), node.decode(@after, shift))
   }
 }
 
