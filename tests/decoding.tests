@@ -1,0 +1,18 @@
+import fieldwatch { BadCount, Watcher }
+import ./plain_decoder { decode }
+import ./random_layouts { Generator, size_of }
+
+test "a block of any layout is read as the plain decoder reads it" (seed: u32) {
+  var generator = Generator(seed)
+  layout = generator.record(4, [])
+  var block = List.filled(size_of(layout), u8(0))
+  for _ in 0..10 {
+    generator.disturb(edit block)
+    expected = decode(layout, block, false, Map()) catch _ {
+      expect Watcher(layout, block) fails BadCount { .. }
+      return
+    }
+
+    expect "{Watcher(layout, block).read("")[0].value}" == "{expected}"
+  }
+}

@@ -1,0 +1,105 @@
+// Decodes a whole block straight from its layout, a bit at a time, with none of the package's code.
+
+import fieldwatch { Bits, Layout, Value }
+
+pub data CountDoesNotFit {}
+
+// `known` has the integers of the records around this part, by their dotted names.
+pub fn decode(layout: Layout, bytes: [u8], is_big: Bool, known: Map<Text, i128>) -> Value
+    fails CountDoesNotFit {
+  match layout {
+    :u8 => number(bytes[..1], is_big, 0, :unsigned(8))
+    :u16 => number(bytes[..2], is_big, 0, :unsigned(16))
+    :u32 => number(bytes[..4], is_big, 0, :unsigned(32))
+    :u64 => number(bytes[..8], is_big, 0, :unsigned(64))
+    :i8 => number(bytes[..1], is_big, 0, :signed(8))
+    :i16 => number(bytes[..2], is_big, 0, :signed(16))
+    :i32 => number(bytes[..4], is_big, 0, :signed(32))
+    :i64 => number(bytes[..8], is_big, 0, :signed(64))
+    :f32 => :float(F64(F32.from_bits(u32(unsigned(bytes[..4], is_big, 0, 32)))))
+    :f64 => :float(F64.from_bits(u64(unsigned(bytes[..8], is_big, 0, 64))))
+    :flag => :flag(bytes[0] != 0)
+    :bytes(size) => :bytes(bytes[..size])
+    :text(size) => {
+      used = bytes[..size].cut(0).0
+      if used.utf8() is some(text) { :string(text) } else { :bytes(used) }
+    }
+    :bit_fields(size, fields) => {
+      sorted = fields.sorted_by(field => field.low_bit)
+      :record(
+        sorted.map(field => (field.name, number(bytes[..size], is_big, field.low_bit, field.bits)))
+      )
+    }
+    :record(_, fields) => {
+      var inner = copy known
+      add_integers(layout, "", bytes, is_big, edit inner)
+      sorted = fields.sorted_by(field => field.offset)
+      :record(
+        sorted.map(
+          field => (field.name, decode(field.layout, bytes[field.offset..], is_big, inner))
+        )
+      )
+    }
+    :array(length, element) => {
+      stride = element.size() else panic("the layout was accepted")
+      :array(List.filled_by(length, i => decode(element, bytes[i * stride..], is_big, known)))
+    }
+    :counted(count, capacity, element) => {
+      if not 0 <= known[count] <= capacity { fail CountDoesNotFit {} }
+      decode(:array(Size(known[count]), element), bytes, is_big, known)
+    }
+    :union(tag, _, alternatives) => {
+      chosen =
+        alternatives.first_where(one => one.tag == known[tag]) else return :unknown_tag(known[tag])
+      :alternative(chosen.name, decode(chosen.layout, bytes, is_big, known))
+    }
+    :big_endian(inner) => decode(inner, bytes, true, known)
+    :little_endian(inner) => decode(inner, bytes, false, known)
+  }
+}
+
+fn add_integers(layout: Layout, name: Str, bytes: [u8], is_big: Bool, edit known: Map<Text, i128>) {
+  prefix = if name.is_empty() { "" } else { "{name}." }
+  match layout {
+    :array(_, _) | :counted(_, _, _) | :union(_, _, _) => {}
+    :big_endian(inner) => add_integers(inner, name, bytes, true, edit known)
+    :little_endian(inner) => add_integers(inner, name, bytes, false, edit known)
+    :record(_, fields) => for field in fields {
+      add_integers(field.layout, prefix + field.name, bytes[field.offset..], is_big, edit known)
+    }
+    :bit_fields(size, fields) => for field in fields {
+      add_integer(
+        prefix + field.name,
+        number(bytes[..size], is_big, field.low_bit, field.bits),
+        edit known,
+      )
+    }
+    else => add_integer(name, decode(layout, bytes, is_big, Map()), edit known)
+  }
+}
+
+fn add_integer(name: Str, value: Value, edit known: Map<Text, i128>) {
+  if value is :int(integer) { known[name] = integer }
+  if value is :flag(is_set) { known[name] = Int(is_set) }
+}
+
+fn number(word: [u8], is_big: Bool, low_bit: Int, bits: Bits) -> Value {
+  match bits {
+    :flag => :flag(unsigned(word, is_big, low_bit, 1) == 1)
+    :unsigned(width) => :int(unsigned(word, is_big, low_bit, width))
+    :signed(width) => {
+      sign = unsigned(word, is_big, low_bit + width - 1, 1)
+      :int(unsigned(word, is_big, low_bit, width) - (sign << width))
+    }
+  }
+}
+
+fn unsigned(word: [u8], is_big: Bool, low_bit: Int, width: Int) -> i128 {
+  var total: i128 = 0
+  for bit in reverse low_bit..low_bit + width {
+    byte = word[if is_big { word.size - 1 - bit / 8 } else { bit / 8 }]
+    total = 2 * total + ((byte >> (bit % 8)) & 1)
+  }
+
+  total
+}
