@@ -145,6 +145,8 @@ pub fn Node.active_bytes(self, block: [u8], shift: Size) -> [u8] {
 }
 
 pub fn Node.decode(self, block: [u8], shift: Size) -> Value {
+  require @offset + shift + @size <= block.size
+
   match @kind {
     :scalar(scalar) => scalar.decode(scalar.load(block, @offset + shift))
     :text | :bytes => {

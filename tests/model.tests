@@ -1,0 +1,199 @@
+// Compares a watcher with a model that decodes both blocks whole and compares the values. The model
+// knows nothing of words, offsets or routes.
+
+import fieldwatch { BadCount, Subscription, Value, Watcher }
+import random
+import ./plain_decoder { decode }
+import ./random_layouts { Generator, size_of }
+
+// In a path, each range has one element.
+type Step = member(Text) | range(Int, Int)
+type Part { path: List<Step>, value: Value }
+type Difference { kind: Text, path: List<Step>, was: Value, now: Value }
+
+// `told` has the last value that the subscriber was given for each path.
+type Subscriber {
+  id: Subscription,
+  selector: List<Step>,
+  threshold: Int,
+  told: Map<List<Step>, Value>,
+}
+
+fn spell(path: [Step]) -> Text {
+  text = path
+    .map(step => match step {
+      :member(name) => ".{name}"
+      :range(start, end) => if end == start + 1 { "[{start}]" } else { "[{start}..{end}]" }
+    })
+    .join("")
+
+  text.trim_prefix(".")
+}
+
+fn Part.children(self) -> List<Part> {
+  match @value {
+    :record(fields) => fields.map(((name, value)) => @child(:member(name), value))
+    :array(values) => List.filled_by(values.size, i => @child(:range(i, i + 1), values[i]))
+    :alternative(name, value) => [@child(:member(name), value)]
+    else => []
+  }
+}
+
+fn Part.child(self, step: Step, value: Value) -> Part { Part { path: @path + [step], value } }
+
+fn Part.with_descendants(self) -> List<Part> {
+  [self] + @children().flat_map(child => child.with_descendants())
+}
+
+fn Subscriber.covers(self, path: [Step]) -> Bool {
+  if @selector.size > path.size { return false }
+  for i, step in @selector {
+    is_inside = step is :range(start, end) and path[i] is :range(index, _) and start <= index < end
+    if step != path[i] and not is_inside { return false }
+  }
+
+  true
+}
+
+fn Subscriber.tell(edit self, part: Part) {
+  for inner in part.with_descendants() { @told[inner.path] = inner.value }
+}
+
+fn tag_of(value: Value) -> Text {
+  match value {
+    :alternative(name, _) => name
+    :unknown_tag(tag) => "{tag}"
+    else => ""
+  }
+}
+
+fn differences(was: Part, now: Part) -> List<Difference> {
+  whole = Difference { kind: "changed", path: now.path, was: was.value, now: now.value }
+  if tag_of(was.value) != tag_of(now.value) { return [Difference { ..whole, kind: "replaced" }] }
+  if was.value is :float(a) and now.value is :float(b) {
+    return if a.bits() == b.bits() { [] } else { [whole] }
+  }
+
+  if now.value is not (:record(_) | :array(_) | :alternative(_, _)) {
+    return if was.value == now.value { [] } else { [whole] }
+  }
+
+  (olds, news) = (was.children(), now.children())
+  var found = List<Difference>()
+  for i in 0..max(olds.size, news.size) {
+    if i >= news.size {
+      found.push(Difference {
+        kind: "removed",
+        path: olds[i].path,
+        was: olds[i].value,
+        now: :inactive,
+      })
+    } else if i >= olds.size {
+      found.push(Difference {
+        kind: "added",
+        path: news[i].path,
+        was: :inactive,
+        now: news[i].value,
+      })
+    } else {
+      found.append(differences(olds[i], news[i]))
+    }
+  }
+
+  found
+}
+
+// The same difference, as it looks from each part inside the old value and then the new one.
+fn Difference.inside(self) -> List<Difference> {
+  gone = Part { path: @path, value: @was }.with_descendants()
+  come = Part { path: @path, value: @now }.with_descendants()
+  gone[1..].map(part => Difference {
+    kind: @kind,
+    path: part.path,
+    was: part.value,
+    now: :inactive,
+  })
+    + come[1..].map(part => Difference {
+      kind: @kind,
+      path: part.path,
+      was: :inactive,
+      now: part.value,
+    })
+}
+
+fn is_near(a: Value, b: Value, threshold: Int) -> Bool {
+  if a is :int(x) and b is :int(y) { return (x - y).abs() < threshold }
+  a is :float(x) and b is :float(y) and (x - y).abs() < F64(threshold)
+}
+
+fn Subscriber.hear(edit self, change: Difference, controls: Set<Text>) -> Text? {
+  is_control = change.path.last() is some(:member(name)) and controls.has(name)
+  was = copy if change.kind == "changed" { @told[change.path] } else { change.was }
+  if not is_control and is_near(was, change.now, @threshold) { return none }
+  @tell(Part { path: change.path, value: change.now })
+  "{@id}: {spell(change.path)} {change.kind}: {was} -> {change.now}"
+}
+
+fn expected_events(
+  edit subscribers: [Subscriber],
+  changes: [Difference],
+  controls: Set<Text>,
+) -> List<Text> {
+  var events = List<Text>()
+  for change in changes {
+    for i, view in [change] + change.inside() {
+      for edit subscriber in subscribers {
+        is_for_it =
+          subscriber.covers(view.path) and (i == 0 or subscriber.selector.size == view.path.size)
+        if is_for_it and subscriber.hear(view, controls) is some(event) { events.push(event) }
+      }
+    }
+  }
+
+  events
+}
+
+// Picks a part that's active now, and widens some of its indexes to ranges.
+fn any_selector(edit rng: random.Rng, root: Part) -> List<Step> {
+  parts = root.with_descendants()
+  if rng.below(5) == 0 { return [] }
+  parts[rng.below(parts.size)].path.map(step => match step {
+    :range(start, end) => Step.range(rng.below(start + 1), end)
+    :member(name) => Step.member(name)
+  })
+}
+
+test "a watcher gives the model's events, in its order" (seed: u32) {
+  var generator = Generator(seed), rng = random.stream(seed, 1)
+  layout = generator.record(2 + rng.below(4), [])
+  var block = List.filled(size_of(layout), u8(0))
+  var watcher = Watcher(layout, block), subscribers = List<Subscriber>()
+  var root = Part { path: [], value: decode(layout, block, false, Map()) }
+
+  for _ in 0..40 {
+    if subscribers.size >= 6 and rng.below(4) == 0 {
+      expect watcher.unsubscribe(subscribers.remove(rng.below(6)).id)
+    }
+
+    if subscribers.size < 6 {
+      (selector, threshold) = (any_selector(edit rng, root), [0, 2, 3, 600][rng.below(4)])
+      id = watcher.subscribe(spell(selector), F64(threshold))
+      var subscriber = Subscriber { id, selector, threshold, told: Map() }
+      subscriber.tell(root)
+      subscribers.push(subscriber)
+    }
+
+    var next = copy block
+    generator.disturb(edit next)
+    value = decode(layout, next, false, Map()) catch _ {
+      expect watcher.update(next) fails BadCount { .. }
+      continue
+    }
+
+    changes = differences(root, Part { path: [], value })
+    expect watcher.update(next).map(event => "{event.subscription}: {event}")
+      == expected_events(edit subscribers, changes, generator.controls_used)
+
+    (block, root) = (next, Part { path: [], value })
+  }
+}
