@@ -32,6 +32,8 @@ fn Site.element(self, stride: Size) -> Site {
   Site { ..self, name: "", template: @template + [Step.element(stride)] }
 }
 
+fn Site.with_order(self, order: ByteOrder) -> Site { Site { ..self, order } }
+
 fn Site.node(self, size: Size, take kind: Kind) -> Node {
   Node { name: @name, template: Frozen.of(@template), offset: @offset, size, kind }
 }
@@ -57,8 +59,8 @@ fn compile_at(layout: Layout, site: Site) -> Node fails LayoutError {
     :union(tag, _, alternatives) => {
       Node { ..compile_union(size, alternatives, site), control_name: tag }
     }
-    :big_endian(inner) => compile_at(inner, Site { ..site, order: :big })
-    :little_endian(inner) => compile_at(inner, Site { ..site, order: :little })
+    :big_endian(inner) => compile_at(inner, site.with_order(:big))
+    :little_endian(inner) => compile_at(inner, site.with_order(:little))
   }
 }
 

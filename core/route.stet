@@ -25,6 +25,7 @@ fn build_level(selections: [[Span]], members: [Size], depth: Size) -> Route {
   Route {
     listeners: members.filter(member => selections[member].size <= depth),
     direct_listeners: members.filter(member => selections[member].size == depth),
+    // allow(may-not-terminate): It goes no deeper than the longest selection.
     branches: build_branches(selections, members, depth),
   }
 }
