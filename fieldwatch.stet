@@ -55,7 +55,7 @@ pub type Watcher {
   root: Node,
   block: List<u8>,  // The last one that was accepted.
   subscribers: Subscribers,
-}
+} where block.size == root.size
 
 pub fn Watcher.new(description: Layout, first_block: [u8]) -> Watcher
     fails LayoutError | WrongSize | BadCount {
@@ -92,6 +92,14 @@ pub fn Watcher.unsubscribe(edit self, subscription: Subscription) -> Bool {
 // Compares a block with the last one. The events are in order of position in the block, and those
 // for one path are in order of subscription.
 pub fn Watcher.update(edit self, block: [u8]) -> List<Event> fails WrongSize | BadCount {
+  claim if block.size != @root.size { fails }
+  claim if fails { @block == old @block }
+  claim if fails {
+    identical(@subscribers.current(), (old self).subscribers.current())
+  }
+
+  tested claim if succeeds { @block == block }
+
   check_size(@root, block)
   @subscribers.refresh_route()
   lines = changes.compare(@block, block)

@@ -59,6 +59,11 @@ pub inline fn Scalar.differs(self, a: u64, b: u64) -> Bool {
 }
 
 pub fn Scalar.integer(self, bits: u64) -> i128 {
+  claim if @encoding is :unsigned { result == bits }
+  claim if @encoding is :signed and bits < 1 << @width {
+    result == if bits < 1 << (@width - 1) { bits } else { bits - (1 << @width) }
+  }
+
   unused = 64 - @width
   match @encoding {
     :signed => Int.wrap(bits <<% unused) >> unused

@@ -42,7 +42,14 @@ pub fn Subscribers.remove(edit self, id: Subscription) -> Bool {
   true
 }
 
+// Those who haven't left, with their baselines.
+pub spec fn Subscribers.current(self) -> [Subscriber] {
+  @list.filter(subscriber => not subscriber.has_left)
+}
+
 pub fn Subscribers.refresh_route(edit self) {
+  claim identical(@current(), (old self).current())
+
   if not @is_route_stale { return }
   @list.retain(subscriber => not subscriber.has_left)
   @route = routes.build(@list.map(subscriber => subscriber.steps[..]))

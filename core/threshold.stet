@@ -29,6 +29,15 @@ fn whole_distance(amount: F64) -> i128 {
 }
 
 pub inline fn Threshold.is_reached(self, scalar: Scalar, reported: u64, current: u64) -> Bool {
+  claim if scalar.decode(reported) is :int(was) and scalar.decode(current) is :int(now) {
+    result == (now >= was + @for_integers or now <= was - @for_integers)
+  }
+
+  // No threshold hides a sensor that fails or recovers.
+  claim if scalar.decode(reported) is :float(was) and scalar.decode(current) is :float(now) {
+    if was.is_finite() != now.is_finite() { result }
+  }
+
   match scalar.encoding {
     :unsigned | :signed =>
       (scalar.integer(current) - scalar.integer(reported)).abs() >= @for_integers
