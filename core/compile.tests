@@ -35,3 +35,8 @@ test "an array's size has to make sense" {
   expect refusal(:array(1 << 40, :array(1 << 40, :u8)))
     == "the layout is larger than any block can be"
 }
+
+test "offsets that add up to more than any block are refused" {
+  inner = Layout.record(1, [Field("b", 1 << 56, :u8)])
+  expect refusal(:record(1, [Field("a", 1 << 56, inner)])) == "a.b doesn't fit in its parent"
+}

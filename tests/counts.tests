@@ -59,3 +59,14 @@ test "a count has to name an integer outside the array" {
     problem: :bad_reference,
   }
 }
+
+test "the nearest field of that name is the count" {
+  layout = Layout.record(6, [Field("n", 0, :u8), Field("queue", 1, queue())])
+  expect Watcher(layout, [1, 0, 0, 0, 0, 2]).read("queue.jobs[..]").size == 2
+}
+
+test "an array with no room still has its count checked" {
+  layout = Layout.record(1, [Field("n", 0, :u8), Field("items", 1, :counted("n", 0, :u8))])
+  var watcher = watching(layout, [0], "items[..]", 1.0)
+  expect watcher.update([1]) fails BadCount { count: 1, capacity: 0, .. }
+}

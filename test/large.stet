@@ -1,0 +1,54 @@
+// Runs the sizes that the generated tests never reach. A step that's quadratic would take minutes.
+
+import fieldwatch { Alternative, Field, Layout, Watcher }
+
+data Mismatch { expected: Text, actual: Text }
+
+fn check(edit watcher: Watcher, block: [u8], expected: Str) {
+  actual = watcher.update(block).map(event => "{event}").join("; ")
+  if actual != expected { fail Mismatch { expected, actual } }
+}
+
+// A block of 64 MB.
+fn long_array() {
+  capacity = 4_000_000
+  sample = Layout.record(16, [Field("level", 8, :u32)])
+  var block = List.filled(4 + 16 * capacity, u8(0))
+  block.store_le32(0, u32(capacity - 1))
+  fields = [Field("n", 0, :u32), Field("log", 4, :counted("n", capacity, sample))]
+  var watcher = Watcher(:record(block.size, fields), block)
+  _ = watcher.subscribe("log[..].level", threshold: 2.0)
+
+  for i in 0..capacity { block[4 + 16 * i + 8] = 1 }
+  check(edit watcher, block, "")
+
+  block.store_le32(0, u32(capacity))
+  block[block.size - 24] = 2
+  check(
+    edit watcher,
+    block,
+    "log[3999998].level changed: 0 -> 2; log[3999999].level added: inactive -> 1",
+  )
+}
+
+// A record of 100,000 fields, with a subscription for each of its unions.
+fn wide_record() {
+  unions = 50_000
+  var fields = List<Field>()
+  for i in 0..unions {
+    fields.push(Field("tag{i}", 2 * i, :u8))
+    fields.push(Field("mode{i}", 2 * i + 1, :union("tag{i}", 1, [Alternative(1, "on", :u8)])))
+  }
+
+  var block = List.filled(2 * unions, u8(0))
+  var watcher = Watcher(:record(block.size, fields), block)
+  for i in 0..unions { _ = watcher.subscribe("mode{i}") }
+
+  block[2 * 43_210] = 1
+  check(edit watcher, block, "mode43210 replaced: unknown tag 0 -> on(0)")
+}
+
+fn main() {
+  long_array()
+  wide_record()
+}
