@@ -9,38 +9,38 @@ import ./core/event
 import ./core/layout
 import ./core/node { Node }
 import ./core/path
+import ./core/scalar
 import ./core/selector as selectors
 import ./core/subscribers { Filter, Subscribers }
 import ./core/threshold as thresholds { Threshold }
 import ./core/value
 import ./core/walk
-import ./core/scalar
 
-pub type BitCount = scalar.BitCount
-
-pub type BitNumber = scalar.BitNumber
-
-pub type ScalarSize = scalar.ScalarSize
-
+// Describing a block.
 pub type Layout = layout.Layout
 pub type Field = layout.Field
+pub type Alternative = layout.Alternative
 pub type BitField = layout.BitField
 pub type Bits = layout.Bits
-pub type Alternative = layout.Alternative
-pub type LayoutError = layout.LayoutError
-pub type LayoutProblem = layout.LayoutProblem
-pub type BadCount = node.BadCount
+pub type BitCount = scalar.BitCount
+pub type BitNumber = scalar.BitNumber
+pub type ScalarSize = scalar.ScalarSize
 
-pub type FieldPath = path.FieldPath
-pub type Value = value.Value
-pub type Reading = selectors.Reading
-pub type SelectorError = selectors.SelectorError
-pub type SelectorProblem = selectors.SelectorProblem
-
+// What a watcher returns.
 pub type Subscription = event.Subscription
 pub type Event = event.Event
 pub type EventKind = event.EventKind
+pub type Reading = selectors.Reading
+pub type FieldPath = path.FieldPath
+pub type Value = value.Value
+
+// Failures.
+pub type LayoutError = layout.LayoutError
+pub type LayoutProblem = layout.LayoutProblem
+pub type SelectorError = selectors.SelectorError
+pub type SelectorProblem = selectors.SelectorProblem
 pub type BadThreshold = thresholds.BadThreshold
+pub type BadCount = node.BadCount
 
 // A block has to be exactly as large as its layout.
 pub data WrongSize { expected: Size, actual: Size }
@@ -57,6 +57,7 @@ pub type Watcher {
   subscribers: Subscribers,
 } where block.size == root.size
 
+// The first block gives no events. It's what the first update is compared with.
 pub fn Watcher.new(description: Layout, first_block: [u8]) -> Watcher
     fails LayoutError | WrongSize | BadCount {
   root = compile(description)
@@ -90,7 +91,7 @@ pub fn Watcher.unsubscribe(edit self, subscription: Subscription) -> Bool {
 }
 
 // Compares a block with the last one. The events are in order of position in the block, and those
-// for one path are in order of subscription.
+// for one path are in order of subscription. A block that's refused is as if it never came.
 pub fn Watcher.update(edit self, block: [u8]) -> List<Event> fails WrongSize | BadCount {
   claim if block.size != @root.size { fails }
   claim if fails { @block == old @block }
