@@ -81,8 +81,8 @@ pub fn Watcher.subscribe(edit self, selector: Str, threshold: F64 = 0.0) -> Subs
     fails SelectorError | BadThreshold {
   steps = selectors.resolve(@root, selector)
   filter = Threshold.of(threshold)
-    .map(checked => Filter { threshold: checked, baseline: Baseline(@root, steps, @block) })
-  @subscribers.add(steps, filter)
+    .map(checked => Box.of(Filter { threshold: checked, baseline: Baseline(@root, steps, @block) }))
+  @subscribers.add(@root, steps, filter)
 }
 
 // Returns false if the subscription had already ended.
@@ -95,14 +95,14 @@ pub fn Watcher.unsubscribe(edit self, subscription: Subscription) -> Bool {
 pub fn Watcher.update(edit self, block: [u8]) -> List<Event> fails WrongSize | BadCount {
   claim if block.size != @root.size { fails }
   claim if fails { @block == old @block }
-  claim if fails {
+  tested claim if fails {
     identical(@subscribers.current(), (old self).subscribers.current())
   }
 
   tested claim if succeeds { @block == block }
 
   check_size(@root, block)
-  @subscribers.refresh_route()
+  @subscribers.refresh_indexes()
   lines = changes.compare(@block, block)
   (events, receipts) = walk.find_events(@root, @subscribers, @block, block, lines)
   @subscribers.move_baselines(receipts, block)

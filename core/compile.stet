@@ -2,7 +2,7 @@
 
 import ./layout { Alternative, BitField, Field, Layout, LayoutError, LayoutProblem }
 import ./link { link }
-import ./node { Kind, Node }
+import ./node { Kind, Node, NodeId }
 import ./path { Step, spell }
 import ./scalar { ByteOrder, Encoding, Scalar, ScalarSize }
 
@@ -38,7 +38,10 @@ fn Site.node(self, size: Size, take kind: Kind) -> Node {
   Node { name: @name, template: Frozen.of(@template), offset: @offset, size, kind }
 }
 
-pub fn compile(layout: Layout) -> Node fails LayoutError { link(compile_at(layout, Site {}), []) }
+pub fn compile(layout: Layout) -> Node fails LayoutError {
+  var next_id: NodeId = 0
+  link(compile_at(layout, Site {}), [], edit next_id)
+}
 
 fn compile_at(layout: Layout, site: Site) -> Node fails LayoutError {
   size = layout.size() else fail site.error(:too_large)

@@ -2,14 +2,16 @@
 // later in the block than the part that depends on it.
 
 import ./layout { LayoutError }
-import ./node { Control, Node }
+import ./node { Control, Node, NodeId }
 import ./path { spell }
 
-// Returns the node with its controls filled in. Its ancestors are listed from the root down.
-pub fn link(node: Node, ancestors: [read Node]) -> Node fails LayoutError {
+// Returns the node with its id and controls filled in. Its ancestors are listed from the root down.
+pub fn link(node: Node, ancestors: [read Node], edit next_id: NodeId) -> Node fails LayoutError {
+  id = next_id
+  next_id += 1
   var lineage = ancestors.list()
   lineage.push(node)
-  children = node.children.map(child => link(child, lineage))
+  children = node.children.map(child => link(child, lineage, edit next_id))
 
   control = if node.control_name is some(name) { find_control(name, ancestors) } else { none }
   if node.control_name is not none and control is none {
@@ -24,7 +26,7 @@ pub fn link(node: Node, ancestors: [read Node]) -> Node fails LayoutError {
 
   is_counted = node.kind is :array(_) and control is not none
   has_counts = is_counted or children.any(child => child.has_counts)
-  var linked = Node { ..node, children, control, child_controls, has_counts }
+  var linked = Node { ..node, id, children, control, child_controls, has_counts }
   for inner in child_controls {
     if inner.scope_depth == ancestors.size { mark_as_control(edit linked, inner.descent) }
   }

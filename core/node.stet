@@ -16,6 +16,9 @@ pub type Kind =
   | array(capacity: Size)    // Its one child stands for every element.
   | union(tags: List<i128>)  // Its children are its alternatives, one for each tag.
 
+// Nodes are numbered from 0, each before its children.
+pub type NodeId = u32
+
 pub data Node {
   name: Text,
   template: Frozen<List<Step>>,
@@ -28,6 +31,7 @@ pub data Node {
   control_name: Text? = none,
 
   // The rest are filled in by link.stet.
+  id: NodeId = 0,
   control: Control? = none,
   // The controls that can change what's active in a child without changing any of its bytes.
   child_controls: List<Control> = [],
@@ -82,6 +86,11 @@ pub fn Node.extent(self, shift: Size) -> Extent {
   }
 
   Extent { offset: @offset + shift, size: @size, mask }
+}
+
+// Returns the highest id in this subtree.
+pub fn Node.last_id(self) -> NodeId {
+  if @children.last() is some(child) { child.last_id() } else { @id }
 }
 
 pub fn Node.path(self, shift: Size) -> FieldPath { path.instance(@template, shift) }

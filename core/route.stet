@@ -1,9 +1,11 @@
-// Says who watches each part of a block. All the selectors are merged into one tree, so finding the
-// subscribers for a change takes a binary search at each level, however many of them there are.
+// Says who watches each part of a block. The selectors that aren't singles are merged into one
+// tree, so finding the subscribers for a change takes a binary search at each level, however many
+// of them there are.
 
 import ./node { Span }
 
-// Subscribers are known by their positions in the list that the route was built from.
+pub data Selection { listener: Size, steps: List<Span> }
+
 pub data Route {
   // Those who selected this part or one around it, in order.
   listeners: List<Size>,
@@ -17,32 +19,37 @@ pub data Branch { children: Span, route: Route }
 
 const past_every_child: Size = 1 << 56
 
-pub fn build(selections: [[Span]]) -> Route {
-  build_level(selections, List.filled_by(selections.size, position => position), 0)
+// The selections have to be in order of listener.
+pub fn build(selections: [Selection]) -> Route {
+  var members = List<read Selection>()
+  for selection in selections { members.push(selection) }
+  build_level(members, 0)
 }
 
-fn build_level(selections: [[Span]], members: [Size], depth: Size) -> Route {
-  Route {
-    listeners: members.filter(member => selections[member].size <= depth),
-    direct_listeners: members.filter(member => selections[member].size == depth),
-    // allow(may-not-terminate): It goes no deeper than the longest selection.
-    branches: build_branches(selections, members, depth),
+fn build_level(members: [read Selection], depth: Size) -> Route {
+  var listeners = List<Size>(), direct_listeners = List<Size>()
+  for member in members {
+    if member.steps.size <= depth { listeners.push(member.listener) }
+    if member.steps.size == depth { direct_listeners.push(member.listener) }
   }
+
+  // allow(may-not-terminate): It goes no deeper than the longest selection.
+  Route { listeners, direct_listeners, branches: build_branches(members, depth) }
 }
 
 // Cuts the children wherever a member's range starts or ends, so that all the children in one piece
 // are watched by the same members.
-fn build_branches(selections: [[Span]], members: [Size], depth: Size) -> List<Branch> {
-  if members.all(member => selections[member].size <= depth) { return [] }
+fn build_branches(members: [read Selection], depth: Size) -> List<Branch> {
+  if members.all(member => member.steps.size <= depth) { return [] }
 
   everything = Span { start: 0, end: past_every_child }
-  spans = members.map(member => selections[member].get(depth) else everything)
+  spans = members.map(member => member.steps.get(depth) else everything)
   var cuts: List<Size> = [everything.start, everything.end]
   for span in spans { cuts.extend([span.start, span.end]) }
   cuts.sort()
   cuts.dedup()
 
-  var pieces = List.filled(cuts.size - 1, List<Size>())
+  var pieces = List.filled(cuts.size - 1, List<read Selection>())
   for i, span in spans {
     first = cuts.partition_point(cut => cut < span.start)
     for piece in first..cuts.partition_point(cut => cut < span.end) {
@@ -52,7 +59,7 @@ fn build_branches(selections: [[Span]], members: [Size], depth: Size) -> List<Br
 
   List.filled_by(pieces.size, piece => Branch {
     children: Span { start: cuts[piece], end: cuts[piece + 1] },
-    route: build_level(selections, pieces[piece], depth + 1),
+    route: build_level(pieces[piece], depth + 1),
   })
 }
 

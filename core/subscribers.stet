@@ -1,12 +1,18 @@
-// A watcher's subscribers, and the route to them.
+// A watcher's subscribers, and the indexes that say who watches each part.
 
 import ./baseline { Baseline }
 import ./event { Subscription }
-import ./node { Extent, Span }
-import ./route as routes { Route }
+import ./node { Extent, Node, Span }
+import ./route as routes { Route, Selection }
+import ./singles { Singles }
 import ./threshold { Threshold }
 
-pub data Subscriber { id: Subscription, steps: List<Span>, filter: Filter?, has_left: Bool = false }
+pub data Subscriber {
+  id: Subscription,
+  filter: Box<Filter>?,
+  is_routed: Bool,  // Whether it's in the route, and not among the singles.
+  has_left: Bool = false,
+}
 
 // A subscriber with no threshold needs no baseline, as it was told of everything in the last block.
 pub data Filter { threshold: Threshold, baseline: Baseline }
@@ -14,22 +20,40 @@ pub data Filter { threshold: Threshold, baseline: Baseline }
 // Says that a part was reported to the subscriber at this position.
 pub data Receipt { listener: Size, extent: Extent }
 
-// The route is rebuilt just before it's next needed, so that many calls of `add` or `remove` in a
-// row cost one rebuild. Those who have left stay in the list until then.
+// The indexes know each subscriber by its position in the list, and call that a *listener*. They're
+// brought up to date just before they're next needed, so that many calls of `add` or `remove` in a
+// row cost one rebuild. Those who have left stay in the list, and among the singles, until they
+// outnumber the rest.
 pub type Subscribers {
-  pub readonly list: List<Subscriber>,  // In order of id.
+  pub readonly list: List<Subscriber> = [],  // In order of id.
+  pub readonly singles: Singles,
   pub readonly route: Route,
+  selections: List<Selection> = [],  // What the route is built from.
   is_route_stale: Bool = false,
+  left_count: Size = 0,
   next_id: Subscription = 0,
 }
 
-pub fn Subscribers.new() -> Subscribers { Subscribers { list: [], route: routes.build([]) } }
+pub fn Subscribers.new() -> Subscribers {
+  Subscribers { singles: Singles(), route: routes.build([]) }
+}
 
-pub fn Subscribers.add(edit self, take steps: List<Span>, take filter: Filter?) -> Subscription {
+pub fn Subscribers.add(
+  edit self,
+  root: Node,
+  take steps: List<Span>,
+  take filter: Box<Filter>?,
+) -> Subscription {
   id = @next_id
   @next_id += 1
-  @list.push(Subscriber { id, steps, filter })
-  @is_route_stale = true
+  listener = @list.size
+  is_routed = not @singles.add(root, steps, listener)
+  if is_routed {
+    @selections.push(Selection { listener, steps })
+    @is_route_stale = true
+  }
+
+  @list.push(Subscriber { id, filter, is_routed })
   id
 }
 
@@ -38,7 +62,9 @@ pub fn Subscribers.remove(edit self, id: Subscription) -> Bool {
   edit found = @list.get(position) else return false
   if found.id != id or found.has_left { return false }
   found.has_left = true
-  @is_route_stale = true
+  found.filter = none
+  if found.is_routed { @is_route_stale = true }
+  @left_count += 1
   true
 }
 
@@ -47,13 +73,38 @@ pub spec fn Subscribers.current(self) -> [Subscriber] {
   @list.filter(subscriber => not subscriber.has_left)
 }
 
-pub fn Subscribers.refresh_route(edit self) {
-  claim identical(@current(), (old self).current())
+pub fn Subscribers.refresh_indexes(edit self) {
+  tested claim identical(@current(), (old self).current())
 
-  if not @is_route_stale { return }
+  if @is_route_stale {
+    @selections.retain(selection => not @list[selection.listener].has_left)
+  }
+
+  if 2 * @left_count > @list.size { @drop_those_who_left() }
+  @singles.sort()
+  if @is_route_stale {
+    @route = routes.build(@selections)
+    @is_route_stale = false
+  }
+}
+
+fn Subscribers.drop_those_who_left(edit self) {
+  tested claim identical(@current(), (old self).current())
+
+  var positions = List<Size?>(), staying: Size = 0
+  for subscriber in @list {
+    positions.push(if subscriber.has_left { none } else { staying })
+    staying += Int(not subscriber.has_left)
+  }
+
+  @singles.renumber(positions)
+  for edit selection in @selections {
+    selection.listener = positions[selection.listener] else panic("those who left were dropped")
+  }
+
   @list.retain(subscriber => not subscriber.has_left)
-  @route = routes.build(@list.map(subscriber => subscriber.steps[..]))
-  @is_route_stale = false
+  @left_count = 0
+  @is_route_stale = true
 }
 
 pub fn Subscribers.move_baselines(edit self, receipts: [Receipt], block: [u8]) {

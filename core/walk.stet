@@ -4,8 +4,9 @@
 import ./changes { ChangedLine, Cursor }
 import ./event { Event, EventKind }
 import ./node { BadCount, Control, Node, Span }
-import ./route { Branch, Route }
+import ./route { Route }
 import ./scalar { Scalar }
+import ./singles { Single, Singles }
 import ./subscribers { Receipt, Subscriber, Subscribers }
 import ./value { Value }
 
@@ -13,9 +14,18 @@ type Walk {
   before: [u8],
   after: [u8],
   subscribers: [Subscriber],
+  singles: read Singles,
   cursor: Cursor,
   events: List<Event> = [],
   receipts: List<Receipt> = [],
+}
+
+// Who watches a part: those that the route leads to, and those whose single is the part or is
+// around it.
+type Audience { route: read Route, singles: [Single] }
+
+inline fn Audience.child(self, index: Size) -> Audience {
+  Audience { route: @route.child(index), singles: @singles }
 }
 
 // Why a part became active or inactive, and which of those it did.
@@ -30,69 +40,115 @@ const switch_in = Transition { kind: :replaced, is_arriving: true }
 // mean that nothing was reported after all.
 pub fn find_events(
   root: Node,
-  audience: Subscribers,
+  subscribers: Subscribers,
   before: [u8],
   after: [u8],
   lines: [ChangedLine],
 ) -> (List<Event>, List<Receipt>) {
-  var walk = Walk { before, after, subscribers: audience.list, cursor: Cursor(lines) }
-  walk.visit(root, 0, audience.route)
+  var walk = Walk {
+    before,
+    after,
+    subscribers: subscribers.list,
+    singles: subscribers.singles,
+    cursor: Cursor(lines),
+  }
+
+  walk.visit(root, 0, Audience { route: subscribers.route, singles: [] })
   (take walk.events, take walk.receipts)
 }
 
-// Visits a part that's active in both blocks.
-fn Walk.visit(edit self, node: Node, shift: Size, route: Route) fails BadCount {
-  // Counts are checked even where nobody watches, since someone may subscribe or read there later.
-  if not route.is_watched() and not node.has_counts { return }
+// Calls `visit` with the audience and the node's own singles, which are all that it lacks.
+inline fn with_singles<E>(audience: Audience, own: [Single], visit: fn(Audience) fails E) fails E {
+  var merged = List<Single>()
+  if not own.is_empty() and not audience.singles.is_empty() {
+    merged = (audience.singles.list() + own).sorted_by(single => single.listener)
+  }
 
-  match node.kind {
-    :scalar(scalar) => @visit_scalar(node, scalar, shift, route)
-    :text | :bytes => @visit_string(node, shift, route)
-    :record => @visit_children(node, shift, route, node.active(@after, shift))
-    :array(_) => @visit_array(node, shift, route)
-    :union(_) => @visit_union(node, shift, route)
+  singles = if own.is_empty() {
+    audience.singles
+  } else if merged.is_empty() {
+    own
+  } else {
+    merged[..]
+  }
+
+  visit(Audience { route: audience.route, singles })
+}
+
+// Calls `tell` for each listener in either list, in order, unless it has left.
+inline fn each_listener(
+  subscribers: [Subscriber],
+  routed: [Size],
+  singles: [Single],
+  tell: fn(Size),
+) {
+  var i = 0, j = 0
+  while i < routed.size or j < singles.size {
+    is_routed = j == singles.size or (i < routed.size and routed[i] < singles[j].listener)
+    listener = if is_routed { routed[i] } else { singles[j].listener }
+    if is_routed { i += 1 } else { j += 1 }
+    if not subscribers[listener].has_left { tell(listener) }
   }
 }
 
-fn Walk.visit_array(edit self, node: Node, shift: Size, route: Route) {
+// Visits a part that's active in both blocks. The audience doesn't have the part's own singles yet.
+fn Walk.visit(edit self, node: Node, shift: Size, outer: Audience) fails BadCount {
+  // Counts are checked even where nobody watches, since someone may subscribe or read there later.
+  is_watched =
+    outer.route.is_watched() or not outer.singles.is_empty() or @singles.may_be_within(node)
+  if not is_watched and not node.has_counts { return }
+
+  with_singles(outer, @singles.at(node, shift), audience => match node.kind {
+    :scalar(scalar) => @visit_scalar(node, scalar, shift, audience)
+    :text | :bytes => @visit_string(node, shift, audience)
+    :record => @visit_children(node, shift, audience, node.active(@after, shift))
+    :array(_) => @visit_array(node, shift, audience)
+    :union(_) => @visit_union(node, shift, audience)
+  })
+}
+
+fn Walk.visit_array(edit self, node: Node, shift: Size, audience: Audience) {
   node.check_own_count(@after, shift)
   old_count = node.active(@before, shift).end
   new_count = node.active(@after, shift).end
-  @visit_children(node, shift, route, Span { start: 0, end: min(old_count, new_count) })
+  @visit_children(node, shift, audience, Span { start: 0, end: min(old_count, new_count) })
 
   transition = if new_count > old_count { addition } else { removal }
   element = node.child(0)
   for index in min(old_count, new_count)..max(old_count, new_count) {
     element_shift = node.child_shift(shift, index)
     if transition.is_arriving { element.check_all_counts(@after, element_shift) }
-    element_route = route.child(index)
-    @announce(element, element_shift, element_route, element_route.listeners, transition)
+    with_singles(audience.child(index), @singles.at(element, element_shift), all => {
+      @announce(element, element_shift, all.route.listeners, all.singles, transition)
+    })
+
+    @announce_inside(element, element_shift, audience.route.child(index), transition)
   }
 }
 
-fn Walk.visit_union(edit self, node: Node, shift: Size, route: Route) {
+fn Walk.visit_union(edit self, node: Node, shift: Size, audience: Audience) {
   if node.tag(@before, shift) == node.tag(@after, shift) {
-    @visit_each(node, shift, route, node.active(@after, shift))
+    @visit_each(node, shift, audience, node.active(@after, shift))
     return
   }
 
   node.check_all_counts(@after, shift)
-  @report_whole(:replaced, node, shift, route)
-  @announce_inside(node, shift, route, switch_out)
-  @announce_inside(node, shift, route, switch_in)
+  @report_whole(:replaced, node, shift, audience)
+  @announce_inside(node, shift, audience.route, switch_out)
+  @announce_inside(node, shift, audience.route, switch_in)
 }
 
-fn Walk.visit_each(edit self, node: Node, shift: Size, route: Route, children: Span) {
+fn Walk.visit_each(edit self, node: Node, shift: Size, audience: Audience, children: Span) {
   for index in children.start..children.end {
-    @visit(node.child(index), node.child_shift(shift, index), route.child(index))
+    @visit(node.child(index), node.child_shift(shift, index), audience.child(index))
   }
 }
 
 // Visits those of the given children that may have changed.
-fn Walk.visit_children(edit self, node: Node, shift: Size, route: Route, children: Span) {
+fn Walk.visit_children(edit self, node: Node, shift: Size, audience: Audience, children: Span) {
   // The changed bytes can't say which bit field changed, or which child a control has affected.
   if node.has_bit_fields or node.child_controls.any(control => @has_changed(control, shift)) {
-    @visit_each(node, shift, route, children)
+    @visit_each(node, shift, audience, children)
     return
   }
 
@@ -105,7 +161,7 @@ fn Walk.visit_children(edit self, node: Node, shift: Size, route: Route, childre
 
     child = node.child(index)
     child_shift = node.child_shift(shift, index)
-    @visit(child, child_shift, route.child(index))
+    @visit(child, child_shift, audience.child(index))
     offset = child.offset + child_shift + child.size
   }
 }
@@ -114,64 +170,73 @@ inline fn Walk.has_changed(self, control: Control, shift: Size) -> Bool {
   control.read(@before, shift) != control.read(@after, shift)
 }
 
-fn Walk.visit_scalar(edit self, node: Node, scalar: Scalar, shift: Size, route: Route) {
+fn Walk.visit_scalar(edit self, node: Node, scalar: Scalar, shift: Size, audience: Audience) {
   old_bits = scalar.load(@before, node.offset + shift)
   new_bits = scalar.load(@after, node.offset + shift)
   if not scalar.differs(old_bits, new_bits) { return }
 
-  for listener in route.listeners {
+  each_listener(@subscribers, audience.route.listeners, audience.singles, listener => {
     var reported = old_bits
     if @subscribers[listener].filter is some(filter) and not node.is_control {
       reported = filter.baseline.load(scalar, node.offset + shift)
-      if not filter.threshold.is_reached(scalar, reported, new_bits) { continue }
+      if not filter.threshold.is_reached(scalar, reported, new_bits) { return }
     }
 
     @emit(listener, :changed, node, shift, scalar.decode(reported), scalar.decode(new_bits))
-  }
+  })
 }
 
-fn Walk.visit_string(edit self, node: Node, shift: Size, route: Route) {
+fn Walk.visit_string(edit self, node: Node, shift: Size, audience: Audience) {
   if node.active_bytes(@before, shift) != node.active_bytes(@after, shift) {
-    @report_whole(:changed, node, shift, route)
+    @report_whole(:changed, node, shift, audience)
   }
 }
 
-fn Walk.report_whole(edit self, kind: EventKind, node: Node, shift: Size, route: Route) {
-  for listener in route.listeners {
+fn Walk.report_whole(edit self, kind: EventKind, node: Node, shift: Size, audience: Audience) {
+  each_listener(@subscribers, audience.route.listeners, audience.singles, listener => {
     @emit(listener, kind, node, shift, node.decode(@before, shift), node.decode(@after, shift))
-  }
+  })
 }
 
-// Reports a part that's active in only one of the blocks. The listeners get the whole of it, and
-// those who selected something further in get just that.
+// Reports the whole of a part that's active in only one of the blocks.
 fn Walk.announce(
   edit self,
   node: Node,
   shift: Size,
-  route: Route,
-  listeners: [Size],
+  routed: [Size],
+  singles: [Single],
   transition: Transition,
 ) {
-  for listener in listeners {
+  each_listener(@subscribers, routed, singles, listener => {
     if transition.is_arriving {
       @emit(listener, transition.kind, node, shift, :inactive, node.decode(@after, shift))
     } else {
       @emit(listener, transition.kind, node, shift, node.decode(@before, shift), :inactive)
     }
-  }
-
-  @announce_inside(node, shift, route, transition)
+  })
 }
 
+// Those who selected something further inside such a part get just that.
 fn Walk.announce_inside(edit self, node: Node, shift: Size, route: Route, transition: Transition) {
+  if node.children.is_empty() { return }
   active = node.active(if transition.is_arriving { @after } else { @before }, shift)
-  for Branch { children, route: inner } in route.branches {
-    if not inner.is_watched() { continue }
-    picked = children.intersection(active)
-    for index in picked.start..picked.end {
-      child_shift = node.child_shift(shift, index)
-      @announce(node.child(index), child_shift, inner, inner.direct_listeners, transition)
-    }
+  var picked = List<Size>()
+  @singles.find_children(node, shift, active, edit picked)
+  for branch in route.branches {
+    if not branch.route.is_watched() { continue }
+    span = branch.children.intersection(active)
+    for index in span.start..span.end { picked.push(index) }
+  }
+
+  picked.sort()
+  picked.dedup()
+  for index in picked {
+    child = node.child(index)
+    child_shift = node.child_shift(shift, index)
+    inner = route.child(index)
+    direct = if route.branches.is_empty() { [] } else { inner.direct_listeners[..] }
+    @announce(child, child_shift, direct, @singles.at(child, child_shift), transition)
+    @announce_inside(child, child_shift, inner, transition)
   }
 }
 

@@ -1,0 +1,62 @@
+// Many subscriptions at once, most of them to single elements.
+
+import fieldwatch { Field, Layout, Subscription, Watcher }
+import random
+
+type Span { start: Int, end: Int }
+
+// 3,000 pairs of bytes, which is more than one page.
+fn pairs() -> Layout {
+  pair = Layout.record(2, [Field("a", 0, :u8), Field("b", 1, :u8)])
+  :record(6002, [Field("n", 0, :u16), Field("pairs", 2, :counted("n", 3000, pair))])
+}
+
+fn block_with(count: u16, byte: u8) -> List<u8> {
+  var block = List.filled(6002, byte)
+  block.store_le16(0, count)
+  block
+}
+
+fn heard(edit watcher: Watcher, block: [u8]) -> Text {
+  watcher.update(block).map(event => "{event.subscription} {event.path}").join(", ")
+}
+
+test "single elements and ranges take their turns in order of subscription" {
+  var watcher = Watcher(pairs(), block_with(3000, 0))
+  for selector in ["[2999].b", "[2999]", "[2998..].b", "[2999].b", "[7].a", "[2998].a"] {
+    _ = watcher.subscribe("pairs{selector}")
+  }
+
+  last = "0 pairs[2999].b, 1 pairs[2999].b, 2 pairs[2999].b, 3 pairs[2999].b"
+  expect heard(edit watcher, block_with(3000, 1))
+    == "4 pairs[7].a, 5 pairs[2998].a, 2 pairs[2998].b, 1 pairs[2999].a, {last}"
+  expect heard(edit watcher, block_with(2999, 1))
+    == "1 pairs[2999], 0 pairs[2999].b, 2 pairs[2999].b, 3 pairs[2999].b"
+}
+
+test "those who stay hear the same, however many others come and go" (seed: u32) {
+  var rng = random.new(seed), watcher = Watcher(pairs(), block_with(3000, 0))
+  var staying = List<(Span, Subscription)>()
+  for round in 1..=6 {
+    for _ in 0..rng.below(20) {
+      index = 2030 + rng.below(40)
+      span = Span { start: index, end: index + if rng.below(4) == 0 { 2 } else { 1 } }
+      staying.push((span, watcher.subscribe("pairs[{span.start}..{span.end}].a")))
+    }
+
+    for _ in 0..rng.below(staying.size + 1) {
+      expect watcher.unsubscribe(staying.remove(rng.below(staying.size)).1)
+    }
+
+    var block = block_with(3000, 0)
+    block[4000..4200].fill(u8(round))
+    var expected = List<Text>()
+    for index in 2030..2072 {
+      for (span, id) in staying {
+        if span.start <= index < span.end { expected.push("{id} pairs[{index}].a") }
+      }
+    }
+
+    expect heard(edit watcher, block) == expected.join(", ")
+  }
+}
