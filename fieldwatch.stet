@@ -104,8 +104,10 @@ pub fn Watcher.update(edit self, block: [u8]) -> List<Event> fails WrongSize | B
   check_size(@root, block)
   @subscribers.refresh_indexes()
   lines = changes.compare(@block, block)
-  (events, receipts) = walk.find_events(@root, @subscribers, @block, block, lines)
-  @subscribers.move_baselines(receipts, block)
+  findings = walk.find(@root, @subscribers, @block, block, lines)
+  var events = List<Event>()
+  events.reserve_exact(findings.event_count)
+  findings.report(@root, @block, block, edit @subscribers, edit events)
   changes.apply(edit @block, block, lines)
   events
 }

@@ -1,6 +1,6 @@
 // The bytes that one subscriber watches, as they were last reported to it.
 
-import ./node { Extent, Node, Span }
+import ./node { Node, Span }
 import ./scalar { Scalar }
 
 // A range of elements that are `stride` bytes apart in the block, and `packed` in the baseline.
@@ -60,17 +60,17 @@ pub inline fn Baseline.load(self, scalar: Scalar, offset: Int) -> u64 {
   scalar.load(@bytes, @position(offset))
 }
 
+pub inline fn Baseline.store(edit self, scalar: Scalar, offset: Int, bits: u64) {
+  scalar.store(edit @bytes, @position(offset), bits)
+}
+
 // Notes that a part has been reported with the value that it has in this block.
-pub fn Baseline.record(edit self, extent: Extent, block: [u8]) {
-  Extent { offset, size, mask } = extent
-  if size == 0 { return }
-  position = @position(offset)
-  if mask is some(bits) {
-    for i in 0..size {
-      own = u8.wrap(bits >> (8 * i))
-      @bytes[position + i] = (@bytes[position + i] & ~own) | (block[offset + i] & own)
-    }
-  } else {
-    @bytes[position..position + size].copy_from(block[offset..offset + size])
+pub fn Baseline.record(edit self, node: Node, shift: Size, block: [u8]) {
+  offset = node.offset + shift
+  if node.kind is :scalar(scalar) {
+    @store(scalar, offset, scalar.load(block, offset))
+  } else if node.size > 0 {
+    position = @position(offset)
+    @bytes[position..position + node.size].copy_from(block[offset..offset + node.size])
   }
 }

@@ -76,16 +76,14 @@ pub fn Span.intersection(self, other: Span) -> Span {
   Span { start: max(@start, other.start), end: min(@end, other.end) }
 }
 
-// Where one instance of a node is stored. A bit field has only the bits in its mask.
-pub data Extent { offset: Size, size: Size, mask: u64? }
-
-pub fn Node.extent(self, shift: Size) -> Extent {
-  mask = match @kind {
-    :scalar(scalar) if scalar.width < 8 * @size => some(scalar.stored_mask())
-    else => none
+// Returns the node in this subtree that has the id.
+pub fn Node.descendant(self, id: NodeId) -> read Node {
+  var node: read Node = self
+  while node.id != id {
+    node = node.children[node.children.partition_point(child => child.id <= id) - 1]
   }
 
-  Extent { offset: @offset + shift, size: @size, mask }
+  node
 }
 
 // Returns the highest id in this subtree.

@@ -21,18 +21,32 @@ pub fn Scalar.is_float(self) -> Bool { @encoding is :float32 | :float64 }
 
 // Returns the scalar's bits, with zeros above them.
 pub inline fn Scalar.load(self, block: [u8], offset: Int) -> u64 {
-  word: u64 = match @size {
+  (@reorder(@load_word(block, offset)) >> @low_bit) & @value_mask()
+}
+
+// Sets the scalar to bits that `load` gave, and leaves the rest of its word alone.
+pub inline fn Scalar.store(self, edit block: [u8], offset: Int, bits: u64) {
+  others = @load_word(block, offset) & ~@stored_mask()
+  word = others | @reorder(bits << @low_bit)
+  match @size {
+    1 => block[offset] = u8(word)
+    2 => block.store_le16(offset, u16(word))
+    4 => block.store_le32(offset, u32(word))
+    else => block.store_le64(offset, word)
+  }
+}
+
+inline fn Scalar.load_word(self, block: [u8], offset: Int) -> u64 {
+  match @size {
     1 => block[offset]
     2 => block.load_le16(offset)
     4 => block.load_le32(offset)
     else => block.load_le64(offset)
   }
-
-  (@reorder(word) >> @low_bit) & @value_mask()
 }
 
 // Returns the bits of the word that belong to this scalar, with its first byte in the block lowest.
-pub fn Scalar.stored_mask(self) -> u64 { @reorder(@value_mask() << @low_bit) }
+pub inline fn Scalar.stored_mask(self) -> u64 { @reorder(@value_mask() << @low_bit) }
 
 inline fn Scalar.value_mask(self) -> u64 { u64.max_value() >> (64 - @width) }
 

@@ -20,3 +20,26 @@ test decoded {
 
 expect decoded(:float32, :little, [0, 0, 0xc0, 0x3f]) == :float(1.5)
 expect decoded(:float64, :big, [0xc0, 4, 0, 0, 0, 0, 0, 0]) == :float(-2.5)
+
+test "storing a scalar sets its own bits and no others" (
+  word: u64,
+  source: u64,
+  a: BitNumber,
+  b: BitNumber,
+) {
+  size: ScalarSize = each(1, 2, 4, 8)
+  (low, high) = (min(a % (8 * size), b % (8 * size)), max(a % (8 * size), b % (8 * size)))
+  scalar = Scalar {
+    encoding: :unsigned,
+    size,
+    order: each(ByteOrder.all),
+    low_bit: low,
+    width: high - low + 1,
+  }
+
+  var bytes = word.le_bytes()
+  bits = scalar.load(source.le_bytes(), 0)
+  scalar.store(edit bytes, 0, bits)
+  expect scalar.load(bytes, 0) == bits
+  expect (bytes.load_le64(0) ^ word) & ~scalar.stored_mask() == 0
+}

@@ -2,7 +2,7 @@
 
 import ./baseline { Baseline }
 import ./event { Subscription }
-import ./node { Extent, Node, Span }
+import ./node { Node, Span }
 import ./route as routes { Route, Selection }
 import ./singles { Singles }
 import ./threshold { Threshold }
@@ -16,9 +16,6 @@ pub data Subscriber {
 
 // A subscriber with no threshold needs no baseline, as it was told of everything in the last block.
 pub data Filter { threshold: Threshold, baseline: Baseline }
-
-// Says that a part was reported to the subscriber at this position.
-pub data Receipt { listener: Size, extent: Extent }
 
 // The indexes know each subscriber by its position in the list, and call that a *listener*. They're
 // brought up to date just before they're next needed, so that many calls of `add` or `remove` in a
@@ -107,10 +104,7 @@ fn Subscribers.drop_those_who_left(edit self) {
   @is_route_stale = true
 }
 
-pub fn Subscribers.move_baselines(edit self, receipts: [Receipt], block: [u8]) {
-  for receipt in receipts {
-    if edit @list[receipt.listener].filter is some(filter) {
-      filter.baseline.record(receipt.extent, block)
-    }
-  }
+// Calls `change` if the subscriber has a baseline.
+pub inline fn Subscribers.edit_baseline(edit self, listener: Size, change: fn(edit Baseline)) {
+  if edit @list[listener].filter is some(filter) { change(edit filter.baseline) }
 }

@@ -2,13 +2,13 @@
 // one changed byte to the next, so its work depends on what changed and not on the block's size.
 
 import ./changes { ChangedLine, Cursor }
-import ./event { Event, EventKind }
+import ./event { EventKind }
+import ./findings { Findings, Presence }
 import ./node { BadCount, Control, Node, Span }
 import ./route { Route }
 import ./scalar { Scalar }
 import ./singles { Single, Singles }
-import ./subscribers { Receipt, Subscriber, Subscribers }
-import ./value { Value }
+import ./subscribers { Subscriber, Subscribers }
 
 type Walk {
   before: [u8],
@@ -16,8 +16,7 @@ type Walk {
   subscribers: [Subscriber],
   singles: read Singles,
   cursor: Cursor,
-  events: List<Event> = [],
-  receipts: List<Receipt> = [],
+  findings: Findings,
 }
 
 // Who watches a part: those that the route leads to, and those whose single is the part or is
@@ -28,33 +27,32 @@ inline fn Audience.child(self, index: Size) -> Audience {
   Audience { route: @route.child(index), singles: @singles }
 }
 
-// Why a part became active or inactive, and which of those it did.
-type Transition { kind: EventKind, is_arriving: Bool }
+// Why a part became active or inactive, and which of the blocks it's active in.
+type Transition { kind: EventKind, presence: Presence }
 
-const addition = Transition { kind: :added, is_arriving: true }
-const removal = Transition { kind: :removed, is_arriving: false }
-const switch_out = Transition { kind: :replaced, is_arriving: false }
-const switch_in = Transition { kind: :replaced, is_arriving: true }
+const addition = Transition { kind: :added, presence: :after }
+const removal = Transition { kind: :removed, presence: :before }
+const switch_out = Transition { kind: :replaced, presence: :before }
+const switch_in = Transition { kind: :replaced, presence: :after }
 
-// It returns receipts and doesn't move the baselines itself, since a bad count further on would
-// mean that nothing was reported after all.
-pub fn find_events(
+pub fn find(
   root: Node,
   subscribers: Subscribers,
   before: [u8],
   after: [u8],
   lines: [ChangedLine],
-) -> (List<Event>, List<Receipt>) {
+) -> Findings {
   var walk = Walk {
     before,
     after,
     subscribers: subscribers.list,
     singles: subscribers.singles,
     cursor: Cursor(lines),
+    findings: Findings(),
   }
 
   walk.visit(root, 0, Audience { route: subscribers.route, singles: [] })
-  (take walk.events, take walk.receipts)
+  take walk.findings
 }
 
 // Calls `visit` with the audience and the node's own singles, which are all that it lacks.
@@ -117,7 +115,7 @@ fn Walk.visit_array(edit self, node: Node, shift: Size, audience: Audience) {
   element = node.child(0)
   for index in min(old_count, new_count)..max(old_count, new_count) {
     element_shift = node.child_shift(shift, index)
-    if transition.is_arriving { element.check_all_counts(@after, element_shift) }
+    if transition.presence is :after { element.check_all_counts(@after, element_shift) }
     with_singles(audience.child(index), @singles.at(element, element_shift), all => {
       @announce(element, element_shift, all.route.listeners, all.singles, transition)
     })
@@ -182,7 +180,7 @@ fn Walk.visit_scalar(edit self, node: Node, scalar: Scalar, shift: Size, audienc
       if not filter.threshold.is_reached(scalar, reported, new_bits) { return }
     }
 
-    @emit(listener, :changed, node, shift, scalar.decode(reported), scalar.decode(new_bits))
+    @findings.add_number(listener, node, scalar, shift, reported, new_bits)
   })
 }
 
@@ -194,7 +192,7 @@ fn Walk.visit_string(edit self, node: Node, shift: Size, audience: Audience) {
 
 fn Walk.report_whole(edit self, kind: EventKind, node: Node, shift: Size, audience: Audience) {
   each_listener(@subscribers, audience.route.listeners, audience.singles, listener => {
-    @emit(listener, kind, node, shift, node.decode(@before, shift), node.decode(@after, shift))
+    @findings.add_whole(listener, node, shift, kind, :both)
   })
 }
 
@@ -208,18 +206,14 @@ fn Walk.announce(
   transition: Transition,
 ) {
   each_listener(@subscribers, routed, singles, listener => {
-    if transition.is_arriving {
-      @emit(listener, transition.kind, node, shift, :inactive, node.decode(@after, shift))
-    } else {
-      @emit(listener, transition.kind, node, shift, node.decode(@before, shift), :inactive)
-    }
+    @findings.add_whole(listener, node, shift, transition.kind, transition.presence)
   })
 }
 
 // Those who selected something further inside such a part get just that.
 fn Walk.announce_inside(edit self, node: Node, shift: Size, route: Route, transition: Transition) {
   if node.children.is_empty() { return }
-  active = node.active(if transition.is_arriving { @after } else { @before }, shift)
+  active = node.active(if transition.presence is :after { @after } else { @before }, shift)
   var picked = List<Size>()
   @singles.find_children(node, shift, active, edit picked)
   for branch in route.branches {
@@ -237,21 +231,5 @@ fn Walk.announce_inside(edit self, node: Node, shift: Size, route: Route, transi
     direct = if route.branches.is_empty() { [] } else { inner.direct_listeners[..] }
     @announce(child, child_shift, direct, @singles.at(child, child_shift), transition)
     @announce_inside(child, child_shift, inner, transition)
-  }
-}
-
-inline fn Walk.emit(
-  edit self,
-  listener: Size,
-  kind: EventKind,
-  node: Node,
-  shift: Size,
-  take old_value: Value,
-  take new_value: Value,
-) {
-  subscription = @subscribers[listener].id
-  @events.push(Event { subscription, kind, path: node.path(shift), old_value, new_value })
-  if @subscribers[listener].filter is not none {
-    @receipts.push(Receipt { listener, extent: node.extent(shift) })
   }
 }
