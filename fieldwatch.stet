@@ -3,7 +3,6 @@
 pub module
 
 import ./core/baseline { Baseline }
-import ./core/changes
 import ./core/compile { compile }
 import ./core/event
 import ./core/layout
@@ -14,7 +13,7 @@ import ./core/selector as selectors
 import ./core/subscribers { Filter, Subscribers }
 import ./core/threshold as thresholds { Threshold }
 import ./core/value
-import ./core/walk
+import ./core/windows { Windows }
 
 // Describing a block.
 pub type Layout = layout.Layout
@@ -53,8 +52,9 @@ pub WrongSize is Shown {
 
 pub type Watcher {
   root: Node,
-  block: List<u8>,  // The last one that was accepted.
+  block: List<u8>,  // The last one that was accepted, though its inactive bytes may be older.
   subscribers: Subscribers,
+  windows: Windows,
 } where block.size == root.size
 
 // The first block gives no events. It's what the first update is compared with.
@@ -63,7 +63,7 @@ pub fn Watcher.new(description: Layout, first_block: [u8]) -> Watcher
   root = compile(description)
   check_size(root, first_block)
   root.check_all_counts(first_block, 0)
-  Watcher { root, block: first_block, subscribers: Subscribers() }
+  Watcher { root, block: first_block, subscribers: Subscribers(), windows: Windows() }
 }
 
 // Returns the current value of each active part that the selector picks, in order.
@@ -93,22 +93,19 @@ pub fn Watcher.unsubscribe(edit self, subscription: Subscription) -> Bool {
 // Compares a block with the last one. The events are in order of position in the block, and those
 // for one path are in order of subscription. A block that's refused is as if it never came.
 pub fn Watcher.update(edit self, block: [u8]) -> List<Event> fails WrongSize | BadCount {
-  claim if block.size != @root.size { fails }
-  claim if fails { @block == old @block }
+  tested claim if block.size != @root.size { fails }
+  tested claim if fails { @block == old @block }
   tested claim if fails {
     identical(@subscribers.current(), (old self).subscribers.current())
   }
 
-  tested claim if succeeds { @block == block }
+  tested claim if succeeds { block.starts_with(@block[..@root.active_end(block)]) }
 
   check_size(@root, block)
   @subscribers.refresh_indexes()
-  lines = changes.compare(@block, block)
-  findings = walk.find(@root, @subscribers, @block, block, lines)
-  var events = List<Event>()
-  events.reserve_exact(findings.event_count)
-  findings.report(@root, @block, block, edit @subscribers, edit events)
-  changes.apply(edit @block, block, lines)
+  @windows.survey(@root, @subscribers, @block, block)
+  events = @windows.report(@root, edit @subscribers, @block, block)
+  @windows.apply(edit @block, block)
   events
 }
 

@@ -28,6 +28,12 @@ pub type Findings {
 
 pub fn Findings.new() -> Findings { Findings {} }
 
+pub fn Findings.clear(edit self) {
+  @list.clear()
+  @moves.clear()
+  @event_count = 0
+}
+
 pub fn Findings.add_whole(
   edit self,
   listener: Size,

@@ -101,10 +101,41 @@ pub inline fn Node.child_shift(self, shift: Size, index: Size) -> Size {
   if @kind is :array(_) { shift + index * @children[0].size } else { shift }
 }
 
+pub inline fn Node.child_offset(self, shift: Size, index: Size) -> Size {
+  @child(index).offset + @child_shift(shift, index)
+}
+
 // Returns the child that holds the byte at `offset`, or the next child if that byte is padding.
 pub inline fn Node.first_child_ending_after(self, shift: Size, offset: Int) -> Size {
   if @kind is :array(_) { return (offset - shift - @offset) / @children[0].size }
   @children.partition_point(child => child.offset + shift + child.size <= offset)
+}
+
+// Returns the fields or elements that have a byte in the window. One of no size goes with the byte
+// after it, or with its parent's last if there's none.
+pub fn Node.children_in(self, shift: Size, window: Span) -> Span {
+  if @kind is :array(_) {
+    first = max(window.start - shift - @offset, 0) / @children[0].size
+    return Span { start: first, end: @elements_starting_in(shift, window).end }
+  }
+
+  (low, high) = (window.start - shift, window.end - shift)
+  Span {
+    start: @children.partition_point(
+      field => field.offset < low and field.offset + field.size <= low
+    ),
+    end: @children.partition_point(field => field.offset < high or @offset + @size <= high),
+  }
+}
+
+// The result may run past the array's capacity.
+pub fn Node.elements_starting_in(self, shift: Size, window: Span) -> Span {
+  start = @offset + shift
+  stride = @children[0].size
+  Span {
+    start: max(window.start - start, 0).ceil_div(stride),
+    end: max(window.end - start, 0).ceil_div(stride),
+  }
 }
 
 // Returns the children that are in use. The block has to have passed `check_own_count`.
@@ -120,6 +151,18 @@ pub inline fn Node.active(self, block: [u8], shift: Size) -> Span {
       none => Span { start: 0, end: 0 }
     }
   }
+}
+
+// Returns an offset after which nothing in this part is active. The part can't be inside an array,
+// and its counts needn't have been checked.
+pub fn Node.active_end(self, block: [u8]) -> Size {
+  if @kind is :record and @children.last() is some(field) { return field.active_end(block) }
+  if @kind is :array(capacity) and @control is some(control) {
+    count = control.read(block, 0)
+    if 0 <= count <= capacity { return @offset + Size(count) * @children[0].size }
+  }
+
+  @offset + @size
 }
 
 pub inline fn Node.tag(self, block: [u8], shift: Size) -> i128 {

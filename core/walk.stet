@@ -1,5 +1,8 @@
 // Maps changed bytes back to fields. It goes down the layout and the route together, and jumps from
 // one changed byte to the next, so its work depends on what changed and not on the block's size.
+//
+// A walk covers one window of the block. A part that lies across an edge is visited by the walks on
+// both sides, and what concerns the whole of it is reported by the one that it starts in.
 
 import ./changes { ChangedLine, Cursor }
 import ./event { EventKind }
@@ -13,6 +16,7 @@ import ./subscribers { Subscriber, Subscribers }
 type Walk {
   before: [u8],
   after: [u8],
+  window: Span,
   subscribers: [Subscriber],
   singles: read Singles,
   cursor: Cursor,
@@ -40,19 +44,31 @@ pub fn find(
   subscribers: Subscribers,
   before: [u8],
   after: [u8],
+  window: Span,
   lines: [ChangedLine],
-) -> Findings {
+  edit findings: Findings,
+) fails BadCount {
   var walk = Walk {
     before,
     after,
+    window,
     subscribers: subscribers.list,
     singles: subscribers.singles,
     cursor: Cursor(lines),
-    findings: Findings(),
+    findings: replace(edit findings, Findings()),
   }
 
+  walk.findings.clear()
   walk.visit(root, 0, Audience { route: subscribers.route, singles: [] })
-  take walk.findings
+  findings = take walk.findings
+}
+
+inline fn Walk.starts_here(self, node: Node, shift: Size) -> Bool {
+  node.offset + shift >= @window.start
+}
+
+inline fn Walk.is_across_edge(self, node: Node, shift: Size) -> Bool {
+  not @starts_here(node, shift) or node.offset + shift + node.size > @window.end
 }
 
 // Calls `visit` with the audience and the node's own singles, which are all that it lacks.
@@ -97,8 +113,8 @@ fn Walk.visit(edit self, node: Node, shift: Size, outer: Audience) fails BadCoun
   if not is_watched and not node.has_counts { return }
 
   with_singles(outer, @singles.at(node, shift), audience => match node.kind {
-    :scalar(scalar) => @visit_scalar(node, scalar, shift, audience)
-    :text | :bytes => @visit_string(node, shift, audience)
+    :scalar(scalar) => if @starts_here(node, shift) { @visit_scalar(node, scalar, shift, audience) }
+    :text | :bytes => if @starts_here(node, shift) { @visit_string(node, shift, audience) }
     :record => @visit_children(node, shift, audience, node.active(@after, shift))
     :array(_) => @visit_array(node, shift, audience)
     :union(_) => @visit_union(node, shift, audience)
@@ -111,9 +127,15 @@ fn Walk.visit_array(edit self, node: Node, shift: Size, audience: Audience) {
   new_count = node.active(@after, shift).end
   @visit_children(node, shift, audience, Span { start: 0, end: min(old_count, new_count) })
 
+  if new_count == old_count { return }
   transition = if new_count > old_count { addition } else { removal }
   element = node.child(0)
-  for index in min(old_count, new_count)..max(old_count, new_count) {
+  differing = Span {
+    start: min(old_count, new_count),
+    end: max(old_count, new_count),
+  }.intersection(node.elements_starting_in(shift, @window))
+
+  for index in differing.start..differing.end {
     element_shift = node.child_shift(shift, index)
     if transition.presence is :after { element.check_all_counts(@after, element_shift) }
     with_singles(audience.child(index), @singles.at(element, element_shift), all => {
@@ -126,10 +148,18 @@ fn Walk.visit_array(edit self, node: Node, shift: Size, audience: Audience) {
 
 fn Walk.visit_union(edit self, node: Node, shift: Size, audience: Audience) {
   if node.tag(@before, shift) == node.tag(@after, shift) {
-    @visit_each(node, shift, audience, node.active(@after, shift))
+    active = node.active(@after, shift)
+    for alternative in node.children[active.start..active.end] {
+      reaches_window = alternative.offset + shift + alternative.size > @window.start
+      if reaches_window or @starts_here(node, shift) {
+        @visit(alternative, shift, audience.child(active.start))
+      }
+    }
+
     return
   }
 
+  if not @starts_here(node, shift) { return }
   node.check_all_counts(@after, shift)
   @report_whole(:replaced, node, shift, audience)
   @announce_inside(node, shift, audience.route, switch_out)
@@ -142,21 +172,42 @@ fn Walk.visit_each(edit self, node: Node, shift: Size, audience: Audience, child
   }
 }
 
-// Visits those of the given children that may have changed.
-fn Walk.visit_children(edit self, node: Node, shift: Size, audience: Audience, children: Span) {
-  // The changed bytes can't say which bit field changed, or which child a control has affected.
-  if node.has_bit_fields or node.child_controls.any(control => @has_changed(control, shift)) {
-    @visit_each(node, shift, audience, children)
-    return
+// Visits those of the given children that are in the window, and may have changed.
+fn Walk.visit_children(edit self, node: Node, shift: Size, audience: Audience, active: Span) {
+  is_across_edge = @is_across_edge(node, shift)
+  children = if is_across_edge {
+    active.intersection(node.children_in(shift, @window))
+  } else {
+    active
   }
 
-  var offset = node.offset + shift
-  end = offset + node.size
+  if children.start >= children.end { return }
+
+  // The changed bytes can't say which bit field changed, or which child a control has affected.
+  // Where there are more controls than children, it's quicker not to ask.
+  if node.has_bit_fields
+      or node.child_controls.size >= children.end - children.start
+      or node.child_controls.any(control => @has_changed(control, shift)) {
+    @visit_each(node, shift, audience, children)
+  } else if is_across_edge {
+    // The first and the last may have changed in bytes that are in other windows.
+    inner = Span { start: children.start + 1, end: max(children.end - 1, children.start + 1) }
+    @visit_each(node, shift, audience, Span { start: children.start, end: inner.start })
+    @visit_changed(node, shift, audience, inner)
+    @visit_each(node, shift, audience, Span { start: inner.end, end: children.end })
+  } else {
+    @visit_changed(node, shift, audience, children)
+  }
+}
+
+// Visits those of the given children that have a changed byte.
+fn Walk.visit_changed(edit self, node: Node, shift: Size, audience: Audience, children: Span) {
+  if children.start >= children.end { return }
+  var offset = node.child_offset(shift, children.start)
+  end = node.child_offset(shift, children.end - 1) + node.child(children.end - 1).size
   while @cursor.seek(offset) is some(changed) and changed < end {
     // A change in padding leads to the field after it, where the visit finds nothing new.
     index = node.first_child_ending_after(shift, changed)
-    if index >= children.end { break }
-
     child = node.child(index)
     child_shift = node.child_shift(shift, index)
     @visit(child, child_shift, audience.child(index))

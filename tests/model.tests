@@ -1,7 +1,7 @@
 // Compares a watcher with a model that decodes both blocks whole and compares the values. The model
 // knows nothing of words, offsets or routes.
 
-import fieldwatch { BadCount, Subscription, Value, Watcher }
+import fieldwatch { BadCount, Layout, Subscription, Value, Watcher }
 import random
 import ./plain_decoder { decode }
 import ./random_layouts { Generator, size_of }
@@ -164,10 +164,15 @@ fn any_selector(edit rng: random.Rng, root: Part) -> List<Step> {
 }
 
 test "a watcher gives the model's events, in its order" (seed: u32) {
+  check_against_model(seed, (layout, block) => Watcher(layout, block))
+}
+
+// Runs a random layout, with random subscriptions and blocks.
+pub fn check_against_model<E>(seed: u32, new_watcher: fn(Layout, [u8]) -> Watcher fails E) {
   var generator = Generator(seed), rng = random.stream(seed, 1)
   layout = generator.record(2 + rng.below(4), [])
   var block = List.filled(size_of(layout), u8(0))
-  var watcher = Watcher(layout, block), subscribers = List<Subscriber>()
+  var watcher = new_watcher(layout, block), subscribers = List<Subscriber>()
   var root = Part { path: [], value: decode(layout, block, false, Map()) }
 
   for _ in 0..40 {
