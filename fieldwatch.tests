@@ -1,15 +1,19 @@
 // Only a large block has several windows, so these tests ask for tiny ones.
 
-import ./tests/model { check_against_model }
+import ./tests/model { check_any_layout, check_long_arrays }
 
 fn with_windows_of(size: Size, description: Layout, block: [u8]) -> Watcher {
   Watcher { ..Watcher(description, block), windows: Windows(size) }
 }
 
 test "the events are the model's wherever the windows' edges fall" (seed: u32) {
-  check_against_model(
+  check_any_layout(seed, (description, block) => with_windows_of(1 + seed % 23, description, block))
+}
+
+test "so are those in long arrays" (seed: u32) {
+  check_long_arrays(
     seed,
-    (description, block) => with_windows_of(1 + seed % 23, description, block),
+    (description, block) => with_windows_of(40 + seed % 200, description, block),
   )
 }
 

@@ -56,6 +56,13 @@ inline fn Baseline.position(self, offset: Int) -> Int {
   position + rest
 }
 
+// Returns the baseline from the selected byte at `offset` on, and how far apart it keeps that byte
+// of each of the selected elements that follow, which are `stride` apart in the block.
+pub fn Baseline.column(self, offset: Int, stride: Size) -> ([u8], Int) {
+  position = @position(offset)
+  (@bytes[position..], @position(offset + stride) - position)
+}
+
 pub inline fn Baseline.load(self, scalar: Scalar, offset: Int) -> u64 {
   scalar.load(@bytes, @position(offset))
 }

@@ -94,7 +94,7 @@ pub type Cursor { lines: [ChangedLine], position: Size = 0 }
 pub fn Cursor.new(lines: [ChangedLine]) -> Cursor { Cursor { lines } }
 
 // Returns the first changed byte at or after `offset`, which mustn't be less than it was last time.
-pub fn Cursor.seek(edit self, offset: Size) -> Int? {
+pub inline fn Cursor.seek(edit self, offset: Size) -> Int? {
   while @lines.get(@position) is some(line) {
     skipped = max(offset - line.start, 0)
     if skipped < line_size and (line.mask >> skipped) != 0 {

@@ -4,6 +4,7 @@
 import ./layout { LayoutError }
 import ./node { Control, Node, NodeId }
 import ./path { spell }
+import ./shortcuts { Shortcuts }
 
 // Returns the node with its id and controls filled in. Its ancestors are listed from the root down.
 pub fn link(node: Node, ancestors: [read Node], edit next_id: NodeId) -> Node fails LayoutError {
@@ -29,6 +30,10 @@ pub fn link(node: Node, ancestors: [read Node], edit next_id: NodeId) -> Node fa
   var linked = Node { ..node, id, children, control, child_controls, has_counts }
   for inner in child_controls {
     if inner.scope_depth == ancestors.size { mark_as_control(edit linked, inner.descent) }
+  }
+
+  if ancestors.last()?.kind is some(:array(_)) {
+    linked.shortcuts = Shortcuts.of(linked, ancestors.size)
   }
 
   linked

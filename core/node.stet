@@ -6,6 +6,7 @@
 
 import ./path { FieldPath, Step }
 import ./scalar { Scalar }
+import ./shortcuts { Shortcuts }
 import ./value { Value }
 
 pub type Kind =
@@ -37,6 +38,7 @@ pub data Node {
   child_controls: List<Control> = [],
   has_counts: Bool = false,  // Whether this is a counted array, or contains one.
   is_control: Bool = false,  // Whether this is some other node's count or tag.
+  shortcuts: Shortcuts? = none,
 }
 
 // The count or tag that says which of a node's children are active.

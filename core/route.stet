@@ -65,6 +65,12 @@ fn build_branches(members: [read Selection], depth: Size) -> List<Branch> {
 
 pub fn Route.is_watched(self) -> Bool { not @listeners.is_empty() or not @branches.is_empty() }
 
+// Returns the index up to which the children from this one on have the same route.
+pub fn Route.same_until(self, index: Size) -> Size {
+  if @branches.is_empty() { return past_every_child }
+  @branches[@branches.partition_point(branch => branch.children.end <= index)].children.end
+}
+
 // A route with no branches has the same listeners all the way down, so it stands for its children.
 pub inline fn Route.child(self, index: Size) -> read Route {
   if @branches.is_empty() { return self }

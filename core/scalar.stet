@@ -17,6 +17,9 @@ pub data Scalar {
   width: BitCount,
 }
 
+pub const plain_f32 = Scalar { encoding: :float32, size: 4, order: :little, low_bit: 0, width: 32 }
+pub const plain_f64 = Scalar { encoding: :float64, size: 8, order: :little, low_bit: 0, width: 64 }
+
 pub fn Scalar.is_float(self) -> Bool { @encoding is :float32 | :float64 }
 
 // Returns the scalar's bits, with zeros above them.
@@ -55,7 +58,7 @@ inline fn Scalar.reorder(self, word: u64) -> u64 {
   if @order is :big { word.swap_bytes() >> (64 - 8 * @size) } else { word }
 }
 
-pub fn Scalar.decode(self, bits: u64) -> Value {
+pub inline fn Scalar.decode(self, bits: u64) -> Value {
   match @encoding {
     :unsigned | :signed => :int(@integer(bits))
     :float32 | :float64 => :float(@float(bits))
@@ -86,6 +89,6 @@ pub fn Scalar.integer(self, bits: u64) -> i128 {
   }
 }
 
-pub fn Scalar.float(self, bits: u64) -> F64 {
+pub inline fn Scalar.float(self, bits: u64) -> F64 {
   if @encoding is :float32 { F64(F32.from_bits(u32.wrap(bits))) } else { F64.from_bits(bits) }
 }

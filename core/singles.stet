@@ -11,13 +11,26 @@ const page_size = 64 * line_size
 // The offset is that of the selected part, from the start of its page.
 pub data Single { listener: Size, node: NodeId, offset: u16 }
 
-// Whether any instance of a node is selected, or any part inside one.
-type Interest { is_selected: Bool = false, is_on_the_way: Bool = false }
+// Each selected node has a bitmap of the lines in which its selected instances start, which spares
+// most lookups the search of a page. Once there are this many bitmaps, nodes share them.
+const max_bitmaps = 16
+
+type Interest {
+  bitmap: u8? = none,
+  is_on_the_way: Bool = false,  // Whether an instance is selected, or any part inside one.
+}
+
+// One node's bitmap, which is empty if it has none.
+pub type LineSet { words: [u64] }
+
+pub inline fn LineSet.has(self, offset: Size) -> Bool {
+  not @words.is_empty() and (@words[offset / page_size] & line_bit(offset)) != 0
+}
 
 // The lists are empty until there's something to put in them.
 pub type Singles {
   pages: List<List<Single>> = [],  // Each is in order of offset, then node, then listener.
-  used_lines: List<u64> = [],      // For each page, the lines in which a selected part starts.
+  bitmaps: List<List<u64>> = [],   // Each has a word for each page.
   interests: List<Interest> = [],  // For each node.
   unsorted_pages: Set<Size> = Set(),
 }
@@ -40,7 +53,6 @@ pub fn Singles.add(edit self, root: Node, steps: [Span], listener: Size) -> Bool
 
   if @pages.is_empty() {
     @pages = List.filled(root.size.ceil_div(page_size), [])
-    @used_lines = List.filled(@pages.size, 0)
     @interests = List.filled(root.last_id() + 1, Interest {})
   }
 
@@ -50,7 +62,7 @@ pub fn Singles.add(edit self, root: Node, steps: [Span], listener: Size) -> Bool
   single = Single { listener, node: node.id, offset: u16(offset % page_size) }
   if @pages[page].last() is some(last) and last.key() > single.key() { @unsorted_pages.add(page) }
   @pages[page].push(single)
-  @used_lines[page] |= line_bit(offset)
+  @mark(page, single)
   true
 }
 
@@ -58,9 +70,19 @@ fn Singles.note_interest(edit self, node: Node, steps: [Span]) {
   @interests[node.id].is_on_the_way = true
   if steps is [step, ..] {
     @note_interest(node.child(step.start), steps[1..])
-  } else {
-    @interests[node.id].is_selected = true
+  } else if @interests[node.id].bitmap is none {
+    if @bitmaps.size < max_bitmaps {
+      @interests[node.id].bitmap = u8(@bitmaps.size)
+      @bitmaps.push(List.filled(@pages.size, 0))
+    } else {
+      @interests[node.id].bitmap = u8(node.id % max_bitmaps)
+    }
   }
+}
+
+fn Singles.mark(edit self, page: Size, single: Single) {
+  bitmap = @interests[single.node].bitmap else panic("a selected node has a bitmap")
+  @bitmaps[bitmap][page] |= line_bit(single.offset)
 }
 
 inline fn Single.key(self) -> Int { place_key(@offset, @node) }
@@ -75,12 +97,14 @@ pub fn Singles.sort(edit self) {
 
 // Gives each listener its new position, or drops it if it has none. Their order mustn't change.
 pub fn Singles.renumber(edit self, positions: [Size?]) {
-  for page, edit singles in @pages {
-    singles.retain(single => positions[single.listener] is not none)
-    @used_lines[page] = 0
-    for edit single in singles {
-      single.listener = positions[single.listener] else panic("those who left were dropped")
-      @used_lines[page] |= line_bit(single.offset)
+  for edit bitmap in @bitmaps { bitmap.fill(0) }
+  for page in 0..@pages.size {
+    @pages[page].retain(single => positions[single.listener] is not none)
+    for i in 0..@pages[page].size {
+      single = @pages[page][i]
+      @pages[page][i].listener =
+        positions[single.listener] else panic("those who left were dropped")
+      @mark(page, single)
     }
   }
 }
@@ -90,11 +114,15 @@ pub inline fn Singles.may_be_within(self, node: Node) -> Bool {
   @interests.get(node.id)?.is_on_the_way else false
 }
 
+pub inline fn Singles.lines_of(self, node: Node) -> LineSet {
+  LineSet {
+    words: if @interests.get(node.id)?.bitmap is some(bitmap) { @bitmaps[bitmap][..] } else { [] },
+  }
+}
+
 // A quick test, which usually returns false if `at` would return nothing.
 pub inline fn Singles.may_be_at(self, node: Node, shift: Size) -> Bool {
-  offset = node.offset + shift
-  (@interests.get(node.id)?.is_selected else false)
-    and (@used_lines[offset / page_size] & line_bit(offset)) != 0
+  @lines_of(node).has(node.offset + shift)
 }
 
 // Returns those who selected exactly this instance of the node, in order.

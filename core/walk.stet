@@ -10,8 +10,13 @@ import ./findings { Findings, Presence }
 import ./node { BadCount, Control, Node, Span }
 import ./route { Route }
 import ./scalar { Scalar }
+import ./shortcuts { Shortcuts }
 import ./singles { Single, Singles }
+import ./streak { Streak }
 import ./subscribers { Subscriber, Subscribers }
+
+// A streak of fewer records wouldn't repay the work of starting it.
+const min_streak = 4
 
 type Walk {
   before: [u8],
@@ -203,6 +208,11 @@ fn Walk.visit_children(edit self, node: Node, shift: Size, audience: Audience, a
 // Visits those of the given children that have a changed byte.
 fn Walk.visit_changed(edit self, node: Node, shift: Size, audience: Audience, children: Span) {
   if children.start >= children.end { return }
+  if node.child(0).shortcuts is some(shortcuts) {
+    @visit_changed_records(node, shift, audience, children, shortcuts)
+    return
+  }
+
   var offset = node.child_offset(shift, children.start)
   end = node.child_offset(shift, children.end - 1) + node.child(children.end - 1).size
   while @cursor.seek(offset) is some(changed) and changed < end {
@@ -212,6 +222,66 @@ fn Walk.visit_changed(edit self, node: Node, shift: Size, audience: Audience, ch
     child_shift = node.child_shift(shift, index)
     @visit(child, child_shift, audience.child(index))
     offset = child.offset + child_shift + child.size
+  }
+}
+
+// The same for an array of small records. It goes straight to each changed field, unless something
+// else about its record needs a look.
+fn Walk.visit_changed_records(
+  edit self,
+  array: Node,
+  shift: Size,
+  audience: Audience,
+  elements: Span,
+  shortcuts: Shortcuts,
+) {
+  record = array.children[0]
+  base = array.offset + shift
+  end = base + elements.end * record.size
+  var offset = base + elements.start * record.size, streak: Streak? = none
+  loop {
+    if streak is some(current) and offset < current.end {
+      offset = current.follow(@before, @after, offset, edit @cursor, edit @findings)
+    }
+
+    changed = @cursor.seek(offset) else return
+    if changed >= end { return }
+    index = (changed - base) / record.size
+    start = base + index * record.size
+    record_shift = start - record.offset
+    if shortcuts.may_have_new_controls(@before, @after, start)
+        or @singles.may_be_at(record, record_shift) {
+      @visit(record, record_shift, audience.child(index))
+      offset = start + record.size
+      continue
+    }
+
+    offset = changed + 1
+    position = shortcuts.field_at(changed - start) else continue
+    field = record.children[position]
+    inner = audience.child(index).child(position)
+    @visit(field, record_shift, inner)
+    offset = field.offset + record_shift + field.size
+
+    if field.kind is :scalar(scalar)
+        and inner.route.listeners is [listener]
+        and inner.singles.is_empty()
+        and (streak?.end else 0) <= offset {
+      until = min(audience.route.same_until(index), elements.end)
+      if until - index >= min_streak {
+        streak = Streak(
+          record,
+          shortcuts,
+          field,
+          scalar,
+          start,
+          base + until * record.size,
+          listener,
+          @subscribers[listener],
+          @singles,
+        )
+      }
+    }
   }
 }
 

@@ -34,6 +34,13 @@ test "single elements and ranges take their turns in order of subscription" {
     == "1 pairs[2999], 0 pairs[2999].b, 2 pairs[2999].b, 3 pairs[2999].b"
 }
 
+test "single elements are found when each picks a different field" {
+  fields = List.filled_by(40, i => Field("f{i}", i, :u8))
+  var watcher = Watcher(:array(40, :record(40, fields)), [0; 1600])
+  for i in reverse 0..40 { _ = watcher.subscribe("[{i}].f{i}") }
+  expect heard(edit watcher, [1; 1600]) == List.filled_by(40, i => "{39 - i} [{i}].f{i}").join(", ")
+}
+
 test "those who stay hear the same, however many others come and go" (seed: u32) {
   var rng = random.new(seed), watcher = Watcher(pairs(), block_with(3000, 0))
   var staying = List<(Span, Subscription)>()

@@ -7,7 +7,7 @@ import ./plain_decoder { decode }
 import ./random_layouts { Generator, size_of }
 
 // In a path, each range has one element.
-type Step = member(Text) | range(Int, Int)
+pub type Step = member(Text) | range(Int, Int)
 type Part { path: List<Step>, value: Value }
 type Difference { kind: Text, path: List<Step>, was: Value, now: Value }
 
@@ -163,42 +163,93 @@ fn any_selector(edit rng: random.Rng, root: Part) -> List<Step> {
   })
 }
 
-test "a watcher gives the model's events, in its order" (seed: u32) {
-  check_against_model(seed, (layout, block) => Watcher(layout, block))
+// A watcher and the model, which are given the same calls.
+pub type Trial {
+  layout: Layout,
+  controls: Set<Text>,  // The names of the fields that are counts or tags.
+  watcher: Watcher,
+  root: Part,
+  subscribers: List<Subscriber> = [],
 }
 
-// Runs a random layout, with random subscriptions and blocks.
-pub fn check_against_model<E>(seed: u32, new_watcher: fn(Layout, [u8]) -> Watcher fails E) {
-  var generator = Generator(seed), rng = random.stream(seed, 1)
-  layout = generator.record(2 + rng.below(4), [])
-  var block = List.filled(size_of(layout), u8(0))
-  var watcher = new_watcher(layout, block), subscribers = List<Subscriber>()
-  var root = Part { path: [], value: decode(layout, block, false, Map()) }
+// The watcher has to be new, with this layout and block.
+pub fn Trial.new(layout: Layout, controls: Set<Text>, block: [u8], take watcher: Watcher) -> Trial {
+  Trial {
+    layout,
+    controls,
+    watcher,
+    root: Part { path: [], value: decode(layout, block, false, Map()) },
+  }
+}
 
-  for _ in 0..40 {
-    if subscribers.size >= 6 and rng.below(4) == 0 {
-      expect watcher.unsubscribe(subscribers.remove(rng.below(6)).id)
-    }
+pub fn Trial.subscribe(edit self, selector: [Step], threshold: Int = 0) {
+  id = @watcher.subscribe(spell(selector), F64(threshold))
+  var subscriber = Subscriber { id, selector, threshold, told: Map() }
+  subscriber.tell(@root)
+  @subscribers.push(subscriber)
+}
 
-    if subscribers.size < 6 {
-      (selector, threshold) = (any_selector(edit rng, root), [0, 2, 3, 600][rng.below(4)])
-      id = watcher.subscribe(spell(selector), F64(threshold))
-      var subscriber = Subscriber { id, selector, threshold, told: Map() }
-      subscriber.tell(root)
-      subscribers.push(subscriber)
+pub fn Trial.unsubscribe(edit self, position: Size) {
+  expect @watcher.unsubscribe(@subscribers.remove(position).id)
+}
+
+// Returns whether the block was accepted.
+pub fn Trial.update(edit self, block: [u8]) -> Bool {
+  value = decode(@layout, block, false, Map()) catch _ {
+    expect @watcher.update(block) fails BadCount { .. }
+    return false
+  }
+
+  root = Part { path: [], value }
+  expect @watcher.update(block).map(event => "{event.subscription}: {event}")
+    == expected_events(edit @subscribers, differences(@root, root), @controls)
+  @root = root
+  true
+}
+
+// Runs random blocks, while up to `crowd` random subscribers come and go.
+fn Trial.run(
+  edit self,
+  edit generator: Generator,
+  edit rng: random.Rng,
+  rounds: Size,
+  crowd: Size,
+) {
+  var block = List.filled(size_of(@layout), u8(0))
+  for _ in 0..rounds {
+    if @subscribers.size >= crowd and rng.below(4) == 0 { @unsubscribe(rng.below(crowd)) }
+    if @subscribers.size < crowd {
+      @subscribe(any_selector(edit rng, @root), [0, 2, 3, 600][rng.below(4)])
     }
 
     var next = copy block
     generator.disturb(edit next)
-    value = decode(layout, next, false, Map()) catch _ {
-      expect watcher.update(next) fails BadCount { .. }
-      continue
-    }
-
-    changes = differences(root, Part { path: [], value })
-    expect watcher.update(next).map(event => "{event.subscription}: {event}")
-      == expected_events(edit subscribers, changes, generator.controls_used)
-
-    (block, root) = (next, Part { path: [], value })
+    if @update(next) { block = next }
   }
+}
+
+pub fn check_any_layout<E>(seed: u32, new_watcher: fn(Layout, [u8]) -> Watcher fails E) {
+  var generator = Generator(seed), rng = random.stream(seed, 1)
+  layout = generator.record(2 + rng.below(4), [])
+  block = List.filled(size_of(layout), u8(0))
+  var trial = Trial(layout, generator.controls_used, block, new_watcher(layout, block))
+  trial.run(edit generator, edit rng, 40, 6)
+}
+
+// Rows of small records, with so few subscribers that a field often has just one.
+pub fn check_long_arrays<E>(seed: u32, new_watcher: fn(Layout, [u8]) -> Watcher fails E) {
+  var generator = Generator(seed), rng = random.stream(seed, 1)
+  layout =
+    Layout.array(1 + rng.below(2), :array(8 + rng.below(8), generator.record(1 + rng.below(2), [])))
+  block = List.filled(size_of(layout), u8(0))
+  var trial = Trial(layout, generator.controls_used, block, new_watcher(layout, block))
+  trial.run(edit generator, edit rng, 25, 1 + rng.below(4))
+}
+
+test "a watcher gives the model's events, in its order" (seed: u32) {
+  check_any_layout(seed, (layout, block) => Watcher(layout, block))
+}
+
+test "it does so in long arrays too" (seed: u32) {
+  check_long_arrays(seed, (layout, block) => Watcher(layout, block))
 }
