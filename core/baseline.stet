@@ -49,8 +49,9 @@ fn Baseline.add_parts(edit self, node: Node, shift: Size, steps: [Span], block: 
 inline fn Baseline.position(self, offset: Int) -> Int {
   var position = 0, rest = offset - @origin
   for level in @levels {
-    position += rest / level.stride * level.packed
-    rest %= level.stride
+    index = rest / level.stride
+    position += index * level.packed
+    rest -= index * level.stride
   }
 
   position + rest

@@ -66,12 +66,8 @@ pub simd fn compare(
 inline fn line_differs(before: [u8], after: [u8], start: Size) -> Bool {
   require start + line_size <= before.size, start + line_size <= after.size
 
-  var difference: u64 = 0
-  for word in 0..line_size / 8 {
-    difference |= before.load_le64(start + 8 * word) ^ after.load_le64(start + 8 * word)
-  }
-
-  difference != 0
+  masks.bitmask_x16(word => before.load_le32(start + 4 * word) != after.load_le32(start + 4 * word))
+    != 0
 }
 
 // Makes `before` equal to the start of `after`, by copying just the lines that `compare` found.

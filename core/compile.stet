@@ -3,7 +3,7 @@
 import ./layout { Alternative, BitField, Field, Layout, LayoutError, LayoutProblem }
 import ./link { link }
 import ./node { Kind, Node, NodeId }
-import ./path { Step, spell }
+import ./path { Step, Template, spell }
 import ./scalar { ByteOrder, Encoding, Scalar, ScalarSize }
 
 // These separate the steps of a path, so a name that had one couldn't be selected.
@@ -35,7 +35,7 @@ fn Site.element(self, stride: Size) -> Site {
 fn Site.with_order(self, order: ByteOrder) -> Site { Site { ..self, order } }
 
 fn Site.node(self, size: Size, take kind: Kind) -> Node {
-  Node { name: @name, template: Frozen.of(@template), offset: @offset, size, kind }
+  Node { name: @name, template: Frozen.of(Template(@template)), offset: @offset, size, kind }
 }
 
 pub fn compile(layout: Layout) -> Node fails LayoutError {

@@ -99,13 +99,7 @@ pub fn Findings.report(
       :numbers => {
         :scalar(scalar) = node.kind else panic("only a scalar has moves")
         moves = @moves[finding.first_move..@list.get(i + 1)?.first_move else @moves.size]
-        subscribers.edit_baseline(listener, (edit baseline) => {
-          each_move(moves, scalar, (distance, _, current) => {
-            baseline.store(scalar, node.offset + shift + distance, current)
-          })
-        })
-
-        report_numbers(subscription, node, scalar, shift, moves, edit events)
+        report_numbers(listener, node, scalar, shift, moves, edit subscribers, edit events)
       }
       :whole(kind, presence) => {
         subscribers.edit_baseline(listener, (edit baseline) => baseline.record(node, shift, after))
@@ -122,14 +116,21 @@ pub fn Findings.report(
 }
 
 fn report_numbers(
-  subscription: Subscription,
+  listener: Size,
   node: Node,
-  scalar: Scalar,
+  general: Scalar,
   shift: Size,
   moves: [Move],
+  edit subscribers: Subscribers,
   edit events: List<Event>,
 ) {
-  each_move(moves, scalar, (distance, reported, current) => {
+  subscription = subscribers.list[listener].id
+  general.specialize(scalar => each_move(moves, scalar, (distance, reported, current) => {
+    subscribers.edit_baseline(listener, (edit baseline) => {
+      baseline.store(scalar, node.offset + shift + distance, current)
+    })
+
+    events.prefetch(events.size + 16)
     events.push(Event {
       subscription,
       kind: :changed,
@@ -137,7 +138,7 @@ fn report_numbers(
       old_value: scalar.decode(reported),
       new_value: scalar.decode(current),
     })
-  })
+  }))
 }
 
 inline fn each_move(moves: [Move], scalar: Scalar, handle: fn(u32, u64, u64)) {

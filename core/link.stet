@@ -16,7 +16,7 @@ pub fn link(node: Node, ancestors: [read Node], edit next_id: NodeId) -> Node fa
 
   control = if node.control_name is some(name) { find_control(name, ancestors) } else { none }
   if node.control_name is not none and control is none {
-    fail LayoutError { path: spell(node.template.value, []), problem: :bad_reference }
+    fail LayoutError { path: spell(node.template.steps, []), problem: :bad_reference }
   }
 
   var child_controls = List<Control>()

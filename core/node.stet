@@ -4,7 +4,7 @@
 // depend on their lengths. A *shift* picks one instance: it's how many bytes that instance lies
 // after the first.
 
-import ./path { FieldPath, Step }
+import ./path { FieldPath, Template }
 import ./scalar { Scalar }
 import ./shortcuts { Shortcuts }
 import ./value { Value }
@@ -22,7 +22,7 @@ pub type NodeId = u32
 
 pub data Node {
   name: Text,
-  template: Frozen<List<Step>>,
+  template: Frozen<Template>,
   offset: Size,  // Where the first instance is in the block.
   size: Size,
   kind: Kind,

@@ -4,21 +4,35 @@
 // An element's stride is its size in bytes.
 pub type Step = member(Text) | element(stride: Size)
 
+// Most paths lead through just one array, so its stride is kept at hand.
+pub type Template { pub readonly steps: List<Step>, only_stride: Size? }
+
+Template is Equal
+
+pub fn Template.new(steps: [Step]) -> Template {
+  strides = steps.filter_map(step => if step is :element(stride) { stride } else { none })
+  Template { steps, only_stride: if strides is [stride] { stride } else { none } }
+}
+
 // The template is shared by every instance of a node, and the shift (see node.stet) picks one. An
 // array fits inside one element of the array around it, so dividing the shift by each stride in
 // turn gives back the indexes.
-pub type FieldPath { template: Frozen<List<Step>>, shift: Size }
+pub type FieldPath { template: Frozen<Template>, shift: Size }
 
 FieldPath is Equal
 
-pub fn instance(template: Frozen<List<Step>>, shift: Size) -> FieldPath {
+pub inline fn instance(template: Frozen<Template>, shift: Size) -> FieldPath {
   FieldPath { template, shift }
 }
 
 // Returns the array indexes, outermost first. For "racks[2].fans[5].speed" they're 2 and 5.
-pub fn FieldPath.indexes(self) -> List<Int> {
+pub inline fn FieldPath.indexes(self) -> List<Int> {
+  if @template.only_stride is some(stride) { [@shift / stride] } else { @any_indexes() }
+}
+
+fn FieldPath.any_indexes(self) -> List<Int> {
   var indexes = List<Int>(), rest = @shift
-  for step in @template.value {
+  for step in @template.steps {
     if step is :element(stride) {
       indexes.push(rest / stride)
       rest %= stride
@@ -29,7 +43,7 @@ pub fn FieldPath.indexes(self) -> List<Int> {
 }
 
 pub FieldPath is Shown {
-  fn text(self) -> Text { spell(@template.value, @indexes()) }
+  fn text(self) -> Text { spell(@template.steps, @indexes()) }
 }
 
 // Any element that there's no index for is written as `[]`.

@@ -17,8 +17,20 @@ pub data Scalar {
   width: BitCount,
 }
 
-pub const plain_f32 = Scalar { encoding: :float32, size: 4, order: :little, low_bit: 0, width: 32 }
-pub const plain_f64 = Scalar { encoding: :float64, size: 8, order: :little, low_bit: 0, width: 64 }
+const plain_f32 = Scalar { encoding: :float32, size: 4, order: :little, low_bit: 0, width: 32 }
+const plain_f64 = Scalar { encoding: :float64, size: 8, order: :little, low_bit: 0, width: 64 }
+
+// Calls `run` with this scalar. Floats are what usually drift, so each of the usual kinds gets its
+// own copy of `run`, in which the scalar is a constant.
+pub inline fn Scalar.specialize<R: Owned>(self, run: fn(Scalar) -> R) -> R {
+  if self == plain_f32 {
+    run(plain_f32)
+  } else if self == plain_f64 {
+    run(plain_f64)
+  } else {
+    run(self)
+  }
+}
 
 pub fn Scalar.is_float(self) -> Bool { @encoding is :float32 | :float64 }
 
@@ -29,7 +41,7 @@ pub inline fn Scalar.load(self, block: [u8], offset: Int) -> u64 {
 
 // Sets the scalar to bits that `load` gave, and leaves the rest of its word alone.
 pub inline fn Scalar.store(self, edit block: [u8], offset: Int, bits: u64) {
-  others = @load_word(block, offset) & ~@stored_mask()
+  others = if @width == 8 * @size { 0 } else { @load_word(block, offset) & ~@stored_mask() }
   word = others | @reorder(bits << @low_bit)
   match @size {
     1 => block[offset] = u8(word)

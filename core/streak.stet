@@ -5,7 +5,7 @@
 import ./changes { Cursor }
 import ./findings { Findings }
 import ./node { Node }
-import ./scalar { Scalar, plain_f32, plain_f64 }
+import ./scalar { Scalar }
 import ./shortcuts { Shortcuts }
 import ./singles { LineSet, Singles }
 import ./subscribers { Subscriber }
@@ -70,14 +70,9 @@ pub fn Streak.follow(
   edit cursor: Cursor,
   edit findings: Findings,
 ) -> Size {
-  // Floats are what usually drift, so each kind gets a copy of the loop with its decoding built in.
-  if @scalar == plain_f32 {
-    @follow_as(plain_f32, before, after, offset, edit cursor, edit findings)
-  } else if @scalar == plain_f64 {
-    @follow_as(plain_f64, before, after, offset, edit cursor, edit findings)
-  } else {
-    @follow_as(@scalar, before, after, offset, edit cursor, edit findings)
-  }
+  @scalar.specialize(
+    scalar => @follow_as(scalar, before, after, offset, edit cursor, edit findings)
+  )
 }
 
 inline fn Streak.follow_as(
