@@ -15,7 +15,8 @@ pub type Baseline {
 
 pub fn Baseline.new(root: Node, steps: [Span], block: [u8]) -> Baseline {
   var baseline = Baseline { bytes: [], origin: 0, levels: [] }
-  _ = baseline.add_levels(root, steps)
+  size = baseline.add_levels(root, steps)
+  baseline.bytes.reserve_exact(size)
   baseline.add_parts(root, 0, steps, block)
   baseline
 }

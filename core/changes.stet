@@ -15,7 +15,7 @@ pub data ChangedLine { start: Size, mask: u64 }
 
 // How many lines are compared between one look at the results and the next.
 const batch_size = 256
-const prefetch_distance = 32 * line_size
+const prefetch_distance = 64 * line_size
 
 // Returns the lines of the span that differ, in order, and sets `numbers` to their numbers.
 pub simd fn compare(

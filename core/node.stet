@@ -183,9 +183,11 @@ pub fn Node.check_own_count(self, block: [u8], shift: Size) fails BadCount {
 pub fn Node.check_all_counts(self, block: [u8], shift: Size) fails BadCount {
   if not @has_counts { return }
   @check_own_count(block, shift)
+  if @kind is :array(_) and not @children[0].has_counts { return }
   active = @active(block, shift)
   for index in active.start..active.end {
-    @child(index).check_all_counts(block, @child_shift(shift, index))
+    child = @child(index)
+    if child.has_counts { child.check_all_counts(block, @child_shift(shift, index)) }
   }
 }
 

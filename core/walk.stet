@@ -173,7 +173,14 @@ fn Walk.visit_union(edit self, node: Node, shift: Size, audience: Audience) {
 
 fn Walk.visit_each(edit self, node: Node, shift: Size, audience: Audience, children: Span) {
   for index in children.start..children.end {
-    @visit(node.child(index), node.child_shift(shift, index), audience.child(index))
+    child = node.child(index)
+    child_shift = node.child_shift(shift, index)
+    at = child.offset + child_shift
+    if child.kind is :scalar(scalar) and scalar.load(@before, at) == scalar.load(@after, at) {
+      continue
+    }
+
+    @visit(child, child_shift, audience.child(index))
   }
 }
 
