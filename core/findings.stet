@@ -91,8 +91,9 @@ pub fn Findings.report(
   edit subscribers: Subscribers,
   edit events: List<Event>,
 ) {
+  var node: read Node = root
   for i, finding in @list {
-    node = root.descendant(finding.node)
+    if node.id != finding.node { node = root.descendant(finding.node) }
     Finding { listener, shift, .. } = finding
     subscription = subscribers.list[listener].id
     match finding.subject {

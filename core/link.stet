@@ -12,7 +12,7 @@ pub fn link(node: Node, ancestors: [read Node], edit next_id: NodeId) -> Node fa
   next_id += 1
   var lineage = ancestors.list()
   lineage.push(node)
-  children = node.children.map(child => link(child, lineage, edit next_id))
+  var children = node.children.map(child => link(child, lineage, edit next_id))
 
   control = if node.control_name is some(name) { find_control(name, ancestors) } else { none }
   if node.control_name is not none and control is none {
@@ -20,7 +20,8 @@ pub fn link(node: Node, ancestors: [read Node], edit next_id: NodeId) -> Node fa
   }
 
   var child_controls = List<Control>()
-  for child in children {
+  for edit child in children {
+    child.first_control = child_controls.size
     if child.control is some(own) { child_controls.push(own) }
     child_controls.append(child.child_controls.filter(inner => inner.scope_depth <= ancestors.size))
   }

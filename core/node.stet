@@ -36,6 +36,7 @@ pub data Node {
   control: Control? = none,
   // The controls that can change what's active in a child without changing any of its bytes.
   child_controls: List<Control> = [],
+  first_control: Size = 0,   // Where this node's share of its parent's `child_controls` starts.
   has_counts: Bool = false,  // Whether this is a counted array, or contains one.
   is_control: Bool = false,  // Whether this is some other node's count or tag.
   shortcuts: Shortcuts? = none,
@@ -128,6 +129,13 @@ pub fn Node.children_in(self, shift: Size, window: Span) -> Span {
     ),
     end: @children.partition_point(field => field.offset < high or @offset + @size <= high),
   }
+}
+
+// Returns the part of `child_controls` that concerns these children, of which there has to be one.
+pub inline fn Node.controls_for(self, children: Span) -> [Control] {
+  if @kind is :array(_) { return @child_controls }
+  end = @children.get(children.end)?.first_control else @child_controls.size
+  @child_controls[@children[children.start].first_control..end]
 }
 
 // The result may run past the array's capacity.

@@ -16,7 +16,7 @@ import ./streak { Streak }
 import ./subscribers { Subscriber, Subscribers }
 
 // A streak of fewer records wouldn't repay the work of starting it.
-const min_streak = 4
+const min_streak = 8
 
 type Walk {
   before: [u8],
@@ -196,10 +196,8 @@ fn Walk.visit_children(edit self, node: Node, shift: Size, audience: Audience, a
   if children.start >= children.end { return }
 
   // The changed bytes can't say which bit field changed, or which child a control has affected.
-  // Where there are more controls than children, it's quicker not to ask.
   if node.has_bit_fields
-      or node.child_controls.size >= children.end - children.start
-      or node.child_controls.any(control => @has_changed(control, shift)) {
+      or node.controls_for(children).any(control => @has_changed(control, shift)) {
     @visit_each(node, shift, audience, children)
   } else if is_across_edge {
     // The first and the last may have changed in bytes that are in other windows.

@@ -42,20 +42,42 @@ pub fn Windows.survey(edit self, root: Node, subscribers: Subscribers, before: [
   @list.truncate(count)
   while @list.size < count { @list.push(Window { findings: Findings() }) }
 
+  if count == 1 {
+    @list[0].survey(root, subscribers, before, after, Span { start: 0, end }, end)
+    return
+  }
+
   edit list = @list[..]
   parallel.each_index(count, k => {
-    edit window = list[k]
-    compared = Span { start: k * size, end: min((k + 1) * size, end) }
-    lines = changes.compare(before, after, compared, edit window.lines)
-
-    // The last window also has whatever lies beyond it.
-    bounds = Span {
-      start: compared.start,
-      end: if k == count - 1 { after.size } else { compared.end },
-    }
-
-    walk.find(root, subscribers, before, after, bounds, lines, edit window.findings)
+    span = Span { start: k * size, end: min((k + 1) * size, end) }
+    list[k].survey(root, subscribers, before, after, span, end)
   })
+}
+
+inline fn Window.survey(
+  edit self,
+  root: Node,
+  subscribers: Subscribers,
+  before: [u8],
+  after: [u8],
+  span: Span,
+  active_end: Size,
+) fails BadCount {
+  lines = changes.compare(before, after, span, edit @lines)
+
+  // Other windows' counts and tags can matter here, so only a window that's alone can stop early.
+  if lines.is_empty() and span.start == 0 and span.end == active_end {
+    @findings.clear()
+    return
+  }
+
+  // The last window also has whatever lies beyond it.
+  bounds = Span {
+    start: span.start,
+    end: if span.end == active_end { after.size } else { span.end },
+  }
+
+  walk.find(root, subscribers, before, after, bounds, lines, edit @findings)
 }
 
 // Returns the events of a survey that succeeded, and moves the subscribers' baselines to match.
@@ -80,6 +102,11 @@ pub fn Windows.report(
 pub fn Windows.apply(self, edit before: [u8], after: [u8]) {
   if @list.all(window => window.lines.is_empty()) { return }
   edit compared = before[..@end]
+  if @list is [window] {
+    changes.apply(edit compared, after, window.lines)
+    return
+  }
+
   parallel.each_index(@list.size, k => {
     changes.apply(edit compared.chunk_up_to(k, @size), after[k * @size..], @list[k].lines)
   })

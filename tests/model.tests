@@ -239,8 +239,10 @@ pub fn check_any_layout<E>(seed: u32, new_watcher: fn(Layout, [u8]) -> Watcher f
 // Rows of small records, with so few subscribers that a field often has just one.
 pub fn check_long_arrays<E>(seed: u32, new_watcher: fn(Layout, [u8]) -> Watcher fails E) {
   var generator = Generator(seed), rng = random.stream(seed, 1)
-  layout =
-    Layout.array(1 + rng.below(2), :array(8 + rng.below(8), generator.record(1 + rng.below(2), [])))
+  layout = Layout.array(
+    1 + rng.below(2),
+    :array(12 + rng.below(12), generator.record(1 + rng.below(2), [])),
+  )
   block = List.filled(size_of(layout), u8(0))
   var trial = Trial(layout, generator.controls_used, block, new_watcher(layout, block))
   trial.run(edit generator, edit rng, 25, 1 + rng.below(4))
