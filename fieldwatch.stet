@@ -93,9 +93,9 @@ pub fn Watcher.unsubscribe(edit self, subscription: Subscription) -> Bool {
 // Compares a block with the last one. The events are in order of position in the block, and those
 // for one path are in order of subscription. A block that's refused is as if it never came.
 pub fn Watcher.update(edit self, block: [u8]) -> List<Event> fails WrongSize | BadCount {
-  tested claim if block.size != @root.size { fails }
-  tested claim if fails { @block == old @block }
-  tested claim if fails {
+  claim if block.size != @root.size { fails }
+  claim if fails { @block == old @block }
+  claim if fails {
     identical(@subscribers.current(), (old self).subscribers.current())
   }
 

@@ -71,7 +71,7 @@ pub spec fn Subscribers.current(self) -> [Subscriber] {
 }
 
 pub fn Subscribers.refresh_indexes(edit self) {
-  tested claim identical(@current(), (old self).current())
+  claim identical(@current(), (old self).current())
 
   if @is_route_stale {
     @selections.retain(selection => not @list[selection.listener].has_left)
@@ -86,7 +86,7 @@ pub fn Subscribers.refresh_indexes(edit self) {
 }
 
 fn Subscribers.drop_those_who_left(edit self) {
-  tested claim identical(@current(), (old self).current())
+  claim identical(@current(), (old self).current())
 
   var positions = List<Size?>(), staying: Size = 0
   for subscriber in @list {
