@@ -48,7 +48,36 @@ fn wide_record() {
   check(edit watcher, block, "mode43210 replaced: unknown tag 0 -> on(0)")
 }
 
+// A block that's shared among the cores, with a change in every element. Elements of 7 bytes lie
+// across the edges of the windows.
+fn every_core() {
+  capacity = 200_000
+  row = Layout.record(7, [
+    Field("level", 0, :u32),
+    Field("n", 4, :u8),
+    Field("xs", 5, :counted("n", 2, :u8)),
+  ])
+  var block = List.filled(7 * capacity, u8(0))
+  var watcher = Watcher(:array(capacity, row), block)
+  _ = watcher.subscribe("[..].level", threshold: 2.0)
+
+  for i in 0..capacity { block.store_le32(7 * i, u32(i + 2)) }
+  for i in [190_000, 70_000] { block[7 * i + 4] = 3 }
+  actual = watcher.update(block).map(event => "{event}").join("; ") catch error { "{error}" }
+  expected = "[70000].xs has a count of 3, but room for 2"
+  if actual != expected { fail Mismatch { expected, actual } }
+
+  for i in [190_000, 70_000] { block[7 * i + 4] = 2 }
+  check(
+    edit watcher,
+    block,
+    List.filled_by(capacity, i => "[{i}].level changed: 0 -> {i + 2}").join("; "),
+  )
+  check(edit watcher, block, "")
+}
+
 fn main() {
+  every_core()
   long_array()
   wide_record()
 }

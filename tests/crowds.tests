@@ -34,6 +34,17 @@ test "single elements and ranges take their turns in order of subscription" {
     == "1 pairs[2999], 0 pairs[2999].b, 2 pairs[2999].b, 3 pairs[2999].b"
 }
 
+test "one element's subscriber hears of a field that changes in every element" {
+  var watcher = Watcher(pairs(), block_with(3000, 0))
+  _ = watcher.subscribe("pairs[..].a")
+  whole = watcher.subscribe("pairs[1500]")
+  var block = block_with(3000, 0)
+  for index in 0..3000 { block[2 + 2 * index] = 1 }
+  events = watcher.update(block)
+  expect events.size == 3001
+  expect events[1501].subscription == whole and "{events[1501]}" == "pairs[1500].a changed: 0 -> 1"
+}
+
 test "single elements are found when each picks a different field" {
   fields = List.filled_by(40, i => Field("f{i}", i, :u8))
   var watcher = Watcher(:array(40, :record(40, fields)), [0; 1600])
