@@ -1,4 +1,4 @@
-import fieldwatch { BadCount, Watcher }
+import fieldwatch { Watcher }
 import ./plain_decoder { decode }
 import ./random_layouts { Generator, size_of }
 
@@ -8,8 +8,9 @@ test "a block of any layout is read as the plain decoder reads it" (seed: u32) {
   var block = List.filled(size_of(layout), u8(0))
   for _ in 0..10 {
     generator.disturb(edit block)
-    expected = decode(layout, block, false, Map()) catch _ {
-      expect Watcher(layout, block) fails BadCount { .. }
+    expected = decode(layout, block, false, Map()) catch refusal {
+      outcome = "{Watcher(layout, block).read("").size} read" catch error { "{error}" }
+      expect outcome == "{refusal}"
       return
     }
 

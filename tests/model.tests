@@ -1,7 +1,7 @@
 // Compares a watcher with a model that decodes both blocks whole and compares the values. The model
 // knows nothing of words, offsets or routes.
 
-import fieldwatch { BadCount, Layout, Subscription, Value, Watcher }
+import fieldwatch { Layout, Subscription, Value, Watcher }
 import random
 import ./plain_decoder { decode }
 import ./random_layouts { Generator, size_of }
@@ -15,7 +15,7 @@ type Difference { kind: Text, path: List<Step>, was: Value, now: Value }
 type Subscriber {
   id: Subscription,
   selector: List<Step>,
-  threshold: Int,
+  threshold: F64,
   told: Map<List<Step>, Value>,
 }
 
@@ -45,11 +45,22 @@ fn Part.with_descendants(self) -> List<Part> {
   [self] + @children().flat_map(child => child.with_descendants())
 }
 
+fn Step.picks(self, step: Step) -> Bool {
+  if self is :range(start, end) and step is :range(index, _) { return start <= index < end }
+  self == step
+}
+
+fn Part.select(self, selector: [Step]) -> List<Part> {
+  [step, ..] = selector else return [self]
+  @children()
+    .filter(child => step.picks(child.path[@path.size]))
+    .flat_map(child => child.select(selector[1..]))
+}
+
 fn Subscriber.covers(self, path: [Step]) -> Bool {
   if @selector.size > path.size { return false }
   for i, step in @selector {
-    is_inside = step is :range(start, end) and path[i] is :range(index, _) and start <= index < end
-    if step != path[i] and not is_inside { return false }
+    if not step.picks(path[i]) { return false }
   }
 
   true
@@ -121,9 +132,9 @@ fn Difference.inside(self) -> List<Difference> {
     })
 }
 
-fn is_near(a: Value, b: Value, threshold: Int) -> Bool {
-  if a is :int(x) and b is :int(y) { return (x - y).abs() < threshold }
-  a is :float(x) and b is :float(y) and (x - y).abs() < F64(threshold)
+fn is_near(a: Value, b: Value, threshold: F64) -> Bool {
+  if a is :int(x) and b is :int(y) { return F64((x - y).abs()) < threshold }
+  a is :float(x) and b is :float(y) and (x - y).abs() < threshold
 }
 
 fn Subscriber.hear(edit self, change: Difference, controls: Set<Text>) -> Text? {
@@ -153,14 +164,32 @@ fn expected_events(
   events
 }
 
-// Picks a part that's active now, and widens some of its indexes to ranges.
-fn any_selector(edit rng: random.Rng, root: Part) -> List<Step> {
-  parts = root.with_descendants()
+// Picks any part of the layout, whether or not it's active, with any ranges on the way to it.
+fn any_selector(edit rng: random.Rng, layout: Layout) -> List<Step> {
   if rng.below(5) == 0 { return [] }
-  parts[rng.below(parts.size)].path.map(step => match step {
-    :range(start, end) => Step.range(rng.below(start + 1), end)
-    :member(name) => Step.member(name)
-  })
+  match layout {
+    :big_endian(inner) | :little_endian(inner) => any_selector(edit rng, inner)
+    :array(capacity, element) | :counted(_, capacity, element) =>
+      [any_range(edit rng, capacity)] + any_selector(edit rng, element)
+    :record(_, fields) => any_member(edit rng, fields.map(field => (field.name, field.layout)))
+    :union(_, _, options) => any_member(edit rng, options.map(one => (one.name, one.layout)))
+    :bit_fields(_, fields) => any_member(edit rng, fields.map(field => (field.name, Layout.u8)))
+    else => []
+  }
+}
+
+fn any_member(edit rng: random.Rng, members: [(Text, Layout)]) -> List<Step> {
+  (name, layout) = rng.choice(members) else return []
+  [Step.member(name)] + any_selector(edit rng, layout)
+}
+
+fn any_range(edit rng: random.Rng, capacity: Size) -> Step {
+  (a, b) = (rng.below(capacity + 1), rng.below(capacity + 1))
+  match rng.below(3) {
+    0 if a < capacity => :range(a, a + 1)
+    1 => :range(0, capacity)
+    else => :range(min(a, b), max(a, b))
+  }
 }
 
 // A watcher and the model, which are given the same calls.
@@ -182,8 +211,8 @@ pub fn Trial.new(layout: Layout, controls: Set<Text>, block: [u8], take watcher:
   }
 }
 
-pub fn Trial.subscribe(edit self, selector: [Step], threshold: Int = 0) {
-  id = @watcher.subscribe(spell(selector), F64(threshold))
+pub fn Trial.subscribe(edit self, selector: [Step], threshold: F64 = 0.0) {
+  id = @watcher.subscribe(spell(selector), threshold)
   var subscriber = Subscriber { id, selector, threshold, told: Map() }
   subscriber.tell(@root)
   @subscribers.push(subscriber)
@@ -195,8 +224,9 @@ pub fn Trial.unsubscribe(edit self, position: Size) {
 
 // Returns whether the block was accepted.
 pub fn Trial.update(edit self, block: [u8]) -> Bool {
-  value = decode(@layout, block, false, Map()) catch _ {
-    expect @watcher.update(block) fails BadCount { .. }
+  value = decode(@layout, block, false, Map()) catch refusal {
+    outcome = "{@watcher.update(block).size} events" catch error { "{error}" }
+    expect outcome == "{refusal}"
     return false
   }
 
@@ -206,6 +236,14 @@ pub fn Trial.update(edit self, block: [u8]) -> Bool {
   @root = root
   true
 }
+
+// Checks that the watcher reads what the last block that it accepted has.
+pub fn Trial.read(self, selector: [Step]) {
+  expect @watcher.read(spell(selector)).map(reading => "{reading.path}: {reading.value}")
+    == @root.select(selector).map(part => "{spell(part.path)}: {part.value}")
+}
+
+const thresholds = [0.0, 0.0, 0.25, 1.0, 1.5, 2.0, 2.001, 3.0, 600.0]
 
 // Runs random blocks, while up to `crowd` random subscribers come and go.
 fn Trial.run(
@@ -219,12 +257,13 @@ fn Trial.run(
   for _ in 0..rounds {
     if @subscribers.size >= crowd and rng.below(4) == 0 { @unsubscribe(rng.below(crowd)) }
     if @subscribers.size < crowd {
-      @subscribe(any_selector(edit rng, @root), [0, 2, 3, 600][rng.below(4)])
+      @subscribe(any_selector(edit rng, @layout), thresholds[rng.below(thresholds.size)])
     }
 
     var next = copy block
     generator.disturb(edit next)
     if @update(next) { block = next }
+    @read(any_selector(edit rng, @layout))
   }
 }
 

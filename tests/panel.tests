@@ -15,7 +15,7 @@ test "a control panel hears what the model says" {
   var device = Device(capacity, active)
   controls = Set<Text>.of(["channel_count", "source_tag", "band_count"])
   var trial = Trial(layout, controls, device.block, Watcher(layout, device.block))
-  trial.subscribe(channels(0, capacity, ["level"]), threshold: 1)
+  trial.subscribe(channels(0, capacity, ["level"]), threshold: 1.0)
   trial.subscribe(channels(0, capacity, ["status"]))
   for i, field in ["level", "source", "name", "bands"].repeat(3) {
     trial.subscribe(channels(5 * i, 5 * i + 1, [field]))

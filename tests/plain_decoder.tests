@@ -2,7 +2,14 @@
 
 import fieldwatch { Bits, Layout, Value }
 
-pub data CountDoesNotFit {}
+// The path starts at the part that was being decoded, as in ".rows[2].cells".
+pub data CountDoesNotFit { path: Text, count: i128, capacity: Size }
+
+pub CountDoesNotFit is Shown {
+  fn text(self) -> Text {
+    "{@path.trim_prefix(".")} has a count of {@count}, but room for {@capacity}"
+  }
+}
 
 // `known` has the integers of the records around this part, by their dotted names.
 pub fn decode(layout: Layout, bytes: [u8], is_big: Bool, known: Map<Text, i128>) -> Value
@@ -36,25 +43,48 @@ pub fn decode(layout: Layout, bytes: [u8], is_big: Bool, known: Map<Text, i128>)
       sorted = fields.sorted_by(field => field.offset)
       :record(
         sorted.map(
-          field => (field.name, decode(field.layout, bytes[field.offset..], is_big, inner))
+          field => (
+            field.name,
+            decode_part(".{field.name}", field.layout, bytes[field.offset..], is_big, inner),
+          )
         )
       )
     }
     :array(length, element) => {
       stride = element.size() else panic("the layout was accepted")
-      :array(List.filled_by(length, i => decode(element, bytes[i * stride..], is_big, known)))
+      :array(
+        List.filled_by(
+          length,
+          i => decode_part("[{i}]", element, bytes[i * stride..], is_big, known),
+        )
+      )
     }
     :counted(count, capacity, element) => {
-      if not 0 <= known[count] <= capacity { fail CountDoesNotFit {} }
+      if not 0 <= known[count] <= capacity {
+        fail CountDoesNotFit { path: "", count: known[count], capacity }
+      }
+
       decode(:array(Size(known[count]), element), bytes, is_big, known)
     }
     :union(tag, _, alternatives) => {
       chosen =
         alternatives.first_where(one => one.tag == known[tag]) else return :unknown_tag(known[tag])
-      :alternative(chosen.name, decode(chosen.layout, bytes, is_big, known))
+      :alternative(chosen.name, decode_part(".{chosen.name}", chosen.layout, bytes, is_big, known))
     }
     :big_endian(inner) => decode(inner, bytes, true, known)
     :little_endian(inner) => decode(inner, bytes, false, known)
+  }
+}
+
+fn decode_part(
+  step: Str,
+  layout: Layout,
+  bytes: [u8],
+  is_big: Bool,
+  known: Map<Text, i128>,
+) -> Value fails CountDoesNotFit {
+  decode(layout, bytes, is_big, known) catch error {
+    fail CountDoesNotFit { ..error, path: step + error.path }
   }
 }
 
