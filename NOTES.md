@@ -19,7 +19,7 @@
 - The old value in such an event is what the last block held, even where a threshold had kept that from the subscriber. Thresholds then start again from the new value.
 - A replacement goes first to those who watch the whole union, then to those inside the old alternative, and then to those inside the new one.
 - If a block has several bad counts, its refusal names the array that comes first, and an array before those inside it.
-- Bit fields are in order from the least significant bit.
+- Bit fields are in order from the least significant bit. A field of no size comes before a larger one at its offset.
 - All NaNs are one value, and so are all of a flag's nonzero bytes. 0 and -0 are two values, but no distance apart.
 - The distance between two floats is their difference as an F64, with its rounding. So 0.2 to 0.3 is just short of a threshold of 0.1.
 - `read` doesn't count as a report, so it moves no threshold.

@@ -7,7 +7,7 @@ test "a block of any layout is read as the plain decoder reads it" (seed: u32) {
   layout = generator.record(4, [])
   var block = List.filled(size_of(layout), u8(0))
   for _ in 0..10 {
-    generator.disturb(edit block)
+    generator.disturb(layout, edit block)
     expected = decode(layout, block, false, Map()) catch refusal {
       outcome = "{Watcher(layout, block).read("").size} read" catch error { "{error}" }
       expect outcome == "{refusal}"

@@ -3,7 +3,7 @@
 
 import fieldwatch { Layout, Subscription, Value, Watcher }
 import random
-import ./plain_decoder { decode }
+import ./plain_decoder { controls_in, decode }
 import ./random_layouts { Generator, size_of }
 
 // In a path, each range has one element.
@@ -82,7 +82,7 @@ fn differences(was: Part, now: Part) -> List<Difference> {
   whole = Difference { kind: "changed", path: now.path, was: was.value, now: now.value }
   if tag_of(was.value) != tag_of(now.value) { return [Difference { ..whole, kind: "replaced" }] }
   if was.value is :float(a) and now.value is :float(b) {
-    return if a.bits() == b.bits() { [] } else { [whole] }
+    return if a.bits() == b.bits() or (a.is_nan() and b.is_nan()) { [] } else { [whole] }
   }
 
   if now.value is not (:record(_) | :array(_) | :alternative(_, _)) {
@@ -138,7 +138,9 @@ fn is_near(a: Value, b: Value, threshold: F64) -> Bool {
 }
 
 fn Subscriber.hear(edit self, change: Difference, controls: Set<Text>) -> Text? {
-  is_control = change.path.last() is some(:member(name)) and controls.has(name)
+  is_control = controls.has(
+    change.path.map(step => if step is :member(name) { ".{name}" } else { "[]" }).join("")
+  )
   was = copy if change.kind == "changed" { @told[change.path] } else { change.was }
   if not is_control and is_near(was, change.now, @threshold) { return none }
   @tell(Part { path: change.path, value: change.now })
@@ -195,17 +197,17 @@ fn any_range(edit rng: random.Rng, capacity: Size) -> Step {
 // A watcher and the model, which are given the same calls.
 pub type Trial {
   layout: Layout,
-  controls: Set<Text>,  // The names of the fields that are counts or tags.
+  controls: Set<Text>,  // The paths of the fields that are counts or tags.
   watcher: Watcher,
   root: Part,
   subscribers: List<Subscriber> = [],
 }
 
 // The watcher has to be new, with this layout and block.
-pub fn Trial.new(layout: Layout, controls: Set<Text>, block: [u8], take watcher: Watcher) -> Trial {
+pub fn Trial.new(layout: Layout, block: [u8], take watcher: Watcher) -> Trial {
   Trial {
     layout,
-    controls,
+    controls: Set.of(controls_in(layout)),
     watcher,
     root: Part { path: [], value: decode(layout, block, false, Map()) },
   }
@@ -261,7 +263,7 @@ fn Trial.run(
     }
 
     var next = copy block
-    generator.disturb(edit next)
+    generator.disturb(@layout, edit next)
     if @update(next) { block = next }
     @read(any_selector(edit rng, @layout))
   }
@@ -271,7 +273,7 @@ pub fn check_any_layout<E>(seed: u32, new_watcher: fn(Layout, [u8]) -> Watcher f
   var generator = Generator(seed), rng = random.stream(seed, 1)
   layout = generator.record(2 + rng.below(4), [])
   block = List.filled(size_of(layout), u8(0))
-  var trial = Trial(layout, generator.controls_used, block, new_watcher(layout, block))
+  var trial = Trial(layout, block, new_watcher(layout, block))
   trial.run(edit generator, edit rng, 40, 6)
 }
 
@@ -283,7 +285,7 @@ pub fn check_long_arrays<E>(seed: u32, new_watcher: fn(Layout, [u8]) -> Watcher 
     :array(12 + rng.below(12), generator.record(1 + rng.below(2), [])),
   )
   block = List.filled(size_of(layout), u8(0))
-  var trial = Trial(layout, generator.controls_used, block, new_watcher(layout, block))
+  var trial = Trial(layout, block, new_watcher(layout, block))
   trial.run(edit generator, edit rng, 25, 1 + rng.below(4))
 }
 

@@ -13,8 +13,7 @@ test "a control panel hears what the model says" {
   (capacity, active) = (80, 70)
   layout = devices.layout(capacity)
   var device = Device(capacity, active)
-  controls = Set<Text>.of(["channel_count", "source_tag", "band_count"])
-  var trial = Trial(layout, controls, device.block, Watcher(layout, device.block))
+  var trial = Trial(layout, device.block, Watcher(layout, device.block))
   trial.subscribe(channels(0, capacity, ["level"]), threshold: 1.0)
   trial.subscribe(channels(0, capacity, ["status"]))
   for i, field in ["level", "source", "name", "bands"].repeat(3) {

@@ -40,7 +40,7 @@ pub fn decode(layout: Layout, bytes: [u8], is_big: Bool, known: Map<Text, i128>)
     :record(_, fields) => {
       var inner = copy known
       add_integers(layout, "", bytes, is_big, edit inner)
-      sorted = fields.sorted_by(field => field.offset)
+      sorted = fields.sorted_by(field => (field.offset, field.layout.size() != 0))
       :record(
         sorted.map(
           field => (
@@ -133,3 +133,23 @@ fn unsigned(word: [u8], is_big: Bool, low_bit: Int, width: Int) -> i128 {
 
   total
 }
+
+// Returns the paths of the fields that are counts or tags, with no indexes, as in ".rows[].size".
+// `scope` has the path of the nearest record that has a field of each name.
+pub fn controls_in(layout: Layout, path: Str = "", scope: Map<Text, Text> = Map()) -> List<Text> {
+  match layout {
+    :record(_, fields) => {
+      var inner = copy scope
+      for field in fields { inner[field.name] = path }
+      fields.flat_map(field => controls_in(field.layout, "{path}.{field.name}", inner))
+    }
+    :array(_, element) => controls_in(element, "{path}[]", scope)
+    :counted(count, _, element) => [look_up(count, scope)] + controls_in(element, "{path}[]", scope)
+    :union(tag, _, alternatives) => [look_up(tag, scope)]
+      + alternatives.flat_map(one => controls_in(one.layout, "{path}.{one.name}", scope))
+    :big_endian(inner) | :little_endian(inner) => controls_in(inner, path, scope)
+    else => []
+  }
+}
+
+fn look_up(name: Str, scope: Map<Text, Text>) -> Text { "{scope[name.cut('.').0]}.{name}" }

@@ -1,13 +1,9 @@
 // Makes valid layouts that mix every feature, and changes to their blocks.
 
-import fieldwatch { Alternative, BitField, Field, Layout }
+import fieldwatch { Alternative, BitField, Bits, Field, Layout }
 import random
 
-pub data Generator {
-  rng: random.Rng,
-  names_made: Int = 0,
-  controls_used: Set<Text> = Set(),  // The names of the fields that are counts or tags.
-}
+pub data Generator { rng: random.Rng }
 
 pub fn Generator.new(seed: u32) -> Generator { Generator { rng: random.new(seed) } }
 
@@ -15,28 +11,49 @@ pub fn size_of(layout: Layout) -> Size { layout.size() else panic("these layouts
 
 fn Generator.pick<T: Copy>(edit self, items: [T]) -> T { items[@rng.below(items.size)] }
 
-// No name is used twice in a layout.
-fn Generator.name(edit self) -> Text {
-  @names_made += 1
-  "f{@names_made}"
+// There are few names, so that an inner field often hides an outer one.
+fn Generator.names(edit self, count: Size) -> List<Text> {
+  var names: List<Text> = ["a", "b", "c", "d", "e", "f", "g", "h"]
+  @rng.shuffle(edit names)
+  names[..count]
+}
+
+fn not_hidden(controls: [Text], names: [Text]) -> List<Text> {
+  controls.filter(control => not names.has(control.cut('.').0))
 }
 
 // Each record has a field that anything inside it may use as a count or a tag.
 pub fn Generator.record(edit self, depth: Int, outer_controls: [Text]) -> Layout {
-  (own, nested) = (@name(), @name())
-  (control, control_layout): (Text, Layout) = match @rng.below(4) {
-    0 => ("{own}.{nested}", :record(2, [Field(nested, 1, :u8)]))
-    1 => (
-      "{own}.{nested}",
-      :bit_fields(1, [BitField(nested, 0, :unsigned(2)), BitField(@name(), 2, :signed(5))]),
-    )
-    else => (own, @pick([Layout.u8, :u8, :i8, :flag, :u16]))
+  (names, inner_names) = (@names(2 + @rng.below(3)), @names(2))
+  is_nested = @rng.below(2) == 0
+  own = if is_nested { "{names[0]}.{inner_names[0]}" } else { names[0] }
+  controls = not_hidden(outer_controls, names) + [own]
+  first = if is_nested { @header(inner_names, depth - 1, controls) } else { @control() }
+  @arrange(
+    [Field(names[0], 0, first)]
+      + names[1..].map(name => Field(name, 0, @layout(depth - 1, controls)))
+  )
+}
+
+fn Generator.control(edit self) -> Layout {
+  @pick([Layout.u8, :u8, :u8, :i8, :flag, :u16, :big_endian(:i16), :u64])
+}
+
+// The first of the two names is that of a count or a tag.
+fn Generator.header(edit self, names: [Text], depth: Int, controls: [Text]) -> Layout {
+  if @rng.below(2) == 0 {
+    return :bit_fields(@pick([1, 1, 2]), [
+      BitField(names[0], @rng.below(2), @pick([Bits.unsigned(2), :unsigned(2), :signed(2), :flag])),
+      BitField(names[1], 3, :signed(5)),
+    ])
   }
 
-  controls = outer_controls + [control]
-  var fields: List<Field> = [Field(own, 0, control_layout)]
-  for _ in 0..=@rng.below(3) { fields.push(Field(@name(), 0, @layout(depth - 1, controls))) }
+  other = @layout(depth - 1, not_hidden(controls, names))
+  @arrange([Field(names[0], 0, @control()), Field(names[1], 0, other)])
+}
 
+// Puts the fields in any order, with some padding.
+fn Generator.arrange(edit self, take fields: List<Field>) -> Layout {
   @rng.shuffle(edit fields)
   var size = @rng.below(2)
   for edit field in fields {
@@ -49,69 +66,94 @@ pub fn Generator.record(edit self, depth: Int, outer_controls: [Text]) -> Layout
 }
 
 fn Generator.layout(edit self, depth: Int, controls: [Text]) -> Layout {
-  if depth <= 0 { return @leaf() }
+  if depth <= 0 or controls.is_empty() { return @leaf() }
   match @rng.below(10) {
     0 | 1 => @record(depth, controls)
-    2 => :array(1 + @rng.below(4), @layout(depth - 1, controls))
-    3 | 4 => :counted(@control(controls), 2 + @rng.below(3), @layout(depth - 1, controls))
-    5 | 6 => {
-      var alternatives = List<Alternative>(), size = 1
-      for tag in 0..=@rng.below(3) {
-        contents = if @rng.below(5) == 0 {
-          Layout.record(0, [])
-        } else {
-          @layout(depth - 1, controls)
-        }
-
-        size = max(size, size_of(contents))
-        alternatives.push(Alternative(tag, @name(), contents))
-      }
-
-      @rng.shuffle(edit alternatives)
-      :union(@control(controls), size, alternatives)
-    }
+    2 => :array(@pick([0, 1, 1, 2, 2, 3, 4]), @element(depth - 1, controls))
+    3 | 4 => :counted(@pick(controls), @pick([0, 2, 2, 3, 3, 4, 4]), @element(depth - 1, controls))
+    5 | 6 => @union(depth, controls)
     7 => :big_endian(@layout(depth, controls))
     8 => :little_endian(@layout(depth, controls))
     else => @leaf()
   }
 }
 
-fn Generator.control(edit self, controls: [Text]) -> Text {
-  control = @pick(controls)
-  @controls_used.add(control.cut('.').1 else control)
-  control
+fn Generator.element(edit self, depth: Int, controls: [Text]) -> Layout {
+  layout = @layout(depth, controls)
+  if size_of(layout) > 0 { layout } else { @arrange([Field("x", 0, layout), Field("y", 0, :u8)]) }
+}
+
+fn Generator.union(edit self, depth: Int, controls: [Text]) -> Layout {
+  var alternatives = List<Alternative>(), size = @rng.below(2)
+  for position, name in @names(1 + @rng.below(4)) {
+    contents = if @rng.below(5) == 0 { Layout.record(0, []) } else { @layout(depth - 1, controls) }
+    size = max(size, size_of(contents))
+    alternatives.push(Alternative(if position == 3 { -1 } else { position }, name, contents))
+  }
+
+  @rng.shuffle(edit alternatives)
+  :union(@pick(controls), size, alternatives)
 }
 
 fn Generator.leaf(edit self) -> Layout {
-  status = Layout.bit_fields(@pick([2, 4, 8]), [
-    BitField(@name(), 0, :flag),
-    BitField(@name(), 6, :signed(4)),
-    BitField(@name(), 1, :unsigned(3)),
-  ])
-  @pick([
-    status,
-    status,
-    :u8,
-    :u8,
-    :i8,
-    :u16,
-    :i16,
-    :u32,
-    :i32,
-    :u64,
-    :i64,
-    :f32,
-    :f64,
-    :flag,
-    :text(3),
-    :bytes(2),
-  ])
+  match @rng.below(8) {
+    0 | 1 => @bit_fields()
+    2 => @pick([Layout.text(@rng.below(5)), :bytes(@rng.below(3))])
+    3 => @pick([Layout.f32, :f64])
+    else => @pick([Layout.u8, :u8, :i8, :u16, :i16, :u32, :i32, :u64, :i64, :flag])
+  }
+}
+
+// Widths around 32 are favored, since that's where a number stops fitting in half a word.
+fn Generator.bit_fields(edit self) -> Layout {
+  size = @pick([1, 2, 4, 8, 8, 8])
+  var fields = List<BitField>(), used = 0
+  for name in @names(3) {
+    low_bit = used + @pick([0, 0, 1, 5])
+    if low_bit >= 8 * size { break }
+    width = min(@pick([1, 3, 31, 32, 33, 1 + @rng.below(64), 64]), 8 * size - low_bit)
+    bits = if width == 1 { Bits.flag } else { Bits.unsigned(width) }
+    fields.push(BitField(name, low_bit, @pick([bits, :signed(width)])))
+    used = low_bit + width
+  }
+
+  @rng.shuffle(edit fields)
+  :bit_fields(size, fields)
 }
 
 // Most new bytes are small, so that they make good counts and tags, and drift slowly.
-pub fn Generator.disturb(edit self, edit block: [u8]) {
+pub fn Generator.disturb(edit self, layout: Layout, edit block: [u8]) {
   for _ in 0..@pick([1, 2, 5, block.size / 4]) {
     offset = @rng.below(block.size)
-    block[offset] = @pick([0, 0, 1, 1, 2, 2, 3, block[offset] +% 1, u8(@rng.below(256))])
+    block[offset] = @pick([0, 0, 0, 1, 1, 2, 2, 3, 0xff, block[offset] +% 1, u8(@rng.below(256))])
+    @set_a_float(layout, false, edit block)
+  }
+}
+
+// Random bytes seldom make floats that are about a threshold apart, or that aren't numbers.
+fn Generator.set_a_float(edit self, layout: Layout, is_big: Bool, edit bytes: [u8]) {
+  match layout {
+    :f32 | :f64 => {
+      odd = @pick([-0.0, F64.infinity(), -F64.infinity(), F64.nan(), -F64.nan()])
+      number = if @rng.below(4) == 0 { odd } else { F64(@rng.below(25) - 12) / 8.0 }
+      edit word = bytes[..size_of(layout)]
+      if layout is :f32 {
+        word.store_le32(0, F32(number).bits())
+      } else {
+        word.store_le64(0, number.bits())
+      }
+
+      if is_big { word.reverse() }
+    }
+    :record(_, fields) => if @rng.choice(fields) is some(field) {
+      @set_a_float(field.layout, is_big, edit bytes[field.offset..])
+    }
+    :array(length, element) | :counted(_, length, element) => if length > 0 {
+      @set_a_float(element, is_big, edit bytes[@rng.below(length) * size_of(element)..])
+    }
+    :union(_, _, alternatives) => @set_a_float(@pick(alternatives).layout, is_big, edit bytes)
+    :big_endian(inner) => @set_a_float(inner, true, edit bytes)
+    :little_endian(inner) => @set_a_float(inner, false, edit bytes)
+    else => {}
   }
 }
