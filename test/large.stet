@@ -31,6 +31,19 @@ fn long_array() {
   )
 }
 
+// A block of 200 MiB, which is too large for the usual number of windows.
+fn huge_block() {
+  (count, stride) = (200, 1 << 20)
+  var block = List.filled(count * stride, u8(0))
+  page = Layout.record(stride, [Field("last", stride - 1, :u8)])
+  var watcher = Watcher(:array(count, page), block)
+  _ = watcher.subscribe("")
+
+  for i in 1..=count { block[i * stride - 1] = 1 }
+  check(edit watcher, block, List.filled_by(count, i => "[{i}].last changed: 0 -> 1").join("; "))
+  check(edit watcher, block, "")
+}
+
 // A record of 100,000 fields, with a subscription for each of its unions.
 fn wide_record() {
   unions = 50_000
@@ -79,5 +92,6 @@ fn every_core() {
 fn main() {
   every_core()
   long_array()
+  huge_block()
   wide_record()
 }

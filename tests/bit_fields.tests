@@ -29,6 +29,15 @@ test "reporting one field doesn't hide the drift of another in its word" {
   expect feed(edit watcher, [0x40, 0xc0]) == "gear changed: 0 -> 2"
 }
 
+test "a field of any width is reported with its top bit" {
+  (width, threshold) = (each(1..=64), each(0.0, 1.0))
+  word = Layout.bit_fields(8, [BitField("n", 64 - width, :unsigned(width))])
+  var watcher = watching(:array(2, word), [0; 16], "", threshold)
+  top = (i128(1) << width) - 1
+  expect feed(edit watcher, [0xff; 16]) == "[0].n changed: 0 -> {top}; [1].n changed: 0 -> {top}"
+  expect feed(edit watcher, [0; 16]) == "[0].n changed: {top} -> 0; [1].n changed: {top} -> 0"
+}
+
 test "a bit field can be a count" {
   head = Field("head", 0, :bit_fields(1, [BitField("n", 4, :unsigned(2))]))
   var watcher =
