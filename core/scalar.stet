@@ -1,5 +1,9 @@
 // How one number or flag is stored in bytes.
 
+part proofs/scalar
+
+must only panic explicitly
+
 import ./value { Value }
 
 pub type ByteOrder = little | big
@@ -15,7 +19,7 @@ pub data Scalar {
   order: ByteOrder,
   low_bit: BitNumber,
   width: BitCount,
-}
+} where low_bit + width <= 8 * size
 
 const plain_f32 = Scalar { encoding: :float32, size: 4, order: :little, low_bit: 0, width: 32 }
 const plain_f64 = Scalar { encoding: :float64, size: 8, order: :little, low_bit: 0, width: 64 }
@@ -34,24 +38,71 @@ pub inline fn Scalar.specialize<R: Owned>(self, run: fn(Scalar) -> R) -> R {
 
 pub fn Scalar.is_float(self) -> Bool { @encoding is :float32 | :float64 }
 
+// The number that the scalar's bits spell, or 0 if its word isn't in the block.
+pub spec fn Scalar.bits_in(self, block: [u8], offset: Int) -> u64 {
+  opaque
+
+  if not 0 <= offset <= block.size - @size { return 0 }
+  bytes = block[offset..offset + @size]
+  word = if @order is :big { big_endian(bytes) } else { little_endian(bytes) }
+  (u64.wrap(word) >> @low_bit) & low_bits(@width)
+}
+
 // Returns the scalar's bits, with zeros above them.
 pub inline fn Scalar.load(self, block: [u8], offset: Int) -> u64 {
-  (@reorder(@load_word(block, offset)) >> @low_bit) & @value_mask()
+  require 0 <= offset <= block.size - @size
+  claim result == @bits_in(block, offset) and @can_hold(result)
+
+  proof word_is_its_bytes(self, block, offset)
+  (@word_at(block, offset) >> @low_bit) & low_bits(@width)
 }
+
+pub spec fn Scalar.can_hold(self, bits: u64) -> Bool { bits <= low_bits(@width) }
 
 // Sets the scalar to bits that `load` gave, and leaves the rest of its word alone.
 pub inline fn Scalar.store(self, edit block: [u8], offset: Int, bits: u64) {
-  others = if @width == 8 * @size { 0 } else { @load_word(block, offset) & ~@stored_mask() }
-  word = others | @reorder(bits << @low_bit)
+  require 0 <= offset <= block.size - @size, bits <= low_bits(@width)
+  claim @load(block, offset) == bits
+  claim every at in 0..block.size {
+    offset <= at < offset + @size or block[at] == (old block)[at]
+  }
+
+  claim @width == 8 * @size
+    or (@word_at(block, offset) ^ @word_at(old block, offset)) & ~@mask() == 0
+
+  others = if @width == 8 * @size { 0 } else { @word_at(block, offset) }
+  merged = merge(others, bits <<% @low_bit, @mask())
+  proof merged_word_fits(self, others, bits)
+  proof merged_word_has_bits(merged, bits, @low_bit, @width)
+  proof reorder_twice(self, merged)
+  word = @reorder(merged)
   match @size {
     1 => block[offset] = u8(word)
     2 => block.store_le16(offset, u16(word))
     4 => block.store_le32(offset, u32(word))
     else => block.store_le64(offset, word)
   }
+
+  prove @load_word(block, offset) == word
+}
+
+inline fn merge(others: u64, own: u64, mask: u64) -> u64 {
+  claim (result ^ others) & ~mask == 0 and result & mask == own & mask
+
+  others & ~mask | own & mask
+}
+
+inline fn Scalar.word_at(self, block: [u8], offset: Int) -> u64 {
+  require 0 <= offset <= block.size - @size
+  claim result <= low_bits(8 * @size)
+
+  proof reorder_twice(self, @load_word(block, offset))
+  @reorder(@load_word(block, offset))
 }
 
 inline fn Scalar.load_word(self, block: [u8], offset: Int) -> u64 {
+  require 0 <= offset <= block.size - @size
+
   match @size {
     1 => block[offset]
     2 => block.load_le16(offset)
@@ -61,9 +112,15 @@ inline fn Scalar.load_word(self, block: [u8], offset: Int) -> u64 {
 }
 
 // Returns the bits of the word that belong to this scalar, with its first byte in the block lowest.
-pub inline fn Scalar.stored_mask(self) -> u64 { @reorder(@value_mask() << @low_bit) }
+pub inline fn Scalar.stored_mask(self) -> u64 { @reorder(@mask()) }
 
-inline fn Scalar.value_mask(self) -> u64 { u64.max_value() >> (64 - @width) }
+inline fn Scalar.mask(self) -> u64 { low_bits(@width) <<% @low_bit }
+
+inline fn low_bits(count: BitCount) -> u64 {
+  claim result == (1 << count) - 1
+
+  u64.max_value() >> (64 - count)
+}
 
 // Converts a word between little-endian and this scalar's order.
 inline fn Scalar.reorder(self, word: u64) -> u64 {

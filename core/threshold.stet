@@ -33,6 +33,12 @@ pub inline fn Threshold.is_reached(self, scalar: Scalar, reported: u64, current:
     result == (now >= was + @for_integers or now <= was - @for_integers)
   }
 
+  claim if scalar.decode(reported) is :float(was) and scalar.decode(current) is :float(now) {
+    if was.is_finite() and now.is_finite() and reported != current {
+      result == not (now - was).abs() < @for_floats
+    }
+  }
+
   // No threshold hides a sensor that fails or recovers.
   claim if scalar.decode(reported) is :float(was) and scalar.decode(current) is :float(now) {
     if was.is_finite() != now.is_finite() { result }
