@@ -3,10 +3,9 @@
 pub module
 
 import ./core/baseline { Baseline }
-import ./core/compile { compile }
 import ./core/event
 import ./core/layout
-import ./core/node { Node }
+import ./core/node { Node, compile }
 import ./core/path
 import ./core/scalar
 import ./core/selector as selectors

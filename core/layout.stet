@@ -34,8 +34,25 @@ pub type Layout =
   | big_endian(Layout)
   | little_endian(Layout)
 
+pub spec fn Layout.exact_size(self) -> Int {
+  claim result >= 0
+
+  match self {
+    :u8 | :i8 | :flag => 1
+    :u16 | :i16 => 2
+    :u32 | :i32 | :f32 => 4
+    :u64 | :i64 | :f64 => 8
+    :text(size) | :bytes(size) | :record(size, _) | :union(_, size, _) => size
+    :bit_fields(size, _) => size
+    :array(length, element) | :counted(_, length, element) => length * element.exact_size()
+    :big_endian(inner) | :little_endian(inner) => inner.exact_size()
+  }
+}
+
 // Returns the size in bytes, or none if no block could be that large.
 pub fn Layout.size(self) -> Size? {
+  claim if result is some(size) { size == @exact_size() }
+
   match self {
     :u8 | :i8 | :flag => 1
     :u16 | :i16 => 2

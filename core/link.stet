@@ -1,46 +1,58 @@
 // Finds the field that each count or tag names. It's a pass of its own, since that field may come
 // later in the block than the part that depends on it.
 
-import ./layout { LayoutError }
-import ./node { Control, Node, NodeId }
-import ./path { spell }
-import ./shortcuts { Shortcuts }
+part of node
+
+// Linking fills in the same tree, and moves nothing.
+spec fn Node.is_placed_as(self, other: Node) -> Bool {
+  @offset == other.offset
+    and @size == other.size
+    and @kind == other.kind
+    and @depth == other.depth
+    and @strides == other.strides
+}
 
 // Returns the node with its id and controls filled in. Its ancestors are listed from the root down.
-pub fn link(node: Node, ancestors: [read Node], edit next_id: NodeId) -> Node fails LayoutError {
+fn link(node: Node, ancestors: [read Node], edit next_id: NodeId) -> Node fails LayoutError {
+  claim if succeeds { result.is_placed_as(node) }
+
   id = next_id
   next_id += 1
   var lineage = ancestors.list()
   lineage.push(node)
-  var children = node.children.map(child => link(child, lineage, edit next_id))
+  var children = List<Node>(), child_controls = List<Control>()
+  for done, unlinked in node.children {
+    invariant children.size == done
+    invariant every i, child in children { child.is_placed_as(node.children[i]) }
+
+    child = Node { ..link(unlinked, lineage, edit next_id), first_control: child_controls.size }
+    if child.control is some(own) { child_controls.push(own) }
+    child_controls.append(child.child_controls.filter(inner => inner.scope_depth <= node.depth))
+    children.push(child)
+  }
 
   control = if node.control_name is some(name) { find_control(name, ancestors) } else { none }
   if node.control_name is not none and control is none {
     fail LayoutError { path: spell(node.template.steps, []), problem: :bad_reference }
   }
 
-  var child_controls = List<Control>()
-  for edit child in children {
-    child.first_control = child_controls.size
-    if child.control is some(own) { child_controls.push(own) }
-    child_controls.append(child.child_controls.filter(inner => inner.scope_depth <= ancestors.size))
-  }
-
   is_counted = node.kind is :array(_) and control is not none
   has_counts = is_counted or children.any(child => child.has_counts)
   var linked = Node { ..node, id, children, control, child_controls, has_counts }
   for inner in child_controls {
-    if inner.scope_depth == ancestors.size { mark_as_control(edit linked, inner.descent) }
+    invariant linked.is_placed_as(node)
+
+    if inner.scope_depth == node.depth { mark_as_control(edit linked, inner.descent) }
   }
 
-  if ancestors.last()?.kind is some(:array(_)) {
-    linked.shortcuts = Shortcuts.of(linked, ancestors.size)
-  }
+  if ancestors.last()?.kind is some(:array(_)) { linked.shortcuts = Shortcuts.of(linked) }
 
   linked
 }
 
 fn mark_as_control(edit node: Node, descent: [Size]) {
+  claim node.is_placed_as(old node)
+
   if descent is [index, ..] {
     mark_as_control(edit node.children[index], descent[1..])
   } else {
@@ -69,10 +81,6 @@ fn find_control(name: Str, ancestors: [read Node]) -> Control? {
   if scalar.is_float() { return none }
 
   is_shared = ancestors[scope_depth..].any(ancestor => ancestor.kind is :array(_))
-  var strides = List<Size>()
-  for ancestor in ancestors[..scope_depth] {
-    if ancestor.kind is :array(_) { strides.push(ancestor.child(0).size) }
-  }
-
+  strides = ancestors[scope_depth].strides
   Control { scalar, offset: field.offset, scope_depth, descent, is_shared, strides }
 }

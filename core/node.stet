@@ -4,8 +4,12 @@
 // depend on their lengths. A *shift* picks one instance: it's how many bytes that instance lies
 // after the first.
 
-import ./path { FieldPath, Template }
-import ./scalar { Scalar }
+// Only compile.stet and link.stet make nodes.
+part compile, link
+
+import ./layout { Alternative, BitField, Field, Layout, LayoutError, LayoutProblem }
+import ./path { FieldPath, Step, Template, spell }
+import ./scalar { ByteOrder, Encoding, Scalar, ScalarSize }
 import ./shortcuts { Shortcuts }
 import ./value { Value }
 
@@ -20,26 +24,70 @@ pub type Kind =
 // Nodes are numbered from 0, each before its children.
 pub type NodeId = u32
 
-pub data Node {
+pub type Node {
   name: Text,
-  template: Frozen<Template>,
-  offset: Size,  // Where the first instance is in the block.
-  size: Size,
-  kind: Kind,
-  children: List<Node> = [],
-  index_by_name: Map<Text, Size> = Map(),
-  has_bit_fields: Bool = false,  // Whether this is a record whose fields all share one word.
+  pub readonly template: Frozen<Template>,
+  pub readonly offset: Size,  // Where the first instance is in the block.
+  pub readonly size: Size,
+  pub readonly kind: Kind,
+  pub readonly children: List<Node>,
+  pub readonly index_by_name: Map<Text, Size>,
+  pub readonly depth: Size,          // How many parts are around it.
+  pub readonly strides: List<Size>,  // Those of the arrays around it, outermost first.
+  // Whether this is a record whose fields all share one word.
+  pub readonly has_bit_fields: Bool = false,
   control_name: Text? = none,
 
   // The rest are filled in by link.stet.
-  id: NodeId = 0,
-  control: Control? = none,
+  pub readonly id: NodeId = 0,
+  pub readonly control: Control? = none,
   // The controls that can change what's active in a child without changing any of its bytes.
-  child_controls: List<Control> = [],
-  first_control: Size = 0,   // Where this node's share of its parent's `child_controls` starts.
-  has_counts: Bool = false,  // Whether this is a counted array, or contains one.
-  is_control: Bool = false,  // Whether this is some other node's count or tag.
-  shortcuts: Shortcuts? = none,
+  pub readonly child_controls: List<Control> = [],
+  // Where this node's share of its parent's `child_controls` starts.
+  pub readonly first_control: Size = 0,
+  pub readonly has_counts: Bool = false,  // Whether this is a counted array, or contains one.
+  pub readonly is_control: Bool = false,  // Whether this is some other node's count or tag.
+  pub readonly shortcuts: Shortcuts? = none,
+}
+  claim fit_in(@children, @kind, @offset, @size, @has_bit_fields)
+  claim are_nested(@children, @kind, @depth, @strides)
+  claim every stride in @strides { stride > 0 }
+  claim every _, index in @index_by_name { index < @children.size }
+
+// Each child lies inside its parent, and only bit fields and alternatives share bytes.
+spec fn fit_in(children: [Node], kind: Kind, offset: Int, size: Int, are_bit_fields: Bool) -> Bool {
+  if are_bit_fields {
+    return kind is :record and every field in children {
+      field.kind is :scalar(_) and field.offset == offset and field.size == size
+    }
+  }
+
+  match kind {
+    :scalar(scalar) => size == scalar.size and children.is_empty()
+    :text | :bytes => children.is_empty()
+    :record => lie_in_order(children) and every field in children {
+      offset <= field.offset and field.offset + field.size <= offset + size
+    }
+    :array(capacity) => children.size == 1
+      and children[0].offset == offset
+      and children[0].size > 0
+      and size == capacity * children[0].size
+    :union(tags) => tags.size == children.size
+      and every option in children { option.offset == offset and option.size <= size }
+  }
+}
+
+spec fn are_nested(children: [Node], kind: Kind, depth: Int, strides: [Size]) -> Bool {
+  every child in children {
+    child.depth == depth + 1
+      and child.strides == if kind is :array(_) { strides + [child.size] } else { strides }
+  }
+}
+
+pub spec fn lie_in_order(fields: [Node]) -> Bool {
+  every j in 0..fields.size {
+    every i in 0..j { fields[i].offset + fields[i].size <= fields[j].offset }
+  }
 }
 
 // The count or tag that says which of a node's children are active.

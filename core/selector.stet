@@ -1,8 +1,7 @@
 // Reads a selector, which is a path that may have ranges in it, such as "tanks[2..5].level".
 
 import scan
-import ./compile { separators }
-import ./node { Node, Span }
+import ./node { Node, Span, separators }
 import ./path { FieldPath }
 import ./value { Value }
 

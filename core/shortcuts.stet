@@ -14,14 +14,14 @@ pub type Shortcuts {
   control_words: List<ControlWord>,
 }
 
-// Returns none if the element isn't a small record. Its depth is the number of its ancestors.
-pub fn Shortcuts.of(element: Node, depth: Size) -> Shortcuts? {
+// Returns none if the element isn't a small record.
+pub fn Shortcuts.of(element: Node) -> Shortcuts? {
   if element.kind is not :record or element.has_bit_fields or element.size > max_size {
     return none
   }
 
   var control_words = List<ControlWord>()
-  own_controls = element.child_controls.filter(control => control.scope_depth == depth)
+  own_controls = element.child_controls.filter(control => control.scope_depth == element.depth)
   for control in own_controls.sorted_by(control => control.offset) {
     offset = control.offset - element.offset
     mask = control.scalar.stored_mask()
