@@ -57,7 +57,9 @@ fn Site.node(
   take kind: Kind,
   take members: Members = Members {},
   has_bit_fields: Bool = false,
+  take control_name: Text? = none,
 ) -> Node {
+  proved require kind is :array(_) or (kind is :union(_)) == (control_name is not none)
   proved require fit_in(members.nodes, kind, @offset, size, has_bit_fields)
   proved require are_nested(members.nodes, kind, @template.size, @strides)
 
@@ -72,6 +74,7 @@ fn Site.node(
     depth: @template.size,
     strides: @strides,
     has_bit_fields,
+    control_name,
   }
 }
 
@@ -80,12 +83,10 @@ spec fn Site.has(self, node: Node) -> Bool {
 }
 
 pub fn compile(layout: Layout) -> Node fails LayoutError {
-  claim if succeeds {
-    result.offset == 0 and result.depth == 0 and result.strides.is_empty()
-  }
+  claim if succeeds { result.is_root() }
 
   var next_id: NodeId = 0
-  link(compile_at(layout, Site {}), [], edit next_id)
+  link(compile_at(layout, Site {}), [], 0, edit next_id)
 }
 
 fn compile_at(layout: Layout, site: Site) -> Node fails LayoutError {
@@ -102,13 +103,9 @@ fn compile_at(layout: Layout, site: Site) -> Node fails LayoutError {
     :bytes(_) => site.node(size, :bytes)
     :record(_, fields) => compile_record(size, fields, site)
     :bit_fields(_, fields) => compile_bit_fields(size, fields, site)
-    :array(length, element) => compile_array(size, length, element, site)
-    :counted(count, capacity, element) => {
-      Node { ..compile_array(size, capacity, element, site), control_name: count }
-    }
-    :union(tag, _, alternatives) => {
-      Node { ..compile_union(size, alternatives, site), control_name: tag }
-    }
+    :array(length, element) => compile_array(size, none, length, element, site)
+    :counted(count, capacity, element) => compile_array(size, count, capacity, element, site)
+    :union(tag, _, alternatives) => compile_union(size, tag, alternatives, site)
     :big_endian(inner) => compile_at(inner, site.with_order(:big))
     :little_endian(inner) => compile_at(inner, site.with_order(:little))
   }
@@ -172,7 +169,7 @@ fn compile_bit_fields(size: ScalarSize, fields: [BitField], site: Site) -> Node 
   site.node(size, :record, members, has_bit_fields: true)
 }
 
-fn compile_array(size: Size, capacity: Size, element: Layout, site: Site) -> Node {
+fn compile_array(size: Size, count: Text?, capacity: Size, element: Layout, site: Site) -> Node {
   proved require size == capacity * element.exact_size()
   claim if succeeds { site.has(result) and result.size == size }
 
@@ -180,10 +177,15 @@ fn compile_array(size: Size, capacity: Size, element: Layout, site: Site) -> Nod
 
   // Elements are told apart by where they are, so they can't all be in one place.
   if stride == 0 { fail site.error(:empty_element) }
-  site.node(size, :array(capacity), Members { nodes: [compile_at(element, site.element(stride))] })
+  site.node(
+    size,
+    :array(capacity),
+    Members { nodes: [compile_at(element, site.element(stride))] },
+    control_name: count,
+  )
 }
 
-fn compile_union(size: Size, alternatives: [Alternative], site: Site) -> Node {
+fn compile_union(size: Size, tag: Str, alternatives: [Alternative], site: Site) -> Node {
   claim if succeeds { site.has(result) and result.size == size }
 
   var members = Members {}, tags = Set<i128>()
@@ -200,5 +202,10 @@ fn compile_union(size: Size, alternatives: [Alternative], site: Site) -> Node {
     members.add(child, member_site)
   }
 
-  site.node(size, :union(alternatives.map(alternative => alternative.tag)), members)
+  site.node(
+    size,
+    :union(alternatives.map(alternative => alternative.tag)),
+    members,
+    control_name: tag,
+  )
 }

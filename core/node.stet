@@ -5,7 +5,7 @@
 // after the first.
 
 // Only compile.stet and link.stet make nodes.
-part compile, link
+part compile, link, proofs/link
 
 import ./layout { Alternative, BitField, Field, Layout, LayoutError, LayoutProblem }
 import ./path { FieldPath, Step, Template, spell }
@@ -52,6 +52,7 @@ pub type Node {
   claim fit_in(@children, @kind, @offset, @size, @has_bit_fields)
   claim are_nested(@children, @kind, @depth, @strides)
   claim every stride in @strides { stride > 0 }
+  claim @kind is :array(_) or (@kind is :union(_)) == (@control_name is not none)
   claim every _, index in @index_by_name { index < @children.size }
 
 // Each child lies inside its parent, and only bit fields and alternatives share bytes.
@@ -98,7 +99,7 @@ pub data Control {
   descent: List<Size>,  // The child to take at each level, from that record to the field.
   is_shared: Bool,      // Whether there's an array between that record and the node.
   strides: List<Size>,  // Those of the arrays around that record, outermost first.
-}
+} where strides.all(stride => stride > 0)
 
 // The shift can be that of any node from the control's record down to the node that it controls.
 pub inline fn Control.read(self, block: [u8], shift: Size) -> i128 {
@@ -129,9 +130,34 @@ pub fn Span.intersection(self, other: Span) -> Span {
 
 // Returns the node in this subtree that has the id.
 pub fn Node.descendant(self, id: NodeId) -> read Node {
+  claim every target: Node {
+    if @is_linked() and @contains(target) and target.id == id { identical(result, target) }
+  }
+
   var node: read Node = self
   while node.id != id {
+    invariant every target: Node {
+      if @is_linked() and @contains(target) and target.id == id {
+        node.is_linked() and node.contains(target)
+      }
+    }
+
+    prove every target: Node {
+      if node.is_linked() and node.contains(target) and target.id == id {
+        index = node.children.partition_point(child => child.id <= id) - 1
+        index >= 0 and node.children[index].is_linked() and node.children[index].contains(target)
+      }
+    } by {
+      search_finds_child(node, target)
+    }
+
     node = node.children[node.children.partition_point(child => child.id <= id) - 1]
+  }
+
+  prove every target: Node {
+    if node.is_linked() and node.contains(target) and target.id == id { identical(node, target) }
+  } by {
+    ids_are_in_range(node, target)
   }
 
   node
