@@ -8,6 +8,7 @@
 part compile, link, proofs/link
 
 import ./layout { Alternative, BitField, Field, Layout, LayoutError, LayoutProblem }
+import ./parts { Part, remainder }
 import ./path { FieldPath, Step, Template, spell }
 import ./scalar { ByteOrder, Encoding, Scalar, ScalarSize }
 import ./shortcuts { Shortcuts }
@@ -25,7 +26,7 @@ pub type Kind =
 pub type NodeId = u32
 
 pub type Node {
-  name: Text,
+  pub readonly name: Text,
   pub readonly template: Frozen<Template>,
   pub readonly offset: Size,  // Where the first instance is in the block.
   pub readonly size: Size,
@@ -101,13 +102,32 @@ pub data Control {
   strides: List<Size>,  // Those of the arrays around that record, outermost first.
 } where strides.all(stride => stride > 0)
 
+pub spec fn Control.position(self, shift: Int) -> Int {
+  @offset + shift - if @is_shared { remainder(@strides, shift) } else { 0 }
+}
+
+pub spec fn Control.is_before(self, shift: Int, end: Int) -> Bool {
+  0 <= @position(shift) and @position(shift) + @scalar.size <= end
+}
+
+pub spec fn Control.value_in(self, block: [u8], shift: Int) -> Int {
+  @scalar.integer(@scalar.bits_in(block, @position(shift)))
+}
+
 // The shift can be that of any node from the control's record down to the node that it controls.
 pub inline fn Control.read(self, block: [u8], shift: Size) -> i128 {
+  claim result == @value_in(block, shift)
+
   // A shared control doesn't move with the elements of the arrays that it's outside of.
   var inner_shift = 0
   if @is_shared {
     inner_shift = shift
-    for stride in @strides { inner_shift %= stride }
+    for done, stride in @strides {
+      invariant 0 <= inner_shift <= shift
+      invariant remainder(@strides[done..], inner_shift) == remainder(@strides, shift)
+
+      inner_shift %= stride
+    }
   }
 
   @scalar.integer(@scalar.load(block, @offset + shift - inner_shift))
@@ -237,9 +257,26 @@ pub inline fn Node.active(self, block: [u8], shift: Size) -> Span {
   }
 }
 
+pub spec fn Node.active_end_in(self, block: [u8]) -> Int {
+  claim @fixed_end() <= result <= @offset + @size
+
+  if @kind is :record and @children.size > 0 {
+    return @children[@children.size - 1].active_end_in(block)
+  }
+
+  count = Part(self, 0).control_in(block)
+  if @kind is :array(capacity) and 0 <= count <= capacity {
+    return @offset + count * @children[0].size
+  }
+
+  @offset + @size
+}
+
 // Returns an offset after which nothing in this part is active. The part can't be inside an array,
 // and its counts needn't have been checked.
 pub fn Node.active_end(self, block: [u8]) -> Size {
+  claim result == @active_end_in(block)
+
   if @kind is :record and @children.last() is some(field) { return field.active_end(block) }
   if @kind is :array(capacity) and @control is some(control) {
     count = control.read(block, 0)

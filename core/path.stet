@@ -25,6 +25,10 @@ pub inline fn instance(template: Frozen<Template>, shift: Size) -> FieldPath {
   FieldPath { template, shift }
 }
 
+pub spec fn is_instance(path: FieldPath, template: Frozen<Template>, shift: Int) -> Bool {
+  identical(path.template, template) and path.shift == shift
+}
+
 // Returns the array indexes, outermost first. For "racks[2].fans[5].speed" they're 2 and 5.
 pub inline fn FieldPath.indexes(self) -> List<Int> {
   if @template.only_stride is some(stride) { [@shift / stride] } else { @any_indexes() }

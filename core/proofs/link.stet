@@ -140,6 +140,12 @@ proof fn one_more_share(controls: [Control], children: [Node], child: Node) {
   claim share_out(controls + child.outer_controls(), children + [child])
 }
 
+pub proof fn Node.shares_out(self, index: Int, control: Control) {
+  require @has_own_links(), 0 <= index < @children.size
+  require @children[index].outer_controls().has(control)
+  claim @child_controls.has(control)
+}
+
 // Ids
 
 pub spec fn Node.highest_id(self) -> Int {

@@ -45,3 +45,10 @@ proof fn merged_word_has_bits(word: u64, bits: u64, low_bit: BitNumber, width: B
 
   claim (word >> low_bit) & low_bits(width) == bits by { cases low_bit }
 }
+
+pub proof fn Scalar.depends_on_its_word(self, a: [u8], b: [u8], offset: Int) {
+  require a.size == b.size, every at in offset..offset + @size { a.get(at) == b.get(at) }
+  claim @bits_in(a, offset) == @bits_in(b, offset)
+
+  if 0 <= offset <= a.size - @size { prove a[offset..offset + @size] == b[offset..offset + @size] }
+}

@@ -1,0 +1,239 @@
+// Facts about parts, which are mostly proved by induction on the layout.
+
+part of parts
+
+// Blocks that are the same where they're active can stand in for each other.
+
+pub proof fn same_is_mutual(part: Part, a: [u8], b: [u8]) {
+  decreases part.height()
+  require part.is_same(a, b)
+  claim part.is_same(b, a)
+
+  prove every index in 0..part.child_count() {
+    if part.uses_child(b, index) { part.child(index).is_same(b, a) }
+  } by {
+    same_is_mutual(part.child(index), a, b)
+  }
+}
+
+pub proof fn same_holds(part: Part, a: [u8], b: [u8], value: Value) {
+  decreases part.height()
+  require part.is_same(a, b), part.holds(a, value)
+  claim part.holds(b, value)
+
+  if value is :record(fields) {
+    prove every index, field in fields { part.child(index).holds(b, field.1) } by {
+      same_holds(part.child(index), a, b, field.1)
+    }
+  }
+
+  if value is :array(items) {
+    prove every index, item in items { part.child(index).holds(b, item) } by {
+      same_holds(part.child(index), a, b, item)
+    }
+  }
+
+  if value is :alternative(_, contents) {
+    prove every index in 0..part.child_count() {
+      if part.uses_child(a, index) { part.child(index).holds(b, contents) }
+    } by {
+      same_holds(part.child(index), a, b, contents)
+    }
+  }
+}
+
+pub proof fn same_keeps(part: Part, a: [u8], b: [u8], other: [u8], target: Part) {
+  decreases part.height()
+  require part.is_same(a, b), part.keeps(a, other, target)
+  claim part.keeps(b, other, target) and part.uses(b, target) and target.is_same(a, b)
+
+  prove every index in 0..part.child_count() {
+    if part.uses_child(a, index)
+        and part.uses_child(other, index)
+        and part.child(index).keeps(a, other, target) {
+      part.keeps(b, other, target) and part.uses(b, target) and target.is_same(a, b)
+    }
+  } by {
+    same_keeps(part.child(index), a, b, other, target)
+  }
+}
+
+pub proof fn keeps_child(root: Part, a: [u8], b: [u8], part: Part, index: Int) {
+  decreases root.height()
+  require root.keeps(a, b, part), part.uses_child(a, index), part.uses_child(b, index)
+  claim root.keeps(a, b, part.child(index))
+
+  prove part.child(index).keeps(a, b, part.child(index))
+  prove every i in 0..root.child_count() {
+    if root.uses_child(a, i) and root.uses_child(b, i) and root.child(i).keeps(a, b, part) {
+      root.child(i).keeps(a, b, part.child(index))
+    }
+  } by {
+    keeps_child(root.child(i), a, b, part, index)
+  }
+}
+
+// Where a part and its controls are.
+
+// What's left of a shift once the indexes of these arrays are taken out.
+pub spec fn remainder(strides: [Size], shift: Int) -> Int {
+  if strides.size == 0 or strides[0] == 0 {
+    shift
+  } else {
+    remainder(strides[1..], shift % strides[0])
+  }
+}
+
+// The shift is that of an element, of each of the arrays, that has room for this many bytes.
+spec fn has_room(strides: [Size], shift: Int, size: Int) -> Bool {
+  if strides.size == 0 { return shift == 0 }
+  strides[0] > 0
+    and shift >= 0
+    and shift % strides[0] + size <= strides[0]
+    and has_room(strides[1..], shift % strides[0], size)
+}
+
+proof fn remainder_moves(strides: [Size], outer: [Size], shift: Int, size: Int, distance: Int) {
+  require has_room(strides, shift, size), outer.is_prefix_of(strides), 0 <= distance < size
+  claim remainder(outer, shift + distance) == remainder(outer, shift) + distance
+
+  if outer.size > 0 {
+    mod_moves(shift, distance, strides[0])
+    remainder_moves(strides[1..], outer[1..], shift % strides[0], size, distance)
+  }
+}
+
+proof fn mod_moves(n: Int, distance: Int, stride: Int) {
+  require stride > 0, n >= 0, distance >= 0, n % stride + distance < stride
+  claim (n + distance) % stride == n % stride + distance
+}
+
+proof fn room_for_less(strides: [Size], shift: Int, size: Int, less: Int) {
+  require has_room(strides, shift, size), less <= size
+  claim has_room(strides, shift, less) and remainder(strides, shift) == 0
+
+  if strides.size > 0 { room_for_less(strides[1..], shift % strides[0], size, less) }
+}
+
+proof fn room_for_element(strides: [Size], shift: Int, size: Int, stride: Size, index: Int) {
+  require has_room(strides, shift, size), stride > 0, index >= 0, index * stride + stride <= size
+  claim has_room(strides + [stride], shift + index * stride, stride)
+
+  if strides.size > 0 {
+    mod_moves(shift, index * stride, strides[0])
+    room_for_element(strides[1..], shift % strides[0], size, stride, index)
+    prove (strides + [stride])[1..] == strides[1..] + [stride]
+  }
+}
+
+// The part and its controls are in a block of this size.
+pub spec fn Part.is_in(self, size: Int) -> Bool {
+  @node.is_linked()
+    and @shift >= 0
+    and @end() <= size
+    and has_room(@node.strides, @shift, @node.size)
+    and every control in @node.outer_controls() { control.is_before(@shift, size) }
+}
+
+// A control in the part's list is its own, and lies inside it, or is one of its outer ones.
+pub proof fn control_is_placed(part: Part, size: Int, control: Control) {
+  require part.is_in(size), part.node.child_controls.has(control)
+  claim control.is_before(part.shift, size)
+  claim if control.scope_depth < part.node.depth {
+    part.node.outer_controls().has(control)
+  } else {
+    control.position(part.shift) == control.offset + part.shift and control.lies_in(part.node)
+  }
+
+  prove part.node.has_own_links()
+
+  room_for_less(part.node.strides, part.shift, part.node.size, 0)
+}
+
+pub proof fn child_is_in(part: Part, size: Int, index: Int) {
+  require part.is_in(size), 0 <= index < part.child_count()
+
+  spec child = part.child(index)
+  claim child.is_in(size) and part.start() <= child.start() and child.end() <= part.end()
+  claim every control in child.node.outer_controls() {
+    part.node.child_controls.has(control)
+      and control.position(child.shift) == control.position(part.shift)
+  }
+
+  spec node = part.node
+  prove node.has_own_links() and child.node.is_linked()
+  if node.kind is :array(capacity) {
+    prove index * child.node.size + child.node.size <= capacity * child.node.size
+    room_for_element(node.strides, part.shift, node.size, child.node.size, index)
+  } else {
+    room_for_less(node.strides, part.shift, node.size, child.node.size)
+  }
+
+  prove every control in child.node.outer_controls() {
+    node.child_controls.has(control)
+      and control.position(child.shift) == control.position(part.shift)
+      and control.is_before(part.shift, size)
+  } by {
+    node.shares_out(if node.kind is :array(_) { 0 } else { index }, control)
+    control_is_placed(part, size, control)
+    if node.kind is :array(_) {
+      remainder_moves(node.strides, control.strides, part.shift, node.size, index * child.node.size)
+    }
+  }
+}
+
+// All that's active in the part lies before `end`, though the part may go on after it.
+pub spec fn Part.ends_by(self, block: [u8], end: Int) -> Bool {
+  @end() <= end or (@shift == 0 and @node.strides.is_empty() and @node.active_end_in(block) <= end)
+}
+
+pub proof fn child_ends_by(part: Part, block: [u8], end: Int, index: Int) {
+  require part.is_in(block.size), part.ends_by(block, end), part.uses_child(block, index)
+  claim part.child(index).ends_by(block, end)
+
+  child_is_in(part, block.size, index)
+  if part.node.kind is :array(_) {
+    spec stride = part.node.children[0].size
+    prove index * stride + stride <= part.control_in(block) * stride
+  }
+}
+
+pub spec fn are_equal(a: [u8], b: [u8], start: Int, end: Int) -> Bool {
+  every at in start..end { a.get(at) == b.get(at) }
+}
+
+pub spec fn Part.has_same(self, controls: [Control], a: [u8], b: [u8]) -> Bool {
+  every control in controls { control.value_in(a, @shift) == control.value_in(b, @shift) }
+}
+
+// This is why only the changed bytes and the changed controls need a look, and only up to `end`.
+pub proof fn equal_bytes_are_same(part: Part, a: [u8], b: [u8], end: Int) {
+  decreases part.height()
+  require a.size == b.size, part.is_in(a.size), part.ends_by(a, end)
+  require are_equal(a, b, part.start(), min(part.end(), end))
+  require part.has_same(part.node.outer_controls(), a, b)
+  claim part.is_same(a, b)
+
+  if part.node.kind is :scalar(scalar) { scalar.depends_on_its_word(a, b, part.start()) }
+  if part.node.kind is :text | :bytes {
+    prove a[part.start()..part.end()] == b[part.start()..part.end()]
+  }
+
+  prove not part.differs(a, b)
+  prove every control in part.node.child_controls {
+    control.value_in(a, part.shift) == control.value_in(b, part.shift)
+  } by {
+    control_is_placed(part, a.size, control)
+    if control.scope_depth >= part.node.depth {
+      control.scalar.depends_on_its_word(a, b, control.position(part.shift))
+    }
+  }
+
+  prove every index in 0..part.child_count() {
+    if part.uses_child(a, index) { part.child(index).is_same(a, b) }
+  } by {
+    child_is_in(part, a.size, index)
+    child_ends_by(part, a, end, index)
+    equal_bytes_are_same(part.child(index), a, b, end)
+  }
+}
