@@ -6,6 +6,7 @@ import ./core/baseline { Baseline }
 import ./core/event
 import ./core/layout
 import ./core/node { Node, compile }
+import ./core/parts { Part, equal_bytes_are_same, same_is_mutual }
 import ./core/path
 import ./core/scalar
 import ./core/selector as selectors
@@ -54,15 +55,28 @@ pub type Watcher {
   block: List<u8>,  // The last one that was accepted, though its inactive bytes may be older.
   subscribers: Subscribers,
   windows: Windows,
+  accepted: ProofOnly<List<u8>>,  // That block as the caller gave it.
 } where block.size == root.size
+  claim @root.is_root() and @accepted.size == @block.size
+  // The stored block differs from the caller's only in padding and inactive storage.
+  claim Part(@root, 0).is_same(@block, @accepted)
 
 // The first block gives no events. It's what the first update is compared with.
 pub fn Watcher.new(description: Layout, first_block: [u8]) -> Watcher
     fails LayoutError | WrongSize | BadCount {
+  claim if succeeds { result.accepted == first_block }
+
   root = compile(description)
   check_size(root, first_block)
   root.check_all_counts(first_block, 0)
-  Watcher { root, block: first_block, subscribers: Subscribers(), windows: Windows() }
+  proof equal_bytes_are_same(Part(root, 0), first_block, first_block, root.size)
+  Watcher {
+    root,
+    block: first_block,
+    subscribers: Subscribers(),
+    windows: Windows(),
+    accepted: proof_only(first_block),
+  }
 }
 
 // Returns the current value of each active part that the selector picks, in order.
@@ -93,18 +107,23 @@ pub fn Watcher.unsubscribe(edit self, subscription: Subscription) -> Bool {
 // for one path are in order of subscription. A block that's refused is as if it never came.
 pub fn Watcher.update(edit self, block: [u8]) -> List<Event> fails WrongSize | BadCount {
   claim if block.size != @root.size { fails }
-  claim if fails { @block == old @block }
+  claim if fails { @block == old @block and @accepted == old @accepted }
   claim if fails {
     identical(@subscribers.current(), (old self).subscribers.current())
   }
 
-  tested claim if succeeds { block.starts_with(@block[..@root.active_end(block)]) }
+  claim if succeeds {
+    @accepted == block and block.starts_with(@block[..@root.active_end_in(block)])
+  }
 
   check_size(@root, block)
   @subscribers.refresh_indexes()
   @windows.survey(@root, @subscribers, @block, block)
   events = @windows.report(@root, edit @subscribers, @block, block)
   @windows.apply(edit @block, block)
+  @accepted = proof_only(block)
+  proof equal_bytes_are_same(Part(@root, 0), block, @block, @windows.end)
+  proof same_is_mutual(Part(@root, 0), block, @block)
   events
 }
 

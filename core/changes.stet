@@ -45,7 +45,7 @@ pub spec fn list_changes(numbers: [LineNumber], before: [u8], after: [u8], span:
     }
 }
 
-spec fn is_listed(numbers: [LineNumber], offset: Int) -> Bool {
+pub spec fn is_listed(numbers: [LineNumber], offset: Int) -> Bool {
   any number in numbers { number == offset / line_size }
 }
 
@@ -173,7 +173,7 @@ inline fn line_differs(before: [u8], after: [u8], start: Size) -> Bool {
 // Makes `before` equal to the start of `after`, by copying just the lines that `compare` found.
 pub simd fn apply(edit before: [u8], after: [u8], numbers: [LineNumber]) {
   require before.size <= after.size
-  require numbers.all(number => number * line_size < before.size)
+  proved require every number in numbers { number * line_size < before.size }
   claim every at in 0..before.size {
     before[at] == if is_listed(numbers, at) { after[at] } else { (old before)[at] }
   }

@@ -2,11 +2,14 @@
 // the same windows in each update, so most of both copies stays in its cache, and that gains as
 // much as the extra cores do.
 
+must only panic explicitly
+
 import parallel
-import ./changes { LineNumber }
+import ./changes { LineNumber, list_changes }
 import ./event { Event }
 import ./findings { Findings }
 import ./node { BadCount, Node, Span }
+import ./parts { are_equal }
 import ./subscribers { Subscribers }
 import ./walk
 
@@ -14,30 +17,70 @@ import ./walk
 const solo_size = 512 * 1024
 const usual_count = 32
 
+pub type WindowSize = Int where 1 <= it <= changes.max_compared
+
 // What the last survey found in one window. The lists keep their room from one update to the next.
 type Window { lines: List<LineNumber> = [], findings: Findings }
 
 pub type Windows {
   list: List<Window> = [],
-  size: Size = 0,
-  end: Size = 0,  // Nothing after this is active in either block, so it isn't compared or copied.
-  fixed_size: Size?,
+  size: WindowSize = solo_size,
+  // Nothing after this is active in either block, so it isn't compared or copied.
+  pub readonly end: Size = 0,
+  fixed_size: WindowSize?,
 }
 
 // Tests fix the size, to put the edges of windows all over a small block.
-pub fn Windows.new(fixed_size: Size? = none) -> Windows { Windows { fixed_size } }
+pub fn Windows.new(fixed_size: WindowSize? = none) -> Windows { Windows { fixed_size } }
 
-fn size_for(end: Size) -> Size {
+fn size_for(end: Size) -> WindowSize {
   if end <= solo_size { return solo_size }
   min(end.ceil_div(usual_count).round_up(changes.line_size), changes.max_compared)
+}
+
+fn count_for(end: Size, size: WindowSize) -> Size {
+  claim result > 0 and result * size >= end
+  claim (result - 1) * size < end or (result == 1 and end == 0)
+
+  max(end.ceil_div(size), 1)
+}
+
+inline fn span_of(k: Size, size: WindowSize, end: Size) -> Span {
+  require k * size <= end
+
+  Span { start: k * size, end: min(k * size + size, end) }
+}
+
+// Each byte before the end is in one window, and in no other.
+pub proof fn windows_cover_once(end: Size, size: WindowSize, at: Int) {
+  require 0 <= at < end
+  claim at / size < count_for(end, size)
+  claim every k in 0..count_for(end, size) {
+    k * size <= end
+      and (span_of(k, size, end).start <= at < span_of(k, size, end).end) == (k == at / size)
+  }
+}
+
+// Whether each window has the lines of its span that differ between these blocks.
+pub spec fn Windows.has_compared(self, before: [u8], after: [u8]) -> Bool {
+  @end <= before.size == after.size
+    and @list.size == count_for(@end, @size)
+    and every k, window in @list {
+      k * @size <= @end and list_changes(window.lines, before, after, span_of(k, @size, @end))
+    }
 }
 
 // Finds what differs between the blocks, and who is to hear of it. It changes nothing else.
 pub fn Windows.survey(edit self, root: Node, subscribers: Subscribers, before: [u8], after: [u8])
     fails BadCount {
+  require before.size == after.size == root.size
+  proved require root.is_root()
+  claim if succeeds { @has_compared(before, after) }
+  claim @end == max(root.active_end_in(before), root.active_end_in(after))
+
   end = max(root.active_end(before), root.active_end(after))
   size = @fixed_size else size_for(end)
-  count = max(end.ceil_div(size), 1)
+  count = count_for(end, size)
   (@end, @size) = (end, size)
   @list.truncate(count)
   while @list.size < count { @list.push(Window { findings: Findings() }) }
@@ -49,8 +92,7 @@ pub fn Windows.survey(edit self, root: Node, subscribers: Subscribers, before: [
 
   edit list = @list[..]
   parallel.each_index(count, k => {
-    span = Span { start: k * size, end: min((k + 1) * size, end) }
-    list[k].survey(root, subscribers, before, after, span, end)
+    list[k].survey(root, subscribers, before, after, span_of(k, size, end), end)
   })
 }
 
@@ -63,6 +105,10 @@ inline fn Window.survey(
   span: Span,
   active_end: Size,
 ) fails BadCount {
+  require before.size == after.size, span.start <= span.end <= after.size
+  require span.end - span.start <= changes.max_compared
+  claim list_changes(@lines, before, after, span)
+
   lines = changes.compare(before, after, span, edit @lines)
 
   // Other windows' counts and tags can matter here, so only a window that's alone can stop early.
@@ -90,7 +136,8 @@ pub fn Windows.report(
   after: [u8],
 ) -> List<Event> {
   var events = List<Event>()
-  events.reserve_exact(@list.sum(window => window.findings.event_count))
+  count = @list.sum(window => i128(window.findings.event_count))
+  events.reserve_exact(Size.of(count) else panic("the findings fit in memory"))
   for window in @list {
     window.findings.report(root, before, after, edit subscribers, edit events)
   }
@@ -100,6 +147,16 @@ pub fn Windows.report(
 
 // Makes all that's active in `after` the same in `before`.
 pub fn Windows.apply(self, edit before: [u8], after: [u8]) {
+  proved require @has_compared(before, after)
+  claim are_equal(before, after, 0, @end)
+
+  spec was = before
+  prove every at in 0..@end {
+    was[at] == after[at] or changes.is_listed(@list[at / @size].lines, at - at / @size * @size)
+  } by {
+    windows_cover_once(@end, @size, at)
+  }
+
   if @list.all(window => window.lines.is_empty()) { return }
   edit compared = before[..@end]
   if @list is [window] {
@@ -108,6 +165,10 @@ pub fn Windows.apply(self, edit before: [u8], after: [u8]) {
   }
 
   parallel.each_index(@list.size, k => {
+    invariant every at in 0..@end {
+      compared[at] == if at < k * @size { after[at] } else { was[at] }
+    }
+
     changes.apply(edit compared.chunk_up_to(k, @size), after[k * @size..], @list[k].lines)
   })
 }

@@ -3,7 +3,11 @@
 part of node
 
 pub spec fn Node.is_root(self) -> Bool {
-  @is_linked() and @offset == 0 and @depth == 0 and @strides.is_empty() and @control is none
+  @is_linked()
+    and @outer_controls().is_empty()
+    and @offset == 0
+    and @depth == 0
+    and @strides.is_empty()
 }
 
 pub spec fn Node.is_linked(self) -> Bool {
