@@ -81,8 +81,20 @@ pub fn Watcher.new(description: Layout, first_block: [u8]) -> Watcher
 
 // Returns the current value of each active part that the selector picks, in order.
 pub fn Watcher.read(self, selector: Str) -> List<Reading> fails SelectorError {
-  var readings = List<Reading>()
-  selectors.collect(@root, 0, selectors.resolve(@root, selector), @block, edit readings)
+  // No reading comes from the stored block's stale bytes.
+  claim if succeeds {
+    every reading in result {
+      selectors.is_true_reading(reading, Part(@root, 0), @accepted)
+    }
+  }
+
+  readings = selectors.read(@root, selectors.resolve(@root, selector), @block)
+  prove every reading in readings {
+    selectors.is_true_reading(reading, Part(@root, 0), @accepted)
+  } by {
+    selectors.same_reading(reading, Part(@root, 0), @block, @accepted)
+  }
+
   readings
 }
 

@@ -244,10 +244,17 @@ pub fn Node.elements_starting_in(self, shift: Size, window: Span) -> Span {
 
 // Returns the children that are in use. The block has to have passed `check_own_count`.
 pub inline fn Node.active(self, block: [u8], shift: Size) -> Span {
+  spec part = Part(self, shift)
+  claim result.start <= result.end <= part.child_count() and not part.has_bad_count(block)
+  claim every index: Int {
+    part.uses_child(block, index) == (result.start <= index < result.end)
+  }
+
   match @kind {
     :scalar(_) | :text | :bytes | :record => Span { start: 0, end: @children.size }
     :array(capacity) => {
       count = if @control is some(control) { Size(control.read(block, shift)) } else { capacity }
+      if count > capacity { panic("its count was checked") }
       Span { start: 0, end: count }
     }
     :union(tags) => match tags.find(@tag(block, shift)) {
@@ -287,11 +294,15 @@ pub fn Node.active_end(self, block: [u8]) -> Size {
 }
 
 pub inline fn Node.tag(self, block: [u8], shift: Size) -> i128 {
+  claim result == Part(self, shift).control_in(block)
+
   control = @control else panic("every union is linked to its tag")
   control.read(block, shift)
 }
 
 pub fn Node.check_own_count(self, block: [u8], shift: Size) fails BadCount {
+  claim fails == Part(self, shift).has_bad_count(block)
+
   if @kind is :array(capacity) and @control is some(control) {
     count = control.read(block, shift)
     if not 0 <= count <= capacity { fail BadCount { path: "{@path(shift)}", count, capacity } }
@@ -312,6 +323,7 @@ pub fn Node.check_all_counts(self, block: [u8], shift: Size) fails BadCount {
 
 pub fn Node.active_bytes(self, block: [u8], shift: Size) -> [u8] {
   from block
+  claim @kind is not (:text | :bytes) or result == Part(self, shift).string_in(block)
 
   bytes = block[@offset + shift..@offset + shift + @size]
   if @kind is :text { bytes[..bytes.find_or_end(0)] } else { bytes }
@@ -319,6 +331,7 @@ pub fn Node.active_bytes(self, block: [u8], shift: Size) -> [u8] {
 
 pub fn Node.decode(self, block: [u8], shift: Size) -> Value {
   require @offset + shift + @size <= block.size
+  claim Part(self, shift).holds(block, result)
 
   match @kind {
     :scalar(scalar) => scalar.decode(scalar.load(block, @offset + shift))

@@ -2,6 +2,7 @@
 
 import scan
 import ./node { Node, Span, separators }
+import ./parts { Part }
 import ./path { FieldPath }
 import ./value { Value }
 
@@ -19,6 +20,13 @@ pub SelectorError is Shown {
 }
 
 pub data Reading { path: FieldPath, value: Value }
+
+// Whether the reading has the path and the value of an active part of the block.
+pub spec fn is_true_reading(reading: Reading, root: Part, block: [u8]) -> Bool {
+  any part: Part {
+    root.uses(block, part) and part.has_path(reading.path) and part.holds(block, reading.value)
+  }
+}
 
 // Returns the children that the selector picks at each level, from the root down.
 pub fn resolve(root: Node, selector: Str) -> List<Span> fails SelectorError {
@@ -72,8 +80,27 @@ fn parse_index(digits: Str) -> Size fails SelectorProblem {
   Size.of(index) else fail :out_of_range
 }
 
-// Adds a reading for each active part that the steps pick.
-pub fn collect(node: Node, shift: Size, steps: [Span], block: [u8], edit readings: List<Reading>) {
+// Returns a reading for each active part that the steps pick.
+pub fn read(root: Node, steps: [Span], block: [u8]) -> List<Reading> {
+  claim every reading in result { is_true_reading(reading, Part(root, 0), block) }
+
+  var readings = List<Reading>()
+  collect(proof_only(Part(root, 0)), root, 0, steps, block, edit readings)
+  readings
+}
+
+fn collect(
+  root: ProofOnly<Part>,
+  node: Node,
+  shift: Size,
+  steps: [Span],
+  block: [u8],
+  edit readings: List<Reading>,
+) {
+  proved require root.uses(block, Part(node, shift))
+  proved require every reading in readings { is_true_reading(reading, root, block) }
+  claim every reading in readings { is_true_reading(reading, root, block) }
+
   [step, ..] = steps else {
     readings.push(Reading { path: node.path(shift), value: node.decode(block, shift) })
     return
@@ -81,6 +108,30 @@ pub fn collect(node: Node, shift: Size, steps: [Span], block: [u8], edit reading
 
   picked = step.intersection(node.active(block, shift))
   for index in picked.start..picked.end {
-    collect(node.child(index), node.child_shift(shift, index), steps[1..], block, edit readings)
+    invariant every reading in readings { is_true_reading(reading, root, block) }
+
+    proof parts.keeps_child(root, block, block, Part(node, shift), index)
+    collect(
+      root,
+      node.child(index),
+      node.child_shift(shift, index),
+      steps[1..],
+      block,
+      edit readings,
+    )
+  }
+}
+
+pub proof fn same_reading(reading: Reading, root: Part, a: [u8], b: [u8]) {
+  require root.is_same(a, b), is_true_reading(reading, root, a)
+  claim is_true_reading(reading, root, b)
+
+  prove every part: Part {
+    if root.uses(a, part) and part.holds(a, reading.value) {
+      root.uses(b, part) and part.holds(b, reading.value)
+    }
+  } by {
+    parts.same_keeps(root, a, b, a, part)
+    parts.same_holds(part, a, b, reading.value)
   }
 }
