@@ -4,7 +4,7 @@ import ./node { Node, Span }
 import ./scalar { Scalar }
 
 // A range of elements that are `stride` bytes apart in the block, and `packed` in the baseline.
-type Level { stride: Size, packed: Size }
+type Level { stride: Size, packed: Size } where stride > 0
 
 // The selected parts are packed end to end, so "tanks[..].level" costs no more than the levels.
 pub type Baseline {
@@ -46,10 +46,25 @@ fn Baseline.add_parts(edit self, node: Node, shift: Size, steps: [Span], block: 
   }
 }
 
+spec fn position_among(levels: [Level], distance: Int) -> Int {
+  [level, ..] = levels else return distance
+  distance / level.stride * level.packed + position_among(levels[1..], distance % level.stride)
+}
+
+// The bits that it has for the scalar at this offset of the block.
+pub spec fn Baseline.bits_at(self, scalar: Scalar, offset: Int) -> u64 {
+  scalar.bits_in(@bytes, position_among(@levels, offset - @origin))
+}
+
 // Returns where the baseline keeps the block's byte at `offset`, which has to be a selected one.
 inline fn Baseline.position(self, offset: Int) -> Int {
+  claim result == position_among(@levels, offset - @origin)
+
   var position = 0, rest = offset - @origin
-  for level in @levels {
+  for done, level in @levels {
+    invariant position + position_among(@levels[done..], rest)
+      == position_among(@levels, offset - @origin)
+
     index = rest / level.stride
     position += index * level.packed
     rest -= index * level.stride
@@ -66,10 +81,14 @@ pub fn Baseline.column(self, offset: Int, stride: Size) -> ([u8], Int) {
 }
 
 pub inline fn Baseline.load(self, scalar: Scalar, offset: Int) -> u64 {
+  claim result == @bits_at(scalar, offset) and scalar.can_hold(result)
+
   scalar.load(@bytes, @position(offset))
 }
 
 pub inline fn Baseline.store(edit self, scalar: Scalar, offset: Int, bits: u64) {
+  claim @bits_at(scalar, offset) == bits
+
   scalar.store(edit @bytes, @position(offset), bits)
 }
 

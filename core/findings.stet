@@ -1,20 +1,29 @@
 // What a walk has found, in a compact form. Findings become events only once the whole block has
 // been accepted, since a bad count further on would mean that nothing was reported after all.
 
-import ./event { Event, EventKind, Subscription }
-import ./node { Node, NodeId }
+part proofs/findings
+
+import ./event { Event, EventKind }
+import ./news { Note, Presence, tells }
+import ./node { Node, NodeId, ids_are_in_range }
+import ./parts { Part }
 import ./scalar { Scalar }
 import ./subscribers { Subscribers }
 
-// The blocks in which a part is active.
-pub type Presence = before | after | both
-
 type Subject =
-  | numbers  // A run of changes to instances of one scalar. They're in the list of moves.
+  // A run of changes to instances of one scalar. They're in the list of moves.
+  | numbers(is_wide: Bool)
   | whole(kind: EventKind, presence: Presence)
 
 // A finding's moves end where the next one's start.
-type Finding { listener: Size, node: NodeId, subject: Subject, shift: Size, first_move: Size }
+type Finding {
+  listener: Size,
+  node: NodeId,
+  subject: Subject,
+  shift: Size,
+  first_move: Size,
+  first_note: ProofOnly<Size>,
+}
 
 // The distance is added to the finding's shift. A number that's wider than 32 bits has a second
 // move after its first, for the upper halves.
@@ -24,11 +33,18 @@ pub type Findings {
   list: List<Finding> = [],
   moves: List<Move> = [],
   pub readonly event_count: Size = 0,
+  pub readonly notes: ProofOnly<List<Note>> = proof_only([]),  // What the lists stand for.
 }
+  claim @notes.size == @event_count and stand_for(@list, @moves, @notes)
+
+inline fn needs_two_moves(scalar: Scalar) -> Bool { scalar.width > 32 }
 
 pub fn Findings.new() -> Findings { Findings {} }
 
 pub fn Findings.clear(edit self) {
+  claim @notes.is_empty()
+
+  @notes = proof_only([])
   @list.clear()
   @moves.clear()
   @event_count = 0
@@ -42,8 +58,14 @@ pub fn Findings.add_whole(
   kind: EventKind,
   presence: Presence,
 ) {
-  @start(listener, node, shift, :whole(kind, presence))
+  spec note = Note { listener, part: Part(node, shift), news: :whole(kind, presence) }
+  claim identical(@notes, old @notes + [note])
+
+  finding = @next_finding(listener, node, shift, :whole(kind, presence))
+  proof one_more_finding(@list, @moves, @notes, finding, [], note)
+  @list.push(finding)
   @event_count += 1
+  @notes = proof_only(@notes + [note])
 }
 
 pub inline fn Findings.add_number(
@@ -55,31 +77,86 @@ pub inline fn Findings.add_number(
   reported: u64,
   current: u64,
 ) {
-  distance = @distance_in_run(listener, node, shift) else {
-    @start(listener, node, shift, :numbers)
-    0
-  }
+  proved require node.kind == :scalar(scalar), scalar.can_hold(reported), scalar.can_hold(current)
+  spec note = Note { listener, part: Part(node, shift), news: :number(reported, current) }
+  claim identical(@notes, old @notes + [note])
 
+  subject = Subject.numbers(needs_two_moves(scalar))
+  in_run = @distance_in_run(listener, node, shift, subject)
+  if in_run is none { @list.push(@next_finding(listener, node, shift, subject)) }
+  distance = in_run else 0
   @moves.push(Move { distance, reported: u32.wrap(reported), current: u32.wrap(current) })
-  if scalar.width > 32 {
+  if needs_two_moves(scalar) {
     @moves.push(Move { distance, reported: u32(reported >> 32), current: u32(current >> 32) })
   }
 
   @event_count += 1
+  @notes = proof_only(@notes + [note])
+
+  spec added = @moves[old @moves.size..]
+  proof halves_join(reported)
+  proof halves_join(current)
+  prove @moves == old @moves + added
+  prove @list[@list.size - 1].stands_for(added, 0, note)
+  prove stand_for(@list, @moves, @notes) by {
+    if in_run is none {
+      one_more_finding(old @list, old @moves, old @notes, @list[@list.size - 1], added, note)
+    } else {
+      one_more_move(@list, old @moves, old @notes, added, note)
+    }
+  }
 }
 
 // Returns none if the number can't join the last finding.
-inline fn Findings.distance_in_run(self, listener: Size, node: Node, shift: Size) -> u32? {
+inline fn Findings.distance_in_run(
+  self,
+  listener: Size,
+  node: Node,
+  shift: Size,
+  subject: Subject,
+) -> u32? {
   last = try @list.last()
-  if last.listener != listener or last.node != node.id or last.subject is not :numbers {
-    return none
-  }
-
+  if last.listener != listener or last.node != node.id or last.subject != subject { return none }
   u32.of(shift - last.shift)
 }
 
-fn Findings.start(edit self, listener: Size, node: Node, shift: Size, subject: Subject) {
-  @list.push(Finding { listener, node: node.id, subject, shift, first_move: @moves.size })
+fn Findings.next_finding(
+  self,
+  listener: Size,
+  node: Node,
+  shift: Size,
+  subject: Subject,
+) -> Finding {
+  Finding {
+    listener,
+    node: node.id,
+    subject,
+    shift,
+    first_move: @moves.size,
+    first_note: proof_only(@event_count),
+  }
+}
+
+// Whether there's an event for each note, in the same order.
+pub spec fn tell_all(
+  events: [Event],
+  notes: [Note],
+  subscribers: Subscribers,
+  before: [u8],
+  after: [u8],
+) -> Bool {
+  events.size == notes.size and every k, note in notes {
+    subscribers.list.get(note.listener) is some(subscriber)
+      and events[k].subscription == subscriber.id
+      and tells(events[k], note.part, note.news, before, after)
+  }
+}
+
+// Whether nothing has changed but the baselines of those who have one of the notes.
+pub spec fn moves_only(notes: [Note], was: Subscribers, now: Subscribers) -> Bool {
+  now.has_same_terms(was) and every listener, subscriber in now.list {
+    identical(subscriber, was.list[listener]) or any note in notes { note.listener == listener }
+  }
 }
 
 // Adds the events, and notes in each baseline what its subscriber has now been told.
@@ -91,67 +168,102 @@ pub fn Findings.report(
   edit subscribers: Subscribers,
   edit events: List<Event>,
 ) {
+  proved require root.is_linked(), every note in @notes { root.contains(note.part.node) }
+  spec start = old events.size
+  claim start <= events.size and identical(events[..start], old events)
+  claim tell_all(events[start..], @notes, old subscribers, before, after)
+  claim moves_only(@notes, old subscribers, subscribers)
+
+  prove every other: Node {
+    if root.contains(other) and other.id == root.id { identical(root, other) }
+  } by {
+    ids_are_in_range(root, other)
+  }
+
   var node: read Node = root
   for i, finding in @list {
+    spec done = @notes[..first_note_of(@list, @notes, i)]
+
+    invariant start <= events.size and identical(events[..start], old events)
+    invariant tell_all(events[start..], done, old subscribers, before, after)
+    invariant moves_only(@notes, old subscribers, subscribers)
+    invariant node.is_the_one_in(root)
+
     if node.id != finding.node { node = root.descendant(finding.node) }
-    Finding { listener, shift, .. } = finding
-    subscription = subscribers.list[listener].id
-    match finding.subject {
-      :numbers => {
-        :scalar(scalar) = node.kind else panic("only a scalar has moves")
-        moves = @moves[finding.first_move..@list.get(i + 1)?.first_move else @moves.size]
-        report_numbers(listener, node, scalar, shift, moves, edit subscribers, edit events)
-      }
-      :whole(kind, presence) => {
-        subscribers.edit_baseline(listener, (edit baseline) => baseline.record(node, shift, after))
-        events.push(Event {
-          subscription,
-          kind,
-          path: node.path(shift),
-          old_value: if presence is :after { :inactive } else { node.decode(before, shift) },
-          new_value: if presence is :before { :inactive } else { node.decode(after, shift) },
-        })
-      }
+    moves = @moves[finding.first_move..@list.get(i + 1)?.first_move else @moves.size]
+    spec notes = @notes[finding.first_note..first_note_of(@list, @notes, i + 1)]
+    finding.report(node, moves, proof_only(notes), before, after, edit subscribers, edit events)
+  }
+}
+
+inline fn Finding.report(
+  self,
+  node: Node,
+  moves: [Move],
+  notes: ProofOnly<List<Note>>,
+  before: [u8],
+  after: [u8],
+  edit subscribers: Subscribers,
+  edit events: List<Event>,
+) {
+  proved require @covers(moves, notes), every note in notes { identical(note.part.node, node) }
+  spec start = old events.size
+  claim start <= events.size and identical(events[..start], old events)
+  claim tell_all(events[start..], notes, old subscribers, before, after)
+  claim moves_only(notes, old subscribers, subscribers)
+
+  subscription = subscribers.list[@listener].id
+  prove @stands_for(moves, 0, notes[0])
+  match @subject {
+    :numbers(_) => {
+      :scalar(general) = node.kind else never
+      general.specialize(
+        scalar => for k in 0..moves.size / moves_each(needs_two_moves(scalar)) {
+          invariant start <= events.size and identical(events[..start], old events)
+          invariant tell_all(events[start..], notes[..k], old subscribers, before, after)
+          invariant moves_only(notes, old subscribers, subscribers)
+
+          prove @stands_for(moves, k, notes[k])
+          (distance, reported, current) = move_at(moves, k, needs_two_moves(scalar))
+          subscribers.note_number(@listener, scalar, node.offset + @shift + distance, current)
+          events.prefetch(events.size + 16)
+          events.push(Event {
+            subscription,
+            kind: :changed,
+            path: node.path(@shift + distance),
+            old_value: scalar.decode(reported),
+            new_value: scalar.decode(current),
+          })
+        }
+      )
+    }
+    :whole(kind, presence) => {
+      subscribers.note_part(@listener, node, @shift, after)
+      events.push(Event {
+        subscription,
+        kind,
+        path: node.path(@shift),
+        old_value: if presence is :after { :inactive } else { node.decode(before, @shift) },
+        new_value: if presence is :before { :inactive } else { node.decode(after, @shift) },
+      })
     }
   }
 }
 
-fn report_numbers(
-  listener: Size,
-  node: Node,
-  general: Scalar,
-  shift: Size,
-  moves: [Move],
-  edit subscribers: Subscribers,
-  edit events: List<Event>,
-) {
-  subscription = subscribers.list[listener].id
-  general.specialize(scalar => each_move(moves, scalar, (distance, reported, current) => {
-    subscribers.edit_baseline(listener, (edit baseline) => {
-      baseline.store(scalar, node.offset + shift + distance, current)
-    })
-
-    events.prefetch(events.size + 16)
-    events.push(Event {
-      subscription,
-      kind: :changed,
-      path: node.path(shift + distance),
-      old_value: scalar.decode(reported),
-      new_value: scalar.decode(current),
-    })
-  }))
+inline fn moves_each(is_wide: Bool) -> Int {
+  if is_wide { 2 } else { 1 }
 }
 
-inline fn each_move(moves: [Move], scalar: Scalar, handle: fn(u32, u64, u64)) {
-  if scalar.width <= 32 {
-    for move in moves { handle(move.distance, move.reported, move.current) }
-    return
+// Returns the distance, the reported bits and the current bits of one number in a run.
+inline fn move_at(moves: [Move], k: Int, is_wide: Bool) -> (u32, u64, u64) {
+  require 0 <= k < moves.size / moves_each(is_wide)
+
+  if not is_wide {
+    return (moves[k].distance, u64(moves[k].reported), u64(moves[k].current))
   }
 
-  for i in 0..moves.size by 2 {
-    (low, high) = (moves[i], moves[i + 1])
-    handle(low.distance, join(low.reported, high.reported), join(low.current, high.current))
-  }
+  (low, high) = (moves[2 * k], moves[2 * k + 1])
+  (low.distance, join(low.reported, high.reported), join(low.current, high.current))
 }
 
 inline fn join(low: u32, high: u32) -> u64 { u64(high) << 32 | low }

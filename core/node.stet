@@ -150,9 +150,7 @@ pub fn Span.intersection(self, other: Span) -> Span {
 
 // Returns the node in this subtree that has the id.
 pub fn Node.descendant(self, id: NodeId) -> read Node {
-  claim every target: Node {
-    if @is_linked() and @contains(target) and target.id == id { identical(result, target) }
-  }
+  claim result.id == id and (not @is_linked() or result.is_the_one_in(self))
 
   var node: read Node = self
   while node.id != id {

@@ -4,6 +4,7 @@ import ./baseline { Baseline }
 import ./event { Subscription }
 import ./node { Node, Span }
 import ./route as routes { Route, Selection }
+import ./scalar { Scalar }
 import ./singles { Singles }
 import ./threshold { Threshold }
 
@@ -104,7 +105,43 @@ fn Subscribers.drop_those_who_left(edit self) {
   @is_route_stale = true
 }
 
-// Calls `change` if the subscriber has a baseline.
-pub inline fn Subscribers.edit_baseline(edit self, listener: Size, change: fn(edit Baseline)) {
-  if edit @list[listener].filter is some(filter) { change(edit filter.baseline) }
+// Whether they're the same subscribers, with the same thresholds.
+pub spec fn Subscribers.has_same_terms(self, other: Subscribers) -> Bool {
+  @list.size == other.list.size and every i, subscriber in @list {
+    subscriber.id == other.list[i].id
+      and subscriber.has_left == other.list[i].has_left
+      and identical(subscriber.filter?.threshold, other.list[i].filter?.threshold)
+  }
+}
+
+// Notes that a subscriber has been told this number, so that its threshold is measured from there.
+pub inline fn Subscribers.note_number(
+  edit self,
+  listener: Size,
+  scalar: Scalar,
+  offset: Int,
+  bits: u64,
+) {
+  claim if @list[listener].filter is some(filter) {
+    filter.baseline.bits_at(scalar, offset) == bits
+  }
+
+  claim @has_same_terms(old self)
+  claim every i in 0..@list.size { i == listener or identical(@list[i], (old @list)[i]) }
+
+  if edit @list[listener].filter is some(filter) { filter.baseline.store(scalar, offset, bits) }
+}
+
+// The same for the whole of a part, with the value that it has in this block.
+pub inline fn Subscribers.note_part(
+  edit self,
+  listener: Size,
+  node: Node,
+  shift: Size,
+  block: [u8],
+) {
+  claim @has_same_terms(old self)
+  claim every i in 0..@list.size { i == listener or identical(@list[i], (old @list)[i]) }
+
+  if edit @list[listener].filter is some(filter) { filter.baseline.record(node, shift, block) }
 }

@@ -6,7 +6,8 @@
 
 import ./changes { ChangedLine, Cursor }
 import ./event { EventKind }
-import ./findings { Findings, Presence }
+import ./findings { Findings }
+import ./news { Presence }
 import ./node { BadCount, Control, Node, Span }
 import ./route { Route }
 import ./scalar { Scalar }

@@ -171,7 +171,14 @@ pub spec fn Node.contains(self, target: Node) -> Bool {
   identical(self, target) or any child in @children { child.contains(target) }
 }
 
-proof fn ids_are_in_range(node: Node, target: Node) {
+// Whether it's the only node in the tree that can have its id.
+pub spec fn Node.is_the_one_in(self, root: Node) -> Bool {
+  every other: Node {
+    if root.contains(other) and other.id == @id { identical(self, other) }
+  }
+}
+
+pub proof fn ids_are_in_range(node: Node, target: Node) {
   require node.is_linked(), node.contains(target)
   claim node.id <= target.id <= node.highest_id()
   claim target.id != node.id or identical(node, target)

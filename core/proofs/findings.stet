@@ -1,0 +1,128 @@
+// Why packing the findings loses nothing.
+
+part of findings
+
+spec fn Finding.moves_for_each(self) -> Int {
+  if @subject is :numbers(is_wide) { moves_each(is_wide) } else { 0 }
+}
+
+// Whether the note is the finding's kth, given the finding's own moves.
+spec fn Finding.stands_for(self, moves: [Move], k: Int, note: Note) -> Bool {
+  if note.listener != @listener or note.part.node.id != @node { return false }
+  if @subject is :whole(kind, presence) {
+    return k == 0 and note.part.shift == @shift and note.news == :whole(kind, presence)
+  }
+
+  :number(reported, current) = note.news else return false
+  :scalar(scalar) = note.part.node.kind else return false
+  is_wide = needs_two_moves(scalar)
+  at = if is_wide { 2 * k } else { k }
+  if @subject != :numbers(is_wide) or not 0 <= at <= moves.size - moves_each(is_wide) {
+    return false
+  }
+
+  low = moves[at]
+  high = if is_wide { moves[at + 1] } else { Move { distance: 0, reported: 0, current: 0 } }
+  note.part.shift == @shift + low.distance
+    and scalar.can_hold(current)
+    and reported == join(low.reported, high.reported)
+    and current == join(low.current, high.current)
+}
+
+spec fn Finding.covers(self, moves: [Move], notes: [Note]) -> Bool {
+  opaque
+
+  notes.size > 0
+    and moves.size == (match @subject {
+      :numbers(true) => 2 * notes.size
+      :numbers(false) => notes.size
+      else => 0
+    })
+    and every k, note in notes { @stands_for(moves, k, note) }
+}
+
+spec fn first_note_of(list: [Finding], notes: [Note], i: Int) -> Int {
+  if 0 <= i < list.size { list[i].first_note } else { notes.size }
+}
+
+spec fn first_move_of(list: [Finding], moves: [Move], i: Int) -> Int {
+  if 0 <= i < list.size { list[i].first_move } else { moves.size }
+}
+
+// The findings share out the moves and the notes, and each one's moves spell its notes.
+spec fn stand_for(list: [Finding], moves: [Move], notes: [Note]) -> Bool {
+  first_note_of(list, notes, 0) == 0 and every i, finding in list {
+    (move_end, note_end) = (first_move_of(list, moves, i + 1), first_note_of(list, notes, i + 1))
+    finding.first_move <= move_end <= moves.size
+      and finding.first_note <= note_end <= notes.size
+      and finding.covers(moves[finding.first_move..move_end], notes[finding.first_note..note_end])
+  }
+}
+
+proof fn halves_join(bits: u64) {
+  claim join(u32.wrap(bits), u32(bits >> 32)) == bits
+  claim bits >= 1 << 32 or join(u32.wrap(bits), 0) == bits
+}
+
+proof fn one_more_finding(
+  list: [Finding],
+  moves: [Move],
+  notes: [Note],
+  finding: Finding,
+  added: [Move],
+  note: Note,
+) {
+  require stand_for(list, moves, notes), finding.stands_for(added, 0, note)
+  require finding.first_move == moves.size, finding.first_note == notes.size
+  require added.size == finding.moves_for_each()
+  claim stand_for(list + [finding], moves + added, notes + [note])
+
+  prove finding.covers(added, [note])
+
+  earlier_ones_stay(list, moves, notes, added, note)
+  prove identical((moves + added)[moves.size..], added)
+    and identical((notes + [note])[notes.size..], [note])
+}
+
+proof fn earlier_ones_stay(
+  list: [Finding],
+  moves: [Move],
+  notes: [Note],
+  added: [Move],
+  note: Note,
+) {
+  require stand_for(list, moves, notes)
+  claim every i, finding in list {
+    (move_end, note_end) = (first_move_of(list, moves, i + 1), first_note_of(list, notes, i + 1))
+    identical((moves + added)[finding.first_move..move_end], moves[finding.first_move..move_end])
+      and identical(
+        (notes + [note])[finding.first_note..note_end],
+        notes[finding.first_note..note_end],
+      )
+  }
+}
+
+proof fn one_more_move(list: [Finding], moves: [Move], notes: [Note], added: [Move], note: Note) {
+  require stand_for(list, moves, notes), list.size > 0
+
+  spec last = list[list.size - 1]
+
+  require last.subject is :numbers(_),
+    last.stands_for(added, 0, note),
+    added.size == last.moves_for_each()
+
+  claim stand_for(list, moves + added, notes + [note])
+
+  spec own_moves = moves[last.first_move..]
+  spec own_notes = notes[last.first_note..]
+  prove last.covers(own_moves, own_notes)
+  prove last.stands_for(own_moves + added, own_notes.size, note)
+  prove every k, earlier in own_notes { last.stands_for(own_moves + added, k, earlier) } by {
+    prove last.stands_for(own_moves, k, earlier)
+  }
+
+  prove last.covers(own_moves + added, own_notes + [note])
+  prove identical((moves + added)[last.first_move..], own_moves + added)
+  prove identical((notes + [note])[last.first_note..], own_notes + [note])
+  earlier_ones_stay(list, moves, notes, added, note)
+}
