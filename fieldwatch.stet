@@ -5,6 +5,7 @@ pub module
 import ./core/baseline { Baseline }
 import ./core/event
 import ./core/layout
+import ./core/news { Scene }
 import ./core/node { Node, compile }
 import ./core/parts { Part, equal_bytes_are_same, same_is_mutual }
 import ./core/path
@@ -128,10 +129,36 @@ pub fn Watcher.update(edit self, block: [u8]) -> List<Event> fails WrongSize | B
     @accepted == block and block.starts_with(@block[..@root.active_end_in(block)])
   }
 
+  // Each event is about a part that's active, and has that part's true values.
+  spec scene = Scene(old @root, old @accepted, block)
+  spec subscribers = (old self).subscribers.current()
+  claim if succeeds {
+    every event in result { scene.is_true_event(event, subscribers) }
+  }
+
+  // Changes in padding and inactive storage give no event.
+  claim if succeeds and scene.root.is_same(old @accepted, block) { result.is_empty() }
+
+  // A subscriber who gets no event keeps its last reported values, so slow drift adds up.
+  claim if succeeds {
+    every subscriber in subscribers {
+      (any event in result { event.subscription == subscriber.id })
+        or any kept in @subscribers.current() { identical(kept, subscriber) }
+    }
+  }
+
   check_size(@root, block)
   @subscribers.refresh_indexes()
   @windows.survey(@root, @subscribers, @block, block)
   events = @windows.report(@root, edit @subscribers, @block, block)
+  prove every event in events { scene.is_true_event(event, subscribers) } by {
+    Scene(@root, @block, block).event_ignores_inactive(scene, event, subscribers)
+  }
+
+  prove if scene.root.is_same(@accepted, block) { events.is_empty() } by {
+    if events.first() is some(event) { scene.same_blocks_give_no_event(event, subscribers) }
+  }
+
   @windows.apply(edit @block, block)
   @accepted = proof_only(block)
   proof equal_bytes_are_same(Part(@root, 0), block, @block, @windows.end)

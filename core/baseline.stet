@@ -73,11 +73,77 @@ inline fn Baseline.position(self, offset: Int) -> Int {
   position + rest
 }
 
-// Returns the baseline from the selected byte at `offset` on, and how far apart it keeps that byte
-// of each of the selected elements that follow, which are `stride` apart in the block.
-pub fn Baseline.column(self, offset: Int, stride: Size) -> ([u8], Int) {
-  position = @position(offset)
-  (@bytes[position..], @position(offset + stride) - position)
+// One field of some elements in a row, as the baseline has it.
+pub type Column { bytes: [u8], start: Int, step: Int }
+
+pub fn Column.empty() -> Column { Column { bytes: [], start: 0, step: 0 } }
+
+pub spec fn Column.bits_at(self, scalar: Scalar, index: Int) -> u64 {
+  scalar.bits_in(@bytes, @start + index * @step)
+}
+
+pub inline fn Column.load(self, scalar: Scalar, index: Int) -> u64 {
+  claim result == @bits_at(scalar, index) and scalar.can_hold(result)
+
+  scalar.load(@bytes, @start + index * @step)
+}
+
+// Returns the field at `offset`, and those that follow it `stride` bytes apart in the block.
+// They're evenly spaced here too if they're selected elements of one array, and otherwise it's
+// none.
+pub fn Baseline.column(self, offset: Int, stride: Size, count: Size) -> Column? {
+  from self
+  claim if result is some(column) {
+    every scalar: Scalar {
+      every k in 0..count {
+        column.bits_at(scalar, k) == @bits_at(scalar, offset + k * stride)
+      }
+    }
+  }
+
+  step = try step_among(@levels, offset - @origin, stride, count)
+  Column { bytes: @bytes, start: @position(offset), step }
+}
+
+fn step_among(levels: [Level], distance: Int, stride: Size, count: Size) -> Size? {
+  claim if result is some(step) {
+    every k in 0..count { spacing(levels, distance, k * stride) == k * step }
+  }
+
+  if distance < 0 { return none }
+  var rest = distance
+  for done, level in levels {
+    invariant rest >= 0 and every k in 0..count {
+      spacing(levels, distance, k * stride) == spacing(levels[done..], rest, k * stride)
+    }
+
+    if level.stride == stride {
+      prove every k in 0..count {
+        (rest + k * stride) / stride == rest / stride + k
+          and (rest + k * stride) % stride == rest % stride
+      }
+
+      return level.packed
+    }
+
+    inner = rest % level.stride
+    if inner + (count - 1) * stride >= level.stride { return none }
+    prove every k in 0..count {
+      (rest + k * stride) / level.stride == rest / level.stride
+        and (rest + k * stride) % level.stride == inner + k * stride
+    } by {
+      prove k * stride <= (count - 1) * stride
+    }
+
+    rest = inner
+  }
+
+  stride
+}
+
+// How far apart the baseline keeps two bytes that are `gap` apart in the block.
+spec fn spacing(levels: [Level], distance: Int, gap: Int) -> Int {
+  position_among(levels, distance + gap) - position_among(levels, distance)
 }
 
 pub inline fn Baseline.load(self, scalar: Scalar, offset: Int) -> u64 {

@@ -1,7 +1,12 @@
 // What a subscriber should be told about two blocks. The claims on `update` are stated in this.
 
+part proofs/news
+
 import ./event { Event, EventKind }
+import ./node { Node, Span }
 import ./parts { Part }
+import ./scalar { Scalar }
+import ./subscribers { Subscriber }
 
 // The blocks in which a part is active.
 pub type Presence = before | after | both
@@ -12,6 +17,112 @@ pub spec type News =
 
 // A listener is a position in the list of subscribers.
 pub spec data Note { listener: Int, part: Part, news: News }
+
+// One update: the whole layout, and the two blocks.
+pub spec data Scene { root: Part, before: List<u8>, after: List<u8> }
+
+pub spec fn Scene.new(root: Node, before: [u8], after: [u8]) -> Scene {
+  Scene { root: Part(root, 0), before, after }
+}
+
+pub spec fn Scene.keeps(self, part: Part) -> Bool { @root.keeps(@before, @after, part) }
+
+// What a subscriber who watches a part that's active in both blocks should hear of the part itself.
+pub spec fn Scene.news_of(self, part: Part, subscriber: Subscriber) -> News? {
+  if not part.differs(@before, @after) { return none }
+  match part.node.kind {
+    :scalar(scalar) => @news_of_number(part, scalar, subscriber)
+    :text | :bytes => News.whole(:changed, :both)
+    :union(_) => News.whole(:replaced, :both)
+    :record | :array(_) => none
+  }
+}
+
+pub spec fn Scene.news_of_number(
+  self,
+  part: Part,
+  scalar: Scalar,
+  subscriber: Subscriber,
+) -> News? {
+  (was, now) = (part.bits_in(@before), part.bits_in(@after))
+  if not scalar.differs(was, now) { return none }
+  if subscriber.filter is some(filter) and not part.node.is_control {
+    reported = filter.baseline.bits_at(scalar, part.start())
+    return if filter.threshold.is_reached(scalar, reported, now) {
+      News.number(reported, now)
+    } else {
+      none
+    }
+  }
+
+  News.number(was, now)
+}
+
+pub spec fn Scene.block_with(self, presence: Presence) -> [u8] {
+  if presence is :after { @after } else { @before }
+}
+
+pub spec fn Scene.block_without(self, presence: Presence) -> [u8] {
+  if presence is :after { @before } else { @after }
+}
+
+// Whether a new count or tag has made this child of a part active, or inactive.
+pub spec fn Scene.switches(
+  self,
+  outer: Part,
+  index: Int,
+  kind: EventKind,
+  presence: Presence,
+) -> Bool {
+  presence is not :both
+    and outer.uses_child(@block_with(presence), index)
+    and not outer.uses_child(@block_without(presence), index)
+    and kind
+      == if outer.node.kind is :union(_) {
+        EventKind.replaced
+      } else if presence is :after {
+        :added
+      } else {
+        :removed
+      }
+}
+
+// Whether the part is such a child, or is active inside one.
+pub spec fn Scene.comes_or_goes(self, part: Part, kind: EventKind, presence: Presence) -> Bool {
+  opaque
+
+  any outer: Part {
+    @keeps(outer) and any index in 0..outer.child_count() {
+      @switches(outer, index, kind, presence)
+        and outer.child(index).uses(@block_with(presence), part)
+    }
+  }
+}
+
+pub spec fn Scene.is_true(self, part: Part, news: News, subscriber: Subscriber) -> Bool {
+  (@keeps(part) and @news_of(part, subscriber) == news)
+    or (news is :whole(kind, presence) and @comes_or_goes(part, kind, presence))
+}
+
+pub spec fn Scene.are_true(self, notes: [Note], subscribers: [Subscriber]) -> Bool {
+  every note in notes {
+    subscribers.get(note.listener) is some(subscriber)
+      and not subscriber.has_left
+      and @is_true(note.part, note.news, subscriber)
+  }
+}
+
+// Whether the event tells one of the subscribers of something that happened to an active part.
+pub spec fn Scene.is_true_event(self, event: Event, subscribers: [Subscriber]) -> Bool {
+  opaque
+
+  any subscriber in subscribers {
+    event.subscription == subscriber.id and any note: Note {
+      @is_true(note.part, note.news, subscriber)
+        and tells(event, note.part, note.news, @before, @after)
+    }
+  }
+}
 
 // Whether the event has the part's path, and the values that go with the news.
 pub spec fn tells(event: Event, part: Part, news: News, before: [u8], after: [u8]) -> Bool {

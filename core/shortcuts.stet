@@ -14,8 +14,27 @@ pub type Shortcuts {
   control_words: List<ControlWord>,
 }
 
+// Whether these are the record's tables.
+pub spec fn Shortcuts.describe(self, record: Node) -> Bool {
+  record.kind is :record
+    and not record.has_bit_fields
+    and are_fields_of(@fields, record.children, record.offset)
+    and @fields.size == record.size
+}
+
+spec fn are_fields_of(table: [u32?], fields: [Node], origin: Int) -> Bool {
+  every byte, entry in table {
+    (if entry is some(found) { found < fields.size }) and every index, field in fields {
+      (entry is some(found) and found == index)
+        == (field.offset <= origin + byte < field.offset + field.size)
+    }
+  }
+}
+
 // Returns none if the element isn't a small record.
 pub fn Shortcuts.of(element: Node) -> Shortcuts? {
+  claim if result is some(shortcuts) { shortcuts.describe(element) }
+
   if element.kind is not :record or element.has_bit_fields or element.size > max_size {
     return none
   }
@@ -34,6 +53,9 @@ pub fn Shortcuts.of(element: Node) -> Shortcuts? {
 
   var fields = List<u32?>.filled(element.size, none)
   for index, field in element.children {
+    invariant fields.size == element.size
+      and are_fields_of(fields, element.children[..index], element.offset)
+
     start = field.offset - element.offset
     fields[start..start + field.size].fill(u32(index))
   }

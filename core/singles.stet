@@ -148,6 +148,8 @@ pub fn Singles.find_children(
   children: Span,
   edit found: List<Size>,
 ) {
+  claim if (old found).is_empty() { found.all(index => children.start <= index < children.end) }
+
   if not @may_be_within(node) or children.start >= children.end { return }
   start = node.offset + shift
   end = start + node.size

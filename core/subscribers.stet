@@ -1,7 +1,7 @@
 // A watcher's subscribers, and the indexes that say who watches each part.
 
 import ./baseline { Baseline }
-import ./event { Subscription }
+import ./event { Event, Subscription }
 import ./node { Node, Span }
 import ./route as routes { Route, Selection }
 import ./scalar { Scalar }
@@ -111,6 +111,13 @@ pub spec fn Subscribers.has_same_terms(self, other: Subscribers) -> Bool {
     subscriber.id == other.list[i].id
       and subscriber.has_left == other.list[i].has_left
       and identical(subscriber.filter?.threshold, other.list[i].filter?.threshold)
+  }
+}
+
+// Whether only those who have one of the events have new last reported values.
+pub spec fn Subscribers.follows(self, earlier: Subscribers, events: [Event]) -> Bool {
+  @has_same_terms(earlier) and every i, subscriber in earlier.list {
+    identical(@list[i], subscriber) or any event in events { event.subscription == subscriber.id }
   }
 }
 

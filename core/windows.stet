@@ -8,6 +8,7 @@ import parallel
 import ./changes { LineNumber, list_changes }
 import ./event { Event }
 import ./findings { Findings }
+import ./news { Scene }
 import ./node { BadCount, Node, Span }
 import ./parts { are_equal }
 import ./subscribers { Subscribers }
@@ -70,12 +71,17 @@ pub spec fn Windows.has_compared(self, before: [u8], after: [u8]) -> Bool {
     }
 }
 
+pub spec fn Windows.has_only_truths(self, scene: Scene, subscribers: Subscribers) -> Bool {
+  every window in @list { scene.are_true(window.findings.notes, subscribers.list) }
+}
+
 // Finds what differs between the blocks, and who is to hear of it. It changes nothing else.
 pub fn Windows.survey(edit self, root: Node, subscribers: Subscribers, before: [u8], after: [u8])
     fails BadCount {
   require before.size == after.size == root.size
   proved require root.is_root()
   claim if succeeds { @has_compared(before, after) }
+  claim if succeeds { @has_only_truths(Scene(root, before, after), subscribers) }
   claim @end == max(root.active_end_in(before), root.active_end_in(after))
 
   end = max(root.active_end(before), root.active_end(after))
@@ -107,7 +113,9 @@ inline fn Window.survey(
 ) fails BadCount {
   require before.size == after.size, span.start <= span.end <= after.size
   require span.end - span.start <= changes.max_compared
+  proved require root.is_root(), root.size == after.size
   claim list_changes(@lines, before, after, span)
+  claim Scene(root, before, after).are_true(@findings.notes, subscribers.list)
 
   lines = changes.compare(before, after, span, edit @lines)
 
@@ -135,11 +143,44 @@ pub fn Windows.report(
   before: [u8],
   after: [u8],
 ) -> List<Event> {
+  spec scene = Scene(root, before, after)
+  proved require root.is_root(), @has_only_truths(scene, subscribers)
+  claim every event in result { scene.is_true_event(event, (old subscribers).current()) }
+  claim subscribers.follows(old subscribers, result)
+
   var events = List<Event>()
   count = @list.sum(window => i128(window.findings.event_count))
   events.reserve_exact(Size.of(count) else panic("the findings fit in memory"))
   for window in @list {
+    invariant every event in events { scene.is_true_event(event, (old subscribers).current()) }
+    invariant subscribers.follows(old subscribers, events)
+
+    spec earlier = events
+    spec notes = window.findings.notes
+    prove every note in notes { root.contains(note.part.node) } by {
+      scene.is_in_layout(note.part, note.news, (old subscribers).list[note.listener])
+    }
+
     window.findings.report(root, before, after, edit subscribers, edit events)
+    prove every k, note in notes {
+      event = events[earlier.size + k]
+      event.subscription == (old subscribers).list[note.listener].id
+        and scene.is_true_event(event, (old subscribers).current())
+    } by {
+      prove identical(events[earlier.size + k], events[earlier.size..][k])
+      scene.event_is_true(
+        events[earlier.size + k],
+        note,
+        (old subscribers).list[note.listener],
+        (old subscribers).current(),
+      )
+    }
+
+    prove every k in earlier.size..events.size {
+      scene.is_true_event(events[k], (old subscribers).current())
+    } by {
+      prove notes[k - earlier.size].listener >= 0
+    }
   }
 
   events

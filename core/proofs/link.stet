@@ -28,6 +28,7 @@ pub spec fn Node.has_own_links(self) -> Bool {
       control.suits_children_of(self) and (control.scope_depth < @depth or control.lies_in(self))
     })
     and (every child in @children { child.shortcuts is none or @kind is :array(_) })
+    and (if @shortcuts is some(shortcuts) { shortcuts.describe(self) })
 }
 
 // Linking fills in the same tree, and moves nothing.

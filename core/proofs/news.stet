@@ -1,0 +1,204 @@
+// The steps by which a walk knows that what it finds is true.
+
+part of news
+
+// The part is in the blocks, and is active in both.
+pub spec fn Scene.has(self, part: Part) -> Bool {
+  @before.size == @after.size and @keeps(part) and part.is_in(@after.size)
+}
+
+// So are these children of it.
+pub spec fn Scene.has_children(self, part: Part, children: Span) -> Bool {
+  opaque
+
+  @has(part) and every index in children.start..children.end {
+    part.uses_child(@before, index) and part.uses_child(@after, index) and @has(part.child(index))
+  }
+}
+
+pub proof fn Scene.enter(self, part: Part, children: Span) {
+  require @has(part)
+  require every index in children.start..children.end {
+    part.uses_child(@before, index) and part.uses_child(@after, index)
+  }
+
+  claim @has_children(part, children)
+
+  prove every index in children.start..children.end { @has(part.child(index)) } by {
+    parts.keeps_child(@root, @before, @after, part, index)
+    parts.child_is_in(part, @after.size, index)
+  }
+}
+
+pub proof fn Scene.switch(self, outer: Part, index: Int, kind: EventKind, presence: Presence) {
+  require @has(outer), @switches(outer, index, kind, presence)
+  claim @comes_or_goes(outer.child(index), kind, presence) and outer.child(index).is_in(@after.size)
+
+  parts.child_is_in(outer, @after.size, index)
+  prove outer.child(index).uses(@block_with(presence), outer.child(index))
+}
+
+pub spec fn Scene.children_come_or_go(
+  self,
+  part: Part,
+  kind: EventKind,
+  presence: Presence,
+) -> Bool {
+  every index in 0..part.child_count() {
+    if part.uses_child(@block_with(presence), index) {
+      @comes_or_goes(part.child(index), kind, presence)
+    }
+  }
+}
+
+pub proof fn Scene.go_inside(self, part: Part, kind: EventKind, presence: Presence) {
+  require @comes_or_goes(part, kind, presence)
+  claim @children_come_or_go(part, kind, presence)
+
+  spec block = @block_with(presence)
+  prove every index in 0..part.child_count() {
+    if part.uses_child(block, index) { @comes_or_goes(part.child(index), kind, presence) }
+  } by {
+    prove every outer: Part {
+      if outer.uses(block, part) { outer.uses(block, part.child(index)) }
+    } by {
+      parts.keeps_child(outer, block, block, part, index)
+    }
+  }
+}
+
+pub proof fn Scene.is_in_layout(self, part: Part, news: News, subscriber: Subscriber) {
+  require @is_true(part, news, subscriber)
+  claim @root.node.contains(part.node)
+
+  if @keeps(part) {
+    parts.kept_is_in_layout(@root, @before, @after, part, part.node)
+  } else if news is :whole(_, presence) {
+    spec block = @block_with(presence)
+    prove every outer: Part {
+      if @keeps(outer)
+          and (any index in 0..outer.child_count() { outer.child(index).uses(block, part) }) {
+        @root.node.contains(part.node)
+      }
+    } by {
+      prove every index in 0..outer.child_count() {
+        if outer.child(index).uses(block, part) { outer.node.contains(part.node) }
+      } by {
+        parts.kept_is_in_layout(outer.child(index), block, block, part, part.node)
+      }
+
+      parts.kept_is_in_layout(@root, @before, @after, outer, part.node)
+    }
+  }
+}
+
+pub proof fn Scene.event_is_true(
+  self,
+  event: Event,
+  note: Note,
+  subscriber: Subscriber,
+  subscribers: [Subscriber],
+) {
+  require @is_true(note.part, note.news, subscriber), event.subscription == subscriber.id
+  require tells(event, note.part, note.news, @before, @after)
+  require any one in subscribers { identical(one, subscriber) }
+  claim @is_true_event(event, subscribers)
+}
+
+// What's true doesn't depend on the padding and the inactive storage of the earlier block.
+pub proof fn Scene.event_ignores_inactive(
+  self,
+  other: Scene,
+  event: Event,
+  subscribers: [Subscriber],
+) {
+  require identical(other, Scene { ..self, before: other.before }),
+    @root.is_same(@before, other.before)
+  require @is_true_event(event, subscribers)
+  claim other.is_true_event(event, subscribers)
+
+  prove every subscriber in subscribers {
+    if event.subscription == subscriber.id
+        and (any note: Note {
+          @is_true(note.part, note.news, subscriber)
+            and tells(event, note.part, note.news, @before, @after)
+        }) {
+      other.is_true_event(event, subscribers)
+    }
+  } by {
+    prove every note: Note {
+      if @is_true(note.part, note.news, subscriber)
+          and tells(event, note.part, note.news, @before, @after) {
+        other.is_true_event(event, subscribers)
+      }
+    } by {
+      @news_ignores_inactive(other, note.part, note.news, subscriber)
+      if note.news is :whole(_, :before | :both) {
+        parts.same_holds(note.part, @before, other.before, event.old_value)
+      }
+
+      other.event_is_true(event, note, subscriber, subscribers)
+    }
+  }
+}
+
+proof fn Scene.news_ignores_inactive(
+  self,
+  other: Scene,
+  part: Part,
+  news: News,
+  subscriber: Subscriber,
+) {
+  require identical(other, Scene { ..self, before: other.before }),
+    @root.is_same(@before, other.before)
+  require @is_true(part, news, subscriber)
+  claim other.is_true(part, news, subscriber)
+    and (news is :whole(_, :after) or part.is_same(@before, other.before))
+
+  if @keeps(part) and @news_of(part, subscriber) == news {
+    parts.same_keeps(@root, @before, other.before, @after, part)
+  } else if news is :whole(kind, presence) {
+    prove every outer: Part {
+      if @keeps(outer)
+          and (any index in 0..outer.child_count() {
+            @switches(outer, index, kind, presence)
+              and outer.child(index).uses(@block_with(presence), part)
+          }) {
+        other.comes_or_goes(part, kind, presence)
+          and (presence is :after or part.is_same(@before, other.before))
+      }
+    } by {
+      parts.same_keeps(@root, @before, other.before, @after, outer)
+      prove every index in 0..outer.child_count() {
+        if @switches(outer, index, kind, presence)
+            and outer.child(index).uses(@block_with(presence), part) {
+          other.comes_or_goes(part, kind, presence)
+            and (presence is :after or part.is_same(@before, other.before))
+        }
+      } by {
+        if presence is :before {
+          parts.same_keeps(outer.child(index), @before, other.before, @before, part)
+        }
+
+        prove other.switches(outer, index, kind, presence)
+          and outer.child(index).uses(other.block_with(presence), part)
+      }
+    }
+  }
+}
+
+// If only padding and inactive storage have changed, there's nothing to tell.
+pub proof fn Scene.same_blocks_give_no_event(self, event: Event, subscribers: [Subscriber]) {
+  require @root.is_same(@before, @after)
+  claim not @is_true_event(event, subscribers)
+
+  prove every part: Part {
+    if @keeps(part) { not part.differs(@before, @after) }
+  } by {
+    parts.same_keeps(@root, @before, @after, @after, part)
+  }
+
+  prove every note: Note {
+    if note.news is :whole(kind, presence) { not @comes_or_goes(note.part, kind, presence) }
+  }
+}
