@@ -65,7 +65,9 @@ pub type Watcher {
 // The first block gives no events. It's what the first update is compared with.
 pub fn Watcher.new(description: Layout, first_block: [u8]) -> Watcher
     fails LayoutError | WrongSize | BadCount {
-  claim if succeeds { result.accepted == first_block }
+  claim if succeeds {
+    result.accepted == first_block and Part(result.root, 0).counts_fit(first_block)
+  }
 
   root = compile(description)
   check_size(root, first_block)

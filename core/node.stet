@@ -309,12 +309,26 @@ pub fn Node.check_own_count(self, block: [u8], shift: Size) fails BadCount {
 
 // Checks every active count in this part.
 pub fn Node.check_all_counts(self, block: [u8], shift: Size) fails BadCount {
+  spec part = Part(self, shift)
+  proved require @is_linked()
+  claim succeeds == part.counts_fit(block)
+
+  proof parts.no_counts_fit(part, block)
   if not @has_counts { return }
   @check_own_count(block, shift)
+  prove every index in 0..part.child_count() {
+    part.child(index).node.has_counts or part.child(index).counts_fit(block)
+  } by {
+    parts.no_counts_fit(part.child(index), block)
+  }
+
   if @kind is :array(_) and not @children[0].has_counts { return }
   active = @active(block, shift)
   for index in active.start..active.end {
+    invariant every done in active.start..index { part.child(done).counts_fit(block) }
+
     child = @child(index)
+    prove identical(Part(child, @child_shift(shift, index)), part.child(index))
     if child.has_counts { child.check_all_counts(block, @child_shift(shift, index)) }
   }
 }

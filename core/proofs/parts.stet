@@ -73,6 +73,31 @@ pub proof fn keeps_child(root: Part, a: [u8], b: [u8], part: Part, index: Int) {
   }
 }
 
+pub proof fn no_counts_fit(part: Part, block: [u8]) {
+  decreases part.height()
+  require part.node.is_linked()
+  claim part.node.has_counts or part.counts_fit(block)
+
+  prove part.node.has_own_links()
+  prove every index in 0..part.child_count() {
+    part.node.has_counts or part.child(index).counts_fit(block)
+  } by {
+    no_counts_fit(part.child(index), block)
+  }
+}
+
+pub proof fn same_counts_fit(part: Part, a: [u8], b: [u8]) {
+  decreases part.height()
+  require part.is_same(a, b), part.counts_fit(a)
+  claim part.counts_fit(b)
+
+  prove every index in 0..part.child_count() {
+    if part.uses_child(b, index) { part.child(index).counts_fit(b) }
+  } by {
+    same_counts_fit(part.child(index), a, b)
+  }
+}
+
 // Where a part and its controls are.
 
 // What's left of a shift once the indexes of these arrays are taken out.

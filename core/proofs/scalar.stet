@@ -52,3 +52,89 @@ pub proof fn Scalar.depends_on_its_word(self, a: [u8], b: [u8], offset: Int) {
 
   if 0 <= offset <= a.size - @size { prove a[offset..offset + @size] == b[offset..offset + @size] }
 }
+
+// Whether a mask of eight bytes has all the bits of this scalar, which is `distance` bytes in.
+pub spec fn Scalar.is_under(self, mask: u64, distance: Int) -> Bool {
+  0 <= distance <= 8 - @size and @stored_mask() & ~(mask >> (8 * distance)) == 0
+}
+
+pub proof fn Scalar.is_under_its_mask(self, others: u64, distance: Int) {
+  require 0 <= distance <= 8 - @size
+  claim @is_under(others | @stored_mask() <<% (8 * distance), distance)
+  claim others & ~(others | @stored_mask() <<% (8 * distance)) == 0
+
+  mask_fits(@low_bit, @width, 8 * @size)
+  reorder_twice(self, @mask())
+  shifted_bytes_stay(others, @stored_mask(), @size, distance)
+}
+
+proof fn shifted_bytes_stay(others: u64, mask: u64, size: ScalarSize, distance: Int) {
+  require 0 <= distance <= 8 - size, mask <= low_bits(8 * size)
+  claim mask & ~((others | mask <<% (8 * distance)) >> (8 * distance)) == 0 by { cases distance }
+}
+
+pub proof fn Scalar.stays_under(self, mask: u64, wider: u64, distance: Int) {
+  require @is_under(mask, distance), wider == mask or mask & ~wider == 0
+  claim @is_under(wider, distance)
+
+  if wider != mask { wider_mask_covers(@stored_mask(), mask, wider, distance) }
+}
+
+proof fn wider_mask_covers(own: u64, mask: u64, wider: u64, distance: Int) {
+  require 0 <= distance < 8, own & ~(mask >> (8 * distance)) == 0, mask & ~wider == 0
+  claim own & ~(wider >> (8 * distance)) == 0 by { cases distance }
+}
+
+pub proof fn Scalar.is_same_under_mask(self, a: [u8], b: [u8], at: Int, mask: u64, distance: Int) {
+  require a.size == b.size, 0 <= at <= a.size - 8, @is_under(mask, distance)
+  require (a.load_le64(at) ^ b.load_le64(at)) & mask == 0
+  claim @bits_in(a, at + distance) == @bits_in(b, at + distance)
+
+  spec (x, y) = (@load_word(a, at + distance), @load_word(b, at + distance))
+  word_is_part_of_eight(self, a, at, distance)
+  word_is_part_of_eight(self, b, at, distance)
+  parts_agree(a.load_le64(at), b.load_le64(at), mask, @stored_mask(), low_bits(8 * @size), distance)
+  mask_fits(@low_bit, @width, 8 * @size)
+  reordered_words_agree(self, x, y, @mask())
+  fields_agree(@reorder(x), @reorder(y), @low_bit, @width)
+  prove @load(a, at + distance) == @load(b, at + distance)
+}
+
+proof fn word_is_part_of_eight(scalar: Scalar, block: [u8], at: Int, distance: Int) {
+  require 0 <= at <= block.size - 8, 0 <= distance <= 8 - scalar.size
+  claim scalar.load_word(block, at + distance)
+      == (block.load_le64(at) >> (8 * distance)) & low_bits(8 * scalar.size) by {
+    cases distance
+  }
+
+  loaded_word_has_bytes(block, at)
+}
+
+proof fn parts_agree(x: u64, y: u64, mask: u64, own: u64, kept: u64, distance: Int) {
+  require 0 <= distance < 8, (x ^ y) & mask == 0, own & ~(mask >> (8 * distance)) == 0
+  claim (((x >> (8 * distance)) & kept) ^ ((y >> (8 * distance)) & kept)) & own == 0 by {
+    cases distance
+  }
+}
+
+proof fn reordered_words_agree(scalar: Scalar, x: u64, y: u64, mask: u64) {
+  require x <= low_bits(8 * scalar.size),
+    y <= low_bits(8 * scalar.size),
+    mask <= low_bits(8 * scalar.size)
+  require (x ^ y) & scalar.reorder(mask) == 0
+  claim (scalar.reorder(x) ^ scalar.reorder(y)) & mask == 0
+
+  reorder_twice(scalar, mask)
+  reorder_goes_by_bits(scalar, x, y)
+  reorder_goes_by_bits(scalar, x ^ y, scalar.reorder(mask))
+}
+
+proof fn reorder_goes_by_bits(scalar: Scalar, x: u64, y: u64) {
+  claim scalar.reorder(x ^ y) == scalar.reorder(x) ^ scalar.reorder(y) by { cases scalar.size }
+  claim scalar.reorder(x & y) == scalar.reorder(x) & scalar.reorder(y) by { cases scalar.size }
+}
+
+proof fn fields_agree(x: u64, y: u64, low_bit: BitNumber, width: BitCount) {
+  require low_bit + width <= 64, (x ^ y) & (low_bits(width) <<% low_bit) == 0
+  claim (x >> low_bit) & low_bits(width) == (y >> low_bit) & low_bits(width) by { cases low_bit }
+}
