@@ -6,73 +6,207 @@ import ./node { Span }
 
 pub data Selection { listener: Size, steps: List<Span> }
 
-pub data Route {
+pub type Route {
   // Those who selected this part or one around it, in order.
-  listeners: List<Size>,
+  pub readonly listeners: List<Size>,
   // Those of the listeners who selected exactly this part.
-  direct_listeners: List<Size>,
+  pub readonly direct_listeners: List<Size>,
   // If anyone selected something further in, these divide up all the children, in order.
-  branches: List<Branch>,
+  pub readonly branches: List<Branch>,
+}
+  claim cover_all(@branches)
+
+spec fn cover_all(branches: [Branch]) -> Bool {
+  (branches.is_empty() or branches[branches.size - 1].children.end == past_every_child)
+    and every j in 0..branches.size {
+      every i in 0..j { branches[i].children.end <= branches[j].children.end }
+    }
 }
 
 pub data Branch { children: Span, route: Route }
 
 const past_every_child: Size = 1 << 56
 
+spec fn branch_for(branches: [Branch], index: Int) -> Int {
+  branches.partition_point(branch => branch.children.end <= index)
+}
+
+pub spec fn Route.for_child(self, index: Int) -> Route {
+  at = branch_for(@branches, index)
+  if at < @branches.size { @branches[at].route } else { self }
+}
+
+// Whether it leads to the listener from every part that the steps pick, and from all inside those.
+pub spec fn Route.serves(self, steps: [Span], listener: Size) -> Bool {
+  if steps.is_empty() and not @listeners.has(listener) { return false }
+  if @branches.is_empty() { return steps.is_empty() }
+  span = span_at(steps, 0)
+  every index in span.start..span.end {
+    at = branch_for(@branches, index)
+    at < @branches.size and @branches[at].route.serves(steps_from(steps, 1), listener)
+  }
+}
+
+pub spec fn span_at(steps: [Span], depth: Size) -> Span {
+  steps.get(depth) else Span { start: 0, end: past_every_child }
+}
+
+pub spec fn steps_from(steps: [Span], depth: Int) -> [Span] {
+  steps[max(min(depth, steps.size), 0)..]
+}
+
 // The selections have to be in order of listener.
 pub fn build(selections: [Selection]) -> Route {
+  claim every selection in selections { result.serves(selection.steps, selection.listener) }
+
   var members = List<read Selection>()
-  for selection in selections { members.push(selection) }
+  for done, selection in selections {
+    invariant members.size == done
+      and every i, member in members { identical(member, selections[i]) }
+
+    members.push(selection)
+  }
+
   build_level(members, 0)
 }
 
 fn build_level(members: [read Selection], depth: Size) -> Route {
+  claim every member in members {
+    result.serves(steps_from(member.steps, depth), member.listener)
+  }
+
   var listeners = List<Size>(), direct_listeners = List<Size>()
-  for member in members {
+  for done, member in members {
+    invariant every one in members[..done] { one.steps.size > depth or listeners.has(one.listener) }
+
     if member.steps.size <= depth { listeners.push(member.listener) }
     if member.steps.size == depth { direct_listeners.push(member.listener) }
   }
 
   // allow(may-not-terminate): It goes no deeper than the longest selection.
-  Route { listeners, direct_listeners, branches: build_branches(members, depth) }
+  route = Route { listeners, direct_listeners, branches: build_branches(members, depth) }
+  prove every member in members {
+    route.serves(steps_from(member.steps, depth), member.listener)
+  } by {
+    prove span_at(steps_from(member.steps, depth), 0) == span_at(member.steps, depth)
+    prove steps_from(steps_from(member.steps, depth), 1) == steps_from(member.steps, depth + 1)
+  }
+
+  route
 }
 
 // Cuts the children wherever a member's range starts or ends, so that all the children in one piece
 // are watched by the same members.
 fn build_branches(members: [read Selection], depth: Size) -> List<Branch> {
+  claim cover_all(result)
+  claim result.is_empty() == members.all(member => member.steps.size <= depth)
+  claim result.is_empty() or every member in members { lead_to(result, member, depth) }
+
   if members.all(member => member.steps.size <= depth) { return [] }
 
   everything = Span { start: 0, end: past_every_child }
   spans = members.map(member => member.steps.get(depth) else everything)
-  var cuts: List<Size> = [everything.start, everything.end]
-  for span in spans { cuts.extend([span.start, span.end]) }
-  cuts.sort()
-  cuts.dedup()
-
+  cuts = cuts_for(spans)
   var pieces = List.filled(cuts.size - 1, List<read Selection>())
   for i, span in spans {
+    invariant pieces.size == cuts.size - 1
+    invariant every done in 0..i {
+      is_in_pieces(members[done], spans[done], pieces, cuts, pieces.size)
+    }
+
     first = cuts.partition_point(cut => cut < span.start)
     for piece in first..cuts.partition_point(cut => cut < span.end) {
+      invariant pieces.size == cuts.size - 1
+      invariant every done in 0..i {
+        is_in_pieces(members[done], spans[done], pieces, cuts, pieces.size)
+      }
+
+      invariant is_in_pieces(members[i], span, pieces, cuts, piece)
+
       pieces[piece].push(members[i])
     }
   }
 
-  List.filled_by(pieces.size, piece => Branch {
+  branches = List.filled_by(pieces.size, piece => Branch {
     children: Span { start: cuts[piece], end: cuts[piece + 1] },
     route: build_level(pieces[piece], depth + 1),
   })
+
+  prove every piece, branch in branches {
+    branch.children.end == cuts[piece + 1] and every member in pieces[piece] {
+      branch.route.serves(steps_from(member.steps, depth + 1), member.listener)
+    }
+  }
+
+  prove every i, member in members { lead_to(branches, member, depth) } by {
+    prove every index in spans[i].start..spans[i].end {
+      at = branch_for(branches, index)
+      at < branches.size and spans[i].start <= cuts[at] < spans[i].end
+    }
+  }
+
+  branches
+}
+
+// Returns where the spans start and end, in order, from 0 to past every child.
+fn cuts_for(spans: [Span]) -> List<Size> {
+  claim result.size >= 2 and result[0] == 0 and result[result.size - 1] == past_every_child
+  claim every j in 0..result.size {
+    every i in 0..j { result[i] <= result[j] }
+  }
+
+  claim every span in spans { result.has(span.start) and result.has(span.end) }
+
+  var cuts: List<Size> = [0, past_every_child]
+  for done, span in spans {
+    invariant cuts.has(0) and cuts.has(past_every_child)
+    invariant every earlier in spans[..done] { cuts.has(earlier.start) and cuts.has(earlier.end) }
+
+    cuts.extend([span.start, span.end])
+  }
+
+  cuts.sort()
+  cuts.dedup()
+  prove cuts.has(0) and cuts.has(past_every_child)
+  cuts
+}
+
+spec fn lead_to(branches: [Branch], member: Selection, depth: Size) -> Bool {
+  span = span_at(member.steps, depth)
+  every index in span.start..span.end {
+    at = branch_for(branches, index)
+    at < branches.size
+      and branches[at].route.serves(steps_from(member.steps, depth + 1), member.listener)
+  }
+}
+
+// Whether the member is in each piece that starts in its span, among the first `count`.
+spec fn is_in_pieces(
+  member: Selection,
+  span: Span,
+  pieces: [List<read Selection>],
+  cuts: [Size],
+  count: Int,
+) -> Bool {
+  every piece in 0..min(count, min(pieces.size, cuts.size)) {
+    not span.start <= cuts[piece] < span.end or any one in pieces[piece] { identical(one, member) }
+  }
 }
 
 pub fn Route.is_watched(self) -> Bool { not @listeners.is_empty() or not @branches.is_empty() }
 
 // Returns the index up to which the children from this one on have the same route.
 pub fn Route.same_until(self, index: Size) -> Size {
+  claim every later in index..result { identical(@for_child(later), @for_child(index)) }
+
   if @branches.is_empty() { return past_every_child }
   @branches[@branches.partition_point(branch => branch.children.end <= index)].children.end
 }
 
 // A route with no branches has the same listeners all the way down, so it stands for its children.
 pub inline fn Route.child(self, index: Size) -> read Route {
+  claim identical(result, @for_child(index))
+
   if @branches.is_empty() { return self }
   @branches[@branches.partition_point(branch => branch.children.end <= index)].route
 }
