@@ -58,7 +58,7 @@ pub type Watcher {
   windows: Windows,
   accepted: ProofOnly<List<u8>>,  // That block as the caller gave it.
 } where block.size == root.size
-  claim @root.is_root() and @accepted.size == @block.size
+  claim @root.is_root() and identical(@subscribers.root, @root) and @accepted.size == @block.size
   // The stored block differs from the caller's only in padding and inactive storage.
   claim Part(@root, 0).is_same(@block, @accepted)
 
@@ -76,7 +76,7 @@ pub fn Watcher.new(description: Layout, first_block: [u8]) -> Watcher
   Watcher {
     root,
     block: first_block,
-    subscribers: Subscribers(),
+    subscribers: Subscribers(proof_only(root)),
     windows: Windows(),
     accepted: proof_only(first_block),
   }
@@ -107,6 +107,15 @@ pub fn Watcher.read(self, selector: Str) -> List<Reading> fails SelectorError {
 // subscription was last given, or at first from its value now. Counts and tags are always reported.
 pub fn Watcher.subscribe(edit self, selector: Str, threshold: F64 = 0.0) -> Subscription
     fails SelectorError | BadThreshold {
+  claim if fails { identical(self, old self) }
+  claim if succeeds {
+    @subscribers.list.last() is some(added)
+      and added.id == result
+      and not added.has_left
+      and added.steps == selectors.resolve(@root, selector)
+      and identical(@subscribers.list, (old self).subscribers.list + [added])
+  }
+
   steps = selectors.resolve(@root, selector)
   filter = Threshold.of(threshold)
     .map(checked => Box.of(Filter { threshold: checked, baseline: Baseline(@root, steps, @block) }))
@@ -115,6 +124,11 @@ pub fn Watcher.subscribe(edit self, selector: Str, threshold: F64 = 0.0) -> Subs
 
 // Returns false if the subscription had already ended.
 pub fn Watcher.unsubscribe(edit self, subscription: Subscription) -> Bool {
+  // Nobody else's subscription changes.
+  claim every i, other in (old self).subscribers.list {
+    other.id == subscription or identical(@subscribers.list.get(i), some(other))
+  }
+
   @subscribers.remove(subscription)
 }
 

@@ -2,14 +2,17 @@
 // thousands of these, so they're filed by where they are in the block, and not in the route. Adding
 // one then costs the same however many there are.
 
+part proofs/singles
+
 import ./node { Node, NodeId, Span }
+import ./parts { Part }
 
 // A page has as many lines as a u64 has bits.
 const line_size = 64
 const page_size = 64 * line_size
 
 // The offset is that of the selected part, from the start of its page.
-pub data Single { listener: Size, node: NodeId, offset: u16 }
+pub data Single { listener: Size, node: NodeId, offset: u16 } where offset < page_size
 
 // Each selected node has a bitmap of the lines in which its selected instances start, which spares
 // most lookups the search of a page. Once there are this many bitmaps, nodes share them.
@@ -23,7 +26,16 @@ type Interest {
 // One node's bitmap, which is empty if it has none.
 pub type LineSet { words: [u64] }
 
+pub spec fn LineSet.includes(self, offset: Int) -> Bool {
+  offset >= 0
+    and @words.get(offset / page_size) is some(word)
+    and has_bit(word, offset % page_size / line_size)
+}
+
 pub inline fn LineSet.has(self, offset: Size) -> Bool {
+  claim result == @includes(offset)
+
+  proof line_bit_is_one_bit(@words.get(offset / page_size) else 0, offset)
   not @words.is_empty() and (@words[offset / page_size] & line_bit(offset)) != 0
 }
 
@@ -34,15 +46,30 @@ pub type Singles {
   interests: List<Interest> = [],  // For each node.
   unsorted_pages: Set<Size> = Set(),
 }
+  claim every bitmap in @bitmaps { bitmap.size == @pages.size }
+  claim every interest in @interests {
+    if interest.bitmap is some(bitmap) { bitmap < @bitmaps.size }
+  }
+  claim @interests.size > 0 or (@pages.is_empty() and @bitmaps.is_empty())
+  claim every number, page in @pages { are_marked(page, number, @interests, @bitmaps) }
+  claim every number, page in @pages { @unsorted_pages.has(number) or is_in_order(page) }
 
 pub fn Singles.new() -> Singles { Singles {} }
 
 // Returns false if the steps pick something that can't be filed here.
 // Listeners have to be added in order, and `sort` has to be called before the next lookup.
 pub fn Singles.add(edit self, root: Node, steps: [Span], listener: Size) -> Bool {
+  claim @includes(old self) and (not result or @serves(Part(root, 0), steps, listener))
+
   var node: read Node = root
   var shift: Size = 0, is_in_array = false
-  for step in steps {
+  for done, step in steps {
+    invariant if picked(Part(root, 0), steps) is some(target) {
+      identical(picked(Part(node, shift), steps[done..]), some(target))
+    }
+
+    invariant every earlier in steps[..done] { earlier.end == earlier.start + 1 }
+
     if step.end != step.start + 1 { return false }
     is_in_array = is_in_array or node.kind is :array(_)
     shift = node.child_shift(shift, step.start)
@@ -51,22 +78,28 @@ pub fn Singles.add(edit self, root: Node, steps: [Span], listener: Size) -> Bool
 
   if not is_in_array or node.size == 0 { return false }
 
-  if @pages.is_empty() {
+  if @interests.is_empty() {
     @pages = List.filled(root.size.ceil_div(page_size), [])
     @interests = List.filled(root.last_id() + 1, Interest {})
   }
 
   @note_interest(root, steps)
+  prove @includes(old self)
+  spec noted = self
   offset = node.offset + shift
   page = offset / page_size
   single = Single { listener, node: node.id, offset: u16(offset % page_size) }
   if @pages[page].last() is some(last) and last.key() > single.key() { @unsorted_pages.add(page) }
+  mark(edit @bitmaps, @interests, page, single)
   @pages[page].push(single)
-  @mark(page, single)
+  prove is_in_order(@pages[page]) or @unsorted_pages.has(page)
+  prove @has(page, single) and @includes(noted)
   true
 }
 
 fn Singles.note_interest(edit self, node: Node, steps: [Span]) {
+  claim @includes(old self) and @is_on_the_way(node, steps)
+
   @interests[node.id].is_on_the_way = true
   if steps is [step, ..] {
     @note_interest(node.child(step.start), steps[1..])
@@ -80,32 +113,93 @@ fn Singles.note_interest(edit self, node: Node, steps: [Span]) {
   }
 }
 
-fn Singles.mark(edit self, page: Size, single: Single) {
-  bitmap = @interests[single.node].bitmap else panic("a selected node has a bitmap")
-  @bitmaps[bitmap][page] |= line_bit(single.offset)
+fn mark(edit bitmaps: [List<u64>], interests: [Interest], page: Size, single: Single) {
+  claim single.is_marked(page, interests, bitmaps) and has_marks_of(bitmaps, old bitmaps)
+  claim differ_only_at(bitmaps, old bitmaps, page)
+
+  bitmap = interests[single.node].bitmap else panic("a selected node has a bitmap")
+  word = bitmaps[bitmap][page]
+  proof line_bit_is_one_bit(word, single.offset)
+  bitmaps[bitmap][page] = word | line_bit(single.offset)
 }
 
 inline fn Single.key(self) -> Int { place_key(@offset, @node) }
-inline fn place_key(offset: Size, node: NodeId) -> Int { (offset % page_size) << 32 | node }
+inline fn place_key(offset: Size, node: NodeId) -> Int { ((offset % page_size) << 32) + node }
 inline fn line_bit(offset: Size) -> u64 { u64(1) << (offset % page_size / line_size) }
 
 pub fn Singles.sort(edit self) {
+  claim @is_sorted() and @includes(old self)
+
   if @unsorted_pages.is_empty() { return }
-  for page in @unsorted_pages { @pages[page].sort_by(single => single.key()) }
+  for page in @unsorted_pages {
+    invariant @pages.size == (old @pages).size
+    invariant every number, singles in @pages {
+      is_permutation(singles, (old @pages)[number])
+        and (is_in_order(singles) or (@unsorted_pages.has(number) and _rest.has(number)))
+    }
+
+    @pages[page].sort_by(single => single.key())
+  }
+
   @unsorted_pages = Set()
 }
 
 // Gives each listener its new position, or drops it if it has none. Their order mustn't change.
 pub fn Singles.renumber(edit self, positions: [Size?]) {
-  for edit bitmap in @bitmaps { bitmap.fill(0) }
-  for page in 0..@pages.size {
-    @pages[page].retain(single => positions[single.listener] is not none)
-    for i in 0..@pages[page].size {
-      single = @pages[page][i]
-      @pages[page][i].listener =
-        positions[single.listener] else panic("those who left were dropped")
-      @mark(page, single)
+  claim @is_renumbering_of(old self, positions)
+
+  for number in 0..@pages.size {
+    invariant @pages.size == (old @pages).size
+    invariant every bitmap in @bitmaps { bitmap.size == @pages.size }
+    invariant @bitmaps.size == (old @bitmaps).size
+    invariant every k, page in @pages { are_marked(page, k, @interests, @bitmaps) }
+    invariant every k, page in @pages { @unsorted_pages.has(k) or is_in_order(page) }
+    invariant every k, page in old @pages {
+      if k < number { are_renumbered(@pages[k], page, positions) } else { @pages[k] == page }
     }
+
+    renumber_page(edit @pages[number], positions)
+    remark(edit @bitmaps, @interests, number, @pages[number])
+  }
+}
+
+fn renumber_page(edit page: List<Single>, positions: [Size?]) {
+  claim are_renumbered(page, old page, positions)
+    and (not is_in_order(old page) or is_in_order(page))
+
+  page.retain(single => positions[single.listener] is not none)
+  spec staying = page
+  for i in 0..page.size {
+    invariant page.size == staying.size and every k, single in staying {
+      page[k].node == single.node
+        and page[k].offset == single.offset
+        and if k < i {
+          positions.get(single.listener) == some(some(page[k].listener))
+        } else {
+          page[k] == single
+        }
+    }
+
+    page[i].listener = positions[page[i].listener] else panic("those who left were dropped")
+  }
+}
+
+// Makes a page's words have the marks of these singles, and no others.
+fn remark(edit bitmaps: [List<u64>], interests: [Interest], number: Size, page: [Single]) {
+  claim are_marked(page, number, interests, bitmaps)
+    and differ_only_at(bitmaps, old bitmaps, number)
+
+  for i in 0..bitmaps.size {
+    invariant differ_only_at(bitmaps, old bitmaps, number)
+
+    bitmaps[i][number] = 0
+  }
+
+  for done, single in page {
+    invariant are_marked(page[..done], number, interests, bitmaps)
+      and differ_only_at(bitmaps, old bitmaps, number)
+
+    mark(edit bitmaps, interests, number, single)
   }
 }
 
@@ -115,6 +209,12 @@ pub inline fn Singles.may_be_within(self, node: Node) -> Bool {
 }
 
 pub inline fn Singles.lines_of(self, node: Node) -> LineSet {
+  claim every shift: Size {
+    every listener: Size {
+      not @files(Part(node, shift), listener) or result.includes(node.offset + shift)
+    }
+  }
+
   LineSet {
     words: if @interests.get(node.id)?.bitmap is some(bitmap) { @bitmaps[bitmap][..] } else { [] },
   }
@@ -128,6 +228,11 @@ pub inline fn Singles.may_be_at(self, node: Node, shift: Size) -> Bool {
 // Returns those who selected exactly this instance of the node, in order.
 pub fn Singles.at(self, node: Node, shift: Size) -> [Single] {
   from self
+  claim every listener: Size {
+    if @is_sorted() {
+      lists(result, listener) == @files(Part(node, shift), listener)
+    }
+  }
 
   if not @may_be_at(node, shift) { return [] }
   offset = node.offset + shift
@@ -135,7 +240,16 @@ pub fn Singles.at(self, node: Node, shift: Size) -> [Single] {
   key = place_key(offset, node.id)
   start = page.partition_point(single => single.key() < key)
   var end = start
-  while end < page.size and page[end].key() == key { end += 1 }
+  while end < page.size and page[end].key() == key {
+    invariant every i in start..end { page[i].key() == key }
+
+    end += 1
+  }
+
+  prove if @is_sorted() {
+    every i, single in page { single.key() != key or start <= i < end }
+  }
+
   page[start..end]
 }
 

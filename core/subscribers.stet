@@ -3,6 +3,7 @@
 import ./baseline { Baseline }
 import ./event { Event, Subscription }
 import ./node { Node, Span }
+import ./parts { Part }
 import ./route as routes { Route, Selection }
 import ./scalar { Scalar }
 import ./singles { Singles }
@@ -13,6 +14,7 @@ pub data Subscriber {
   filter: Box<Filter>?,
   is_routed: Bool,  // Whether it's in the route, and not among the singles.
   has_left: Bool = false,
+  steps: ProofOnly<List<Span>>,  // What it selected.
 }
 
 // A subscriber with no threshold needs no baseline, as it was told of everything in the last block.
@@ -30,10 +32,35 @@ pub type Subscribers {
   is_route_stale: Bool = false,
   left_count: Size = 0,
   next_id: Subscription = 0,
+  pub readonly root: ProofOnly<Node>,
+}
+  // Nobody is lost from the indexes.
+  claim every listener, subscriber in @list {
+    subscriber.has_left
+      or if subscriber.is_routed {
+        is_among(@selections, listener, subscriber.steps)
+      } else {
+        @singles.serves(Part(@root, 0), subscriber.steps, listener)
+      }
+  }
+  claim @is_route_stale
+    or every selection in @selections { @route.serves(selection.steps, selection.listener) }
+
+spec fn is_among(selections: [Selection], listener: Int, steps: [Span]) -> Bool {
+  any selection in selections { selection.listener == listener and selection.steps == steps }
 }
 
-pub fn Subscribers.new() -> Subscribers {
-  Subscribers { singles: Singles(), route: routes.build([]) }
+// Whether the indexes lead to everyone who hasn't left, from all that they selected.
+pub spec fn Subscribers.are_all_served(self) -> Bool {
+  @singles.is_sorted() and every listener, subscriber in @list {
+    subscriber.has_left
+      or @route.serves(subscriber.steps, listener)
+      or @singles.serves(Part(@root, 0), subscriber.steps, listener)
+  }
+}
+
+pub fn Subscribers.new(root: ProofOnly<Node>) -> Subscribers {
+  Subscribers { singles: Singles(), route: routes.build([]), root }
 }
 
 pub fn Subscribers.add(
@@ -42,20 +69,40 @@ pub fn Subscribers.add(
   take steps: List<Span>,
   take filter: Box<Filter>?,
 ) -> Subscription {
+  proved require identical(root, @root)
+  claim @list.size == (old @list).size + 1 and identical(@list[..@list.size - 1], old @list)
+  claim @list.last() is some(added)
+    and added.id == result
+    and added.steps == steps
+    and not added.has_left
+    and identical(added.filter, filter)
+
+  spec picks = steps
   id = @next_id
   @next_id += 1
   listener = @list.size
   is_routed = not @singles.add(root, steps, listener)
+  prove every i, subscriber in @list {
+    if (old @singles).serves(Part(root, 0), subscriber.steps, i) {
+      @singles.serves(Part(root, 0), subscriber.steps, i)
+    }
+  } by {
+    @singles.still_serves(old @singles, Part(root, 0), subscriber.steps, i)
+  }
+
   if is_routed {
     @selections.push(Selection { listener, steps })
     @is_route_stale = true
   }
 
-  @list.push(Subscriber { id, filter, is_routed })
+  @list.push(Subscriber { id, filter, is_routed, steps: proof_only(picks) })
   id
 }
 
 pub fn Subscribers.remove(edit self, id: Subscription) -> Bool {
+  claim @list.size == (old @list).size
+    and every i, subscriber in old @list { subscriber.id == id or identical(@list[i], subscriber) }
+
   position = @list.partition_point(subscriber => subscriber.id < id)
   edit found = @list.get(position) else return false
   if found.id != id or found.has_left { return false }
@@ -72,6 +119,7 @@ pub spec fn Subscribers.current(self) -> [Subscriber] {
 }
 
 pub fn Subscribers.refresh_indexes(edit self) {
+  claim @are_all_served()
   claim identical(@current(), (old self).current())
 
   if @is_route_stale {
@@ -79,7 +127,16 @@ pub fn Subscribers.refresh_indexes(edit self) {
   }
 
   if 2 * @left_count > @list.size { @drop_those_who_left() }
+  spec unsorted = @singles
   @singles.sort()
+  prove every i, subscriber in @list {
+    if unsorted.serves(Part(@root, 0), subscriber.steps, i) {
+      @singles.serves(Part(@root, 0), subscriber.steps, i)
+    }
+  } by {
+    @singles.still_serves(unsorted, Part(@root, 0), subscriber.steps, i)
+  }
+
   if @is_route_stale {
     @route = routes.build(@selections)
     @is_route_stale = false
@@ -89,20 +146,68 @@ pub fn Subscribers.refresh_indexes(edit self) {
 fn Subscribers.drop_those_who_left(edit self) {
   claim identical(@current(), (old self).current())
 
-  var positions = List<Size?>(), staying: Size = 0
-  for subscriber in @list {
-    positions.push(if subscriber.has_left { none } else { staying })
-    staying += Int(not subscriber.has_left)
-  }
-
+  (positions, sources) = new_positions(@list)
   @singles.renumber(positions)
-  for edit selection in @selections {
-    selection.listener = positions[selection.listener] else panic("those who left were dropped")
+  for i in 0..@selections.size {
+    invariant @selections.size == (old @selections).size and every k, selection in old @selections {
+      @selections[k].steps == selection.steps
+        and if k < i {
+          positions.get(selection.listener) == some(some(@selections[k].listener))
+        } else {
+          @selections[k].listener == selection.listener
+        }
+    }
+
+    @selections[i].listener =
+      positions[@selections[i].listener] else panic("those who left were dropped")
   }
 
   @list.retain(subscriber => not subscriber.has_left)
   @left_count = 0
   @is_route_stale = true
+  prove every i, subscriber in @list {
+    if subscriber.is_routed {
+      is_among(@selections, i, subscriber.steps)
+    } else {
+      @singles.serves(Part(@root, 0), subscriber.steps, i)
+    }
+  } by {
+    prove identical(subscriber, (old @list)[sources[i]]) and not subscriber.has_left
+    if not subscriber.is_routed {
+      @singles.serves_as(old @singles, positions, Part(@root, 0), subscriber.steps, sources[i], i)
+    }
+  }
+}
+
+// Returns where each subscriber will be once those who left are gone, and where those came from.
+fn new_positions(list: [Subscriber]) -> (List<Size?>, ProofOnly<List<Size>>) {
+  claim result.0.size == list.size and are_sources(result.1, list, result.0)
+
+  var positions = List<Size?>(), staying: Size = 0
+  spec var sources = List<Size>()
+  for done, subscriber in list {
+    invariant positions.size == done
+      and sources.size == staying
+      and are_sources(sources, list[..done], positions)
+
+    prove identical(list[..done + 1], list[..done] + [subscriber])
+    proof filter_join(list[..done], [subscriber], one => not one.has_left)
+    positions.push(if subscriber.has_left { none } else { staying })
+    staying += Int(not subscriber.has_left)
+    spec sources = if subscriber.has_left { sources } else { sources + [done] }
+  }
+
+  (positions, proof_only(sources))
+}
+
+spec fn are_sources(sources: [Size], list: [Subscriber], positions: [Size?]) -> Bool {
+  staying = list.filter(subscriber => not subscriber.has_left)
+  sources.size == staying.size and every i, source in sources {
+    source < list.size
+      and positions.get(source) is some(some(position))
+      and position == i
+      and identical(list[source], staying[i])
+  }
 }
 
 // Whether they're the same subscribers, with the same thresholds.

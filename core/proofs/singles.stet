@@ -1,0 +1,156 @@
+// What it means for a subscription to be filed among the singles.
+
+part of singles
+
+pub spec fn lists(singles: [Single], listener: Int) -> Bool {
+  any single in singles { single.listener == listener }
+}
+
+spec fn Singles.has(self, page: Int, single: Single) -> Bool {
+  @pages.get(page) is some(singles) and singles.has(single)
+}
+
+// Whether the listener selected exactly this part.
+pub spec fn Singles.files(self, part: Part, listener: Size) -> Bool {
+  start = part.start()
+  start >= 0 and @has(start / page_size, Single {
+    listener,
+    node: part.node.id,
+    offset: u16(start % page_size),
+  })
+}
+
+// The one part that the steps lead to, if they're all single steps that the layout has.
+pub spec fn picked(part: Part, steps: [Span]) -> Part? {
+  [step, ..] = steps else return part
+  if step.end != step.start + 1 or step.start >= part.child_count() { return none }
+  picked(part.child(step.start), steps[1..])
+}
+
+pub spec fn Singles.is_on_the_way(self, node: Node, steps: [Span]) -> Bool {
+  every id in ids_along(node, steps) {
+    @interests.get(id) is some(interest) and interest.is_on_the_way
+  }
+}
+
+pub spec fn ids_along(node: Node, steps: [Span]) -> [NodeId] {
+  [step, ..] = steps else return [node.id]
+  child =
+    node.children.get(if node.kind is :array(_) { 0 } else { step.start }) else return [node.id]
+  [node.id] + ids_along(child, steps[1..])
+}
+
+// Whether a walk down from this part will find the listener at what the steps pick.
+pub spec fn Singles.serves(self, part: Part, steps: [Span], listener: Size) -> Bool {
+  (every step in steps { step.end == step.start + 1 })
+    and @is_on_the_way(part.node, steps)
+    and if picked(part, steps) is some(target) { @files(target, listener) }
+}
+
+pub proof fn Singles.serves_child(self, part: Part, steps: [Span], listener: Size) {
+  require @serves(part, steps, listener)
+  claim @may_be_within(part.node)
+  claim if steps is [step, ..] {
+    step.end == step.start + 1
+      and (step.start >= part.child_count()
+        or @serves(part.child(step.start), steps[1..], listener))
+  } else {
+    @files(part, listener)
+  }
+
+  prove ids_along(part.node, steps)[0] == part.node.id
+}
+
+// Whether it has all that the other has.
+pub spec fn Singles.includes(self, other: Singles) -> Bool {
+  (every number, page in other.pages {
+    every single in page { @has(number, single) }
+  })
+    and every id, interest in other.interests {
+      not interest.is_on_the_way or (@interests.get(id) is some(own) and own.is_on_the_way)
+    }
+}
+
+pub proof fn Singles.still_serves(self, other: Singles, part: Part, steps: [Span], listener: Size) {
+  require @includes(other), other.serves(part, steps, listener)
+  claim @serves(part, steps, listener)
+}
+
+pub spec fn Singles.is_sorted(self) -> Bool { @unsorted_pages.is_empty() }
+
+spec fn is_in_order(page: [Single]) -> Bool {
+  every j in 0..page.size {
+    every i in 0..j { page[i].key() <= page[j].key() }
+  }
+}
+
+spec fn are_renumbered(page: [Single], was: [Single], positions: [Size?]) -> Bool {
+  every single in was {
+    if positions.get(single.listener) is some(some(listener)) {
+      page.has(Single { ..single, listener })
+    }
+  }
+}
+
+pub spec fn Singles.is_renumbering_of(self, was: Singles, positions: [Size?]) -> Bool {
+  @interests == was.interests
+    and @pages.size == was.pages.size
+    and every number, page in was.pages { are_renumbered(@pages[number], page, positions) }
+}
+
+pub proof fn Singles.serves_as(
+  self,
+  was: Singles,
+  positions: [Size?],
+  part: Part,
+  steps: [Span],
+  listener: Size,
+  position: Size,
+) {
+  require @is_renumbering_of(was, positions), was.serves(part, steps, listener)
+  require positions.get(listener) == some(some(position))
+  claim @serves(part, steps, position)
+}
+
+// Bitmaps
+
+spec fn Single.is_marked(self, page: Int, interests: [Interest], bitmaps: [List<u64>]) -> Bool {
+  interests.get(@node)?.bitmap is some(number)
+    and bitmaps.get(number) is some(bitmap)
+    and bitmap.get(page) is some(word)
+    and has_bit(word, @offset % page_size / line_size)
+}
+
+spec fn are_marked(
+  singles: [Single],
+  page: Int,
+  interests: [Interest],
+  bitmaps: [List<u64>],
+) -> Bool {
+  every single in singles { single.is_marked(page, interests, bitmaps) }
+}
+
+spec fn has_marks_of(bitmaps: [List<u64>], was: [List<u64>]) -> Bool {
+  bitmaps.size == was.size and every i, bitmap in was {
+    bitmaps[i].size == bitmap.size and every page, word in bitmap {
+      every k in 0..64 { not has_bit(word, k) or has_bit(bitmaps[i][page], k) }
+    }
+  }
+}
+
+spec fn differ_only_at(bitmaps: [List<u64>], was: [List<u64>], page: Int) -> Bool {
+  bitmaps.size == was.size and every i, bitmap in was {
+    bitmaps[i].size == bitmap.size
+      and every k, word in bitmap { k == page or bitmaps[i][k] == word }
+  }
+}
+
+proof fn line_bit_is_one_bit(word: u64, offset: Size) {
+  spec line = offset % page_size / line_size
+  claim ((word & line_bit(offset)) != 0) == has_bit(word, line)
+  claim every k in 0..64 {
+    has_bit(word | line_bit(offset), k) == (has_bit(word, k) or k == line)
+  }
+
+  set_bit_if(word, line, true)
+}
