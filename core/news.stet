@@ -5,6 +5,7 @@ part proofs/news
 import ./event { Event, EventKind }
 import ./node { Node, Span }
 import ./parts { Part }
+import ./route { steps_from }
 import ./scalar { Scalar }
 import ./subscribers { Subscriber }
 
@@ -17,6 +18,14 @@ pub spec type News =
 
 // A listener is a position in the list of subscribers.
 pub spec data Note { listener: Int, part: Part, news: News }
+
+pub spec fn has_note(notes: [Note], note: Note) -> Bool {
+  any one in notes { identical(one, note) }
+}
+
+pub spec fn has_all(notes: [Note], earlier: [Note]) -> Bool {
+  every note: Note { not has_note(earlier, note) or has_note(notes, note) }
+}
 
 // One update: the whole layout, and the two blocks.
 pub spec data Scene { root: Part, before: List<u8>, after: List<u8> }
@@ -102,6 +111,60 @@ pub spec fn Scene.comes_or_goes(self, part: Part, kind: EventKind, presence: Pre
 pub spec fn Scene.is_true(self, part: Part, news: News, subscriber: Subscriber) -> Bool {
   (@keeps(part) and @news_of(part, subscriber) == news)
     or (news is :whole(kind, presence) and @comes_or_goes(part, kind, presence))
+}
+
+// Whether a subscriber who selected these steps from the part has to be given the note's news.
+pub spec fn Scene.owes(
+  self,
+  part: Part,
+  steps: [Span],
+  subscriber: Subscriber,
+  note: Note,
+) -> Bool {
+  decreases part.height()
+
+  rest = steps_from(steps, 1)
+  (steps.is_empty() and identical(part, note.part) and @news_of(part, subscriber) == note.news)
+    or any index in 0..part.child_count() {
+      picks(steps, index)
+        and if @keeps_child(part, index) {
+          @owes(part.child(index), rest, subscriber, note)
+        } else {
+          rest.is_empty() and @adds_or_removes(part, index, note)
+        }
+    }
+}
+
+pub spec fn picks(steps: [Span], index: Int) -> Bool {
+  steps.is_empty() or steps[0].start <= index < steps[0].end
+}
+
+pub spec fn Scene.keeps_child(self, part: Part, index: Int) -> Bool {
+  part.uses_child(@before, index) and part.uses_child(@after, index)
+}
+
+pub spec fn Scene.adds_or_removes(self, array: Part, index: Int, note: Note) -> Bool {
+  array.node.kind is :array(_)
+    and note.news is :whole(kind, presence)
+    and @switches(array, index, kind, presence)
+    and identical(note.part, array.child(index))
+}
+
+// A new tag is owed as a replacement, whatever the bytes beneath it are.
+pub proof fn Scene.owes_replacement(self, part: Part, subscriber: Subscriber, note: Note) {
+  decreases part.height()
+  require part.keeps(@before, @after, note.part), note.part.node.kind is :union(_)
+  require note.part.control_in(@before) != note.part.control_in(@after),
+    note.news == :whole(:replaced, :both)
+  claim @owes(part, [], subscriber, note)
+
+  prove every index in 0..part.child_count() {
+    if part.child(index).keeps(@before, @after, note.part) {
+      @owes(part.child(index), [], subscriber, note)
+    }
+  } by {
+    @owes_replacement(part.child(index), subscriber, note)
+  }
 }
 
 pub spec fn Scene.are_true(self, notes: [Note], subscribers: [Subscriber]) -> Bool {

@@ -29,7 +29,7 @@ pub spec fn Part.child(self, index: Int) -> Part {
   Part(@node.children[0], @shift + index * @node.children[0].size)
 }
 
-spec fn Part.height(self) -> Int { height_of(@node) }
+pub spec fn Part.height(self) -> Int { height_of(@node) }
 
 spec fn height_of(node: Node) -> Int {
   claim result > 0 and every child in node.children { height_of(child) < result }

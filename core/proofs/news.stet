@@ -4,8 +4,14 @@ part of news
 
 // The part is in the blocks, and is active in both.
 pub spec fn Scene.has(self, part: Part) -> Bool {
-  @before.size == @after.size and @keeps(part) and part.is_in(@after.size)
+  @before.size == @after.size
+    and @keeps(part)
+    and part.is_in(@after.size)
+    and part.counts_fit(@before)
+    and part.ends_by(@before, @old_end())
 }
+
+pub spec fn Scene.old_end(self) -> Int { @root.node.active_end_in(@before) }
 
 // So are these children of it.
 pub spec fn Scene.has_children(self, part: Part, children: Span) -> Bool {
@@ -27,6 +33,7 @@ pub proof fn Scene.enter(self, part: Part, children: Span) {
   prove every index in children.start..children.end { @has(part.child(index)) } by {
     parts.keeps_child(@root, @before, @after, part, index)
     parts.child_is_in(part, @after.size, index)
+    parts.child_ends_by(part, @before, @old_end(), index)
   }
 }
 
@@ -200,5 +207,37 @@ pub proof fn Scene.same_blocks_give_no_event(self, event: Event, subscribers: [S
 
   prove every note: Note {
     if note.news is :whole(kind, presence) { not @comes_or_goes(note.part, kind, presence) }
+  }
+}
+
+// What's owed doesn't depend on the padding and the inactive storage of the earlier block either.
+pub proof fn Scene.debts_ignore_inactive(
+  self,
+  other: Scene,
+  part: Part,
+  steps: [Span],
+  subscriber: Subscriber,
+  note: Note,
+) {
+  decreases part.height()
+  require other.after == @after,
+    part.is_same(@before, other.before),
+    @owes(part, steps, subscriber, note)
+  claim other.owes(part, steps, subscriber, note)
+  claim note.news is :whole(_, :after) or note.part.is_same(@before, other.before)
+
+  spec rest = steps_from(steps, 1)
+  prove every index in 0..part.child_count() {
+    if @keeps_child(part, index) and @owes(part.child(index), rest, subscriber, note) {
+      other.owes(part.child(index), rest, subscriber, note)
+        and (note.news is :whole(_, :after) or note.part.is_same(@before, other.before))
+    }
+  } by {
+    @debts_ignore_inactive(other, part.child(index), rest, subscriber, note)
+  }
+
+  prove every index in 0..part.child_count() {
+    other.keeps_child(part, index) == @keeps_child(part, index)
+      and other.adds_or_removes(part, index, note) == @adds_or_removes(part, index, note)
   }
 }

@@ -1,0 +1,392 @@
+// Why the walks miss nothing. All that an update owes is shared out as *duties*, each of which goes
+// with one byte of the block. So it falls to the walk of the window that has that byte.
+
+import ../changes { ChangedLine, are_in_order, is_marked }
+import ../news { Note, Scene, has_note, picks }
+import ../node { Span }
+import ../parts { Part }
+import ../route { Route, steps_from }
+import ../singles { Single, Singles, lists }
+import ../subscribers { Subscriber }
+
+// To make the note, or if there's none, to refuse the block for a bad count.
+pub spec data Duty { byte: Int, note: Note? }
+
+pub spec fn Duty.is_for(self, singles: [Single]) -> Bool {
+  @note is some(note) and lists(singles, note.listener)
+}
+
+// What all the walks of one update have in common.
+pub spec data Plan { scene: Scene, subscribers: List<Subscriber>, singles: Singles }
+
+pub spec fn Plan.has_single_at(self, part: Part, duty: Duty) -> Bool {
+  duty.note is some(note) and 0 <= note.listener <= 1 << 56 and @singles.files(part, note.listener)
+}
+
+pub spec fn Plan.subscriber_for(self, note: Note, route: Route, is_single: Bool) -> Subscriber? {
+  subscriber = @subscribers.get(note.listener) else return none
+  is_listed = is_single or any listener in route.listeners { listener == note.listener }
+  if is_listed and not subscriber.has_left { subscriber } else { none }
+}
+
+// A child of no size goes with the byte after it, or with its parent's last.
+pub spec fn goes_with(part: Part, child: Part, byte: Int) -> Bool {
+  if child.node.size > 0 { return child.start() <= byte < child.end() }
+  byte == child.start() or (child.start() == part.end() and byte == part.end() - 1)
+}
+
+// Whether a visit to the part has the duty. `is_single` says that its listener has a single around
+// it.
+pub spec fn Plan.has(self, part: Part, route: Route, is_single: Bool, duty: Duty) -> Bool {
+  opaque
+
+  decreases part.height()
+
+  is_heard = is_single or @has_single_at(part, duty)
+  (duty.note is none or route.is_watched() or is_single or @singles.may_be_within(part.node))
+    and (@has_own(part, route, is_heard, duty) or any index in 0..part.child_count() {
+      @scene.keeps_child(part, index)
+        and goes_with(part, part.child(index), duty.byte)
+        and @has(part.child(index), route.for_child(index), is_heard, duty)
+    })
+}
+
+pub spec fn Plan.has_in_child(
+  self,
+  part: Part,
+  route: Route,
+  is_single: Bool,
+  index: Int,
+  duty: Duty,
+) -> Bool {
+  @scene.keeps_child(part, index)
+    and goes_with(part, part.child(index), duty.byte)
+    and @has(part.child(index), route.for_child(index), is_single, duty)
+}
+
+// The duties that don't come from a child that's active in both blocks.
+pub spec fn Plan.has_own(self, part: Part, route: Route, is_single: Bool, duty: Duty) -> Bool {
+  if part.node.kind is :array(_) {
+    return (duty.note is none and part.has_bad_count(@scene.after))
+      or any index in 0..part.child_count() {
+        @has_for_element(part, route, is_single, index, duty)
+      }
+  }
+
+  duty.byte <= part.start() and part.differs(@scene.before, @scene.after) and match duty.note {
+    some(note) => @subscriber_for(note, route, is_single) is some(subscriber)
+      and identical(note.part, part)
+      and @scene.news_of(part, subscriber) == note.news
+    none => part.node.kind is :union(_) and not part.counts_fit(@scene.after)
+  }
+}
+
+// Those for an element that's been added or removed.
+pub spec fn Plan.has_for_element(
+  self,
+  array: Part,
+  route: Route,
+  is_single: Bool,
+  index: Int,
+  duty: Duty,
+) -> Bool {
+  require 0 <= index < array.child_count()
+
+  element = array.child(index)
+  duty.byte == element.start() and match duty.note {
+    some(note) => @scene.adds_or_removes(array, index, note)
+      and @subscriber_for(note, route.for_child(index), is_single or @has_single_at(element, duty))
+        is not none
+    none => @scene.switches(array, index, :added, :after) and not element.counts_fit(@scene.after)
+  }
+}
+
+// A part that hasn't changed needs no visit.
+pub proof fn Plan.has_none_if_same(self, part: Part, route: Route, is_single: Bool, duty: Duty) {
+  decreases part.height()
+  require part.is_same(@scene.before, @scene.after), part.counts_fit(@scene.before)
+  claim not @has(part, route, is_single, duty)
+
+  spec is_heard = is_single or @has_single_at(part, duty)
+  prove not @has_own(part, route, is_heard, duty)
+  prove every index in 0..part.child_count() {
+    if @scene.keeps_child(part, index) {
+      not @has(part.child(index), route.for_child(index), is_heard, duty)
+    }
+  } by {
+    @has_none_if_same(part.child(index), route.for_child(index), is_heard, duty)
+  }
+}
+
+// Nor does it need one for its counts, if it has none.
+pub proof fn Plan.refuses_only_bad_counts(
+  self,
+  part: Part,
+  route: Route,
+  is_single: Bool,
+  duty: Duty,
+) {
+  decreases part.height()
+  require duty.note is none, part.counts_fit(@scene.after)
+  claim not @has(part, route, is_single, duty)
+
+  prove not @has_own(part, route, is_single, duty)
+  prove every index in 0..part.child_count() {
+    if @scene.keeps_child(part, index) {
+      not @has(part.child(index), route.for_child(index), is_single, duty)
+    }
+  } by {
+    @refuses_only_bad_counts(part.child(index), route.for_child(index), is_single, duty)
+  }
+}
+
+// Whether it's a duty with some byte of the part. If it has no bytes, either neighbor will do.
+pub spec fn Plan.has_somewhere(
+  self,
+  part: Part,
+  route: Route,
+  is_single: Bool,
+  note: Note?,
+) -> Bool {
+  if part.node.size > 0 {
+    return any byte in part.start()..part.end() {
+      @has(part, route, is_single, Duty { byte, note })
+    }
+  }
+
+  @has(part, route, is_single, Duty { byte: part.start(), note })
+    and @has(part, route, is_single, Duty { byte: part.start() - 1, note })
+}
+
+spec fn Plan.is_open(self, part: Part, route: Route, is_single: Bool, note: Note?) -> Bool {
+  note is none or route.is_watched() or is_single or @singles.may_be_within(part.node)
+}
+
+spec fn Plan.is_heard(self, part: Part, is_single: Bool, note: Note?) -> Bool {
+  is_single or @has_single_at(part, Duty { byte: 0, note })
+}
+
+proof fn Plan.takes_over_from_child(
+  self,
+  part: Part,
+  route: Route,
+  is_single: Bool,
+  index: Int,
+  note: Note?,
+) {
+  require part.is_in(@scene.after.size),
+    @is_open(part, route, is_single, note),
+    @scene.keeps_child(part, index)
+
+  spec (child, is_heard) = (part.child(index), @is_heard(part, is_single, note))
+
+  require @has_somewhere(child, route.for_child(index), is_heard, note)
+
+  claim @has_somewhere(part, route, is_single, note)
+
+  parts.child_is_in(part, @scene.after.size, index)
+  prove every byte in child.start() - 1..child.end() + 1 {
+    if @has_in_child(part, route, is_heard, index, Duty { byte, note }) {
+      @has(part, route, is_single, Duty { byte, note })
+    }
+  }
+
+  if child.node.size == 0 {
+    prove @has(part, route, is_single, Duty { byte: child.start(), note })
+    prove if child.start() == part.end() {
+      @has(part, route, is_single, Duty { byte: child.start() - 1, note })
+    }
+  }
+}
+
+proof fn Plan.takes_own(self, part: Part, route: Route, is_single: Bool, duty: Duty) {
+  require @is_open(part, route, is_single, duty.note),
+    @has_own(part, route, @is_heard(part, is_single, duty.note), duty)
+  require duty.byte == part.start() or part.start() <= duty.byte < part.end()
+  claim @has_somewhere(part, route, is_single, duty.note)
+
+  prove @has(part, route, is_single, Duty { byte: duty.byte, note: duty.note })
+
+  if part.node.size == 0 {
+    prove part.node.kind is not :array(_) or part.child_count() == 0
+    prove @has_own(part, route, @is_heard(part, is_single, duty.note), Duty {
+      byte: part.start() - 1,
+      note: duty.note,
+    })
+  }
+}
+
+// Every bad count is some walk's duty.
+pub proof fn Plan.has_each_bad_count(self, part: Part, route: Route) {
+  decreases part.height()
+  require part.is_in(@scene.after.size),
+    part.counts_fit(@scene.before),
+    not part.counts_fit(@scene.after)
+  claim @has_somewhere(part, route, false, none)
+
+  if part.has_bad_count(@scene.after) {
+    @takes_own(part, route, false, Duty { byte: part.start(), note: none })
+  }
+
+  prove every index in 0..part.child_count() {
+    if part.uses_child(@scene.after, index) and not part.child(index).counts_fit(@scene.after) {
+      @has_somewhere(part, route, false, none)
+    }
+  } by {
+    parts.child_is_in(part, @scene.after.size, index)
+    if part.uses_child(@scene.before, index) {
+      @has_each_bad_count(part.child(index), route.for_child(index))
+      @takes_over_from_child(part, route, false, index, none)
+    } else if part.node.kind is :array(_) {
+      spec duty = Duty { byte: part.child(index).start(), note: none }
+      prove @has_for_element(part, route, false, index, duty)
+      @takes_own(part, route, false, duty)
+    } else {
+      @takes_own(part, route, false, Duty { byte: part.start(), note: none })
+    }
+  }
+}
+
+// Whether one of the indexes leads to the listener, or a single around the part already has.
+pub spec fn Plan.serves(
+  self,
+  part: Part,
+  route: Route,
+  is_single: Bool,
+  steps: [Span],
+  listener: Size,
+) -> Bool {
+  route.serves(steps, listener)
+    or @singles.serves(part, steps, listener)
+    or (is_single and steps.is_empty())
+}
+
+proof fn Plan.serves_child(
+  self,
+  part: Part,
+  route: Route,
+  is_single: Bool,
+  steps: [Span],
+  listener: Size,
+  note: Note,
+  index: Int,
+) {
+  require @serves(part, route, is_single, steps, listener), note.listener == listener
+  require 0 <= index < part.child_count(), picks(steps, index)
+  claim @serves(
+    part.child(index),
+    route.for_child(index),
+    @is_heard(part, is_single, note),
+    steps_from(steps, 1),
+    listener,
+  )
+
+  if @singles.serves(part, steps, listener) { @singles.serves_child(part, steps, listener) }
+}
+
+proof fn Plan.serves_part(
+  self,
+  part: Part,
+  route: Route,
+  is_single: Bool,
+  steps: [Span],
+  listener: Size,
+  note: Note,
+) {
+  require @serves(part, route, is_single, steps, listener), note.listener == listener
+  claim @is_open(part, route, is_single, note)
+  claim if steps.is_empty() {
+    route.listeners.has(listener) or @is_heard(part, is_single, note)
+  }
+
+  if @singles.serves(part, steps, listener) { @singles.serves_child(part, steps, listener) }
+}
+
+// All that a subscriber is owed is some walk's duty.
+pub proof fn Plan.has_each_debt(
+  self,
+  part: Part,
+  route: Route,
+  is_single: Bool,
+  steps: [Span],
+  listener: Size,
+  note: Note,
+) {
+  decreases part.height()
+  require part.is_in(@scene.after.size), note.listener == listener, listener < @subscribers.size
+
+  spec subscriber = @subscribers[listener]
+
+  require not subscriber.has_left,
+    @scene.owes(part, steps, subscriber, note),
+    @serves(part, route, is_single, steps, listener)
+
+  claim @has_somewhere(part, route, is_single, note)
+
+  spec (rest, is_heard) = (steps_from(steps, 1), @is_heard(part, is_single, note))
+  @serves_part(part, route, is_single, steps, listener, note)
+  if steps.is_empty()
+      and identical(part, note.part)
+      and @scene.news_of(part, subscriber) == note.news {
+    @takes_own(part, route, is_single, Duty { byte: part.start(), note })
+  }
+
+  prove every index in 0..part.child_count() {
+    if picks(steps, index)
+        and @scene.keeps_child(part, index)
+        and @scene.owes(part.child(index), rest, subscriber, note) {
+      @has_somewhere(part, route, is_single, note)
+    }
+  } by {
+    parts.child_is_in(part, @scene.after.size, index)
+    @serves_child(part, route, is_single, steps, listener, note, index)
+    @has_each_debt(part.child(index), route.for_child(index), is_heard, rest, listener, note)
+    @takes_over_from_child(part, route, is_single, index, note)
+  }
+
+  prove every index in 0..part.child_count() {
+    if picks(steps, index) and rest.is_empty() and @scene.adds_or_removes(part, index, note) {
+      @has_somewhere(part, route, is_single, note)
+    }
+  } by {
+    spec duty = Duty { byte: part.child(index).start(), note }
+    parts.child_is_in(part, @scene.after.size, index)
+    @serves_child(part, route, is_single, steps, listener, note, index)
+    @serves_part(part.child(index), route.for_child(index), is_heard, rest, listener, note)
+    prove @has_for_element(part, route, is_heard, index, duty)
+    @takes_own(part, route, is_single, duty)
+  }
+}
+
+// One walk's share of the plan.
+pub spec data Job { plan: Plan, window: Span, lines: List<ChangedLine> }
+
+pub spec fn Job.is_ready(self) -> Bool {
+  scene = @plan.scene
+  @plan.singles.is_sorted()
+    and are_in_order(@lines)
+    and every at in @window.start..min(@window.end, scene.old_end()) {
+      scene.before.get(at) == scene.after.get(at) or is_marked(@lines, at)
+    }
+}
+
+// Whether the duty is done, or is another walk's.
+pub spec fn Duty.is_done(self, window: Span, notes: [Note]) -> Bool {
+  not window.start <= @byte < window.end or (@note is some(note) and has_note(notes, note))
+}
+
+// A part in the window whose controls are the same has a duty only if it has a changed byte.
+pub proof fn Job.finds_a_change(self, part: Part, route: Route, is_single: Bool, duty: Duty) {
+  spec scene = @plan.scene
+
+  require @is_ready(), scene.has(part), @window.start <= part.start(), part.end() <= @window.end
+  require part.has_same(part.node.outer_controls(), scene.before, scene.after)
+  require @plan.has(part, route, is_single, duty)
+
+  claim any at in part.start()..part.end() { is_marked(@lines, at) }
+
+  if every at in part.start()..part.end() { not is_marked(@lines, at) } {
+    parts.equal_bytes_are_same(part, scene.before, scene.after, scene.old_end())
+    @plan.has_none_if_same(part, route, is_single, duty)
+  }
+}
