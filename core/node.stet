@@ -202,6 +202,11 @@ pub inline fn Node.child_offset(self, shift: Size, index: Size) -> Size {
 
 // Returns the child that holds the byte at `offset`, or the next child if that byte is padding.
 pub inline fn Node.first_child_ending_after(self, shift: Size, offset: Int) -> Size {
+  spec part = Part(self, shift)
+  claim if @kind is :record | :array(_) and not @has_bit_fields and offset >= part.start() {
+    every index in 0..part.child_count() { (part.child(index).end() <= offset) == (index < result) }
+  }
+
   if @kind is :array(_) { return (offset - shift - @offset) / @children[0].size }
   @children.partition_point(child => child.offset + shift + child.size <= offset)
 }
@@ -209,6 +214,20 @@ pub inline fn Node.first_child_ending_after(self, shift: Size, offset: Int) -> S
 // Returns the fields or elements that have a byte in the window. One of no size goes with the byte
 // after it, or with its parent's last if there's none.
 pub fn Node.children_in(self, shift: Size, window: Span) -> Span {
+  spec part = Part(self, shift)
+  proved require @kind is :record | :array(_)
+  claim every index in 0..part.child_count() {
+    every byte in window.start..window.end {
+      not part.shares_with(part.child(index), byte) or result.start <= index < result.end
+    }
+  }
+
+  // Only the first and the last can lie across an edge.
+  claim @has_bit_fields
+    or every index in result.start + 1..min(result.end, part.child_count()) - 1 {
+      window.start <= part.child(index).start() and part.child(index).end() <= window.end
+    }
+
   if @kind is :array(_) {
     first = max(window.start - shift - @offset, 0) / @children[0].size
     return Span { start: first, end: @elements_starting_in(shift, window).end }
@@ -225,6 +244,12 @@ pub fn Node.children_in(self, shift: Size, window: Span) -> Span {
 
 // Returns the part of `child_controls` that concerns these children, of which there has to be one.
 pub inline fn Node.controls_for(self, children: Span) -> [Control] {
+  proved require @has_own_links(), children.start < children.end <= Part(self, 0).child_count()
+  claim every control in result { @child_controls.has(control) }
+  claim every index in children.start..children.end {
+    every control in Part(self, 0).child(index).node.outer_controls() { result.has(control) }
+  }
+
   if @kind is :array(_) { return @child_controls }
   end = @children.get(children.end)?.first_control else @child_controls.size
   @child_controls[@children[children.start].first_control..end]
@@ -232,6 +257,12 @@ pub inline fn Node.controls_for(self, children: Span) -> [Control] {
 
 // The result may run past the array's capacity.
 pub fn Node.elements_starting_in(self, shift: Size, window: Span) -> Span {
+  spec part = Part(self, shift)
+  proved require @kind is :array(_)
+  claim every index in 0..part.child_count() {
+    (window.start <= part.child(index).start() < window.end) == (result.start <= index < result.end)
+  }
+
   start = @offset + shift
   stride = @children[0].size
   Span {

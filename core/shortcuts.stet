@@ -121,6 +121,10 @@ pub inline fn Shortcuts.field_at(self, byte: Size) -> u32? {
   @fields[byte]
 }
 
+pub spec fn Shortcuts.owner_of(self, byte: Int) -> u32? {
+  if @fields.get(byte) is some(entry) { entry } else { none }
+}
+
 // Whether the record at `start` has the same bits under all the masks in both blocks.
 pub spec fn Shortcuts.are_quiet(self, before: [u8], after: [u8], start: Int) -> Bool {
   opaque

@@ -29,12 +29,6 @@ pub spec fn Plan.subscriber_for(self, note: Note, route: Route, is_single: Bool)
   if is_listed and not subscriber.has_left { subscriber } else { none }
 }
 
-// A child of no size goes with the byte after it, or with its parent's last.
-pub spec fn goes_with(part: Part, child: Part, byte: Int) -> Bool {
-  if child.node.size > 0 { return child.start() <= byte < child.end() }
-  byte == child.start() or (child.start() == part.end() and byte == part.end() - 1)
-}
-
 // Whether a visit to the part has the duty. `is_single` says that its listener has a single around
 // it.
 pub spec fn Plan.has(self, part: Part, route: Route, is_single: Bool, duty: Duty) -> Bool {
@@ -46,7 +40,7 @@ pub spec fn Plan.has(self, part: Part, route: Route, is_single: Bool, duty: Duty
   (duty.note is none or route.is_watched() or is_single or @singles.may_be_within(part.node))
     and (@has_own(part, route, is_heard, duty) or any index in 0..part.child_count() {
       @scene.keeps_child(part, index)
-        and goes_with(part, part.child(index), duty.byte)
+        and part.shares_with(part.child(index), duty.byte)
         and @has(part.child(index), route.for_child(index), is_heard, duty)
     })
 }
@@ -60,7 +54,7 @@ pub spec fn Plan.has_in_child(
   duty: Duty,
 ) -> Bool {
   @scene.keeps_child(part, index)
-    and goes_with(part, part.child(index), duty.byte)
+    and part.shares_with(part.child(index), duty.byte)
     and @has(part.child(index), route.for_child(index), is_single, duty)
 }
 
@@ -389,4 +383,153 @@ pub proof fn Job.finds_a_change(self, part: Part, route: Route, is_single: Bool,
     parts.equal_bytes_are_same(part, scene.before, scene.after, scene.old_end())
     @plan.has_none_if_same(part, route, is_single, duty)
   }
+}
+
+// A part that a walk has come to, and who watches it.
+pub spec data Stop { job: Job, part: Part, route: Route, singles: List<Single> }
+
+pub spec fn Stop.scene(self) -> Scene { @job.plan.scene }
+
+pub spec fn Stop.has(self, duty: Duty) -> Bool {
+  @job.plan.has(@part, @route, duty.is_for(@singles), duty)
+}
+
+pub spec fn Stop.child(self, index: Int) -> Stop {
+  require 0 <= index < @part.child_count()
+
+  Stop { ..self, part: @part.child(index), route: @route.for_child(index) }
+}
+
+pub spec fn Stop.has_in_child(self, index: Int, duty: Duty) -> Bool {
+  @job.plan.has_in_child(@part, @route, duty.is_for(@singles), index, duty)
+}
+
+pub spec fn Stop.is_done(self, notes: [Note]) -> Bool {
+  every duty: Duty { not @has(duty) or duty.is_done(@job.window, notes) }
+}
+
+pub spec fn Stop.is_own_done(self, notes: [Note]) -> Bool {
+  every duty: Duty {
+    not @job.plan.has_own(@part, @route, duty.is_for(@singles), duty)
+      or duty.is_done(@job.window, notes)
+  }
+}
+
+pub spec fn Stop.is_child_done(self, notes: [Note], index: Int) -> Bool {
+  every duty: Duty {
+    not @has_in_child(index, duty) or duty.is_done(@job.window, notes)
+  }
+}
+
+pub spec fn Stop.are_children_done(self, notes: [Note], start: Int, end: Int) -> Bool {
+  every index in start..end { @is_child_done(notes, index) }
+}
+
+// Whether all is done, given that the singles include the part's own.
+pub spec fn Stop.is_all_done(self, notes: [Note]) -> Bool {
+  @is_own_done(notes) and @are_children_done(notes, 0, @part.child_count())
+}
+
+// Whether these are its singles together with those that selected the part itself.
+pub spec fn Stop.is_joined_as(self, all: [Single]) -> Bool {
+  every duty: Duty {
+    duty.is_for(all) == (duty.is_for(@singles) or @job.plan.has_single_at(@part, duty))
+  }
+}
+
+pub proof fn Stop.finish(self, all: [Single], notes: [Note]) {
+  spec joined = Stop { ..self, singles: all }
+
+  require @is_joined_as(all), joined.is_all_done(notes)
+
+  claim @is_done(notes)
+
+  prove every duty: Duty {
+    if @has(duty) { duty.is_done(@job.window, notes) }
+  } by {
+    prove duty.is_for(all) == (duty.is_for(@singles) or @job.plan.has_single_at(@part, duty))
+    prove every index in 0..@part.child_count() {
+      not joined.has_in_child(index, duty) or duty.is_done(@job.window, notes)
+    }
+  }
+}
+
+pub proof fn Stop.skip_unwatched(self, notes: [Note]) {
+  require @part.node.is_linked(), not @part.node.has_counts
+  require not @route.is_watched(),
+    @singles.is_empty(),
+    not @job.plan.singles.may_be_within(@part.node)
+  claim @is_done(notes)
+
+  parts.no_counts_fit(@part, @scene().after)
+  prove every duty: Duty {
+    if duty.note is none { not @has(duty) }
+  } by {
+    @job.plan.refuses_only_bad_counts(@part, @route, duty.is_for(@singles), duty)
+  }
+}
+
+pub proof fn Stop.skip_same(self, notes: [Note]) {
+  require @scene().has(@part), @part.is_same(@scene().before, @scene().after)
+  claim @is_done(notes)
+
+  prove every duty: Duty { not @has(duty) } by {
+    @job.plan.has_none_if_same(@part, @route, duty.is_for(@singles), duty)
+  }
+}
+
+// These children are active and in the window, and only their own bytes can have changed them.
+pub spec fn Stop.can_seek(self, children: Span) -> Bool {
+  opaque
+
+  scene = @scene()
+  @job.is_ready()
+    and scene.has_children(@part, children)
+    and every index in children.start..children.end {
+      index < @part.child_count() and @shows_its_changes(@part.child(index))
+    }
+}
+
+pub spec fn Stop.shows_its_changes(self, inner: Part) -> Bool {
+  @job.window.start <= inner.start()
+    and inner.end() <= @job.window.end
+    and inner.has_same(inner.node.outer_controls(), @scene().before, @scene().after)
+}
+
+pub proof fn Stop.skip_unmarked(self, children: Span, index: Int, notes: [Note]) {
+  require @can_seek(children), children.start <= index < children.end, index < @part.child_count()
+  require every at in @part.child(index).start()..@part.child(index).end() {
+    not is_marked(@job.lines, at)
+  }
+
+  claim @is_child_done(notes, index)
+
+  spec child = @child(index)
+  prove every duty: Duty {
+    if child.has(duty) { false }
+  } by {
+    @job.finds_a_change(child.part, child.route, duty.is_for(@singles), duty)
+  }
+}
+
+pub proof fn Stop.has_no_single(self) {
+  require @part.is_in(@scene().after.size), @scene().after.size <= 1 << 56
+  require not @job.plan.singles.lines_of(@part.node).includes(@part.start())
+  claim @is_joined_as(@singles)
+}
+
+// A scalar that only one listener watches has just the duty of that listener's news.
+pub proof fn Stop.finish_scalar(self, listener: Size, notes: [Note]) {
+  require @part.node.kind is :scalar(_),
+    @route.listeners == [listener],
+    @singles.is_empty(),
+    @is_joined_as(@singles)
+  require @job.plan.subscribers.get(listener) is some(subscriber)
+    and if @scene().news_of(@part, subscriber) is some(news) {
+      has_note(notes, Note { listener, part: @part, news })
+    }
+
+  claim @is_done(notes)
+
+  @finish(@singles, notes)
 }

@@ -4,7 +4,7 @@ part of news
 
 // The part is in the blocks, and is active in both.
 pub spec fn Scene.has(self, part: Part) -> Bool {
-  @before.size == @after.size
+  @before.size == @after.size <= 1 << 56
     and @keeps(part)
     and part.is_in(@after.size)
     and part.counts_fit(@before)

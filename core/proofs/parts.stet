@@ -288,3 +288,31 @@ pub proof fn kept_is_used(root: Part, a: [u8], b: [u8], part: Part) {
     kept_is_used(root.child(index), a, b, part)
   }
 }
+
+// Where the children before this one end.
+pub spec fn Part.edge(self, index: Int) -> Int {
+  last = min(index, @child_count()) - 1
+  if last < 0 { @start() } else { @child(last).end() }
+}
+
+pub proof fn edges_rise(part: Part, i: Int, j: Int) {
+  require part.node.kind is :record | :array(_), i <= j
+  claim part.start() <= part.edge(i) <= part.edge(j) <= part.end()
+  claim if 0 <= j < part.child_count() and not part.node.has_bit_fields {
+    part.edge(j) <= part.child(j).start()
+  }
+
+  if part.node.kind is :array(capacity) {
+    spec (a, b, stride) =
+      (max(min(i, capacity), 0), max(min(j, capacity), 0), part.node.children[0].size)
+    prove part.edge(i) == part.start() + a * stride and part.edge(j) == part.start() + b * stride
+    prove 0 <= a * stride <= b * stride <= capacity * stride
+  }
+}
+
+// Whether this byte goes with the child. One of no size has the byte after it, or its parent's
+// last.
+pub spec fn Part.shares_with(self, child: Part, byte: Int) -> Bool {
+  if child.node.size > 0 { return child.start() <= byte < child.end() }
+  byte == child.start() or (child.start() == @end() and byte == @end() - 1)
+}
