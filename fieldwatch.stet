@@ -7,7 +7,7 @@ import ./core/event
 import ./core/layout
 import ./core/news { Scene }
 import ./core/node { Node, compile }
-import ./core/parts { Part, equal_bytes_are_same, same_is_mutual }
+import ./core/parts { Part, equal_bytes_are_same, same_counts_fit, same_is_mutual }
 import ./core/path
 import ./core/scalar
 import ./core/selector as selectors
@@ -61,6 +61,7 @@ pub type Watcher {
   claim @root.is_root() and identical(@subscribers.root, @root) and @accepted.size == @block.size
   // The stored block differs from the caller's only in padding and inactive storage.
   claim Part(@root, 0).is_same(@block, @accepted)
+  claim Part(@root, 0).counts_fit(@block)
 
 // The first block gives no events. It's what the first update is compared with.
 pub fn Watcher.new(description: Layout, first_block: [u8]) -> Watcher
@@ -135,7 +136,8 @@ pub fn Watcher.unsubscribe(edit self, subscription: Subscription) -> Bool {
 // Compares a block with the last one. The events are in order of position in the block, and those
 // for one path are in order of subscription. A block that's refused is as if it never came.
 pub fn Watcher.update(edit self, block: [u8]) -> List<Event> fails WrongSize | BadCount {
-  claim if block.size != @root.size { fails }
+  // A block is accepted exactly when it has the right size, and all its active counts fit.
+  claim succeeds == (block.size == @root.size and Part(@root, 0).counts_fit(block))
   claim if fails { @block == old @block and @accepted == old @accepted }
   claim if fails {
     identical(@subscribers.current(), (old self).subscribers.current())
@@ -150,6 +152,20 @@ pub fn Watcher.update(edit self, block: [u8]) -> List<Event> fails WrongSize | B
   spec subscribers = (old self).subscribers.current()
   claim if succeeds {
     every event in result { scene.is_true_event(event, subscribers) }
+  }
+
+  // Each subscriber hears of every change to what it watches, unless its threshold holds that back.
+  claim if succeeds { scene.pays_all(result, subscribers) }
+
+  // So a new tag gives a replacement, whatever the bytes beneath it are.
+  claim if succeeds {
+    every subscriber in subscribers {
+      every union: Part {
+        if scene.watches(scene.root, subscriber.steps, union) and scene.has_new_tag(union) {
+          scene.is_told(result, subscriber, union, :whole(:replaced, :both))
+        }
+      }
+    }
   }
 
   // Changes in padding and inactive storage give no event.
@@ -175,10 +191,25 @@ pub fn Watcher.update(edit self, block: [u8]) -> List<Event> fails WrongSize | B
     if events.first() is some(event) { scene.same_blocks_give_no_event(event, subscribers) }
   }
 
+  prove every subscriber in subscribers { scene.pays(events, subscriber) } by {
+    Scene(@root, @block, block).payment_ignores_inactive(scene, events, subscriber)
+  }
+
+  prove every subscriber in subscribers {
+    every union: Part {
+      if scene.watches(scene.root, subscriber.steps, union) and scene.has_new_tag(union) {
+        scene.is_told(events, subscriber, union, :whole(:replaced, :both))
+      }
+    }
+  } by {
+    scene.pays_replacements(events, subscriber)
+  }
+
   @windows.apply(edit @block, block)
   @accepted = proof_only(block)
   proof equal_bytes_are_same(Part(@root, 0), block, @block, @windows.end)
   proof same_is_mutual(Part(@root, 0), block, @block)
+  proof same_counts_fit(Part(@root, 0), block, @block)
   events
 }
 

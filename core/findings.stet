@@ -4,7 +4,7 @@
 part proofs/findings
 
 import ./event { Event, EventKind }
-import ./news { Note, Presence, tells }
+import ./news { Note, Presence, has_all, has_note, tells }
 import ./node { Node, NodeId, ids_are_in_range }
 import ./parts { Part }
 import ./scalar { Scalar }
@@ -60,6 +60,8 @@ pub fn Findings.add_whole(
 ) {
   spec note = Note { listener, part: Part(node, shift), news: :whole(kind, presence) }
   claim identical(@notes, old @notes + [note])
+    and has_note(@notes, note)
+    and has_all(@notes, old @notes)
 
   finding = @next_finding(listener, node, shift, :whole(kind, presence))
   proof one_more_finding(@list, @moves, @notes, finding, [], note)
@@ -80,6 +82,8 @@ pub inline fn Findings.add_number(
   proved require node.kind == :scalar(scalar), scalar.can_hold(reported), scalar.can_hold(current)
   spec note = Note { listener, part: Part(node, shift), news: :number(reported, current) }
   claim identical(@notes, old @notes + [note])
+    and has_note(@notes, note)
+    and has_all(@notes, old @notes)
 
   subject = Subject.numbers(needs_two_moves(scalar))
   in_run = @distance_in_run(listener, node, shift, subject)

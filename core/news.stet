@@ -113,24 +113,26 @@ pub spec fn Scene.is_true(self, part: Part, news: News, subscriber: Subscriber) 
     or (news is :whole(kind, presence) and @comes_or_goes(part, kind, presence))
 }
 
-// Whether a subscriber who selected these steps from the part has to be given the note's news.
+// Whether a subscriber who selected these steps from the part has to be given this news of the
+// target.
 pub spec fn Scene.owes(
   self,
   part: Part,
   steps: [Span],
   subscriber: Subscriber,
-  note: Note,
+  target: Part,
+  news: News,
 ) -> Bool {
   decreases part.height()
 
   rest = steps_from(steps, 1)
-  (steps.is_empty() and identical(part, note.part) and @news_of(part, subscriber) == note.news)
+  (steps.is_empty() and identical(part, target) and @news_of(part, subscriber) == news)
     or any index in 0..part.child_count() {
       picks(steps, index)
         and if @keeps_child(part, index) {
-          @owes(part.child(index), rest, subscriber, note)
+          @owes(part.child(index), rest, subscriber, target, news)
         } else {
-          rest.is_empty() and @adds_or_removes(part, index, note)
+          rest.is_empty() and @adds_or_removes(part, index, target, news)
         }
     }
 }
@@ -143,28 +145,58 @@ pub spec fn Scene.keeps_child(self, part: Part, index: Int) -> Bool {
   part.uses_child(@before, index) and part.uses_child(@after, index)
 }
 
-pub spec fn Scene.adds_or_removes(self, array: Part, index: Int, note: Note) -> Bool {
+pub spec fn Scene.adds_or_removes(
+  self,
+  array: Part,
+  index: Int,
+  element: Part,
+  news: News,
+) -> Bool {
   array.node.kind is :array(_)
-    and note.news is :whole(kind, presence)
+    and news is :whole(kind, presence)
     and @switches(array, index, kind, presence)
-    and identical(note.part, array.child(index))
+    and identical(element, array.child(index))
 }
 
-// A new tag is owed as a replacement, whatever the bytes beneath it are.
-pub proof fn Scene.owes_replacement(self, part: Part, subscriber: Subscriber, note: Note) {
-  decreases part.height()
-  require part.keeps(@before, @after, note.part), note.part.node.kind is :union(_)
-  require note.part.control_in(@before) != note.part.control_in(@after),
-    note.news == :whole(:replaced, :both)
-  claim @owes(part, [], subscriber, note)
-
-  prove every index in 0..part.child_count() {
-    if part.child(index).keeps(@before, @after, note.part) {
-      @owes(part.child(index), [], subscriber, note)
-    }
-  } by {
-    @owes_replacement(part.child(index), subscriber, note)
+pub spec fn Scene.is_told(
+  self,
+  events: [Event],
+  subscriber: Subscriber,
+  part: Part,
+  news: News,
+) -> Bool {
+  any event in events {
+    event.subscription == subscriber.id and tells(event, part, news, @before, @after)
   }
+}
+
+// Whether the events have all that the subscriber is owed.
+pub spec fn Scene.pays(self, events: [Event], subscriber: Subscriber) -> Bool {
+  every part: Part {
+    every news: News {
+      not @owes(@root, subscriber.steps, subscriber, part, news)
+        or @is_told(events, subscriber, part, news)
+    }
+  }
+}
+
+pub spec fn Scene.pays_all(self, events: [Event], subscribers: [Subscriber]) -> Bool {
+  every subscriber in subscribers { @pays(events, subscriber) }
+}
+
+// Whether the steps pick the target or a part around it, and it's active in both blocks.
+pub spec fn Scene.watches(self, part: Part, steps: [Span], target: Part) -> Bool {
+  decreases part.height()
+
+  (steps.is_empty() and identical(part, target)) or any index in 0..part.child_count() {
+    picks(steps, index)
+      and @keeps_child(part, index)
+      and @watches(part.child(index), steps_from(steps, 1), target)
+  }
+}
+
+pub spec fn Scene.has_new_tag(self, part: Part) -> Bool {
+  part.node.kind is :union(_) and part.control_in(@before) != part.control_in(@after)
 }
 
 pub spec fn Scene.are_true(self, notes: [Note], subscribers: [Subscriber]) -> Bool {

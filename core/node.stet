@@ -196,8 +196,8 @@ pub inline fn Node.child_shift(self, shift: Size, index: Size) -> Size {
   if @kind is :array(_) { shift + index * @children[0].size } else { shift }
 }
 
-pub inline fn Node.child_offset(self, shift: Size, index: Size) -> Size {
-  @child(index).offset + @child_shift(shift, index)
+pub inline fn Node.child_end(self, shift: Size, index: Size) -> Size {
+  @child(index).offset + @child_shift(shift, index) + @child(index).size
 }
 
 // Returns the child that holds the byte at `offset`, or the next child if that byte is padding.

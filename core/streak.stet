@@ -5,9 +5,9 @@
 import ./baseline { Column }
 import ./changes { Cursor }
 import ./findings { Findings }
-import ./news { Note, Scene }
+import ./news { has_all }
 import ./node { Node }
-import ./parts { Part }
+import ./proofs/rows { Run }
 import ./scalar { Scalar }
 import ./shortcuts { Shortcuts }
 import ./singles { LineSet, Singles }
@@ -24,64 +24,68 @@ pub type Streak {
   listener: Size,
   record_singles: LineSet,
   field_singles: LineSet,
-  threshold: Threshold? = none,
+  threshold: Threshold?,
   baseline: Column,
-  count: ProofOnly<Size>,
+  pub readonly run: ProofOnly<Run>,
 }
-  claim @record.offset <= @start and @end == @start + @count * @record.size
-  claim @record.offset <= @field.offset
-    and @field.offset + @field.size <= @record.offset + @record.size
-  claim @field.kind == :scalar(@scalar)
+  claim @run.is_ready()
+    and @run.is_of(@record, @shortcuts, @field, @scalar)
+    and @run.listener == @listener
+  claim @start == @run.rows.edge(@run.first) and @end == @run.rows.edge(@run.first + @run.count)
+  claim identical(@record_singles, @run.plan().singles.lines_of(@record))
+  claim identical(@field_singles, @run.plan().singles.lines_of(@field))
+  claim has_terms(@run, @scalar, @threshold, @baseline)
 
-spec fn Streak.field_in(self, index: Int) -> Part {
-  Part(@field, @start - @record.offset + index * @record.size)
-}
-
-// Whether its fields are active, and it has its subscriber's threshold and last reported values.
-pub spec fn Streak.suits(self, scene: Scene, subscribers: [Subscriber]) -> Bool {
+// Whether these are the subscriber's threshold, and the values that it was last told.
+spec fn has_terms(run: Run, scalar: Scalar, threshold: Threshold?, baseline: Column) -> Bool {
   opaque
 
-  subscriber = subscribers.get(@listener) else return false
-  filter = if @field.is_control { none } else { subscriber.filter }
+  subscriber = run.plan().subscribers.get(run.listener) else return false
+  filter = if run.field(0).node.is_control { none } else { subscriber.filter }
   not subscriber.has_left
-    and identical(@threshold, filter?.threshold)
-    and every index in 0..@count {
-      scene.has(@field_in(index))
-        and if filter is some(own) {
-          @baseline.bits_at(@scalar, index)
-            == own.baseline.bits_at(@scalar, @field_in(index).start())
-        }
+    and identical(threshold, filter?.threshold)
+    and if filter is some(own) {
+      every k in 0..run.count {
+        baseline.bits_at(scalar, k) == own.baseline.bits_at(scalar, run.field(k).start())
+      }
     }
 }
 
 // The listener has to be the only one that the route gives for the field, in all of these records.
 pub fn Streak.new(
-  scene: ProofOnly<Scene>,
+  run: ProofOnly<Run>,
   record: Node,
   shortcuts: Shortcuts,
   field: Node,
   scalar: Scalar,
-  shift: Size,
+  start: Size,
   count: Size,
   listener: Size,
   subscribers: [Subscriber],
   singles: Singles,
 ) -> Streak? {
   from record, shortcuts, field, subscribers, singles
-  proved require field.kind == :scalar(scalar)
-  proved require record.offset <= field.offset,
-    field.offset + field.size <= record.offset + record.size
-  proved require every index in 0..count { scene.has(Part(field, shift + index * record.size)) }
-  claim if result is some(streak) {
-    streak.suits(scene, subscribers) and streak.start == record.offset + shift
-  }
-
-  claim if result is some(streak) { streak.end == streak.start + count * record.size }
+  proved require run.is_ready(),
+    run.is_of(record, shortcuts, field, scalar),
+    run.listener == listener
+  proved require start == run.rows.edge(run.first), count == run.count
+  proved require identical(run.plan().subscribers, subscribers),
+    identical(run.plan().singles, singles)
+  claim if result is some(streak) { identical(streak.run, run) }
 
   subscriber = subscribers[listener]
   if subscriber.has_left { return none }
-  start = record.offset + shift
-  var streak = Streak {
+  var threshold: Threshold? = none, baseline = Column.empty()
+  if subscriber.filter is some(filter) and not field.is_control {
+    threshold = filter.threshold
+    baseline = try filter.baseline.column(start + field.offset - record.offset, record.size, count)
+  }
+
+  prove every k in 0..count {
+    run.field(k).start() == start + field.offset - record.offset + k * record.size
+  }
+
+  Streak {
     record,
     shortcuts,
     field,
@@ -91,68 +95,86 @@ pub fn Streak.new(
     listener,
     record_singles: singles.lines_of(record),
     field_singles: singles.lines_of(field),
-    baseline: Column.empty(),
-    count: proof_only(count),
+    threshold,
+    baseline,
+    run,
   }
-
-  if subscriber.filter is some(filter) and not field.is_control {
-    streak.baseline = try filter.baseline.column(field.offset + shift, record.size, count)
-    streak.threshold = filter.threshold
-  }
-
-  streak
 }
 
-// Deals with changes from `offset` on, and returns the offset of the first that it couldn't.
+// Deals with changes from `first` on, and returns the offset up to which it could.
 pub fn Streak.follow(
   self,
-  scene: ProofOnly<Scene>,
-  subscribers: ProofOnly<List<Subscriber>>,
   before: [u8],
   after: [u8],
   first: Size,
   edit cursor: Cursor,
   edit findings: Findings,
 ) -> Size {
-  proved require scene.before == before, scene.after == after, @start <= first <= @end
-  proved require @suits(scene, subscribers), scene.are_true(findings.notes, subscribers)
-  claim scene.are_true(findings.notes, subscribers) and first <= result <= @end
+  spec rows = @run.rows
+  proved require rows.stop.job.is_of(before, after, cursor.lines), @start <= first
+  proved require rows.has_come_to(first, cursor, findings.notes)
+  claim rows.has_come_to(result, cursor, findings.notes) and result >= first
+  claim has_all(findings.notes, old findings.notes)
 
-  @scalar.specialize(scalar => {
-    stride = @record.size
-    field_start = @field.offset - @record.offset
-    var offset = first
-    while cursor.seek(offset) is some(changed) and changed < @end {
-      invariant scene.are_true(findings.notes, subscribers) and first <= offset <= @end
-      decreases @end - offset
+  @scalar.specialize(scalar => @follow_as(scalar, before, after, first, edit cursor, edit findings))
+}
 
-      index = (changed - @start) / stride
-      start = @start + index * stride
-      at = start + field_start
-      prove 0 <= index < @count and start <= changed < start + stride <= @end
-      if @shortcuts.may_have_new_controls(before, after, start) or @record_singles.has(start) {
-        return changed
-      }
+inline fn Streak.follow_as(
+  self,
+  scalar: Scalar,
+  before: [u8],
+  after: [u8],
+  first: Size,
+  edit cursor: Cursor,
+  edit findings: Findings,
+) -> Size {
+  spec rows = @run.rows
+  proved require rows.stop.job.is_of(before, after, cursor.lines),
+    @start <= first,
+    scalar == @scalar
+  proved require rows.has_come_to(first, cursor, findings.notes)
+  claim rows.has_come_to(result, cursor, findings.notes) and result >= first
+  claim has_all(findings.notes, old findings.notes)
 
-      if not at <= changed < at + scalar.size {
-        if @shortcuts.field_at(changed - start) is not none { return changed }
-        offset = changed + 1
-        continue
-      }
+  stride = @record.size
+  field_start = @field.offset - @record.offset
+  var offset = first
+  while cursor.seek(offset) is some(changed) and changed < @end {
+    invariant rows.has_come_to(offset, cursor, findings.notes) and offset >= first
+    invariant has_all(findings.notes, old findings.notes)
+    decreases max(@end - offset, 0)
 
-      if @field_singles.has(at) { return changed }
-      offset = at + scalar.size
-      @report(scene, subscribers, scalar, before, after, index, at, edit findings)
+    proof @run.locate(changed)
+    spec earlier = findings.notes
+    index = (changed - @start) / stride
+    start = @start + index * stride
+    at = start + field_start
+    prove index == rows.index_of(changed) - @run.first
+      and start == rows.edge(rows.index_of(changed))
+    prove at == @run.field(index).start() and at + scalar.size == @run.field(index).end()
+    if @shortcuts.may_have_new_controls(before, after, start) or @record_singles.has(start) {
+      break
     }
 
-    @end
-  })
+    if not at <= changed < at + scalar.size {
+      if @shortcuts.field_at(changed - start) is not none { break }
+      proof rows.advance(earlier, earlier, offset, changed)
+      offset = changed + 1
+      continue
+    }
+
+    if @field_singles.has(at) { break }
+    @report(scalar, before, after, index, at, edit findings)
+    proof @run.finish_field(changed, findings.notes)
+    proof rows.advance(earlier, findings.notes, offset, changed)
+    offset = at + scalar.size
+  }
+
+  offset
 }
 
 inline fn Streak.report(
   self,
-  scene: ProofOnly<Scene>,
-  subscribers: ProofOnly<List<Subscriber>>,
   scalar: Scalar,
   before: [u8],
   after: [u8],
@@ -160,21 +182,16 @@ inline fn Streak.report(
   at: Int,
   edit findings: Findings,
 ) {
-  proved require scene.before == before, scene.after == after, scalar == @scalar
-  proved require @suits(scene, subscribers), 0 <= index < @count, at == @field_in(index).start()
-  spec part = @field_in(index)
-  claim scene.has(part)
-    and subscribers.get(@listener) is some(subscriber)
-    and not subscriber.has_left
-    and identical(
-      findings.notes,
-      old findings.notes + match scene.news_of(part, subscriber) {
-        some(news) => [Note { listener: @listener, part, news }]
-        none => []
-      },
-    )
+  spec plan = @run.plan()
+  spec part = @run.field(index)
+  proved require plan.scene.before == before, plan.scene.after == after, scalar == @scalar
+  proved require 0 <= index < @run.count, plan.scene.has(part), at == part.start()
+  proved require plan.scene.are_true(findings.notes, plan.subscribers)
+  claim plan.scene.are_true(findings.notes, plan.subscribers)
+    and has_all(findings.notes, old findings.notes)
+  claim plan.has_told(@listener, part, findings.notes)
 
-  prove scene.has(part) and part.node.has_own_links()
+  prove part.node.has_own_links()
   current = scalar.load(after, at)
   var reported: u64 = 0
   if @threshold is some(threshold) {

@@ -4,16 +4,21 @@
 // A walk covers one window of the block. A part that lies across an edge is visited by the walks on
 // both sides, and what concerns the whole of it is reported by the one that it starts in.
 
+part proofs/walk
+
+import ./audience { Audience, Listeners }
 import ./changes { ChangedLine, Cursor }
 import ./event { EventKind }
 import ./findings { Findings }
-import ./news { Presence, Scene }
+import ./news { News, Note, Presence, Scene, has_all, has_note }
 import ./node { BadCount, Control, Node, Span }
 import ./parts { Part }
+import ./proofs/duties { Duty, Job, Plan, Stop }
+import ./proofs/rows { Rows, Run }
 import ./route { Route }
 import ./scalar { Scalar }
 import ./shortcuts { Shortcuts }
-import ./singles { Single, Singles }
+import ./singles { Single, Singles, lists }
 import ./streak { Streak }
 import ./subscribers { Subscriber, Subscribers }
 
@@ -28,23 +33,20 @@ type Walk {
   singles: read Singles,
   cursor: Cursor,
   findings: Findings,
-  scene: ProofOnly<Scene>,
+  job: ProofOnly<Job>,
 }
-  claim @scene.before == @before and @scene.after == @after
-  // Nothing is found that didn't happen.
-  claim @scene.are_true(@findings.notes, @subscribers)
+  claim @job.is_of(@before, @after, @cursor.lines) and @job.window == @window
+  claim identical(@job.plan.subscribers, @subscribers) and identical(@job.plan.singles, @singles)
+  // Nothing is found that didn't happen, and nothing that's been found is lost.
+  claim @job.plan.scene.are_true(@findings.notes, @subscribers)
+  claim every method { @has_kept(old self) }
+  claim every method { succeeds or not @scene().is_acceptable() }
 
-// Who watches a part: those that the route leads to, and those whose single is the part or is
-// around it.
-type Audience { route: read Route, singles: [Single] }
-
-inline fn Audience.child(self, index: Size) -> Audience {
-  Audience { route: @route.child(index), singles: @singles }
-}
-
-// Why a part became active or inactive, and which of the blocks it's active in.
+// What happened to the whole of a part, and which of the blocks it's active in.
 type Transition { kind: EventKind, presence: Presence }
 
+const change = Transition { kind: :changed, presence: :both }
+const replacement = Transition { kind: :replaced, presence: :both }
 const addition = Transition { kind: :added, presence: :after }
 const removal = Transition { kind: :removed, presence: :before }
 const switch_out = Transition { kind: :replaced, presence: :before }
@@ -59,9 +61,13 @@ pub fn find(
   lines: [ChangedLine],
   edit findings: Findings,
 ) fails BadCount {
-  spec scene = Scene(root, before, after)
-  proved require root.is_root(), before.size == after.size == root.size
-  claim scene.are_true(findings.notes, subscribers.list)
+  spec job = Job { plan: Plan(root, subscribers, before, after), window, lines }
+  proved require job.is_ready(), job.plan.scene.has(Part(root, 0))
+  claim succeeds or not job.plan.scene.is_acceptable()
+  claim job.plan.scene.are_true(findings.notes, subscribers.list)
+  claim if succeeds {
+    job.plan.is_done_in(subscribers.route, window, findings.notes)
+  }
 
   findings.clear()
   var walk = Walk {
@@ -72,7 +78,7 @@ pub fn find(
     singles: subscribers.singles,
     cursor: Cursor(lines),
     findings: replace(edit findings, Findings()),
-    scene: proof_only(scene),
+    job: proof_only(job),
   }
 
   walk.visit(root, 0, Audience { route: subscribers.route, singles: [] })
@@ -87,153 +93,167 @@ inline fn Walk.is_across_edge(self, node: Node, shift: Size) -> Bool {
   not @starts_here(node, shift) or node.offset + shift + node.size > @window.end
 }
 
-// Calls `visit` with the audience and the node's own singles, which are all that it lacks.
-inline fn with_singles<E>(audience: Audience, own: [Single], visit: fn(Audience) fails E) fails E {
-  var merged = List<Single>()
-  if not own.is_empty() and not audience.singles.is_empty() {
-    merged = (audience.singles.list() + own).sorted_by(single => single.listener)
-  }
-
-  singles = if own.is_empty() {
-    audience.singles
-  } else if merged.is_empty() {
-    own
-  } else {
-    merged[..]
-  }
-
-  visit(Audience { route: audience.route, singles })
-}
-
-// Calls `tell` for each listener in either list, in order, unless it has left.
-inline fn each_listener(
-  subscribers: [Subscriber],
-  routed: [Size],
-  singles: [Single],
-  tell: fn(Size),
-) {
-  var i = 0, j = 0
-  while i < routed.size or j < singles.size {
-    is_routed = j == singles.size or (i < routed.size and routed[i] < singles[j].listener)
-    listener = if is_routed { routed[i] } else { singles[j].listener }
-    if is_routed { i += 1 } else { j += 1 }
-    if not subscribers[listener].has_left { tell(listener) }
-  }
-}
-
 // Visits a part that's active in both blocks. The audience doesn't have the part's own singles yet.
 fn Walk.visit(edit self, node: Node, shift: Size, outer: Audience) fails BadCount {
-  proved require @scene.has(Part(node, shift))
+  spec stop = (old self).stop(node, shift, outer)
+  proved require @can_visit(stop.part)
+  claim if succeeds {
+    stop.is_done(@findings.notes) and @cursor.is_before(stop.part.end())
+  }
 
   // Counts are checked even where nobody watches, since someone may subscribe or read there later.
   is_watched =
     outer.route.is_watched() or not outer.singles.is_empty() or @singles.may_be_within(node)
-  if not is_watched and not node.has_counts { return }
+  if not is_watched and not node.has_counts {
+    proof stop.skip_unwatched(@findings.notes)
+    return
+  }
 
-  with_singles(outer, @singles.at(node, shift), audience => match node.kind {
-    :scalar(scalar) => if @starts_here(node, shift) { @visit_scalar(node, scalar, shift, audience) }
-    :text | :bytes => if @starts_here(node, shift) { @visit_string(node, shift, audience) }
-    :record => {
-      fields = Span { start: 0, end: node.children.size }
-      proof @scene.enter(Part(node, shift), fields)
-      @visit_children(node, shift, audience, fields)
+  outer.with_singles(@singles.at(node, shift), audience => {
+    prove stop.is_joined_as(audience.singles)
+    match node.kind {
+      :scalar(scalar) => @visit_scalar(node, scalar, shift, audience)
+      :text | :bytes => @visit_string(node, shift, audience)
+      :record => {
+        fields = Span { start: 0, end: node.children.size }
+        proof @scene().enter(stop.part, fields)
+        @visit_children(node, shift, audience, fields)
+      }
+      :array(_) => @visit_array(node, shift, audience)
+      :union(_) => @visit_union(node, shift, audience)
     }
-    :array(_) => @visit_array(node, shift, audience)
-    :union(_) => @visit_union(node, shift, audience)
+
+    proof stop.finish(audience.singles, @findings.notes)
   })
 }
 
 fn Walk.visit_array(edit self, node: Node, shift: Size, audience: Audience) {
-  spec part = Part(node, shift)
-  proved require @scene.has(part), node.kind is :array(_)
+  spec stop = (old self).stop(node, shift, audience)
+  proved require @can_visit(stop.part), node.kind is :array(_)
+  claim if succeeds { @has_visited(stop) }
 
   node.check_own_count(@after, shift)
   old_count = node.active(@before, shift).end
   new_count = node.active(@after, shift).end
   kept = Span { start: 0, end: min(old_count, new_count) }
-  proof @scene.enter(part, kept)
+  proof @scene().enter(stop.part, kept)
   @visit_children(node, shift, audience, kept)
+  prove stop.are_children_done(@findings.notes, 0, stop.part.child_count())
 
   if new_count == old_count { return }
   transition = if new_count > old_count { addition } else { removal }
-  element = node.child(0)
   differing = Span {
     start: min(old_count, new_count),
     end: max(old_count, new_count),
   }.intersection(node.elements_starting_in(shift, @window))
 
+  spec visited = self
   for index in differing.start..differing.end {
-    proof @scene.switch(part, index, transition.kind, transition.presence)
-    element_shift = node.child_shift(shift, index)
-    if transition.presence is :after { element.check_all_counts(@after, element_shift) }
-    with_singles(audience.child(index), @singles.at(element, element_shift), all => {
-      @announce(element, element_shift, all.route.listeners, all.singles, transition)
-    })
+    invariant @has_kept(visited) and has_switched(stop, @findings.notes, differing.start, index)
 
-    proof @scene.go_inside(part.child(index), transition.kind, transition.presence)
-    @announce_inside(element, element_shift, audience.route.child(index), transition)
+    @switch_element(node, shift, audience, index, transition)
   }
+
+  prove has_switched(stop, @findings.notes, 0, stop.part.child_count())
+}
+
+// Reports an element that's been added or removed.
+inline fn Walk.switch_element(
+  edit self,
+  array: Node,
+  shift: Size,
+  audience: Audience,
+  index: Size,
+  transition: Transition,
+) {
+  spec stop = (old self).stop(array, shift, audience)
+  proved require @scene().has(stop.part), array.kind is :array(_)
+  proved require @scene().switches(stop.part, index, transition.kind, transition.presence)
+  claim if succeeds { has_switched(stop, @findings.notes, index, index + 1) }
+
+  proof @scene().switch(stop.part, index, transition.kind, transition.presence)
+  element = array.child(0)
+  element_shift = array.child_shift(shift, index)
+  prove identical(Part(element, element_shift), stop.part.child(index))
+  if transition.presence is :after { element.check_all_counts(@after, element_shift) }
+  audience.child(index).with_singles(@singles.at(element, element_shift), all => {
+    prove stop.child(index).is_joined_as(all.singles)
+    @announce(element, element_shift, all.route.listeners, all.singles, transition)
+    prove has_switched(stop, @findings.notes, index, index + 1)
+  })
+
+  proof @scene().go_inside(stop.part.child(index), transition.kind, transition.presence)
+  @announce_inside(element, element_shift, audience.route.child(index), transition)
 }
 
 fn Walk.visit_union(edit self, node: Node, shift: Size, audience: Audience) {
-  spec part = Part(node, shift)
-  proved require @scene.has(part), node.kind is :union(_)
+  spec stop = (old self).stop(node, shift, audience)
+  proved require @can_visit(stop.part), node.kind is :union(_)
+  claim if succeeds { @has_visited(stop) }
 
   if node.tag(@before, shift) == node.tag(@after, shift) {
     active = node.active(@after, shift)
     if active.start < active.end {
-      proof @scene.enter(part, active)
+      proof @scene().enter(stop.part, active)
       alternative = node.children[active.start]
       reaches_window = alternative.offset + shift + alternative.size > @window.start
       if reaches_window or @starts_here(node, shift) {
         @visit(alternative, shift, audience.child(active.start))
       }
+
+      prove stop.is_child_done(@findings.notes, active.start)
     }
 
     return
   }
 
+  prove every index in 0..stop.part.child_count() { not @scene().keeps_child(stop.part, index) }
   if not @starts_here(node, shift) { return }
   node.check_all_counts(@after, shift)
-  @report_whole(:replaced, node, shift, audience)
-  prove every index in 0..part.child_count() {
-    if part.uses_child(@before, index) {
-      @scene.comes_or_goes(part.child(index), :replaced, :before)
-    }
-  } by {
-    @scene.switch(part, index, :replaced, :before)
-  }
-
-  prove every index in 0..part.child_count() {
-    if part.uses_child(@after, index) { @scene.comes_or_goes(part.child(index), :replaced, :after) }
-  } by {
-    @scene.switch(part, index, :replaced, :after)
-  }
-
+  @announce(node, shift, audience.route.listeners, audience.singles, replacement)
+  proof stop.finish_own(@findings.notes)
+  proof switch_all(@scene(), stop.part, :before)
+  proof switch_all(@scene(), stop.part, :after)
   @announce_inside(node, shift, audience.route, switch_out)
   @announce_inside(node, shift, audience.route, switch_in)
 }
 
 fn Walk.visit_each(edit self, node: Node, shift: Size, audience: Audience, children: Span) {
-  proved require @scene.has_children(Part(node, shift), children)
+  spec stop = (old self).stop(node, shift, audience)
+  proved require @can_visit_children(stop.part, children)
+  claim if succeeds { @has_visited_children(stop, children.start, children.end) }
 
   for index in children.start..children.end {
+    invariant @has_kept(old self) and @has_visited_children(stop, children.start, index)
+
+    proof enter_child(stop, children, index)
     child = node.child(index)
     child_shift = node.child_shift(shift, index)
     at = child.offset + child_shift
-    prove Part(node, shift).uses_child(@after, index) and @scene.has(Part(node, shift).child(index))
-    prove identical(Part(child, child_shift), Part(node, shift).child(index))
+    prove identical(Part(child, child_shift), stop.part.child(index))
     if child.kind is :scalar(scalar) and scalar.load(@before, at) == scalar.load(@after, at) {
-      continue
+      prove child.has_own_links()
+      proof stop.child(index).skip_same(@findings.notes)
+    } else {
+      @visit(child, child_shift, audience.child(index))
     }
 
-    @visit(child, child_shift, audience.child(index))
+    prove stop.is_child_done(@findings.notes, index)
   }
 }
 
 // Visits those of the given children that are in the window, and may have changed.
 fn Walk.visit_children(edit self, node: Node, shift: Size, audience: Audience, active: Span) {
-  proved require @scene.has_children(Part(node, shift), active), node.kind is :record | :array(_)
+  spec stop = (old self).stop(node, shift, audience)
+  spec part = stop.part
+  proved require @can_visit_children(part, active)
+    or (node.children.is_empty() and @can_visit(part) and active.end == 0)
+  proved require active.start == 0,
+    active.end <= part.child_count(),
+    node.kind is :record | :array(_)
+  claim if succeeds {
+    stop.are_children_done(@findings.notes, 0, active.end) and @cursor.is_before(part.end())
+  }
 
   is_across_edge = @is_across_edge(node, shift)
   children = if is_across_edge {
@@ -242,51 +262,100 @@ fn Walk.visit_children(edit self, node: Node, shift: Size, audience: Audience, a
     active
   }
 
+  prove every index in 0..active.end {
+    children.start <= index < children.end or stop.is_child_done(@findings.notes, index)
+  }
+
   if children.start >= children.end { return }
+
+  prove node.has_own_links()
+  proof narrow(@scene(), part, active, children)
+  proof parts.edges_rise(part, children.start, children.end)
 
   // The changed bytes can't say which bit field changed, or which child a control has affected.
   if node.has_bit_fields
       or node.controls_for(children).any(control => @has_changed(control, shift)) {
     @visit_each(node, shift, audience, children)
-  } else if is_across_edge {
+    return
+  }
+
+  prove every index in children.start..children.end {
+    part.has_same(part.child(index).node.outer_controls(), @before, @after)
+  } by {
+    prove identical(part.child(index).node, Part(node, 0).child(index).node)
+  }
+
+  if is_across_edge {
     // The first and the last may have changed in bytes that are in other windows.
     inner = Span { start: children.start + 1, end: max(children.end - 1, children.start + 1) }
-    @visit_each(node, shift, audience, Span { start: children.start, end: inner.start })
+    (first, last) = (
+      Span { start: children.start, end: inner.start },
+      Span { start: inner.end, end: children.end },
+    )
+    proof narrow(@scene(), part, children, first)
+    proof narrow(@scene(), part, children, inner)
+    proof narrow(@scene(), part, children, last)
+    proof can_seek(stop, inner)
+    @visit_each(node, shift, audience, first)
     @visit_changed(node, shift, audience, inner)
-    @visit_each(node, shift, audience, Span { start: inner.end, end: children.end })
+    @visit_each(node, shift, audience, last)
   } else {
+    prove every index in children.start..children.end {
+      part.start() <= part.child(index).start() and part.child(index).end() <= part.end()
+    } by {
+      parts.child_is_in(part, @after.size, index)
+    }
+
+    proof can_seek(stop, children)
     @visit_changed(node, shift, audience, children)
   }
 }
 
 // Visits those of the given children that have a changed byte.
 fn Walk.visit_changed(edit self, node: Node, shift: Size, audience: Audience, children: Span) {
-  spec part = Part(node, shift)
-  proved require @scene.has_children(part, children),
-    node.kind is :record | :array(_),
+  spec stop = (old self).stop(node, shift, audience)
+  spec part = stop.part
+  proved require @can_visit_children(part, children),
+    stop.can_seek(children),
     not node.has_bit_fields
+  claim if succeeds { @has_visited_children(stop, children.start, children.end) }
 
   if children.start >= children.end { return }
-  prove node.has_own_links() and part.uses_child(@after, children.end - 1)
+  prove node.has_own_links()
+  proof enter_child(stop, children, children.end - 1)
   if node.child(0).shortcuts is some(shortcuts) {
     @visit_changed_records(node, shift, audience, children, shortcuts)
     return
   }
 
-  var offset = node.child_offset(shift, children.start)
-  end = node.child_offset(shift, children.end - 1) + node.child(children.end - 1).size
+  var offset = if children.start == 0 {
+    node.offset + shift
+  } else {
+    node.child_end(shift, children.start - 1)
+  }
+
+  end = node.child_end(shift, children.end - 1)
+  spec var next: Int = children.start
   while @cursor.seek(offset) is some(changed) and changed < end {
-    invariant offset >= part.child(children.start).start()
-    decreases max(end - offset, 0)
+    invariant children.start <= next <= children.end and offset == part.edge(next)
+    invariant @has_kept(old self) and @has_visited_children(stop, children.start, next)
+    decreases children.end - next
 
     // A change in padding leads to the field after it, where the visit finds nothing new.
+    proof parts.edges_rise(part, next, children.end)
     index = node.first_child_ending_after(shift, changed)
-    prove children.start <= index < children.end and changed < part.child(index).end()
-    child = node.child(index)
-    child_shift = node.child_shift(shift, index)
-    @visit(child, child_shift, audience.child(index))
-    offset = child.offset + child_shift + child.size
+    prove next <= index < children.end and part.edge(index) <= changed
+    proof enter_child(stop, children, index)
+    proof parts.edges_rise(part, next, index)
+    proof skip_to(stop, children, next, index, @findings.notes)
+    @visit(node.child(index), node.child_shift(shift, index), audience.child(index))
+    prove stop.is_child_done(@findings.notes, index)
+    offset = node.child_end(shift, index)
+    spec next = index + 1
   }
+
+  proof parts.edges_rise(part, next, children.end)
+  proof skip_to(stop, children, next, children.end, @findings.notes)
 }
 
 // The same for an array of small records. It goes straight to each changed field, unless something
@@ -299,79 +368,80 @@ fn Walk.visit_changed_records(
   elements: Span,
   shortcuts: Shortcuts,
 ) {
-  spec part = Part(array, shift)
-  proved require @scene.has_children(part, elements),
-    array.kind is :array(_),
-    elements.start < elements.end
-  proved require identical(array.children[0].shortcuts, some(shortcuts))
+  spec stop = (old self).stop(array, shift, audience)
+  spec rows = Rows { stop, elements, shortcuts }
+  proved require rows.is_ready(), @can_visit_children(stop.part, elements)
+  claim if succeeds { @has_visited_children(stop, elements.start, elements.end) }
 
   record = array.children[0]
   base = array.offset + shift
   end = base + elements.end * record.size
   var offset = base + elements.start * record.size, streak: Streak? = none
-  prove record.has_own_links()
+  proof rows.begin(@findings.notes)
+  prove stop.part.edge(elements.start) == rows.start()
+    and stop.part.edge(elements.end) == rows.end()
   loop {
-    invariant offset >= base + elements.start * record.size
+    invariant @has_kept(old self) and rows.has_come_to(offset, @cursor, @findings.notes)
     invariant if streak is some(current) {
-      current.suits(@scene, @subscribers) and current.start <= offset
+      identical(current.run.rows, rows) and current.start <= offset
     }
 
     decreases max(end - offset, 0)
 
     if streak is some(current) and offset < current.end {
-      offset = current.follow(
-        @scene,
-        proof_only(@subscribers),
-        @before,
-        @after,
-        offset,
-        edit @cursor,
-        edit @findings,
-      )
+      offset = current.follow(@before, @after, offset, edit @cursor, edit @findings)
     }
 
-    changed = @cursor.seek(offset) else return
-    if changed >= end { return }
+    changed = @cursor.seek(offset) else end
+    if changed >= end {
+      proof rows.finish(@findings.notes, offset)
+      return
+    }
+
+    spec earlier = @findings.notes
+    proof rows.locate(changed)
+    proof rows.resume(earlier, offset, changed)
     index = (changed - base) / record.size
     start = base + index * record.size
     record_shift = start - record.offset
-    prove elements.start <= index < elements.end and start <= changed < start + record.size
-    prove @scene.has(part.child(index))
+    prove identical(Part(record, record_shift), rows.record(index).part)
+      and start == rows.edge(index)
     if shortcuts.may_have_new_controls(@before, @after, start)
         or @singles.may_be_at(record, record_shift) {
       @visit(record, record_shift, audience.child(index))
+      proof rows.advance(earlier, @findings.notes, offset, changed)
       offset = start + record.size
       continue
     }
 
-    offset = changed + 1
-    position = shortcuts.field_at(changed - start) else continue
+    position = shortcuts.field_at(changed - start) else {
+      proof rows.advance(earlier, earlier, offset, changed)
+      offset = changed + 1
+      continue
+    }
+
     field = record.children[position]
     inner = audience.child(index).child(position)
-    proof @scene.enter(part.child(index), Span { start: position, end: position + 1 })
+    prove identical(rows.unit(index, changed), some(@stop(field, record_shift, inner)))
     @visit(field, record_shift, inner)
+    proof rows.advance(earlier, @findings.notes, offset, changed)
     offset = field.offset + record_shift + field.size
 
     if field.kind is :scalar(scalar)
         and inner.route.listeners is [listener]
         and inner.singles.is_empty()
         and (streak?.end else 0) <= offset {
-      until = min(audience.route.same_until(index), elements.end)
-      if until - index >= min_streak {
-        prove every k in 0..until - index {
-          @scene.has(Part(field, record_shift + k * record.size))
-        } by {
-          @scene.enter(part.child(index + k), Span { start: position, end: position + 1 })
-        }
-
+      count = min(audience.route.same_until(index), elements.end) - index
+      if count >= min_streak {
+        spec run = Run { rows, first: index, count, position, listener }
         streak = Streak(
-          @scene,
+          proof_only(run),
           record,
           shortcuts,
           field,
           scalar,
-          record_shift,
-          until - index,
+          start,
+          count,
           listener,
           @subscribers,
           @singles,
@@ -386,46 +456,54 @@ inline fn Walk.has_changed(self, control: Control, shift: Size) -> Bool {
 }
 
 fn Walk.visit_scalar(edit self, node: Node, scalar: Scalar, shift: Size, audience: Audience) {
-  proved require @scene.has(Part(node, shift)), node.kind == :scalar(scalar)
+  spec stop = (old self).stop(node, shift, audience)
+  proved require @scene().has(stop.part), node.kind == :scalar(scalar)
+  claim stop.is_own_done(@findings.notes)
 
+  if not @starts_here(node, shift) { return }
+  prove node.has_own_links()
   old_bits = scalar.load(@before, node.offset + shift)
   new_bits = scalar.load(@after, node.offset + shift)
   if not scalar.differs(old_bits, new_bits) { return }
 
-  each_listener(@subscribers, audience.route.listeners, audience.singles, listener => {
+  var listeners = Listeners(audience.route.listeners, audience.singles)
+  while listeners.next() is some(listener) {
+    invariant @has_kept(old self) and every one: Size {
+      not stop.lists(one)
+        or listeners.has(one)
+        or @job.plan.has_told(one, stop.part, @findings.notes)
+    }
+
+    decreases listeners.count()
+
+    subscriber = @subscribers[listener]
+    if subscriber.has_left { continue }
     var reported = old_bits
-    if @subscribers[listener].filter is some(filter) and not node.is_control {
+    if subscriber.filter is some(filter) and not node.is_control {
       reported = filter.baseline.load(scalar, node.offset + shift)
-      if not filter.threshold.is_reached(scalar, reported, new_bits) { return }
+      if not filter.threshold.is_reached(scalar, reported, new_bits) { continue }
     }
 
     @findings.add_number(listener, node, scalar, shift, reported, new_bits)
-  })
+  }
+
+  proof stop.finish_own(@findings.notes)
 }
 
 fn Walk.visit_string(edit self, node: Node, shift: Size, audience: Audience) {
-  proved require @scene.has(Part(node, shift)), node.kind is :text | :bytes
+  spec stop = (old self).stop(node, shift, audience)
+  proved require @scene().has(stop.part), node.kind is :text | :bytes
+  claim stop.is_own_done(@findings.notes)
 
+  if not @starts_here(node, shift) { return }
+  prove node.has_own_links()
   if node.active_bytes(@before, shift) != node.active_bytes(@after, shift) {
-    @report_whole(:changed, node, shift, audience)
+    @announce(node, shift, audience.route.listeners, audience.singles, change)
+    proof stop.finish_own(@findings.notes)
   }
 }
 
-fn Walk.report_whole(edit self, kind: EventKind, node: Node, shift: Size, audience: Audience) {
-  spec part = Part(node, shift)
-  proved require @scene.has(part), part.differs(@before, @after)
-  proved require if kind is :replaced {
-    node.kind is :union(_)
-  } else {
-    kind is :changed and node.kind is :text | :bytes
-  }
-
-  each_listener(@subscribers, audience.route.listeners, audience.singles, listener => {
-    @findings.add_whole(listener, node, shift, kind, :both)
-  })
-}
-
-// Reports the whole of a part that's active in only one of the blocks.
+// Reports the whole of a part.
 fn Walk.announce(
   edit self,
   node: Node,
@@ -434,17 +512,34 @@ fn Walk.announce(
   singles: [Single],
   transition: Transition,
 ) {
-  proved require @scene.comes_or_goes(Part(node, shift), transition.kind, transition.presence)
+  spec part = Part(node, shift)
+  spec news = News.whole(transition.kind, transition.presence)
+  proved require every subscriber in @subscribers { @scene().is_true(part, news, subscriber) }
+  claim every listener, subscriber in @subscribers {
+    if (routed.has(listener) or lists(singles, listener)) and not subscriber.has_left {
+      has_note(@findings.notes, Note { listener, part, news })
+    }
+  }
 
-  each_listener(@subscribers, routed, singles, listener => {
+  var listeners = Listeners(routed, singles)
+  while listeners.next() is some(listener) {
+    invariant @has_kept(old self) and every one, subscriber in @subscribers {
+      if (routed.has(one) or lists(singles, one)) and not subscriber.has_left {
+        listeners.has(one) or has_note(@findings.notes, Note { listener: one, part, news })
+      }
+    }
+
+    decreases listeners.count()
+
+    if @subscribers[listener].has_left { continue }
     @findings.add_whole(listener, node, shift, transition.kind, transition.presence)
-  })
+  }
 }
 
-// Those who selected something further inside such a part get just that.
+// Those who selected something further inside a part that comes or goes get just that.
 fn Walk.announce_inside(edit self, node: Node, shift: Size, route: Route, transition: Transition) {
   spec part = Part(node, shift)
-  proved require @scene.children_come_or_go(part, transition.kind, transition.presence)
+  proved require @scene().children_come_or_go(part, transition.kind, transition.presence)
 
   if node.children.is_empty() { return }
   active = node.active(if transition.presence is :after { @after } else { @before }, shift)
@@ -462,14 +557,16 @@ fn Walk.announce_inside(edit self, node: Node, shift: Size, route: Route, transi
   picked.dedup()
   prove picked.all(index => active.start <= index < active.end)
   for index in picked {
+    invariant @has_kept(old self)
+
     child = node.child(index)
     child_shift = node.child_shift(shift, index)
-    prove part.uses_child(@scene.block_with(transition.presence), index)
+    prove part.uses_child(@scene().block_with(transition.presence), index)
     prove identical(Part(child, child_shift), part.child(index))
     inner = route.child(index)
     direct = if route.branches.is_empty() { [] } else { inner.direct_listeners[..] }
     @announce(child, child_shift, direct, @singles.at(child, child_shift), transition)
-    proof @scene.go_inside(part.child(index), transition.kind, transition.presence)
+    proof @scene().go_inside(part.child(index), transition.kind, transition.presence)
     @announce_inside(child, child_shift, inner, transition)
   }
 }

@@ -2,15 +2,19 @@
 // the same windows in each update, so most of both copies stays in its cache, and that gains as
 // much as the extra cores do.
 
+part proofs/windows
+
 must only panic explicitly
 
 import parallel
 import ./changes { LineNumber, list_changes }
 import ./event { Event }
-import ./findings { Findings }
-import ./news { Scene }
+import ./findings { Findings, moves_only, tell_all }
+import ./news { News, Note, Scene, has_note }
 import ./node { BadCount, Node, Span }
-import ./parts { are_equal }
+import ./parts { Part, are_equal }
+import ./proofs/duties { Duty, Plan }
+import ./route { Route }
 import ./subscribers { Subscribers }
 import ./walk
 
@@ -21,7 +25,7 @@ const usual_count = 32
 pub type WindowSize = Int where 1 <= it <= changes.max_compared
 
 // What the last survey found in one window. The lists keep their room from one update to the next.
-type Window { lines: List<LineNumber> = [], findings: Findings }
+type Window { lines: List<LineNumber> = [], findings: Findings, refusal: BadCount? = none }
 
 pub type Windows {
   list: List<Window> = [],
@@ -52,38 +56,27 @@ inline fn span_of(k: Size, size: WindowSize, end: Size) -> Span {
   Span { start: k * size, end: min(k * size + size, end) }
 }
 
-// Each byte before the end is in one window, and in no other.
-pub proof fn windows_cover_once(end: Size, size: WindowSize, at: Int) {
-  require 0 <= at < end
-  claim at / size < count_for(end, size)
-  claim every k in 0..count_for(end, size) {
-    k * size <= end
-      and (span_of(k, size, end).start <= at < span_of(k, size, end).end) == (k == at / size)
-  }
-}
-
-// Whether each window has the lines of its span that differ between these blocks.
-pub spec fn Windows.has_compared(self, before: [u8], after: [u8]) -> Bool {
-  @end <= before.size == after.size
-    and @list.size == count_for(@end, @size)
-    and every k, window in @list {
-      k * @size <= @end and list_changes(window.lines, before, after, span_of(k, @size, @end))
-    }
-}
-
-pub spec fn Windows.has_only_truths(self, scene: Scene, subscribers: Subscribers) -> Bool {
-  every window in @list { scene.are_true(window.findings.notes, subscribers.list) }
+// The last window's walk also has whatever lies beyond it.
+inline fn bounds_of(span: Span, end: Size, block_size: Size) -> Span {
+  Span { start: span.start, end: if span.end == end { block_size } else { span.end } }
 }
 
 // Finds what differs between the blocks, and who is to hear of it. It changes nothing else.
 pub fn Windows.survey(edit self, root: Node, subscribers: Subscribers, before: [u8], after: [u8])
     fails BadCount {
+  spec scene = Scene(root, before, after)
   require before.size == after.size == root.size
-  proved require root.is_root()
+  proved require root.is_root(), scene.root.counts_fit(before)
+  proved require subscribers.are_all_served(), identical(subscribers.root, root)
+  claim succeeds == scene.is_acceptable()
   claim if succeeds { @has_compared(before, after) }
-  claim if succeeds { @has_only_truths(Scene(root, before, after), subscribers) }
+  claim if succeeds {
+    @has_only_truths(scene, subscribers) and @has_all_owed(scene, subscribers)
+  }
+
   claim @end == max(root.active_end_in(before), root.active_end_in(after))
 
+  spec plan = Plan(root, subscribers, before, after)
   end = max(root.active_end(before), root.active_end(after))
   size = @fixed_size else size_for(end)
   count = count_for(end, size)
@@ -93,13 +86,24 @@ pub fn Windows.survey(edit self, root: Node, subscribers: Subscribers, before: [
 
   if count == 1 {
     @list[0].survey(root, subscribers, before, after, Span { start: 0, end }, end)
-    return
+  } else {
+    edit list = @list[..]
+    parallel.each_index(count, k => {
+      list[k].survey(root, subscribers, before, after, span_of(k, size, end), end)
+    })
   }
 
-  edit list = @list[..]
-  parallel.each_index(count, k => {
-    list[k].survey(root, subscribers, before, after, span_of(k, size, end), end)
-  })
+  prove every k, window in @list {
+    window.has_surveyed(plan, subscribers.route, span_of(k, size, end), end)
+  }
+
+  for done, window in @list {
+    invariant every earlier in @list[..done] { earlier.refusal is none }
+
+    if window.refusal is some(error) { fail error }
+  }
+
+  proof @miss_nothing(plan, subscribers)
 }
 
 inline fn Window.survey(
@@ -110,28 +114,28 @@ inline fn Window.survey(
   after: [u8],
   span: Span,
   active_end: Size,
-) fails BadCount {
+) {
+  spec plan = Plan(root, subscribers, before, after)
   require before.size == after.size, span.start <= span.end <= after.size
   require span.end - span.start <= changes.max_compared
-  proved require root.is_root(), root.size == after.size
-  claim list_changes(@lines, before, after, span)
-  claim Scene(root, before, after).are_true(@findings.notes, subscribers.list)
+  proved require plan.scene.has(plan.scene.root), root.is_root(), root.size == after.size
+  proved require subscribers.singles.is_sorted(), active_end >= plan.scene.old_end()
+  claim @has_surveyed(plan, subscribers.route, span, active_end)
 
+  @refusal = none
   lines = changes.compare(before, after, span, edit @lines)
 
   // Other windows' counts and tags can matter here, so only a window that's alone can stop early.
   if lines.is_empty() and span.start == 0 and span.end == active_end {
+    proof equal_blocks_have_no_duties(plan, subscribers.route)
     @findings.clear()
     return
   }
 
-  // The last window also has whatever lies beyond it.
-  bounds = Span {
-    start: span.start,
-    end: if span.end == active_end { after.size } else { span.end },
+  bounds = bounds_of(span, active_end, after.size)
+  walk.find(root, subscribers, before, after, bounds, lines, edit @findings) catch error {
+    @refusal = error
   }
-
-  walk.find(root, subscribers, before, after, bounds, lines, edit @findings)
 }
 
 // Returns the events of a survey that succeeded, and moves the subscribers' baselines to match.
@@ -147,42 +151,41 @@ pub fn Windows.report(
   proved require root.is_root(), @has_only_truths(scene, subscribers)
   claim every event in result { scene.is_true_event(event, (old subscribers).current()) }
   claim subscribers.follows(old subscribers, result)
+  claim if @has_all_owed(scene, old subscribers) {
+    scene.pays_all(result, (old subscribers).current())
+  }
 
   var events = List<Event>()
   count = @list.sum(window => i128(window.findings.event_count))
   events.reserve_exact(Size.of(count) else panic("the findings fit in memory"))
-  for window in @list {
+  for done, window in @list {
     invariant every event in events { scene.is_true_event(event, (old subscribers).current()) }
+    invariant every earlier in @list[..done] {
+      scene.are_told(earlier.findings.notes, events, (old subscribers).list)
+    }
+
     invariant subscribers.follows(old subscribers, events)
 
-    spec earlier = events
+    spec (earlier, so_far) = (events, subscribers)
     spec notes = window.findings.notes
     prove every note in notes { root.contains(note.part.node) } by {
       scene.is_in_layout(note.part, note.news, (old subscribers).list[note.listener])
     }
 
     window.findings.report(root, before, after, edit subscribers, edit events)
-    prove every k, note in notes {
-      event = events[earlier.size + k]
-      event.subscription == (old subscribers).list[note.listener].id
-        and scene.is_true_event(event, (old subscribers).current())
-    } by {
-      prove identical(events[earlier.size + k], events[earlier.size..][k])
-      scene.event_is_true(
-        events[earlier.size + k],
-        note,
-        (old subscribers).list[note.listener],
-        (old subscribers).current(),
-      )
-    }
-
-    prove every k in earlier.size..events.size {
-      scene.is_true_event(events[k], (old subscribers).current())
-    } by {
-      prove notes[k - earlier.size].listener >= 0
-    }
+    proof add_events(
+      scene,
+      notes,
+      earlier,
+      events[earlier.size..],
+      old subscribers,
+      so_far,
+      subscribers,
+    )
+    prove identical(events, earlier + events[earlier.size..])
   }
 
+  proof @pay_all(scene, old subscribers, events)
   events
 }
 

@@ -3,11 +3,11 @@
 
 import ../changes { ChangedLine, are_in_order, is_marked }
 import ../news { Note, Scene, has_note, picks }
-import ../node { Span }
+import ../node { Node, Span }
 import ../parts { Part }
 import ../route { Route, steps_from }
 import ../singles { Single, Singles, lists }
-import ../subscribers { Subscriber }
+import ../subscribers { Subscriber, Subscribers }
 
 // To make the note, or if there's none, to refuse the block for a bad count.
 pub spec data Duty { byte: Int, note: Note? }
@@ -88,7 +88,7 @@ pub spec fn Plan.has_for_element(
 
   element = array.child(index)
   duty.byte == element.start() and match duty.note {
-    some(note) => @scene.adds_or_removes(array, index, note)
+    some(note) => @scene.adds_or_removes(array, index, note.part, note.news)
       and @subscriber_for(note, route.for_child(index), is_single or @has_single_at(element, duty))
         is not none
     none => @scene.switches(array, index, :added, :after) and not element.counts_fit(@scene.after)
@@ -312,7 +312,7 @@ pub proof fn Plan.has_each_debt(
   spec subscriber = @subscribers[listener]
 
   require not subscriber.has_left,
-    @scene.owes(part, steps, subscriber, note),
+    @scene.owes(part, steps, subscriber, note.part, note.news),
     @serves(part, route, is_single, steps, listener)
 
   claim @has_somewhere(part, route, is_single, note)
@@ -328,7 +328,7 @@ pub proof fn Plan.has_each_debt(
   prove every index in 0..part.child_count() {
     if picks(steps, index)
         and @scene.keeps_child(part, index)
-        and @scene.owes(part.child(index), rest, subscriber, note) {
+        and @scene.owes(part.child(index), rest, subscriber, note.part, note.news) {
       @has_somewhere(part, route, is_single, note)
     }
   } by {
@@ -339,7 +339,9 @@ pub proof fn Plan.has_each_debt(
   }
 
   prove every index in 0..part.child_count() {
-    if picks(steps, index) and rest.is_empty() and @scene.adds_or_removes(part, index, note) {
+    if picks(steps, index)
+        and rest.is_empty()
+        and @scene.adds_or_removes(part, index, note.part, note.news) {
       @has_somewhere(part, route, is_single, note)
     }
   } by {
@@ -518,18 +520,66 @@ pub proof fn Stop.has_no_single(self) {
   claim @is_joined_as(@singles)
 }
 
-// A scalar that only one listener watches has just the duty of that listener's news.
+// Whether the notes have the listener's news of the part, if it has any.
+pub spec fn Plan.has_told(self, listener: Int, part: Part, notes: [Note]) -> Bool {
+  subscriber = @subscribers.get(listener) else return true
+  news = @scene.news_of(part, subscriber) else return true
+  subscriber.has_left or has_note(notes, Note { listener, part, news })
+}
+
+pub spec fn Stop.lists(self, listener: Int) -> Bool {
+  lists(@singles, listener) or any one in @route.listeners { one == listener }
+}
+
+// A part's own duties are to tell its listeners, and to check a new alternative's counts.
+pub proof fn Stop.finish_own(self, notes: [Note]) {
+  require @part.node.kind is not :array(_)
+  require @part.node.kind is not :union(_) or @part.counts_fit(@scene().after)
+  require every listener: Size {
+    not @lists(listener) or @job.plan.has_told(listener, @part, notes)
+  }
+
+  claim @is_own_done(notes)
+
+  prove every duty: Duty {
+    if @job.plan.has_own(@part, @route, duty.is_for(@singles), duty) {
+      duty.is_done(@job.window, notes)
+    }
+  } by {
+    if duty.note is some(note) {
+      prove @lists(note.listener) and @job.plan.has_told(note.listener, @part, notes)
+      prove identical(note, Note { listener: note.listener, part: @part, news: note.news })
+    }
+  }
+}
+
 pub proof fn Stop.finish_scalar(self, listener: Size, notes: [Note]) {
   require @part.node.kind is :scalar(_),
     @route.listeners == [listener],
     @singles.is_empty(),
     @is_joined_as(@singles)
-  require @job.plan.subscribers.get(listener) is some(subscriber)
-    and if @scene().news_of(@part, subscriber) is some(news) {
-      has_note(notes, Note { listener, part: @part, news })
-    }
-
+  require @job.plan.has_told(listener, @part, notes)
   claim @is_done(notes)
 
+  @finish_own(notes)
   @finish(@singles, notes)
+}
+
+pub spec fn Job.is_of(self, before: [u8], after: [u8], lines: [ChangedLine]) -> Bool {
+  @plan.scene.before == before and @plan.scene.after == after and @lines == lines and @is_ready()
+}
+
+pub spec fn Plan.new(root: Node, subscribers: Subscribers, before: [u8], after: [u8]) -> Plan {
+  Plan {
+    scene: Scene(root, before, after),
+    subscribers: subscribers.list,
+    singles: subscribers.singles,
+  }
+}
+
+// Whether the notes leave none of the window's duties undone.
+pub spec fn Plan.is_done_in(self, route: Route, window: Span, notes: [Note]) -> Bool {
+  every duty: Duty {
+    not @has(@scene.root, route, false, duty) or duty.is_done(window, notes)
+  }
 }

@@ -4,12 +4,15 @@ part of news
 
 // The part is in the blocks, and is active in both.
 pub spec fn Scene.has(self, part: Part) -> Bool {
-  @before.size == @after.size <= 1 << 56
+  @before.size == @after.size <= Size.max_items()
     and @keeps(part)
     and part.is_in(@after.size)
     and part.counts_fit(@before)
     and part.ends_by(@before, @old_end())
+    and (part.counts_fit(@after) or not @is_acceptable())
 }
+
+pub spec fn Scene.is_acceptable(self) -> Bool { @root.counts_fit(@after) }
 
 pub spec fn Scene.old_end(self) -> Int { @root.node.active_end_in(@before) }
 
@@ -210,34 +213,121 @@ pub proof fn Scene.same_blocks_give_no_event(self, event: Event, subscribers: [S
   }
 }
 
+pub spec fn Scene.are_told(
+  self,
+  notes: [Note],
+  events: [Event],
+  subscribers: [Subscriber],
+) -> Bool {
+  every note in notes {
+    subscribers.get(note.listener) is some(subscriber)
+      and @is_told(events, subscriber, note.part, note.news)
+  }
+}
+
 // What's owed doesn't depend on the padding and the inactive storage of the earlier block either.
-pub proof fn Scene.debts_ignore_inactive(
+pub proof fn Scene.payment_ignores_inactive(
+  self,
+  other: Scene,
+  events: [Event],
+  subscriber: Subscriber,
+) {
+  require identical(other, Scene { ..self, before: other.before }),
+    @root.is_same(@before, other.before)
+  require @pays(events, subscriber)
+  claim other.pays(events, subscriber)
+
+  parts.same_is_mutual(@root, @before, other.before)
+  prove every part: Part {
+    every news: News {
+      if other.owes(@root, subscriber.steps, subscriber, part, news) {
+        other.is_told(events, subscriber, part, news)
+      }
+    }
+  } by {
+    other.debts_ignore_inactive(self, @root, subscriber.steps, subscriber, part, news)
+    prove @is_told(events, subscriber, part, news)
+    prove every event in events {
+      if tells(event, part, news, @before, @after) {
+        tells(event, part, news, other.before, @after)
+      }
+    } by {
+      if news is :whole(_, :before | :both) {
+        parts.same_is_mutual(part, other.before, @before)
+        parts.same_holds(part, @before, other.before, event.old_value)
+      }
+    }
+  }
+}
+
+proof fn Scene.debts_ignore_inactive(
   self,
   other: Scene,
   part: Part,
   steps: [Span],
   subscriber: Subscriber,
-  note: Note,
+  target: Part,
+  news: News,
 ) {
   decreases part.height()
   require other.after == @after,
     part.is_same(@before, other.before),
-    @owes(part, steps, subscriber, note)
-  claim other.owes(part, steps, subscriber, note)
-  claim note.news is :whole(_, :after) or note.part.is_same(@before, other.before)
+    @owes(part, steps, subscriber, target, news)
+  claim other.owes(part, steps, subscriber, target, news)
+  claim news is :whole(_, :after) or target.is_same(@before, other.before)
 
   spec rest = steps_from(steps, 1)
   prove every index in 0..part.child_count() {
-    if @keeps_child(part, index) and @owes(part.child(index), rest, subscriber, note) {
-      other.owes(part.child(index), rest, subscriber, note)
-        and (note.news is :whole(_, :after) or note.part.is_same(@before, other.before))
+    if @keeps_child(part, index) and @owes(part.child(index), rest, subscriber, target, news) {
+      other.owes(part.child(index), rest, subscriber, target, news)
+        and (news is :whole(_, :after) or target.is_same(@before, other.before))
     }
   } by {
-    @debts_ignore_inactive(other, part.child(index), rest, subscriber, note)
+    @debts_ignore_inactive(other, part.child(index), rest, subscriber, target, news)
   }
 
   prove every index in 0..part.child_count() {
     other.keeps_child(part, index) == @keeps_child(part, index)
-      and other.adds_or_removes(part, index, note) == @adds_or_removes(part, index, note)
+      and other.adds_or_removes(part, index, target, news)
+        == @adds_or_removes(part, index, target, news)
+  }
+}
+
+pub proof fn Scene.owes_what_is_watched(
+  self,
+  part: Part,
+  steps: [Span],
+  subscriber: Subscriber,
+  target: Part,
+  news: News,
+) {
+  decreases part.height()
+  require @watches(part, steps, target), @news_of(target, subscriber) == news
+  claim @owes(part, steps, subscriber, target, news)
+
+  spec rest = steps_from(steps, 1)
+  prove every index in 0..part.child_count() {
+    if @watches(part.child(index), rest, target) {
+      @owes(part.child(index), rest, subscriber, target, news)
+    }
+  } by {
+    @owes_what_is_watched(part.child(index), rest, subscriber, target, news)
+  }
+}
+
+pub proof fn Scene.pays_replacements(self, events: [Event], subscriber: Subscriber) {
+  require @pays(events, subscriber)
+  claim every union: Part {
+    if @watches(@root, subscriber.steps, union) and @has_new_tag(union) {
+      @is_told(events, subscriber, union, :whole(:replaced, :both))
+    }
+  }
+
+  prove every union: Part {
+    if @watches(@root, subscriber.steps, union) and @has_new_tag(union) {
+      @owes(@root, subscriber.steps, subscriber, union, :whole(:replaced, :both))
+    }
+  } by {
+    @owes_what_is_watched(@root, subscriber.steps, subscriber, union, :whole(:replaced, :both))
   }
 }

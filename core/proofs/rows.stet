@@ -2,12 +2,13 @@
 // and deal with each that has a changed byte. A unit is a field, or a byte of padding, or else a
 // whole record that may have new controls or a single of its own.
 
-import ../changes { is_marked }
+import ../changes { Cursor, is_marked }
 import ../news { Note, has_all }
 import ../node { Node, Span }
 import ../parts { Part }
+import ../scalar { Scalar }
 import ../shortcuts { Shortcuts }
-import ./duties { Duty, Stop }
+import ./duties { Plan, Stop }
 
 pub spec data Rows { stop: Stop, elements: Span, shortcuts: Shortcuts }
 
@@ -75,6 +76,13 @@ pub spec fn Rows.is_done_to(self, notes: [Note], offset: Int) -> Bool {
       not is_marked(@stop.job.lines, at) or @is_unit_done(notes, @index_of(at), at)
     }
   }
+}
+
+pub spec fn Rows.has_come_to(self, offset: Int, cursor: Cursor, notes: [Note]) -> Bool {
+  @is_done_to(notes, offset)
+    and cursor.is_before(offset)
+    and @start() <= offset
+    and @stop.scene().are_true(notes, @stop.job.plan.subscribers)
 }
 
 proof fn Rows.has_record(self, index: Int) {
@@ -255,4 +263,68 @@ pub spec fn Run.is_ready(self) -> Bool {
     and every index in @first..@first + @count {
       @rows.stop.route.for_child(index).for_child(@position).listeners == [@listener]
     }
+}
+
+pub spec fn Run.plan(self) -> Plan { @rows.stop.job.plan }
+
+// The field in its kth record.
+pub spec fn Run.field(self, k: Int) -> Part {
+  record = @rows.record(@first + k).part
+  Part(record.node.children.get(@position) else record.node, record.shift)
+}
+
+pub spec fn Run.is_of(
+  self,
+  record: Node,
+  shortcuts: Shortcuts,
+  field: Node,
+  scalar: Scalar,
+) -> Bool {
+  identical(record, @rows.node())
+    and identical(shortcuts, @rows.shortcuts)
+    and identical(field, @field(0).node)
+    and field.kind == :scalar(scalar)
+}
+
+pub proof fn Run.locate(self, at: Int) {
+  require @is_ready(), @rows.edge(@first) <= at < @rows.edge(@first + @count)
+
+  spec (index, stride) = (@rows.index_of(at), @rows.node().size)
+  spec (k, field) = (index - @first, @field(index - @first))
+  claim field.start() == @rows.edge(index) + field.node.offset - @rows.node().offset
+  claim stride > 0 and k == (at - @rows.edge(@first)) / stride and 0 <= k < @count
+  claim @rows.edge(index)
+    == @rows.edge(@first) + k * stride
+    <= at
+    < @rows.edge(index) + stride
+    <= @rows.end()
+  claim @plan().scene.has(field)
+    and @plan().scene.has(@rows.record(index).part)
+    and @rows.shortcuts.describe(@rows.node())
+  claim if @rows.is_plain(index) and field.start() <= at < field.end() {
+    identical(@rows.unit(index, at), some(@rows.record(index).child(@position)))
+  }
+
+  prove @rows.start() <= @rows.edge(@first) and @rows.edge(@first + @count) <= @rows.end()
+  @rows.locate(at)
+  @plan().scene.enter(@rows.record(index).part, Span { start: @position, end: @position + 1 })
+  prove @plan().scene.has(@rows.record(index).part.child(@position))
+}
+
+pub proof fn Run.finish_field(self, at: Int, notes: [Note]) {
+  require @is_ready(), @rows.edge(@first) <= at < @rows.edge(@first + @count)
+
+  spec index = @rows.index_of(at)
+  spec field = @field(index - @first)
+
+  require @rows.is_plain(index), field.start() <= at < field.end(), field.node.kind is :scalar(_)
+  require not @plan().singles.lines_of(field.node).includes(field.start()),
+    @plan().has_told(@listener, field, notes)
+
+  claim @rows.is_unit_done(notes, index, at)
+
+  @locate(at)
+  spec stop = @rows.record(index).child(@position)
+  stop.has_no_single()
+  stop.finish_scalar(@listener, notes)
 }

@@ -1,0 +1,185 @@
+// Why the windows together cover the block, and give each subscriber what it's owed.
+
+part of windows
+
+// Each byte before the end is in one window, and in no other.
+pub proof fn windows_cover_once(end: Size, size: WindowSize, at: Int) {
+  require 0 <= at < end
+  claim at / size < count_for(end, size)
+  claim every k in 0..count_for(end, size) {
+    k * size <= end
+      and (span_of(k, size, end).start <= at < span_of(k, size, end).end) == (k == at / size)
+  }
+}
+
+// Whether each window has the lines of its span that differ between these blocks.
+pub spec fn Windows.has_compared(self, before: [u8], after: [u8]) -> Bool {
+  @end <= before.size == after.size
+    and @list.size == count_for(@end, @size)
+    and every k, window in @list {
+      k * @size <= @end and list_changes(window.lines, before, after, span_of(k, @size, @end))
+    }
+}
+
+pub spec fn Windows.has_only_truths(self, scene: Scene, subscribers: Subscribers) -> Bool {
+  every window in @list { scene.are_true(window.findings.notes, subscribers.list) }
+}
+
+spec fn Windows.has_found(self, note: Note) -> Bool {
+  any window in @list { has_note(window.findings.notes, note) }
+}
+
+pub spec fn Windows.has_all_owed(self, scene: Scene, subscribers: Subscribers) -> Bool {
+  opaque
+
+  every note: Note {
+    if subscribers.list.get(note.listener) is some(subscriber) and not subscriber.has_left {
+      not scene.owes(scene.root, subscriber.steps, subscriber, note.part, note.news)
+        or @has_found(note)
+    }
+  }
+}
+
+proof fn equal_blocks_have_no_duties(plan: Plan, route: Route) {
+  spec scene = plan.scene
+
+  require scene.has(scene.root), scene.root.node.is_root(), scene.root.shift == 0
+  require are_equal(scene.before, scene.after, 0, scene.old_end())
+
+  claim every duty: Duty { not plan.has(scene.root, route, false, duty) }
+
+  parts.equal_bytes_are_same(scene.root, scene.before, scene.after, scene.old_end())
+  prove every duty: Duty { not plan.has(scene.root, route, false, duty) } by {
+    plan.has_none_if_same(scene.root, route, false, duty)
+  }
+}
+
+spec fn Window.has_surveyed(self, plan: Plan, route: Route, span: Span, end: Size) -> Bool {
+  opaque
+
+  scene = plan.scene
+  if @refusal is not none { return not scene.is_acceptable() }
+  scene.after.size <= Size.max_items()
+    and list_changes(@lines, scene.before, scene.after, span)
+    and scene.are_true(@findings.notes, plan.subscribers)
+    and plan.is_done_in(route, bounds_of(span, end, scene.after.size), @findings.notes)
+}
+
+spec fn Windows.are_done(self, plan: Plan, route: Route) -> Bool {
+  scene = plan.scene
+  scene.has(scene.root)
+    and scene.root.node.is_root()
+    and scene.root.shift == 0
+    and @end <= scene.after.size == scene.root.node.size
+    and @list.size == count_for(@end, @size)
+    and every k, window in @list {
+      k * @size <= @end
+        and window.refusal is none
+        and window.has_surveyed(plan, route, span_of(k, @size, @end), @end)
+    }
+}
+
+proof fn Windows.do_each_duty(self, plan: Plan, route: Route, note: Note?) {
+  require @are_done(plan, route), plan.has_somewhere(plan.scene.root, route, false, note)
+  claim note is some(owed) and @has_found(owed)
+
+  spec root = plan.scene.root
+  if root.node.size == 0 { equal_blocks_have_no_duties(plan, route) }
+  prove every byte in 0..root.node.size {
+    if plan.has(root, route, false, Duty { byte, note }) { note is some(owed) and @has_found(owed) }
+  } by {
+    spec k = if byte < @end { byte / @size } else { @list.size - 1 }
+    if byte < @end { windows_cover_once(@end, @size, byte) }
+    prove 0 <= k < @list.size and k * @size <= @end
+    spec bounds = bounds_of(span_of(k, @size, @end), @end, root.node.size)
+    prove bounds.start <= byte < bounds.end
+      and plan.is_done_in(route, bounds, @list[k].findings.notes)
+  }
+}
+
+proof fn Windows.miss_nothing(self, plan: Plan, subscribers: Subscribers) {
+  spec scene = plan.scene
+
+  require @are_done(plan, subscribers.route),
+    subscribers.are_all_served(),
+    identical(subscribers.root, scene.root.node)
+  require identical(plan.subscribers, subscribers.list),
+    identical(plan.singles, subscribers.singles)
+
+  require scene.before.size == scene.after.size
+
+  claim scene.is_acceptable() and @has_all_owed(scene, subscribers)
+  claim @has_compared(scene.before, scene.after) and @has_only_truths(scene, subscribers)
+
+  if not scene.is_acceptable() {
+    plan.has_each_bad_count(scene.root, subscribers.route)
+    @do_each_duty(plan, subscribers.route, none)
+  }
+
+  prove every note: Note {
+    if subscribers.list.get(note.listener) is some(subscriber)
+        and not subscriber.has_left
+        and scene.owes(scene.root, subscriber.steps, subscriber, note.part, note.news) {
+      @has_found(note)
+    }
+  } by {
+    plan.has_each_debt(
+      scene.root,
+      subscribers.route,
+      false,
+      subscribers.list[note.listener].steps,
+      note.listener,
+      note,
+    )
+    @do_each_duty(plan, subscribers.route, note)
+  }
+}
+
+// One window's notes have become the added events.
+proof fn add_events(
+  scene: Scene,
+  notes: [Note],
+  earlier: [Event],
+  added: [Event],
+  first: Subscribers,
+  was: Subscribers,
+  now: Subscribers,
+) {
+  require scene.are_true(notes, first.list), tell_all(added, notes, was, scene.before, scene.after)
+  require was.follows(first, earlier), moves_only(notes, was, now)
+  claim every event in added { scene.is_true_event(event, first.current()) }
+  claim scene.are_told(notes, earlier + added, first.list) and now.follows(first, earlier + added)
+
+  prove every k, note in notes {
+    added[k].subscription == first.list[note.listener].id
+      and identical((earlier + added)[earlier.size + k], added[k])
+  }
+
+  prove every k, event in added { scene.is_true_event(event, first.current()) } by {
+    scene.event_is_true(event, notes[k], first.list[notes[k].listener], first.current())
+  }
+}
+
+proof fn Windows.pay_all(self, scene: Scene, subscribers: Subscribers, events: [Event]) {
+  require every window in @list {
+    scene.are_told(window.findings.notes, events, subscribers.list)
+  }
+
+  claim if @has_all_owed(scene, subscribers) { scene.pays_all(events, subscribers.current()) }
+
+  if @has_all_owed(scene, subscribers) {
+    prove every listener, subscriber in subscribers.list {
+      if not subscriber.has_left { scene.pays(events, subscriber) }
+    } by {
+      prove every part: Part {
+        every news: News {
+          if scene.owes(scene.root, subscriber.steps, subscriber, part, news) {
+            scene.is_told(events, subscriber, part, news)
+          }
+        }
+      } by {
+        prove @has_found(Note { listener, part, news })
+      }
+    }
+  }
+}
