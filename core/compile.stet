@@ -61,6 +61,7 @@ fn Site.node(
 ) -> Node {
   proved require kind is :array(_) or (kind is :union(_)) == (control_name is not none)
   proved require fit_in(members.nodes, kind, @offset, size, has_bit_fields)
+  proved require kind is not :array(_) or members.index_by_name.is_empty()
   proved require are_nested(members.nodes, kind, @template.size, @strides)
 
   Node {

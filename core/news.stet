@@ -4,8 +4,7 @@ part proofs/news
 
 import ./event { Event, EventKind }
 import ./node { Node, Span }
-import ./parts { Part }
-import ./route { steps_from }
+import ./parts { Part, picks, steps_from }
 import ./scalar { Scalar }
 import ./subscribers { Subscriber }
 
@@ -135,10 +134,6 @@ pub spec fn Scene.owes(
           rest.is_empty() and @adds_or_removes(part, index, target, news)
         }
     }
-}
-
-pub spec fn picks(steps: [Span], index: Int) -> Bool {
-  steps.is_empty() or steps[0].start <= index < steps[0].end
 }
 
 pub spec fn Scene.keeps_child(self, part: Part, index: Int) -> Bool {

@@ -54,7 +54,7 @@ pub type Node {
   claim are_nested(@children, @kind, @depth, @strides)
   claim every stride in @strides { stride > 0 }
   claim @kind is :array(_) or (@kind is :union(_)) == (@control_name is not none)
-  claim every _, index in @index_by_name { index < @children.size }
+  claim every _, index in @index_by_name { index < @children.size and @kind is not :array(_) }
 
 // Each child lies inside its parent, and only bit fields and alternatives share bytes.
 spec fn fit_in(children: [Node], kind: Kind, offset: Int, size: Int, are_bit_fields: Bool) -> Bool {

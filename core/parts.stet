@@ -3,7 +3,7 @@
 
 part proofs/parts
 
-import ./node { Control, Node }
+import ./node { Control, Node, Span }
 import ./path { FieldPath, is_instance }
 import ./value { Value }
 
@@ -129,4 +129,35 @@ pub spec fn Part.holds(self, block: [u8], value: Value) -> Bool {
       none => value is :unknown_tag(tag) and tag == @control_in(block)
     }
   }
+}
+
+// Selections. A selector comes down to a span of children at each level, from the root down.
+
+pub spec fn picks(steps: [Span], index: Int) -> Bool {
+  steps.is_empty() or steps[0].start <= index < steps[0].end
+}
+
+pub spec fn steps_from(steps: [Span], depth: Int) -> [Span] {
+  steps[max(min(depth, steps.size), 0)..]
+}
+
+// Whether the steps pick the target, or a part around it.
+pub spec fn Part.selects(self, steps: [Span], target: Part) -> Bool {
+  decreases @height()
+
+  (steps.is_empty() and identical(self, target)) or any index in 0..@child_count() {
+    picks(steps, index) and @child(index).selects(steps_from(steps, 1), target)
+  }
+}
+
+// Whether each step has children that the layout has.
+pub spec fn are_steps_of(node: Node, steps: [Span]) -> Bool {
+  [step, ..] = steps else return true
+  if node.kind is :array(capacity) {
+    return step.start <= step.end <= capacity and are_steps_of(node.children[0], steps[1..])
+  }
+
+  step.end == step.start + 1
+    and step.start < node.children.size
+    and are_steps_of(node.children[step.start], steps[1..])
 }

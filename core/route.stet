@@ -3,6 +3,7 @@
 // of them there are.
 
 import ./node { Span }
+import ./parts { picks, steps_from }
 
 pub data Selection { listener: Size, steps: List<Span> }
 
@@ -14,7 +15,7 @@ pub type Route {
   // If anyone selected something further in, these divide up all the children, in order.
   pub readonly branches: List<Branch>,
 }
-  claim cover_all(@branches)
+  claim cover_all(@branches) and every listener in @direct_listeners { @listeners.has(listener) }
 
 spec fn cover_all(branches: [Branch]) -> Bool {
   (branches.is_empty() or branches[branches.size - 1].children.end == past_every_child)
@@ -51,13 +52,34 @@ pub spec fn span_at(steps: [Span], depth: Size) -> Span {
   steps.get(depth) else Span { start: 0, end: past_every_child }
 }
 
-pub spec fn steps_from(steps: [Span], depth: Int) -> [Span] {
-  steps[max(min(depth, steps.size), 0)..]
+// Whether it leads to the listener only from what the steps pick, or with none, from nowhere.
+pub spec fn Route.limits(self, steps: List<Span>?, listener: Size) -> Bool {
+  (not @listeners.has(listener) or (steps is some(rest) and rest.is_empty()))
+    and every index in 0..past_every_child {
+      at = branch_for(@branches, index)
+      at >= @branches.size or @branches[at].route.limits(steps_inside(steps, index), listener)
+    }
+}
+
+pub spec fn steps_inside(steps: List<Span>?, index: Int) -> List<Span>? {
+  if steps is some(all) and picks(all, index) { steps_from(all, 1) } else { none }
+}
+
+// Whether a member is the listener's only if these are its steps from this depth on.
+spec fn has_steps(member: Selection, depth: Size, steps: List<Span>?, listener: Size) -> Bool {
+  member.listener != listener or (steps is some(own) and own == steps_from(member.steps, depth))
 }
 
 // The selections have to be in order of listener.
 pub fn build(selections: [Selection]) -> Route {
   claim every selection in selections { result.serves(selection.steps, selection.listener) }
+  claim every listener: Size {
+    every steps: List<Span>? {
+      if every selection in selections { has_steps(selection, 0, steps, listener) } {
+        result.limits(steps, listener)
+      }
+    }
+  }
 
   var members = List<read Selection>()
   for done, selection in selections {
@@ -75,9 +97,16 @@ fn build_level(members: [read Selection], depth: Size) -> Route {
     result.serves(steps_from(member.steps, depth), member.listener)
   }
 
+  claim is_only_for(result, members, depth)
+
   var listeners = List<Size>(), direct_listeners = List<Size>()
   for done, member in members {
     invariant every one in members[..done] { one.steps.size > depth or listeners.has(one.listener) }
+
+    invariant every listener in direct_listeners { listeners.has(listener) }
+    invariant every listener in listeners {
+      any one in members { one.listener == listener and one.steps.size <= depth }
+    }
 
     if member.steps.size <= depth { listeners.push(member.listener) }
     if member.steps.size == depth { direct_listeners.push(member.listener) }
@@ -92,13 +121,106 @@ fn build_level(members: [read Selection], depth: Size) -> Route {
     prove steps_from(steps_from(member.steps, depth), 1) == steps_from(member.steps, depth + 1)
   }
 
+  proof limits_to_members(route, members, depth)
   route
+}
+
+spec fn is_only_for(route: Route, members: [read Selection], depth: Size) -> Bool {
+  opaque
+
+  every listener: Size {
+    every steps: List<Span>? {
+      not (every member in members { has_steps(member, depth, steps, listener) })
+        or route.limits(steps, listener)
+    }
+  }
+}
+
+spec fn are_only_for(branches: [Branch], members: [read Selection], depth: Size) -> Bool {
+  opaque
+
+  every listener: Size {
+    every steps: List<Span>? {
+      every index in 0..past_every_child {
+        at = branch_for(branches, index)
+        not (every member in members { has_steps(member, depth, steps, listener) })
+          or at >= branches.size
+          or branches[at].route.limits(steps_inside(steps, index), listener)
+      }
+    }
+  }
+}
+
+proof fn limits_to_members(route: Route, members: [read Selection], depth: Size) {
+  require are_only_for(route.branches, members, depth)
+  require every listener in route.listeners {
+    any one in members { one.listener == listener and one.steps.size <= depth }
+  }
+
+  claim is_only_for(route, members, depth)
+}
+
+// Whether all in each piece are members that it starts in the span of.
+spec fn have_only(
+  pieces: [List<read Selection>],
+  cuts: [Size],
+  members: [read Selection],
+  depth: Size,
+) -> Bool {
+  pieces.size < cuts.size and every piece, inside in pieces {
+    every one in inside {
+      span = span_at(one.steps, depth)
+      span.start <= cuts[piece]
+        and cuts[piece + 1] <= span.end
+        and any member in members { identical(one, member) }
+    }
+  }
+}
+
+proof fn pieces_limit(
+  branches: [Branch],
+  pieces: [List<read Selection>],
+  cuts: [Size],
+  members: [read Selection],
+  depth: Size,
+) {
+  require have_only(pieces, cuts, members, depth),
+    branches.size == pieces.size,
+    cuts[0] == 0,
+    cover_all(branches),
+    depth < 1 << 56
+  require every piece, branch in branches {
+    branch.children.end == cuts[piece + 1] and is_only_for(branch.route, pieces[piece], depth + 1)
+  }
+
+  claim are_only_for(branches, members, depth)
+
+  prove every listener: Size {
+    every steps: List<Span>? {
+      every index in 0..past_every_child {
+        if (every member in members { has_steps(member, depth, steps, listener) })
+            and branch_for(branches, index) < branches.size {
+          branches[branch_for(branches, index)].route.limits(steps_inside(steps, index), listener)
+        }
+      }
+    }
+  } by {
+    spec at = branch_for(branches, index)
+    prove cuts[at] <= index < cuts[at + 1]
+      and is_only_for(branches[at].route, pieces[at], depth + 1)
+    prove every one in pieces[at] {
+      has_steps(one, depth + 1, steps_inside(steps, index), listener)
+    } by {
+      prove has_steps(one, depth, steps, listener) and picks(steps_from(one.steps, depth), index)
+      prove steps_from(steps_from(one.steps, depth), 1) == steps_from(one.steps, depth + 1)
+    }
+  }
 }
 
 // Cuts the children wherever a member's range starts or ends, so that all the children in one piece
 // are watched by the same members.
 fn build_branches(members: [read Selection], depth: Size) -> List<Branch> {
-  claim cover_all(result)
+  claim cover_all(result) and are_only_for(result, members, depth)
   claim result.is_empty() == members.all(member => member.steps.size <= depth)
   claim result.is_empty() or every member in members { lead_to(result, member, depth) }
 
@@ -109,14 +231,14 @@ fn build_branches(members: [read Selection], depth: Size) -> List<Branch> {
   cuts = cuts_for(spans)
   var pieces = List.filled(cuts.size - 1, List<read Selection>())
   for i, span in spans {
-    invariant pieces.size == cuts.size - 1
+    invariant pieces.size == cuts.size - 1 and have_only(pieces, cuts, members, depth)
     invariant every done in 0..i {
       is_in_pieces(members[done], spans[done], pieces, cuts, pieces.size)
     }
 
     first = cuts.partition_point(cut => cut < span.start)
     for piece in first..cuts.partition_point(cut => cut < span.end) {
-      invariant pieces.size == cuts.size - 1
+      invariant pieces.size == cuts.size - 1 and have_only(pieces, cuts, members, depth)
       invariant every done in 0..i {
         is_in_pieces(members[done], spans[done], pieces, cuts, pieces.size)
       }
@@ -138,6 +260,7 @@ fn build_branches(members: [read Selection], depth: Size) -> List<Branch> {
     }
   }
 
+  proof pieces_limit(branches, pieces, cuts, members, depth)
   prove every i, member in members { lead_to(branches, member, depth) } by {
     prove every index in spans[i].start..spans[i].end {
       at = branch_for(branches, index)

@@ -2,7 +2,7 @@
 
 import scan
 import ./node { Node, Span, separators }
-import ./parts { Part }
+import ./parts { Part, are_steps_of }
 import ./path { FieldPath }
 import ./value { Value }
 
@@ -30,13 +30,19 @@ pub spec fn is_true_reading(reading: Reading, root: Part, block: [u8]) -> Bool {
 
 // Returns the children that the selector picks at each level, from the root down.
 pub fn resolve(root: Node, selector: Str) -> List<Span> fails SelectorError {
+  claim if succeeds { are_steps_of(root, result) }
+
   parse_steps(root, selector) catch problem { fail SelectorError { selector, problem } }
 }
 
 fn parse_steps(root: Node, selector: Str) -> List<Span> fails SelectorProblem {
+  claim if succeeds { are_steps_of(root, result) }
+
   var input = scan.new(selector), steps = List<Span>()
   var parent: read Node = root
   while not input.is_at_end() {
+    invariant are_steps_of(root, steps) and identical(parent, parts.node_after(root, steps))
+
     step = if input.eat("[") {
       parse_elements(edit input, parent)
     } else {
@@ -44,6 +50,7 @@ fn parse_steps(root: Node, selector: Str) -> List<Span> fails SelectorProblem {
       parse_member(edit input, parent)
     }
 
+    proof parts.one_more_step(root, steps, step)
     steps.push(step)
     parent = parent.child(step.start)
   }
@@ -52,6 +59,8 @@ fn parse_steps(root: Node, selector: Str) -> List<Span> fails SelectorProblem {
 }
 
 fn parse_member(edit input: scan.Scanner, parent: Node) -> Span fails SelectorProblem {
+  claim if succeeds { are_steps_of(parent, [result]) }
+
   name = input.eat_until_one_of(separators)
   if name.is_empty() { fail :malformed }
   index = parent.index_by_name.get(name) else fail :unknown_name
@@ -59,6 +68,8 @@ fn parse_member(edit input: scan.Scanner, parent: Node) -> Span fails SelectorPr
 }
 
 fn parse_elements(edit input: scan.Scanner, parent: Node) -> Span fails SelectorProblem {
+  claim if succeeds { are_steps_of(parent, [result]) }
+
   (first, second) = input.eat_until(']').cut_text("..")
   if not input.eat("]") { fail :malformed }
   :array(capacity) = parent.kind else fail :not_an_array

@@ -4,8 +4,8 @@
 
 part proofs/singles
 
-import ./node { Node, NodeId, Span }
-import ./parts { Part }
+import ./node { Node, NodeId, Span, id_is_unique }
+import ./parts { Part, are_steps_of }
 
 // A page has as many lines as a u64 has bits.
 const line_size = 64
@@ -59,14 +59,20 @@ pub fn Singles.new() -> Singles { Singles {} }
 // Returns false if the steps pick something that can't be filed here.
 // Listeners have to be added in order, and `sort` has to be called before the next lookup.
 pub fn Singles.add(edit self, root: Node, steps: [Span], listener: Size) -> Bool {
+  proved require are_steps_of(root, steps)
   claim @includes(old self) and (not result or @serves(Part(root, 0), steps, listener))
+  claim every number, page in @pages {
+    every single in page {
+      (old self).has(number, single)
+        or (single.listener == listener and single.is_right(number, Part(root, 0), steps))
+    }
+  }
 
   var node: read Node = root
   var shift: Size = 0, is_in_array = false
   for done, step in steps {
-    invariant if picked(Part(root, 0), steps) is some(target) {
-      identical(picked(Part(node, shift), steps[done..]), some(target))
-    }
+    invariant are_steps_of(node, steps[done..])
+    invariant identical(picked(Part(node, shift), steps[done..]), picked(Part(root, 0), steps))
 
     invariant every earlier in steps[..done] { earlier.end == earlier.start + 1 }
 
@@ -128,7 +134,7 @@ inline fn place_key(offset: Size, node: NodeId) -> Int { ((offset % page_size) <
 inline fn line_bit(offset: Size) -> u64 { u64(1) << (offset % page_size / line_size) }
 
 pub fn Singles.sort(edit self) {
-  claim @is_sorted() and @includes(old self)
+  claim @is_sorted() and @includes(old self) and (old self).includes(self)
 
   if @unsorted_pages.is_empty() { return }
   for page in @unsorted_pages {

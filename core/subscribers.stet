@@ -3,7 +3,7 @@
 import ./baseline { Baseline }
 import ./event { Event, Subscription }
 import ./node { Node, Span }
-import ./parts { Part }
+import ./parts { Part, are_steps_of }
 import ./route as routes { Route, Selection }
 import ./scalar { Scalar }
 import ./singles { Singles }
@@ -45,6 +45,34 @@ pub type Subscribers {
   }
   claim @is_route_stale
     or every selection in @selections { @route.serves(selection.steps, selection.listener) }
+  // Nobody is in them for anything else.
+  claim @singles.has_only(Part(@root, 0), steps_of(@list))
+  claim every selection in @selections {
+    @list.get(selection.listener) is some(subscriber)
+      and subscriber.is_routed
+      and subscriber.steps == selection.steps
+      and (@is_route_stale or not subscriber.has_left)
+  }
+  claim @is_route_stale
+    or every listener: Size { @route.limits(routed_steps(@list, listener), listener) }
+
+pub spec fn steps_of(list: [Subscriber]) -> [List<Span>] {
+  list.map(subscriber => subscriber.steps)
+}
+
+pub spec fn routed_steps(list: [Subscriber], listener: Int) -> List<Span>? {
+  if list.get(listener) is some(subscriber) and subscriber.is_routed {
+    subscriber.steps
+  } else {
+    none
+  }
+}
+
+// Whether the indexes lead to each subscriber only from what it selected.
+pub spec fn Subscribers.are_limited(self) -> Bool {
+  @singles.has_only(Part(@root, 0), steps_of(@list))
+    and every listener: Size { @route.limits(routed_steps(@list, listener), listener) }
+}
 
 spec fn is_among(selections: [Selection], listener: Int, steps: [Span]) -> Bool {
   any selection in selections { selection.listener == listener and selection.steps == steps }
@@ -69,7 +97,7 @@ pub fn Subscribers.add(
   take steps: List<Span>,
   take filter: Box<Filter>?,
 ) -> Subscription {
-  proved require identical(root, @root)
+  proved require identical(root, @root), are_steps_of(root, steps)
   claim @list.size == (old @list).size + 1 and identical(@list[..@list.size - 1], old @list)
   claim @list.last() is some(added)
     and added.id == result
@@ -110,6 +138,11 @@ pub fn Subscribers.remove(edit self, id: Subscription) -> Bool {
   found.filter = none
   if found.is_routed { @is_route_stale = true }
   @left_count += 1
+  prove steps_of(@list) == steps_of(old @list)
+  prove every listener: Size {
+    routed_steps(@list, listener) == routed_steps(old @list, listener)
+  }
+
   true
 }
 
@@ -119,7 +152,7 @@ pub spec fn Subscribers.current(self) -> [Subscriber] {
 }
 
 pub fn Subscribers.refresh_indexes(edit self) {
-  claim @are_all_served()
+  claim @are_all_served() and @are_limited()
   claim identical(@current(), (old self).current())
 
   if @is_route_stale {
@@ -129,6 +162,7 @@ pub fn Subscribers.refresh_indexes(edit self) {
   if 2 * @left_count > @list.size { @drop_those_who_left() }
   spec unsorted = @singles
   @singles.sort()
+  proof @singles.has_only_as(unsorted, Part(@root, 0), steps_of(@list))
   prove every i, subscriber in @list {
     if unsorted.serves(Part(@root, 0), subscriber.steps, i) {
       @singles.serves(Part(@root, 0), subscriber.steps, i)
@@ -144,6 +178,8 @@ pub fn Subscribers.refresh_indexes(edit self) {
 }
 
 fn Subscribers.drop_those_who_left(edit self) {
+  proved require every selection in @selections { not @list[selection.listener].has_left }
+  claim every subscriber in @list { not subscriber.has_left }
   claim identical(@current(), (old self).current())
 
   (positions, sources) = new_positions(@list)
@@ -163,6 +199,13 @@ fn Subscribers.drop_those_who_left(edit self) {
   }
 
   @list.retain(subscriber => not subscriber.has_left)
+  proof @singles.has_only_renumbered(
+    old @singles,
+    positions,
+    Part(@root, 0),
+    steps_of(old @list),
+    steps_of(@list),
+  )
   @left_count = 0
   @is_route_stale = true
   prove every i, subscriber in @list {
@@ -202,12 +245,21 @@ fn new_positions(list: [Subscriber]) -> (List<Size?>, ProofOnly<List<Size>>) {
 
 spec fn are_sources(sources: [Size], list: [Subscriber], positions: [Size?]) -> Bool {
   staying = list.filter(subscriber => not subscriber.has_left)
-  sources.size == staying.size and every i, source in sources {
-    source < list.size
-      and positions.get(source) is some(some(position))
-      and position == i
-      and identical(list[source], staying[i])
-  }
+  (every i, position in positions {
+    i < list.size
+      and if position is some(at) {
+        at < sources.size and sources[at] == i
+      } else {
+        list[i].has_left
+      }
+  })
+    and sources.size == staying.size
+    and every i, source in sources {
+      source < list.size
+        and positions.get(source) is some(some(position))
+        and position == i
+        and identical(list[source], staying[i])
+    }
 }
 
 // Whether they're the same subscribers, with the same thresholds.

@@ -2,10 +2,10 @@
 // with one byte of the block. So it falls to the walk of the window that has that byte.
 
 import ../changes { ChangedLine, are_in_order, is_marked }
-import ../news { Note, Scene, has_note, picks }
+import ../news { Note, Scene, has_note }
 import ../node { Node, Span }
-import ../parts { Part }
-import ../route { Route, steps_from }
+import ../parts { Part, picks, steps_from }
+import ../route { Route }
 import ../singles { Single, Singles, lists }
 import ../subscribers { Subscriber, Subscribers }
 

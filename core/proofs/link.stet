@@ -203,3 +203,16 @@ proof fn search_finds_child(node: Node, target: Node) {
     ids_are_in_range(child, target)
   }
 }
+
+pub proof fn id_is_unique(root: Node, a: Node, b: Node) {
+  require root.is_linked(), root.contains(a), root.contains(b), a.id == b.id
+  claim identical(a, b)
+
+  ids_are_in_range(root, a)
+  ids_are_in_range(root, b)
+  if a.id != root.id {
+    search_finds_child(root, a)
+    search_finds_child(root, b)
+    id_is_unique(root.children[root.children.partition_point(child => child.id <= a.id) - 1], a, b)
+  }
+}

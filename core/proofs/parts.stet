@@ -316,3 +316,62 @@ pub spec fn Part.shares_with(self, child: Part, byte: Int) -> Bool {
   if child.node.size > 0 { return child.start() <= byte < child.end() }
   byte == child.start() or (child.start() == @end() and byte == @end() - 1)
 }
+
+// Selections
+
+pub spec fn node_after(node: Node, steps: [Span]) -> Node {
+  [step, ..] = steps else return node
+  child = node.children.get(if node.kind is :array(_) { 0 } else { step.start }) else return node
+  node_after(child, steps[1..])
+}
+
+pub proof fn one_more_step(node: Node, steps: [Span], step: Span) {
+  require are_steps_of(node, steps), are_steps_of(node_after(node, steps), [step])
+  claim are_steps_of(node, steps + [step])
+  claim identical(node_after(node, steps + [step]), node_after(node_after(node, steps), [step]))
+
+  if steps is [first, ..] {
+    one_more_step(
+      node.children[if node.kind is :array(_) { 0 } else { first.start }],
+      steps[1..],
+      step,
+    )
+    prove (steps + [step])[1..] == steps[1..] + [step]
+  }
+}
+
+pub proof fn selects_child(root: Part, steps: [Span], part: Part, index: Int) {
+  decreases root.height()
+  require root.selects(steps, part), 0 <= index < part.child_count()
+  claim root.selects(steps, part.child(index))
+
+  prove part.child(index).selects(steps_from([], 1), part.child(index))
+  prove every i in 0..root.child_count() {
+    if root.child(i).selects(steps_from(steps, 1), part) {
+      root.child(i).selects(steps_from(steps, 1), part.child(index))
+    }
+  } by {
+    selects_child(root.child(i), steps_from(steps, 1), part, index)
+  }
+}
+
+pub proof fn selected_is_in(root: Part, size: Int, steps: [Span], part: Part) {
+  decreases root.height()
+  require root.is_in(size), root.selects(steps, part)
+  claim part.is_in(size)
+    and root.start() <= part.start()
+    and part.end() <= root.end()
+    and root.node.contains(part.node)
+
+  prove every i in 0..root.child_count() {
+    if root.child(i).selects(steps_from(steps, 1), part) {
+      part.is_in(size)
+        and root.start() <= part.start()
+        and part.end() <= root.end()
+        and root.node.contains(part.node)
+    }
+  } by {
+    child_is_in(root, size, i)
+    selected_is_in(root.child(i), size, steps_from(steps, 1), part)
+  }
+}

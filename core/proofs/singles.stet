@@ -6,7 +6,7 @@ pub spec fn lists(singles: [Single], listener: Int) -> Bool {
   any single in singles { single.listener == listener }
 }
 
-spec fn Singles.has(self, page: Int, single: Single) -> Bool {
+pub spec fn Singles.has(self, page: Int, single: Single) -> Bool {
   @pages.get(page) is some(singles) and singles.has(single)
 }
 
@@ -84,12 +84,71 @@ spec fn is_in_order(page: [Single]) -> Bool {
   }
 }
 
+pub spec fn Single.comes_from(self, earlier: Single, positions: [Size?]) -> Bool {
+  @node == earlier.node
+    and @offset == earlier.offset
+    and positions.get(earlier.listener) is some(some(listener))
+    and listener == @listener
+}
+
+// Whether it's filed on this page where the steps lead.
+pub spec fn Single.is_right(self, page: Int, root: Part, steps: [Span]) -> Bool {
+  picked(root, steps) is some(target)
+    and target.node.id == @node
+    and target.start() == page * page_size + @offset
+}
+
+pub proof fn picked_is_selected(part: Part, steps: [Span]) {
+  require picked(part, steps) is not none
+  claim picked(part, steps) is some(target) and part.selects(steps, target)
+
+  if steps is [step, ..] { picked_is_selected(part.child(step.start), steps[1..]) }
+}
+
+// Whether every single is where the steps of its listener lead.
+pub spec fn Singles.has_only(self, root: Part, selections: [List<Span>]) -> Bool {
+  opaque
+
+  every number, page in @pages {
+    every single in page {
+      selections.get(single.listener) is some(steps) and single.is_right(number, root, steps)
+    }
+  }
+}
+
+pub proof fn Singles.files_only_selected(
+  self,
+  root: Part,
+  selections: [List<Span>],
+  part: Part,
+  listener: Size,
+) {
+  require root.is_in(root.end()),
+    @has_only(root, selections),
+    root.node.contains(part.node),
+    @files(part, listener)
+  claim selections.get(listener) is some(steps) and root.selects(steps, part)
+
+  spec single = Single { listener, node: part.node.id, offset: u16(part.start() % page_size) }
+  prove selections.get(listener) is some(own)
+    and single.is_right(part.start() / page_size, root, own)
+  spec steps = selections[listener]
+  picked_is_selected(root, steps)
+  if picked(root, steps) is some(target) {
+    parts.selected_is_in(root, root.end(), steps, target)
+    id_is_unique(root.node, target.node, part.node)
+  }
+}
+
 spec fn are_renumbered(page: [Single], was: [Single], positions: [Size?]) -> Bool {
-  every single in was {
+  (every single in was {
     if positions.get(single.listener) is some(some(listener)) {
       page.has(Single { ..single, listener })
     }
-  }
+  })
+    and every single in page {
+      any earlier in was { single.comes_from(earlier, positions) }
+    }
 }
 
 pub spec fn Singles.is_renumbering_of(self, was: Singles, positions: [Size?]) -> Bool {
@@ -153,4 +212,27 @@ proof fn line_bit_is_one_bit(word: u64, offset: Size) {
   }
 
   set_bit_if(word, line, true)
+}
+
+pub proof fn Singles.has_only_as(self, was: Singles, root: Part, selections: [List<Span>]) {
+  require was.includes(self), was.has_only(root, selections)
+  claim @has_only(root, selections)
+}
+
+pub proof fn Singles.has_only_renumbered(
+  self,
+  was: Singles,
+  positions: [Size?],
+  root: Part,
+  earlier: [List<Span>],
+  selections: [List<Span>],
+) {
+  require @is_renumbering_of(was, positions), was.has_only(root, earlier)
+  require every i, position in positions {
+    if position is some(at) {
+      i < earlier.size and at < selections.size and selections[at] == earlier[i]
+    }
+  }
+
+  claim @has_only(root, selections)
 }
