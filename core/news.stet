@@ -198,17 +198,20 @@ pub spec fn Scene.are_true(self, notes: [Note], subscribers: [Subscriber]) -> Bo
   every note in notes {
     subscribers.get(note.listener) is some(subscriber)
       and not subscriber.has_left
+      and @root.selects(subscriber.steps, note.part)
       and @is_true(note.part, note.news, subscriber)
   }
 }
 
-// Whether the event tells one of the subscribers of something that happened to an active part.
+// Whether the event tells one of the subscribers of something that happened to an active part
+// that it selected.
 pub spec fn Scene.is_true_event(self, event: Event, subscribers: [Subscriber]) -> Bool {
   opaque
 
   any subscriber in subscribers {
     event.subscription == subscriber.id and any note: Note {
-      @is_true(note.part, note.news, subscriber)
+      @root.selects(subscriber.steps, note.part)
+        and @is_true(note.part, note.news, subscriber)
         and tells(event, note.part, note.news, @before, @after)
     }
   }

@@ -61,12 +61,17 @@ pub spec fn Route.limits(self, steps: List<Span>?, listener: Size) -> Bool {
     }
 }
 
+pub proof fn Route.limits_child(self, steps: List<Span>?, listener: Size, index: Int) {
+  require @limits(steps, listener), 0 <= index < past_every_child
+  claim @for_child(index).limits(steps_inside(steps, index), listener)
+}
+
 pub spec fn steps_inside(steps: List<Span>?, index: Int) -> List<Span>? {
   if steps is some(all) and picks(all, index) { steps_from(all, 1) } else { none }
 }
 
 // Whether a member is the listener's only if these are its steps from this depth on.
-spec fn has_steps(member: Selection, depth: Size, steps: List<Span>?, listener: Size) -> Bool {
+pub spec fn has_steps(member: Selection, depth: Size, steps: List<Span>?, listener: Size) -> Bool {
   member.listener != listener or (steps is some(own) and own == steps_from(member.steps, depth))
 }
 

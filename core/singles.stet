@@ -240,6 +240,8 @@ pub fn Singles.at(self, node: Node, shift: Size) -> [Single] {
     }
   }
 
+  claim every single in result { @files(Part(node, shift), single.listener) }
+
   if not @may_be_at(node, shift) { return [] }
   offset = node.offset + shift
   page = @pages[offset / page_size][..]

@@ -68,6 +68,7 @@ pub fn Streak.new(
   proved require run.is_ready(),
     run.is_of(record, shortcuts, field, scalar),
     run.listener == listener
+  proved require listener < subscribers.size
   proved require start == run.rows.edge(run.first), count == run.count
   proved require identical(run.plan().subscribers, subscribers),
     identical(run.plan().singles, singles)
@@ -185,7 +186,10 @@ inline fn Streak.report(
   spec plan = @run.plan()
   spec part = @run.field(index)
   proved require plan.scene.before == before, plan.scene.after == after, scalar == @scalar
-  proved require 0 <= index < @run.count, plan.scene.has(part), at == part.start()
+  proved require 0 <= index < @run.count,
+    plan.scene.has(part),
+    plan.covers(@listener, part),
+    at == part.start()
   proved require plan.scene.are_true(findings.notes, plan.subscribers)
   claim plan.scene.are_true(findings.notes, plan.subscribers)
     and has_all(findings.notes, old findings.notes)

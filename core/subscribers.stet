@@ -34,6 +34,7 @@ pub type Subscribers {
   next_id: Subscription = 0,
   pub readonly root: ProofOnly<Node>,
 }
+  claim every subscriber in @list { subscriber.steps.size <= Size.max_items() }
   // Nobody is lost from the indexes.
   claim every listener, subscriber in @list {
     subscriber.has_left
@@ -173,6 +174,12 @@ pub fn Subscribers.refresh_indexes(edit self) {
 
   if @is_route_stale {
     @route = routes.build(@selections)
+    prove every listener: Size { @route.limits(routed_steps(@list, listener), listener) } by {
+      spec steps = routed_steps(@list, listener)
+      prove if steps is some(own) { own.size <= Size.max_items() }
+      prove every selection in @selections { routes.has_steps(selection, 0, steps, listener) }
+    }
+
     @is_route_stale = false
   }
 }

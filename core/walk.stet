@@ -63,6 +63,7 @@ pub fn find(
 ) fails BadCount {
   spec job = Job { plan: Plan(root, subscribers, before, after), window, lines }
   proved require job.is_ready(), job.plan.scene.has(Part(root, 0))
+  proved require job.plan.lists_only_watchers(Part(root, 0), subscribers.route)
   claim succeeds or not job.plan.scene.is_acceptable()
   claim job.plan.scene.are_true(findings.notes, subscribers.list)
   claim if succeeds {
@@ -96,7 +97,7 @@ inline fn Walk.is_across_edge(self, node: Node, shift: Size) -> Bool {
 // Visits a part that's active in both blocks. The audience doesn't have the part's own singles yet.
 fn Walk.visit(edit self, node: Node, shift: Size, outer: Audience) fails BadCount {
   spec stop = (old self).stop(node, shift, outer)
-  proved require @can_visit(stop.part)
+  proved require @can_visit(stop)
   claim if succeeds {
     stop.is_done(@findings.notes) and @cursor.is_before(stop.part.end())
   }
@@ -110,7 +111,7 @@ fn Walk.visit(edit self, node: Node, shift: Size, outer: Audience) fails BadCoun
   }
 
   outer.with_singles(@singles.at(node, shift), audience => {
-    prove stop.is_joined_as(audience.singles)
+    proof stop.joins_right(audience.singles)
     match node.kind {
       :scalar(scalar) => @visit_scalar(node, scalar, shift, audience)
       :text | :bytes => @visit_string(node, shift, audience)
@@ -129,7 +130,7 @@ fn Walk.visit(edit self, node: Node, shift: Size, outer: Audience) fails BadCoun
 
 fn Walk.visit_array(edit self, node: Node, shift: Size, audience: Audience) {
   spec stop = (old self).stop(node, shift, audience)
-  proved require @can_visit(stop.part), node.kind is :array(_)
+  proved require @can_visit(stop), node.kind is :array(_)
   claim if succeeds { @has_visited(stop) }
 
   node.check_own_count(@after, shift)
@@ -167,17 +168,18 @@ inline fn Walk.switch_element(
   transition: Transition,
 ) {
   spec stop = (old self).stop(array, shift, audience)
-  proved require @scene().has(stop.part), array.kind is :array(_)
+  proved require @scene().has(stop.part), stop.is_right(), array.kind is :array(_)
   proved require @scene().switches(stop.part, index, transition.kind, transition.presence)
   claim if succeeds { has_switched(stop, @findings.notes, index, index + 1) }
 
   proof @scene().switch(stop.part, index, transition.kind, transition.presence)
+  proof stop.child_is_right(index)
   element = array.child(0)
   element_shift = array.child_shift(shift, index)
   prove identical(Part(element, element_shift), stop.part.child(index))
   if transition.presence is :after { element.check_all_counts(@after, element_shift) }
   audience.child(index).with_singles(@singles.at(element, element_shift), all => {
-    prove stop.child(index).is_joined_as(all.singles)
+    proof stop.child(index).joins_right(all.singles)
     @announce(element, element_shift, all.route.listeners, all.singles, transition)
     prove has_switched(stop, @findings.notes, index, index + 1)
   })
@@ -188,13 +190,14 @@ inline fn Walk.switch_element(
 
 fn Walk.visit_union(edit self, node: Node, shift: Size, audience: Audience) {
   spec stop = (old self).stop(node, shift, audience)
-  proved require @can_visit(stop.part), node.kind is :union(_)
+  proved require @can_visit(stop), node.kind is :union(_)
   claim if succeeds { @has_visited(stop) }
 
   if node.tag(@before, shift) == node.tag(@after, shift) {
     active = node.active(@after, shift)
     if active.start < active.end {
       proof @scene().enter(stop.part, active)
+      proof stop.child_is_right(active.start)
       alternative = node.children[active.start]
       reaches_window = alternative.offset + shift + alternative.size > @window.start
       if reaches_window or @starts_here(node, shift) {
@@ -220,7 +223,7 @@ fn Walk.visit_union(edit self, node: Node, shift: Size, audience: Audience) {
 
 fn Walk.visit_each(edit self, node: Node, shift: Size, audience: Audience, children: Span) {
   spec stop = (old self).stop(node, shift, audience)
-  proved require @can_visit_children(stop.part, children)
+  proved require @can_visit_children(stop, children)
   claim if succeeds { @has_visited_children(stop, children.start, children.end) }
 
   for index in children.start..children.end {
@@ -246,8 +249,8 @@ fn Walk.visit_each(edit self, node: Node, shift: Size, audience: Audience, child
 fn Walk.visit_children(edit self, node: Node, shift: Size, audience: Audience, active: Span) {
   spec stop = (old self).stop(node, shift, audience)
   spec part = stop.part
-  proved require @can_visit_children(part, active)
-    or (node.children.is_empty() and @can_visit(part) and active.end == 0)
+  proved require @can_visit_children(stop, active)
+    or (node.children.is_empty() and @can_visit(stop) and active.end == 0)
   proved require active.start == 0,
     active.end <= part.child_count(),
     node.kind is :record | :array(_)
@@ -315,7 +318,7 @@ fn Walk.visit_children(edit self, node: Node, shift: Size, audience: Audience, a
 fn Walk.visit_changed(edit self, node: Node, shift: Size, audience: Audience, children: Span) {
   spec stop = (old self).stop(node, shift, audience)
   spec part = stop.part
-  proved require @can_visit_children(part, children),
+  proved require @can_visit_children(stop, children),
     stop.can_seek(children),
     not node.has_bit_fields
   claim if succeeds { @has_visited_children(stop, children.start, children.end) }
@@ -370,7 +373,7 @@ fn Walk.visit_changed_records(
 ) {
   spec stop = (old self).stop(array, shift, audience)
   spec rows = Rows { stop, elements, shortcuts }
-  proved require rows.is_ready(), @can_visit_children(stop.part, elements)
+  proved require rows.is_ready(), @can_visit_children(stop, elements)
   claim if succeeds { @has_visited_children(stop, elements.start, elements.end) }
 
   record = array.children[0]
@@ -433,6 +436,7 @@ fn Walk.visit_changed_records(
         and (streak?.end else 0) <= offset {
       count = min(audience.route.same_until(index), elements.end) - index
       if count >= min_streak {
+        prove @job.plan.covers(listener, Part(field, record_shift))
         spec run = Run { rows, first: index, count, position, listener }
         streak = Streak(
           proof_only(run),
@@ -457,7 +461,7 @@ inline fn Walk.has_changed(self, control: Control, shift: Size) -> Bool {
 
 fn Walk.visit_scalar(edit self, node: Node, scalar: Scalar, shift: Size, audience: Audience) {
   spec stop = (old self).stop(node, shift, audience)
-  proved require @scene().has(stop.part), node.kind == :scalar(scalar)
+  proved require @scene().has(stop.part), stop.is_right(), node.kind == :scalar(scalar)
   claim stop.is_own_done(@findings.notes)
 
   if not @starts_here(node, shift) { return }
@@ -474,8 +478,10 @@ fn Walk.visit_scalar(edit self, node: Node, scalar: Scalar, shift: Size, audienc
         or @job.plan.has_told(one, stop.part, @findings.notes)
     }
 
+    invariant every one: Size { not listeners.has(one) or @job.plan.covers(one, stop.part) }
     decreases listeners.count()
 
+    prove @job.plan.covers(listener, stop.part)
     subscriber = @subscribers[listener]
     if subscriber.has_left { continue }
     var reported = old_bits
@@ -492,7 +498,7 @@ fn Walk.visit_scalar(edit self, node: Node, scalar: Scalar, shift: Size, audienc
 
 fn Walk.visit_string(edit self, node: Node, shift: Size, audience: Audience) {
   spec stop = (old self).stop(node, shift, audience)
-  proved require @scene().has(stop.part), node.kind is :text | :bytes
+  proved require @scene().has(stop.part), stop.is_right(), node.kind is :text | :bytes
   claim stop.is_own_done(@findings.notes)
 
   if not @starts_here(node, shift) { return }
@@ -515,6 +521,8 @@ fn Walk.announce(
   spec part = Part(node, shift)
   spec news = News.whole(transition.kind, transition.presence)
   proved require every subscriber in @subscribers { @scene().is_true(part, news, subscriber) }
+  proved require every listener in routed { @job.plan.covers(listener, part) }
+  proved require every single in singles { @job.plan.covers(single.listener, part) }
   claim every listener, subscriber in @subscribers {
     if (routed.has(listener) or lists(singles, listener)) and not subscriber.has_left {
       has_note(@findings.notes, Note { listener, part, news })
@@ -529,8 +537,10 @@ fn Walk.announce(
       }
     }
 
+    invariant every one: Size { not listeners.has(one) or @job.plan.covers(one, part) }
     decreases listeners.count()
 
+    prove @job.plan.covers(listener, part)
     if @subscribers[listener].has_left { continue }
     @findings.add_whole(listener, node, shift, transition.kind, transition.presence)
   }
@@ -539,6 +549,7 @@ fn Walk.announce(
 // Those who selected something further inside a part that comes or goes get just that.
 fn Walk.announce_inside(edit self, node: Node, shift: Size, route: Route, transition: Transition) {
   spec part = Part(node, shift)
+  proved require @job.plan.lists_only_watchers(part, route)
   proved require @scene().children_come_or_go(part, transition.kind, transition.presence)
 
   if node.children.is_empty() { return }
@@ -564,6 +575,7 @@ fn Walk.announce_inside(edit self, node: Node, shift: Size, route: Route, transi
     prove part.uses_child(@scene().block_with(transition.presence), index)
     prove identical(Part(child, child_shift), part.child(index))
     inner = route.child(index)
+    prove @job.plan.lists_only_watchers(part.child(index), inner)
     direct = if route.branches.is_empty() { [] } else { inner.direct_listeners[..] }
     @announce(child, child_shift, direct, @singles.at(child, child_shift), transition)
     proof @scene().go_inside(part.child(index), transition.kind, transition.presence)

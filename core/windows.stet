@@ -67,7 +67,9 @@ pub fn Windows.survey(edit self, root: Node, subscribers: Subscribers, before: [
   spec scene = Scene(root, before, after)
   require before.size == after.size == root.size
   proved require root.is_root(), scene.root.counts_fit(before)
-  proved require subscribers.are_all_served(), identical(subscribers.root, root)
+  proved require subscribers.are_all_served(),
+    subscribers.are_limited(),
+    identical(subscribers.root, root)
   claim succeeds == scene.is_acceptable()
   claim if succeeds { @has_compared(before, after) }
   claim if succeeds {
@@ -77,6 +79,7 @@ pub fn Windows.survey(edit self, root: Node, subscribers: Subscribers, before: [
   claim @end == max(root.active_end_in(before), root.active_end_in(after))
 
   spec plan = Plan(root, subscribers, before, after)
+  proof plan.starts_right(subscribers)
   end = max(root.active_end(before), root.active_end(after))
   size = @fixed_size else size_for(end)
   count = count_for(end, size)
@@ -119,6 +122,7 @@ inline fn Window.survey(
   require before.size == after.size, span.start <= span.end <= after.size
   require span.end - span.start <= changes.max_compared
   proved require plan.scene.has(plan.scene.root), root.is_root(), root.size == after.size
+  proved require plan.lists_only_watchers(plan.scene.root, subscribers.route)
   proved require subscribers.singles.is_sorted(), active_end >= plan.scene.old_end()
   claim @has_surveyed(plan, subscribers.route, span, active_end)
 
@@ -169,7 +173,12 @@ pub fn Windows.report(
     spec (earlier, so_far) = (events, subscribers)
     spec notes = window.findings.notes
     prove every note in notes { root.contains(note.part.node) } by {
-      scene.is_in_layout(note.part, note.news, (old subscribers).list[note.listener])
+      parts.selected_is_in(
+        scene.root,
+        root.size,
+        (old subscribers).list[note.listener].steps,
+        note.part,
+      )
     }
 
     window.findings.report(root, before, after, edit subscribers, edit events)

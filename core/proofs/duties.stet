@@ -5,9 +5,9 @@ import ../changes { ChangedLine, are_in_order, is_marked }
 import ../news { Note, Scene, has_note }
 import ../node { Node, Span }
 import ../parts { Part, picks, steps_from }
-import ../route { Route }
+import ../route { Route, steps_inside }
 import ../singles { Single, Singles, lists }
-import ../subscribers { Subscriber, Subscribers }
+import ../subscribers { Subscriber, Subscribers, routed_steps, steps_of }
 
 // To make the note, or if there's none, to refuse the block for a bad count.
 pub spec data Duty { byte: Int, note: Note? }
@@ -354,6 +354,140 @@ pub proof fn Plan.has_each_debt(
   }
 }
 
+// Whether the listener selected the part, and so all that's inside it.
+pub spec fn Plan.covers(self, listener: Int, part: Part) -> Bool {
+  opaque
+
+  decreases part.height()
+
+  @subscribers.get(listener) is some(subscriber)
+    and @scene.root.selects(subscriber.steps, part)
+    and every index in 0..part.child_count() { @covers(listener, part.child(index)) }
+}
+
+// Whether all that the indexes list for the part, or for any inside it, have selected it.
+pub spec fn Plan.lists_only_watchers(self, part: Part, route: Route) -> Bool {
+  opaque
+
+  decreases part.height()
+
+  (every listener in route.listeners { @covers(listener, part) })
+    and (every listener: Size {
+      not @singles.files(part, listener) or @covers(listener, part)
+    })
+    and every index in 0..part.child_count() {
+      @lists_only_watchers(part.child(index), route.for_child(index))
+    }
+}
+
+proof fn Plan.covers_selected(self, listener: Int, part: Part) {
+  decreases part.height()
+  require @subscribers.get(listener) is some(subscriber)
+    and @scene.root.selects(subscriber.steps, part)
+  claim @covers(listener, part)
+
+  prove every index in 0..part.child_count() { @covers(listener, part.child(index)) } by {
+    parts.selects_child(@scene.root, @subscribers[listener].steps, part, index)
+    @covers_selected(listener, part.child(index))
+  }
+}
+
+// Whether the route leads to the listener only from what these steps pick, which it has selected.
+spec fn Plan.is_limited(
+  self,
+  part: Part,
+  route: Route,
+  listener: Size,
+  steps: List<Span>?,
+) -> Bool {
+  route.limits(steps, listener)
+    and if steps is some(rest) {
+      @subscribers.get(listener) is some(subscriber) and every target: Part {
+        not part.selects(rest, target) or @scene.root.selects(subscriber.steps, target)
+      }
+    }
+}
+
+proof fn Plan.goes_on_right(self, part: Part, route: Route, remaining: [List<Span>?]) {
+  decreases part.height()
+
+  spec root = @scene.root
+
+  require root.is_in(root.end()),
+    @singles.has_only(root, steps_of(@subscribers)),
+    root.selects([], part)
+  require every listener: Size {
+    @is_limited(part, route, listener, remaining.get(listener) else none)
+  }
+
+  claim @lists_only_watchers(part, route)
+
+  parts.selected_is_in(root, root.end(), [], part)
+  prove every listener in route.listeners { @covers(listener, part) } by {
+    prove @is_limited(part, route, listener, remaining.get(listener) else none)
+    prove (remaining.get(listener) else none) is some(rest) and part.selects(rest, part)
+    @covers_selected(listener, part)
+  }
+
+  prove every listener: Size {
+    if @singles.files(part, listener) { @covers(listener, part) }
+  } by {
+    @singles.files_only_selected(root, steps_of(@subscribers), part, listener)
+    @covers_selected(listener, part)
+  }
+
+  prove every index in 0..part.child_count() {
+    @lists_only_watchers(part.child(index), route.for_child(index))
+  } by {
+    spec inside = remaining.map(steps => steps_inside(steps, index))
+    parts.selects_child(root, [], part, index)
+    prove every listener: Size {
+      @is_limited(
+        part.child(index),
+        route.for_child(index),
+        listener,
+        inside.get(listener) else none,
+      )
+    } by {
+      @stays_limited(part, route, listener, remaining.get(listener) else none, index)
+    }
+
+    @goes_on_right(part.child(index), route.for_child(index), inside)
+  }
+}
+
+proof fn Plan.stays_limited(
+  self,
+  part: Part,
+  route: Route,
+  listener: Size,
+  steps: List<Span>?,
+  index: Int,
+) {
+  require @is_limited(part, route, listener, steps), 0 <= index < part.child_count()
+  claim @is_limited(part.child(index), route.for_child(index), listener, steps_inside(steps, index))
+
+  route.limits_child(steps, listener, index)
+  if steps is some(rest) and picks(rest, index) {
+    prove every target: Part {
+      not part.child(index).selects(steps_from(rest, 1), target) or part.selects(rest, target)
+    }
+  }
+}
+
+pub proof fn Plan.starts_right(self, all: Subscribers) {
+  require identical(@subscribers, all.list), identical(@singles, all.singles), all.are_limited()
+  require identical(@scene.root, Part(all.root, 0)), all.root.is_root()
+  claim @lists_only_watchers(@scene.root, all.route)
+
+  spec remaining = range_list(0, all.list.size).map(listener => routed_steps(all.list, listener))
+  prove every listener: Size {
+    (remaining.get(listener) else none) == routed_steps(all.list, listener)
+  }
+
+  @goes_on_right(@scene.root, all.route, remaining)
+}
+
 // One walk's share of the plan.
 pub spec data Job { plan: Plan, window: Span, lines: List<ChangedLine> }
 
@@ -400,6 +534,35 @@ pub spec fn Stop.child(self, index: Int) -> Stop {
   require 0 <= index < @part.child_count()
 
   Stop { ..self, part: @part.child(index), route: @route.for_child(index) }
+}
+
+// Whether all who watch here, or further in, have selected what they watch.
+pub spec fn Stop.is_right(self) -> Bool {
+  @job.plan.lists_only_watchers(@part, @route)
+    and every single in @singles { @job.plan.covers(single.listener, @part) }
+}
+
+pub proof fn Stop.child_is_right(self, index: Int) {
+  require @is_right(), 0 <= index < @part.child_count()
+  claim @child(index).is_right()
+
+  prove every single in @singles { @job.plan.covers(single.listener, @part.child(index)) } by {
+    prove @job.plan.covers(single.listener, @part)
+  }
+}
+
+pub proof fn Stop.joins_right(self, all: [Single]) {
+  require @is_right(), @is_joined_as(all)
+  claim Stop { ..self, singles: all }.is_right()
+
+  prove every single in all { @job.plan.covers(single.listener, @part) } by {
+    spec duty = Duty {
+      byte: 0,
+      note: Note { listener: single.listener, part: @part, news: :number(0, 0) },
+    }
+
+    prove duty.is_for(all) and (duty.is_for(@singles) or @job.plan.has_single_at(@part, duty))
+  }
 }
 
 pub spec fn Stop.has_in_child(self, index: Int, duty: Duty) -> Bool {

@@ -77,31 +77,6 @@ pub proof fn Scene.go_inside(self, part: Part, kind: EventKind, presence: Presen
   }
 }
 
-pub proof fn Scene.is_in_layout(self, part: Part, news: News, subscriber: Subscriber) {
-  require @is_true(part, news, subscriber)
-  claim @root.node.contains(part.node)
-
-  if @keeps(part) {
-    parts.kept_is_in_layout(@root, @before, @after, part, part.node)
-  } else if news is :whole(_, presence) {
-    spec block = @block_with(presence)
-    prove every outer: Part {
-      if @keeps(outer)
-          and (any index in 0..outer.child_count() { outer.child(index).uses(block, part) }) {
-        @root.node.contains(part.node)
-      }
-    } by {
-      prove every index in 0..outer.child_count() {
-        if outer.child(index).uses(block, part) { outer.node.contains(part.node) }
-      } by {
-        parts.kept_is_in_layout(outer.child(index), block, block, part, part.node)
-      }
-
-      parts.kept_is_in_layout(@root, @before, @after, outer, part.node)
-    }
-  }
-}
-
 pub proof fn Scene.event_is_true(
   self,
   event: Event,
@@ -110,6 +85,7 @@ pub proof fn Scene.event_is_true(
   subscribers: [Subscriber],
 ) {
   require @is_true(note.part, note.news, subscriber), event.subscription == subscriber.id
+  require @root.selects(subscriber.steps, note.part)
   require tells(event, note.part, note.news, @before, @after)
   require any one in subscribers { identical(one, subscriber) }
   claim @is_true_event(event, subscribers)
@@ -130,14 +106,16 @@ pub proof fn Scene.event_ignores_inactive(
   prove every subscriber in subscribers {
     if event.subscription == subscriber.id
         and (any note: Note {
-          @is_true(note.part, note.news, subscriber)
+          @root.selects(subscriber.steps, note.part)
+            and @is_true(note.part, note.news, subscriber)
             and tells(event, note.part, note.news, @before, @after)
         }) {
       other.is_true_event(event, subscribers)
     }
   } by {
     prove every note: Note {
-      if @is_true(note.part, note.news, subscriber)
+      if @root.selects(subscriber.steps, note.part)
+          and @is_true(note.part, note.news, subscriber)
           and tells(event, note.part, note.news, @before, @after) {
         other.is_true_event(event, subscribers)
       }

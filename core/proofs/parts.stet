@@ -263,32 +263,6 @@ pub proof fn equal_bytes_are_same(part: Part, a: [u8], b: [u8], end: Int) {
   }
 }
 
-pub proof fn kept_is_in_layout(root: Part, a: [u8], b: [u8], part: Part, inner: Node) {
-  decreases root.height()
-  require root.keeps(a, b, part), part.node.contains(inner)
-  claim root.node.contains(inner)
-
-  prove every index in 0..root.child_count() {
-    if root.child(index).keeps(a, b, part) { root.node.contains(inner) }
-  } by {
-    kept_is_in_layout(root.child(index), a, b, part, inner)
-  }
-}
-
-pub proof fn kept_is_used(root: Part, a: [u8], b: [u8], part: Part) {
-  decreases root.height()
-  require root.keeps(a, b, part)
-  claim root.uses(a, part) and root.uses(b, part)
-
-  prove every index in 0..root.child_count() {
-    if root.child(index).keeps(a, b, part) {
-      root.child(index).uses(a, part) and root.child(index).uses(b, part)
-    }
-  } by {
-    kept_is_used(root.child(index), a, b, part)
-  }
-}
-
 // Where the children before this one end.
 pub spec fn Part.edge(self, index: Int) -> Int {
   last = min(index, @child_count()) - 1

@@ -18,6 +18,7 @@ pub spec fn Rows.is_ready(self) -> Bool {
     and @elements.start < @elements.end <= capacity
     and identical(array.node.children[0].shortcuts, some(@shortcuts))
     and @stop.can_seek(@elements)
+    and @stop.is_right()
 }
 
 pub spec fn Rows.node(self) -> Node { @stop.part.node.children.first() else @stop.part.node }
@@ -117,11 +118,19 @@ pub proof fn Rows.locate(self, at: Int) {
     <= @edge(index) + @node().size
     <= @end()
   claim @shortcuts.describe(@node()) and @stop.scene().has(@record(index).part)
-  claim if @unit(index, at) is some(unit) { @stop.scene().has(unit.part) }
+  claim if @unit(index, at) is some(unit) { @stop.scene().has(unit.part) and unit.is_right() }
+  claim @record(index).is_right()
 
   prove @elements.start <= index < @elements.end
     and @edge(index) <= at < @edge(index) + @node().size
   @has_record(index)
+  @stop.child_is_right(index)
+  prove every position in 0..@node().children.size {
+    @record(index).child(position).is_right()
+  } by {
+    @record(index).child_is_right(position)
+  }
+
   @stop.scene().enter(@record(index).part, Span { start: 0, end: @node().children.size })
 }
 
@@ -292,6 +301,7 @@ pub proof fn Run.locate(self, at: Int) {
   spec (index, stride) = (@rows.index_of(at), @rows.node().size)
   spec (k, field) = (index - @first, @field(index - @first))
   claim field.start() == @rows.edge(index) + field.node.offset - @rows.node().offset
+  claim @plan().covers(@listener, field)
   claim stride > 0 and k == (at - @rows.edge(@first)) / stride and 0 <= k < @count
   claim @rows.edge(index)
     == @rows.edge(@first) + k * stride
@@ -307,6 +317,8 @@ pub proof fn Run.locate(self, at: Int) {
 
   prove @rows.start() <= @rows.edge(@first) and @rows.edge(@first + @count) <= @rows.end()
   @rows.locate(at)
+  @rows.record(index).child_is_right(@position)
+  prove @rows.record(index).child(@position).route.listeners == [@listener]
   @plan().scene.enter(@rows.record(index).part, Span { start: @position, end: @position + 1 })
   prove @plan().scene.has(@rows.record(index).part.child(@position))
 }

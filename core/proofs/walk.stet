@@ -9,14 +9,18 @@ spec fn Walk.stop(self, node: Node, shift: Size, audience: Audience) -> Stop {
 }
 
 // The part is active in both blocks, and no change inside it has been passed.
-spec fn Walk.can_visit(self, part: Part) -> Bool {
+spec fn Walk.can_visit(self, stop: Stop) -> Bool {
+  part = stop.part
   @scene().has(part)
+    and stop.is_right()
     and @cursor.is_before(if part.node.children.is_empty() { part.end() } else { part.start() })
 }
 
-spec fn Walk.can_visit_children(self, part: Part, children: Span) -> Bool {
+spec fn Walk.can_visit_children(self, stop: Stop, children: Span) -> Bool {
+  part = stop.part
   part.node.kind is :record | :array(_)
     and @scene().has_children(part, children)
+    and stop.is_right()
     and @cursor.is_before(part.edge(children.start))
 }
 
@@ -51,7 +55,8 @@ spec fn has_switched(stop: Stop, notes: [Note], start: Int, end: Int) -> Bool {
 
 proof fn enter_child(stop: Stop, children: Span, index: Int) {
   require stop.scene().has_children(stop.part, children), children.start <= index < children.end
-  require stop.part.node.kind is :record | :array(_)
+  require stop.part.node.kind is :record | :array(_), stop.is_right()
+  claim index < stop.part.child_count() and stop.child(index).is_right()
   claim stop.scene().keeps_child(stop.part, index) and stop.scene().has(stop.part.child(index))
   claim stop.part.edge(index + 1) == stop.part.child(index).end()
     and stop.part.edge(index) <= stop.part.edge(index + 1)
@@ -60,6 +65,7 @@ proof fn enter_child(stop: Stop, children: Span, index: Int) {
 
   prove stop.part.uses_child(stop.scene().after, index)
 
+  stop.child_is_right(index)
   parts.edges_rise(stop.part, index, index)
   parts.edges_rise(stop.part, index, index + 1)
 }
