@@ -5,9 +5,9 @@ pub module
 import ./core/baseline { Baseline }
 import ./core/event
 import ./core/layout
-import ./core/news { Scene }
+import ./core/news { Scene, is_followed }
 import ./core/node { Node, compile }
-import ./core/parts { Part, equal_bytes_are_same, same_counts_fit, same_is_mutual }
+import ./core/parts { Part, equal_bytes_are_same, same_counts_fit, same_is_mutual, same_keeps }
 import ./core/path
 import ./core/scalar
 import ./core/selector as selectors
@@ -117,6 +117,26 @@ pub fn Watcher.subscribe(edit self, selector: Str, threshold: F64 = 0.0) -> Subs
       and identical(@subscribers.list, (old self).subscribers.list + [added])
   }
 
+  // Its threshold is first measured from the values of the last block.
+  claim if succeeds and threshold > 0.0 {
+    @subscribers.list.last() is some(added) and added.filter is some(own) and every number: Part {
+      if number.node.kind is :scalar(scalar)
+          and Part(@root, 0).selects(added.steps, number)
+          and Part(@root, 0).uses(@accepted, number) {
+        own.baseline.bits_at(scalar, number.start()) == number.bits_in(@accepted)
+      }
+    }
+  }
+
+  proof same_is_mutual(Part(@root, 0), @block, @accepted)
+  prove every number: Part {
+    if Part(@root, 0).uses(@accepted, number) {
+      number.bits_in(@accepted) == number.bits_in(@block)
+    }
+  } by {
+    same_keeps(Part(@root, 0), @accepted, @block, @accepted, number)
+  }
+
   steps = selectors.resolve(@root, selector)
   filter = Threshold.of(threshold)
     .map(checked => Box.of(Filter { threshold: checked, baseline: Baseline(@root, steps, @block) }))
@@ -171,11 +191,14 @@ pub fn Watcher.update(edit self, block: [u8]) -> List<Event> fails WrongSize | B
   // Changes in padding and inactive storage give no event.
   claim if succeeds and scene.root.is_same(old @accepted, block) { result.is_empty() }
 
-  // A subscriber who gets no event keeps its last reported values, so slow drift adds up.
+  // A threshold's last reported values become those that the events gave, and no others move.
   claim if succeeds {
-    every subscriber in subscribers {
-      (any event in result { event.subscription == subscriber.id })
-        or any kept in @subscribers.current() { identical(kept, subscriber) }
+    every event in result { scene.is_remembered(event, @subscribers.current()) }
+  }
+
+  claim if succeeds {
+    every was in subscribers {
+      any now in @subscribers.current() { is_followed(scene.root, result, was, now) }
     }
   }
 

@@ -141,28 +141,6 @@ fn Findings.next_finding(
   }
 }
 
-// Whether there's an event for each note, in the same order.
-pub spec fn tell_all(
-  events: [Event],
-  notes: [Note],
-  subscribers: Subscribers,
-  before: [u8],
-  after: [u8],
-) -> Bool {
-  events.size == notes.size and every k, note in notes {
-    subscribers.list.get(note.listener) is some(subscriber)
-      and events[k].subscription == subscriber.id
-      and tells(events[k], note.part, note.news, before, after)
-  }
-}
-
-// Whether nothing has changed but the baselines of those who have one of the notes.
-pub spec fn moves_only(notes: [Note], was: Subscribers, now: Subscribers) -> Bool {
-  now.has_same_terms(was) and every listener, subscriber in now.list {
-    identical(subscriber, was.list[listener]) or any note in notes { note.listener == listener }
-  }
-}
-
 // Adds the events, and notes in each baseline what its subscriber has now been told.
 pub fn Findings.report(
   self,
@@ -172,11 +150,13 @@ pub fn Findings.report(
   edit subscribers: Subscribers,
   edit events: List<Event>,
 ) {
-  proved require root.is_linked(), every note in @notes { root.contains(note.part.node) }
-  spec start = old events.size
-  claim start <= events.size and identical(events[..start], old events)
-  claim tell_all(events[start..], @notes, old subscribers, before, after)
-  claim moves_only(@notes, old subscribers, subscribers)
+  proved require root.is_linked()
+  proved require every note in @notes {
+    root.contains(note.part.node) and can_tell(note, subscribers, before, after)
+  }
+
+  claim have_grown(events, old events, @notes, old subscribers, before, after)
+  claim subscribers.has_noted(old subscribers, @notes, after)
 
   prove every other: Node {
     if root.contains(other) and other.id == root.id { identical(root, other) }
@@ -188,15 +168,18 @@ pub fn Findings.report(
   for i, finding in @list {
     spec done = @notes[..first_note_of(@list, @notes, i)]
 
-    invariant start <= events.size and identical(events[..start], old events)
-    invariant tell_all(events[start..], done, old subscribers, before, after)
-    invariant moves_only(@notes, old subscribers, subscribers)
+    invariant have_grown(events, old events, done, old subscribers, before, after)
+    invariant subscribers.has_noted(old subscribers, done, after)
     invariant node.is_the_one_in(root)
 
-    if node.id != finding.node { node = root.descendant(finding.node) }
     moves = @moves[finding.first_move..@list.get(i + 1)?.first_move else @moves.size]
     spec notes = @notes[finding.first_note..first_note_of(@list, @notes, i + 1)]
+    prove finding.stands_for(moves, 0, notes[0]) and root.contains(notes[0].part.node)
+    if node.id != finding.node { node = root.descendant(finding.node) }
+    spec so_far = subscribers
     finding.report(node, moves, proof_only(notes), before, after, edit subscribers, edit events)
+    proof subscribers.notes_add_up(old subscribers, so_far, done, notes, after)
+    prove identical(done + notes, @notes[..first_note_of(@list, @notes, i + 1)])
   }
 }
 
@@ -210,47 +193,84 @@ inline fn Finding.report(
   edit subscribers: Subscribers,
   edit events: List<Event>,
 ) {
-  proved require @covers(moves, notes), every note in notes { identical(note.part.node, node) }
-  spec start = old events.size
-  claim start <= events.size and identical(events[..start], old events)
-  claim tell_all(events[start..], notes, old subscribers, before, after)
-  claim moves_only(notes, old subscribers, subscribers)
+  proved require @can_report(node, moves, notes, subscribers, before, after)
+  claim have_grown(events, old events, notes, old subscribers, before, after)
+  claim subscribers.has_noted(old subscribers, notes, after)
 
-  subscription = subscribers.list[@listener].id
-  prove @stands_for(moves, 0, notes[0])
-  match @subject {
-    :numbers(_) => {
-      :scalar(general) = node.kind else never
-      general.specialize(
-        scalar => for k in 0..moves.size / moves_each(needs_two_moves(scalar)) {
-          invariant start <= events.size and identical(events[..start], old events)
-          invariant tell_all(events[start..], notes[..k], old subscribers, before, after)
-          invariant moves_only(notes, old subscribers, subscribers)
-
-          prove @stands_for(moves, k, notes[k])
-          (distance, reported, current) = move_at(moves, k, needs_two_moves(scalar))
-          subscribers.note_number(@listener, scalar, node.offset + @shift + distance, current)
-          events.prefetch(events.size + 16)
-          events.push(Event {
-            subscription,
-            kind: :changed,
-            path: node.path(@shift + distance),
-            old_value: scalar.decode(reported),
-            new_value: scalar.decode(current),
-          })
-        }
+  prove @stands_for(moves, 0, notes[0]) and can_tell(notes[0], subscribers, before, after)
+  :whole(kind, presence) = @subject else {
+    :scalar(general) = node.kind else never
+    general.specialize(
+      scalar => @report_numbers(
+        node,
+        scalar,
+        moves,
+        notes,
+        before,
+        after,
+        edit subscribers,
+        edit events,
       )
-    }
-    :whole(kind, presence) => {
-      subscribers.note_part(@listener, node, @shift, after)
-      events.push(Event {
-        subscription,
-        kind,
-        path: node.path(@shift),
-        old_value: if presence is :after { :inactive } else { node.decode(before, @shift) },
-        new_value: if presence is :before { :inactive } else { node.decode(after, @shift) },
-      })
-    }
+    )
+    return
+  }
+
+  prove @stands_for(moves, notes.size - 1, notes[notes.size - 1]) and identical(notes, [notes[0]])
+  subscribers.note_part(@listener, node, @shift, after, proof_only(notes[0]))
+  events.push(Event {
+    subscription: subscribers.list[@listener].id,
+    kind,
+    path: node.path(@shift),
+    old_value: if presence is :after { :inactive } else { node.decode(before, @shift) },
+    new_value: if presence is :before { :inactive } else { node.decode(after, @shift) },
+  })
+}
+
+inline fn Finding.report_numbers(
+  self,
+  node: Node,
+  scalar: Scalar,
+  moves: [Move],
+  notes: ProofOnly<List<Note>>,
+  before: [u8],
+  after: [u8],
+  edit subscribers: Subscribers,
+  edit events: List<Event>,
+) {
+  proved require @can_report(node, moves, notes, subscribers, before, after)
+  proved require @subject is :numbers(_), node.kind == :scalar(scalar)
+  claim have_grown(events, old events, notes, old subscribers, before, after)
+  claim subscribers.has_noted(old subscribers, notes, after)
+
+  prove @stands_for(moves, 0, notes[0]) and can_tell(notes[0], subscribers, before, after)
+  subscription = subscribers.list[@listener].id
+  is_wide = needs_two_moves(scalar)
+  for k in 0..moves.size / moves_each(is_wide) {
+    invariant have_grown(events, old events, notes[..k], old subscribers, before, after)
+    invariant subscribers.has_noted(old subscribers, notes[..k], after)
+
+    prove @stands_for(moves, k, notes[k]) and can_tell(notes[k], subscribers, before, after)
+    spec so_far = subscribers
+    (distance, reported, current) = move_at(moves, k, is_wide)
+    offset = node.offset + @shift + distance
+    subscribers.note_number(
+      @listener,
+      scalar,
+      offset,
+      current,
+      proof_only(notes[k]),
+      proof_only(after),
+    )
+    proof subscribers.notes_add_up(old subscribers, so_far, notes[..k], [notes[k]], after)
+    prove identical(notes[..k] + [notes[k]], notes[..k + 1])
+    events.prefetch(events.size + 16)
+    events.push(Event {
+      subscription,
+      kind: :changed,
+      path: node.path(@shift + distance),
+      old_value: scalar.decode(reported),
+      new_value: scalar.decode(current),
+    })
   }
 }
 

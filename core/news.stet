@@ -6,7 +6,7 @@ import ./event { Event, EventKind }
 import ./node { Node, Span }
 import ./parts { Part, picks, steps_from }
 import ./scalar { Scalar }
-import ./subscribers { Subscriber }
+import ./subscribers { Subscriber, Subscribers }
 
 // The blocks in which a part is active.
 pub type Presence = before | after | both
@@ -213,6 +213,44 @@ pub spec fn Scene.is_true_event(self, event: Event, subscribers: [Subscriber]) -
       @root.selects(subscriber.steps, note.part)
         and @is_true(note.part, note.news, subscriber)
         and tells(event, note.part, note.news, @before, @after)
+    }
+  }
+}
+
+// Whether the subscription is the same, and so is its last reported value for each number that
+// shares no byte with one of its events.
+pub spec fn is_followed(root: Part, events: [Event], was: Subscriber, now: Subscriber) -> Bool {
+  opaque
+
+  if not now.has_terms_of(was) { return false }
+  if every event in events { event.subscription != was.id } { return identical(now, was) }
+  old_values = was.filter?.baseline else return true
+  new_values = now.filter?.baseline else return false
+  every number: Part {
+    if number.node.kind is :scalar(scalar) and root.selects(was.steps, number) {
+      new_values.bits_at(scalar, number.start()) == old_values.bits_at(scalar, number.start())
+        or any part: Part {
+          part.overlaps(number.start(), scalar.size) and is_named(root, events, was, part)
+        }
+    }
+  }
+}
+
+pub spec fn is_named(root: Part, events: [Event], subscriber: Subscriber, part: Part) -> Bool {
+  root.selects(subscriber.steps, part) and any event in events {
+    event.subscription == subscriber.id and part.has_path(event.path)
+  }
+}
+
+// Whether the event's subscriber now has the new block's values in the event's part.
+pub spec fn Scene.is_remembered(self, event: Event, subscribers: [Subscriber]) -> Bool {
+  opaque
+
+  any subscriber in subscribers {
+    event.subscription == subscriber.id and any part: Part {
+      @root.selects(subscriber.steps, part)
+        and part.has_path(event.path)
+        and if subscriber.filter is some(filter) { filter.baseline.has(@after, part) }
     }
   }
 }

@@ -18,6 +18,10 @@ pub spec fn Part.has_path(self, path: FieldPath) -> Bool {
   is_instance(path, @node.template, @shift)
 }
 
+pub spec fn Part.overlaps(self, offset: Int, size: Int) -> Bool {
+  @start() < offset + size and offset < @end()
+}
+
 pub spec fn Part.child_count(self) -> Int {
   if @node.kind is :array(capacity) { capacity } else { @node.children.size }
 }

@@ -46,7 +46,8 @@ spec fn has_terms(run: Run, scalar: Scalar, threshold: Threshold?, baseline: Col
     and identical(threshold, filter?.threshold)
     and if filter is some(own) {
       every k in 0..run.count {
-        baseline.bits_at(scalar, k) == own.baseline.bits_at(scalar, run.field(k).start())
+        baseline.reaches(scalar, k)
+          and baseline.bits_at(scalar, k) == own.baseline.bits_at(scalar, run.field(k).start())
       }
     }
 }
@@ -68,22 +69,28 @@ pub fn Streak.new(
   proved require run.is_ready(),
     run.is_of(record, shortcuts, field, scalar),
     run.listener == listener
-  proved require listener < subscribers.size
-  proved require start == run.rows.edge(run.first), count == run.count
+  proved require start == run.rows.edge(run.first), count == run.count > 0
   proved require identical(run.plan().subscribers, subscribers),
     identical(run.plan().singles, singles)
   claim if result is some(streak) { identical(streak.run, run) }
+
+  prove every k in 0..count {
+    run.field(k).start() == start + field.offset - record.offset + k * record.size
+      and run.plan().covers(listener, run.field(k))
+  } by {
+    run.has_field(k)
+  }
+
+  proof run.has_field(0)
+  proof run.has_field(count - 1)
 
   subscriber = subscribers[listener]
   if subscriber.has_left { return none }
   var threshold: Threshold? = none, baseline = Column.empty()
   if subscriber.filter is some(filter) and not field.is_control {
     threshold = filter.threshold
-    baseline = try filter.baseline.column(start + field.offset - record.offset, record.size, count)
-  }
-
-  prove every k in 0..count {
-    run.field(k).start() == start + field.offset - record.offset + k * record.size
+    baseline =
+      try filter.baseline.column(scalar, start + field.offset - record.offset, record.size, count)
   }
 
   Streak {

@@ -1,7 +1,10 @@
 // A watcher's subscribers, and the indexes that say who watches each part.
 
+part proofs/subscribers
+
 import ./baseline { Baseline }
-import ./event { Event, Subscription }
+import ./event { Subscription }
+import ./news { Note, has_note }
 import ./node { Node, Span }
 import ./parts { Part, are_steps_of }
 import ./route as routes { Route, Selection }
@@ -35,6 +38,11 @@ pub type Subscribers {
   pub readonly root: ProofOnly<Node>,
 }
   claim every subscriber in @list { subscriber.steps.size <= Size.max_items() }
+  claim every subscriber in @list {
+    if subscriber.filter is some(filter) {
+      filter.baseline.covers_all(Part(@root, 0), subscriber.steps)
+    }
+  }
   // Nobody is lost from the indexes.
   claim every listener, subscriber in @list {
     subscriber.has_left
@@ -99,6 +107,7 @@ pub fn Subscribers.add(
   take filter: Box<Filter>?,
 ) -> Subscription {
   proved require identical(root, @root), are_steps_of(root, steps)
+  proved require if filter is some(own) { own.baseline.covers_all(Part(root, 0), steps) }
   claim @list.size == (old @list).size + 1 and identical(@list[..@list.size - 1], old @list)
   claim @list.last() is some(added)
     and added.id == result
@@ -269,38 +278,30 @@ spec fn are_sources(sources: [Size], list: [Subscriber], positions: [Size?]) -> 
     }
 }
 
-// Whether they're the same subscribers, with the same thresholds.
-pub spec fn Subscribers.has_same_terms(self, other: Subscribers) -> Bool {
-  @list.size == other.list.size and every i, subscriber in @list {
-    subscriber.id == other.list[i].id
-      and subscriber.has_left == other.list[i].has_left
-      and identical(subscriber.filter?.threshold, other.list[i].filter?.threshold)
-  }
-}
-
-// Whether only those who have one of the events have new last reported values.
-pub spec fn Subscribers.follows(self, earlier: Subscribers, events: [Event]) -> Bool {
-  @has_same_terms(earlier) and every i, subscriber in earlier.list {
-    identical(@list[i], subscriber) or any event in events { event.subscription == subscriber.id }
-  }
-}
-
 // Notes that a subscriber has been told this number, so that its threshold is measured from there.
 pub inline fn Subscribers.note_number(
   edit self,
   listener: Size,
   scalar: Scalar,
-  offset: Int,
+  offset: Size,
   bits: u64,
+  note: ProofOnly<Note>,
+  block: ProofOnly<List<u8>>,
 ) {
-  claim if @list[listener].filter is some(filter) {
-    filter.baseline.bits_at(scalar, offset) == bits
+  proved require @can_note(note, block),
+    note.listener == listener,
+    note.part.node.kind == :scalar(scalar)
+  proved require offset == note.part.start(),
+    bits == note.part.bits_in(block),
+    scalar.can_hold(bits)
+  claim @has_noted(old self, [note], block)
+
+  if edit @list[listener].filter is some(filter) {
+    filter.baseline.store(scalar, offset, bits, proof_only(note.part), block)
   }
 
-  claim @has_same_terms(old self)
-  claim every i in 0..@list.size { i == listener or identical(@list[i], (old @list)[i]) }
-
-  if edit @list[listener].filter is some(filter) { filter.baseline.store(scalar, offset, bits) }
+  prove steps_of(@list) == steps_of(old @list)
+  prove every one: Size { routed_steps(@list, one) == routed_steps(old @list, one) }
 }
 
 // The same for the whole of a part, with the value that it has in this block.
@@ -310,9 +311,14 @@ pub inline fn Subscribers.note_part(
   node: Node,
   shift: Size,
   block: [u8],
+  note: ProofOnly<Note>,
 ) {
-  claim @has_same_terms(old self)
-  claim every i in 0..@list.size { i == listener or identical(@list[i], (old @list)[i]) }
+  proved require @can_note(note, block),
+    note.listener == listener,
+    identical(note.part, Part(node, shift))
+  claim @has_noted(old self, [note], block)
 
   if edit @list[listener].filter is some(filter) { filter.baseline.record(node, shift, block) }
+  prove steps_of(@list) == steps_of(old @list)
+  prove every one: Size { routed_steps(@list, one) == routed_steps(old @list, one) }
 }

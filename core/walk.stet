@@ -436,7 +436,6 @@ fn Walk.visit_changed_records(
         and (streak?.end else 0) <= offset {
       count = min(audience.route.same_until(index), elements.end) - index
       if count >= min_streak {
-        prove @job.plan.covers(listener, Part(field, record_shift))
         spec run = Run { rows, first: index, count, position, listener }
         streak = Streak(
           proof_only(run),

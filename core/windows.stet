@@ -9,13 +9,13 @@ must only panic explicitly
 import parallel
 import ./changes { LineNumber, list_changes }
 import ./event { Event }
-import ./findings { Findings, moves_only, tell_all }
-import ./news { News, Note, Scene, has_note }
+import ./findings { Findings, can_tell, tell_all }
+import ./news { News, Note, Scene, has_all, has_note, is_followed, is_named }
 import ./node { BadCount, Node, Span }
 import ./parts { Part, are_equal }
 import ./proofs/duties { Duty, Plan }
 import ./route { Route }
-import ./subscribers { Subscribers }
+import ./subscribers { Subscriber, Subscribers }
 import ./walk
 
 // A block up to this size is one window, since waking other cores would cost more than it saves.
@@ -123,7 +123,7 @@ inline fn Window.survey(
   require span.end - span.start <= changes.max_compared
   proved require plan.scene.has(plan.scene.root), root.is_root(), root.size == after.size
   proved require plan.lists_only_watchers(plan.scene.root, subscribers.route)
-  proved require subscribers.singles.is_sorted(), active_end >= plan.scene.old_end()
+  proved require plan.is_ready(), active_end >= plan.scene.old_end()
   claim @has_surveyed(plan, subscribers.route, span, active_end)
 
   @refusal = none
@@ -152,49 +152,35 @@ pub fn Windows.report(
   after: [u8],
 ) -> List<Event> {
   spec scene = Scene(root, before, after)
-  proved require root.is_root(), @has_only_truths(scene, subscribers)
-  claim every event in result { scene.is_true_event(event, (old subscribers).current()) }
-  claim subscribers.follows(old subscribers, result)
-  claim if @has_all_owed(scene, old subscribers) {
-    scene.pays_all(result, (old subscribers).current())
-  }
+  proved require scene.has(scene.root), scene.is_acceptable(), identical(subscribers.root, root)
+  proved require @has_only_truths(scene, subscribers), @has_all_owed(scene, subscribers)
+  claim scene.is_reported(result, old subscribers, subscribers)
 
   var events = List<Event>()
   count = @list.sum(window => i128(window.findings.event_count))
   events.reserve_exact(Size.of(count) else panic("the findings fit in memory"))
+  spec var told = List<Note>()
   for done, window in @list {
-    invariant every event in events { scene.is_true_event(event, (old subscribers).current()) }
-    invariant every earlier in @list[..done] {
-      scene.are_told(earlier.findings.notes, events, (old subscribers).list)
-    }
+    invariant every earlier in @list[..done] { has_all(told, earlier.findings.notes) }
+    invariant scene.are_true(told, (old subscribers).list)
+      and tell_all(events, told, old subscribers, before, after)
+    invariant subscribers.has_noted(old subscribers, told, after)
 
-    invariant subscribers.follows(old subscribers, events)
-
-    spec (earlier, so_far) = (events, subscribers)
-    spec notes = window.findings.notes
-    prove every note in notes { root.contains(note.part.node) } by {
-      parts.selected_is_in(
-        scene.root,
-        root.size,
-        (old subscribers).list[note.listener].steps,
-        note.part,
-      )
+    spec (earlier, so_far, notes) = (events, subscribers, window.findings.notes)
+    prove every note in notes {
+      root.contains(note.part.node) and can_tell(note, subscribers, before, after)
+    } by {
+      can_be_told(scene, note, old subscribers)
     }
 
     window.findings.report(root, before, after, edit subscribers, edit events)
-    proof add_events(
-      scene,
-      notes,
-      earlier,
-      events[earlier.size..],
-      old subscribers,
-      so_far,
-      subscribers,
-    )
+    proof subscribers.notes_add_up(old subscribers, so_far, told, notes, after)
+    proof add_events(scene, told, notes, earlier, events[earlier.size..], old subscribers, so_far)
     prove identical(events, earlier + events[earlier.size..])
+    spec told = told + notes
   }
 
-  proof @pay_all(scene, old subscribers, events)
+  proof @report_all(scene, told, events, old subscribers, subscribers)
   events
 }
 

@@ -19,6 +19,14 @@ pub spec fn Duty.is_for(self, singles: [Single]) -> Bool {
 // What all the walks of one update have in common.
 pub spec data Plan { scene: Scene, subscribers: List<Subscriber>, singles: Singles }
 
+pub spec fn Plan.is_ready(self) -> Bool {
+  @singles.is_sorted() and every subscriber in @subscribers {
+    if subscriber.filter is some(filter) {
+      filter.baseline.covers_all(@scene.root, subscriber.steps)
+    }
+  }
+}
+
 pub spec fn Plan.has_single_at(self, part: Part, duty: Duty) -> Bool {
   duty.note is some(note) and 0 <= note.listener <= 1 << 56 and @singles.files(part, note.listener)
 }
@@ -493,7 +501,7 @@ pub spec data Job { plan: Plan, window: Span, lines: List<ChangedLine> }
 
 pub spec fn Job.is_ready(self) -> Bool {
   scene = @plan.scene
-  @plan.singles.is_sorted()
+  @plan.is_ready()
     and are_in_order(@lines)
     and every at in @window.start..min(@window.end, scene.old_end()) {
       scene.before.get(at) == scene.after.get(at) or is_marked(@lines, at)

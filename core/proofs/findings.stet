@@ -126,3 +126,56 @@ proof fn one_more_move(list: [Finding], moves: [Move], notes: [Note], added: [Mo
   prove identical((notes + [note])[last.first_note..], own_notes + [note])
   earlier_ones_stay(list, moves, notes, added, note)
 }
+
+// Whether there's an event for each note, in the same order.
+pub spec fn tell_all(
+  events: [Event],
+  notes: [Note],
+  subscribers: Subscribers,
+  before: [u8],
+  after: [u8],
+) -> Bool {
+  events.size == notes.size and every k, note in notes {
+    subscribers.list.get(note.listener) is some(subscriber)
+      and events[k].subscription == subscriber.id
+      and tells(events[k], note.part, note.news, before, after)
+  }
+}
+
+// Whether the note's part can be read in the blocks that it's active in, and noted for its
+// listener.
+pub spec fn can_tell(note: Note, subscribers: Subscribers, before: [u8], after: [u8]) -> Bool {
+  before.size == after.size and subscribers.can_note(note, after) and match note.news {
+    :number(_, current) => current == note.part.bits_in(after)
+    :whole(_, presence) => (presence is :after or note.part.counts_fit(before))
+      and (presence is :before or note.part.counts_fit(after))
+  }
+}
+
+// Whether those are what has been added to the earlier events.
+pub spec fn have_grown(
+  events: [Event],
+  earlier: [Event],
+  notes: [Note],
+  subscribers: Subscribers,
+  before: [u8],
+  after: [u8],
+) -> Bool {
+  earlier.size <= events.size
+    and identical(events[..earlier.size], earlier)
+    and tell_all(events[earlier.size..], notes, subscribers, before, after)
+}
+
+spec fn Finding.can_report(
+  self,
+  node: Node,
+  moves: [Move],
+  notes: [Note],
+  subscribers: Subscribers,
+  before: [u8],
+  after: [u8],
+) -> Bool {
+  @covers(moves, notes) and every note in notes {
+    identical(note.part.node, node) and can_tell(note, subscribers, before, after)
+  }
+}

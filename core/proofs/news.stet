@@ -191,15 +191,41 @@ pub proof fn Scene.same_blocks_give_no_event(self, event: Event, subscribers: [S
   }
 }
 
-pub spec fn Scene.are_told(
-  self,
-  notes: [Note],
-  events: [Event],
-  subscribers: [Subscriber],
-) -> Bool {
-  every note in notes {
-    subscribers.get(note.listener) is some(subscriber)
-      and @is_told(events, subscriber, note.part, note.news)
+// Whether the events are just those that were due, and the subscribers have moved on with them.
+pub spec fn Scene.is_reported(self, events: [Event], was: Subscribers, now: Subscribers) -> Bool {
+  identical(now.root, was.root)
+    and @pays_all(events, was.current())
+    and (every event in events {
+      @is_true_event(event, was.current()) and @is_remembered(event, now.current())
+    })
+    and every subscriber in was.current() {
+      any kept in now.current() { is_followed(@root, events, subscriber, kept) }
+    }
+}
+
+pub proof fn Scene.counts_fit_where_true(self, part: Part, news: News, subscriber: Subscriber) {
+  require @root.counts_fit(@before), @root.counts_fit(@after), @is_true(part, news, subscriber)
+  claim if news is :whole(_, presence) {
+    (presence is :after or part.counts_fit(@before))
+      and (presence is :before or part.counts_fit(@after))
+  }
+
+  if @keeps(part) {
+    parts.kept_counts_fit(@root, @before, @after, part)
+  } else if news is :whole(kind, presence) {
+    spec block = @block_with(presence)
+    prove every outer: Part {
+      every index in 0..outer.child_count() {
+        if @keeps(outer)
+            and @switches(outer, index, kind, presence)
+            and outer.child(index).uses(block, part) {
+          part.counts_fit(block)
+        }
+      }
+    } by {
+      parts.kept_counts_fit(@root, @before, @after, outer)
+      parts.kept_counts_fit(outer.child(index), block, block, part)
+    }
   }
 }
 

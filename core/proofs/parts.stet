@@ -98,6 +98,22 @@ pub proof fn same_counts_fit(part: Part, a: [u8], b: [u8]) {
   }
 }
 
+pub proof fn kept_counts_fit(root: Part, a: [u8], b: [u8], part: Part) {
+  decreases root.height()
+  require root.keeps(a, b, part), root.counts_fit(a), root.counts_fit(b)
+  claim part.counts_fit(a) and part.counts_fit(b)
+
+  prove every index in 0..root.child_count() {
+    if root.uses_child(a, index)
+        and root.uses_child(b, index)
+        and root.child(index).keeps(a, b, part) {
+      part.counts_fit(a) and part.counts_fit(b)
+    }
+  } by {
+    kept_counts_fit(root.child(index), a, b, part)
+  }
+}
+
 // Where a part and its controls are.
 
 // What's left of a shift once the indexes of these arrays are taken out.

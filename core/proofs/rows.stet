@@ -340,3 +340,14 @@ pub proof fn Run.finish_field(self, at: Int, notes: [Note]) {
   stop.has_no_single()
   stop.finish_scalar(@listener, notes)
 }
+
+pub proof fn Run.has_field(self, k: Int) {
+  require @is_ready(), 0 <= k < @count
+  claim @plan().covers(@listener, @field(k)) and @plan().scene.has(@field(k)) and @plan().is_ready()
+  claim @field(k).start() == @rows.edge(@first + k) + @field(0).node.offset - @rows.node().offset
+  claim @rows.edge(@first + k + 1) <= @plan().scene.after.size and @rows.edge(@first) >= 0
+
+  @rows.has_record(@first + k)
+  prove @rows.edge(@first) <= @rows.edge(@first + k) < @rows.edge(@first + @count)
+  @locate(@rows.edge(@first + k))
+}

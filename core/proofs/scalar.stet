@@ -138,3 +138,112 @@ proof fn fields_agree(x: u64, y: u64, low_bit: BitNumber, width: BitCount) {
   require low_bit + width <= 64, (x ^ y) & (low_bits(width) <<% low_bit) == 0
   claim (x >> low_bit) & low_bits(width) == (y >> low_bit) & low_bits(width) by { cases low_bit }
 }
+
+pub proof fn Scalar.is_same_in_copy(self, a: [u8], i: Int, b: [u8], j: Int) {
+  require 0 <= i <= a.size - @size,
+    0 <= j <= b.size - @size,
+    every k in 0..@size { a[i + k] == b[j + k] }
+  claim @bits_in(a, i) == @bits_in(b, j)
+
+  prove a[i..i + @size] == b[j..j + @size]
+}
+
+// Whether `now` has every bit of the goal that `was` had.
+pub spec fn is_closer(now: u64, was: u64, goal: u64) -> Bool {
+  (now ^ goal) & (was ^ goal) == now ^ goal
+}
+
+spec fn are_closer(now: [u8], was: [u8], at: Int, goal: [u8], offset: Int, size: Int) -> Bool {
+  0 <= at <= now.size - size
+    and was.size == now.size <= Size.max_items()
+    and 0 <= offset <= goal.size - size
+    and goal.size <= Size.max_items()
+    and every k in 0..size { is_closer(now[at + k], was[at + k], goal[offset + k]) }
+}
+
+proof fn closer_by_bytes(now: u64, was: u64, goal: u64) {
+  claim is_closer(now, was, goal) == every k in 0..8 {
+    is_closer(byte_of(now, k), byte_of(was, k), byte_of(goal, k))
+  } by bits
+}
+
+proof fn word_has_bytes(scalar: Scalar, block: [u8], at: Int) {
+  require 0 <= at <= block.size - scalar.size
+  claim every k in 0..8 {
+    byte_of(scalar.load_word(block, at), k) == if k < scalar.size { block[at + k] } else { 0 }
+  }
+
+  if scalar.size == 8 { loaded_word_has_bytes(block, at) }
+}
+
+proof fn closer_when_reordered(scalar: Scalar, now: u64, was: u64, goal: u64) {
+  require is_closer(now, was, goal)
+  claim is_closer(scalar.reorder(now), scalar.reorder(was), scalar.reorder(goal))
+
+  reorder_goes_by_bits(scalar, now, goal)
+  reorder_goes_by_bits(scalar, was, goal)
+  reorder_goes_by_bits(scalar, now ^ goal, was ^ goal)
+}
+
+proof fn closer_field_matches(now: u64, was: u64, goal: u64, low_bit: BitNumber, kept: u64) {
+  require is_closer(now, was, goal), (was >> low_bit) & kept == (goal >> low_bit) & kept
+  claim (now >> low_bit) & kept == (goal >> low_bit) & kept by { cases low_bit }
+}
+
+proof fn matching_field_is_closer(now: u64, was: u64, goal: u64, low_bit: BitNumber, kept: u64) {
+  require (now >> low_bit) & kept == (goal >> low_bit) & kept,
+    (now ^ was) & ~(kept <<% low_bit) == 0
+  claim is_closer(now, was, goal) by { cases low_bit }
+}
+
+// A scalar that matched the goal still does, once its bytes have come closer.
+pub proof fn Scalar.still_matches(self, was: [u8], now: [u8], at: Int, goal: [u8], offset: Int) {
+  require are_closer(now, was, at, goal, offset, @size), @bits_in(was, at) == @bits_in(goal, offset)
+  claim @bits_in(now, at) == @bits_in(goal, offset)
+
+  word_has_bytes(self, now, at)
+  word_has_bytes(self, was, at)
+  word_has_bytes(self, goal, offset)
+  closer_by_bytes(@load_word(now, at), @load_word(was, at), @load_word(goal, offset))
+  closer_when_reordered(self, @load_word(now, at), @load_word(was, at), @load_word(goal, offset))
+  prove @load(was, at) == @load(goal, offset)
+  closer_field_matches(
+    @word_at(now, at),
+    @word_at(was, at),
+    @word_at(goal, offset),
+    @low_bit,
+    low_bits(@width),
+  )
+  prove @load(now, at) == @load(goal, offset)
+}
+
+// Storing the goal's bits brings the word closer to it.
+pub proof fn Scalar.store_comes_closer(
+  self,
+  was: [u8],
+  now: [u8],
+  at: Int,
+  goal: [u8],
+  offset: Int,
+) {
+  require 0 <= at <= now.size - @size, was.size == now.size, 0 <= offset <= goal.size - @size
+  require @load(now, at) == @load(goal, offset)
+  require @width == 8 * @size or (@word_at(now, at) ^ @word_at(was, at)) & ~@mask() == 0
+  claim every k in 0..@size { is_closer(now[at + k], was[at + k], goal[offset + k]) }
+
+  spec (n, w, g) = (@word_at(now, at), @word_at(was, at), @word_at(goal, offset))
+  if @width == 8 * @size {
+    prove n == g
+  } else {
+    matching_field_is_closer(n, w, g, @low_bit, low_bits(@width))
+  }
+
+  closer_when_reordered(self, n, w, g)
+  reorder_twice(self, @load_word(now, at))
+  reorder_twice(self, @load_word(was, at))
+  reorder_twice(self, @load_word(goal, offset))
+  word_has_bytes(self, now, at)
+  word_has_bytes(self, was, at)
+  word_has_bytes(self, goal, offset)
+  closer_by_bytes(@load_word(now, at), @load_word(was, at), @load_word(goal, offset))
+}

@@ -135,51 +135,127 @@ proof fn Windows.miss_nothing(self, plan: Plan, subscribers: Subscribers) {
   }
 }
 
-// One window's notes have become the added events.
+proof fn can_be_told(scene: Scene, note: Note, subscribers: Subscribers) {
+  require scene.has(scene.root),
+    scene.is_acceptable(),
+    identical(Part(subscribers.root, 0), scene.root)
+  require scene.are_true([note], subscribers.list)
+  claim scene.root.node.contains(note.part.node)
+    and can_tell(note, subscribers, scene.before, scene.after)
+
+  prove identical([note][0], note)
+
+  spec subscriber = subscribers.list[note.listener]
+  parts.selected_is_in(scene.root, scene.after.size, subscriber.steps, note.part)
+  scene.counts_fit_where_true(note.part, note.news, subscriber)
+}
+
+// One more window's notes have become the added events.
 proof fn add_events(
   scene: Scene,
+  told: [Note],
   notes: [Note],
   earlier: [Event],
   added: [Event],
   first: Subscribers,
+  so_far: Subscribers,
+) {
+  require tell_all(earlier, told, first, scene.before, scene.after),
+    tell_all(added, notes, so_far, scene.before, scene.after)
+  require so_far.has_noted(first, told, scene.after)
+  claim tell_all(earlier + added, told + notes, first, scene.before, scene.after)
+  claim has_all(told + notes, told) and has_all(told + notes, notes)
+}
+
+proof fn Windows.report_all(
+  self,
+  scene: Scene,
+  told: [Note],
+  events: [Event],
   was: Subscribers,
   now: Subscribers,
 ) {
-  require scene.are_true(notes, first.list), tell_all(added, notes, was, scene.before, scene.after)
-  require was.follows(first, earlier), moves_only(notes, was, now)
-  claim every event in added { scene.is_true_event(event, first.current()) }
-  claim scene.are_told(notes, earlier + added, first.list) and now.follows(first, earlier + added)
+  require @has_all_owed(scene, was), every window in @list { has_all(told, window.findings.notes) }
+  require scene.are_true(told, was.list), tell_all(events, told, was, scene.before, scene.after)
+  require now.has_noted(was, told, scene.after),
+    identical(Part(was.root, 0), scene.root),
+    scene.has(scene.root)
+  claim scene.is_reported(events, was, now)
 
-  prove every k, note in notes {
-    added[k].subscription == first.list[note.listener].id
-      and identical((earlier + added)[earlier.size + k], added[k])
+  prove every k, event in events {
+    scene.is_true_event(event, was.current()) and scene.is_remembered(event, now.current())
+  } by {
+    spec note = told[k]
+    scene.event_is_true(event, note, was.list[note.listener], was.current())
+    spec kept = now.list[note.listener]
+    prove kept.has_noted(was.list[note.listener], note.listener, told, scene.after)
+    prove note.part.has_path(event.path) and any one in now.current() { identical(one, kept) }
+    prove if kept.filter is some(filter) { filter.baseline.has(scene.after, note.part) }
   }
 
-  prove every k, event in added { scene.is_true_event(event, first.current()) } by {
-    scene.event_is_true(event, notes[k], first.list[notes[k].listener], first.current())
+  prove every listener, subscriber in was.list {
+    if not subscriber.has_left { scene.pays(events, subscriber) }
+  } by {
+    prove every part: Part {
+      every news: News {
+        if scene.owes(scene.root, subscriber.steps, subscriber, part, news) {
+          scene.is_told(events, subscriber, part, news)
+        }
+      }
+    } by {
+      prove @has_found(Note { listener, part, news })
+        and has_note(told, Note { listener, part, news })
+    }
+  }
+
+  prove every listener, subscriber in was.list {
+    if not subscriber.has_left {
+      any kept in now.current() { is_followed(scene.root, events, subscriber, kept) }
+    }
+  } by {
+    spec kept = now.list[listener]
+    prove any one in now.current() { identical(one, kept) }
+    prove every k, note in told {
+      if note.listener == listener { is_named(scene.root, events, subscriber, note.part) }
+    } by {
+      prove events[k].subscription == subscriber.id and note.part.has_path(events[k].path)
+    }
+
+    follows_its_notes(scene.root, events, subscriber, kept, listener, told, scene.after)
   }
 }
 
-proof fn Windows.pay_all(self, scene: Scene, subscribers: Subscribers, events: [Event]) {
-  require every window in @list {
-    scene.are_told(window.findings.notes, events, subscribers.list)
+proof fn follows_its_notes(
+  root: Part,
+  events: [Event],
+  was: Subscriber,
+  now: Subscriber,
+  listener: Int,
+  notes: [Note],
+  block: [u8],
+) {
+  require now.has_noted(was, listener, notes, block),
+    root.is_in(block.size),
+    block.size <= Size.max_items()
+  require every note in notes {
+    note.listener != listener or is_named(root, events, was, note.part)
   }
 
-  claim if @has_all_owed(scene, subscribers) { scene.pays_all(events, subscribers.current()) }
+  require if was.filter is some(filter) { filter.baseline.covers_all(root, was.steps) }
+  claim is_followed(root, events, was, now)
 
-  if @has_all_owed(scene, subscribers) {
-    prove every listener, subscriber in subscribers.list {
-      if not subscriber.has_left { scene.pays(events, subscriber) }
-    } by {
-      prove every part: Part {
-        every news: News {
-          if scene.owes(scene.root, subscriber.steps, subscriber, part, news) {
-            scene.is_told(events, subscriber, part, news)
+  if was.filter is some(earlier) and now.filter is some(later) {
+    prove every number: Part {
+      if number.node.kind is :scalar(scalar) and root.selects(was.steps, number) {
+        later.baseline.bits_at(scalar, number.start())
+            == earlier.baseline.bits_at(scalar, number.start())
+          or any note in notes {
+            note.listener == listener and note.part.overlaps(number.start(), scalar.size)
           }
-        }
-      } by {
-        prove @has_found(Note { listener, part, news })
       }
+    } by {
+      parts.selected_is_in(root, block.size, was.steps, number)
+      prove earlier.baseline.covers(number.start(), number.node.size)
     }
   }
 }
