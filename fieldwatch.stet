@@ -2,6 +2,9 @@
 
 pub module
 
+// A release has to prove every index and sum, in this file and in core/.
+must only panic explicitly
+
 import ./core/baseline { Baseline }
 import ./core/event
 import ./core/layout
@@ -114,6 +117,7 @@ pub fn Watcher.subscribe(edit self, selector: Str, threshold: F64 = 0.0) -> Subs
       and added.id == result
       and not added.has_left
       and added.steps == selectors.resolve(@root, selector)
+      and identical(added.filter?.threshold, Threshold.of(threshold))
       and identical(@subscribers.list, (old self).subscribers.list + [added])
   }
 

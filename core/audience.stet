@@ -7,6 +7,8 @@ import ./singles { Single, lists }
 pub data Audience { route: read Route, singles: [Single] }
 
 pub inline fn Audience.child(self, index: Size) -> Audience {
+  proved require index < 1 << 56
+
   Audience { route: @route.child(index), singles: @singles }
 }
 

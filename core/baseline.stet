@@ -2,8 +2,6 @@
 
 part proofs/baseline
 
-must only panic explicitly
-
 import ./node { Node, Span }
 import ./parts { Part, are_steps_of, steps_from }
 import ./scalar as scalars { Scalar }

@@ -2,8 +2,6 @@
 
 part proofs/changes
 
-must only panic explicitly
-
 import masks
 import ./node { Span }
 

@@ -10,10 +10,9 @@ type Site {
   name: Text = "",
   template: List<Step> = [],
   offset: Size = 0,
-  strides: List<Size> = [],
+  strides: List<Stride> = [],
   order: ByteOrder = :little,
 }
-  claim every stride in @strides { stride > 0 }
 
 // The fields of a record or the alternatives of a union, so far.
 type Members { nodes: List<Node> = [], index_by_name: Map<Text, Size> = Map() }

@@ -20,7 +20,7 @@ fn link(node: Node, ancestors: [read Node], first_control: Size, edit next_id: N
   claim if succeeds and result.shortcuts is not none { ancestors.last()?.kind is some(:array(_)) }
 
   id = next_id
-  next_id += 1
+  next_id = id.checked_add(1) else panic("a layout that fits in memory has under 2^32 parts")
   var lineage = ancestors.list()
   lineage.push(node)
   var children = List<Node>(), child_controls = List<Control>()
@@ -82,7 +82,8 @@ fn mark_as_control(edit node: Node, descent: [Size]) {
   claim if (old node).is_linked() { node.is_linked() }
 
   if descent is [index, ..] {
-    mark_as_control(edit node.children[index], descent[1..])
+    edit child = node.children.get(index) else panic("a control's descent leads to a field")
+    mark_as_control(edit child, descent[1..])
   } else {
     node.is_control = true
   }

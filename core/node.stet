@@ -9,7 +9,7 @@ part compile, link, proofs/link
 
 import ./layout { Alternative, BitField, Field, Layout, LayoutError, LayoutProblem }
 import ./parts { Part, remainder }
-import ./path { FieldPath, Step, Template, spell }
+import ./path { FieldPath, Step, Stride, Template, spell }
 import ./scalar { ByteOrder, Encoding, Scalar, ScalarSize }
 import ./shortcuts { Shortcuts }
 import ./value { Value }
@@ -33,8 +33,8 @@ pub type Node {
   pub readonly kind: Kind,
   pub readonly children: List<Node>,
   pub readonly index_by_name: Map<Text, Size>,
-  pub readonly depth: Size,          // How many parts are around it.
-  pub readonly strides: List<Size>,  // Those of the arrays around it, outermost first.
+  pub readonly depth: Size,            // How many parts are around it.
+  pub readonly strides: List<Stride>,  // Those of the arrays around it, outermost first.
   // Whether this is a record whose fields all share one word.
   pub readonly has_bit_fields: Bool = false,
   control_name: Text? = none,
@@ -52,7 +52,6 @@ pub type Node {
 }
   claim fit_in(@children, @kind, @offset, @size, @has_bit_fields)
   claim are_nested(@children, @kind, @depth, @strides)
-  claim every stride in @strides { stride > 0 }
   claim @kind is :array(_) or (@kind is :union(_)) == (@control_name is not none)
   claim every _, index in @index_by_name { index < @children.size and @kind is not :array(_) }
 
@@ -96,11 +95,11 @@ pub spec fn lie_in_order(fields: [Node]) -> Bool {
 pub data Control {
   scalar: Scalar,
   offset: Size,
-  scope_depth: Size,    // The depth of the record where its name was found.
-  descent: List<Size>,  // The child to take at each level, from that record to the field.
-  is_shared: Bool,      // Whether there's an array between that record and the node.
-  strides: List<Size>,  // Those of the arrays around that record, outermost first.
-} where strides.all(stride => stride > 0)
+  scope_depth: Size,      // The depth of the record where its name was found.
+  descent: List<Size>,    // The child to take at each level, from that record to the field.
+  is_shared: Bool,        // Whether there's an array between that record and the node.
+  strides: List<Stride>,  // Those of the arrays around that record, outermost first.
+}
 
 pub spec fn Control.position(self, shift: Int) -> Int {
   @offset + shift - if @is_shared { remainder(@strides, shift) } else { 0 }
@@ -116,6 +115,7 @@ pub spec fn Control.value_in(self, block: [u8], shift: Int) -> Int {
 
 // The shift can be that of any node from the control's record down to the node that it controls.
 pub inline fn Control.read(self, block: [u8], shift: Size) -> i128 {
+  proved require @is_before(shift, block.size)
   claim result == @value_in(block, shift)
 
   // A shared control doesn't move with the elements of the arrays that it's outside of.
@@ -150,30 +150,29 @@ pub fn Span.intersection(self, other: Span) -> Span {
 
 // Returns the node in this subtree that has the id.
 pub fn Node.descendant(self, id: NodeId) -> read Node {
-  claim result.id == id and (not @is_linked() or result.is_the_one_in(self))
+  proved require @is_linked(), any target: Node { @contains(target) and target.id == id }
+  claim result.id == id and result.is_the_one_in(self)
 
   var node: read Node = self
   while node.id != id {
-    invariant every target: Node {
-      if @is_linked() and @contains(target) and target.id == id {
-        node.is_linked() and node.contains(target)
-      }
+    invariant node.is_linked() and every target: Node {
+      not @contains(target) or target.id != id or node.contains(target)
     }
 
+    index = node.children.partition_point(child => child.id <= id) - 1
     prove every target: Node {
-      if node.is_linked() and node.contains(target) and target.id == id {
-        index = node.children.partition_point(child => child.id <= id) - 1
-        index >= 0 and node.children[index].is_linked() and node.children[index].contains(target)
+      if @contains(target) and target.id == id {
+        index >= 0 and node.children[index].contains(target)
       }
     } by {
       search_finds_child(node, target)
     }
 
-    node = node.children[node.children.partition_point(child => child.id <= id) - 1]
+    node = node.children[index]
   }
 
   prove every target: Node {
-    if node.is_linked() and node.contains(target) and target.id == id { identical(node, target) }
+    if node.contains(target) and target.id == id { identical(node, target) }
   } by {
     ids_are_in_range(node, target)
   }
@@ -183,28 +182,40 @@ pub fn Node.descendant(self, id: NodeId) -> read Node {
 
 // Returns the highest id in this subtree.
 pub fn Node.last_id(self) -> NodeId {
+  claim result == @highest_id()
+
   if @children.last() is some(child) { child.last_id() } else { @id }
 }
 
 pub fn Node.path(self, shift: Size) -> FieldPath { path.instance(@template, shift) }
 
 pub inline fn Node.child(self, index: Size) -> read Node {
+  proved require @kind is :array(_) or index < @children.size
+
   @children[if @kind is :array(_) { 0 } else { index }]
 }
 
 pub inline fn Node.child_shift(self, shift: Size, index: Size) -> Size {
+  proved require @kind is not :array(_) or shift + index * @children[0].size <= 1 << 56
+
   if @kind is :array(_) { shift + index * @children[0].size } else { shift }
 }
 
 pub inline fn Node.child_end(self, shift: Size, index: Size) -> Size {
+  spec part = Part(self, shift)
+  proved require index < part.child_count(), part.child(index).end() <= 1 << 56
+
   @child(index).offset + @child_shift(shift, index) + @child(index).size
 }
 
 // Returns the child that holds the byte at `offset`, or the next child if that byte is padding.
 pub inline fn Node.first_child_ending_after(self, shift: Size, offset: Int) -> Size {
   spec part = Part(self, shift)
-  claim if @kind is :record | :array(_) and not @has_bit_fields and offset >= part.start() {
-    every index in 0..part.child_count() { (part.child(index).end() <= offset) == (index < result) }
+  proved require @kind is :record | :array(_),
+    not @has_bit_fields,
+    part.start() <= offset <= 1 << 56
+  claim every index in 0..part.child_count() {
+    (part.child(index).end() <= offset) == (index < result)
   }
 
   if @kind is :array(_) { return (offset - shift - @offset) / @children[0].size }
@@ -274,16 +285,17 @@ pub fn Node.elements_starting_in(self, shift: Size, window: Span) -> Span {
 // Returns the children that are in use. The block has to have passed `check_own_count`.
 pub inline fn Node.active(self, block: [u8], shift: Size) -> Span {
   spec part = Part(self, shift)
-  claim result.start <= result.end <= part.child_count() and not part.has_bad_count(block)
+  proved require part.is_in(block.size), not part.has_bad_count(block)
+  claim result.start <= result.end <= part.child_count()
   claim every index: Int {
     part.uses_child(block, index) == (result.start <= index < result.end)
   }
 
+  proof parts.own_control_is_in(part, block.size)
   match @kind {
     :scalar(_) | :text | :bytes | :record => Span { start: 0, end: @children.size }
     :array(capacity) => {
       count = if @control is some(control) { Size(control.read(block, shift)) } else { capacity }
-      if count > capacity { panic("its count was checked") }
       Span { start: 0, end: count }
     }
     :union(tags) => match tags.find(@tag(block, shift)) {
@@ -311,9 +323,16 @@ pub spec fn Node.active_end_in(self, block: [u8]) -> Int {
 // Returns an offset after which nothing in this part is active. The part can't be inside an array,
 // and its counts needn't have been checked.
 pub fn Node.active_end(self, block: [u8]) -> Size {
+  spec part = Part(self, 0)
+  proved require part.is_in(block.size)
   claim result == @active_end_in(block)
 
-  if @kind is :record and @children.last() is some(field) { return field.active_end(block) }
+  if @kind is :record and @children.last() is some(field) {
+    proof parts.child_is_in(part, block.size, @children.size - 1)
+    return field.active_end(block)
+  }
+
+  proof parts.own_control_is_in(part, block.size)
   if @kind is :array(capacity) and @control is some(control) {
     count = control.read(block, 0)
     if 0 <= count <= capacity { return @offset + Size(count) * @children[0].size }
@@ -323,15 +342,21 @@ pub fn Node.active_end(self, block: [u8]) -> Size {
 }
 
 pub inline fn Node.tag(self, block: [u8], shift: Size) -> i128 {
-  claim result == Part(self, shift).control_in(block)
+  spec part = Part(self, shift)
+  proved require part.is_in(block.size), @kind is :union(_)
+  claim result == part.control_in(block)
 
-  control = @control else panic("every union is linked to its tag")
+  proof parts.own_control_is_in(part, block.size)
+  control = @control else never
   control.read(block, shift)
 }
 
 pub fn Node.check_own_count(self, block: [u8], shift: Size) fails BadCount {
-  claim fails == Part(self, shift).has_bad_count(block)
+  spec part = Part(self, shift)
+  proved require part.is_in(block.size)
+  claim fails == part.has_bad_count(block)
 
+  proof parts.own_control_is_in(part, block.size)
   if @kind is :array(capacity) and @control is some(control) {
     count = control.read(block, shift)
     if not 0 <= count <= capacity { fail BadCount { path: "{@path(shift)}", count, capacity } }
@@ -341,7 +366,7 @@ pub fn Node.check_own_count(self, block: [u8], shift: Size) fails BadCount {
 // Checks every active count in this part.
 pub fn Node.check_all_counts(self, block: [u8], shift: Size) fails BadCount {
   spec part = Part(self, shift)
-  proved require @is_linked()
+  proved require part.is_in(block.size)
   claim succeeds == part.counts_fit(block)
 
   proof parts.no_counts_fit(part, block)
@@ -358,6 +383,7 @@ pub fn Node.check_all_counts(self, block: [u8], shift: Size) fails BadCount {
   for index in active.start..active.end {
     invariant every done in active.start..index { part.child(done).counts_fit(block) }
 
+    proof parts.child_is_in(part, block.size, index)
     child = @child(index)
     prove identical(Part(child, @child_shift(shift, index)), part.child(index))
     if child.has_counts { child.check_all_counts(block, @child_shift(shift, index)) }
@@ -366,6 +392,7 @@ pub fn Node.check_all_counts(self, block: [u8], shift: Size) fails BadCount {
 
 pub fn Node.active_bytes(self, block: [u8], shift: Size) -> [u8] {
   from block
+  proved require Part(self, shift).end() <= block.size
   claim @kind is not (:text | :bytes) or result == Part(self, shift).string_in(block)
 
   bytes = block[@offset + shift..@offset + shift + @size]
@@ -373,8 +400,9 @@ pub fn Node.active_bytes(self, block: [u8], shift: Size) -> [u8] {
 }
 
 pub fn Node.decode(self, block: [u8], shift: Size) -> Value {
-  require @offset + shift + @size <= block.size
-  claim Part(self, shift).holds(block, result)
+  spec part = Part(self, shift)
+  proved require part.is_in(block.size), part.counts_fit(block)
+  claim part.holds(block, result)
 
   match @kind {
     :scalar(scalar) => scalar.decode(scalar.load(block, @offset + shift))
@@ -382,15 +410,34 @@ pub fn Node.decode(self, block: [u8], shift: Size) -> Value {
       bytes = @active_bytes(block, shift)
       if @kind is :text and bytes.utf8() is some(text) { :string(text) } else { :bytes(bytes) }
     }
-    :record => :record(@children.map(field => (field.name, field.decode(block, shift))))
+    :record => {
+      prove every index, field in @children {
+        Part(field, shift).is_in(block.size) and Part(field, shift).counts_fit(block)
+      } by {
+        parts.child_is_in(part, block.size, index)
+        prove identical(Part(field, shift), part.child(index))
+      }
+
+      :record(@children.map(field => (field.name, field.decode(block, shift))))
+    }
     :array(_) => {
       count = @active(block, shift).end
-      :array(List.filled_by(count, i => @child(i).decode(block, @child_shift(shift, i))))
+      :array(List.filled_by(count, i => @decode_child(block, shift, i)))
     }
     :union(tags) => {
       tag = @tag(block, shift)
       index = tags.find(tag) else return :unknown_tag(tag)
-      :alternative(@children[index].name, @children[index].decode(block, shift))
+      :alternative(@children[index].name, @decode_child(block, shift, index))
     }
   }
+}
+
+inline fn Node.decode_child(self, block: [u8], shift: Size, index: Size) -> Value {
+  spec part = Part(self, shift)
+  proved require part.is_in(block.size), part.counts_fit(block), part.uses_child(block, index)
+  claim part.child(index).holds(block, result)
+
+  proof parts.child_is_in(part, block.size, index)
+  prove identical(Part(@child(index), @child_shift(shift, index)), part.child(index))
+  @child(index).decode(block, @child_shift(shift, index))
 }

@@ -1,11 +1,13 @@
 // The path of one part of a block. It's only spelled out on request, so making one doesn't
 // allocate.
 
+pub type Stride = Size where it > 0
+
 // An element's stride is its size in bytes.
-pub type Step = member(Text) | element(stride: Size)
+pub type Step = member(Text) | element(stride: Stride)
 
 // Most paths lead through just one array, so its stride is kept at hand.
-pub type Template { pub readonly steps: List<Step>, only_stride: Size? }
+pub type Template { pub readonly steps: List<Step>, only_stride: Stride? }
 
 Template is Equal
 

@@ -325,6 +325,7 @@ pub fn Route.is_watched(self) -> Bool { not @listeners.is_empty() or not @branch
 
 // Returns the index up to which the children from this one on have the same route.
 pub fn Route.same_until(self, index: Size) -> Size {
+  proved require index < past_every_child
   claim every later in index..result { identical(@for_child(later), @for_child(index)) }
 
   if @branches.is_empty() { return past_every_child }
@@ -333,6 +334,7 @@ pub fn Route.same_until(self, index: Size) -> Size {
 
 // A route with no branches has the same listeners all the way down, so it stands for its children.
 pub inline fn Route.child(self, index: Size) -> read Route {
+  proved require index < past_every_child
   claim identical(result, @for_child(index))
 
   if @branches.is_empty() { return self }

@@ -2,8 +2,6 @@
 
 part proofs/scalar
 
-must only panic explicitly
-
 import ./value { Value }
 
 pub type ByteOrder = little | big

@@ -93,6 +93,7 @@ fn parse_index(digits: Str) -> Size fails SelectorProblem {
 
 // Returns a reading for each active part that the steps pick.
 pub fn read(root: Node, steps: [Span], block: [u8]) -> List<Reading> {
+  proved require Part(root, 0).is_in(block.size), Part(root, 0).counts_fit(block)
   claim every reading in result { is_true_reading(reading, Part(root, 0), block) }
 
   var readings = List<Reading>()
@@ -108,7 +109,8 @@ fn collect(
   block: [u8],
   edit readings: List<Reading>,
 ) {
-  proved require root.uses(block, Part(node, shift))
+  spec part = Part(node, shift)
+  proved require root.uses(block, part), part.is_in(block.size), part.counts_fit(block)
   proved require every reading in readings { is_true_reading(reading, root, block) }
   claim every reading in readings { is_true_reading(reading, root, block) }
 
@@ -121,7 +123,8 @@ fn collect(
   for index in picked.start..picked.end {
     invariant every reading in readings { is_true_reading(reading, root, block) }
 
-    proof parts.keeps_child(root, block, block, Part(node, shift), index)
+    proof parts.keeps_child(root, block, block, part, index)
+    proof parts.child_is_in(part, block.size, index)
     collect(
       root,
       node.child(index),

@@ -1,8 +1,6 @@
 // Tables for a small record that's an array's element. Most changes are in such records, and these
 // take a walk from a changed byte straight to its field.
 
-must only panic explicitly
-
 import ./node { Control, Node }
 import ./parts { Part }
 

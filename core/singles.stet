@@ -32,7 +32,12 @@ pub spec fn LineSet.includes(self, offset: Int) -> Bool {
     and has_bit(word, offset % page_size / line_size)
 }
 
+pub spec fn LineSet.reaches(self, offset: Int) -> Bool {
+  @words.is_empty() or offset / page_size < @words.size
+}
+
 pub inline fn LineSet.has(self, offset: Size) -> Bool {
+  proved require @reaches(offset)
   claim result == @includes(offset)
 
   proof line_bit_is_one_bit(@words.get(offset / page_size) else 0, offset)
@@ -50,6 +55,7 @@ pub type Singles {
   claim every interest in @interests {
     if interest.bitmap is some(bitmap) { bitmap < @bitmaps.size }
   }
+  claim every page in @unsorted_pages { page < @pages.size }
   claim @interests.size > 0 or (@pages.is_empty() and @bitmaps.is_empty())
   claim every number, page in @pages { are_marked(page, number, @interests, @bitmaps) }
   claim every number, page in @pages { @unsorted_pages.has(number) or is_in_order(page) }
@@ -59,7 +65,8 @@ pub fn Singles.new() -> Singles { Singles {} }
 // Returns false if the steps pick something that can't be filed here.
 // Listeners have to be added in order, and `sort` has to be called before the next lookup.
 pub fn Singles.add(edit self, root: Node, steps: [Span], listener: Size) -> Bool {
-  proved require are_steps_of(root, steps)
+  proved require are_steps_of(root, steps), root.is_root(), @suits(root)
+  claim @suits(root)
   claim @includes(old self) and (not result or @serves(Part(root, 0), steps, listener))
   claim every number, page in @pages {
     every single in page {
@@ -71,12 +78,14 @@ pub fn Singles.add(edit self, root: Node, steps: [Span], listener: Size) -> Bool
   var node: read Node = root
   var shift: Size = 0, is_in_array = false
   for done, step in steps {
-    invariant are_steps_of(node, steps[done..])
+    invariant are_steps_of(node, steps[done..]) and Part(node, shift).is_in(root.size)
     invariant identical(picked(Part(node, shift), steps[done..]), picked(Part(root, 0), steps))
 
+    invariant identical(parts.node_after(node, steps[done..]), parts.node_after(root, steps))
     invariant every earlier in steps[..done] { earlier.end == earlier.start + 1 }
 
     if step.end != step.start + 1 { return false }
+    proof parts.child_is_in(Part(node, shift), root.size, step.start)
     is_in_array = is_in_array or node.kind is :array(_)
     shift = node.child_shift(shift, step.start)
     node = node.child(step.start)
@@ -85,7 +94,7 @@ pub fn Singles.add(edit self, root: Node, steps: [Span], listener: Size) -> Bool
   if not is_in_array or node.size == 0 { return false }
 
   if @interests.is_empty() {
-    @pages = List.filled(root.size.ceil_div(page_size), [])
+    @pages = List.filled(root.size / page_size + 1, [])
     @interests = List.filled(root.last_id() + 1, Interest {})
   }
 
@@ -104,8 +113,13 @@ pub fn Singles.add(edit self, root: Node, steps: [Span], listener: Size) -> Bool
 }
 
 fn Singles.note_interest(edit self, node: Node, steps: [Span]) {
-  claim @includes(old self) and @is_on_the_way(node, steps)
+  proved require are_steps_of(node, steps), node.is_linked(), node.highest_id() < @interests.size
+  claim @includes(old self)
+    and @is_on_the_way(node, steps)
+    and @interests.size == (old @interests).size
+  claim @interests.get(parts.node_after(node, steps).id)?.bitmap is not none
 
+  prove node.has_own_links()
   @interests[node.id].is_on_the_way = true
   if steps is [step, ..] {
     @note_interest(node.child(step.start), steps[1..])
@@ -120,10 +134,11 @@ fn Singles.note_interest(edit self, node: Node, steps: [Span]) {
 }
 
 fn mark(edit bitmaps: [List<u64>], interests: [Interest], page: Size, single: Single) {
+  proved require single.can_be_marked(page, interests, bitmaps)
   claim single.is_marked(page, interests, bitmaps) and has_marks_of(bitmaps, old bitmaps)
   claim differ_only_at(bitmaps, old bitmaps, page)
 
-  bitmap = interests[single.node].bitmap else panic("a selected node has a bitmap")
+  bitmap = interests[single.node].bitmap else never
   word = bitmaps[bitmap][page]
   proof line_bit_is_one_bit(word, single.offset)
   bitmaps[bitmap][page] = word | line_bit(single.offset)
@@ -134,7 +149,10 @@ inline fn place_key(offset: Size, node: NodeId) -> Int { ((offset % page_size) <
 inline fn line_bit(offset: Size) -> u64 { u64(1) << (offset % page_size / line_size) }
 
 pub fn Singles.sort(edit self) {
-  claim @is_sorted() and @includes(old self) and (old self).includes(self)
+  claim @is_sorted()
+    and @includes(old self)
+    and (old self).includes(self)
+    and @pages.size == (old @pages).size
 
   if @unsorted_pages.is_empty() { return }
   for page in @unsorted_pages {
@@ -152,6 +170,10 @@ pub fn Singles.sort(edit self) {
 
 // Gives each listener its new position, or drops it if it has none. Their order mustn't change.
 pub fn Singles.renumber(edit self, positions: [Size?]) {
+  proved require every page in @pages {
+    every single in page { single.listener < positions.size }
+  }
+
   claim @is_renumbering_of(old self, positions)
 
   for number in 0..@pages.size {
@@ -170,6 +192,7 @@ pub fn Singles.renumber(edit self, positions: [Size?]) {
 }
 
 fn renumber_page(edit page: List<Single>, positions: [Size?]) {
+  proved require every single in page { single.listener < positions.size }
   claim are_renumbered(page, old page, positions)
     and (not is_in_order(old page) or is_in_order(page))
 
@@ -186,12 +209,14 @@ fn renumber_page(edit page: List<Single>, positions: [Size?]) {
         }
     }
 
-    page[i].listener = positions[page[i].listener] else panic("those who left were dropped")
+    page[i].listener = positions[page[i].listener] else never
   }
 }
 
 // Makes a page's words have the marks of these singles, and no others.
 fn remark(edit bitmaps: [List<u64>], interests: [Interest], number: Size, page: [Single]) {
+  proved require every bitmap in bitmaps { number < bitmap.size }
+  proved require every single in page { single.can_be_marked(number, interests, bitmaps) }
   claim are_marked(page, number, interests, bitmaps)
     and differ_only_at(bitmaps, old bitmaps, number)
 
@@ -215,6 +240,7 @@ pub inline fn Singles.may_be_within(self, node: Node) -> Bool {
 }
 
 pub inline fn Singles.lines_of(self, node: Node) -> LineSet {
+  claim every offset: Size { not @reaches(offset) or result.reaches(offset) }
   claim every shift: Size {
     every listener: Size {
       not @files(Part(node, shift), listener) or result.includes(node.offset + shift)
@@ -228,12 +254,15 @@ pub inline fn Singles.lines_of(self, node: Node) -> LineSet {
 
 // A quick test, which usually returns false if `at` would return nothing.
 pub inline fn Singles.may_be_at(self, node: Node, shift: Size) -> Bool {
+  proved require node.offset + shift <= 1 << 56, @reaches(node.offset + shift)
+
   @lines_of(node).has(node.offset + shift)
 }
 
 // Returns those who selected exactly this instance of the node, in order.
 pub fn Singles.at(self, node: Node, shift: Size) -> [Single] {
   from self
+  proved require node.offset + shift <= 1 << 56, @reaches(node.offset + shift)
   claim every listener: Size {
     if @is_sorted() {
       lists(result, listener) == @files(Part(node, shift), listener)
@@ -270,6 +299,8 @@ pub fn Singles.find_children(
   children: Span,
   edit found: List<Size>,
 ) {
+  spec part = Part(node, shift)
+  proved require part.end() <= 1 << 56, @reaches(part.end()), @is_sorted()
   claim if (old found).is_empty() { found.all(index => children.start <= index < children.end) }
 
   if not @may_be_within(node) or children.start >= children.end { return }
@@ -281,6 +312,7 @@ pub fn Singles.find_children(
     for single in singles[singles.partition_point(one => page_start + one.offset < start)..] {
       offset = page_start + single.offset
       if offset >= end { break }
+      prove offset >= start
       index = if node.kind is :array(_) {
         node.first_child_ending_after(shift, offset)
       } else {

@@ -34,7 +34,7 @@ pub type Subscribers {
   selections: List<Selection> = [],  // What the route is built from.
   is_route_stale: Bool = false,
   left_count: Size = 0,
-  next_id: Subscription = 0,
+  next_id: Size = 0,
   pub readonly root: ProofOnly<Node>,
 }
   claim every subscriber in @list { subscriber.steps.size <= Size.max_items() }
@@ -43,6 +43,7 @@ pub type Subscribers {
       filter.baseline.covers_all(Part(@root, 0), subscriber.steps)
     }
   }
+  claim @root.is_root() and @singles.suits(@root)
   // Nobody is lost from the indexes.
   claim every listener, subscriber in @list {
     subscriber.has_left
@@ -97,6 +98,8 @@ pub spec fn Subscribers.are_all_served(self) -> Bool {
 }
 
 pub fn Subscribers.new(root: ProofOnly<Node>) -> Subscribers {
+  proved require root.is_root()
+
   Subscribers { singles: Singles(), route: routes.build([]), root }
 }
 
@@ -116,7 +119,7 @@ pub fn Subscribers.add(
     and identical(added.filter, filter)
 
   spec picks = steps
-  id = @next_id
+  id = Subscription(@next_id)
   @next_id += 1
   listener = @list.size
   is_routed = not @singles.add(root, steps, listener)
@@ -199,6 +202,7 @@ fn Subscribers.drop_those_who_left(edit self) {
   claim identical(@current(), (old self).current())
 
   (positions, sources) = new_positions(@list)
+  proof @singles.has_listeners_of(Part(@root, 0), steps_of(@list))
   @singles.renumber(positions)
   for i in 0..@selections.size {
     invariant @selections.size == (old @selections).size and every k, selection in old @selections {
@@ -210,8 +214,7 @@ fn Subscribers.drop_those_who_left(edit self) {
         }
     }
 
-    @selections[i].listener =
-      positions[@selections[i].listener] else panic("those who left were dropped")
+    @selections[i].listener = positions[@selections[i].listener] else never
   }
 
   @list.retain(subscriber => not subscriber.has_left)

@@ -15,6 +15,10 @@ pub type Threshold { for_floats: F64, for_integers: i128 }
 
 // Returns none for 0, which asks for every change.
 pub fn Threshold.of(amount: F64) -> Threshold? fails BadThreshold {
+  claim if succeeds {
+    if result is some(threshold) { identical(threshold.for_floats, amount) } else { amount == 0.0 }
+  }
+
   if not amount.is_finite() or amount < 0.0 { fail BadThreshold { threshold: amount } }
   if amount == 0.0 { return none }
   Threshold { for_floats: amount, for_integers: whole_distance(amount) }

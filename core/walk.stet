@@ -36,6 +36,7 @@ type Walk {
   job: ProofOnly<Job>,
 }
   claim @job.is_of(@before, @after, @cursor.lines) and @job.window == @window
+  claim @before.size == @after.size
   claim identical(@job.plan.subscribers, @subscribers) and identical(@job.plan.singles, @singles)
   // Nothing is found that didn't happen, and nothing that's been found is lost.
   claim @job.plan.scene.are_true(@findings.notes, @subscribers)
@@ -275,6 +276,10 @@ fn Walk.visit_children(edit self, node: Node, shift: Size, audience: Audience, a
   proof narrow(@scene(), part, active, children)
   proof parts.edges_rise(part, children.start, children.end)
 
+  prove every control in node.child_controls { control.is_before(shift, @after.size) } by {
+    parts.control_is_placed(part, @after.size, control)
+  }
+
   // The changed bytes can't say which bit field changed, or which child a control has affected.
   if node.has_bit_fields
       or node.controls_for(children).any(control => @has_changed(control, shift)) {
@@ -455,6 +460,8 @@ fn Walk.visit_changed_records(
 }
 
 inline fn Walk.has_changed(self, control: Control, shift: Size) -> Bool {
+  proved require control.is_before(shift, @after.size)
+
   control.read(@before, shift) != control.read(@after, shift)
 }
 
@@ -549,6 +556,7 @@ fn Walk.announce(
 fn Walk.announce_inside(edit self, node: Node, shift: Size, route: Route, transition: Transition) {
   spec part = Part(node, shift)
   proved require @job.plan.lists_only_watchers(part, route)
+  proved require part.is_in(@after.size), part.counts_fit(@scene().block_with(transition.presence))
   proved require @scene().children_come_or_go(part, transition.kind, transition.presence)
 
   if node.children.is_empty() { return }
@@ -569,9 +577,10 @@ fn Walk.announce_inside(edit self, node: Node, shift: Size, route: Route, transi
   for index in picked {
     invariant @has_kept(old self)
 
+    prove part.uses_child(@scene().block_with(transition.presence), index)
+    proof parts.child_is_in(part, @after.size, index)
     child = node.child(index)
     child_shift = node.child_shift(shift, index)
-    prove part.uses_child(@scene().block_with(transition.presence), index)
     prove identical(Part(child, child_shift), part.child(index))
     inner = route.child(index)
     prove @job.plan.lists_only_watchers(part.child(index), inner)

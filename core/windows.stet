@@ -4,8 +4,6 @@
 
 part proofs/windows
 
-must only panic explicitly
-
 import parallel
 import ./changes { LineNumber, list_changes }
 import ./event { Event }

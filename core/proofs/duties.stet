@@ -20,11 +20,13 @@ pub spec fn Duty.is_for(self, singles: [Single]) -> Bool {
 pub spec data Plan { scene: Scene, subscribers: List<Subscriber>, singles: Singles }
 
 pub spec fn Plan.is_ready(self) -> Bool {
-  @singles.is_sorted() and every subscriber in @subscribers {
-    if subscriber.filter is some(filter) {
-      filter.baseline.covers_all(@scene.root, subscriber.steps)
+  @singles.is_sorted()
+    and @singles.reaches(@scene.after.size)
+    and every subscriber in @subscribers {
+      if subscriber.filter is some(filter) {
+        filter.baseline.covers_all(@scene.root, subscriber.steps)
+      }
     }
-  }
 }
 
 pub spec fn Plan.has_single_at(self, part: Part, duty: Duty) -> Bool {

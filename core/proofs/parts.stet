@@ -176,6 +176,19 @@ pub spec fn Part.is_in(self, size: Int) -> Bool {
     and every control in @node.outer_controls() { control.is_before(@shift, size) }
 }
 
+pub proof fn own_control_is_in(part: Part, size: Int) {
+  require part.is_in(size)
+  claim if part.node.control is some(control) {
+    control.is_before(part.shift, size)
+  } else {
+    part.node.kind is not :union(_)
+  }
+
+  prove part.node.has_own_links()
+
+  if part.node.control is some(control) { prove part.node.outer_controls()[0] == control }
+}
+
 // A control in the part's list is its own, and lies inside it, or is one of its outer ones.
 pub proof fn control_is_placed(part: Part, size: Int, control: Control) {
   require part.is_in(size), part.node.child_controls.has(control)

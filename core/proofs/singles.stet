@@ -76,6 +76,21 @@ pub proof fn Singles.still_serves(self, other: Singles, part: Part, steps: [Span
   claim @serves(part, steps, listener)
 }
 
+pub spec fn Singles.reaches(self, offset: Int) -> Bool {
+  @interests.is_empty() or offset / page_size < @pages.size
+}
+
+pub spec fn Singles.suits(self, root: Node) -> Bool {
+  @reaches(root.size) and (@interests.is_empty() or root.highest_id() < @interests.size)
+}
+
+pub proof fn Singles.has_listeners_of(self, root: Part, selections: [List<Span>]) {
+  require @has_only(root, selections)
+  claim every page in @pages {
+    every single in page { single.listener < selections.size }
+  }
+}
+
 pub spec fn Singles.is_sorted(self) -> Bool { @unsorted_pages.is_empty() }
 
 spec fn is_in_order(page: [Single]) -> Bool {
@@ -178,6 +193,12 @@ spec fn Single.is_marked(self, page: Int, interests: [Interest], bitmaps: [List<
     and bitmaps.get(number) is some(bitmap)
     and bitmap.get(page) is some(word)
     and has_bit(word, @offset % page_size / line_size)
+}
+
+spec fn Single.can_be_marked(self, page: Int, interests: [Interest], bitmaps: [List<u64>]) -> Bool {
+  interests.get(@node)?.bitmap is some(number)
+    and bitmaps.get(number) is some(bitmap)
+    and page < bitmap.size
 }
 
 spec fn are_marked(

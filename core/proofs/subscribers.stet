@@ -68,6 +68,8 @@ pub proof fn Subscribers.notes_add_up(
   prove every listener, was in first.list {
     @list[listener].has_noted(was, listener, earlier + later, block)
   } by {
+    prove middle.list[listener].has_noted(was, listener, earlier, block)
+    prove @list[listener].has_noted(middle.list[listener], listener, later, block)
     @list[listener].notes_add_up(was, middle.list[listener], listener, earlier, later, block)
   }
 }
