@@ -2,8 +2,9 @@
 
 pub module
 
-// A release has to prove every index and sum, in this file and in core/.
+// Every index and sum has to be proved safe, and every loop to end, in this file and in core/.
 must only panic explicitly
+must terminate
 
 import ./core/baseline { Baseline }
 import ./core/event

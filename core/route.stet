@@ -103,6 +103,7 @@ fn build_level(members: [read Selection], depth: Size) -> Route {
   }
 
   claim is_only_for(result, members, depth)
+  decreases (Size.max_items() - depth, 1)
 
   var listeners = List<Size>(), direct_listeners = List<Size>()
   for done, member in members {
@@ -117,7 +118,7 @@ fn build_level(members: [read Selection], depth: Size) -> Route {
     if member.steps.size == depth { direct_listeners.push(member.listener) }
   }
 
-  // allow(may-not-terminate): It goes no deeper than the longest selection.
+  // allow(deep-input): A selection is no deeper than the layout, which is the caller's own.
   route = Route { listeners, direct_listeners, branches: build_branches(members, depth) }
   prove every member in members {
     route.serves(steps_from(member.steps, depth), member.listener)
@@ -228,6 +229,7 @@ fn build_branches(members: [read Selection], depth: Size) -> List<Branch> {
   claim cover_all(result) and are_only_for(result, members, depth)
   claim result.is_empty() == members.all(member => member.steps.size <= depth)
   claim result.is_empty() or every member in members { lead_to(result, member, depth) }
+  decreases (Size.max_items() - depth, 0)
 
   if members.all(member => member.steps.size <= depth) { return [] }
 
