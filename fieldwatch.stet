@@ -122,6 +122,10 @@ pub fn Watcher.subscribe(edit self, selector: Str, threshold: F64 = 0.0) -> Subs
       and identical(@subscribers.list, (old self).subscribers.list + [added])
   }
 
+  claim if succeeds {
+    every other in (old self).subscribers.list { other.id < result }
+  }
+
   // Its threshold is first measured from the values of the last block.
   claim if succeeds and threshold > 0.0 {
     @subscribers.list.last() is some(added) and added.filter is some(own) and every number: Part {
@@ -150,6 +154,12 @@ pub fn Watcher.subscribe(edit self, selector: Str, threshold: F64 = 0.0) -> Subs
 
 // Returns false if the subscription had already ended.
 pub fn Watcher.unsubscribe(edit self, subscription: Subscription) -> Bool {
+  claim result == any subscriber in (old self).subscribers.list {
+    subscriber.id == subscription and not subscriber.has_left
+  }
+
+  claim every subscriber in @subscribers.current() { subscriber.id != subscription }
+
   // Nobody else's subscription changes.
   claim every i, other in (old self).subscribers.list {
     other.id == subscription or identical(@subscribers.list.get(i), some(other))

@@ -44,6 +44,7 @@ pub type Subscribers {
     }
   }
   claim @root.is_root() and @singles.suits(@root)
+  claim are_in_order(@list) and every subscriber in @list { Int(subscriber.id) < @next_id }
   // Nobody is lost from the indexes.
   claim every listener, subscriber in @list {
     subscriber.has_left
@@ -65,6 +66,12 @@ pub type Subscribers {
   }
   claim @is_route_stale
     or every listener: Size { @route.limits(routed_steps(@list, listener), listener) }
+
+pub spec fn are_in_order(list: [Subscriber]) -> Bool {
+  every j in 0..list.size {
+    every i in 0..j { list[i].id < list[j].id }
+  }
+}
 
 pub spec fn steps_of(list: [Subscriber]) -> [List<Span>] {
   list.map(subscriber => subscriber.steps)
@@ -117,6 +124,7 @@ pub fn Subscribers.add(
     and added.steps == steps
     and not added.has_left
     and identical(added.filter, filter)
+  claim every earlier in old @list { earlier.id < result }
 
   spec picks = steps
   id = Subscription(@next_id)
@@ -143,6 +151,9 @@ pub fn Subscribers.add(
 pub fn Subscribers.remove(edit self, id: Subscription) -> Bool {
   claim @list.size == (old @list).size
     and every i, subscriber in old @list { subscriber.id == id or identical(@list[i], subscriber) }
+
+  claim result == any subscriber in old @list { subscriber.id == id and not subscriber.has_left }
+  claim every subscriber in @list { subscriber.id != id or subscriber.has_left }
 
   position = @list.partition_point(subscriber => subscriber.id < id)
   edit found = @list.get(position) else return false
@@ -218,6 +229,14 @@ fn Subscribers.drop_those_who_left(edit self) {
   }
 
   @list.retain(subscriber => not subscriber.has_left)
+  prove every j in 0..@list.size {
+    every i in 0..j { @list[i].id < @list[j].id }
+  } by {
+    prove sources[i] < sources[j]
+    prove identical(@list[i], (old @list)[sources[i]])
+      and identical(@list[j], (old @list)[sources[j]])
+  }
+
   proof @singles.has_only_renumbered(
     old @singles,
     positions,
@@ -273,6 +292,9 @@ spec fn are_sources(sources: [Size], list: [Subscriber], positions: [Size?]) -> 
       }
   })
     and sources.size == staying.size
+    and (every j in 0..sources.size {
+      every i in 0..j { sources[i] < sources[j] }
+    })
     and every i, source in sources {
       source < list.size
         and positions.get(source) is some(some(position))
