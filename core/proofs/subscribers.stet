@@ -1,6 +1,71 @@
-// How reporting moves the subscribers' last reported values.
+// What the indexes have to say of the subscribers, and how reporting moves their last reported
+// values.
 
 part of subscribers
+
+pub spec fn are_in_order(list: [Subscriber]) -> Bool {
+  every j in 0..list.size {
+    every i in 0..j { list[i].id < list[j].id }
+  }
+}
+
+pub spec fn steps_of(list: [Subscriber]) -> [List<Span>] {
+  list.map(subscriber => subscriber.steps)
+}
+
+pub spec fn routed_steps(list: [Subscriber], listener: Int) -> List<Span>? {
+  if list.get(listener) is some(subscriber) and subscriber.is_routed {
+    subscriber.steps
+  } else {
+    none
+  }
+}
+
+// Whether the indexes lead to each subscriber only from what it selected.
+pub spec fn Subscribers.are_limited(self) -> Bool {
+  @singles.has_only(Part(@root, 0), steps_of(@list))
+    and every listener: Size { @route.limits(routed_steps(@list, listener), listener) }
+}
+
+spec fn is_among(selections: [Selection], listener: Int, steps: [Span]) -> Bool {
+  any selection in selections { selection.listener == listener and selection.steps == steps }
+}
+
+// Whether the indexes lead to everyone who hasn't left, from all that they selected.
+pub spec fn Subscribers.are_all_served(self) -> Bool {
+  @singles.is_sorted() and every listener, subscriber in @list {
+    subscriber.has_left
+      or @route.serves(subscriber.steps, listener)
+      or @singles.serves(Part(@root, 0), subscriber.steps, listener)
+  }
+}
+
+// Those who haven't left, with their baselines.
+pub spec fn Subscribers.current(self) -> [Subscriber] {
+  @list.filter(subscriber => not subscriber.has_left)
+}
+
+spec fn are_sources(sources: [Size], list: [Subscriber], positions: [Size?]) -> Bool {
+  staying = list.filter(subscriber => not subscriber.has_left)
+  (every i, position in positions {
+    i < list.size
+      and if position is some(at) {
+        at < sources.size and sources[at] == i
+      } else {
+        list[i].has_left
+      }
+  })
+    and sources.size == staying.size
+    and (every j in 0..sources.size {
+      every i in 0..j { sources[i] < sources[j] }
+    })
+    and every i, source in sources {
+      source < list.size
+        and positions.get(source) is some(some(position))
+        and position == i
+        and identical(list[source], staying[i])
+    }
+}
 
 pub spec fn Subscribers.can_note(self, note: Note, block: [u8]) -> Bool {
   @list.get(note.listener) is some(subscriber)

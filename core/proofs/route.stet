@@ -1,0 +1,171 @@
+// What it means for a route to lead to the right listeners, and to no others.
+
+part of route
+
+spec fn cover_all(branches: [Branch]) -> Bool {
+  (branches.is_empty() or branches[branches.size - 1].children.end == past_every_child)
+    and every j in 0..branches.size {
+      every i in 0..j { branches[i].children.end <= branches[j].children.end }
+    }
+}
+
+spec fn branch_for(branches: [Branch], index: Int) -> Int {
+  branches.partition_point(branch => branch.children.end <= index)
+}
+
+pub spec fn Route.for_child(self, index: Int) -> Route {
+  at = branch_for(@branches, index)
+  if at < @branches.size { @branches[at].route } else { self }
+}
+
+// Whether it leads to the listener from every part that the steps pick, and from all inside those.
+pub spec fn Route.serves(self, steps: [Span], listener: Size) -> Bool {
+  if steps.is_empty() and not @listeners.has(listener) { return false }
+  if @branches.is_empty() { return steps.is_empty() }
+  span = span_at(steps, 0)
+  every index in span.start..span.end {
+    at = branch_for(@branches, index)
+    at < @branches.size and @branches[at].route.serves(steps_from(steps, 1), listener)
+  }
+}
+
+pub spec fn span_at(steps: [Span], depth: Size) -> Span {
+  steps.get(depth) else Span { start: 0, end: past_every_child }
+}
+
+// Whether it leads to the listener only from what the steps pick, or with none, from nowhere.
+pub spec fn Route.limits(self, steps: List<Span>?, listener: Size) -> Bool {
+  (not @listeners.has(listener) or (steps is some(rest) and rest.is_empty()))
+    and every index in 0..past_every_child {
+      at = branch_for(@branches, index)
+      at >= @branches.size or @branches[at].route.limits(steps_inside(steps, index), listener)
+    }
+}
+
+pub proof fn Route.limits_child(self, steps: List<Span>?, listener: Size, index: Int) {
+  require @limits(steps, listener), 0 <= index < past_every_child
+  claim @for_child(index).limits(steps_inside(steps, index), listener)
+}
+
+pub spec fn steps_inside(steps: List<Span>?, index: Int) -> List<Span>? {
+  if steps is some(all) and picks(all, index) { steps_from(all, 1) } else { none }
+}
+
+// Whether a member is the listener's only if these are its steps from this depth on.
+pub spec fn has_steps(member: Selection, depth: Size, steps: List<Span>?, listener: Size) -> Bool {
+  member.listener != listener or (steps is some(own) and own == steps_from(member.steps, depth))
+}
+
+spec fn is_only_for(route: Route, members: [read Selection], depth: Size) -> Bool {
+  opaque
+
+  every listener: Size {
+    every steps: List<Span>? {
+      not (every member in members { has_steps(member, depth, steps, listener) })
+        or route.limits(steps, listener)
+    }
+  }
+}
+
+spec fn are_only_for(branches: [Branch], members: [read Selection], depth: Size) -> Bool {
+  opaque
+
+  every listener: Size {
+    every steps: List<Span>? {
+      every index in 0..past_every_child {
+        at = branch_for(branches, index)
+        not (every member in members { has_steps(member, depth, steps, listener) })
+          or at >= branches.size
+          or branches[at].route.limits(steps_inside(steps, index), listener)
+      }
+    }
+  }
+}
+
+proof fn limits_to_members(route: Route, members: [read Selection], depth: Size) {
+  require are_only_for(route.branches, members, depth)
+  require every listener in route.listeners {
+    any one in members { one.listener == listener and one.steps.size <= depth }
+  }
+
+  claim is_only_for(route, members, depth)
+}
+
+// Whether all in each piece are members that it starts in the span of.
+spec fn have_only(
+  pieces: [List<read Selection>],
+  cuts: [Size],
+  members: [read Selection],
+  depth: Size,
+) -> Bool {
+  pieces.size < cuts.size and every piece, inside in pieces {
+    every one in inside {
+      span = span_at(one.steps, depth)
+      span.start <= cuts[piece]
+        and cuts[piece + 1] <= span.end
+        and any member in members { identical(one, member) }
+    }
+  }
+}
+
+proof fn pieces_limit(
+  branches: [Branch],
+  pieces: [List<read Selection>],
+  cuts: [Size],
+  members: [read Selection],
+  depth: Size,
+) {
+  require have_only(pieces, cuts, members, depth),
+    branches.size == pieces.size,
+    cuts[0] == 0,
+    cover_all(branches),
+    depth < 1 << 56
+  require every piece, branch in branches {
+    branch.children.end == cuts[piece + 1] and is_only_for(branch.route, pieces[piece], depth + 1)
+  }
+
+  claim are_only_for(branches, members, depth)
+
+  prove every listener: Size {
+    every steps: List<Span>? {
+      every index in 0..past_every_child {
+        if (every member in members { has_steps(member, depth, steps, listener) })
+            and branch_for(branches, index) < branches.size {
+          branches[branch_for(branches, index)].route.limits(steps_inside(steps, index), listener)
+        }
+      }
+    }
+  } by {
+    spec at = branch_for(branches, index)
+    prove cuts[at] <= index < cuts[at + 1]
+      and is_only_for(branches[at].route, pieces[at], depth + 1)
+    prove every one in pieces[at] {
+      has_steps(one, depth + 1, steps_inside(steps, index), listener)
+    } by {
+      prove has_steps(one, depth, steps, listener) and picks(steps_from(one.steps, depth), index)
+      prove steps_from(steps_from(one.steps, depth), 1) == steps_from(one.steps, depth + 1)
+    }
+  }
+}
+
+spec fn lead_to(branches: [Branch], member: Selection, depth: Size) -> Bool {
+  span = span_at(member.steps, depth)
+  every index in span.start..span.end {
+    at = branch_for(branches, index)
+    at < branches.size
+      and branches[at].route.serves(steps_from(member.steps, depth + 1), member.listener)
+  }
+}
+
+// Whether the member is in each piece that starts in its span, among the first `count`.
+spec fn is_in_pieces(
+  member: Selection,
+  span: Span,
+  pieces: [List<read Selection>],
+  cuts: [Size],
+  count: Int,
+) -> Bool {
+  every piece in 0..min(count, min(pieces.size, cuts.size)) {
+    not span.start <= cuts[piece] < span.end or any one in pieces[piece] { identical(one, member) }
+  }
+}
