@@ -64,3 +64,15 @@ test "a block of the wrong size is refused" {
   expect watcher.update([1; 6]) fails WrongSize { expected: 5, actual: 6 }
   expect feed(edit watcher, [2; 5]) == "x changed: 0 -> 2"
 }
+
+test "a refusal says in words what was wrong" {
+  expect refusal("x", 0.0, [1; 6]) == "the block has 6 bytes, but its layout has 5"
+  expect refusal("w", 0.0, [1; 5]) == "\"w\" has a name that isn't in the layout at that place"
+  expect refusal("x", -0.5, [1; 5])
+    == "a threshold has to be finite and not negative, but it's -0.5"
+}
+
+fn refusal(selector: Str, threshold: F64, block: [u8]) -> Text {
+  var watcher = watching(point(), [0; 5], selector, threshold) catch error { return "{error}" }
+  feed(edit watcher, block) catch error { "{error}" }
+}
