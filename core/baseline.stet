@@ -125,7 +125,6 @@ fn Baseline.add_parts(edit self, node: Node, shift: Size, steps: [Span], block: 
   claim every target: Part { not part.selects(steps, target) or @has(block, target) }
 
   [step, ..] = steps else {
-    prove part.selects(steps, part)
     @record(node, shift, block)
     prove every target: Part {
       if part.selects(steps, target) { @has(block, target) }
@@ -137,7 +136,6 @@ fn Baseline.add_parts(edit self, node: Node, shift: Size, steps: [Span], block: 
   }
 
   for index in step.start..step.end {
-    invariant @keeps_up(old self, block)
     invariant every done in step.start..index {
       every target: Part {
         not part.child(done).selects(steps[1..], target) or @has(block, target)
@@ -161,8 +159,6 @@ inline fn Baseline.position(self, offset: Size, size: ProofOnly<Size>) -> Size {
   var position = 0, rest = offset - @origin
   spec var room: Int = @bytes.size
   for done, level in @levels {
-    invariant position + position_among(@levels[done..], rest)
-      == position_among(@levels, offset - @origin)
     invariant has_place(@levels[done..], rest, size, room)
       and 0 <= position
       and position + room <= @bytes.size
@@ -255,7 +251,6 @@ pub fn Baseline.column(self, scalar: Scalar, offset: Size, stride: Size, count: 
     }
   }
 
-  prove @covers(offset + 0 * stride, scalar.size)
   prove every k in 0..count {
     position_among(@levels, offset + k * stride - @origin) + scalar.size <= @bytes.size
   } by {
@@ -293,8 +288,6 @@ fn step_among(levels: [Level], distance: Int, stride: Size, count: Size) -> Size
     prove every k in 0..count {
       (rest + k * stride) / level.stride == rest / level.stride
         and (rest + k * stride) % level.stride == inner + k * stride
-    } by {
-      prove k * stride <= (count - 1) * stride
     }
 
     rest = inner

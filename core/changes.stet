@@ -127,7 +127,6 @@ inline fn find_lines(
   // This loop has no branch on the data, since a wrong guess would interrupt its stream of loads.
   var found: Size = 0
   for number in first..end {
-    invariant found <= number - first
     invariant are_changed_lines(batch[..found], was, now, first, number)
 
     was.prefetch(number * line_size + prefetch_distance)
@@ -146,14 +145,7 @@ inline fn last_mask(was: [u8], now: [u8], start: Size) -> u64 {
   claim start < now.size or result == 0
 
   var mask: u64 = 0
-  proof zero_has_no_bits()
   for k in 0..now.size - start {
-    invariant k > 0 or mask == 0
-    invariant every j in 0..line_size {
-      has_bit(mask, j) == (j < k and was[start + j] != now[start + j])
-    }
-
-    proof set_bit_if(mask, k, was[start + k] != now[start + k])
     mask |= if was[start + k] != now[start + k] { u64(1) <<% k } else { 0 }
   }
 
@@ -176,11 +168,7 @@ pub simd fn apply(edit before: [u8], after: [u8], numbers: [LineNumber]) {
     before[at] == if is_listed(numbers, at) { after[at] } else { (old before)[at] }
   }
 
-  for done, number in numbers {
-    invariant every at in 0..before.size {
-      before[at] == if is_listed(numbers[..done], at) { after[at] } else { (old before)[at] }
-    }
-
+  for number in numbers {
     start = Int(number) * line_size
     if start + line_size <= before.size {
       before[start..start + line_size].copy_from(after[start..start + line_size])
@@ -214,6 +202,7 @@ pub inline fn Cursor.seek(edit self, offset: Size) -> Int? {
   }
 
   while @lines.get(@position) is some(line) {
+    // It passes no line that has a change at the offset or after it.
     invariant if (old self).is_before(offset) { @is_before(offset) }
 
     skipped = max(offset - line.start, 0)

@@ -64,7 +64,6 @@ pub fn Findings.add_whole(
     and has_all(@notes, old @notes)
 
   finding = @next_finding(listener, node, shift, :whole(kind, presence))
-  proof one_more_finding(@list, @moves, @notes, finding, [], note)
   @list.push(finding)
   @event_count += 1
   @notes = proof_only(@notes + [note])
@@ -98,10 +97,6 @@ pub inline fn Findings.add_number(
   @notes = proof_only(@notes + [note])
 
   spec added = @moves[old @moves.size..]
-  proof halves_join(reported)
-  proof halves_join(current)
-  prove @moves == old @moves + added
-  prove @list[@list.size - 1].stands_for(added, 0, note)
   prove stand_for(@list, @moves, @notes) by {
     if in_run is none {
       one_more_finding(old @list, old @moves, old @notes, @list[@list.size - 1], added, note)
@@ -169,7 +164,6 @@ pub fn Findings.report(
     spec done = @notes[..first_note_of(@list, @notes, i)]
 
     invariant have_grown(events, old events, done, old subscribers, before, after)
-    invariant subscribers.has_noted(old subscribers, done, after)
     invariant node.is_the_one_in(root)
 
     moves = @moves[finding.first_move..@list.get(i + 1)?.first_move else @moves.size]
@@ -179,7 +173,6 @@ pub fn Findings.report(
     spec so_far = subscribers
     finding.report(node, moves, proof_only(notes), before, after, edit subscribers, edit events)
     proof subscribers.notes_add_up(old subscribers, so_far, done, notes, after)
-    prove identical(done + notes, @notes[..first_note_of(@list, @notes, i + 1)])
   }
 }
 
@@ -215,7 +208,6 @@ inline fn Finding.report(
     return
   }
 
-  prove @stands_for(moves, notes.size - 1, notes[notes.size - 1]) and identical(notes, [notes[0]])
   subscribers.note_part(@listener, node, @shift, after, proof_only(notes[0]))
   events.push(Event {
     subscription: subscribers.list[@listener].id,
@@ -250,7 +242,6 @@ inline fn Finding.report_numbers(
     invariant subscribers.has_noted(old subscribers, notes[..k], after)
 
     prove @stands_for(moves, k, notes[k]) and can_tell(notes[k], subscribers, before, after)
-    spec so_far = subscribers
     (distance, reported, current) = move_at(moves, k, is_wide)
     offset = node.offset + @shift + distance
     subscribers.note_number(
@@ -261,8 +252,6 @@ inline fn Finding.report_numbers(
       proof_only(notes[k]),
       proof_only(after),
     )
-    proof subscribers.notes_add_up(old subscribers, so_far, notes[..k], [notes[k]], after)
-    prove identical(notes[..k] + [notes[k]], notes[..k + 1])
     events.prefetch(events.size + 16)
     events.push(Event {
       subscription,

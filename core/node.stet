@@ -123,7 +123,6 @@ pub inline fn Control.read(self, block: [u8], shift: Size) -> i128 {
   if @is_shared {
     inner_shift = shift
     for done, stride in @strides {
-      invariant 0 <= inner_shift <= shift
       invariant remainder(@strides[done..], inner_shift) == remainder(@strides, shift)
 
       inner_shift %= stride
@@ -291,7 +290,6 @@ pub inline fn Node.active(self, block: [u8], shift: Size) -> Span {
     part.uses_child(block, index) == (result.start <= index < result.end)
   }
 
-  proof parts.own_control_is_in(part, block.size)
   match @kind {
     :scalar(_) | :text | :bytes | :record => Span { start: 0, end: @children.size }
     :array(capacity) => {
@@ -332,7 +330,6 @@ pub fn Node.active_end(self, block: [u8]) -> Size {
     return field.active_end(block)
   }
 
-  proof parts.own_control_is_in(part, block.size)
   if @kind is :array(capacity) and @control is some(control) {
     count = control.read(block, 0)
     if 0 <= count <= capacity { return @offset + Size(count) * @children[0].size }
@@ -346,7 +343,6 @@ pub inline fn Node.tag(self, block: [u8], shift: Size) -> i128 {
   proved require part.is_in(block.size), @kind is :union(_)
   claim result == part.control_in(block)
 
-  proof parts.own_control_is_in(part, block.size)
   control = @control else never
   control.read(block, shift)
 }
@@ -356,7 +352,6 @@ pub fn Node.check_own_count(self, block: [u8], shift: Size) fails BadCount {
   proved require part.is_in(block.size)
   claim fails == part.has_bad_count(block)
 
-  proof parts.own_control_is_in(part, block.size)
   if @kind is :array(capacity) and @control is some(control) {
     count = control.read(block, shift)
     if not 0 <= count <= capacity { fail BadCount { path: "{@path(shift)}", count, capacity } }
@@ -374,18 +369,13 @@ pub fn Node.check_all_counts(self, block: [u8], shift: Size) fails BadCount {
   @check_own_count(block, shift)
   prove every index in 0..part.child_count() {
     part.child(index).node.has_counts or part.child(index).counts_fit(block)
-  } by {
-    parts.no_counts_fit(part.child(index), block)
   }
 
   if @kind is :array(_) and not @children[0].has_counts { return }
   active = @active(block, shift)
   for index in active.start..active.end {
-    invariant every done in active.start..index { part.child(done).counts_fit(block) }
-
     proof parts.child_is_in(part, block.size, index)
     child = @child(index)
-    prove identical(Part(child, @child_shift(shift, index)), part.child(index))
     if child.has_counts { child.check_all_counts(block, @child_shift(shift, index)) }
   }
 }
@@ -414,8 +404,9 @@ pub fn Node.decode(self, block: [u8], shift: Size) -> Value {
       prove every index, field in @children {
         Part(field, shift).is_in(block.size) and Part(field, shift).counts_fit(block)
       } by {
-        parts.child_is_in(part, block.size, index)
+        // A field has its record's shift.
         prove identical(Part(field, shift), part.child(index))
+        parts.child_is_in(part, block.size, index)
       }
 
       :record(@children.map(field => (field.name, field.decode(block, shift))))
@@ -438,6 +429,5 @@ inline fn Node.decode_child(self, block: [u8], shift: Size, index: Size) -> Valu
   claim part.child(index).holds(block, result)
 
   proof parts.child_is_in(part, block.size, index)
-  prove identical(Part(@child(index), @child_shift(shift, index)), part.child(index))
   @child(index).decode(block, @child_shift(shift, index))
 }

@@ -35,12 +35,7 @@ pub fn build(selections: [Selection]) -> Route {
   }
 
   var members = List<read Selection>()
-  for done, selection in selections {
-    invariant members.size == done
-      and every i, member in members { identical(member, selections[i]) }
-
-    members.push(selection)
-  }
+  for selection in selections { members.push(selection) }
 
   build_level(members, 0)
 }
@@ -54,10 +49,7 @@ fn build_level(members: [read Selection], depth: Size) -> Route {
   decreases (Size.max_items() - depth, 1)
 
   var listeners = List<Size>(), direct_listeners = List<Size>()
-  for done, member in members {
-    invariant every one in members[..done] { one.steps.size > depth or listeners.has(one.listener) }
-
-    invariant every listener in direct_listeners { listeners.has(listener) }
+  for member in members {
     invariant every listener in listeners {
       any one in members { one.listener == listener and one.steps.size <= depth }
     }
@@ -68,6 +60,8 @@ fn build_level(members: [read Selection], depth: Size) -> Route {
 
   // allow(deep-input): A selection is no deeper than the layout, which is the caller's own.
   route = Route { listeners, direct_listeners, branches: build_branches(members, depth) }
+
+  // A member's first step leads to a branch, and that branch serves the rest of its steps.
   prove every member in members {
     route.serves(steps_from(member.steps, depth), member.listener)
   } by {
@@ -75,7 +69,6 @@ fn build_level(members: [read Selection], depth: Size) -> Route {
     prove steps_from(steps_from(member.steps, depth), 1) == steps_from(member.steps, depth + 1)
   }
 
-  proof limits_to_members(route, members, depth)
   route
 }
 
@@ -101,13 +94,6 @@ fn build_branches(members: [read Selection], depth: Size) -> List<Branch> {
 
     first = cuts.partition_point(cut => cut < span.start)
     for piece in first..cuts.partition_point(cut => cut < span.end) {
-      invariant pieces.size == cuts.size - 1 and have_only(pieces, cuts, members, depth)
-      invariant every done in 0..i {
-        is_in_pieces(members[done], spans[done], pieces, cuts, pieces.size)
-      }
-
-      invariant is_in_pieces(members[i], span, pieces, cuts, piece)
-
       pieces[piece].push(members[i])
     }
   }
@@ -145,7 +131,6 @@ fn cuts_for(spans: [Span]) -> List<Size> {
 
   var cuts: List<Size> = [0, past_every_child]
   for done, span in spans {
-    invariant cuts.has(0) and cuts.has(past_every_child)
     invariant every earlier in spans[..done] { cuts.has(earlier.start) and cuts.has(earlier.end) }
 
     cuts.extend([span.start, span.end])

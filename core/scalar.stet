@@ -94,7 +94,6 @@ inline fn Scalar.word_at(self, block: [u8], offset: Int) -> u64 {
   require 0 <= offset <= block.size - @size
   claim result <= low_bits(8 * @size)
 
-  proof reorder_twice(self, @load_word(block, offset))
   @reorder(@load_word(block, offset))
 }
 

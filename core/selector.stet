@@ -121,8 +121,6 @@ fn collect(
 
   picked = step.intersection(node.active(block, shift))
   for index in picked.start..picked.end {
-    invariant every reading in readings { is_true_reading(reading, root, block) }
-
     proof parts.keeps_child(root, block, block, part, index)
     proof parts.child_is_in(part, block.size, index)
     collect(

@@ -57,7 +57,6 @@ pub fn Shortcuts.of(element: Node) -> Shortcuts? {
   own_controls = element.child_controls.filter(control => control.scope_depth == element.depth)
   sorted = own_controls.sorted_by(control => control.offset)
   for done, control in sorted {
-    invariant every earlier in sorted[..done] { cover(control_words, earlier, element.offset) }
     invariant if control_words.last() is some(word) {
       done > 0 and element.offset + word.offset <= sorted[done - 1].offset
     }
@@ -71,15 +70,6 @@ pub fn Shortcuts.of(element: Node) -> Shortcuts? {
     } else {
       proof control.scalar.is_under_its_mask(0, 0)
       control_words.push(ControlWord { offset, mask })
-    }
-
-    prove control.scalar.is_under(
-      control_words[control_words.size - 1].mask,
-      offset - control_words[control_words.size - 1].offset,
-    )
-    prove every i, word in earlier_words {
-      control_words[i].offset == word.offset
-        and (control_words[i].mask == word.mask or word.mask & ~control_words[i].mask == 0)
     }
 
     prove every earlier in sorted[..done] { cover(control_words, earlier, element.offset) } by {
@@ -165,7 +155,6 @@ pub proof fn Shortcuts.miss_no_control(self, record: Part, before: [u8], after: 
     control.value_in(before, record.shift) == control.value_in(after, record.shift)
   } by {
     parts.control_is_placed(record, after.size, control)
-    prove record.node.has_own_links()
     prove every word in @control_words {
       if control.scalar.is_under(word.mask, control.offset - record.node.offset - word.offset) {
         control.scalar.bits_in(before, control.offset + record.shift)

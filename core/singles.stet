@@ -40,7 +40,6 @@ pub inline fn LineSet.has(self, offset: Size) -> Bool {
   proved require @reaches(offset)
   claim result == @includes(offset)
 
-  proof line_bit_is_one_bit(@words.get(offset / page_size) else 0, offset)
   not @words.is_empty() and (@words[offset / page_size] & line_bit(offset)) != 0
 }
 
@@ -119,7 +118,6 @@ fn Singles.note_interest(edit self, node: Node, steps: [Span]) {
     and @interests.size == (old @interests).size
   claim @interests.get(parts.node_after(node, steps).id)?.bitmap is not none
 
-  prove node.has_own_links()
   @interests[node.id].is_on_the_way = true
   if steps is [step, ..] {
     @note_interest(node.child(step.start), steps[1..])
@@ -140,7 +138,6 @@ fn mark(edit bitmaps: [List<u64>], interests: [Interest], page: Size, single: Si
 
   bitmap = interests[single.node].bitmap else never
   word = bitmaps[bitmap][page]
-  proof line_bit_is_one_bit(word, single.offset)
   bitmaps[bitmap][page] = word | line_bit(single.offset)
 }
 
@@ -156,7 +153,6 @@ pub fn Singles.sort(edit self) {
 
   if @unsorted_pages.is_empty() { return }
   for page in @unsorted_pages {
-    invariant @pages.size == (old @pages).size
     invariant every number, singles in @pages {
       is_permutation(singles, (old @pages)[number])
         and (is_in_order(singles) or (@unsorted_pages.has(number) and _rest.has(number)))
@@ -177,9 +173,7 @@ pub fn Singles.renumber(edit self, positions: [Size?]) {
   claim @is_renumbering_of(old self, positions)
 
   for number in 0..@pages.size {
-    invariant @pages.size == (old @pages).size
     invariant every bitmap in @bitmaps { bitmap.size == @pages.size }
-    invariant @bitmaps.size == (old @bitmaps).size
     invariant every k, page in @pages { are_marked(page, k, @interests, @bitmaps) }
     invariant every k, page in @pages { @unsorted_pages.has(k) or is_in_order(page) }
     invariant every k, page in old @pages {
@@ -197,20 +191,7 @@ fn renumber_page(edit page: List<Single>, positions: [Size?]) {
     and (not is_in_order(old page) or is_in_order(page))
 
   page.retain(single => positions[single.listener] is not none)
-  spec staying = page
-  for i in 0..page.size {
-    invariant page.size == staying.size and every k, single in staying {
-      page[k].node == single.node
-        and page[k].offset == single.offset
-        and if k < i {
-          positions.get(single.listener) == some(some(page[k].listener))
-        } else {
-          page[k] == single
-        }
-    }
-
-    page[i].listener = positions[page[i].listener] else never
-  }
+  for i in 0..page.size { page[i].listener = positions[page[i].listener] else never }
 }
 
 // Makes a page's words have the marks of these singles, and no others.
@@ -220,18 +201,9 @@ fn remark(edit bitmaps: [List<u64>], interests: [Interest], number: Size, page: 
   claim are_marked(page, number, interests, bitmaps)
     and differ_only_at(bitmaps, old bitmaps, number)
 
-  for i in 0..bitmaps.size {
-    invariant differ_only_at(bitmaps, old bitmaps, number)
+  for i in 0..bitmaps.size { bitmaps[i][number] = 0 }
 
-    bitmaps[i][number] = 0
-  }
-
-  for done, single in page {
-    invariant are_marked(page[..done], number, interests, bitmaps)
-      and differ_only_at(bitmaps, old bitmaps, number)
-
-    mark(edit bitmaps, interests, number, single)
-  }
+  for single in page { mark(edit bitmaps, interests, number, single) }
 }
 
 // Returns false if nobody here watches any instance of the node, or anything inside one.

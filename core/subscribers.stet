@@ -98,8 +98,6 @@ pub fn Subscribers.add(
     if (old @singles).serves(Part(root, 0), subscriber.steps, i) {
       @singles.serves(Part(root, 0), subscriber.steps, i)
     }
-  } by {
-    @singles.still_serves(old @singles, Part(root, 0), subscriber.steps, i)
   }
 
   if is_routed {
@@ -125,10 +123,6 @@ pub fn Subscribers.remove(edit self, id: Subscription) -> Bool {
   found.filter = none
   if found.is_routed { @is_route_stale = true }
   @left_count += 1
-  prove steps_of(@list) == steps_of(old @list)
-  prove every listener: Size {
-    routed_steps(@list, listener) == routed_steps(old @list, listener)
-  }
 
   true
 }
@@ -145,21 +139,9 @@ pub fn Subscribers.refresh_indexes(edit self) {
   spec unsorted = @singles
   @singles.sort()
   proof @singles.has_only_as(unsorted, Part(@root, 0), steps_of(@list))
-  prove every i, subscriber in @list {
-    if unsorted.serves(Part(@root, 0), subscriber.steps, i) {
-      @singles.serves(Part(@root, 0), subscriber.steps, i)
-    }
-  } by {
-    @singles.still_serves(unsorted, Part(@root, 0), subscriber.steps, i)
-  }
 
   if @is_route_stale {
     @route = routes.build(@selections)
-    prove every listener: Size { @route.limits(routed_steps(@list, listener), listener) } by {
-      spec steps = routed_steps(@list, listener)
-      prove if steps is some(own) { own.size <= Size.max_items() }
-      prove every selection in @selections { routes.has_steps(selection, 0, steps, listener) }
-    }
 
     @is_route_stale = false
   }
@@ -229,8 +211,6 @@ fn new_positions(list: [Subscriber]) -> (List<Size?>, ProofOnly<List<Size>>) {
       and sources.size == staying
       and are_sources(sources, list[..done], positions)
 
-    prove identical(list[..done + 1], list[..done] + [subscriber])
-    proof filter_join(list[..done], [subscriber], one => not one.has_left)
     positions.push(if subscriber.has_left { none } else { staying })
     staying += Int(not subscriber.has_left)
     spec sources = if subscriber.has_left { sources } else { sources + [done] }
@@ -260,9 +240,6 @@ pub inline fn Subscribers.note_number(
   if edit @list[listener].filter is some(filter) {
     filter.baseline.store(scalar, offset, bits, proof_only(note.part), block)
   }
-
-  prove steps_of(@list) == steps_of(old @list)
-  prove every one: Size { routed_steps(@list, one) == routed_steps(old @list, one) }
 }
 
 // The same for the whole of a part, with the value that it has in this block.
@@ -280,6 +257,4 @@ pub inline fn Subscribers.note_part(
   claim @has_noted(old self, [note], block)
 
   if edit @list[listener].filter is some(filter) { filter.baseline.record(node, shift, block) }
-  prove steps_of(@list) == steps_of(old @list)
-  prove every one: Size { routed_steps(@list, one) == routed_steps(old @list, one) }
 }

@@ -216,6 +216,8 @@ fn Walk.visit_union(edit self, node: Node, shift: Size, audience: Audience) {
   node.check_all_counts(@after, shift)
   @announce(node, shift, audience.route.listeners, audience.singles, replacement)
   proof stop.finish_own(@findings.notes)
+
+  // The old alternative goes, and the new one comes.
   proof switch_all(@scene(), stop.part, :before)
   proof switch_all(@scene(), stop.part, :after)
   @announce_inside(node, shift, audience.route, switch_out)
@@ -236,7 +238,6 @@ fn Walk.visit_each(edit self, node: Node, shift: Size, audience: Audience, child
     at = child.offset + child_shift
     prove identical(Part(child, child_shift), stop.part.child(index))
     if child.kind is :scalar(scalar) and scalar.load(@before, at) == scalar.load(@after, at) {
-      prove child.has_own_links()
       proof stop.child(index).skip_same(@findings.notes)
     } else {
       @visit(child, child_shift, audience.child(index))
@@ -266,13 +267,8 @@ fn Walk.visit_children(edit self, node: Node, shift: Size, audience: Audience, a
     active
   }
 
-  prove every index in 0..active.end {
-    children.start <= index < children.end or stop.is_child_done(@findings.notes, index)
-  }
-
   if children.start >= children.end { return }
 
-  prove node.has_own_links()
   proof narrow(@scene(), part, active, children)
   proof parts.edges_rise(part, children.start, children.end)
 
@@ -300,9 +296,6 @@ fn Walk.visit_children(edit self, node: Node, shift: Size, audience: Audience, a
       Span { start: children.start, end: inner.start },
       Span { start: inner.end, end: children.end },
     )
-    proof narrow(@scene(), part, children, first)
-    proof narrow(@scene(), part, children, inner)
-    proof narrow(@scene(), part, children, last)
     proof can_seek(stop, inner)
     @visit_each(node, shift, audience, first)
     @visit_changed(node, shift, audience, inner)
@@ -314,7 +307,6 @@ fn Walk.visit_children(edit self, node: Node, shift: Size, audience: Audience, a
       parts.child_is_in(part, @after.size, index)
     }
 
-    proof can_seek(stop, children)
     @visit_changed(node, shift, audience, children)
   }
 }
@@ -471,7 +463,6 @@ fn Walk.visit_scalar(edit self, node: Node, scalar: Scalar, shift: Size, audienc
   claim stop.is_own_done(@findings.notes)
 
   if not @starts_here(node, shift) { return }
-  prove node.has_own_links()
   old_bits = scalar.load(@before, node.offset + shift)
   new_bits = scalar.load(@after, node.offset + shift)
   if not scalar.differs(old_bits, new_bits) { return }
@@ -484,7 +475,6 @@ fn Walk.visit_scalar(edit self, node: Node, scalar: Scalar, shift: Size, audienc
         or @job.plan.has_told(one, stop.part, @findings.notes)
     }
 
-    invariant every one: Size { not listeners.has(one) or @job.plan.covers(one, stop.part) }
     decreases listeners.count()
 
     prove @job.plan.covers(listener, stop.part)
@@ -508,10 +498,8 @@ fn Walk.visit_string(edit self, node: Node, shift: Size, audience: Audience) {
   claim stop.is_own_done(@findings.notes)
 
   if not @starts_here(node, shift) { return }
-  prove node.has_own_links()
   if node.active_bytes(@before, shift) != node.active_bytes(@after, shift) {
     @announce(node, shift, audience.route.listeners, audience.singles, change)
-    proof stop.finish_own(@findings.notes)
   }
 }
 
@@ -543,7 +531,6 @@ fn Walk.announce(
       }
     }
 
-    invariant every one: Size { not listeners.has(one) or @job.plan.covers(one, part) }
     decreases listeners.count()
 
     prove @job.plan.covers(listener, part)
@@ -575,8 +562,6 @@ fn Walk.announce_inside(edit self, node: Node, shift: Size, route: Route, transi
   picked.dedup()
   prove picked.all(index => active.start <= index < active.end)
   for index in picked {
-    invariant @has_kept(old self)
-
     prove part.uses_child(@scene().block_with(transition.presence), index)
     proof parts.child_is_in(part, @after.size, index)
     child = node.child(index)

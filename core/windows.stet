@@ -94,13 +94,12 @@ pub fn Windows.survey(edit self, root: Node, subscribers: Subscribers, before: [
     })
   }
 
+  // This is all that the rest of the proof needs to know of the windows.
   prove every k, window in @list {
     window.has_surveyed(plan, subscribers.route, span_of(k, size, end), end)
   }
 
-  for done, window in @list {
-    invariant every earlier in @list[..done] { earlier.refusal is none }
-
+  for window in @list {
     if window.refusal is some(error) { fail error }
   }
 
@@ -158,11 +157,9 @@ pub fn Windows.report(
   count = @list.sum(window => i128(window.findings.event_count))
   events.reserve_exact(Size.of(count) else panic("the findings fit in memory"))
   spec var told = List<Note>()
-  for done, window in @list {
-    invariant every earlier in @list[..done] { has_all(told, earlier.findings.notes) }
+  for window in @list {
     invariant scene.are_true(told, (old subscribers).list)
       and tell_all(events, told, old subscribers, before, after)
-    invariant subscribers.has_noted(old subscribers, told, after)
 
     spec (earlier, so_far, notes) = (events, subscribers, window.findings.notes)
     prove every note in notes {
@@ -173,8 +170,6 @@ pub fn Windows.report(
 
     window.findings.report(root, before, after, edit subscribers, edit events)
     proof subscribers.notes_add_up(old subscribers, so_far, told, notes, after)
-    proof add_events(scene, told, notes, earlier, events[earlier.size..], old subscribers, so_far)
-    prove identical(events, earlier + events[earlier.size..])
     spec told = told + notes
   }
 
@@ -191,6 +186,7 @@ pub fn Windows.apply(self, edit before: [u8], after: [u8]) {
   prove every at in 0..@end {
     was[at] == after[at] or changes.is_listed(@list[at / @size].lines, at - at / @size * @size)
   } by {
+    // Each byte before the end is in just one window.
     windows_cover_once(@end, @size, at)
   }
 

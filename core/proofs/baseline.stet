@@ -42,8 +42,6 @@ proof fn place_is_unbroken(
   claim has_place(levels, distance + k, less, room) and spacing(levels, distance, k) == k
 
   if levels is [level, ..] {
-    prove (distance + k) / level.stride == distance / level.stride
-      and (distance + k) % level.stride == distance % level.stride + k
     place_is_unbroken(levels[1..], distance % level.stride, size, level.packed, k, less)
   }
 }
@@ -55,15 +53,8 @@ proof fn places_are_apart(levels: [Level], a: Int, b: Int, room: Int) {
 
   if levels is [level, ..] {
     place_is_inside(levels[1..], a % level.stride, 1, level.packed)
-    place_is_inside(levels[1..], b % level.stride, 1, level.packed)
-    same_quotient(a / level.stride, b / level.stride, level.packed)
     places_are_apart(levels[1..], a % level.stride, b % level.stride, level.packed)
   }
-}
-
-proof fn same_quotient(a: Int, b: Int, size: Int) {
-  require size > 0, -size < a * size - b * size < size
-  claim a == b
 }
 
 spec fn Packing.suits(self, part: Part, steps: [Span]) -> Bool {
@@ -113,9 +104,6 @@ proof fn pack_range(packing: Packing, inner: Packing, array: Part, steps: [Span]
 
   spec (first, count) = (array.child(step.start), step.end - step.start)
   parts.child_is_in(array, block_size, step.start)
-  prove count * stride <= array.node.size
-    and (inner.size == stride or count * inner.size < count * stride)
-  prove packing.size <= array.node.size
   prove if packing.size == array.node.size { inner.size == stride and count == array.child_count() }
   prove every index in step.start..step.end {
     every target: Part {
@@ -127,18 +115,11 @@ proof fn pack_range(packing: Packing, inner: Packing, array: Part, steps: [Span]
     spec k = index - step.start
     spec twin = Part(target.node, target.shift - k * stride)
     selection_moves(array.child(index), steps[1..], target, k * stride)
-    prove identical(first, Part(array.child(index).node, array.child(index).shift - k * stride))
     parts.selected_is_in(first, block_size, steps[1..], twin)
     spec distance = twin.start() - inner.origin
     prove inner.places(twin) and 0 <= distance and distance + target.node.size <= stride
     prove (distance + k * stride) / stride == k and (distance + k * stride) % stride == distance
     prove k * inner.size + inner.size <= count * inner.size
-    prove target.start() - packing.origin == distance + k * stride
-    if inner.size < stride {
-      prove packing.levels[1..] == inner.levels
-    } else {
-      prove inner.levels.is_empty()
-    }
   }
 }
 
@@ -195,7 +176,6 @@ proof fn Baseline.after_write(self, was: Baseline, block: [u8], part: Part) {
     }
   } by {
     spec at = position_among(@levels, offset - @origin)
-    place_is_inside(@levels, offset - @origin, scalar.size, @bytes.size)
     prove every k in 0..scalar.size {
       if part.overlaps(offset + k, 1) {
         scalars.is_closer(@bytes[at + k], was.bytes[at + k], block[offset + k])
@@ -207,11 +187,7 @@ proof fn Baseline.after_write(self, was: Baseline, block: [u8], part: Part) {
     }
 
     if not part.overlaps(offset, scalar.size) {
-      prove every i in at..at + scalar.size { @bytes[i] == was.bytes[i] } by {
-        prove not part.overlaps(offset + (i - at), 1)
-      }
-
-      scalar.depends_on_its_word(@bytes, was.bytes, at)
+      prove every i in at..at + scalar.size { @bytes[i] == was.bytes[i] }
     } else if was.matches(block, scalar, offset) {
       scalar.still_matches(was.bytes, @bytes, at, block, offset)
     }
@@ -265,6 +241,5 @@ proof fn Baseline.after_copy(self, was: Baseline, block: [u8], part: Part) {
   } by {
     spec k = offset - part.start()
     place_is_unbroken(@levels, part.start() - @origin, part.node.size, @bytes.size, k, scalar.size)
-    scalar.is_same_in_copy(@bytes, position + k, block, offset)
   }
 }

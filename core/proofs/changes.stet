@@ -69,13 +69,4 @@ proof fn lines_mark_changes(
 
   claim are_in_order(lines) and mark_changes(lines, before, after, span)
   claim list_changes(numbers, before, after, span)
-
-  prove every at in span.start..span.end {
-    if before[at] != after[at] { is_listed(numbers, at - span.start) and is_marked(lines, at) }
-  } by {
-    prove was.get(at - span.start) != now.get(at - span.start)
-    prove every i, number in numbers {
-      if number == (at - span.start) / line_size { lines[i].marks(at) }
-    }
-  }
 }

@@ -112,7 +112,6 @@ pub proof fn Plan.has_none_if_same(self, part: Part, route: Route, is_single: Bo
   claim not @has(part, route, is_single, duty)
 
   spec is_heard = is_single or @has_single_at(part, duty)
-  prove not @has_own(part, route, is_heard, duty)
   prove every index in 0..part.child_count() {
     if @scene.keeps_child(part, index) {
       not @has(part.child(index), route.for_child(index), is_heard, duty)
@@ -134,7 +133,6 @@ pub proof fn Plan.refuses_only_bad_counts(
   require duty.note is none, part.counts_fit(@scene.after)
   claim not @has(part, route, is_single, duty)
 
-  prove not @has_own(part, route, is_single, duty)
   prove every index in 0..part.child_count() {
     if @scene.keeps_child(part, index) {
       not @has(part.child(index), route.for_child(index), is_single, duty)
@@ -188,17 +186,9 @@ proof fn Plan.takes_over_from_child(
 
   claim @has_somewhere(part, route, is_single, note)
 
-  parts.child_is_in(part, @scene.after.size, index)
   prove every byte in child.start() - 1..child.end() + 1 {
     if @has_in_child(part, route, is_heard, index, Duty { byte, note }) {
       @has(part, route, is_single, Duty { byte, note })
-    }
-  }
-
-  if child.node.size == 0 {
-    prove @has(part, route, is_single, Duty { byte: child.start(), note })
-    prove if child.start() == part.end() {
-      @has(part, route, is_single, Duty { byte: child.start() - 1, note })
     }
   }
 }
@@ -210,14 +200,6 @@ proof fn Plan.takes_own(self, part: Part, route: Route, is_single: Bool, duty: D
   claim @has_somewhere(part, route, is_single, duty.note)
 
   prove @has(part, route, is_single, Duty { byte: duty.byte, note: duty.note })
-
-  if part.node.size == 0 {
-    prove part.node.kind is not :array(_) or part.child_count() == 0
-    prove @has_own(part, route, @is_heard(part, is_single, duty.note), Duty {
-      byte: part.start() - 1,
-      note: duty.note,
-    })
-  }
 }
 
 // Every bad count is some walk's duty.
@@ -243,7 +225,6 @@ pub proof fn Plan.has_each_bad_count(self, part: Part, route: Route) {
       @takes_over_from_child(part, route, false, index, none)
     } else if part.node.kind is :array(_) {
       spec duty = Duty { byte: part.child(index).start(), note: none }
-      prove @has_for_element(part, route, false, index, duty)
       @takes_own(part, route, false, duty)
     } else {
       @takes_own(part, route, false, Duty { byte: part.start(), note: none })
@@ -302,8 +283,6 @@ proof fn Plan.serves_part(
   claim if steps.is_empty() {
     route.listeners.has(listener) or @is_heard(part, is_single, note)
   }
-
-  if @singles.serves(part, steps, listener) { @singles.serves_child(part, steps, listener) }
 }
 
 // All that a subscriber is owed is some walk's duty.
@@ -356,7 +335,6 @@ pub proof fn Plan.has_each_debt(
     }
   } by {
     spec duty = Duty { byte: part.child(index).start(), note }
-    parts.child_is_in(part, @scene.after.size, index)
     @serves_child(part, route, is_single, steps, listener, note, index)
     @serves_part(part.child(index), route.for_child(index), is_heard, rest, listener, note)
     prove @has_for_element(part, route, is_heard, index, duty)
@@ -434,7 +412,6 @@ proof fn Plan.goes_on_right(self, part: Part, route: Route, remaining: [List<Spa
 
   parts.selected_is_in(root, root.end(), [], part)
   prove every listener in route.listeners { @covers(listener, part) } by {
-    prove @is_limited(part, route, listener, remaining.get(listener) else none)
     prove (remaining.get(listener) else none) is some(rest) and part.selects(rest, part)
     @covers_selected(listener, part)
   }
@@ -443,7 +420,6 @@ proof fn Plan.goes_on_right(self, part: Part, route: Route, remaining: [List<Spa
     if @singles.files(part, listener) { @covers(listener, part) }
   } by {
     @singles.files_only_selected(root, steps_of(@subscribers), part, listener)
-    @covers_selected(listener, part)
   }
 
   prove every index in 0..part.child_count() {
@@ -451,37 +427,8 @@ proof fn Plan.goes_on_right(self, part: Part, route: Route, remaining: [List<Spa
   } by {
     spec inside = remaining.map(steps => steps_inside(steps, index))
     parts.selects_child(root, [], part, index)
-    prove every listener: Size {
-      @is_limited(
-        part.child(index),
-        route.for_child(index),
-        listener,
-        inside.get(listener) else none,
-      )
-    } by {
-      @stays_limited(part, route, listener, remaining.get(listener) else none, index)
-    }
 
     @goes_on_right(part.child(index), route.for_child(index), inside)
-  }
-}
-
-proof fn Plan.stays_limited(
-  self,
-  part: Part,
-  route: Route,
-  listener: Size,
-  steps: List<Span>?,
-  index: Int,
-) {
-  require @is_limited(part, route, listener, steps), 0 <= index < part.child_count()
-  claim @is_limited(part.child(index), route.for_child(index), listener, steps_inside(steps, index))
-
-  route.limits_child(steps, listener, index)
-  if steps is some(rest) and picks(rest, index) {
-    prove every target: Part {
-      not part.child(index).selects(steps_from(rest, 1), target) or part.selects(rest, target)
-    }
   }
 }
 
@@ -491,9 +438,6 @@ pub proof fn Plan.starts_right(self, all: Subscribers) {
   claim @lists_only_watchers(@scene.root, all.route)
 
   spec remaining = range_list(0, all.list.size).map(listener => routed_steps(all.list, listener))
-  prove every listener: Size {
-    (remaining.get(listener) else none) == routed_steps(all.list, listener)
-  }
 
   @goes_on_right(@scene.root, all.route, remaining)
 }
@@ -555,10 +499,6 @@ pub spec fn Stop.is_right(self) -> Bool {
 pub proof fn Stop.child_is_right(self, index: Int) {
   require @is_right(), 0 <= index < @part.child_count()
   claim @child(index).is_right()
-
-  prove every single in @singles { @job.plan.covers(single.listener, @part.child(index)) } by {
-    prove @job.plan.covers(single.listener, @part)
-  }
 }
 
 pub proof fn Stop.joins_right(self, all: [Single]) {
@@ -618,15 +558,6 @@ pub proof fn Stop.finish(self, all: [Single], notes: [Note]) {
   require @is_joined_as(all), joined.is_all_done(notes)
 
   claim @is_done(notes)
-
-  prove every duty: Duty {
-    if @has(duty) { duty.is_done(@job.window, notes) }
-  } by {
-    prove duty.is_for(all) == (duty.is_for(@singles) or @job.plan.has_single_at(@part, duty))
-    prove every index in 0..@part.child_count() {
-      not joined.has_in_child(index, duty) or duty.is_done(@job.window, notes)
-    }
-  }
 }
 
 pub proof fn Stop.skip_unwatched(self, notes: [Note]) {
@@ -687,12 +618,6 @@ pub proof fn Stop.skip_unmarked(self, children: Span, index: Int, notes: [Note])
   }
 }
 
-pub proof fn Stop.has_no_single(self) {
-  require @part.is_in(@scene().after.size), @scene().after.size <= 1 << 56
-  require not @job.plan.singles.lines_of(@part.node).includes(@part.start())
-  claim @is_joined_as(@singles)
-}
-
 // Whether the notes have the listener's news of the part, if it has any.
 pub spec fn Plan.has_told(self, listener: Int, part: Part, notes: [Note]) -> Bool {
   subscriber = @subscribers.get(listener) else return true
@@ -713,17 +638,6 @@ pub proof fn Stop.finish_own(self, notes: [Note]) {
   }
 
   claim @is_own_done(notes)
-
-  prove every duty: Duty {
-    if @job.plan.has_own(@part, @route, duty.is_for(@singles), duty) {
-      duty.is_done(@job.window, notes)
-    }
-  } by {
-    if duty.note is some(note) {
-      prove @lists(note.listener) and @job.plan.has_told(note.listener, @part, notes)
-      prove identical(note, Note { listener: note.listener, part: @part, news: note.news })
-    }
-  }
 }
 
 pub proof fn Stop.finish_scalar(self, listener: Size, notes: [Note]) {
@@ -733,9 +647,6 @@ pub proof fn Stop.finish_scalar(self, listener: Size, notes: [Note]) {
     @is_joined_as(@singles)
   require @job.plan.has_told(listener, @part, notes)
   claim @is_done(notes)
-
-  @finish_own(notes)
-  @finish(@singles, notes)
 }
 
 pub spec fn Job.is_of(self, before: [u8], after: [u8], lines: [ChangedLine]) -> Bool {

@@ -59,11 +59,6 @@ spec fn stand_for(list: [Finding], moves: [Move], notes: [Note]) -> Bool {
   }
 }
 
-proof fn halves_join(bits: u64) {
-  claim join(u32.wrap(bits), u32(bits >> 32)) == bits
-  claim bits >= 1 << 32 or join(u32.wrap(bits), 0) == bits
-}
-
 proof fn one_more_finding(
   list: [Finding],
   moves: [Move],
@@ -76,30 +71,6 @@ proof fn one_more_finding(
   require finding.first_move == moves.size, finding.first_note == notes.size
   require added.size == finding.moves_for_each()
   claim stand_for(list + [finding], moves + added, notes + [note])
-
-  prove finding.covers(added, [note])
-
-  earlier_ones_stay(list, moves, notes, added, note)
-  prove identical((moves + added)[moves.size..], added)
-    and identical((notes + [note])[notes.size..], [note])
-}
-
-proof fn earlier_ones_stay(
-  list: [Finding],
-  moves: [Move],
-  notes: [Note],
-  added: [Move],
-  note: Note,
-) {
-  require stand_for(list, moves, notes)
-  claim every i, finding in list {
-    (move_end, note_end) = (first_move_of(list, moves, i + 1), first_note_of(list, notes, i + 1))
-    identical((moves + added)[finding.first_move..move_end], moves[finding.first_move..move_end])
-      and identical(
-        (notes + [note])[finding.first_note..note_end],
-        notes[finding.first_note..note_end],
-      )
-  }
 }
 
 proof fn one_more_move(list: [Finding], moves: [Move], notes: [Note], added: [Move], note: Note) {
@@ -112,19 +83,6 @@ proof fn one_more_move(list: [Finding], moves: [Move], notes: [Note], added: [Mo
     added.size == last.moves_for_each()
 
   claim stand_for(list, moves + added, notes + [note])
-
-  spec own_moves = moves[last.first_move..]
-  spec own_notes = notes[last.first_note..]
-  prove last.covers(own_moves, own_notes)
-  prove last.stands_for(own_moves + added, own_notes.size, note)
-  prove every k, earlier in own_notes { last.stands_for(own_moves + added, k, earlier) } by {
-    prove last.stands_for(own_moves, k, earlier)
-  }
-
-  prove last.covers(own_moves + added, own_notes + [note])
-  prove identical((moves + added)[last.first_move..], own_moves + added)
-  prove identical((notes + [note])[last.first_note..], own_notes + [note])
-  earlier_ones_stay(list, moves, notes, added, note)
 }
 
 // Whether there's an event for each note, in the same order.

@@ -66,18 +66,9 @@ proof fn links_are_kept(was: Node, now: Node) {
 
   if was.is_linked() {
     prove was.has_own_links()
-    prove every i, child in now.children {
-      child.outer_controls() == was.children[i].outer_controls()
-    }
-
-    prove every i in 0..now.children.size {
-      share_end(now.child_controls, now.children, i)
-        == share_end(was.child_controls, was.children, i)
-    }
 
     prove share_out(now.child_controls, now.children)
     prove are_numbered(now.children, now.id)
-    prove now.children.any(child => child.has_counts) == was.children.any(child => child.has_counts)
     prove now.has_own_links()
   }
 }
@@ -212,7 +203,6 @@ pub proof fn id_is_unique(root: Node, a: Node, b: Node) {
   ids_are_in_range(root, b)
   if a.id != root.id {
     search_finds_child(root, a)
-    search_finds_child(root, b)
     id_is_unique(root.children[root.children.partition_point(child => child.id <= a.id) - 1], a, b)
   }
 }

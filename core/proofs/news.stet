@@ -124,8 +124,6 @@ pub proof fn Scene.event_ignores_inactive(
       if note.news is :whole(_, :before | :both) {
         parts.same_holds(note.part, @before, other.before, event.old_value)
       }
-
-      other.event_is_true(event, note, subscriber, subscribers)
     }
   }
 }
@@ -167,9 +165,6 @@ proof fn Scene.news_ignores_inactive(
         if presence is :before {
           parts.same_keeps(outer.child(index), @before, other.before, @before, part)
         }
-
-        prove other.switches(outer, index, kind, presence)
-          and outer.child(index).uses(other.block_with(presence), part)
       }
     }
   }
@@ -184,10 +179,6 @@ pub proof fn Scene.same_blocks_give_no_event(self, event: Event, subscribers: [S
     if @keeps(part) { not part.differs(@before, @after) }
   } by {
     parts.same_keeps(@root, @before, @after, @after, part)
-  }
-
-  prove every note: Note {
-    if note.news is :whole(kind, presence) { not @comes_or_goes(note.part, kind, presence) }
   }
 }
 
@@ -210,23 +201,7 @@ pub proof fn Scene.counts_fit_where_true(self, part: Part, news: News, subscribe
       and (presence is :before or part.counts_fit(@after))
   }
 
-  if @keeps(part) {
-    parts.kept_counts_fit(@root, @before, @after, part)
-  } else if news is :whole(kind, presence) {
-    spec block = @block_with(presence)
-    prove every outer: Part {
-      every index in 0..outer.child_count() {
-        if @keeps(outer)
-            and @switches(outer, index, kind, presence)
-            and outer.child(index).uses(block, part) {
-          part.counts_fit(block)
-        }
-      }
-    } by {
-      parts.kept_counts_fit(@root, @before, @after, outer)
-      parts.kept_counts_fit(outer.child(index), block, block, part)
-    }
-  }
+  if @keeps(part) { parts.kept_counts_fit(@root, @before, @after, part) }
 }
 
 // What's owed doesn't depend on the padding and the inactive storage of the earlier block either.
@@ -250,14 +225,12 @@ pub proof fn Scene.payment_ignores_inactive(
     }
   } by {
     other.debts_ignore_inactive(self, @root, subscriber.steps, subscriber, part, news)
-    prove @is_told(events, subscriber, part, news)
     prove every event in events {
       if tells(event, part, news, @before, @after) {
         tells(event, part, news, other.before, @after)
       }
     } by {
       if news is :whole(_, :before | :both) {
-        parts.same_is_mutual(part, other.before, @before)
         parts.same_holds(part, @before, other.before, event.old_value)
       }
     }

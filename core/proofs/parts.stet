@@ -63,7 +63,6 @@ pub proof fn keeps_child(root: Part, a: [u8], b: [u8], part: Part, index: Int) {
   require root.keeps(a, b, part), part.uses_child(a, index), part.uses_child(b, index)
   claim root.keeps(a, b, part.child(index))
 
-  prove part.child(index).keeps(a, b, part.child(index))
   prove every i in 0..root.child_count() {
     if root.uses_child(a, i) and root.uses_child(b, i) and root.child(i).keeps(a, b, part) {
       root.child(i).keeps(a, b, part.child(index))
@@ -78,7 +77,6 @@ pub proof fn no_counts_fit(part: Part, block: [u8]) {
   require part.node.is_linked()
   claim part.node.has_counts or part.counts_fit(block)
 
-  prove part.node.has_own_links()
   prove every index in 0..part.child_count() {
     part.node.has_counts or part.child(index).counts_fit(block)
   } by {
@@ -139,14 +137,8 @@ proof fn remainder_moves(strides: [Size], outer: [Size], shift: Int, size: Int, 
   claim remainder(outer, shift + distance) == remainder(outer, shift) + distance
 
   if outer.size > 0 {
-    mod_moves(shift, distance, strides[0])
     remainder_moves(strides[1..], outer[1..], shift % strides[0], size, distance)
   }
-}
-
-proof fn mod_moves(n: Int, distance: Int, stride: Int) {
-  require stride > 0, n >= 0, distance >= 0, n % stride + distance < stride
-  claim (n + distance) % stride == n % stride + distance
 }
 
 proof fn room_for_less(strides: [Size], shift: Int, size: Int, less: Int) {
@@ -161,9 +153,7 @@ proof fn room_for_element(strides: [Size], shift: Int, size: Int, stride: Size, 
   claim has_room(strides + [stride], shift + index * stride, stride)
 
   if strides.size > 0 {
-    mod_moves(shift, index * stride, strides[0])
     room_for_element(strides[1..], shift % strides[0], size, stride, index)
-    prove (strides + [stride])[1..] == strides[1..] + [stride]
   }
 }
 
@@ -176,19 +166,6 @@ pub spec fn Part.is_in(self, size: Int) -> Bool {
     and every control in @node.outer_controls() { control.is_before(@shift, size) }
 }
 
-pub proof fn own_control_is_in(part: Part, size: Int) {
-  require part.is_in(size)
-  claim if part.node.control is some(control) {
-    control.is_before(part.shift, size)
-  } else {
-    part.node.kind is not :union(_)
-  }
-
-  prove part.node.has_own_links()
-
-  if part.node.control is some(control) { prove part.node.outer_controls()[0] == control }
-}
-
 // A control in the part's list is its own, and lies inside it, or is one of its outer ones.
 pub proof fn control_is_placed(part: Part, size: Int, control: Control) {
   require part.is_in(size), part.node.child_controls.has(control)
@@ -198,8 +175,6 @@ pub proof fn control_is_placed(part: Part, size: Int, control: Control) {
   } else {
     control.position(part.shift) == control.offset + part.shift and control.lies_in(part.node)
   }
-
-  prove part.node.has_own_links()
 
   room_for_less(part.node.strides, part.shift, part.node.size, 0)
 }
@@ -215,9 +190,7 @@ pub proof fn child_is_in(part: Part, size: Int, index: Int) {
   }
 
   spec node = part.node
-  prove node.has_own_links() and child.node.is_linked()
   if node.kind is :array(capacity) {
-    prove index * child.node.size + child.node.size <= capacity * child.node.size
     room_for_element(node.strides, part.shift, node.size, child.node.size, index)
   } else {
     room_for_less(node.strides, part.shift, node.size, child.node.size)
@@ -244,12 +217,6 @@ pub spec fn Part.ends_by(self, block: [u8], end: Int) -> Bool {
 pub proof fn child_ends_by(part: Part, block: [u8], end: Int, index: Int) {
   require part.is_in(block.size), part.ends_by(block, end), part.uses_child(block, index)
   claim part.child(index).ends_by(block, end)
-
-  child_is_in(part, block.size, index)
-  if part.node.kind is :array(_) {
-    spec stride = part.node.children[0].size
-    prove index * stride + stride <= part.control_in(block) * stride
-  }
 }
 
 pub spec fn are_equal(a: [u8], b: [u8], start: Int, end: Int) -> Bool {
@@ -269,11 +236,7 @@ pub proof fn equal_bytes_are_same(part: Part, a: [u8], b: [u8], end: Int) {
   claim part.is_same(a, b)
 
   if part.node.kind is :scalar(scalar) { scalar.depends_on_its_word(a, b, part.start()) }
-  if part.node.kind is :text | :bytes {
-    prove a[part.start()..part.end()] == b[part.start()..part.end()]
-  }
 
-  prove not part.differs(a, b)
   prove every control in part.node.child_controls {
     control.value_in(a, part.shift) == control.value_in(b, part.shift)
   } by {
@@ -287,7 +250,6 @@ pub proof fn equal_bytes_are_same(part: Part, a: [u8], b: [u8], end: Int) {
     if part.uses_child(a, index) { part.child(index).is_same(a, b) }
   } by {
     child_is_in(part, a.size, index)
-    child_ends_by(part, a, end, index)
     equal_bytes_are_same(part.child(index), a, b, end)
   }
 }
@@ -303,13 +265,6 @@ pub proof fn edges_rise(part: Part, i: Int, j: Int) {
   claim part.start() <= part.edge(i) <= part.edge(j) <= part.end()
   claim if 0 <= j < part.child_count() and not part.node.has_bit_fields {
     part.edge(j) <= part.child(j).start()
-  }
-
-  if part.node.kind is :array(capacity) {
-    spec (a, b, stride) =
-      (max(min(i, capacity), 0), max(min(j, capacity), 0), part.node.children[0].size)
-    prove part.edge(i) == part.start() + a * stride and part.edge(j) == part.start() + b * stride
-    prove 0 <= a * stride <= b * stride <= capacity * stride
   }
 }
 
@@ -348,7 +303,6 @@ pub proof fn selects_child(root: Part, steps: [Span], part: Part, index: Int) {
   require root.selects(steps, part), 0 <= index < part.child_count()
   claim root.selects(steps, part.child(index))
 
-  prove part.child(index).selects(steps_from([], 1), part.child(index))
   prove every i in 0..root.child_count() {
     if root.child(i).selects(steps_from(steps, 1), part) {
       root.child(i).selects(steps_from(steps, 1), part.child(index))

@@ -42,11 +42,6 @@ pub spec fn Route.limits(self, steps: List<Span>?, listener: Size) -> Bool {
     }
 }
 
-pub proof fn Route.limits_child(self, steps: List<Span>?, listener: Size, index: Int) {
-  require @limits(steps, listener), 0 <= index < past_every_child
-  claim @for_child(index).limits(steps_inside(steps, index), listener)
-}
-
 pub spec fn steps_inside(steps: List<Span>?, index: Int) -> List<Span>? {
   if steps is some(all) and picks(all, index) { steps_from(all, 1) } else { none }
 }
@@ -80,15 +75,6 @@ spec fn are_only_for(branches: [Branch], members: [read Selection], depth: Size)
       }
     }
   }
-}
-
-proof fn limits_to_members(route: Route, members: [read Selection], depth: Size) {
-  require are_only_for(route.branches, members, depth)
-  require every listener in route.listeners {
-    any one in members { one.listener == listener and one.steps.size <= depth }
-  }
-
-  claim is_only_for(route, members, depth)
 }
 
 // Whether all in each piece are members that it starts in the span of.
@@ -125,27 +111,6 @@ proof fn pieces_limit(
   }
 
   claim are_only_for(branches, members, depth)
-
-  prove every listener: Size {
-    every steps: List<Span>? {
-      every index in 0..past_every_child {
-        if (every member in members { has_steps(member, depth, steps, listener) })
-            and branch_for(branches, index) < branches.size {
-          branches[branch_for(branches, index)].route.limits(steps_inside(steps, index), listener)
-        }
-      }
-    }
-  } by {
-    spec at = branch_for(branches, index)
-    prove cuts[at] <= index < cuts[at + 1]
-      and is_only_for(branches[at].route, pieces[at], depth + 1)
-    prove every one in pieces[at] {
-      has_steps(one, depth + 1, steps_inside(steps, index), listener)
-    } by {
-      prove has_steps(one, depth, steps, listener) and picks(steps_from(one.steps, depth), index)
-      prove steps_from(steps_from(one.steps, depth), 1) == steps_from(one.steps, depth + 1)
-    }
-  }
 }
 
 spec fn lead_to(branches: [Branch], member: Selection, depth: Size) -> Bool {

@@ -97,9 +97,6 @@ proof fn Rows.has_record(self, index: Int) {
     and @start() <= @edge(index)
     and @edge(index) + @node().size <= @end()
   claim every at in @edge(index)..@edge(index) + @node().size { @index_of(at) == index }
-
-  prove @stop.scene().has(@stop.part.child(index))
-  prove @node().has_own_links()
 }
 
 // A byte of the rows is in one of the records, and in its unit.
@@ -121,15 +118,8 @@ pub proof fn Rows.locate(self, at: Int) {
   claim if @unit(index, at) is some(unit) { @stop.scene().has(unit.part) and unit.is_right() }
   claim @record(index).is_right()
 
-  prove @elements.start <= index < @elements.end
-    and @edge(index) <= at < @edge(index) + @node().size
   @has_record(index)
   @stop.child_is_right(index)
-  prove every position in 0..@node().children.size {
-    @record(index).child(position).is_right()
-  } by {
-    @record(index).child_is_right(position)
-  }
 
   @stop.scene().enter(@record(index).part, Span { start: 0, end: @node().children.size })
 }
@@ -147,21 +137,12 @@ proof fn Rows.units_are_apart(self, at: Int, other: Int) {
   @locate(at)
   @locate(other)
   @has_record(index)
-  if other >= @edge(index) + @node().size {
-    prove other_index > index and @edge(other_index) >= @edge(index) + @node().size
-  } else {
-    prove other_index == index
-  }
+  if other < @edge(index) + @node().size { prove other_index == index }
 }
 
 pub proof fn Rows.begin(self, notes: [Note]) {
   require @is_ready()
   claim @is_done_to(notes, @start())
-
-  @has_record(@elements.start)
-  prove every at in @start()..@end() { @unit_start(@index_of(at), at) >= @start() } by {
-    @locate(at)
-  }
 }
 
 pub proof fn Rows.resume(self, notes: [Note], offset: Int, changed: Int) {
@@ -216,8 +197,6 @@ pub proof fn Rows.finish(self, notes: [Note], offset: Int) {
       not is_marked(@stop.job.lines, at)
     } {
       @stop.skip_unmarked(@elements, index, notes)
-    } else {
-      prove record.is_done(notes)
     }
   }
 }
@@ -243,7 +222,6 @@ proof fn Rows.finish_plain(self, notes: [Note], index: Int) {
     parts.child_is_in(record.part, scene.after.size, position)
   }
 
-  prove record.can_seek(fields)
   prove every position in 0..fields.end { record.is_child_done(notes, position) } by {
     spec field = record.child(position)
     if every at in field.part.start()..field.part.end() { not is_marked(@stop.job.lines, at) } {
@@ -257,7 +235,6 @@ proof fn Rows.finish_plain(self, notes: [Note], index: Int) {
     }
   }
 
-  record.has_no_single()
   record.finish(record.singles, notes)
 }
 
@@ -315,7 +292,6 @@ pub proof fn Run.locate(self, at: Int) {
     identical(@rows.unit(index, at), some(@rows.record(index).child(@position)))
   }
 
-  prove @rows.start() <= @rows.edge(@first) and @rows.edge(@first + @count) <= @rows.end()
   @rows.locate(at)
   @rows.record(index).child_is_right(@position)
   prove @rows.record(index).child(@position).route.listeners == [@listener]
@@ -337,7 +313,6 @@ pub proof fn Run.finish_field(self, at: Int, notes: [Note]) {
 
   @locate(at)
   spec stop = @rows.record(index).child(@position)
-  stop.has_no_single()
   stop.finish_scalar(@listener, notes)
 }
 
@@ -348,6 +323,5 @@ pub proof fn Run.has_field(self, k: Int) {
   claim @rows.edge(@first + k + 1) <= @plan().scene.after.size and @rows.edge(@first) >= 0
 
   @rows.has_record(@first + k)
-  prove @rows.edge(@first) <= @rows.edge(@first + k) < @rows.edge(@first + @count)
   @locate(@rows.edge(@first + k))
 }

@@ -24,13 +24,7 @@ proof fn merged_word_fits(scalar: Scalar, others: u64, bits: u64) {
   require others <= low_bits(8 * scalar.size)
   claim merge(others, bits <<% scalar.low_bit, scalar.mask()) <= low_bits(8 * scalar.size)
 
-  mask_fits(scalar.low_bit, scalar.width, 8 * scalar.size)
   merge_fits(others, bits <<% scalar.low_bit, scalar.mask(), 8 * scalar.size)
-}
-
-proof fn mask_fits(low_bit: BitNumber, width: BitCount, size: BitCount) {
-  require low_bit + width <= size
-  claim low_bits(width) <<% low_bit <= low_bits(size) by bits
 }
 
 proof fn merge_fits(others: u64, own: u64, mask: u64, size: BitCount) {
@@ -49,8 +43,6 @@ proof fn merged_word_has_bits(word: u64, bits: u64, low_bit: BitNumber, width: B
 pub proof fn Scalar.depends_on_its_word(self, a: [u8], b: [u8], offset: Int) {
   require a.size == b.size, every at in offset..offset + @size { a.get(at) == b.get(at) }
   claim @bits_in(a, offset) == @bits_in(b, offset)
-
-  if 0 <= offset <= a.size - @size { prove a[offset..offset + @size] == b[offset..offset + @size] }
 }
 
 // Whether a mask of eight bytes has all the bits of this scalar, which is `distance` bytes in.
@@ -63,14 +55,12 @@ pub proof fn Scalar.is_under_its_mask(self, others: u64, distance: Int) {
   claim @is_under(others | @stored_mask() <<% (8 * distance), distance)
   claim others & ~(others | @stored_mask() <<% (8 * distance)) == 0
 
-  mask_fits(@low_bit, @width, 8 * @size)
-  reorder_twice(self, @mask())
   shifted_bytes_stay(others, @stored_mask(), @size, distance)
 }
 
 proof fn shifted_bytes_stay(others: u64, mask: u64, size: ScalarSize, distance: Int) {
   require 0 <= distance <= 8 - size, mask <= low_bits(8 * size)
-  claim mask & ~((others | mask <<% (8 * distance)) >> (8 * distance)) == 0 by { cases distance }
+  claim mask & ~((others | mask <<% (8 * distance)) >> (8 * distance)) == 0
 }
 
 pub proof fn Scalar.stays_under(self, mask: u64, wider: u64, distance: Int) {
@@ -94,7 +84,6 @@ pub proof fn Scalar.is_same_under_mask(self, a: [u8], b: [u8], at: Int, mask: u6
   word_is_part_of_eight(self, a, at, distance)
   word_is_part_of_eight(self, b, at, distance)
   parts_agree(a.load_le64(at), b.load_le64(at), mask, @stored_mask(), low_bits(8 * @size), distance)
-  mask_fits(@low_bit, @width, 8 * @size)
   reordered_words_agree(self, x, y, @mask())
   fields_agree(@reorder(x), @reorder(y), @low_bit, @width)
   prove @load(a, at + distance) == @load(b, at + distance)
@@ -125,27 +114,16 @@ proof fn reordered_words_agree(scalar: Scalar, x: u64, y: u64, mask: u64) {
   claim (scalar.reorder(x) ^ scalar.reorder(y)) & mask == 0
 
   reorder_twice(scalar, mask)
-  reorder_goes_by_bits(scalar, x, y)
-  reorder_goes_by_bits(scalar, x ^ y, scalar.reorder(mask))
 }
 
 proof fn reorder_goes_by_bits(scalar: Scalar, x: u64, y: u64) {
-  claim scalar.reorder(x ^ y) == scalar.reorder(x) ^ scalar.reorder(y) by { cases scalar.size }
-  claim scalar.reorder(x & y) == scalar.reorder(x) & scalar.reorder(y) by { cases scalar.size }
+  claim scalar.reorder(x ^ y) == scalar.reorder(x) ^ scalar.reorder(y)
+  claim scalar.reorder(x & y) == scalar.reorder(x) & scalar.reorder(y)
 }
 
 proof fn fields_agree(x: u64, y: u64, low_bit: BitNumber, width: BitCount) {
   require low_bit + width <= 64, (x ^ y) & (low_bits(width) <<% low_bit) == 0
-  claim (x >> low_bit) & low_bits(width) == (y >> low_bit) & low_bits(width) by { cases low_bit }
-}
-
-pub proof fn Scalar.is_same_in_copy(self, a: [u8], i: Int, b: [u8], j: Int) {
-  require 0 <= i <= a.size - @size,
-    0 <= j <= b.size - @size,
-    every k in 0..@size { a[i + k] == b[j + k] }
-  claim @bits_in(a, i) == @bits_in(b, j)
-
-  prove a[i..i + @size] == b[j..j + @size]
+  claim (x >> low_bit) & low_bits(width) == (y >> low_bit) & low_bits(width)
 }
 
 // Whether `now` has every bit of the goal that `was` had.
@@ -172,16 +150,12 @@ proof fn word_has_bytes(scalar: Scalar, block: [u8], at: Int) {
   claim every k in 0..8 {
     byte_of(scalar.load_word(block, at), k) == if k < scalar.size { block[at + k] } else { 0 }
   }
-
-  if scalar.size == 8 { loaded_word_has_bytes(block, at) }
 }
 
 proof fn closer_when_reordered(scalar: Scalar, now: u64, was: u64, goal: u64) {
   require is_closer(now, was, goal)
   claim is_closer(scalar.reorder(now), scalar.reorder(was), scalar.reorder(goal))
 
-  reorder_goes_by_bits(scalar, now, goal)
-  reorder_goes_by_bits(scalar, was, goal)
   reorder_goes_by_bits(scalar, now ^ goal, was ^ goal)
 }
 
@@ -193,7 +167,7 @@ proof fn closer_field_matches(now: u64, was: u64, goal: u64, low_bit: BitNumber,
 proof fn matching_field_is_closer(now: u64, was: u64, goal: u64, low_bit: BitNumber, kept: u64) {
   require (now >> low_bit) & kept == (goal >> low_bit) & kept,
     (now ^ was) & ~(kept <<% low_bit) == 0
-  claim is_closer(now, was, goal) by { cases low_bit }
+  claim is_closer(now, was, goal)
 }
 
 // A scalar that matched the goal still does, once its bytes have come closer.

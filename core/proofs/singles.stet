@@ -57,8 +57,6 @@ pub proof fn Singles.serves_child(self, part: Part, steps: [Span], listener: Siz
   } else {
     @files(part, listener)
   }
-
-  prove ids_along(part.node, steps)[0] == part.node.id
 }
 
 // Whether it has all that the other has.
@@ -69,11 +67,6 @@ pub spec fn Singles.includes(self, other: Singles) -> Bool {
     and every id, interest in other.interests {
       not interest.is_on_the_way or (@interests.get(id) is some(own) and own.is_on_the_way)
     }
-}
-
-pub proof fn Singles.still_serves(self, other: Singles, part: Part, steps: [Span], listener: Size) {
-  require @includes(other), other.serves(part, steps, listener)
-  claim @serves(part, steps, listener)
 }
 
 pub spec fn Singles.reaches(self, offset: Int) -> Bool {
@@ -223,16 +216,6 @@ spec fn differ_only_at(bitmaps: [List<u64>], was: [List<u64>], page: Int) -> Boo
     bitmaps[i].size == bitmap.size
       and every k, word in bitmap { k == page or bitmaps[i][k] == word }
   }
-}
-
-proof fn line_bit_is_one_bit(word: u64, offset: Size) {
-  spec line = offset % page_size / line_size
-  claim ((word & line_bit(offset)) != 0) == has_bit(word, line)
-  claim every k in 0..64 {
-    has_bit(word | line_bit(offset), k) == (has_bit(word, k) or k == line)
-  }
-
-  set_bit_if(word, line, true)
 }
 
 pub proof fn Singles.has_only_as(self, was: Singles, root: Part, selections: [List<Span>]) {

@@ -133,6 +133,7 @@ pub proof fn Subscribers.notes_add_up(
   prove every listener, was in first.list {
     @list[listener].has_noted(was, listener, earlier + later, block)
   } by {
+    // The search is slow without these steps, and those in the next lemma.
     prove middle.list[listener].has_noted(was, listener, earlier, block)
     prove @list[listener].has_noted(middle.list[listener], listener, later, block)
     @list[listener].notes_add_up(was, middle.list[listener], listener, earlier, later, block)

@@ -62,12 +62,6 @@ proof fn enter_child(stop: Stop, children: Span, index: Int) {
     and stop.part.edge(index) <= stop.part.edge(index + 1)
   claim stop.part.child(index).node.children.is_empty()
     or stop.part.edge(index) <= stop.part.child(index).start()
-
-  prove stop.part.uses_child(stop.scene().after, index)
-
-  stop.child_is_right(index)
-  parts.edges_rise(stop.part, index, index)
-  parts.edges_rise(stop.part, index, index + 1)
 }
 
 proof fn narrow(scene: Scene, part: Part, children: Span, fewer: Span) {
@@ -111,8 +105,6 @@ proof fn skip_to(stop: Stop, children: Span, next: Int, until: Int, notes: [Note
   claim stop.are_children_done(notes, next, until)
 
   prove every index in next..until { stop.is_child_done(notes, index) } by {
-    parts.edges_rise(stop.part, next, index)
-    parts.edges_rise(stop.part, index + 1, until)
     stop.skip_unmarked(children, index, notes)
   }
 }

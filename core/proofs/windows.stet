@@ -89,8 +89,6 @@ proof fn Windows.do_each_duty(self, plan: Plan, route: Route, note: Note?) {
     if plan.has(root, route, false, Duty { byte, note }) { note is some(owed) and @has_found(owed) }
   } by {
     spec k = if byte < @end { byte / @size } else { @list.size - 1 }
-    if byte < @end { windows_cover_once(@end, @size, byte) }
-    prove 0 <= k < @list.size and k * @size <= @end
     spec bounds = bounds_of(span_of(k, @size, @end), @end, root.node.size)
     prove bounds.start <= byte < bounds.end
       and plan.is_done_in(route, bounds, @list[k].findings.notes)
@@ -131,7 +129,6 @@ proof fn Windows.miss_nothing(self, plan: Plan, subscribers: Subscribers) {
       note.listener,
       note,
     )
-    @do_each_duty(plan, subscribers.route, note)
   }
 }
 
@@ -143,28 +140,9 @@ proof fn can_be_told(scene: Scene, note: Note, subscribers: Subscribers) {
   claim scene.root.node.contains(note.part.node)
     and can_tell(note, subscribers, scene.before, scene.after)
 
-  prove identical([note][0], note)
-
   spec subscriber = subscribers.list[note.listener]
   parts.selected_is_in(scene.root, scene.after.size, subscriber.steps, note.part)
   scene.counts_fit_where_true(note.part, note.news, subscriber)
-}
-
-// One more window's notes have become the added events.
-proof fn add_events(
-  scene: Scene,
-  told: [Note],
-  notes: [Note],
-  earlier: [Event],
-  added: [Event],
-  first: Subscribers,
-  so_far: Subscribers,
-) {
-  require tell_all(earlier, told, first, scene.before, scene.after),
-    tell_all(added, notes, so_far, scene.before, scene.after)
-  require so_far.has_noted(first, told, scene.after)
-  claim tell_all(earlier + added, told + notes, first, scene.before, scene.after)
-  claim has_all(told + notes, told) and has_all(told + notes, notes)
 }
 
 proof fn Windows.report_all(
@@ -187,10 +165,6 @@ proof fn Windows.report_all(
   } by {
     spec note = told[k]
     scene.event_is_true(event, note, was.list[note.listener], was.current())
-    spec kept = now.list[note.listener]
-    prove kept.has_noted(was.list[note.listener], note.listener, told, scene.after)
-    prove note.part.has_path(event.path) and any one in now.current() { identical(one, kept) }
-    prove if kept.filter is some(filter) { filter.baseline.has(scene.after, note.part) }
   }
 
   prove every listener, subscriber in was.list {
@@ -214,12 +188,6 @@ proof fn Windows.report_all(
     }
   } by {
     spec kept = now.list[listener]
-    prove any one in now.current() { identical(one, kept) }
-    prove every k, note in told {
-      if note.listener == listener { is_named(scene.root, events, subscriber, note.part) }
-    } by {
-      prove events[k].subscription == subscriber.id and note.part.has_path(events[k].path)
-    }
 
     follows_its_notes(scene.root, events, subscriber, kept, listener, told, scene.after)
   }
@@ -255,7 +223,6 @@ proof fn follows_its_notes(
       }
     } by {
       parts.selected_is_in(root, block.size, was.steps, number)
-      prove earlier.baseline.covers(number.start(), number.node.size)
     }
   }
 }
