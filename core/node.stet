@@ -391,6 +391,7 @@ pub fn Node.active_bytes(self, block: [u8], shift: Size) -> [u8] {
 
 pub fn Node.decode(self, block: [u8], shift: Size) -> Value {
   spec part = Part(self, shift)
+  require @offset + shift + @size <= block.size
   proved require part.is_in(block.size), part.counts_fit(block)
   claim part.holds(block, result)
 
