@@ -403,7 +403,9 @@ pub fn Node.decode(self, block: [u8], shift: Size) -> Value {
     }
     :record => {
       prove every index, field in @children {
-        Part(field, shift).is_in(block.size) and Part(field, shift).counts_fit(block)
+        Part(field, shift).is_in(block.size)
+          and Part(field, shift).counts_fit(block)
+          and identical(Part(field, shift), part.child(index))
       } by {
         // A field has its record's shift.
         prove identical(Part(field, shift), part.child(index))

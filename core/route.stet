@@ -103,11 +103,13 @@ fn build_branches(members: [read Selection], depth: Size) -> List<Branch> {
     route: build_level(pieces[piece], depth + 1),
   })
 
-  prove every piece, branch in branches {
-    branch.children.end == cuts[piece + 1] and every member in pieces[piece] {
-      branch.route.serves(steps_from(member.steps, depth + 1), member.listener)
+  prove every piece in 0..pieces.size {
+    every member in pieces[piece] {
+      branches[piece].route.serves(steps_from(member.steps, depth + 1), member.listener)
     }
   }
+
+  prove every piece, branch in branches { branch.children.end == cuts[piece + 1] }
 
   proof pieces_limit(branches, pieces, cuts, members, depth)
   prove every i, member in members { lead_to(branches, member, depth) } by {
