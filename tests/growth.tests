@@ -1,6 +1,7 @@
 // A watcher's memory has to stay in proportion to its subscriptions, however they overlap.
 
-import fieldwatch { Layout, Watcher }
+import fieldwatch { Field, Layout, Watcher }
+import random
 import tasks
 
 // Subscribes to them all, and returns who hears of a change to one byte, by position in the list.
@@ -22,4 +23,69 @@ test "thousands of ranges can overlap" {
 test "each row and each column of a table can have a subscription" {
   selectors = List.filled_by(2000, i => if i % 2 == 0 { "[{i / 2}][..]" } else { "[..][{i / 2}]" })
   expect hearers(:array(1000, :array(1000, :u8)), selectors, 700_030) == [61, 1400]
+}
+
+// The children that a selector picks at one level.
+data Pick { start: Int, end: Int }
+
+// How one kind of subscriber picks among elements.
+type Habit = every_one | just_one | any_range
+
+fn Habit.pick(self, edit rng: random.Rng, length: Size) -> Pick {
+  (a, b) = (rng.below(length), rng.below(length))
+  match self {
+    :every_one => Pick { start: 0, end: length }
+    :just_one => Pick { start: a, end: a + 1 }
+    :any_range => Pick { start: min(a, b), end: max(a, b) + 1 }
+  }
+}
+
+data Level { length: Size, is_record: Bool }
+
+fn Level.around(self, inner: Layout) -> Layout {
+  if not @is_record { return :array(@length, inner) }
+  size = inner.size() else panic("these layouts are small")
+  :record(@length * size, List.filled_by(@length, i => Field("f{i}", i * size, inner)))
+}
+
+test "a crowd of any habits fits, and just those who picked a byte hear of it" (seed: u32) {
+  var rng = random.new(seed)
+  lengths: List<Size> = match rng.below(3) {
+    0 => [50_000]
+    1 => [500, 200]
+    else => [60, 40, 30]
+  }
+
+  record_depth = rng.below(lengths.size + 2)
+  levels = List.filled_by(lengths.size, depth => Level {
+    length: lengths[depth],
+    is_record: depth > 0 and depth == record_depth,
+  })
+
+  var layout = Layout.u8, offset = 0
+  for level in reverse levels { layout = level.around(layout) }
+  target = levels.map(level => rng.below(level.length))
+  for depth, level in levels { offset = offset * level.length + target[depth] }
+
+  kinds = List.filled_by(
+    1 + rng.below(3),
+    _ => List.filled_by(rng.below(levels.size + 1), _ => Habit.all[rng.below(3)]),
+  )
+
+  var selectors = List<Text>(), expected = List<Int>()
+  for position in 0..3000 {
+    var selector = "", has_target = true
+    for depth, habit in kinds[rng.below(kinds.size)] {
+      level = levels[depth]
+      Pick { start, end } =
+        (if level.is_record { Habit.just_one } else { habit }).pick(edit rng, level.length)
+      selector.add(if level.is_record { ".f{start}" } else { "[{start}..{end}]" })
+      has_target = has_target and start <= target[depth] < end
+    }
+
+    selectors.push(selector)
+    if has_target { expected.push(position) }
+  }
+
+  expect hearers(layout, selectors, offset) == expected
 }
