@@ -13,6 +13,7 @@
 4. A threshold is measured from the last value that I was told, so what I show is never off by as much as the threshold, however slowly the number drifts.
 5. My events come in the order of the fields in the block.
 6. A block that's refused changes nothing, and no block's contents can crash my program.
+7. However my subscriptions overlap, their index grows only in proportion to how many I have.
 
 ## Other rules
 - A part that's added, removed or replaced is one event with its whole value. The fields inside it get none of their own, unless they're what was subscribed to.

@@ -1,15 +1,15 @@
-// Who watches a part: those that the route leads to, and those whose single is the part or is
+// Who watches a part: those that the routes lead to, and those whose single is the part or is
 // around it.
 
-import ./route { Route }
+import ./routes { Trail }
 import ./singles { Single, lists }
 
-pub data Audience { route: read Route, singles: [Single] }
+pub data Audience { trail: Trail, singles: [Single] }
 
 pub inline fn Audience.child(self, index: Size) -> Audience {
   proved require index < 1 << 56
 
-  Audience { route: @route.child(index), singles: @singles }
+  Audience { trail: @trail.child(index), singles: @singles }
 }
 
 // Calls `visit` with the audience and the node's own singles, which are all that it lacks.
@@ -18,7 +18,7 @@ pub inline fn Audience.with_singles<E>(self, own: [Single], visit: fn(Audience) 
   if not own.is_empty() and not @singles.is_empty() { merged = merge(@singles, own) }
   singles = if own.is_empty() { @singles } else if @singles.is_empty() { own } else { merged[..] }
 
-  visit(Audience { route: @route, singles })
+  visit(Audience { trail: @trail, singles })
 }
 
 fn merge(a: [Single], b: [Single]) -> List<Single> {

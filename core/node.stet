@@ -142,6 +142,10 @@ pub BadCount is Shown {
 // The children from `start` up to, but not including, `end`.
 pub data Span { start: Size, end: Size }
 
+pub spec fn Span.has_all(self, indexes: [Size]) -> Bool {
+  every index in indexes { @start <= index < @end }
+}
+
 // If they have nothing in common, the result ends no later than it starts.
 pub fn Span.intersection(self, other: Span) -> Span {
   Span { start: max(@start, other.start), end: min(@end, other.end) }

@@ -21,15 +21,24 @@ pub type Route {
 
 pub data Branch { children: Span, route: Route }
 
-const past_every_child: Size = 1 << 56
+pub const past_every_child: Size = 1 << 56
 
-// The selections have to be in order of listener.
-pub fn build(selections: [Selection]) -> Route {
-  claim every selection in selections { result.serves(selection.steps, selection.listener) }
-  claim every listener: Size {
-    every steps: List<Span>? {
-      if every selection in selections { has_steps(selection, 0, steps, listener) } {
-        result.limits(steps, listener)
+pub data NoRoom {}
+
+// The selections have to be in order of listener. `room` is how many times in all they may be
+// listed in a piece, which is what a route's size and the time to build it depend on.
+pub fn build(selections: [Selection], room: Size?) -> Route fails NoRoom {
+  claim succeeds or room is not none
+  claim if succeeds {
+    every selection in selections { result.serves(selection.steps, selection.listener) }
+  }
+
+  claim if succeeds {
+    every listener: Size {
+      every steps: List<Span>? {
+        if every selection in selections { has_steps(selection, 0, steps, listener) } {
+          result.limits(steps, listener)
+        }
       }
     }
   }
@@ -37,15 +46,19 @@ pub fn build(selections: [Selection]) -> Route {
   var members = List<read Selection>()
   for selection in selections { members.push(selection) }
 
-  build_level(members, 0)
+  var room_left = room
+  build_level(members, 0, edit room_left)
 }
 
-fn build_level(members: [read Selection], depth: Size) -> Route {
-  claim every member in members {
-    result.serves(steps_from(member.steps, depth), member.listener)
+fn build_level(members: [read Selection], depth: Size, edit room: Size?) -> Route fails NoRoom {
+  claim if old room is none { succeeds and room is none }
+  claim if succeeds {
+    every member in members {
+      result.serves(steps_from(member.steps, depth), member.listener)
+    }
   }
 
-  claim is_only_for(result, members, depth)
+  claim if succeeds { is_only_for(result, members, depth) }
   decreases (Size.max_items() - depth, 1)
 
   var listeners = List<Size>(), direct_listeners = List<Size>()
@@ -59,7 +72,7 @@ fn build_level(members: [read Selection], depth: Size) -> Route {
   }
 
   // allow(deep-input): A selection is no deeper than the layout, which is the caller's own.
-  route = Route { listeners, direct_listeners, branches: build_branches(members, depth) }
+  route = Route { listeners, direct_listeners, branches: build_branches(members, depth, edit room) }
 
   // A member's first step leads to a branch, and that branch serves the rest of its steps.
   prove every member in members {
@@ -74,10 +87,18 @@ fn build_level(members: [read Selection], depth: Size) -> Route {
 
 // Cuts the children wherever a member's range starts or ends, so that all the children in one piece
 // are watched by the same members.
-fn build_branches(members: [read Selection], depth: Size) -> List<Branch> {
-  claim cover_all(result) and are_only_for(result, members, depth)
-  claim result.is_empty() == members.all(member => member.steps.size <= depth)
-  claim result.is_empty() or every member in members { lead_to(result, member, depth) }
+fn build_branches(members: [read Selection], depth: Size, edit room: Size?) -> List<Branch>
+    fails NoRoom {
+  claim if old room is none { succeeds and room is none }
+  claim if succeeds { cover_all(result) and are_only_for(result, members, depth) }
+  claim if succeeds {
+    result.is_empty() == members.all(member => member.steps.size <= depth)
+  }
+
+  claim if succeeds {
+    result.is_empty() or every member in members { lead_to(result, member, depth) }
+  }
+
   decreases (Size.max_items() - depth, 0)
 
   if members.all(member => member.steps.size <= depth) { return [] }
@@ -93,14 +114,14 @@ fn build_branches(members: [read Selection], depth: Size) -> List<Branch> {
     }
 
     first = cuts.partition_point(cut => cut < span.start)
-    for piece in first..cuts.partition_point(cut => cut < span.end) {
-      pieces[piece].push(members[i])
-    }
+    end = cuts.partition_point(cut => cut < span.end)
+    if room is some(left) { room = Size.of(left - (end - first)) else fail NoRoom {} }
+    for piece in first..end { pieces[piece].push(members[i]) }
   }
 
   branches = List.filled_by(pieces.size, piece => Branch {
     children: Span { start: cuts[piece], end: cuts[piece + 1] },
-    route: build_level(pieces[piece], depth + 1),
+    route: build_level(pieces[piece], depth + 1, edit room),
   })
 
   prove every piece in 0..pieces.size {
@@ -153,6 +174,25 @@ pub fn Route.same_until(self, index: Size) -> Size {
 
   if @branches.is_empty() { return past_every_child }
   @branches[@branches.partition_point(branch => branch.children.end <= index)].children.end
+}
+
+// Adds each of these children that's selected or has a selected part. It may add others too.
+pub fn Route.find_children(self, children: Span, edit found: List<Size>) {
+  claim if children.has_all(old found) { children.has_all(found) }
+
+  for branch in @branches {
+    if not branch.route.is_watched() { continue }
+    span = branch.children.intersection(children)
+    for index in span.start..span.end { found.push(index) }
+  }
+}
+
+// Returns those who selected exactly this child, in order.
+pub fn Route.listeners_at(self, index: Size) -> [Size] {
+  proved require index < past_every_child
+  claim every listener in result { @for_child(index).listeners.has(listener) }
+
+  if @branches.is_empty() { [] } else { @child(index).direct_listeners }
 }
 
 // A route with no branches has the same listeners all the way down, so it stands for its children.

@@ -7,7 +7,8 @@ import ./event { Subscription }
 import ./news { Note, has_note }
 import ./node { Node, Span }
 import ./parts { Part, are_steps_of }
-import ./route as routes { Route, Selection }
+import ./route { Selection }
+import ./routes { Allowance, Routes }
 import ./scalar { Scalar }
 import ./singles { Singles }
 import ./threshold { Threshold }
@@ -15,7 +16,7 @@ import ./threshold { Threshold }
 pub data Subscriber {
   id: Subscription,
   filter: Box<Filter>?,
-  is_routed: Bool,  // Whether it's in the route, and not among the singles.
+  is_routed: Bool,  // Whether it's in a route, and not among the singles.
   has_left: Bool = false,
   steps: ProofOnly<List<Span>>,  // What it selected.
 }
@@ -30,9 +31,10 @@ pub data Filter { threshold: Threshold, baseline: Baseline }
 pub type Subscribers {
   pub readonly list: List<Subscriber> = [],  // In order of id.
   pub readonly singles: Singles,
-  pub readonly route: Route,
-  selections: List<Selection> = [],  // What the route is built from.
-  is_route_stale: Bool = false,
+  pub readonly routes: Routes,
+  allowance: Allowance,
+  selections: List<Selection> = [],  // What the routes are built from.
+  are_routes_stale: Bool = false,
   left_count: Size = 0,
   next_id: Size = 0,
   pub readonly root: ProofOnly<Node>,
@@ -54,23 +56,26 @@ pub type Subscribers {
         @singles.serves(Part(@root, 0), subscriber.steps, listener)
       }
   }
-  claim @is_route_stale
-    or every selection in @selections { @route.serves(selection.steps, selection.listener) }
+  claim @are_routes_stale or every selection in @selections {
+    @routes.place().serves(selection.steps, selection.listener)
+  }
   // Nobody is in them for anything else.
   claim @singles.has_only(Part(@root, 0), steps_of(@list))
   claim every selection in @selections {
     @list.get(selection.listener) is some(subscriber)
       and subscriber.is_routed
       and subscriber.steps == selection.steps
-      and (@is_route_stale or not subscriber.has_left)
+      and (@are_routes_stale or not subscriber.has_left)
   }
-  claim @is_route_stale
-    or every listener: Size { @route.limits(routed_steps(@list, listener), listener) }
+  claim @are_routes_stale or every listener: Size {
+    @routes.place().limits(routed_steps(@list, listener), listener)
+  }
 
-pub fn Subscribers.new(root: ProofOnly<Node>) -> Subscribers {
+// Tests lower the allowance, to share a few subscribers among several routes.
+pub fn Subscribers.new(root: ProofOnly<Node>, allowance: Allowance = Allowance {}) -> Subscribers {
   proved require root.is_root()
 
-  Subscribers { singles: Singles(), route: routes.build([]), root }
+  Subscribers { singles: Singles(), routes: Routes([], allowance), allowance, root }
 }
 
 pub fn Subscribers.add(
@@ -102,7 +107,7 @@ pub fn Subscribers.add(
 
   if is_routed {
     @selections.push(Selection { listener, steps })
-    @is_route_stale = true
+    @are_routes_stale = true
   }
 
   @list.push(Subscriber { id, filter, is_routed, steps: proof_only(picks) })
@@ -121,7 +126,7 @@ pub fn Subscribers.remove(edit self, id: Subscription) -> Bool {
   if found.id != id or found.has_left { return false }
   found.has_left = true
   found.filter = none
-  if found.is_routed { @is_route_stale = true }
+  if found.is_routed { @are_routes_stale = true }
   @left_count += 1
 
   true
@@ -131,7 +136,7 @@ pub fn Subscribers.refresh_indexes(edit self) {
   claim @are_all_served() and @are_limited()
   claim identical(@current(), (old self).current())
 
-  if @is_route_stale {
+  if @are_routes_stale {
     @selections.retain(selection => not @list[selection.listener].has_left)
   }
 
@@ -140,10 +145,9 @@ pub fn Subscribers.refresh_indexes(edit self) {
   @singles.sort()
   proof @singles.has_only_as(unsorted, Part(@root, 0), steps_of(@list))
 
-  if @is_route_stale {
-    @route = routes.build(@selections)
-
-    @is_route_stale = false
+  if @are_routes_stale {
+    @routes = Routes(@selections, @allowance)
+    @are_routes_stale = false
   }
 }
 
@@ -185,7 +189,7 @@ fn Subscribers.drop_those_who_left(edit self) {
     steps_of(@list),
   )
   @left_count = 0
-  @is_route_stale = true
+  @are_routes_stale = true
   prove every i, subscriber in @list {
     if subscriber.is_routed {
       is_among(@selections, i, subscriber.steps)

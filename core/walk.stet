@@ -1,5 +1,5 @@
-// Maps changed bytes back to fields. It goes down the layout and the route together, and jumps from
-// one changed byte to the next, so its work depends on what changed and not on the block's size.
+// Maps changed bytes back to fields. It goes down the layout and the routes together, and jumps
+// from one changed byte to the next, so its work depends on what changed, not on the block's size.
 //
 // A walk covers one window of the block. A part that lies across an edge is visited by the walks on
 // both sides, and what concerns the whole of it is reported by the one that it starts in.
@@ -15,7 +15,7 @@ import ./node { BadCount, Control, Node, Span }
 import ./parts { Part }
 import ./proofs/duties { Duty, Job, Plan, Stop }
 import ./proofs/rows { Rows, Run }
-import ./route { Route }
+import ./routes { Trail }
 import ./scalar { Scalar }
 import ./shortcuts { Shortcuts }
 import ./singles { Single, Singles, lists }
@@ -64,11 +64,11 @@ pub fn find(
 ) fails BadCount {
   spec job = Job { plan: Plan(root, subscribers, before, after), window, lines }
   proved require job.is_ready(), job.plan.scene.has(Part(root, 0))
-  proved require job.plan.lists_only_watchers(Part(root, 0), subscribers.route)
+  proved require job.plan.lists_only_watchers(Part(root, 0), subscribers.routes.place())
   claim succeeds or not job.plan.scene.is_acceptable()
   claim job.plan.scene.are_true(findings.notes, subscribers.list)
   claim if succeeds {
-    job.plan.is_done_in(subscribers.route, window, findings.notes)
+    job.plan.is_done_in(subscribers.routes.place(), window, findings.notes)
   }
 
   findings.clear()
@@ -83,7 +83,7 @@ pub fn find(
     job: proof_only(job),
   }
 
-  walk.visit(root, 0, Audience { route: subscribers.route, singles: [] })
+  walk.visit(root, 0, Audience { trail: subscribers.routes.start(), singles: [] })
   findings = take walk.findings
 }
 
@@ -105,7 +105,7 @@ fn Walk.visit(edit self, node: Node, shift: Size, outer: Audience) fails BadCoun
 
   // Counts are checked even where nobody watches, since someone may subscribe or read there later.
   is_watched =
-    outer.route.is_watched() or not outer.singles.is_empty() or @singles.may_be_within(node)
+    outer.trail.is_watched() or not outer.singles.is_empty() or @singles.may_be_within(node)
   if not is_watched and not node.has_counts {
     proof stop.skip_unwatched(@findings.notes)
     return
@@ -181,12 +181,12 @@ inline fn Walk.switch_element(
   if transition.presence is :after { element.check_all_counts(@after, element_shift) }
   audience.child(index).with_singles(@singles.at(element, element_shift), all => {
     proof stop.child(index).joins_right(all.singles)
-    @announce(element, element_shift, all.route.listeners, all.singles, transition)
+    @announce(element, element_shift, all.trail.listeners(), all.singles, transition)
     prove has_switched(stop, @findings.notes, index, index + 1)
   })
 
   proof @scene().go_inside(stop.part.child(index), transition.kind, transition.presence)
-  @announce_inside(element, element_shift, audience.route.child(index), transition)
+  @announce_inside(element, element_shift, audience.trail.child(index), transition)
 }
 
 fn Walk.visit_union(edit self, node: Node, shift: Size, audience: Audience) {
@@ -214,14 +214,14 @@ fn Walk.visit_union(edit self, node: Node, shift: Size, audience: Audience) {
   prove every index in 0..stop.part.child_count() { not @scene().keeps_child(stop.part, index) }
   if not @starts_here(node, shift) { return }
   node.check_all_counts(@after, shift)
-  @announce(node, shift, audience.route.listeners, audience.singles, replacement)
+  @announce(node, shift, audience.trail.listeners(), audience.singles, replacement)
   proof stop.finish_own(@findings.notes)
 
   // The old alternative goes, and the new one comes.
   proof switch_all(@scene(), stop.part, :before)
   proof switch_all(@scene(), stop.part, :after)
-  @announce_inside(node, shift, audience.route, switch_out)
-  @announce_inside(node, shift, audience.route, switch_in)
+  @announce_inside(node, shift, audience.trail, switch_out)
+  @announce_inside(node, shift, audience.trail, switch_in)
 }
 
 fn Walk.visit_each(edit self, node: Node, shift: Size, audience: Audience, children: Span) {
@@ -428,10 +428,10 @@ fn Walk.visit_changed_records(
     offset = field.offset + record_shift + field.size
 
     if field.kind is :scalar(scalar)
-        and inner.route.listeners is [listener]
+        and inner.trail.listeners() is [listener]
         and inner.singles.is_empty()
         and (streak?.end else 0) <= offset {
-      count = min(audience.route.same_until(index), elements.end) - index
+      count = min(audience.trail.same_until(index), elements.end) - index
       if count >= min_streak {
         spec run = Run { rows, first: index, count, position, listener }
         streak = Streak(
@@ -467,7 +467,7 @@ fn Walk.visit_scalar(edit self, node: Node, scalar: Scalar, shift: Size, audienc
   new_bits = scalar.load(@after, node.offset + shift)
   if not scalar.differs(old_bits, new_bits) { return }
 
-  var listeners = Listeners(audience.route.listeners, audience.singles)
+  var listeners = Listeners(audience.trail.listeners(), audience.singles)
   while listeners.next() is some(listener) {
     invariant @has_kept(old self) and every one: Size {
       not stop.lists(one)
@@ -499,7 +499,7 @@ fn Walk.visit_string(edit self, node: Node, shift: Size, audience: Audience) {
 
   if not @starts_here(node, shift) { return }
   if node.active_bytes(@before, shift) != node.active_bytes(@after, shift) {
-    @announce(node, shift, audience.route.listeners, audience.singles, change)
+    @announce(node, shift, audience.trail.listeners(), audience.singles, change)
   }
 }
 
@@ -540,24 +540,18 @@ fn Walk.announce(
 }
 
 // Those who selected something further inside a part that comes or goes get just that.
-fn Walk.announce_inside(edit self, node: Node, shift: Size, route: Route, transition: Transition) {
+fn Walk.announce_inside(edit self, node: Node, shift: Size, trail: Trail, transition: Transition) {
   spec part = Part(node, shift)
-  proved require @job.plan.lists_only_watchers(part, route)
+  proved require @job.plan.lists_only_watchers(part, trail.place())
   proved require part.is_in(@after.size), part.counts_fit(@scene().block_with(transition.presence))
   proved require @scene().children_come_or_go(part, transition.kind, transition.presence)
+  decreases part.height()
 
   if node.children.is_empty() { return }
   active = node.active(if transition.presence is :after { @after } else { @before }, shift)
   var picked = List<Size>()
   @singles.find_children(node, shift, active, edit picked)
-  for branch in route.branches {
-    invariant picked.all(index => active.start <= index < active.end)
-
-    if not branch.route.is_watched() { continue }
-    span = branch.children.intersection(active)
-    for index in span.start..span.end { picked.push(index) }
-  }
-
+  trail.find_children(active, edit picked)
   picked.sort()
   picked.dedup()
   prove picked.all(index => active.start <= index < active.end)
@@ -567,9 +561,9 @@ fn Walk.announce_inside(edit self, node: Node, shift: Size, route: Route, transi
     child = node.child(index)
     child_shift = node.child_shift(shift, index)
     prove identical(Part(child, child_shift), part.child(index))
-    inner = route.child(index)
-    prove @job.plan.lists_only_watchers(part.child(index), inner)
-    direct = if route.branches.is_empty() { [] } else { inner.direct_listeners[..] }
+    inner = trail.child(index)
+    prove @job.plan.lists_only_watchers(part.child(index), inner.place())
+    direct = trail.listeners_at(index)
     @announce(child, child_shift, direct, @singles.at(child, child_shift), transition)
     proof @scene().go_inside(part.child(index), transition.kind, transition.presence)
     @announce_inside(child, child_shift, inner, transition)

@@ -12,7 +12,7 @@ import ./news { News, Note, Scene, has_all, has_note, is_followed, is_named }
 import ./node { BadCount, Node, Span }
 import ./parts { Part, are_equal }
 import ./proofs/duties { Duty, Plan }
-import ./route { Route }
+import ./routes { Place }
 import ./subscribers { Subscriber, Subscribers }
 import ./walk
 
@@ -96,7 +96,7 @@ pub fn Windows.survey(edit self, root: Node, subscribers: Subscribers, before: [
 
   // This is all that the rest of the proof needs to know of the windows.
   prove every k, window in @list {
-    window.has_surveyed(plan, subscribers.route, span_of(k, size, end), end)
+    window.has_surveyed(plan, subscribers.routes.place(), span_of(k, size, end), end)
   }
 
   for window in @list {
@@ -119,16 +119,16 @@ inline fn Window.survey(
   require before.size == after.size, span.start <= span.end <= after.size
   require span.end - span.start <= changes.max_compared
   proved require plan.scene.has(plan.scene.root), root.is_root(), root.size == after.size
-  proved require plan.lists_only_watchers(plan.scene.root, subscribers.route)
+  proved require plan.lists_only_watchers(plan.scene.root, subscribers.routes.place())
   proved require plan.is_ready(), active_end >= plan.scene.old_end()
-  claim @has_surveyed(plan, subscribers.route, span, active_end)
+  claim @has_surveyed(plan, subscribers.routes.place(), span, active_end)
 
   @refusal = none
   lines = changes.compare(before, after, span, edit @lines)
 
   // Other windows' counts and tags can matter here, so only a window that's alone can stop early.
   if lines.is_empty() and span.start == 0 and span.end == active_end {
-    proof equal_blocks_have_no_duties(plan, subscribers.route)
+    proof equal_blocks_have_no_duties(plan, subscribers.routes.place())
     @findings.clear()
     return
   }

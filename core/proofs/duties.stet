@@ -5,7 +5,8 @@ import ../changes { ChangedLine, are_in_order, is_marked }
 import ../news { Note, Scene, has_note }
 import ../node { Node, Span }
 import ../parts { Part, picks, steps_from }
-import ../route { Route, steps_inside }
+import ../route { steps_inside }
+import ../routes { Place }
 import ../singles { Single, Singles, lists }
 import ../subscribers { Subscriber, Subscribers, routed_steps, steps_of }
 
@@ -33,52 +34,52 @@ pub spec fn Plan.has_single_at(self, part: Part, duty: Duty) -> Bool {
   duty.note is some(note) and 0 <= note.listener <= 1 << 56 and @singles.files(part, note.listener)
 }
 
-pub spec fn Plan.subscriber_for(self, note: Note, route: Route, is_single: Bool) -> Subscriber? {
+pub spec fn Plan.subscriber_for(self, note: Note, place: Place, is_single: Bool) -> Subscriber? {
   subscriber = @subscribers.get(note.listener) else return none
-  is_listed = is_single or any listener in route.listeners { listener == note.listener }
+  is_listed = is_single or any listener in place.listeners() { listener == note.listener }
   if is_listed and not subscriber.has_left { subscriber } else { none }
 }
 
 // Whether a visit to the part has the duty. `is_single` says that its listener has a single around
 // it.
-pub spec fn Plan.has(self, part: Part, route: Route, is_single: Bool, duty: Duty) -> Bool {
+pub spec fn Plan.has(self, part: Part, place: Place, is_single: Bool, duty: Duty) -> Bool {
   opaque
 
   decreases part.height()
 
   is_heard = is_single or @has_single_at(part, duty)
-  (duty.note is none or route.is_watched() or is_single or @singles.may_be_within(part.node))
-    and (@has_own(part, route, is_heard, duty) or any index in 0..part.child_count() {
+  (duty.note is none or place.is_watched() or is_single or @singles.may_be_within(part.node))
+    and (@has_own(part, place, is_heard, duty) or any index in 0..part.child_count() {
       @scene.keeps_child(part, index)
         and part.shares_with(part.child(index), duty.byte)
-        and @has(part.child(index), route.for_child(index), is_heard, duty)
+        and @has(part.child(index), place.for_child(index), is_heard, duty)
     })
 }
 
 pub spec fn Plan.has_in_child(
   self,
   part: Part,
-  route: Route,
+  place: Place,
   is_single: Bool,
   index: Int,
   duty: Duty,
 ) -> Bool {
   @scene.keeps_child(part, index)
     and part.shares_with(part.child(index), duty.byte)
-    and @has(part.child(index), route.for_child(index), is_single, duty)
+    and @has(part.child(index), place.for_child(index), is_single, duty)
 }
 
 // The duties that don't come from a child that's active in both blocks.
-pub spec fn Plan.has_own(self, part: Part, route: Route, is_single: Bool, duty: Duty) -> Bool {
+pub spec fn Plan.has_own(self, part: Part, place: Place, is_single: Bool, duty: Duty) -> Bool {
   if part.node.kind is :array(_) {
     return (duty.note is none and part.has_bad_count(@scene.after))
       or any index in 0..part.child_count() {
-        @has_for_element(part, route, is_single, index, duty)
+        @has_for_element(part, place, is_single, index, duty)
       }
   }
 
   duty.byte <= part.start() and part.differs(@scene.before, @scene.after) and match duty.note {
-    some(note) => @subscriber_for(note, route, is_single) is some(subscriber)
+    some(note) => @subscriber_for(note, place, is_single) is some(subscriber)
       and identical(note.part, part)
       and @scene.news_of(part, subscriber) == note.news
     none => part.node.kind is :union(_) and not part.counts_fit(@scene.after)
@@ -89,7 +90,7 @@ pub spec fn Plan.has_own(self, part: Part, route: Route, is_single: Bool, duty: 
 pub spec fn Plan.has_for_element(
   self,
   array: Part,
-  route: Route,
+  place: Place,
   is_single: Bool,
   index: Int,
   duty: Duty,
@@ -99,25 +100,25 @@ pub spec fn Plan.has_for_element(
   element = array.child(index)
   duty.byte == element.start() and match duty.note {
     some(note) => @scene.adds_or_removes(array, index, note.part, note.news)
-      and @subscriber_for(note, route.for_child(index), is_single or @has_single_at(element, duty))
+      and @subscriber_for(note, place.for_child(index), is_single or @has_single_at(element, duty))
         is not none
     none => @scene.switches(array, index, :added, :after) and not element.counts_fit(@scene.after)
   }
 }
 
 // A part that hasn't changed needs no visit.
-pub proof fn Plan.has_none_if_same(self, part: Part, route: Route, is_single: Bool, duty: Duty) {
+pub proof fn Plan.has_none_if_same(self, part: Part, place: Place, is_single: Bool, duty: Duty) {
   decreases part.height()
   require part.is_same(@scene.before, @scene.after), part.counts_fit(@scene.before)
-  claim not @has(part, route, is_single, duty)
+  claim not @has(part, place, is_single, duty)
 
   spec is_heard = is_single or @has_single_at(part, duty)
   prove every index in 0..part.child_count() {
     if @scene.keeps_child(part, index) {
-      not @has(part.child(index), route.for_child(index), is_heard, duty)
+      not @has(part.child(index), place.for_child(index), is_heard, duty)
     }
   } by {
-    @has_none_if_same(part.child(index), route.for_child(index), is_heard, duty)
+    @has_none_if_same(part.child(index), place.for_child(index), is_heard, duty)
   }
 }
 
@@ -125,20 +126,20 @@ pub proof fn Plan.has_none_if_same(self, part: Part, route: Route, is_single: Bo
 pub proof fn Plan.refuses_only_bad_counts(
   self,
   part: Part,
-  route: Route,
+  place: Place,
   is_single: Bool,
   duty: Duty,
 ) {
   decreases part.height()
   require duty.note is none, part.counts_fit(@scene.after)
-  claim not @has(part, route, is_single, duty)
+  claim not @has(part, place, is_single, duty)
 
   prove every index in 0..part.child_count() {
     if @scene.keeps_child(part, index) {
-      not @has(part.child(index), route.for_child(index), is_single, duty)
+      not @has(part.child(index), place.for_child(index), is_single, duty)
     }
   } by {
-    @refuses_only_bad_counts(part.child(index), route.for_child(index), is_single, duty)
+    @refuses_only_bad_counts(part.child(index), place.for_child(index), is_single, duty)
   }
 }
 
@@ -146,22 +147,22 @@ pub proof fn Plan.refuses_only_bad_counts(
 pub spec fn Plan.has_somewhere(
   self,
   part: Part,
-  route: Route,
+  place: Place,
   is_single: Bool,
   note: Note?,
 ) -> Bool {
   if part.node.size > 0 {
     return any byte in part.start()..part.end() {
-      @has(part, route, is_single, Duty { byte, note })
+      @has(part, place, is_single, Duty { byte, note })
     }
   }
 
-  @has(part, route, is_single, Duty { byte: part.start(), note })
-    and @has(part, route, is_single, Duty { byte: part.start() - 1, note })
+  @has(part, place, is_single, Duty { byte: part.start(), note })
+    and @has(part, place, is_single, Duty { byte: part.start() - 1, note })
 }
 
-spec fn Plan.is_open(self, part: Part, route: Route, is_single: Bool, note: Note?) -> Bool {
-  note is none or route.is_watched() or is_single or @singles.may_be_within(part.node)
+spec fn Plan.is_open(self, part: Part, place: Place, is_single: Bool, note: Note?) -> Bool {
+  note is none or place.is_watched() or is_single or @singles.may_be_within(part.node)
 }
 
 spec fn Plan.is_heard(self, part: Part, is_single: Bool, note: Note?) -> Bool {
@@ -171,63 +172,63 @@ spec fn Plan.is_heard(self, part: Part, is_single: Bool, note: Note?) -> Bool {
 proof fn Plan.takes_over_from_child(
   self,
   part: Part,
-  route: Route,
+  place: Place,
   is_single: Bool,
   index: Int,
   note: Note?,
 ) {
   require part.is_in(@scene.after.size),
-    @is_open(part, route, is_single, note),
+    @is_open(part, place, is_single, note),
     @scene.keeps_child(part, index)
 
   spec (child, is_heard) = (part.child(index), @is_heard(part, is_single, note))
 
-  require @has_somewhere(child, route.for_child(index), is_heard, note)
+  require @has_somewhere(child, place.for_child(index), is_heard, note)
 
-  claim @has_somewhere(part, route, is_single, note)
+  claim @has_somewhere(part, place, is_single, note)
 
   prove every byte in child.start() - 1..child.end() + 1 {
-    if @has_in_child(part, route, is_heard, index, Duty { byte, note }) {
-      @has(part, route, is_single, Duty { byte, note })
+    if @has_in_child(part, place, is_heard, index, Duty { byte, note }) {
+      @has(part, place, is_single, Duty { byte, note })
     }
   }
 }
 
-proof fn Plan.takes_own(self, part: Part, route: Route, is_single: Bool, duty: Duty) {
-  require @is_open(part, route, is_single, duty.note),
-    @has_own(part, route, @is_heard(part, is_single, duty.note), duty)
+proof fn Plan.takes_own(self, part: Part, place: Place, is_single: Bool, duty: Duty) {
+  require @is_open(part, place, is_single, duty.note),
+    @has_own(part, place, @is_heard(part, is_single, duty.note), duty)
   require duty.byte == part.start() or part.start() <= duty.byte < part.end()
-  claim @has_somewhere(part, route, is_single, duty.note)
+  claim @has_somewhere(part, place, is_single, duty.note)
 
-  prove @has(part, route, is_single, Duty { byte: duty.byte, note: duty.note })
+  prove @has(part, place, is_single, Duty { byte: duty.byte, note: duty.note })
 }
 
 // Every bad count is some walk's duty.
-pub proof fn Plan.has_each_bad_count(self, part: Part, route: Route) {
+pub proof fn Plan.has_each_bad_count(self, part: Part, place: Place) {
   decreases part.height()
   require part.is_in(@scene.after.size),
     part.counts_fit(@scene.before),
     not part.counts_fit(@scene.after)
-  claim @has_somewhere(part, route, false, none)
+  claim @has_somewhere(part, place, false, none)
 
   if part.has_bad_count(@scene.after) {
-    @takes_own(part, route, false, Duty { byte: part.start(), note: none })
+    @takes_own(part, place, false, Duty { byte: part.start(), note: none })
   }
 
   prove every index in 0..part.child_count() {
     if part.uses_child(@scene.after, index) and not part.child(index).counts_fit(@scene.after) {
-      @has_somewhere(part, route, false, none)
+      @has_somewhere(part, place, false, none)
     }
   } by {
     parts.child_is_in(part, @scene.after.size, index)
     if part.uses_child(@scene.before, index) {
-      @has_each_bad_count(part.child(index), route.for_child(index))
-      @takes_over_from_child(part, route, false, index, none)
+      @has_each_bad_count(part.child(index), place.for_child(index))
+      @takes_over_from_child(part, place, false, index, none)
     } else if part.node.kind is :array(_) {
       spec duty = Duty { byte: part.child(index).start(), note: none }
-      @takes_own(part, route, false, duty)
+      @takes_own(part, place, false, duty)
     } else {
-      @takes_own(part, route, false, Duty { byte: part.start(), note: none })
+      @takes_own(part, place, false, Duty { byte: part.start(), note: none })
     }
   }
 }
@@ -236,12 +237,12 @@ pub proof fn Plan.has_each_bad_count(self, part: Part, route: Route) {
 pub spec fn Plan.serves(
   self,
   part: Part,
-  route: Route,
+  place: Place,
   is_single: Bool,
   steps: [Span],
   listener: Size,
 ) -> Bool {
-  route.serves(steps, listener)
+  place.serves(steps, listener)
     or @singles.serves(part, steps, listener)
     or (is_single and steps.is_empty())
 }
@@ -249,47 +250,50 @@ pub spec fn Plan.serves(
 proof fn Plan.serves_child(
   self,
   part: Part,
-  route: Route,
+  place: Place,
   is_single: Bool,
   steps: [Span],
   listener: Size,
   note: Note,
   index: Int,
 ) {
-  require @serves(part, route, is_single, steps, listener), note.listener == listener
+  require @serves(part, place, is_single, steps, listener), note.listener == listener
   require 0 <= index < part.child_count(), picks(steps, index)
   claim @serves(
     part.child(index),
-    route.for_child(index),
+    place.for_child(index),
     @is_heard(part, is_single, note),
     steps_from(steps, 1),
     listener,
   )
 
+  if place.serves(steps, listener) { place.serves_child(steps, listener, index) }
   if @singles.serves(part, steps, listener) { @singles.serves_child(part, steps, listener) }
 }
 
 proof fn Plan.serves_part(
   self,
   part: Part,
-  route: Route,
+  place: Place,
   is_single: Bool,
   steps: [Span],
   listener: Size,
   note: Note,
 ) {
-  require @serves(part, route, is_single, steps, listener), note.listener == listener
-  claim @is_open(part, route, is_single, note)
+  require @serves(part, place, is_single, steps, listener), note.listener == listener
+  claim @is_open(part, place, is_single, note)
   claim if steps.is_empty() {
-    route.listeners.has(listener) or @is_heard(part, is_single, note)
+    place.listeners().has(listener) or @is_heard(part, is_single, note)
   }
+
+  if place.serves(steps, listener) { place.serves_part(steps, listener) }
 }
 
 // All that a subscriber is owed is some walk's duty.
 pub proof fn Plan.has_each_debt(
   self,
   part: Part,
-  route: Route,
+  place: Place,
   is_single: Bool,
   steps: [Span],
   listener: Size,
@@ -302,43 +306,43 @@ pub proof fn Plan.has_each_debt(
 
   require not subscriber.has_left,
     @scene.owes(part, steps, subscriber, note.part, note.news),
-    @serves(part, route, is_single, steps, listener)
+    @serves(part, place, is_single, steps, listener)
 
-  claim @has_somewhere(part, route, is_single, note)
+  claim @has_somewhere(part, place, is_single, note)
 
   spec (rest, is_heard) = (steps_from(steps, 1), @is_heard(part, is_single, note))
-  @serves_part(part, route, is_single, steps, listener, note)
+  @serves_part(part, place, is_single, steps, listener, note)
   if steps.is_empty()
       and identical(part, note.part)
       and @scene.news_of(part, subscriber) == note.news {
-    @takes_own(part, route, is_single, Duty { byte: part.start(), note })
+    @takes_own(part, place, is_single, Duty { byte: part.start(), note })
   }
 
   prove every index in 0..part.child_count() {
     if picks(steps, index)
         and @scene.keeps_child(part, index)
         and @scene.owes(part.child(index), rest, subscriber, note.part, note.news) {
-      @has_somewhere(part, route, is_single, note)
+      @has_somewhere(part, place, is_single, note)
     }
   } by {
     parts.child_is_in(part, @scene.after.size, index)
-    @serves_child(part, route, is_single, steps, listener, note, index)
-    @has_each_debt(part.child(index), route.for_child(index), is_heard, rest, listener, note)
-    @takes_over_from_child(part, route, is_single, index, note)
+    @serves_child(part, place, is_single, steps, listener, note, index)
+    @has_each_debt(part.child(index), place.for_child(index), is_heard, rest, listener, note)
+    @takes_over_from_child(part, place, is_single, index, note)
   }
 
   prove every index in 0..part.child_count() {
     if picks(steps, index)
         and rest.is_empty()
         and @scene.adds_or_removes(part, index, note.part, note.news) {
-      @has_somewhere(part, route, is_single, note)
+      @has_somewhere(part, place, is_single, note)
     }
   } by {
     spec duty = Duty { byte: part.child(index).start(), note }
-    @serves_child(part, route, is_single, steps, listener, note, index)
-    @serves_part(part.child(index), route.for_child(index), is_heard, rest, listener, note)
-    prove @has_for_element(part, route, is_heard, index, duty)
-    @takes_own(part, route, is_single, duty)
+    @serves_child(part, place, is_single, steps, listener, note, index)
+    @serves_part(part.child(index), place.for_child(index), is_heard, rest, listener, note)
+    prove @has_for_element(part, place, is_heard, index, duty)
+    @takes_own(part, place, is_single, duty)
   }
 }
 
@@ -354,17 +358,17 @@ pub spec fn Plan.covers(self, listener: Int, part: Part) -> Bool {
 }
 
 // Whether all that the indexes list for the part, or for any inside it, have selected it.
-pub spec fn Plan.lists_only_watchers(self, part: Part, route: Route) -> Bool {
+pub spec fn Plan.lists_only_watchers(self, part: Part, place: Place) -> Bool {
   opaque
 
   decreases part.height()
 
-  (every listener in route.listeners { @covers(listener, part) })
+  (every listener in place.listeners() { @covers(listener, part) })
     and (every listener: Size {
       not @singles.files(part, listener) or @covers(listener, part)
     })
     and every index in 0..part.child_count() {
-      @lists_only_watchers(part.child(index), route.for_child(index))
+      @lists_only_watchers(part.child(index), place.for_child(index))
     }
 }
 
@@ -384,11 +388,11 @@ proof fn Plan.covers_selected(self, listener: Int, part: Part) {
 spec fn Plan.is_limited(
   self,
   part: Part,
-  route: Route,
+  place: Place,
   listener: Size,
   steps: List<Span>?,
 ) -> Bool {
-  route.limits(steps, listener)
+  place.limits(steps, listener)
     and if steps is some(rest) {
       @subscribers.get(listener) is some(subscriber) and every target: Part {
         not part.selects(rest, target) or @scene.root.selects(subscriber.steps, target)
@@ -396,7 +400,7 @@ spec fn Plan.is_limited(
     }
 }
 
-proof fn Plan.goes_on_right(self, part: Part, route: Route, remaining: [List<Span>?]) {
+proof fn Plan.goes_on_right(self, part: Part, place: Place, remaining: [List<Span>?]) {
   decreases part.height()
 
   spec root = @scene.root
@@ -405,13 +409,14 @@ proof fn Plan.goes_on_right(self, part: Part, route: Route, remaining: [List<Spa
     @singles.has_only(root, steps_of(@subscribers)),
     root.selects([], part)
   require every listener: Size {
-    @is_limited(part, route, listener, remaining.get(listener) else none)
+    @is_limited(part, place, listener, remaining.get(listener) else none)
   }
 
-  claim @lists_only_watchers(part, route)
+  claim @lists_only_watchers(part, place)
 
   parts.selected_is_in(root, root.end(), [], part)
-  prove every listener in route.listeners { @covers(listener, part) } by {
+  prove every listener in place.listeners() { @covers(listener, part) } by {
+    place.limits_part(remaining.get(listener) else none, listener)
     prove (remaining.get(listener) else none) is some(rest) and part.selects(rest, part)
     @covers_selected(listener, part)
   }
@@ -423,23 +428,28 @@ proof fn Plan.goes_on_right(self, part: Part, route: Route, remaining: [List<Spa
   }
 
   prove every index in 0..part.child_count() {
-    @lists_only_watchers(part.child(index), route.for_child(index))
+    @lists_only_watchers(part.child(index), place.for_child(index))
   } by {
     spec inside = remaining.map(steps => steps_inside(steps, index))
     parts.selects_child(root, [], part, index)
+    prove every listener: Size {
+      place.for_child(index).limits(inside.get(listener) else none, listener)
+    } by {
+      place.limits_child(remaining.get(listener) else none, listener, index)
+    }
 
-    @goes_on_right(part.child(index), route.for_child(index), inside)
+    @goes_on_right(part.child(index), place.for_child(index), inside)
   }
 }
 
 pub proof fn Plan.starts_right(self, all: Subscribers) {
   require identical(@subscribers, all.list), identical(@singles, all.singles), all.are_limited()
   require identical(@scene.root, Part(all.root, 0)), all.root.is_root()
-  claim @lists_only_watchers(@scene.root, all.route)
+  claim @lists_only_watchers(@scene.root, all.routes.place())
 
   spec remaining = range_list(0, all.list.size).map(listener => routed_steps(all.list, listener))
 
-  @goes_on_right(@scene.root, all.route, remaining)
+  @goes_on_right(@scene.root, all.routes.place(), remaining)
 }
 
 // One walk's share of the plan.
@@ -460,39 +470,39 @@ pub spec fn Duty.is_done(self, window: Span, notes: [Note]) -> Bool {
 }
 
 // A part in the window whose controls are the same has a duty only if it has a changed byte.
-pub proof fn Job.finds_a_change(self, part: Part, route: Route, is_single: Bool, duty: Duty) {
+pub proof fn Job.finds_a_change(self, part: Part, place: Place, is_single: Bool, duty: Duty) {
   spec scene = @plan.scene
 
   require @is_ready(), scene.has(part), @window.start <= part.start(), part.end() <= @window.end
   require part.has_same(part.node.outer_controls(), scene.before, scene.after)
-  require @plan.has(part, route, is_single, duty)
+  require @plan.has(part, place, is_single, duty)
 
   claim any at in part.start()..part.end() { is_marked(@lines, at) }
 
   if every at in part.start()..part.end() { not is_marked(@lines, at) } {
     parts.equal_bytes_are_same(part, scene.before, scene.after, scene.old_end())
-    @plan.has_none_if_same(part, route, is_single, duty)
+    @plan.has_none_if_same(part, place, is_single, duty)
   }
 }
 
 // A part that a walk has come to, and who watches it.
-pub spec data Stop { job: Job, part: Part, route: Route, singles: List<Single> }
+pub spec data Stop { job: Job, part: Part, place: Place, singles: List<Single> }
 
 pub spec fn Stop.scene(self) -> Scene { @job.plan.scene }
 
 pub spec fn Stop.has(self, duty: Duty) -> Bool {
-  @job.plan.has(@part, @route, duty.is_for(@singles), duty)
+  @job.plan.has(@part, @place, duty.is_for(@singles), duty)
 }
 
 pub spec fn Stop.child(self, index: Int) -> Stop {
   require 0 <= index < @part.child_count()
 
-  Stop { ..self, part: @part.child(index), route: @route.for_child(index) }
+  Stop { ..self, part: @part.child(index), place: @place.for_child(index) }
 }
 
 // Whether all who watch here, or further in, have selected what they watch.
 pub spec fn Stop.is_right(self) -> Bool {
-  @job.plan.lists_only_watchers(@part, @route)
+  @job.plan.lists_only_watchers(@part, @place)
     and every single in @singles { @job.plan.covers(single.listener, @part) }
 }
 
@@ -516,7 +526,7 @@ pub proof fn Stop.joins_right(self, all: [Single]) {
 }
 
 pub spec fn Stop.has_in_child(self, index: Int, duty: Duty) -> Bool {
-  @job.plan.has_in_child(@part, @route, duty.is_for(@singles), index, duty)
+  @job.plan.has_in_child(@part, @place, duty.is_for(@singles), index, duty)
 }
 
 pub spec fn Stop.is_done(self, notes: [Note]) -> Bool {
@@ -525,7 +535,7 @@ pub spec fn Stop.is_done(self, notes: [Note]) -> Bool {
 
 pub spec fn Stop.is_own_done(self, notes: [Note]) -> Bool {
   every duty: Duty {
-    not @job.plan.has_own(@part, @route, duty.is_for(@singles), duty)
+    not @job.plan.has_own(@part, @place, duty.is_for(@singles), duty)
       or duty.is_done(@job.window, notes)
   }
 }
@@ -562,7 +572,7 @@ pub proof fn Stop.finish(self, all: [Single], notes: [Note]) {
 
 pub proof fn Stop.skip_unwatched(self, notes: [Note]) {
   require @part.node.is_linked(), not @part.node.has_counts
-  require not @route.is_watched(),
+  require not @place.is_watched(),
     @singles.is_empty(),
     not @job.plan.singles.may_be_within(@part.node)
   claim @is_done(notes)
@@ -571,7 +581,7 @@ pub proof fn Stop.skip_unwatched(self, notes: [Note]) {
   prove every duty: Duty {
     if duty.note is none { not @has(duty) }
   } by {
-    @job.plan.refuses_only_bad_counts(@part, @route, duty.is_for(@singles), duty)
+    @job.plan.refuses_only_bad_counts(@part, @place, duty.is_for(@singles), duty)
   }
 }
 
@@ -580,7 +590,7 @@ pub proof fn Stop.skip_same(self, notes: [Note]) {
   claim @is_done(notes)
 
   prove every duty: Duty { not @has(duty) } by {
-    @job.plan.has_none_if_same(@part, @route, duty.is_for(@singles), duty)
+    @job.plan.has_none_if_same(@part, @place, duty.is_for(@singles), duty)
   }
 }
 
@@ -614,7 +624,7 @@ pub proof fn Stop.skip_unmarked(self, children: Span, index: Int, notes: [Note])
   prove every duty: Duty {
     if child.has(duty) { false }
   } by {
-    @job.finds_a_change(child.part, child.route, duty.is_for(@singles), duty)
+    @job.finds_a_change(child.part, child.place, duty.is_for(@singles), duty)
   }
 }
 
@@ -626,7 +636,7 @@ pub spec fn Plan.has_told(self, listener: Int, part: Part, notes: [Note]) -> Boo
 }
 
 pub spec fn Stop.lists(self, listener: Int) -> Bool {
-  lists(@singles, listener) or any one in @route.listeners { one == listener }
+  lists(@singles, listener) or any one in @place.listeners() { one == listener }
 }
 
 // A part's own duties are to tell its listeners, and to check a new alternative's counts.
@@ -642,7 +652,7 @@ pub proof fn Stop.finish_own(self, notes: [Note]) {
 
 pub proof fn Stop.finish_scalar(self, listener: Size, notes: [Note]) {
   require @part.node.kind is :scalar(_),
-    @route.listeners == [listener],
+    @place.listeners() == [listener],
     @singles.is_empty(),
     @is_joined_as(@singles)
   require @job.plan.has_told(listener, @part, notes)
@@ -662,8 +672,8 @@ pub spec fn Plan.new(root: Node, subscribers: Subscribers, before: [u8], after: 
 }
 
 // Whether the notes leave none of the window's duties undone.
-pub spec fn Plan.is_done_in(self, route: Route, window: Span, notes: [Note]) -> Bool {
+pub spec fn Plan.is_done_in(self, place: Place, window: Span, notes: [Note]) -> Bool {
   every duty: Duty {
-    not @has(@scene.root, route, false, duty) or duty.is_done(window, notes)
+    not @has(@scene.root, place, false, duty) or duty.is_done(window, notes)
   }
 }

@@ -36,7 +36,7 @@ pub spec fn Rows.record(self, index: Int) -> Stop {
   Stop {
     ..@stop,
     part: Part(@node(), @stop.part.shift + index * @node().size),
-    route: @stop.route.for_child(index),
+    place: @stop.place.for_child(index),
   }
 }
 
@@ -247,7 +247,7 @@ pub spec fn Run.is_ready(self) -> Bool {
     and 0 <= @position < @rows.node().children.size
     and @rows.elements.start <= @first <= @first + @count <= @rows.elements.end
     and every index in @first..@first + @count {
-      @rows.stop.route.for_child(index).for_child(@position).listeners == [@listener]
+      @rows.stop.place.for_child(index).for_child(@position).listeners() == [@listener]
     }
 }
 
@@ -294,7 +294,7 @@ pub proof fn Run.locate(self, at: Int) {
 
   @rows.locate(at)
   @rows.record(index).child_is_right(@position)
-  prove @rows.record(index).child(@position).route.listeners == [@listener]
+  prove @rows.record(index).child(@position).place.listeners() == [@listener]
   @plan().scene.enter(@rows.record(index).part, Span { start: @position, end: @position + 1 })
   prove @plan().scene.has(@rows.record(index).part.child(@position))
 }

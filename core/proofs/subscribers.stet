@@ -23,8 +23,9 @@ pub spec fn routed_steps(list: [Subscriber], listener: Int) -> List<Span>? {
 
 // Whether the indexes lead to each subscriber only from what it selected.
 pub spec fn Subscribers.are_limited(self) -> Bool {
-  @singles.has_only(Part(@root, 0), steps_of(@list))
-    and every listener: Size { @route.limits(routed_steps(@list, listener), listener) }
+  @singles.has_only(Part(@root, 0), steps_of(@list)) and every listener: Size {
+    @routes.place().limits(routed_steps(@list, listener), listener)
+  }
 }
 
 spec fn is_among(selections: [Selection], listener: Int, steps: [Span]) -> Bool {
@@ -35,7 +36,7 @@ spec fn is_among(selections: [Selection], listener: Int, steps: [Span]) -> Bool 
 pub spec fn Subscribers.are_all_served(self) -> Bool {
   @singles.is_sorted() and every listener, subscriber in @list {
     subscriber.has_left
-      or @route.serves(subscriber.steps, listener)
+      or @routes.place().serves(subscriber.steps, listener)
       or @singles.serves(Part(@root, 0), subscriber.steps, listener)
   }
 }

@@ -5,7 +5,12 @@ part of walk
 spec fn Walk.scene(self) -> Scene { @job.plan.scene }
 
 spec fn Walk.stop(self, node: Node, shift: Size, audience: Audience) -> Stop {
-  Stop { job: @job, part: Part(node, shift), route: audience.route, singles: audience.singles }
+  Stop {
+    job: @job,
+    part: Part(node, shift),
+    place: audience.trail.place(),
+    singles: audience.singles,
+  }
 }
 
 // The part is active in both blocks, and no change inside it has been passed.
@@ -44,7 +49,7 @@ spec fn has_switched(stop: Stop, notes: [Note], start: Int, end: Int) -> Bool {
     every duty: Duty {
       not stop.job.plan.has_for_element(
         stop.part,
-        stop.route,
+        stop.place,
         duty.is_for(stop.singles),
         index,
         duty,

@@ -40,21 +40,21 @@ pub spec fn Windows.has_all_owed(self, scene: Scene, subscribers: Subscribers) -
   }
 }
 
-proof fn equal_blocks_have_no_duties(plan: Plan, route: Route) {
+proof fn equal_blocks_have_no_duties(plan: Plan, place: Place) {
   spec scene = plan.scene
 
   require scene.has(scene.root), scene.root.node.is_root(), scene.root.shift == 0
   require are_equal(scene.before, scene.after, 0, scene.old_end())
 
-  claim every duty: Duty { not plan.has(scene.root, route, false, duty) }
+  claim every duty: Duty { not plan.has(scene.root, place, false, duty) }
 
   parts.equal_bytes_are_same(scene.root, scene.before, scene.after, scene.old_end())
-  prove every duty: Duty { not plan.has(scene.root, route, false, duty) } by {
-    plan.has_none_if_same(scene.root, route, false, duty)
+  prove every duty: Duty { not plan.has(scene.root, place, false, duty) } by {
+    plan.has_none_if_same(scene.root, place, false, duty)
   }
 }
 
-spec fn Window.has_surveyed(self, plan: Plan, route: Route, span: Span, end: Size) -> Bool {
+spec fn Window.has_surveyed(self, plan: Plan, place: Place, span: Span, end: Size) -> Bool {
   opaque
 
   scene = plan.scene
@@ -62,10 +62,10 @@ spec fn Window.has_surveyed(self, plan: Plan, route: Route, span: Span, end: Siz
   scene.after.size <= Size.max_items()
     and list_changes(@lines, scene.before, scene.after, span)
     and scene.are_true(@findings.notes, plan.subscribers)
-    and plan.is_done_in(route, bounds_of(span, end, scene.after.size), @findings.notes)
+    and plan.is_done_in(place, bounds_of(span, end, scene.after.size), @findings.notes)
 }
 
-spec fn Windows.are_done(self, plan: Plan, route: Route) -> Bool {
+spec fn Windows.are_done(self, plan: Plan, place: Place) -> Bool {
   scene = plan.scene
   scene.has(scene.root)
     and scene.root.node.is_root()
@@ -75,30 +75,30 @@ spec fn Windows.are_done(self, plan: Plan, route: Route) -> Bool {
     and every k, window in @list {
       k * @size <= @end
         and window.refusal is none
-        and window.has_surveyed(plan, route, span_of(k, @size, @end), @end)
+        and window.has_surveyed(plan, place, span_of(k, @size, @end), @end)
     }
 }
 
-proof fn Windows.do_each_duty(self, plan: Plan, route: Route, note: Note?) {
-  require @are_done(plan, route), plan.has_somewhere(plan.scene.root, route, false, note)
+proof fn Windows.do_each_duty(self, plan: Plan, place: Place, note: Note?) {
+  require @are_done(plan, place), plan.has_somewhere(plan.scene.root, place, false, note)
   claim note is some(owed) and @has_found(owed)
 
   spec root = plan.scene.root
-  if root.node.size == 0 { equal_blocks_have_no_duties(plan, route) }
+  if root.node.size == 0 { equal_blocks_have_no_duties(plan, place) }
   prove every byte in 0..root.node.size {
-    if plan.has(root, route, false, Duty { byte, note }) { note is some(owed) and @has_found(owed) }
+    if plan.has(root, place, false, Duty { byte, note }) { note is some(owed) and @has_found(owed) }
   } by {
     spec k = if byte < @end { byte / @size } else { @list.size - 1 }
     spec bounds = bounds_of(span_of(k, @size, @end), @end, root.node.size)
     prove bounds.start <= byte < bounds.end
-      and plan.is_done_in(route, bounds, @list[k].findings.notes)
+      and plan.is_done_in(place, bounds, @list[k].findings.notes)
   }
 }
 
 proof fn Windows.miss_nothing(self, plan: Plan, subscribers: Subscribers) {
   spec scene = plan.scene
 
-  require @are_done(plan, subscribers.route),
+  require @are_done(plan, subscribers.routes.place()),
     subscribers.are_all_served(),
     identical(subscribers.root, scene.root.node)
   require identical(plan.subscribers, subscribers.list),
@@ -110,8 +110,8 @@ proof fn Windows.miss_nothing(self, plan: Plan, subscribers: Subscribers) {
   claim @has_compared(scene.before, scene.after) and @has_only_truths(scene, subscribers)
 
   if not scene.is_acceptable() {
-    plan.has_each_bad_count(scene.root, subscribers.route)
-    @do_each_duty(plan, subscribers.route, none)
+    plan.has_each_bad_count(scene.root, subscribers.routes.place())
+    @do_each_duty(plan, subscribers.routes.place(), none)
   }
 
   prove every note: Note {
@@ -123,7 +123,7 @@ proof fn Windows.miss_nothing(self, plan: Plan, subscribers: Subscribers) {
   } by {
     plan.has_each_debt(
       scene.root,
-      subscribers.route,
+      subscribers.routes.place(),
       false,
       subscribers.list[note.listener].steps,
       note.listener,
