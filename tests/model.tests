@@ -1,7 +1,7 @@
 // Compares a watcher with a model that decodes both blocks whole and compares the values. The model
 // knows nothing of words, offsets or routes.
 
-import fieldwatch { Layout, Subscription, Value, Watcher }
+import fieldwatch { Field, Layout, Subscription, Value, Watcher }
 import random
 import ./plain_decoder { controls_in, decode }
 import ./random_layouts { Generator, size_of }
@@ -295,4 +295,25 @@ test "a watcher gives the model's events, in its order" (seed: u32) {
 
 test "it does so in long arrays too" (seed: u32) {
   check_long_arrays(seed, (layout, block) => Watcher(layout, block))
+}
+
+// Subscriptions to one element are filed by pages of 4,096 bytes, and the layouts above seldom have
+// two of those.
+test "and for a crowd in one element, when a page's edge cuts through it" (seed: u32) {
+  var generator = Generator(seed), rng = random.stream(seed, 1)
+  inner = generator.record(3 + rng.below(2), [])
+  start = size_of(inner).round_up(4096) + 4096 - rng.below(size_of(inner))
+  layout = Layout.array(1, :record(start + size_of(inner), [Field("far", start, inner)]))
+  var block = List.filled(size_of(layout), u8(0))
+  var trial = Trial(layout, block, Watcher(layout, block))
+  for _ in 0..60 {
+    selector = [Step.range(0, 1), :member("far")] + any_selector(edit rng, inner)
+    trial.subscribe(selector, thresholds[rng.below(thresholds.size)])
+  }
+
+  for _ in 0..15 {
+    var next = copy block
+    generator.disturb(inner, edit next[start..])
+    if trial.update(next) { block = next }
+  }
 }

@@ -68,3 +68,15 @@ test "alternatives have to be distinct, and fit" {
     problem: :outside_parent,
   }
 }
+
+test "a subscriber far inside a large alternative hears when it comes and goes" {
+  index = each(0, 4094, 4095, 8191, 9999)
+  samples = Layout.union("tag", 10_000, [Alternative(1, "samples", :array(10_000, :u8))])
+  layout = Layout.record(10_001, [Field("tag", 0, :u8), Field("mode", 1, samples)])
+  var block = List.filled(10_001, u8(7))
+  var watcher = watching(layout, block, "mode.samples[{index}]")
+  block[0] = 1
+  expect feed(edit watcher, block) == "mode.samples[{index}] replaced: inactive -> 7"
+  block[0] = 2
+  expect feed(edit watcher, block) == "mode.samples[{index}] replaced: 7 -> inactive"
+}
