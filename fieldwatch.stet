@@ -66,6 +66,9 @@ pub type Watcher {
   // The stored block differs from the caller's only in padding and inactive storage.
   claim Part(@root, 0).is_same(@block, @accepted)
   claim Part(@root, 0).counts_fit(@block)
+  // The layout never changes, and only `update` changes the block.
+  claim every method { identical(@root, old @root) }
+  claim every method except [update] { @accepted == old @accepted }
 
 // The first block gives no events. It's what the first update is compared with.
 pub fn Watcher.new(description: Layout, first_block: [u8]) -> Watcher
@@ -73,6 +76,8 @@ pub fn Watcher.new(description: Layout, first_block: [u8]) -> Watcher
   claim if succeeds {
     result.accepted == first_block and Part(result.root, 0).counts_fit(first_block)
   }
+
+  claim if succeeds { result.subscribers.list.is_empty() }
 
   root = compile(description)
   check_size(root, first_block)
@@ -160,7 +165,8 @@ pub fn Watcher.unsubscribe(edit self, subscription: Subscription) -> Bool {
 
   claim every subscriber in @subscribers.current() { subscriber.id != subscription }
 
-  // Nobody else's subscription changes.
+  // Nobody else's subscription changes, and none is added.
+  claim @subscribers.list.size == (old self).subscribers.list.size
   claim every i, other in (old self).subscribers.list {
     other.id == subscription or identical(@subscribers.list.get(i), some(other))
   }
@@ -215,6 +221,11 @@ pub fn Watcher.update(edit self, block: [u8]) -> List<Event> fails WrongSize | B
     every was in subscribers {
       any now in @subscribers.current() { is_followed(scene.root, result, was, now) }
     }
+  }
+
+  // No subscription that has ended comes back.
+  claim every now in @subscribers.current() {
+    any was in subscribers { was.id == now.id }
   }
 
   check_size(@root, block)

@@ -115,7 +115,7 @@ pub spec fn Part.holds(self, block: [u8], value: Value) -> Bool {
     :scalar(scalar) => identical(value, scalar.decode(@bits_in(block)))
     :text | :bytes => match value {
       :string(text) => @node.kind is :text and text.bytes == @string_in(block)
-      :bytes(bytes) => bytes == @string_in(block)
+      :bytes(bytes) => bytes == @string_in(block) and (@node.kind is :bytes or bytes.utf8() is none)
       else => false
     }
     :record => value is :record(fields)

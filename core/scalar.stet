@@ -125,6 +125,10 @@ inline fn Scalar.reorder(self, word: u64) -> u64 {
 }
 
 pub inline fn Scalar.decode(self, bits: u64) -> Value {
+  claim if @encoding is :unsigned | :signed { result == :int(@integer(bits)) }
+  claim if @encoding is :flag { result == :flag(bits != 0) }
+  claim @is_float() == (result is :float(_))
+
   match @encoding {
     :unsigned | :signed => :int(@integer(bits))
     :float32 | :float64 => :float(@float(bits))
@@ -134,6 +138,15 @@ pub inline fn Scalar.decode(self, bits: u64) -> Value {
 
 // Whether the bits stand for different values. All NaNs count as one value, and 0 and -0 as two.
 pub inline fn Scalar.differs(self, a: u64, b: u64) -> Bool {
+  // No change to a value is mistaken for none, whatever its kind.
+  claim if @can_hold(a) and @can_hold(b) and not @is_float() {
+    result == (@decode(a) != @decode(b))
+  }
+
+  claim if @decode(a) is :float(x) and @decode(b) is :float(y) {
+    if x.is_nan() and y.is_nan() { not result } else { result == (a != b) }
+  }
+
   match @encoding {
     :unsigned | :signed => a != b
     :float32 | :float64 => a != b and not (@float(a).is_nan() and @float(b).is_nan())

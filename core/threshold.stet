@@ -43,10 +43,13 @@ pub inline fn Threshold.is_reached(self, scalar: Scalar, reported: u64, current:
     }
   }
 
-  // No threshold hides a sensor that fails or recovers.
+  // No threshold hides a sensor that fails, recovers or fails in another way, or a flag.
   claim if scalar.decode(reported) is :float(was) and scalar.decode(current) is :float(now) {
-    if was.is_finite() != now.is_finite() { result }
+    if not (was.is_finite() and now.is_finite()) { result == scalar.differs(reported, current) }
   }
+
+  claim if scalar.encoding is :flag { result == scalar.differs(reported, current) }
+  claim if scalar.is_float() and reported == current { not result }
 
   match scalar.encoding {
     :unsigned | :signed =>
