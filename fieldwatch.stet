@@ -11,7 +11,9 @@ import ./core/event
 import ./core/layout
 import ./core/news { Scene, is_followed }
 import ./core/node { Node, compile }
-import ./core/parts { Part, equal_bytes_are_same, same_counts_fit, same_is_mutual, same_keeps }
+import ./core/parts {
+  Part, equal_bytes_are_same, same_counts_fit, same_is_mutual, same_keeps, same_picked,
+}
 import ./core/path
 import ./core/scalar
 import ./core/selector as selectors
@@ -101,7 +103,17 @@ pub fn Watcher.read(self, selector: Str) -> List<Reading> fails SelectorError {
     }
   }
 
-  readings = selectors.read(@root, selectors.resolve(@root, selector), @block)
+  // There's one for each active part that's selected, and for no other, in order.
+  claim if succeeds {
+    selectors.are_readings_of(
+      result,
+      Part(@root, 0).picked(@accepted, selectors.resolve(@root, selector)),
+    )
+  }
+
+  steps = selectors.resolve(@root, selector)
+  readings = selectors.read(@root, steps, @block)
+  proof same_picked(Part(@root, 0), @block, @accepted, steps, Part(@root, 0).child_count())
   prove every reading in readings {
     selectors.is_true_reading(reading, Part(@root, 0), @accepted)
   } by {

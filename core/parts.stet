@@ -165,3 +165,20 @@ pub spec fn are_steps_of(node: Node, steps: [Span]) -> Bool {
     and step.start < node.children.size
     and are_steps_of(node.children[step.start], steps[1..])
 }
+
+// The active parts that the steps pick, in order.
+pub spec fn Part.picked(self, block: [u8], steps: [Span]) -> [Part] {
+  decreases (steps.size, @child_count() + 1)
+
+  if steps.is_empty() { [self] } else { @picked_before(block, steps, @child_count()) }
+}
+
+// Those of them that are in the children before `end`.
+pub spec fn Part.picked_before(self, block: [u8], steps: [Span], end: Int) -> [Part] {
+  decreases (steps.size, max(end, 0))
+
+  if end <= 0 or steps.is_empty() { return [] }
+  (last, earlier) = (end - 1, @picked_before(block, steps, end - 1))
+  if not picks(steps, last) or not @uses_child(block, last) { return earlier }
+  earlier + @child(last).picked(block, steps[1..])
+}

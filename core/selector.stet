@@ -28,6 +28,11 @@ pub spec fn is_true_reading(reading: Reading, root: Part, block: [u8]) -> Bool {
   }
 }
 
+// Whether there's one reading for each of the parts, in their order.
+pub spec fn are_readings_of(readings: [Reading], picked: [Part]) -> Bool {
+  readings.size == picked.size and every i, part in picked { part.has_path(readings[i].path) }
+}
+
 // Returns the children that the selector picks at each level, from the root down.
 pub fn resolve(root: Node, selector: Str) -> List<Span> fails SelectorError {
   claim if succeeds { are_steps_of(root, result) }
@@ -95,14 +100,16 @@ fn parse_index(digits: Str) -> Size fails SelectorProblem {
 pub fn read(root: Node, steps: [Span], block: [u8]) -> List<Reading> {
   proved require Part(root, 0).is_in(block.size), Part(root, 0).counts_fit(block)
   claim every reading in result { is_true_reading(reading, Part(root, 0), block) }
+  claim are_readings_of(result, Part(root, 0).picked(block, steps))
 
   var readings = List<Reading>()
-  collect(proof_only(Part(root, 0)), root, 0, steps, block, edit readings)
+  collect(proof_only(Part(root, 0)), proof_only([]), root, 0, steps, block, edit readings)
   readings
 }
 
 fn collect(
   root: ProofOnly<Part>,
+  done: ProofOnly<List<Part>>,
   node: Node,
   shift: Size,
   steps: [Span],
@@ -113,6 +120,8 @@ fn collect(
   proved require root.uses(block, part), part.is_in(block.size), part.counts_fit(block)
   proved require every reading in readings { is_true_reading(reading, root, block) }
   claim every reading in readings { is_true_reading(reading, root, block) }
+  proved require are_readings_of(readings, done)
+  claim are_readings_of(readings, done + part.picked(block, steps))
 
   [step, ..] = steps else {
     readings.push(Reading { path: node.path(shift), value: node.decode(block, shift) })
@@ -120,11 +129,15 @@ fn collect(
   }
 
   picked = step.intersection(node.active(block, shift))
+  proof parts.none_picked(part, block, steps, 0, picked.start)
   for index in picked.start..picked.end {
+    invariant are_readings_of(readings, done + part.picked_before(block, steps, index))
+
     proof parts.keeps_child(root, block, block, part, index)
     proof parts.child_is_in(part, block.size, index)
     collect(
       root,
+      proof_only(done + part.picked_before(block, steps, index)),
       node.child(index),
       node.child_shift(shift, index),
       steps[1..],
@@ -132,6 +145,14 @@ fn collect(
       edit readings,
     )
   }
+
+  proof parts.none_picked(
+    part,
+    block,
+    steps,
+    if picked.start < picked.end { picked.end } else { 0 },
+    part.child_count(),
+  )
 }
 
 pub proof fn same_reading(reading: Reading, root: Part, a: [u8], b: [u8]) {

@@ -332,3 +332,27 @@ pub proof fn selected_is_in(root: Part, size: Int, steps: [Span], part: Part) {
     selected_is_in(root.child(i), size, steps_from(steps, 1), part)
   }
 }
+
+// Children that aren't picked, or aren't active, add nothing to what's picked.
+pub proof fn none_picked(part: Part, block: [u8], steps: [Span], start: Int, end: Int) {
+  decreases max(end - start, 0)
+  require start <= end
+  require every index in start..end { not picks(steps, index) or not part.uses_child(block, index) }
+  claim identical(part.picked_before(block, steps, end), part.picked_before(block, steps, start))
+
+  if start < end { none_picked(part, block, steps, start, end - 1) }
+}
+
+pub proof fn same_picked(part: Part, a: [u8], b: [u8], steps: [Span], end: Int) {
+  decreases (steps.size, max(end, 0))
+  require part.is_same(a, b)
+  claim identical(part.picked_before(a, steps, end), part.picked_before(b, steps, end))
+
+  if end > 0 and not steps.is_empty() {
+    same_picked(part, a, b, steps, end - 1)
+    if part.uses_child(a, end - 1) {
+      spec child = part.child(end - 1)
+      same_picked(child, a, b, steps[1..], child.child_count())
+    }
+  }
+}
