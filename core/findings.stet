@@ -98,6 +98,7 @@ pub inline fn Findings.add_number(
 
   spec added = @moves[old @moves.size..]
   prove stand_for(@list, @moves, @notes) by {
+    // The number either starts a finding, or joins the last one.
     if in_run is none {
       one_more_finding(old @list, old @moves, old @notes, @list[@list.size - 1], added, note)
     } else {

@@ -77,9 +77,6 @@ fn build_level(members: [read Selection], depth: Size, edit room: Size?) -> Rout
   // A member's first step leads to a branch, and that branch serves the rest of its steps.
   prove every member in members {
     route.serves(steps_from(member.steps, depth), member.listener)
-  } by {
-    prove span_at(steps_from(member.steps, depth), 0) == span_at(member.steps, depth)
-    prove steps_from(steps_from(member.steps, depth), 1) == steps_from(member.steps, depth + 1)
   }
 
   route
@@ -161,7 +158,6 @@ fn cuts_for(spans: [Span]) -> List<Size> {
 
   cuts.sort()
   cuts.dedup()
-  prove cuts.has(0) and cuts.has(past_every_child)
   cuts
 }
 

@@ -92,9 +92,6 @@ pub fn Shortcuts.of(element: Node) -> Shortcuts? {
 
   var fields = List<u32?>.filled(element.size, none)
   for index, field in element.children {
-    invariant fields.size == element.size
-      and are_fields_of(fields, element.children[..index], element.offset)
-
     start = field.offset - element.offset
     fields[start..start + field.size].fill(u32.of(index) else panic("a node's id is a u32 too"))
   }

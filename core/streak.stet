@@ -202,7 +202,6 @@ inline fn Streak.report(
     and has_all(findings.notes, old findings.notes)
   claim plan.has_told(@listener, part, findings.notes)
 
-  prove part.node.has_own_links()
   current = scalar.load(after, at)
   var reported: u64 = 0
   if @threshold is some(threshold) {

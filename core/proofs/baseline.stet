@@ -104,7 +104,6 @@ proof fn pack_range(packing: Packing, inner: Packing, array: Part, steps: [Span]
 
   spec (first, count) = (array.child(step.start), step.end - step.start)
   parts.child_is_in(array, block_size, step.start)
-  prove if packing.size == array.node.size { inner.size == stride and count == array.child_count() }
   prove every index in step.start..step.end {
     every target: Part {
       if target.node.size > 0 and array.child(index).selects(steps[1..], target) {
@@ -119,7 +118,6 @@ proof fn pack_range(packing: Packing, inner: Packing, array: Part, steps: [Span]
     spec distance = twin.start() - inner.origin
     prove inner.places(twin) and 0 <= distance and distance + target.node.size <= stride
     prove (distance + k * stride) / stride == k and (distance + k * stride) % stride == distance
-    prove k * inner.size + inner.size <= count * inner.size
   }
 }
 

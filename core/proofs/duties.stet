@@ -339,9 +339,7 @@ pub proof fn Plan.has_each_debt(
     }
   } by {
     spec duty = Duty { byte: part.child(index).start(), note }
-    @serves_child(part, place, is_single, steps, listener, note, index)
     @serves_part(part.child(index), place.for_child(index), is_heard, rest, listener, note)
-    prove @has_for_element(part, place, is_heard, index, duty)
     @takes_own(part, place, is_single, duty)
   }
 }
@@ -417,7 +415,6 @@ proof fn Plan.goes_on_right(self, part: Part, place: Place, remaining: [List<Spa
   parts.selected_is_in(root, root.end(), [], part)
   prove every listener in place.listeners() { @covers(listener, part) } by {
     place.limits_part(remaining.get(listener) else none, listener)
-    prove (remaining.get(listener) else none) is some(rest) and part.selects(rest, part)
     @covers_selected(listener, part)
   }
 

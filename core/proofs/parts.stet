@@ -202,7 +202,6 @@ pub proof fn child_is_in(part: Part, size: Int, index: Int) {
       and control.is_before(part.shift, size)
   } by {
     node.shares_out(if node.kind is :array(_) { 0 } else { index }, control)
-    control_is_placed(part, size, control)
     if node.kind is :array(_) {
       remainder_moves(node.strides, control.strides, part.shift, node.size, index * child.node.size)
     }

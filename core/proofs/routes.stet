@@ -79,11 +79,6 @@ pub proof fn Place.limits_child(self, steps: List<Span>?, listener: Size, index:
 proof fn Place.has_same_children(self, a: Int, b: Int) {
   require every route in @routes { identical(route.for_child(a), route.for_child(b)) }
   claim identical(@for_child(a), @for_child(b))
-
-  prove identical(
-    @routes.map(route => route.for_child(a)),
-    @routes.map(route => route.for_child(b)),
-  )
 }
 
 proof fn one_more_route(routes: [read Route], done: Int, index: Int) {
@@ -94,14 +89,5 @@ proof fn one_more_route(routes: [read Route], done: Int, index: Int) {
   claim identical(
     place_of(routes[..done + 1]).for_child(index).routes,
     if inner.is_watched() { earlier + [inner] } else { earlier },
-  )
-
-  prove identical(
-    place_of(routes[..done + 1]).routes,
-    place_of(routes[..done]).routes + [routes[done]],
-  )
-  prove identical(
-    place_of(routes[..done + 1]).routes.map(route => route.for_child(index)),
-    place_of(routes[..done]).routes.map(route => route.for_child(index)) + [inner],
   )
 }

@@ -230,8 +230,6 @@ proof fn Rows.finish_plain(self, notes: [Note], index: Int) {
       prove every at in field.part.start()..field.part.end() {
         identical(@unit(index, at), some(field))
       }
-
-      prove field.is_done(notes)
     }
   }
 

@@ -11,7 +11,6 @@ proof fn word_is_its_bytes(scalar: Scalar, block: [u8], offset: Int) {
 
   if scalar.size == 2 { loads_16(block, offset) }
   if scalar.size == 4 { loads_32(block, offset) }
-  if scalar.size == 8 { loads_64(block, offset) }
 }
 
 proof fn reorder_twice(scalar: Scalar, word: u64) {
@@ -116,11 +115,6 @@ proof fn reordered_words_agree(scalar: Scalar, x: u64, y: u64, mask: u64) {
   reorder_twice(scalar, mask)
 }
 
-proof fn reorder_goes_by_bits(scalar: Scalar, x: u64, y: u64) {
-  claim scalar.reorder(x ^ y) == scalar.reorder(x) ^ scalar.reorder(y)
-  claim scalar.reorder(x & y) == scalar.reorder(x) & scalar.reorder(y)
-}
-
 proof fn fields_agree(x: u64, y: u64, low_bit: BitNumber, width: BitCount) {
   require low_bit + width <= 64, (x ^ y) & (low_bits(width) <<% low_bit) == 0
   claim (x >> low_bit) & low_bits(width) == (y >> low_bit) & low_bits(width)
@@ -155,8 +149,6 @@ proof fn word_has_bytes(scalar: Scalar, block: [u8], at: Int) {
 proof fn closer_when_reordered(scalar: Scalar, now: u64, was: u64, goal: u64) {
   require is_closer(now, was, goal)
   claim is_closer(scalar.reorder(now), scalar.reorder(was), scalar.reorder(goal))
-
-  reorder_goes_by_bits(scalar, now ^ goal, was ^ goal)
 }
 
 proof fn closer_field_matches(now: u64, was: u64, goal: u64, low_bit: BitNumber, kept: u64) {
