@@ -416,18 +416,37 @@ pub fn Node.decode(self, block: [u8], shift: Size) -> Value {
         parts.child_is_in(part, block.size, index)
       }
 
-      :record(@children.map(field => (field.name, field.decode(block, shift))))
+      fields = @children.map(field => (field.name, field.decode(block, shift)))
+
+      // The search is slow without this step.
+      prove part.holds(block, :record(fields))
+      :record(fields)
     }
-    :array(_) => {
-      count = @active(block, shift).end
-      :array(List.filled_by(count, i => @decode_child(block, shift, i)))
-    }
+    :array(_) => :array(@decode_elements(block, shift))
     :union(tags) => {
       tag = @tag(block, shift)
       index = tags.find(tag) else return :unknown_tag(tag)
       :alternative(@children[index].name, @decode_child(block, shift, index))
     }
   }
+}
+
+fn Node.decode_elements(self, block: [u8], shift: Size) -> List<Value> {
+  spec part = Part(self, shift)
+  proved require part.is_in(block.size), part.counts_fit(block), @kind is :array(_)
+  claim result.size == part.control_in(block) <= part.child_count()
+  claim every index, item in result { part.child(index).holds(block, item) }
+
+  count = @active(block, shift).end
+  var items = List<Value>()
+  items.reserve_exact(count)
+  for index in 0..count {
+    invariant items.size == index and every i, item in items { part.child(i).holds(block, item) }
+
+    items.push(@decode_child(block, shift, index))
+  }
+
+  items
 }
 
 inline fn Node.decode_child(self, block: [u8], shift: Size, index: Size) -> Value {
