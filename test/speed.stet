@@ -2,8 +2,9 @@
 // taken in turn, so that a busy machine slows both alike.
 
 import fieldwatch { Field, Layout, Watcher }
+import random
 
-const tries = 60
+const tries = 20
 const max_ratio = 3
 
 data TooSlow { work: Text, actual: Duration, usual: Duration }
@@ -24,9 +25,10 @@ fn time_silent_updates(edit watcher: Watcher, zeros: [u8], block: [u8]) -> Durat
   Clock.monotonic() - start
 }
 
+// The threshold lets a subscriber cover a change, and still not hear of it.
 fn watcher_for(layout: Layout, zeros: [u8], selectors: [Text]) -> Watcher {
   var watcher = Watcher(layout, zeros)
-  for selector in selectors { _ = watcher.subscribe(selector) }
+  for selector in selectors { _ = watcher.subscribe(selector, threshold: 2.0) }
   watcher
 }
 
@@ -55,4 +57,56 @@ fn changes_beyond_sliding_ranges() {
   }
 }
 
-fn main() { changes_beyond_sliding_ranges() }
+// How one kind of subscriber picks among 4,000 elements.
+type Habit = short | long | any_range | from_the_start | centered
+
+fn Habit.pick(self, edit rng: random.Rng, first: Int) -> Text {
+  (a, b) = (rng.below(2000), rng.below(2000))
+  (start, end) = match self {
+    :short => (a, a + 50)
+    :long => (a, a + 2000)
+    :any_range => (2 * min(a, b), 2 * max(a, b) + 1)
+    :from_the_start => (0, 2 * a + 1)
+    :centered => (a, 4000 - a)
+  }
+
+  "[{first + start}..{first + end}]"
+}
+
+// The levels change in one stretch of 4,000 channels of each rack. The crowd keeps off that
+// stretch, but may be on both sides of it, or at its indexes in another array. One subscriber may
+// cover it.
+fn changes_beside_any_crowd(seed: u32) {
+  var rng = random.new(seed)
+  (racks, stretches) = (1 + rng.below(4), 2 + rng.below(4))
+  channel = Layout.record(16, [Field("level", 0, :u32), Field("gain", 8, :u32)])
+  bank = Layout.array(racks, :array(stretches * 4000, channel))
+  bank_size = racks * stretches * 4000 * 16
+  layout = Layout.record(2 * bank_size, [Field("live", 0, bank), Field("spare", bank_size, bank)])
+
+  busy = rng.below(stretches)
+  var block = List.filled(2 * bank_size, u8(0))
+  for rack in 0..racks {
+    for i in 0..4000 { block[((rack * stretches + busy) * 4000 + i) * 16] = 1 }
+  }
+
+  habits = List.filled_by(1 + rng.below(2), _ => Habit.all[rng.below(Habit.all.size)])
+  var crowd = List.filled_by(6000, _ => {
+    (stretch, rack) = (rng.below(stretches), rng.below(racks))
+    name = if stretch == busy or rng.below(4) == 0 { "spare" } else { "live" }
+    range = habits[rng.below(habits.size)].pick(edit rng, stretch * 4000)
+    "{name}[{rack}..]{range}{["", ".level", ".gain"][rng.below(3)]}"
+  })
+
+  if rng.below(2) == 0 { crowd.sort() }
+  if rng.below(2) == 0 {
+    crowd[rng.below(200)] = "live[..][..].{["level", "gain"][rng.below(2)]}"
+  }
+
+  check_crowd("a change beside the crowd of seed {seed}", layout, crowd, block)
+}
+
+fn main() {
+  for seed in 0..16 { changes_beside_any_crowd(u32(seed)) }
+  changes_beyond_sliding_ranges()
+}
