@@ -16,6 +16,7 @@
 5. My events come in the order of the fields in the block.
 6. A block that's refused changes nothing, and no block's contents can crash my program.
 7. However my subscriptions overlap, their index grows only in proportion to how many I have.
+8. Ranges that don't cover a changed element don't make its update slow.
 
 ## Other rules
 - A part that's added, removed or replaced is one event with its whole value. The fields inside it get none of their own, unless they're what was subscribed to.

@@ -4,6 +4,7 @@
 
 part proofs/route
 
+import ./bounds { admit, enclose }
 import ./node { Span }
 import ./parts { picks, steps_from }
 
@@ -27,7 +28,7 @@ pub data NoRoom {}
 
 // The selections have to be in order of listener. `room` is how many times in all they may be
 // listed in a piece, which is what a route's size and the time to build it depend on.
-pub fn build(selections: [Selection], room: Size?) -> Route fails NoRoom {
+pub fn build(selections: [read Selection], room: Size?) -> Route fails NoRoom {
   claim succeeds or room is not none
   claim if succeeds {
     every selection in selections { result.serves(selection.steps, selection.listener) }
@@ -43,11 +44,10 @@ pub fn build(selections: [Selection], room: Size?) -> Route fails NoRoom {
     }
   }
 
-  var members = List<read Selection>()
-  for selection in selections { members.push(selection) }
+  claim if succeeds { result.lies_around(selections, 0) }
 
   var room_left = room
-  build_level(members, 0, edit room_left)
+  build_level(selections, 0, edit room_left)
 }
 
 fn build_level(members: [read Selection], depth: Size, edit room: Size?) -> Route fails NoRoom {
@@ -58,7 +58,11 @@ fn build_level(members: [read Selection], depth: Size, edit room: Size?) -> Rout
     }
   }
 
-  claim if succeeds { is_only_for(result, members, depth) }
+  claim if succeeds {
+    is_only_for(result, members, depth) and result.lies_around(members, depth)
+  }
+
+  claim if succeeds and members.is_empty() { not result.is_watched() }
   decreases (Size.max_items() - depth, 1)
 
   var listeners = List<Size>(), direct_listeners = List<Size>()
@@ -88,6 +92,7 @@ fn build_branches(members: [read Selection], depth: Size, edit room: Size?) -> L
     fails NoRoom {
   claim if old room is none { succeeds and room is none }
   claim if succeeds { cover_all(result) and are_only_for(result, members, depth) }
+  claim if succeeds { lie_around(result, members, depth) }
   claim if succeeds {
     result.is_empty() == members.all(member => member.steps.size <= depth)
   }
@@ -104,6 +109,7 @@ fn build_branches(members: [read Selection], depth: Size, edit room: Size?) -> L
   spans = members.map(member => member.steps.get(depth) else everything)
   cuts = cuts_for(spans)
   var pieces = List.filled(cuts.size - 1, List<read Selection>())
+  var room_further_in = copy room
   for i, span in spans {
     invariant pieces.size == cuts.size - 1 and have_only(pieces, cuts, members, depth)
     invariant every done in 0..i {
@@ -112,7 +118,11 @@ fn build_branches(members: [read Selection], depth: Size, edit room: Size?) -> L
 
     first = cuts.partition_point(cut => cut < span.start)
     end = cuts.partition_point(cut => cut < span.end)
-    if room is some(left) { room = Size.of(left - (end - first)) else fail NoRoom {} }
+    spend(edit room, end - first, 1)
+
+    // Each piece will list it again for each of its later steps. Counting those now saves building
+    // most of a route that can't fit.
+    spend(edit room_further_in, end - first, max(members[i].steps.size - depth, 1))
     for piece in first..end { pieces[piece].push(members[i]) }
   }
 
@@ -130,6 +140,7 @@ fn build_branches(members: [read Selection], depth: Size, edit room: Size?) -> L
   prove every piece, branch in branches { branch.children.end == cuts[piece + 1] }
 
   proof pieces_limit(branches, pieces, cuts, members, depth)
+  proof pieces_lie_around(branches, pieces, cuts, members, depth)
   prove every i, member in members { lead_to(branches, member, depth) } by {
     prove every index in spans[i].start..spans[i].end {
       at = branch_for(branches, index)
@@ -138,6 +149,12 @@ fn build_branches(members: [read Selection], depth: Size, edit room: Size?) -> L
   }
 
   branches
+}
+
+fn spend(edit room: Size?, pieces: Int, times: Size) fails NoRoom {
+  if room is some(left) {
+    room = Size.of(left - i128(pieces) * times) else fail NoRoom {}
+  }
 }
 
 // Returns where the spans start and end, in order, from 0 to past every child.
@@ -198,4 +215,20 @@ pub inline fn Route.child(self, index: Size) -> read Route {
 
   if @branches.is_empty() { return self }
   @branches[@branches.partition_point(branch => branch.children.end <= index)].route
+}
+
+// Returns the route for the part that these children lead to, one at each level.
+pub fn Route.follow(self, path: [Size]) -> read Route {
+  from self
+  proved require is_path(path)
+  claim identical(result, @at(path))
+
+  var route: read Route = self
+  for done, index in path {
+    invariant identical(route.at(path[done..]), @at(path))
+
+    route = route.child(index)
+  }
+
+  route
 }

@@ -3,10 +3,10 @@ type Steps = List<(Bound, Bound)> where it.size <= 2
 
 test "a route finds the subscribers that trying each selector would" (drawn: List<Steps>) {
   selections = drawn.map(steps => steps.map(((a, b)) => Span { start: min(a, b), end: max(a, b) }))
-  route = build(
-    List.filled_by(selections.size, i => Selection { listener: i, steps: selections[i] }),
-    none,
-  )
+  all = List.filled_by(selections.size, i => Selection { listener: i, steps: selections[i] })
+  var members = List<read Selection>()
+  for selection in all { members.push(selection) }
+  route = build(members, none)
   for row in 0..5 {
     for column in 0..5 {
       var expected = List<Size>()

@@ -1,15 +1,20 @@
 // A route lists a selection once for each piece that the others cut it into, so one route for a
-// crowd of overlapping ranges would fill the memory. Such a crowd is shared among several routes,
-// and a walk goes down all of them at once. Most watchers need just one.
+// crowd of overlapping ranges would fill the memory. Such a crowd is cut in two by where its
+// selections lie, again and again, until each group fits in a route. A lookup then passes over
+// every group that lies elsewhere. Most watchers need just one route.
 
 part proofs/routes
 
+import ./bounds { admit, around, enclose, join, meet, next_cut }
 import ./node { Span }
 import ./parts { picks, steps_from }
-import ./route as one_route { Route, Selection, has_steps, past_every_child, steps_inside }
+import ./route as one_route { Route, Selection, has_steps, is_path, past_every_child, steps_inside }
 
-// Each route is for a run of listeners, and the runs are in order.
-pub type Routes { pub readonly list: List<Route> }
+// The bounds are steps that pick all that any of its selections does.
+pub type Routes { bounds: List<Span>, shape: Shape }
+  claim @shape.lies_within(@bounds)
+
+type Shape = one(Route) | split(Routes, Routes)
 
 // How many times a route may list its selections.
 pub data Allowance {
@@ -19,7 +24,7 @@ pub data Allowance {
 }
 
 // Returns none if there's more than any route could use.
-fn Allowance.room_for(self, selections: [Selection]) -> Size? {
+fn Allowance.room_for(self, selections: [read Selection]) -> Size? {
   steps = selections.sum(selection => i128(selection.steps.size) + 1)
   Size.of(max(steps * @per_step, @in_all))
 }
@@ -28,48 +33,147 @@ fn Allowance.room_for(self, selections: [Selection]) -> Size? {
 pub fn Routes.new(selections: [Selection], allowance: Allowance) -> Routes {
   claim result.place().is_for(selections)
 
-  Routes { list: build_runs(selections, allowance) }
+  var members = List<read Selection>()
+  for selection in selections { members.push(selection) }
+  build_group(members, allowance, 0)
 }
 
-// Halves the selections until each run fits in a route. One that's alone is never cut into pieces.
-fn build_runs(selections: [Selection], allowance: Allowance) -> List<Route> {
-  claim Place { routes: result }.is_for(selections)
-  decreases selections.size
+// The cuts take the edges in turn, so that the groups lie apart at every level.
+fn build_group(members: [read Selection], allowance: Allowance, edge: Size) -> Routes {
+  claim result.place().is_for(members.map(member => member))
+  claim terminates
+  decreases members.size
 
-  if selections.is_empty() { return [] }
-  room = if selections.size > 1 { allowance.room_for(selections) } else { none }
-  route = one_route.build(selections, room) catch _ {
-    (half, each_half) =
-      (selections.size / 2, Allowance { ..allowance, in_all: allowance.in_all / 2 })
-    return build_runs(selections[..half], each_half) + build_runs(selections[half..], each_half)
+  // Selections that are all alike don't cut each other into pieces, so they need no limit.
+  next = next_cut(members, edge)
+  room = if next is none { none } else { allowance.room_for(members) }
+  route = one_route.build(members, room) catch _ {
+    cut = next else never
+    half = Allowance { ..allowance, in_all: allowance.in_all / 2 }
+
+    // allow(deep-input): Each cut halves the range of an edge, so an edge is cut at most 57 times.
+    low = build_group(members.filter(member => cut.is_after(member)), half, cut.edge + 1)
+    high = build_group(members.filter(member => not cut.is_after(member)), half, cut.edge + 1)
+    return Routes { bounds: join(low.bounds, high.bounds), shape: :split(low, high) }
   }
 
-  [route]
+  Routes { bounds: around(members), shape: :one(route) }
 }
 
-// Where a walk has come to, on each of the routes that still lead to someone.
+// Below, a path is the child to take at each level, from the root down to a part.
+
+// Which of the routes lead to someone from a part.
+type Reach = nobody | one(read Route) | several
+
+fn Routes.reach(self, path: [Size]) -> Reach {
+  from self
+  proved require is_path(path)
+  claim result.describes(@place_at(path))
+
+  proof @keep_within(path)
+  if not meet(@bounds, path) { return :nobody }
+  match @shape {
+    :one(route) => {
+      inner = route.follow(path)
+      if inner.is_watched() { :one(inner) } else { :nobody }
+    }
+    :split(low, high) => match low.reach(path) {
+      :nobody => high.reach(path)
+      :one(route) if high.reach(path) is :nobody => :one(route)
+      else => :several
+    }
+  }
+}
+
+fn Routes.find_listeners(self, path: [Size], edit found: List<Size>) {
+  proved require is_path(path)
+  claim found == old found + @place_at(path).unsorted_listeners()
+
+  proof @keep_within(path)
+  if path.size < @bounds.size or not meet(@bounds, path) { return }
+  match @shape {
+    :one(route) => found.extend(route.follow(path).listeners)
+    :split(low, high) => {
+      low.find_listeners(path, edit found)
+      high.find_listeners(path, edit found)
+    }
+  }
+}
+
+// This and `find_children` do what a trail's methods do, for the part at the path.
+fn Routes.same_until(self, path: [Size], index: Size) -> Size {
+  proved require is_path(path), index < past_every_child
+  claim result <= past_every_child and every later in index..result {
+    identical(@place_at(path + [later]), @place_at(path + [index]))
+  }
+
+  prove every later in index..past_every_child {
+    admit(@bounds, path + [later]) or not @place_at(path + [later]).is_watched()
+  } by {
+    @keep_within(path + [later])
+  }
+
+  if not meet(@bounds, path) { return past_every_child }
+  if @bounds.get(path.size) is some(span) {
+    if index < span.start { return span.start }
+    if index >= span.end { return past_every_child }
+  }
+
+  match @shape {
+    :one(route) => {
+      prove every later in index..past_every_child {
+        identical(route.at(path + [later]), route.at(path).for_child(later))
+      } by {
+        route.one_step_further(path, later)
+      }
+
+      route.follow(path).same_until(index)
+    }
+    :split(low, high) => min(low.same_until(path, index), high.same_until(path, index))
+  }
+}
+
+fn Routes.find_children(self, path: [Size], children: Span, edit found: List<Size>) {
+  proved require is_path(path)
+  claim if children.has_all(old found) { children.has_all(found) }
+
+  if not meet(@bounds, path) { return }
+  match @shape {
+    :one(route) => route.follow(path).find_children(children, edit found)
+    :split(low, high) => {
+      low.find_children(path, children, edit found)
+      high.find_children(path, children, edit found)
+    }
+  }
+}
+
+// Where a walk has come to, on the routes that still lead to someone.
 pub type Trail = nobody | one(read Route) | several(Box<Several>)
 
-// The listeners are those of all the routes, end to end, which puts them in order.
-pub type Several { routes: List<read Route>, listeners: List<Size> }
-  claim @routes.size > 1 and @listeners == place_of(@routes).listeners()
+// It doesn't list its routes, since the next step down may rule out all of them at once.
+pub type Several { routes: read Routes, path: List<Size>, listeners: List<Size> }
+  claim is_path(@path) and @routes.place_at(@path).is_watched()
+  claim @listeners == @routes.place_at(@path).listeners()
 
 pub fn Routes.start(self) -> Trail {
   claim identical(result.place(), @place())
 
-  var routes = List<read Route>()
-  for route in @list { routes.push(route) }
-  trail_of(routes)
+  @trail_at([])
 }
 
-fn trail_of(take routes: List<read Route>) -> Trail {
-  claim identical(result.place(), place_of(old routes))
+fn Routes.trail_at(self, take path: List<Size>) -> Trail {
+  proved require is_path(path)
+  claim identical(result.place(), @place_at(old path))
 
-  if routes.is_empty() { return :nobody }
-  if routes.size == 1 { return :one(routes[0]) }
-  var listeners = List<Size>()
-  for route in routes { listeners.extend(route.listeners) }
-  :several(Box.of(Several { routes, listeners }))
+  match @reach(path) {
+    :nobody => :nobody
+    :one(route) => :one(route)
+    :several => {
+      var listeners = List<Size>()
+      @find_listeners(path, edit listeners)
+      :several(Box.of(Several { routes: self, path, listeners: listeners.sorted() }))
+    }
+  }
 }
 
 pub inline fn Trail.is_watched(self) -> Bool {
@@ -105,18 +209,14 @@ pub inline fn Trail.child(self, index: Size) -> Trail {
 
 fn Several.child(self, index: Size) -> Trail {
   proved require index < past_every_child
-  claim identical(result.place(), place_of(@routes).for_child(index))
+  claim identical(result.place(), @routes.place_at(@path).for_child(index))
 
-  var routes = List<read Route>()
-  for done, route in @routes {
-    invariant identical(place_of(routes), place_of(@routes[..done]).for_child(index))
-
-    proof one_more_route(@routes, done, index)
-    inner = route.child(index)
-    if inner.is_watched() { routes.push(inner) }
-  }
-
-  trail_of(routes)
+  proof @routes.one_step_further(@path, index)
+  var path = List<Size>()
+  path.reserve_exact(@path.size + 1)
+  path.extend(@path)
+  path.push(index)
+  @routes.trail_at(path)
 }
 
 // Returns the index up to which the children from this one on have the same trail.
@@ -130,24 +230,13 @@ pub fn Trail.same_until(self, index: Size) -> Size {
     :nobody => past_every_child
     :one(route) => route.same_until(index)
     :several(all) => {
-      var end = past_every_child
-      for done, route in all.routes {
-        invariant every earlier in all.routes[..done] {
-          every later in index..end {
-            identical(earlier.for_child(later), earlier.for_child(index))
-          }
-        }
-
-        end = min(end, route.same_until(index))
-      }
-
-      prove every later in index..end {
-        identical(@place().for_child(later), @place().for_child(index))
+      prove every later in index..past_every_child {
+        identical(@place().for_child(later), all.routes.place_at(all.path + [later]))
       } by {
-        @place().has_same_children(later, index)
+        all.routes.one_step_further(all.path, later)
       }
 
-      end
+      all.routes.same_until(all.path, index)
     }
   }
 }
@@ -160,7 +249,7 @@ pub fn Trail.find_children(self, children: Span, edit found: List<Size>) {
   match self {
     :nobody => {}
     :one(route) => route.find_children(children, edit found)
-    :several(all) => for route in all.routes { route.find_children(children, edit found) }
+    :several(all) => all.routes.find_children(all.path, children, edit found)
   }
 }
 
@@ -172,10 +261,10 @@ pub fn Trail.listeners_at(self, index: Size) -> List<Size> {
   match self {
     :nobody => []
     :one(route) => route.listeners_at(index)
-    :several(all) => {
-      var listeners = List<Size>()
-      for route in all.routes { listeners.extend(route.listeners_at(index)) }
-      listeners
-    }
+    :several(all) => all.child(index).listeners().filter(listener => not all.has(listener))
   }
+}
+
+fn Several.has(self, listener: Size) -> Bool {
+  @listeners.get(@listeners.partition_point(other => other < listener)) == listener
 }

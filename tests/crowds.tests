@@ -78,3 +78,16 @@ test "those who stay hear the same, however many others come and go" (seed: u32)
     expect heard(edit watcher, block) == expected.join(", ")
   }
 }
+
+test "of 10,000 sliding ranges, just those that cover a change hear of it, in order" {
+  channel = Layout.record(64, [Field("level", 0, :f32)])
+  var block = List.filled(65_536 * 64, u8(0))
+  var watcher = Watcher(:record(block.size, [Field("channels", 0, :array(65_536, channel))]), block)
+  ids = List.filled_by(10_000, i => watcher.subscribe("channels[{i}..{i + 50}].level"))
+  for i in 35_536..65_536 { block.store_le32(i * 64, F32(1).bits()) }
+  expect heard(edit watcher, block) == ""
+
+  for i in 35_536..65_536 { block.store_le32(i * 64, F32(2).bits()) }
+  block.store_le32(60 * 64, F32(1).bits())
+  expect heard(edit watcher, block) == ids[11..61].map(id => "{id} channels[60].level").join(", ")
+}

@@ -18,6 +18,26 @@ pub spec fn Route.for_child(self, index: Int) -> Route {
   if at < @branches.size { @branches[at].route } else { self }
 }
 
+pub spec fn is_path(path: [Size]) -> Bool {
+  every index in path { index < past_every_child }
+}
+
+pub spec fn Route.at(self, path: [Size]) -> Route {
+  decreases path.size
+
+  if path.is_empty() { self } else { @for_child(path[0]).at(path[1..]) }
+}
+
+pub proof fn Route.one_step_further(self, path: [Size], index: Size) {
+  decreases path.size
+  claim identical(@at(path + [index]), @at(path).for_child(index))
+
+  if not path.is_empty() {
+    @for_child(path[0]).one_step_further(path[1..], index)
+    prove (path + [index])[1..] == path[1..] + [index]
+  }
+}
+
 // Whether it leads to the listener from every part that the steps pick, and from all inside those.
 pub spec fn Route.serves(self, steps: [Span], listener: Size) -> Bool {
   if steps.is_empty() and not @listeners.has(listener) { return false }
@@ -132,5 +152,89 @@ spec fn is_in_pieces(
 ) -> Bool {
   every piece in 0..min(count, min(pieces.size, cuts.size)) {
     not span.start <= cuts[piece] < span.end or any one in pieces[piece] { identical(one, member) }
+  }
+}
+
+// Whether a route at this depth leads to nobody outside the bounds, or short of their end.
+pub spec fn Route.lies_within(self, bounds: [Span], depth: Size) -> Bool {
+  depth >= bounds.size or (@listeners.is_empty() and lie_within(@branches, bounds, depth))
+}
+
+spec fn lie_within(branches: [Branch], bounds: [Span], depth: Size) -> Bool {
+  depth >= bounds.size or every index in 0..past_every_child {
+    at = branch_for(branches, index)
+    at >= branches.size
+      or if bounds[depth].start <= index < bounds[depth].end {
+        branches[at].route.lies_within(bounds, depth + 1)
+      } else {
+        not branches[at].route.is_watched()
+      }
+  }
+}
+
+// Whether it lies within any bounds that its members do.
+pub spec fn Route.lies_around(self, members: [read Selection], depth: Size) -> Bool {
+  opaque
+
+  every bounds: List<Span> {
+    not (every member in members { enclose(bounds, member.steps) }) or @lies_within(bounds, depth)
+  }
+}
+
+spec fn lie_around(branches: [Branch], members: [read Selection], depth: Size) -> Bool {
+  opaque
+
+  every bounds: List<Span> {
+    not (every member in members { enclose(bounds, member.steps) })
+      or lie_within(branches, bounds, depth)
+  }
+}
+
+proof fn pieces_lie_around(
+  branches: [Branch],
+  pieces: [List<read Selection>],
+  cuts: [Size],
+  members: [read Selection],
+  depth: Size,
+) {
+  require have_only(pieces, cuts, members, depth),
+    branches.size == pieces.size,
+    cuts[0] == 0,
+    cover_all(branches),
+    depth < 1 << 56
+  require every piece, branch in branches {
+    branch.children.end == cuts[piece + 1]
+      and branch.route.lies_around(pieces[piece], depth + 1)
+      and (pieces[piece].size > 0 or not branch.route.is_watched())
+  }
+
+  claim lie_around(branches, members, depth)
+}
+
+pub proof fn Route.stays_unwatched(self, path: [Size]) {
+  decreases path.size
+  require not @is_watched()
+  claim identical(@at(path), self)
+
+  if not path.is_empty() { @stays_unwatched(path[1..]) }
+}
+
+pub proof fn Route.keeps_within(self, bounds: [Span], path: [Size], depth: Size) {
+  decreases path.size - depth
+  require @lies_within(bounds, depth), is_path(path), depth <= path.size
+  require admit(bounds, path[..depth])
+
+  spec inner = @at(path[depth..])
+  claim admit(bounds, path) or not inner.is_watched()
+  claim path.size >= bounds.size or inner.listeners.is_empty()
+
+  if depth < min(path.size, bounds.size) {
+    spec child = @for_child(path[depth])
+    prove identical(inner, child.at(path[depth + 1..]))
+    if child.is_watched() {
+      child.keeps_within(bounds, path, depth + 1)
+    } else {
+      child.stays_unwatched(path[depth + 1..])
+    }
   }
 }

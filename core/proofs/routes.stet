@@ -5,9 +5,17 @@ part of routes
 // What a trail stands for.
 pub spec data Place { routes: List<Route> }
 
-spec fn place_of(routes: [read Route]) -> Place { Place { routes: routes.map(route => route) } }
+pub spec fn Routes.place(self) -> Place { @place_at([]) }
 
-pub spec fn Routes.place(self) -> Place { Place { routes: @list } }
+spec fn Routes.place_at(self, path: [Size]) -> Place { Place { routes: @shape.routes_at(path) } }
+
+// Those that lead to someone from the part at the path, as they are there.
+spec fn Shape.routes_at(self, path: [Size]) -> [Route] {
+  match self {
+    :one(route) => if route.at(path).is_watched() { [route.at(path)] } else { [] }
+    :split(low, high) => low.shape.routes_at(path) + high.shape.routes_at(path)
+  }
+}
 
 pub spec fn Trail.place(self) -> Place {
   opaque
@@ -15,7 +23,7 @@ pub spec fn Trail.place(self) -> Place {
   match self {
     :nobody => Place { routes: [] }
     :one(route) => Place { routes: [route] }
-    :several(all) => place_of(all.routes)
+    :several(all) => all.routes.place_at(all.path)
   }
 }
 
@@ -24,8 +32,12 @@ pub spec fn Place.is_watched(self) -> Bool { not @routes.is_empty() }
 pub spec fn Place.listeners(self) -> [Size] {
   opaque
 
-  @routes.flat_map(route => route.listeners)
+  // One route's are in order already, and no real list is too long to sort.
+  all = @unsorted_listeners()
+  if @routes.size > 1 and all.size <= Size.max_items() { all.sorted() } else { all }
 }
+
+spec fn Place.unsorted_listeners(self) -> [Size] { @routes.flat_map(route => route.listeners) }
 
 pub spec fn Place.for_child(self, index: Int) -> Place {
   opaque
@@ -76,18 +88,44 @@ pub proof fn Place.limits_child(self, steps: List<Span>?, listener: Size, index:
   claim @for_child(index).limits(steps_inside(steps, index), listener)
 }
 
-proof fn Place.has_same_children(self, a: Int, b: Int) {
-  require every route in @routes { identical(route.for_child(a), route.for_child(b)) }
-  claim identical(@for_child(a), @for_child(b))
+spec fn Reach.describes(self, place: Place) -> Bool {
+  match self {
+    :nobody => place.routes.is_empty()
+    :one(route) => identical(place.routes, [route])
+    :several => place.routes.size > 1
+  }
 }
 
-proof fn one_more_route(routes: [read Route], done: Int, index: Int) {
-  require 0 <= done < routes.size
+spec fn Shape.lies_within(self, bounds: [Span]) -> Bool {
+  match self {
+    :one(route) => route.lies_within(bounds, 0)
+    :split(low, high) => enclose(bounds, low.bounds) and enclose(bounds, high.bounds)
+  }
+}
 
-  spec inner = routes[done].for_child(index)
-  spec earlier = place_of(routes[..done]).for_child(index).routes
-  claim identical(
-    place_of(routes[..done + 1]).for_child(index).routes,
-    if inner.is_watched() { earlier + [inner] } else { earlier },
-  )
+// This is why a lookup can pass over a group by its bounds.
+proof fn Routes.keep_within(self, path: [Size]) {
+  require is_path(path)
+  claim admit(@bounds, path) or not @place_at(path).is_watched()
+  claim path.size >= @bounds.size or @place_at(path).unsorted_listeners().is_empty()
+
+  match @shape {
+    :one(route) => route.keeps_within(@bounds, path, 0)
+    :split(low, high) => {
+      low.keep_within(path)
+      high.keep_within(path)
+    }
+  }
+}
+
+proof fn Routes.one_step_further(self, path: [Size], index: Size) {
+  claim identical(@place_at(path + [index]), @place_at(path).for_child(index))
+
+  match @shape {
+    :one(route) => route.one_step_further(path, index)
+    :split(low, high) => {
+      low.one_step_further(path, index)
+      high.one_step_further(path, index)
+    }
+  }
 }
