@@ -83,7 +83,8 @@ pub fn BitField.new(name: Str, low_bit: BitNumber, bits: Bits) -> BitField {
 
 pub data Alternative { tag: i128, name: Text, layout: Layout }
 
-// Leave out the layout if the alternative holds nothing.
+// The tag has to be a number that the union's tag field can hold. Leave out the layout if the
+// alternative holds nothing.
 pub fn Alternative.new(tag: i128, name: Str, take layout: Layout = :record(0, [])) -> Alternative {
   Alternative { tag, name, layout }
 }
@@ -97,6 +98,7 @@ pub table LayoutProblem | description: Str {
   empty_element         | "has elements of no size"
   bad_reference         | "has a count or a tag that doesn't name an integer or a flag in a record around it"
   too_large             | "is larger than any block can be"
+  tag_out_of_range      | "has a number that its tag field can't hold, so it could never be active"
 }
 
 // The path has `[]` for any element of an array, as in "tanks[].level".

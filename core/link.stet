@@ -51,6 +51,8 @@ fn link(node: Node, ancestors: [read Node], first_control: Size, edit next_id: N
     fail LayoutError { path: spell(node.template.steps, []), problem: :bad_reference }
   }
 
+  if control is some(own) { check_tags(node, own.scalar) }
+
   is_counted = node.kind is :array(_) and control is not none
   has_counts = is_counted or children.any(child => child.has_counts)
   var linked = Node {
@@ -75,6 +77,20 @@ fn link(node: Node, ancestors: [read Node], first_control: Size, edit next_id: N
 
   if ancestors.last()?.kind is some(:array(_)) { linked.shortcuts = Shortcuts.of(linked) }
   linked
+}
+
+// An alternative that no block could choose is most likely a mistake in its number's sign or size.
+fn check_tags(node: Node, field: Scalar) fails LayoutError {
+  claim if node.kind is :union(tags) {
+    succeeds == every tag in tags { field.has_bits_for(tag) }
+  } else {
+    succeeds
+  }
+
+  if node.kind is :union(tags) and tags.find_where(tag => not field.can_equal(tag)) is some(index) {
+    path = spell(node.children[index].template.steps, [])
+    fail LayoutError { path, problem: :tag_out_of_range }
+  }
 }
 
 fn mark_as_control(edit node: Node, descent: [Size]) {

@@ -54,6 +54,18 @@ pub type Node {
   claim are_nested(@children, @kind, @depth, @strides)
   claim @kind is :array(_) or (@kind is :union(_)) == (@control_name is not none)
   claim every _, index in @index_by_name { index < @children.size and @kind is not :array(_) }
+  claim can_all_be_active(@kind, @control)
+
+// For each of a union's alternatives, some bits in its tag field choose it.
+spec fn can_all_be_active(kind: Kind, control: Control?) -> Bool {
+  opaque
+
+  if kind is :union(tags) and control is some(own) {
+    every tag in tags { own.scalar.has_bits_for(tag) }
+  } else {
+    true
+  }
+}
 
 // Each child lies inside its parent, and only bit fields and alternatives share bytes.
 spec fn fit_in(children: [Node], kind: Kind, offset: Int, size: Int, are_bit_fields: Bool) -> Bool {

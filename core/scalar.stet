@@ -168,6 +168,26 @@ pub fn Scalar.integer(self, bits: u64) -> i128 {
   }
 }
 
+// Whether some bits make `integer` return this number.
+pub fn Scalar.can_equal(self, number: i128) -> Bool {
+  claim result == @has_bits_for(number)
+
+  values = i128(1) << @width
+  spec bits = u64.wrap(if number < 0 { number + values } else { number })
+  prove if @can_hold(bits) and @integer(bits) == number { @has_bits_for(number) }
+  match @encoding {
+    :signed => -values / 2 <= number < values / 2
+    :flag => 0 <= number <= 1
+    else => 0 <= number < values
+  }
+}
+
+pub spec fn Scalar.has_bits_for(self, number: i128) -> Bool {
+  opaque
+
+  any bits: u64 { @can_hold(bits) and @integer(bits) == number }
+}
+
 pub inline fn Scalar.float(self, bits: u64) -> F64 {
   if @encoding is :float32 { F64(F32.from_bits(u32.wrap(bits))) } else { F64.from_bits(bits) }
 }

@@ -18,38 +18,78 @@ fn Generator.names(edit self, count: Size) -> List<Text> {
   names[..count]
 }
 
-fn not_hidden(controls: [Text], names: [Text]) -> List<Text> {
-  controls.filter(control => not names.has(control.cut('.').0))
+// A field that may be a count or a tag, and some numbers that it can hold.
+pub data Control { name: Text, numbers: List<i128> }
+
+fn not_hidden(controls: [Control], names: [Text]) -> List<Control> {
+  controls.filter(control => not names.has(control.name.cut('.').0))
+}
+
+// These are ones that `disturb` often makes.
+fn numbers_for(bits: Bits) -> List<i128> {
+  match bits {
+    :flag => [0, 1]
+    :unsigned(width) => [0, 1, 2, if width == 2 { 3 } else { 255 }]
+    :signed(width) => [0, 1, if width == 2 { -2 } else { 2 }, -1]
+  }
 }
 
 // Each record has a field that anything inside it may use as a count or a tag.
-pub fn Generator.record(edit self, depth: Int, outer_controls: [Text]) -> Layout {
+pub fn Generator.record(edit self, depth: Int, outer_controls: [Control]) -> Layout {
   (names, inner_names) = (@names(2 + @rng.below(3)), @names(2))
   is_nested = @rng.below(2) == 0
+  is_bit_field = is_nested and @rng.below(2) == 0
+  (word, word_bits) = @control()
+  bits = if is_bit_field {
+    @pick([Bits.unsigned(2), :unsigned(2), :signed(2), :flag])
+  } else {
+    word_bits
+  }
+
   own = if is_nested { "{names[0]}.{inner_names[0]}" } else { names[0] }
-  controls = not_hidden(outer_controls, names) + [own]
-  first = if is_nested { @header(inner_names, depth - 1, controls) } else { @control() }
+  controls = not_hidden(outer_controls, names) + [Control { name: own, numbers: numbers_for(bits) }]
+  first = if is_bit_field {
+    @bit_header(inner_names, bits)
+  } else if is_nested {
+    @header(inner_names, word, depth - 1, controls)
+  } else {
+    word
+  }
+
   @arrange(
     [Field(names[0], 0, first)]
       + names[1..].map(name => Field(name, 0, @layout(depth - 1, controls)))
   )
 }
 
-fn Generator.control(edit self) -> Layout {
-  @pick([Layout.u8, :u8, :u8, :i8, :flag, :u16, :big_endian(:i16), :u64])
+fn Generator.control(edit self) -> (Layout, Bits) {
+  match @rng.below(8) {
+    0 => (:i8, :signed(8))
+    1 => (:flag, :flag)
+    2 => (:u16, :unsigned(16))
+    3 => (:big_endian(:i16), :signed(16))
+    4 => (:u64, :unsigned(64))
+    else => (:u8, :unsigned(8))
+  }
 }
 
-// The first of the two names is that of a count or a tag.
-fn Generator.header(edit self, names: [Text], depth: Int, controls: [Text]) -> Layout {
-  if @rng.below(2) == 0 {
-    return :bit_fields(@pick([1, 1, 2]), [
-      BitField(names[0], @rng.below(2), @pick([Bits.unsigned(2), :unsigned(2), :signed(2), :flag])),
-      BitField(names[1], 3, :signed(5)),
-    ])
-  }
+// In both kinds of header, the first of the two names is that of a count or a tag.
+fn Generator.bit_header(edit self, names: [Text], bits: Bits) -> Layout {
+  :bit_fields(@pick([1, 1, 2]), [
+    BitField(names[0], @rng.below(2), bits),
+    BitField(names[1], 3, :signed(5)),
+  ])
+}
 
+fn Generator.header(
+  edit self,
+  names: [Text],
+  word: Layout,
+  depth: Int,
+  controls: [Control],
+) -> Layout {
   other = @layout(depth - 1, not_hidden(controls, names))
-  @arrange([Field(names[0], 0, @control()), Field(names[1], 0, other)])
+  @arrange([Field(names[0], 0, word), Field(names[1], 0, other)])
 }
 
 // Puts the fields in any order, with some padding.
@@ -65,12 +105,13 @@ fn Generator.arrange(edit self, take fields: List<Field>) -> Layout {
   :record(size, fields)
 }
 
-fn Generator.layout(edit self, depth: Int, controls: [Text]) -> Layout {
+fn Generator.layout(edit self, depth: Int, controls: [Control]) -> Layout {
   if depth <= 0 or controls.is_empty() { return @leaf() }
   match @rng.below(10) {
     0 | 1 => @record(depth, controls)
     2 => :array(@pick([0, 1, 1, 2, 2, 3, 4]), @element(depth - 1, controls))
-    3 | 4 => :counted(@pick(controls), @pick([0, 2, 2, 3, 3, 4, 4]), @element(depth - 1, controls))
+    3 | 4 =>
+      :counted(@pick(controls).name, @pick([0, 2, 2, 3, 3, 4, 4]), @element(depth - 1, controls))
     5 | 6 => @union(depth, controls)
     7 => :big_endian(@layout(depth, controls))
     8 => :little_endian(@layout(depth, controls))
@@ -78,21 +119,22 @@ fn Generator.layout(edit self, depth: Int, controls: [Text]) -> Layout {
   }
 }
 
-fn Generator.element(edit self, depth: Int, controls: [Text]) -> Layout {
+fn Generator.element(edit self, depth: Int, controls: [Control]) -> Layout {
   layout = @layout(depth, controls)
   if size_of(layout) > 0 { layout } else { @arrange([Field("x", 0, layout), Field("y", 0, :u8)]) }
 }
 
-fn Generator.union(edit self, depth: Int, controls: [Text]) -> Layout {
+fn Generator.union(edit self, depth: Int, controls: [Control]) -> Layout {
+  tag = @pick(controls)
   var alternatives = List<Alternative>(), size = @rng.below(2)
-  for position, name in @names(1 + @rng.below(4)) {
+  for position, name in @names(1 + @rng.below(tag.numbers.size)) {
     contents = if @rng.below(5) == 0 { Layout.record(0, []) } else { @layout(depth - 1, controls) }
     size = max(size, size_of(contents))
-    alternatives.push(Alternative(if position == 3 { -1 } else { position }, name, contents))
+    alternatives.push(Alternative(tag.numbers[position], name, contents))
   }
 
   @rng.shuffle(edit alternatives)
-  :union(@pick(controls), size, alternatives)
+  :union(tag.name, size, alternatives)
 }
 
 fn Generator.leaf(edit self) -> Layout {

@@ -1,4 +1,4 @@
-import fieldwatch { Alternative, BadCount, Field, Layout, LayoutError, Watcher }
+import fieldwatch { Alternative, BadCount, BitField, Bits, Field, Layout, LayoutError, Watcher }
 import ./helpers { feed, watching }
 
 fn tagged(take alternatives: List<Alternative>) -> Layout {
@@ -79,4 +79,54 @@ test "a subscriber far inside a large alternative hears when it comes and goes" 
   expect feed(edit watcher, block) == "mode.samples[{index}] replaced: inactive -> 7"
   block[0] = 2
   expect feed(edit watcher, block) == "mode.samples[{index}] replaced: 7 -> inactive"
+}
+
+// `field` is the tag, or else a record in which `tag` names it.
+fn verdict(field: Layout, tag: Str, number: i128) -> Text {
+  mode = Layout.union(tag, 0, [Alternative(number, "fault")])
+  _ = Watcher(:record(8, [Field("kind", 0, field), Field("mode", 8, mode)]), [0; 8]) catch error {
+    return "{error}"
+  }
+
+  "accepted"
+}
+
+const refusal = "mode.fault has a number that its tag field can't hold, so it could never be active"
+
+fn check_numbers(field: Layout, accepted: [i128], refused: [i128], tag: Str = "kind") {
+  for number in accepted { expect verdict(field, tag, number) == "accepted" }
+  for number in refused { expect verdict(field, tag, number) == refusal }
+}
+
+fn bit_field(bits: Bits) -> Layout { :bit_fields(8, [BitField("bits", 0, bits)]) }
+
+test "an alternative's number has to be one that its tag field can hold" {
+  check_numbers(:u8, [0, 255], [-1, 256])
+  check_numbers(:i8, [-128, 127], [-129, 128, 255])
+  check_numbers(:flag, [0, 1], [-1, 2, 255])
+  check_numbers(:u64, [(1 << 64) - 1], [-1, 1 << 64, i128.max_value(), i128.min_value()])
+  check_numbers(:big_endian(:i16), [-32_768, 32_767], [-32_769, 32_768])
+  check_numbers(bit_field(:signed(3)), [-4, 3], [-5, 4], "kind.bits")
+  check_numbers(bit_field(:flag), [0, 1], [-1, 2], "kind.bits")
+}
+
+test "that goes for a bit field of any width" {
+  width = each(1..=64)
+  half = i128(1) << (width - 1)
+  check_numbers(bit_field(:unsigned(width)), [0, 2 * half - 1], [-1, 2 * half], "kind.bits")
+  check_numbers(bit_field(:signed(width)), [-half, half - 1], [-half - 1, half], "kind.bits")
+}
+
+test "the refusal names the alternative, and goes by the nearest field of the tag's name" {
+  inner = tagged([Alternative(0, "off"), Alternative(-1, "fault")])
+  layout = Layout.record(7, [Field("tag", 0, :i8), Field("pumps", 1, :array(2, inner))])
+  expect Watcher(layout, [0; 7]) fails LayoutError {
+    path: "pumps[].mode.fault",
+    problem: :tag_out_of_range,
+  }
+}
+
+test "a count field needn't be able to reach its array's capacity" {
+  layout = Layout.record(301, [Field("n", 0, :u8), Field("xs", 1, :counted("n", 300, :u8))])
+  expect Watcher(layout, [255; 301]).read("xs[..]").size == 255
 }
