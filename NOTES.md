@@ -20,6 +20,7 @@ None.
 - A move of exactly the threshold is reported.
 - Someone inside an alternative hears of a new tag only if that alternative comes or goes. They get a replacement at their own path.
 - A catch-up counts as a report of every number that it returns, to that subscription alone. A `read` moves no threshold.
+- A subscription that this watcher never gave out is refused by `catch_up` as one that has ended, unless its number happens to be that of one that's running.
 - A layout is refused if an alternative has a number that its tag field can't hold, by that field's width and sign. A flag holds only 0 and 1. A count field needn't be able to reach its array's capacity.
 - A part that's added, removed or replaced is one event with its whole value. The fields inside it get none of their own, unless they're what was subscribed to.
 - The old value in such an event is what the last block held, even where a threshold had kept that from the subscriber. Thresholds then start again from the new value.

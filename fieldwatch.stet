@@ -10,9 +10,9 @@ import ./core/baseline { Baseline }
 import ./core/event
 import ./core/layout
 import ./core/news { Scene, is_followed }
-import ./core/node { Node, compile }
+import ./core/node { Node, Span, compile }
 import ./core/parts {
-  Part, equal_bytes_are_same, same_counts_fit, same_is_mutual, same_keeps, same_picked,
+  Part, equal_bytes_are_same, same_counts_fit, same_is_mutual, same_keeps, same_picked, same_shows,
 }
 import ./core/path
 import ./core/scalar
@@ -46,6 +46,7 @@ pub type LayoutProblem = layout.LayoutProblem
 pub type SelectorError = selectors.SelectorError
 pub type SelectorProblem = selectors.SelectorProblem
 pub type BadThreshold = thresholds.BadThreshold
+pub type SubscriptionEnded = event.SubscriptionEnded
 pub type BadCount = node.BadCount
 
 // A block has to be exactly as large as its layout.
@@ -94,7 +95,8 @@ pub fn Watcher.new(description: Layout, first_block: [u8]) -> Watcher
   }
 }
 
-// Returns the current value of each active part that the selector picks, in order.
+// Returns the current value of each active part that the selector picks, in order. It moves no
+// threshold, so redraw what a subscription shows from `catch_up`.
 pub fn Watcher.read(self, selector: Str) -> List<Reading> fails SelectorError {
   // No reading comes from the stored block's stale bytes.
   claim if succeeds {
@@ -111,7 +113,16 @@ pub fn Watcher.read(self, selector: Str) -> List<Reading> fails SelectorError {
     )
   }
 
-  steps = selectors.resolve(@root, selector)
+  @read_steps(selectors.resolve(@root, selector))
+}
+
+fn Watcher.read_steps(self, steps: [Span]) -> List<Reading> {
+  claim every reading in result {
+    selectors.is_true_reading(reading, Part(@root, 0), @accepted)
+  }
+
+  claim selectors.are_readings_of(result, Part(@root, 0).picked(@accepted, steps))
+
   readings = selectors.read(@root, steps, @block)
   proof same_picked(Part(@root, 0), @block, @accepted, steps, Part(@root, 0).child_count())
   prove every reading in readings {
@@ -167,6 +178,64 @@ pub fn Watcher.subscribe(edit self, selector: Str, threshold: F64 = 0.0) -> Subs
   filter = Threshold.of(threshold)
     .map(checked => Box.of(Filter { threshold: checked, baseline: Baseline(@root, steps, @block) }))
   @subscribers.add(@root, steps, filter)
+}
+
+// Returns what `read` would for the subscription's selector, and counts that as a report to this
+// subscription alone. So its threshold is next measured from the numbers that are returned.
+pub fn Watcher.catch_up(edit self, subscription: Subscription) -> List<Reading>
+    fails SubscriptionEnded {
+  spec root = Part(old @root, 0)
+  claim succeeds == any subscriber in (old self).subscribers.list {
+    subscriber.id == subscription and not subscriber.has_left
+  }
+
+  claim if fails { identical(self, old self) }
+
+  // Its readings are those of `read`.
+  claim if succeeds {
+    every reading in result { selectors.is_true_reading(reading, root, @accepted) }
+  }
+
+  claim if succeeds {
+    every own in @subscribers.list {
+      own.id != subscription or selectors.are_readings_of(result, root.picked(@accepted, own.steps))
+    }
+  }
+
+  // Every active number that it selected, at any depth, becomes its last reported value.
+  claim if succeeds {
+    every own in @subscribers.list {
+      if own.id == subscription and own.filter is some(filter) {
+        every number: Part {
+          if number.node.kind is :scalar(scalar) and root.shows(@accepted, own.steps, number) {
+            filter.baseline.bits_at(scalar, number.start()) == number.bits_in(@accepted)
+          }
+        }
+      }
+    }
+  }
+
+  // Everyone keeps their place and their terms, and nobody else's last reported values move.
+  claim @block == old @block and @subscribers.list.size == (old self).subscribers.list.size
+  claim every i, was in (old self).subscribers.list {
+    @subscribers.list.get(i) is some(now)
+      and now.has_terms_of(was)
+      and (identical(now, was) or (was.id == subscription and was.filter is not none))
+  }
+
+  listener = @subscribers.find(subscription) else fail SubscriptionEnded { subscription }
+  @subscribers.note_all(listener, @root, @block)
+  steps = @subscribers.list[listener].steps
+  proof same_is_mutual(root, @block, @accepted)
+  prove every number: Part {
+    if root.shows(@accepted, steps, number) {
+      root.shows(@block, steps, number) and number.bits_in(@accepted) == number.bits_in(@block)
+    }
+  } by {
+    same_shows(root, @accepted, @block, steps, number)
+  }
+
+  @read_steps(steps)
 }
 
 // Returns false if the subscription had already ended.

@@ -151,6 +151,55 @@ fn Baseline.add_parts(edit self, node: Node, shift: Size, steps: [Span], block: 
   }
 }
 
+// Whether it has each active number that the steps select as the block does.
+pub spec fn Baseline.is_caught_up(self, part: Part, steps: [Span], block: [u8]) -> Bool {
+  every number: Part {
+    if number.node.kind is :scalar(scalar) and part.shows(block, steps, number) {
+      @matches(block, scalar, number.start())
+    }
+  }
+}
+
+// Copying this many bytes costs less than putting one value in a reading.
+const bytes_per_value = 64
+
+// Notes that all that the steps select has been reported. It copies a part whole only if that's
+// cheap beside reading it, since the part may be nearly all padding or inactive storage.
+pub fn Baseline.catch_up(edit self, node: Node, shift: Size, steps: [Span], block: [u8]) {
+  spec part = Part(node, shift)
+  proved require part.is_in(block.size), part.counts_fit(block), @covers_all(part, steps)
+  proved require are_steps_of(node, steps)
+  claim @keeps_up(old self, block) and @is_caught_up(part, steps, block)
+  decreases part.height()
+
+  active = node.active(block, shift)
+  if steps.is_empty() and node.size / bytes_per_value <= active.end - active.start {
+    @record(node, shift, block)
+    prove every number: Part {
+      if part.shows(block, steps, number) { @has(block, number) }
+    } by {
+      parts.shown_is_selected(part, block, steps, number)
+      parts.selected_is_in(part, block.size, steps, number)
+    }
+
+    return
+  }
+
+  picked = if steps is [step, ..] { step.intersection(active) } else { active }
+  rest = steps[min(1, steps.size)..]
+  for index in picked.start..picked.end {
+    invariant @keeps_up(old self, block)
+    invariant every done in picked.start..index { @is_caught_up(part.child(done), rest, block) }
+
+    proof parts.child_is_in(part, block.size, index)
+    prove every target: Part {
+      not part.child(index).selects(rest, target) or part.selects(steps, target)
+    }
+
+    @catch_up(node.child(index), node.child_shift(shift, index), rest, block)
+  }
+}
+
 // Returns where the baseline keeps these bytes of the block.
 inline fn Baseline.position(self, offset: Size, size: ProofOnly<Size>) -> Size {
   proved require size > 0, @covers(offset, size)

@@ -6,6 +6,13 @@ import ./value { Value }
 // A watcher never gives out the same one twice. It only means something to that watcher.
 pub type Subscription = distinct Int
 
+// It was ended by `unsubscribe`, or else this watcher never gave it out.
+pub data SubscriptionEnded { subscription: Subscription }
+
+pub SubscriptionEnded is Shown {
+  fn text(self) -> Text { "subscription {@subscription} has ended" }
+}
+
 pub type EventKind =
   | changed   // A field has a new value.
   | added     // A count grew, so this element, or the one around this part, is now active.

@@ -154,6 +154,17 @@ pub spec fn Part.selects(self, steps: [Span], target: Part) -> Bool {
   }
 }
 
+// Whether they do, and the target is active.
+pub spec fn Part.shows(self, block: [u8], steps: [Span], target: Part) -> Bool {
+  decreases @height()
+
+  (steps.is_empty() and identical(self, target)) or any index in 0..@child_count() {
+    picks(steps, index)
+      and @uses_child(block, index)
+      and @child(index).shows(block, steps_from(steps, 1), target)
+  }
+}
+
 // Whether each step has children that the layout has.
 pub spec fn are_steps_of(node: Node, steps: [Span]) -> Bool {
   [step, ..] = steps else return true

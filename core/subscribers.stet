@@ -18,7 +18,7 @@ pub data Subscriber {
   filter: Box<Filter>?,
   is_routed: Bool,  // Whether it's in a route, and not among the singles.
   has_left: Bool = false,
-  steps: ProofOnly<List<Span>>,  // What it selected.
+  steps: List<Span>,  // What it selected.
 }
 
 // A subscriber with no threshold needs no baseline, as it was told of everything in the last block.
@@ -39,7 +39,7 @@ pub type Subscribers {
   next_id: Size = 0,
   pub readonly root: ProofOnly<Node>,
 }
-  claim every subscriber in @list { subscriber.steps.size <= Size.max_items() }
+  claim every subscriber in @list { are_steps_of(@root, subscriber.steps) }
   claim every subscriber in @list {
     if subscriber.filter is some(filter) {
       filter.baseline.covers_all(Part(@root, 0), subscriber.steps)
@@ -94,7 +94,6 @@ pub fn Subscribers.add(
     and identical(added.filter, filter)
   claim every earlier in old @list { earlier.id < result }
 
-  spec picks = steps
   id = Subscription(@next_id)
   @next_id += 1
   listener = @list.size
@@ -110,8 +109,23 @@ pub fn Subscribers.add(
     @are_routes_stale = true
   }
 
-  @list.push(Subscriber { id, filter, is_routed, steps: proof_only(picks) })
+  @list.push(Subscriber { id, filter, is_routed, steps })
   id
+}
+
+// Returns its position in the list, or none if it has ended.
+pub fn Subscribers.find(self, id: Subscription) -> Size? {
+  claim every i, subscriber in @list {
+    (result == i) == (subscriber.id == id and not subscriber.has_left)
+  }
+
+  claim if result is some(listener) {
+    listener < @list.size and every i, subscriber in @list { i == listener or subscriber.id != id }
+  }
+
+  position = @list.partition_point(subscriber => subscriber.id < id)
+  found = try @list.get(position)
+  if found.id == id and not found.has_left { position } else { none }
 }
 
 pub fn Subscribers.remove(edit self, id: Subscription) -> Bool {
@@ -121,9 +135,8 @@ pub fn Subscribers.remove(edit self, id: Subscription) -> Bool {
   claim result == any subscriber in old @list { subscriber.id == id and not subscriber.has_left }
   claim every subscriber in @list { subscriber.id != id or subscriber.has_left }
 
-  position = @list.partition_point(subscriber => subscriber.id < id)
-  edit found = @list.get(position) else return false
-  if found.id != id or found.has_left { return false }
+  listener = @find(id) else return false
+  edit found = @list[listener]
   found.has_left = true
   found.filter = none
   if found.is_routed { @are_routes_stale = true }
@@ -261,4 +274,25 @@ pub inline fn Subscribers.note_part(
   claim @has_noted(old self, [note], block)
 
   if edit @list[listener].filter is some(filter) { filter.baseline.record(node, shift, block) }
+}
+
+// The same for all that it selected.
+pub fn Subscribers.note_all(edit self, listener: Size, root: Node, block: [u8]) {
+  spec whole = Part(root, 0)
+  proved require listener < @list.size, identical(root, @root)
+  proved require whole.is_in(block.size), whole.counts_fit(block)
+  claim identical(self, Subscribers { ..old self, list: @list }) and @list.size == (old @list).size
+  claim every i, was in old @list {
+    @list[i].has_terms_of(was)
+      and (identical(@list[i], was) or (i == listener and was.filter is not none))
+  }
+
+  claim if @list[listener].filter is some(filter) {
+    filter.baseline.is_caught_up(whole, @list[listener].steps, block)
+  }
+
+  edit subscriber = @list[listener]
+  if edit subscriber.filter is some(filter) {
+    filter.baseline.catch_up(root, 0, subscriber.steps, block)
+  }
 }

@@ -17,12 +17,19 @@ TooSlow is Shown {
 
 data UnexpectedEvent { event: Text }
 
-// Goes from a block of zeros to this one and back, which nobody should hear of.
-fn time_silent_updates(edit watcher: Watcher, zeros: [u8], block: [u8]) -> Duration {
-  start = Clock.monotonic()
-  events = watcher.update(block) + watcher.update(zeros)
-  if events.first() is some(event) { fail UnexpectedEvent { event: "{event}" } }
-  Clock.monotonic() - start
+// `run` does the work, or the usual work that it's compared with.
+fn check_times<E>(work: Str, run: fn(Bool) fails E) fails E | TooSlow {
+  var actual = forever, usual = forever
+  for _ in 0..tries {
+    start = Clock.monotonic()
+    run(false)
+    middle = Clock.monotonic()
+    run(true)
+    actual = min(actual, middle - start)
+    usual = min(usual, Clock.monotonic() - middle)
+  }
+
+  if actual > usual * max_ratio { fail TooSlow { work, actual, usual } }
 }
 
 // The threshold lets a subscriber cover a change, and still not hear of it.
@@ -32,17 +39,16 @@ fn watcher_for(layout: Layout, zeros: [u8], selectors: [Text]) -> Watcher {
   watcher
 }
 
-// The whole crowd has to cost about what its first 200 do.
+// Goes from zeros to the block and back, which nobody should hear of. The whole crowd has to cost
+// about what its first 200 do.
 fn check_crowd(work: Str, layout: Layout, crowd: [Text], block: [u8]) {
   zeros = List.filled(block.size, u8(0))
   var all = watcher_for(layout, zeros, crowd), few = watcher_for(layout, zeros, crowd[..200])
-  var actual = forever, usual = forever
-  for _ in 0..tries {
-    actual = min(actual, time_silent_updates(edit all, zeros, block))
-    usual = min(usual, time_silent_updates(edit few, zeros, block))
-  }
-
-  if actual > usual * max_ratio { fail TooSlow { work, actual, usual } }
+  check_times(work, is_usual => {
+    edit watcher = if is_usual { few } else { all }
+    events = watcher.update(block) + watcher.update(zeros)
+    if events.first() is some(event) { fail UnexpectedEvent { event: "{event}" } }
+  })
 }
 
 fn changes_beyond_sliding_ranges() {
@@ -106,7 +112,33 @@ fn changes_beside_any_crowd(seed: u32) {
   check_crowd("a change beside the crowd of seed {seed}", layout, crowd, block)
 }
 
+// A catch-up and the update after it have to cost about what a read and that update do, even beside
+// a crowd, or in a large part of which little is active.
+fn catching_up() {
+  channel = Layout.record(64, [Field("level", 0, :f32), Field("bands", 16, :array(4, :u8))])
+  layout = Layout.record(4 + 65_536 * 64, [
+    Field("count", 0, :u32),
+    Field("channels", 4, :counted("count", 65_536, channel)),
+  ])
+
+  for count in [u32(20), 20_000] {
+    var block = List.filled(4 + 65_536 * 64, u8(0))
+    block.store_le32(0, count)
+    var watcher = watcher_for(layout, block, List.filled_by(1000, i => "channels[{i}..{i + 50}]"))
+    for selector in ["", "channels[..].level", "channels[..].bands"] {
+      subscription = watcher.subscribe(selector, threshold: 2.0)
+      check_times("catching up with '{selector}' in {count} channels", is_usual => {
+        for _ in 0..20_000 / count {
+          _ = if is_usual { watcher.read(selector) } else { watcher.catch_up(subscription) }
+          _ = watcher.update(block)
+        }
+      })
+    }
+  }
+}
+
 fn main() {
+  catching_up()
   for seed in 0..16 { changes_beside_any_crowd(u32(seed)) }
   changes_beyond_sliding_ranges()
 }

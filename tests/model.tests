@@ -1,7 +1,7 @@
 // Compares a watcher with a model that decodes both blocks whole and compares the values. The model
 // knows nothing of words, offsets or routes.
 
-import fieldwatch { Field, Layout, Subscription, Value, Watcher }
+import fieldwatch { Field, Layout, Reading, Subscription, Value, Watcher }
 import random
 import ./plain_decoder { controls_in, decode }
 import ./random_layouts { Generator, size_of }
@@ -239,10 +239,32 @@ pub fn Trial.update(edit self, block: [u8]) -> Bool {
   true
 }
 
-// Checks that the watcher reads what the last block that it accepted has.
-pub fn Trial.read(self, selector: [Step]) {
-  expect @watcher.read(spell(selector)).map(reading => "{reading.path}: {reading.value}")
+// Checks that these are the selected parts of the last block that was accepted.
+fn Trial.check_readings(self, readings: [Reading], selector: [Step]) {
+  expect readings.map(reading => "{reading.path}: {reading.value}")
     == @root.select(selector).map(part => "{spell(part.path)}: {part.value}")
+}
+
+pub fn Trial.read(self, selector: [Step]) {
+  @check_readings(@watcher.read(spell(selector)), selector)
+}
+
+pub fn Trial.catch_up(edit self, position: Size) {
+  readings = @watcher.catch_up(@subscribers[position].id)
+  @check_readings(readings, @subscribers[position].selector)
+  for part in @root.select(@subscribers[position].selector) { @subscribers[position].tell(part) }
+}
+
+// Checks that no active number is as far as the threshold from what its subscriber was last given.
+fn Trial.check_gauges(self) {
+  for subscriber in @subscribers {
+    for part in @root.select(subscriber.selector).flat_map(part => part.with_descendants()) {
+      if part.value is not (:int(_) | :float(_)) { continue }
+      shown = Part { path: part.path, value: subscriber.told[part.path] }
+      expect differences(shown, part).is_empty()
+        or is_near(shown.value, part.value, subscriber.threshold)
+    }
+  }
 }
 
 const thresholds = [0.0, 0.0, 0.25, 1.0, 1.5, 2.0, 2.001, 3.0, 600.0]
@@ -266,6 +288,8 @@ fn Trial.run(
     generator.disturb(@layout, edit next)
     if @update(next) { block = next }
     @read(any_selector(edit rng, @layout))
+    if rng.below(3) == 0 { @catch_up(rng.below(@subscribers.size)) }
+    if rng.below(4) == 0 { @check_gauges() }
   }
 }
 
@@ -315,5 +339,6 @@ test "and for a crowd in one element, when a page's edge cuts through it" (seed:
     var next = copy block
     generator.disturb(inner, edit next[start..])
     if trial.update(next) { block = next }
+    for _ in 0..5 { trial.catch_up(rng.below(60)) }
   }
 }

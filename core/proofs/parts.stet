@@ -355,3 +355,32 @@ pub proof fn same_picked(part: Part, a: [u8], b: [u8], steps: [Span], end: Int) 
     }
   }
 }
+
+pub proof fn same_shows(part: Part, a: [u8], b: [u8], steps: [Span], target: Part) {
+  decreases part.height()
+  require part.is_same(a, b), part.shows(a, steps, target)
+  claim part.shows(b, steps, target) and target.bits_in(a) == target.bits_in(b)
+
+  prove every index in 0..part.child_count() {
+    if part.uses_child(a, index) and part.child(index).shows(a, steps_from(steps, 1), target) {
+      part.child(index).shows(b, steps_from(steps, 1), target)
+        and target.bits_in(a) == target.bits_in(b)
+    }
+  } by {
+    same_shows(part.child(index), a, b, steps_from(steps, 1), target)
+  }
+}
+
+pub proof fn shown_is_selected(part: Part, block: [u8], steps: [Span], target: Part) {
+  decreases part.height()
+  require part.shows(block, steps, target)
+  claim part.selects(steps, target)
+
+  prove every index in 0..part.child_count() {
+    if part.child(index).shows(block, steps_from(steps, 1), target) {
+      part.child(index).selects(steps_from(steps, 1), target)
+    }
+  } by {
+    shown_is_selected(part.child(index), block, steps_from(steps, 1), target)
+  }
+}
