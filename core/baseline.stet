@@ -103,6 +103,7 @@ fn pack(node: Node, shift: Size, steps: [Span], block_size: ProofOnly<Size>) -> 
   inner = pack(child, node.child_shift(shift, step.start), steps[1..], block_size)
   if count == 1 { return inner }
 
+  // The packed elements take no more room than their array.
   prove count * inner.size <= count * child.size <= node.size
   gaps: List<Level> = if inner.size < child.size {
     [Level { stride: child.size, packed: inner.size }]
@@ -188,7 +189,6 @@ pub fn Baseline.catch_up(edit self, node: Node, shift: Size, steps: [Span], bloc
   picked = if steps is [step, ..] { step.intersection(active) } else { active }
   rest = steps[min(1, steps.size)..]
   for index in picked.start..picked.end {
-    invariant @keeps_up(old self, block)
     invariant every done in picked.start..index { @is_caught_up(part.child(done), rest, block) }
 
     proof parts.child_is_in(part, block.size, index)

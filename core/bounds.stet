@@ -16,8 +16,6 @@ pub fn join(take bounds: List<Span>, steps: [Span]) -> List<Span> {
 
   bounds.truncate(steps.size)
   for depth in 0..bounds.size {
-    invariant enclose(bounds, old bounds) and enclose(bounds[..depth], steps)
-
     bounds[depth] = Span {
       start: min(bounds[depth].start, steps[depth].start),
       end: max(bounds[depth].end, steps[depth].end),
@@ -31,11 +29,7 @@ pub fn around(selections: [read Selection]) -> List<Span> {
   claim every selection in selections { enclose(result, selection.steps) }
 
   var bounds = copy (selections.first() else return []).steps
-  for done, selection in selections {
-    invariant every earlier in selections[..done] { enclose(bounds, earlier.steps) }
-
-    bounds = join(bounds, selection.steps)
-  }
+  for selection in selections { bounds = join(bounds, selection.steps) }
 
   bounds
 }

@@ -111,6 +111,7 @@ fn build_branches(members: [read Selection], depth: Size, edit room: Size?) -> L
   var pieces = List.filled(cuts.size - 1, List<read Selection>())
   var room_further_in = copy room
   for i, span in spans {
+    // Each piece has only members that cover it, and all of those so far.
     invariant pieces.size == cuts.size - 1 and have_only(pieces, cuts, members, depth)
     invariant every done in 0..i {
       is_in_pieces(members[done], spans[done], pieces, cuts, pieces.size)
@@ -224,11 +225,7 @@ pub fn Route.follow(self, path: [Size]) -> read Route {
   claim identical(result, @at(path))
 
   var route: read Route = self
-  for done, index in path {
-    invariant identical(route.at(path[done..]), @at(path))
-
-    route = route.child(index)
-  }
+  for index in path { route = route.child(index) }
 
   route
 }

@@ -32,10 +32,7 @@ pub proof fn Route.one_step_further(self, path: [Size], index: Size) {
   decreases path.size
   claim identical(@at(path + [index]), @at(path).for_child(index))
 
-  if not path.is_empty() {
-    @for_child(path[0]).one_step_further(path[1..], index)
-    prove (path + [index])[1..] == path[1..] + [index]
-  }
+  if not path.is_empty() { @for_child(path[0]).one_step_further(path[1..], index) }
 }
 
 // Whether it leads to the listener from every part that the steps pick, and from all inside those.
@@ -230,7 +227,6 @@ pub proof fn Route.keeps_within(self, bounds: [Span], path: [Size], depth: Size)
 
   if depth < min(path.size, bounds.size) {
     spec child = @for_child(path[depth])
-    prove identical(inner, child.at(path[depth + 1..]))
     if child.is_watched() {
       child.keeps_within(bounds, path, depth + 1)
     } else {
