@@ -8,11 +8,14 @@ None.
 2. A change in padding or in inactive storage never gives me an event.
 3. When a union's tag changes I'm told that it was replaced, even if the bytes beneath it are the same.
 4. What I show from a subscription's events and catch-ups is never off by as much as its threshold, however slowly the number drifts.
-5. My events come in the order of the fields in the block.
+5. My events come in the order of the fields in the block. An element that I follow by key is where the new block has it, or where it was if it has gone.
 6. A block that's refused changes nothing, and no block's contents can crash my program.
 7. However my subscriptions overlap, their index grows only in proportion to how many I have.
 8. Ranges that don't cover a changed element don't make its update slow.
 9. Catching up one subscription changes nothing that another hears.
+10. If elements with different keys only change places, a subscription that follows them by key hears nothing.
+11. What I show for a key, from its events and catch-ups, is that element's own value, and is never off by as much as the threshold.
+12. A subscription by key changes nothing that another hears, and never makes a block be refused.
 
 ## Other rules
 - A count never moves a later field. An array has room for a fixed number of elements, and its count says how many are in use.
@@ -32,3 +35,8 @@ None.
 - A count's or a tag's name is looked up in the nearest record that has its first word, and can't lead into an array or a union.
 - A name can't be empty, or contain a dot or a square bracket. Fields can't overlap, and an array's elements can't be of no size.
 - A selector's indexes are checked against an array's capacity and not its count. An empty range is allowed, and selects nothing.
+- A key belongs to one array. An element that goes from `buses[0].alarms` to `buses[1].alarms` is removed from one and added to the other.
+- If the first of several elements with one key goes, the next is the same element, so its differences are changes.
+- A key's number is in decimal, with an optional minus sign. It comes after the last `=`, since a name may contain one.
+- If one subscription has two events at the same place, the one for the element that went comes first.
+- Elements that pass through one position may have had different alternatives of a union. Events inside the one that the new block has there come last, and the others are in the layout's order.
