@@ -16,7 +16,7 @@ import ./core/parts {
 }
 import ./core/path
 import ./core/scalar
-import ./core/selector as selectors
+import ./core/selector as selectors { Selector }
 import ./core/subscribers { Filter, Subscribers }
 import ./core/threshold as thresholds { Threshold }
 import ./core/value
@@ -99,21 +99,23 @@ pub fn Watcher.new(description: Layout, first_block: [u8]) -> Watcher
 // threshold, so redraw what a subscription shows from `catch_up`.
 pub fn Watcher.read(self, selector: Str) -> List<Reading> fails SelectorError {
   // No reading comes from the stored block's stale bytes.
-  claim if succeeds {
+  claim if succeeds and selectors.resolve(@root, selector).key is none {
     every reading in result {
       selectors.is_true_reading(reading, Part(@root, 0), @accepted)
     }
   }
 
   // There's one for each active part that's selected, and for no other, in order.
-  claim if succeeds {
+  claim if succeeds and selectors.resolve(@root, selector).key is none {
     selectors.are_readings_of(
       result,
-      Part(@root, 0).picked(@accepted, selectors.resolve(@root, selector)),
+      Part(@root, 0).picked(@accepted, selectors.resolve(@root, selector).steps),
     )
   }
 
-  @read_steps(selectors.resolve(@root, selector))
+  Selector { steps, key } = selectors.resolve(@root, selector)
+  if key is some(own) { return selectors.read_by_key(@root, 0, steps, own, @block) }
+  @read_steps(steps)
 }
 
 fn Watcher.read_steps(self, steps: [Span]) -> List<Reading> {
@@ -123,7 +125,7 @@ fn Watcher.read_steps(self, steps: [Span]) -> List<Reading> {
 
   claim selectors.are_readings_of(result, Part(@root, 0).picked(@accepted, steps))
 
-  readings = selectors.read(@root, steps, @block)
+  readings = selectors.read(@root, 0, steps, @block)
   proof same_picked(Part(@root, 0), @block, @accepted, steps, Part(@root, 0).child_count())
   prove every reading in readings {
     selectors.is_true_reading(reading, Part(@root, 0), @accepted)
@@ -145,7 +147,7 @@ pub fn Watcher.subscribe(edit self, selector: Str, threshold: F64 = 0.0) -> Subs
     @subscribers.list.last() is some(added)
       and added.id == result
       and not added.has_left
-      and added.steps == selectors.resolve(@root, selector)
+      and added.steps == selectors.resolve(@root, selector).steps
       and identical(added.filter?.threshold, Threshold.of(threshold))
       and identical(@subscribers.list, (old self).subscribers.list + [added])
   }
@@ -174,7 +176,8 @@ pub fn Watcher.subscribe(edit self, selector: Str, threshold: F64 = 0.0) -> Subs
     same_keeps(Part(@root, 0), @accepted, @block, @accepted, number)
   }
 
-  steps = selectors.resolve(@root, selector)
+  Selector { steps, key } = selectors.resolve(@root, selector)
+  if key is not none { fail SelectorError { selector, problem: :malformed } }
   filter = Threshold.of(threshold)
     .map(checked => Box.of(Filter { threshold: checked, baseline: Baseline(@root, steps, @block) }))
   @subscribers.add(@root, steps, filter)

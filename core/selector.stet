@@ -1,9 +1,11 @@
-// Reads a selector, which is a path that may have ranges in it, such as "tanks[2..5].level".
+// Reads a selector, which is a path that may have ranges in it, such as "tanks[2..5].level", and
+// one key, such as "jobs[id=42].level".
 
 import scan
+import ./keys { KeyField, Roster }
 import ./node { Node, Span, separators }
 import ./parts { Part, are_steps_of }
-import ./path { FieldPath }
+import ./path { FieldPath, PathKey, with_key }
 import ./value { Value }
 
 pub table SelectorProblem | description: Str {
@@ -11,12 +13,30 @@ pub table SelectorProblem | description: Str {
   unknown_name            | "has a name that isn't in the layout at that place"
   not_an_array            | "indexes something that isn't an array"
   out_of_range            | "has an index or a range that doesn't fit its array"
+  bad_key                 | "has a key that isn't an integer field of the element, or that's inside an array or a union"
+  key_out_of_range        | "has a number that its key field can't hold"
+  second_key              | "has a second key, but only one index can be a key"
 }
 
 pub data SelectorError { selector: Text, problem: SelectorProblem }
 
 pub SelectorError is Shown {
   fn text(self) -> Text { "\"{@selector}\" {@problem.description}" }
+}
+
+// The steps are the children that it picks at each level, from the root down. If it has a key, they
+// end at that key's array.
+pub data Selector { steps: List<Span>, key: Key? }
+
+pub data Key {
+  name: Frozen<Text>,
+  field: KeyField,
+  number: i128?,      // None stands for every key.
+  steps: List<Span>,  // From the element down.
+}
+
+pub fn Key.in_path(self, depth: Size, number: i128) -> PathKey {
+  PathKey { depth, name: @name, number }
 }
 
 pub data Reading { path: FieldPath, value: Value }
@@ -33,25 +53,43 @@ pub spec fn are_readings_of(readings: [Reading], picked: [Part]) -> Bool {
   readings.size == picked.size and every i, part in picked { part.has_path(readings[i].path) }
 }
 
-// Returns the children that the selector picks at each level, from the root down.
-pub fn resolve(root: Node, selector: Str) -> List<Span> fails SelectorError {
-  claim if succeeds { are_steps_of(root, result) }
+pub fn resolve(root: Node, selector: Str) -> Selector fails SelectorError {
+  claim if succeeds { are_steps_of(root, result.steps) }
 
-  parse_steps(root, selector) catch problem { fail SelectorError { selector, problem } }
+  parse(root, selector) catch problem { fail SelectorError { selector, problem } }
 }
 
-fn parse_steps(root: Node, selector: Str) -> List<Span> fails SelectorProblem {
-  claim if succeeds { are_steps_of(root, result) }
+fn parse(root: Node, selector: Str) -> Selector fails SelectorProblem {
+  claim if succeeds { are_steps_of(root, result.steps) }
 
-  var input = scan.new(selector), steps = List<Span>()
+  var input = scan.new(selector)
+  (steps, array) = parse_steps(edit input, root)
+  text = eat_key(edit input) else return Selector { steps, key: none }
+  if array.kind is not :array(_) { fail :not_an_array }
+
+  (name, digits) = text.cut_last('=')
+  field = parse_key_field(name, array.child(0))
+  number = if digits == "*" { none } else { parse_key_number(digits else "", field) }
+  (inner_steps, _) = parse_steps(edit input, array.child(0))
+  if not input.is_at_end() { fail :second_key }
+  Selector { steps, key: Key { name: Frozen.of(copy name), field, number, steps: inner_steps } }
+}
+
+// Reads up to the end or a key, and returns the steps and the node that they lead to.
+fn parse_steps(edit input: scan.Scanner, root: Node) -> (List<Span>, read Node)
+    fails SelectorProblem {
+  from root
+  claim if succeeds { are_steps_of(root, result.0) }
+
+  var steps = List<Span>()
   var parent: read Node = root
-  while not input.is_at_end() {
+  while not input.is_at_end() and not is_at_key(input) {
     invariant are_steps_of(root, steps) and identical(parent, parts.node_after(root, steps))
 
     step = if input.eat("[") {
       parse_elements(edit input, parent)
     } else {
-      if not steps.is_empty() and not input.eat(".") { fail :malformed }
+      if input.offset() > 0 and not input.eat(".") { fail :malformed }
       parse_member(edit input, parent)
     }
 
@@ -60,7 +98,7 @@ fn parse_steps(root: Node, selector: Str) -> List<Span> fails SelectorProblem {
     parent = parent.child(step.start)
   }
 
-  steps
+  (steps, parent)
 }
 
 fn parse_member(edit input: scan.Scanner, parent: Node) -> Span fails SelectorProblem {
@@ -91,19 +129,95 @@ fn parse_elements(edit input: scan.Scanner, parent: Node) -> Span fails Selector
 }
 
 fn parse_index(digits: Str) -> Size fails SelectorProblem {
-  if digits.is_empty() or not digits.bytes.all(byte => byte.is_digit()) { fail :malformed }
+  check_digits(digits)
   index = digits.to_int() else fail :out_of_range
   Size.of(index) else fail :out_of_range
 }
 
+fn check_digits(digits: Str) fails SelectorProblem {
+  if digits.is_empty() or not digits.bytes.all(byte => byte.is_digit()) { fail :malformed }
+}
+
+fn is_at_key(take input: scan.Scanner) -> Bool { eat_key(edit input) is not none }
+
+// If a key comes next, returns what's between its brackets.
+fn eat_key(edit input: scan.Scanner) -> Text? {
+  if not input.eat("[") { return none }
+
+  // An index inside the key is part of it, so that it's refused for the right reason.
+  start = input.offset()
+  while input.eat_until(']').has('[') and input.eat("]") {}
+  text = copy input.text_since(start)
+  if text.has('=') and input.eat("]") { text } else { none }
+}
+
+fn parse_key_field(name: Str, element: Node) -> KeyField fails SelectorProblem {
+  var field: read Node = element
+  for word in name.split('.') {
+    if word.is_empty() { fail :malformed }
+    if word.has('[') or field.kind is :array(_) | :union(_) { fail :bad_key }
+    field = field.child(field.index_by_name.get(word) else fail :unknown_name)
+  }
+
+  KeyField.of(element, field.id) else fail :bad_key
+}
+
+fn parse_key_number(text: Str, field: KeyField) -> i128 fails SelectorProblem {
+  digits = text.trim_prefix("-")
+  check_digits(digits)
+  magnitude = i128(digits.to_u64() else fail :key_out_of_range)
+  number = if text.starts_with("-") { -magnitude } else { magnitude }
+  if not field.scalar.can_equal(number) { fail :key_out_of_range }
+  number
+}
+
+// Returns a reading for each active part that the steps and then the key pick, in order.
+pub fn read_by_key(node: Node, shift: Size, steps: [Span], key: Key, block: [u8]) -> List<Reading> {
+  [step, ..] = steps else return read_elements(node, shift, key, block)
+  picked = step.intersection(node.active(block, shift))
+  var readings = List<Reading>()
+  for index in picked.start..picked.end {
+    child_shift = node.child_shift(shift, index)
+    readings.append(read_by_key(node.child(index), child_shift, steps[1..], key, block))
+  }
+
+  readings
+}
+
+fn read_elements(array: Node, shift: Size, key: Key, block: [u8]) -> List<Reading> {
+  if key.number is some(number) {
+    index = key.field.find(number, array, block, shift) else return []
+    return read_element(array, shift, index, key, block)
+  }
+
+  roster = Roster(key.field, array, block, shift)
+  var readings = List<Reading>()
+  for index in 0..roster.keys.size {
+    if roster.counts(index) {
+      readings.append(read_element(array, shift, index, key, block))
+    }
+  }
+
+  readings
+}
+
+fn read_element(array: Node, shift: Size, index: Size, key: Key, block: [u8]) -> List<Reading> {
+  element_shift = array.child_shift(shift, index)
+  own = key.in_path(array.depth, key.field.read(block, element_shift))
+  var readings = read(array.child(index), element_shift, key.steps, block)
+  for edit reading in readings { reading.path = with_key(reading.path, own) }
+  readings
+}
+
 // Returns a reading for each active part that the steps pick.
-pub fn read(root: Node, steps: [Span], block: [u8]) -> List<Reading> {
-  proved require Part(root, 0).is_in(block.size), Part(root, 0).counts_fit(block)
-  claim every reading in result { is_true_reading(reading, Part(root, 0), block) }
-  claim are_readings_of(result, Part(root, 0).picked(block, steps))
+pub fn read(node: Node, shift: Size, steps: [Span], block: [u8]) -> List<Reading> {
+  spec part = Part(node, shift)
+  proved require part.is_in(block.size), part.counts_fit(block)
+  claim every reading in result { is_true_reading(reading, part, block) }
+  claim are_readings_of(result, part.picked(block, steps))
 
   var readings = List<Reading>()
-  collect(proof_only(Part(root, 0)), proof_only([]), root, 0, steps, block, edit readings)
+  collect(proof_only(part), proof_only([]), node, shift, steps, block, edit readings)
   readings
 }
 
