@@ -35,6 +35,9 @@ pub spec fn is_instance(path: FieldPath, template: Frozen<Template>, shift: Int)
   identical(path.template, template) and path.shift == shift
 }
 
+pub inline fn steps_of(path: FieldPath) -> [Step] { path.template.steps }
+pub inline fn shift_of(path: FieldPath) -> Size { path.shift }
+
 // A path with a key has a template of its own, so that no other path has to have room for one.
 pub fn with_key(path: FieldPath, take key: PathKey) -> FieldPath {
   FieldPath { template: Frozen.of(Template { ..path.template.value, key }), shift: path.shift }
