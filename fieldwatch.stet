@@ -8,9 +8,11 @@ must terminate
 
 import ./core/baseline { Baseline }
 import ./core/event
+import ./core/followers { Followers }
 import ./core/layout
 import ./core/news { Scene, is_followed }
 import ./core/node { Node, Span, compile }
+import ./core/order
 import ./core/parts {
   Part, equal_bytes_are_same, same_counts_fit, same_is_mutual, same_keeps, same_picked, same_shows,
 }
@@ -62,6 +64,7 @@ pub type Watcher {
   root: Node,
   block: List<u8>,  // The last one that was accepted, though its inactive bytes may be older.
   subscribers: Subscribers,
+  followers: Followers,  // Those whose selectors have a key. The rest are the subscribers.
   windows: Windows,
   accepted: ProofOnly<List<u8>>,  // That block as the caller gave it.
 } where block.size == root.size
@@ -90,6 +93,7 @@ pub fn Watcher.new(description: Layout, first_block: [u8]) -> Watcher
     root,
     block: first_block,
     subscribers: Subscribers(proof_only(root)),
+    followers: Followers(),
     windows: Windows(),
     accepted: proof_only(first_block),
   }
@@ -177,9 +181,18 @@ pub fn Watcher.subscribe(edit self, selector: Str, threshold: F64 = 0.0) -> Subs
   }
 
   Selector { steps, key } = selectors.resolve(@root, selector)
-  if key is not none { fail SelectorError { selector, problem: :malformed } }
-  filter = Threshold.of(threshold)
-    .map(checked => Box.of(Filter { threshold: checked, baseline: Baseline(@root, steps, @block) }))
+  least_move = Threshold.of(threshold)
+  if key is some(own) {
+    id = @subscribers.take_id()
+    @followers.add(id, steps, own)
+    return id
+  }
+
+  filter = least_move.map(checked => Box.of(Filter {
+    threshold: checked,
+    baseline: Baseline(@root, steps, @block),
+  }))
+
   @subscribers.add(@root, steps, filter)
 }
 
@@ -226,6 +239,10 @@ pub fn Watcher.catch_up(edit self, subscription: Subscription) -> List<Reading>
       and (identical(now, was) or (was.id == subscription and was.filter is not none))
   }
 
+  if @followers.by_id.get(subscription) is some(follower) {
+    return selectors.read_by_key(@root, 0, follower.steps, follower.key, @block)
+  }
+
   listener = @subscribers.find(subscription) else fail SubscriptionEnded { subscription }
   @subscribers.note_all(listener, @root, @block)
   steps = @subscribers.list[listener].steps
@@ -255,7 +272,7 @@ pub fn Watcher.unsubscribe(edit self, subscription: Subscription) -> Bool {
     other.id == subscription or identical(@subscribers.list.get(i), some(other))
   }
 
-  @subscribers.remove(subscription)
+  @followers.remove(subscription) or @subscribers.remove(subscription)
 }
 
 // Compares a block with the last one. The events are in order of position in the block, and those
@@ -338,12 +355,13 @@ pub fn Watcher.update(edit self, block: [u8]) -> List<Event> fails WrongSize | B
     scene.pays_replacements(events, subscriber)
   }
 
+  by_key = if @followers.by_id.is_empty() { [] } else { @followers.report(@root, @block, block) }
   @windows.apply(edit @block, block)
   @accepted = proof_only(block)
   proof equal_bytes_are_same(Part(@root, 0), block, @block, @windows.end)
   proof same_is_mutual(Part(@root, 0), block, @block)
   proof same_counts_fit(Part(@root, 0), block, @block)
-  events
+  order.merge(@root, block, events, by_key)
 }
 
 fn check_size(root: Node, block: [u8]) {

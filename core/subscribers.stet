@@ -94,8 +94,7 @@ pub fn Subscribers.add(
     and identical(added.filter, filter)
   claim every earlier in old @list { earlier.id < result }
 
-  id = Subscription(@next_id)
-  @next_id += 1
+  id = @take_id()
   listener = @list.size
   is_routed = not @singles.add(root, steps, listener)
   prove every i, subscriber in @list {
@@ -111,6 +110,12 @@ pub fn Subscribers.add(
 
   @list.push(Subscriber { id, filter, is_routed, steps })
   id
+}
+
+// Those who follow a key get their ids here too, so that ids are in order of subscription.
+pub inline fn Subscribers.take_id(edit self) -> Subscription {
+  @next_id += 1
+  Subscription(@next_id - 1)
 }
 
 // Returns its position in the list, or none if it has ended.

@@ -44,14 +44,14 @@ type Walk {
   claim every method { succeeds or not @scene().is_acceptable() }
 
 // What happened to the whole of a part, and which of the blocks it's active in.
-type Transition { kind: EventKind, presence: Presence }
+pub data Transition { kind: EventKind, presence: Presence }
 
-const change = Transition { kind: :changed, presence: :both }
-const replacement = Transition { kind: :replaced, presence: :both }
-const addition = Transition { kind: :added, presence: :after }
-const removal = Transition { kind: :removed, presence: :before }
-const switch_out = Transition { kind: :replaced, presence: :before }
-const switch_in = Transition { kind: :replaced, presence: :after }
+pub const change = Transition { kind: :changed, presence: :both }
+pub const replacement = Transition { kind: :replaced, presence: :both }
+pub const addition = Transition { kind: :added, presence: :after }
+pub const removal = Transition { kind: :removed, presence: :before }
+pub const switch_out = Transition { kind: :replaced, presence: :before }
+pub const switch_in = Transition { kind: :replaced, presence: :after }
 
 pub fn find(
   root: Node,
