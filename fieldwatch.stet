@@ -184,7 +184,7 @@ pub fn Watcher.subscribe(edit self, selector: Str, threshold: F64 = 0.0) -> Subs
   least_move = Threshold.of(threshold)
   if key is some(own) {
     id = @subscribers.take_id()
-    @followers.add(id, steps, own)
+    @followers.add(id, steps, own, least_move)
     return id
   }
 
@@ -240,7 +240,9 @@ pub fn Watcher.catch_up(edit self, subscription: Subscription) -> List<Reading>
   }
 
   if @followers.by_id.get(subscription) is some(follower) {
-    return selectors.read_by_key(@root, 0, follower.steps, follower.key, @block)
+    readings = selectors.read_by_key(@root, 0, follower.steps, follower.key, @block)
+    @followers.note_all(subscription)
+    return readings
   }
 
   listener = @subscribers.find(subscription) else fail SubscriptionEnded { subscription }

@@ -1,6 +1,6 @@
 // Subscriptions by key. Each watcher of jobs starts from "7:10 8:20 9:30".
 
-import fieldwatch { SubscriptionEnded, Watcher }
+import fieldwatch { BadCount, SubscriptionEnded, Watcher }
 import ./helpers { feed }
 import ./jobs { bus, jobs, shown, three_jobs, two_buses }
 
@@ -21,6 +21,40 @@ test "moving is no change, and a key that vanishes is removed from where it was"
   var block = jobs("7:10 8:20 9:99")
   block[0] = 2
   expect feed(edit watcher, block) == ""
+}
+
+test "last reported values move with their element, and start afresh if it comes back" {
+  var watcher = following("jobs[id=*].level", threshold: 5.0)
+  expect feed(edit watcher, jobs("7:10 8:23 9:30")) == ""
+  expect feed(edit watcher, jobs("8:24 9:30")) == "jobs[id=7].level removed: 10 -> inactive"
+
+  [event] = watcher.update(jobs("9:30 8:25")) else panic("expected one event")
+  expect "{event}" == "jobs[id=8].level changed: 20 -> 25" and event.path.indexes() == [1]
+
+  expect feed(edit watcher, jobs("9:30 8:25 7:13")) == "jobs[id=7].level added: inactive -> 13"
+  expect feed(edit watcher, jobs("9:30 8:25 7:17")) == ""
+}
+
+test "what a threshold held back goes with its element" {
+  var watcher = following(each("jobs[id=7]", "jobs[id=7].level"), threshold: 5.0)
+  expect feed(edit watcher, jobs("7:14")) == ""
+  for list in ["", "8:20 7:30"] { expect watcher.update(jobs(list)).size == 1 }
+  expect feed(edit watcher, jobs("7:34")) == ""
+  expect feed(edit watcher, jobs("7:35")) == "jobs[id=7].level changed: 30 -> 35"
+}
+
+test "a catch-up goes by key, from the last accepted block" {
+  var watcher = three_jobs()
+  gauge = watcher.subscribe("jobs[id=*].level", threshold: 5.0)
+  expect feed(edit watcher, jobs("9:34 7:10 8:20")) == ""
+
+  var bad = jobs("7:50 8:50 9:50")
+  bad[0] = 5
+  expect watcher.update(bad) fails BadCount { .. }
+  expect shown(watcher.catch_up(gauge))
+    == "jobs[id=9].level: 34; jobs[id=7].level: 10; jobs[id=8].level: 20"
+  expect feed(edit watcher, jobs("7:10 8:20 9:38")) == ""
+  expect feed(edit watcher, jobs("7:10 8:20 9:39")) == "jobs[id=9].level changed: 34 -> 39"
 }
 
 test "a new key in an old place is a removal and an addition, whatever the threshold" {
