@@ -2,7 +2,7 @@
 // for tiny ones.
 
 import ./core/routes { Allowance }
-import ./tests/model { check_any_layout, check_long_arrays }
+import ./tests/model { check_any_layout, check_keys, check_long_arrays }
 
 fn with_windows_of(size: Size, description: Layout, block: [u8]) -> Watcher {
   Watcher { ..Watcher(description, block), windows: Windows(size) }
@@ -19,15 +19,27 @@ test "so are those in long arrays" (seed: u32) {
   )
 }
 
+test "and those by key" (seed: u32) {
+  check_keys(seed, (description, block) => with_windows_of(1 + seed % 150, description, block))
+}
+
 fn with_routes_of(per_step: u32, description: Layout, block: [u8]) -> Watcher {
   watcher = Watcher(description, block)
   allowance = Allowance { per_step: u8(per_step), in_all: 0 }
-  Watcher { ..watcher, subscribers: Subscribers(proof_only(watcher.root), allowance) }
+  Watcher {
+    ..watcher,
+    subscribers: Subscribers(proof_only(watcher.root), allowance),
+    followers: Followers(allowance),
+  }
 }
 
 test "the events are the model's however the subscribers are shared among routes" (seed: u32) {
   check_any_layout(seed, (description, block) => with_routes_of(seed % 3, description, block))
   check_long_arrays(seed, (description, block) => with_routes_of(seed % 2, description, block))
+}
+
+test "or however those by key are" (seed: u32) {
+  check_keys(seed, (description, block) => with_routes_of(seed % 2, description, block))
 }
 
 test "a part of no size is reported once, at a window's edge or at the block's end" {

@@ -143,11 +143,10 @@ fn Follower.hear(
     forget(edit @held, key, node, shift, track.was, before)
   }
 
-  path = node.path(if transition.presence is :before { was } else { now })
   Event {
     subscription: id,
     kind: transition.kind,
-    path: with_key(path, @key.in_path(@steps.size, key)),
+    path: with_key(node.path(now), @key.in_path(@steps.size, key)),
     old_value,
     new_value: if transition.presence is :before { :inactive } else { node.decode(after, now) },
   }

@@ -17,7 +17,8 @@ pub const by_position = 0
 pub const other_keys = 0
 
 // Which element a part is in, and how many bytes that lies after its array's start in each block.
-// Outside the key's array there's no key, and no distance.
+// One that's in just one block has the same distance for both. Outside the key's array there's no
+// key, and no distance.
 pub data Track { key: i128?, was: Size, now: Size }
 
 // The shift is the one that the part would have if its element were the first in the array.

@@ -99,6 +99,14 @@ test "a key belongs to its array, which can come or go" {
     == "buses[1].mode.alarms[head.id=-1].level replaced: 10 -> inactive"
 }
 
+test "a part that goes from an element that moved is at the element's new position" {
+  var watcher = two_buses()
+  _ = watcher.subscribe("buses[kind=0].mode.alarms[1].level")
+  [event] = watcher.update(bus("", kind: 1) + bus("-1:10")) else panic("expected one event")
+  expect "{event}" == "buses[kind=0].mode.alarms[1].level removed: 20 -> inactive"
+  expect event.path.indexes() == [1, 1]
+}
+
 test "a subscription can wait for its key, and can end" {
   var watcher = three_jobs()
   gauge = watcher.subscribe("jobs[id=255].level")

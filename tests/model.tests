@@ -3,13 +3,15 @@
 
 import fieldwatch { Field, Layout, Reading, Subscription, Value, Watcher }
 import random
+import ./key_model { by_position, is_label, keys_in, place_of, view }
 import ./plain_decoder { controls_in, decode }
 import ./random_layouts { Generator, size_of }
 
-// In a path, each range has one element.
-pub type Step = member(Text) | range(Int, Int)
+// In a path, each range has one element, and a key is a member that has its label for a name.
+pub type Step = member(Text) | range(Int, Int) | key(name: Text, number: i128?)
 type Part { path: List<Step>, value: Value }
 type Difference { kind: Text, path: List<Step>, was: Value, now: Value }
+type Heard { id: Subscription, path: List<Step>, text: Text }
 
 // `told` has the last value that the subscriber was given for each path.
 type Subscriber {
@@ -22,12 +24,23 @@ type Subscriber {
 fn spell(path: [Step]) -> Text {
   text = path
     .map(step => match step {
-      :member(name) => ".{name}"
+      :member(name) => if is_label(name) { name } else { ".{name}" }
+      :key(name, number) => if number is some(own) { "[{name}={own}]" } else { "[{name}=*]" }
       :range(start, end) => if end == start + 1 { "[{start}]" } else { "[{start}..{end}]" }
     })
     .join("")
 
   text.trim_prefix(".")
+}
+
+fn indexes_in(path: [Step]) -> List<Int> {
+  path.filter_map(step => if step is :range(index, _) { index } else { none })
+}
+
+fn has_key(selector: [Step]) -> Bool { selector.any(step => step is :key(_, _)) }
+
+fn Part.seen_by(self, selector: [Step]) -> Part {
+  if has_key(selector) { Part { path: @path, value: view(@value, selector) } } else { self }
 }
 
 fn Part.children(self) -> List<Part> {
@@ -47,6 +60,10 @@ fn Part.with_descendants(self) -> List<Part> {
 
 fn Step.picks(self, step: Step) -> Bool {
   if self is :range(start, end) and step is :range(index, _) { return start <= index < end }
+  if self is :key(_, number) and step is :member(label) {
+    return number is none or label == spell([self])
+  }
+
   self == step
 }
 
@@ -91,23 +108,17 @@ fn differences(was: Part, now: Part) -> List<Difference> {
 
   (olds, news) = (was.children(), now.children())
   var found = List<Difference>()
-  for i in 0..max(olds.size, news.size) {
-    if i >= news.size {
-      found.push(Difference {
-        kind: "removed",
-        path: olds[i].path,
-        was: olds[i].value,
-        now: :inactive,
-      })
-    } else if i >= olds.size {
-      found.push(Difference {
-        kind: "added",
-        path: news[i].path,
-        was: :inactive,
-        now: news[i].value,
-      })
+  for child in news {
+    if olds.first_where(other => other.path.last() == child.path.last()) is some(earlier) {
+      found.append(differences(earlier, child))
     } else {
-      found.append(differences(olds[i], news[i]))
+      found.push(Difference { kind: "added", path: child.path, was: :inactive, now: child.value })
+    }
+  }
+
+  for child in olds {
+    if not news.any(other => other.path.last() == child.path.last()) {
+      found.push(Difference { kind: "removed", path: child.path, was: child.value, now: :inactive })
     }
   }
 
@@ -137,28 +148,33 @@ fn is_near(a: Value, b: Value, threshold: F64) -> Bool {
   a is :float(x) and b is :float(y) and (x - y).abs() < threshold
 }
 
-fn Subscriber.hear(edit self, change: Difference, controls: Set<Text>) -> Text? {
+fn Subscriber.hear(edit self, change: Difference, controls: Set<Text>) -> Heard? {
   is_control = controls.has(
-    change.path.map(step => if step is :member(name) { ".{name}" } else { "[]" }).join("")
+    change.path
+      .map(step => if step is :member(name) and not is_label(name) { ".{name}" } else { "[]" })
+      .join("")
   )
   was = copy if change.kind == "changed" { @told[change.path] } else { change.was }
   if not is_control and is_near(was, change.now, @threshold) { return none }
   @tell(Part { path: change.path, value: change.now })
-  "{@id}: {spell(change.path)} {change.kind}: {was} -> {change.now}"
+  text = "{@id}: {spell(change.path)} {change.kind}: {was} -> {change.now}"
+  Heard { id: @id, path: change.path, text }
 }
 
 fn expected_events(
   edit subscribers: [Subscriber],
   changes: [Difference],
   controls: Set<Text>,
-) -> List<Text> {
-  var events = List<Text>()
+  by_key: Bool,
+) -> List<Heard> {
+  var events = List<Heard>()
   for change in changes {
-    for i, view in [change] + change.inside() {
+    for i, seen in [change] + change.inside() {
       for edit subscriber in subscribers {
+        if has_key(subscriber.selector) != by_key { continue }
         is_for_it =
-          subscriber.covers(view.path) and (i == 0 or subscriber.selector.size == view.path.size)
-        if is_for_it and subscriber.hear(view, controls) is some(event) { events.push(event) }
+          subscriber.covers(seen.path) and (i == 0 or subscriber.selector.size == seen.path.size)
+        if is_for_it and subscriber.hear(seen, controls) is some(event) { events.push(event) }
       }
     }
   }
@@ -183,6 +199,39 @@ fn any_selector(edit rng: random.Rng, layout: Layout) -> List<Step> {
 fn any_member(edit rng: random.Rng, members: [(Text, Layout)]) -> List<Step> {
   (name, layout) = rng.choice(members) else return []
   [Step.member(name)] + any_selector(edit rng, layout)
+}
+
+// The same, but usually with a key, if the layout has a place for one.
+fn any_keyed_selector(edit rng: random.Rng, layout: Layout) -> List<Step> {
+  for _ in 0..rng.below(8) {
+    var selector = any_selector(edit rng, layout)
+    if add_key(edit rng, layout, edit selector) { return selector }
+  }
+
+  any_selector(edit rng, layout)
+}
+
+fn add_key(edit rng: random.Rng, layout: Layout, edit selector: [Step]) -> Bool {
+  if selector.is_empty() { return false }
+  step = copy selector[0]
+  match layout {
+    :big_endian(inner) | :little_endian(inner) => add_key(edit rng, inner, edit selector)
+    :array(_, element) | :counted(_, _, element) => {
+      if rng.below(2) == 0 and add_key(edit rng, element, edit selector[1..]) { return true }
+      keys = keys_in(element)
+      if keys.is_empty() { return false }
+      key = keys[rng.below(keys.size) * rng.below(2)]
+      selector[0] = :key(key.name, if rng.below(2) == 0 { none } else { rng.choice(key.numbers) })
+      true
+    }
+    :record(_, fields) => fields.any(
+      field => step == :member(field.name) and add_key(edit rng, field.layout, edit selector[1..])
+    )
+    :union(_, _, options) => options.any(
+      one => step == :member(one.name) and add_key(edit rng, one.layout, edit selector[1..])
+    )
+    else => false
+  }
 }
 
 fn any_range(edit rng: random.Rng, capacity: Size) -> Step {
@@ -216,7 +265,7 @@ pub fn Trial.new(layout: Layout, block: [u8], take watcher: Watcher) -> Trial {
 pub fn Trial.subscribe(edit self, selector: [Step], threshold: F64 = 0.0) {
   id = @watcher.subscribe(spell(selector), threshold)
   var subscriber = Subscriber { id, selector, threshold, told: Map() }
-  subscriber.tell(@root)
+  subscriber.tell(@root.seen_by(selector))
   @subscribers.push(subscriber)
 }
 
@@ -233,16 +282,48 @@ pub fn Trial.update(edit self, block: [u8]) -> Bool {
   }
 
   root = Part { path: [], value }
-  expect @watcher.update(block).map(event => "{event.subscription}: {event}")
-    == expected_events(edit @subscribers, differences(@root, root), @controls)
+  expect @watcher.update(block)
+      .map(event => "{event.subscription}: {event} at {event.path.indexes()}")
+    == @events_for(root)
   @root = root
   true
 }
 
+fn Trial.events_for(edit self, root: Part) -> List<Text> {
+  var events =
+    expected_events(edit @subscribers, differences(@root, root), @controls, by_key: false)
+  if not @subscribers.any(subscriber => has_key(subscriber.selector)) {
+    return events.map(event => "{event.text} at {indexes_in(event.path)}")
+  }
+
+  // Sorting in the events by key mustn't change the order of these.
+  expect events.is_sorted_by(event => (place_of(event.path, @layout, root.value), Int(event.id)))
+  for i in 0..@subscribers.size {
+    selector = copy @subscribers[i].selector
+    if not has_key(selector) { continue }
+    changes = differences(@root.seen_by(selector), root.seen_by(selector))
+    events.append(expected_events(edit @subscribers[i..i + 1], changes, @controls, by_key: true))
+  }
+
+  placed = events.map(event => {
+    current = by_position(event.path, root.value)
+    path = current else by_position(event.path, @root.value) else panic("it's in neither block")
+    order = (place_of(path, @layout, root.value), Int(event.id), current is not none)
+    (order, "{event.text} at {indexes_in(path)}")
+  })
+
+  placed.sorted().map(((_, text)) => text)
+}
+
+fn Trial.select(self, selector: [Step]) -> List<Part> { @root.seen_by(selector).select(selector) }
+
 // Checks that these are the selected parts of the last block that was accepted.
 fn Trial.check_readings(self, readings: [Reading], selector: [Step]) {
-  expect readings.map(reading => "{reading.path}: {reading.value}")
-    == @root.select(selector).map(part => "{spell(part.path)}: {part.value}")
+  expect readings.map(reading => "{reading.path}: {reading.value} at {reading.path.indexes()}")
+    == @select(selector).map(part => {
+      path = by_position(part.path, @root.value) else panic("it was selected in this block")
+      "{spell(part.path)}: {part.value} at {indexes_in(path)}"
+    })
 }
 
 pub fn Trial.read(self, selector: [Step]) {
@@ -252,13 +333,13 @@ pub fn Trial.read(self, selector: [Step]) {
 pub fn Trial.catch_up(edit self, position: Size) {
   readings = @watcher.catch_up(@subscribers[position].id)
   @check_readings(readings, @subscribers[position].selector)
-  for part in @root.select(@subscribers[position].selector) { @subscribers[position].tell(part) }
+  for part in @select(@subscribers[position].selector) { @subscribers[position].tell(part) }
 }
 
 // Checks that no active number is as far as the threshold from what its subscriber was last given.
 fn Trial.check_gauges(self) {
   for subscriber in @subscribers {
-    for part in @root.select(subscriber.selector).flat_map(part => part.with_descendants()) {
+    for part in @select(subscriber.selector).flat_map(part => part.with_descendants()) {
       if part.value is not (:int(_) | :float(_)) { continue }
       shown = Part { path: part.path, value: subscriber.told[part.path] }
       expect differences(shown, part).is_empty()
@@ -269,6 +350,10 @@ fn Trial.check_gauges(self) {
 
 const thresholds = [0.0, 0.0, 0.25, 1.0, 1.5, 2.0, 2.001, 3.0, 600.0]
 
+fn Trial.any_selector(self, edit rng: random.Rng, has_keys: Bool) -> List<Step> {
+  if has_keys { any_keyed_selector(edit rng, @layout) } else { any_selector(edit rng, @layout) }
+}
+
 // Runs random blocks, while up to `crowd` random subscribers come and go.
 fn Trial.run(
   edit self,
@@ -276,18 +361,20 @@ fn Trial.run(
   edit rng: random.Rng,
   rounds: Size,
   crowd: Size,
+  has_keys: Bool = false,
 ) {
   var block = List.filled(size_of(@layout), u8(0))
   for _ in 0..rounds {
     if @subscribers.size >= crowd and rng.below(4) == 0 { @unsubscribe(rng.below(crowd)) }
     if @subscribers.size < crowd {
-      @subscribe(any_selector(edit rng, @layout), thresholds[rng.below(thresholds.size)])
+      @subscribe(@any_selector(edit rng, has_keys), thresholds[rng.below(thresholds.size)])
     }
 
     var next = copy block
-    generator.disturb(@layout, edit next)
+    if not has_keys or rng.below(4) > 0 { generator.disturb(@layout, edit next) }
+    if has_keys and rng.below(2) == 0 { generator.move_elements(@layout, edit next) }
     if @update(next) { block = next }
-    @read(any_selector(edit rng, @layout))
+    @read(@any_selector(edit rng, has_keys))
     if rng.below(3) == 0 { @catch_up(rng.below(@subscribers.size)) }
     if rng.below(4) == 0 { @check_gauges() }
   }
@@ -313,12 +400,25 @@ pub fn check_long_arrays<E>(seed: u32, new_watcher: fn(Layout, [u8]) -> Watcher 
   trial.run(edit generator, edit rng, 25, 1 + rng.below(4))
 }
 
+// Lists whose elements move about, with subscribers by key and by index.
+pub fn check_keys<E>(seed: u32, new_watcher: fn(Layout, [u8]) -> Watcher fails E) {
+  var generator = Generator(seed), rng = random.stream(seed, 1)
+  layout = generator.with_lists(1 + rng.below(3))
+  block = List.filled(size_of(layout), u8(0))
+  var trial = Trial(layout, block, new_watcher(layout, block))
+  trial.run(edit generator, edit rng, 40, 1 + rng.below(8), has_keys: true)
+}
+
 test "a watcher gives the model's events, in its order" (seed: u32) {
   check_any_layout(seed, (layout, block) => Watcher(layout, block))
 }
 
 test "it does so in long arrays too" (seed: u32) {
   check_long_arrays(seed, (layout, block) => Watcher(layout, block))
+}
+
+test "and for subscribers by key, among the others" (seed: u32) {
+  check_keys(seed, (layout, block) => Watcher(layout, block))
 }
 
 // Subscriptions to one element are filed by pages of 4,096 bytes, and the layouts above seldom have

@@ -62,6 +62,31 @@ pub fn Generator.record(edit self, depth: Int, outer_controls: [Control]) -> Lay
   )
 }
 
+// A list of records, which may be in a union or an array. The count that it has, the tag around it
+// and some of the controls inside its elements are all outside it.
+pub fn Generator.with_lists(edit self, depth: Int) -> Layout {
+  controls = ["n", "m"].map(name => Control { name, numbers: [0, 1, 2, 3] })
+  contents = @arrange([
+    Field("id", 0, :u8),
+    Field("x", 0, @record(depth, controls)),
+    Field("y", 0, @layout(depth, controls)),
+  ])
+  list = if @rng.below(2) == 0 {
+    Layout.counted("n", 4, contents)
+  } else {
+    Layout.array(2 + @rng.below(5), contents)
+  }
+
+  around = match @rng.below(4) {
+    0 => Layout.union("m", size_of(list), [Alternative(0, "p", list), Alternative(1, "q", list)])
+    1 => Layout.counted("m", 3, list)
+    else => list
+  }
+
+  record = @arrange([Field("n", 0, :u8), Field("m", 0, :u8), Field("list", 0, around)])
+  if @rng.below(4) == 0 { :array(2, record) } else { record }
+}
+
 fn Generator.control(edit self) -> (Layout, Bits) {
   match @rng.below(8) {
     0 => (:i8, :signed(8))
@@ -169,6 +194,36 @@ pub fn Generator.disturb(edit self, layout: Layout, edit block: [u8]) {
     offset = @rng.below(block.size)
     block[offset] = @pick([0, 0, 0, 1, 1, 2, 2, 3, 0xff, block[offset] +% 1, u8(@rng.below(256))])
     @set_a_float(layout, false, edit block)
+  }
+}
+
+// Moves and copies the elements of arrays, and changes the counts and tags of `with_lists`.
+pub fn Generator.move_elements(edit self, layout: Layout, edit bytes: [u8]) {
+  match layout {
+    :array(length, element) | :counted(_, length, element) => if length > 0 {
+      (stride, a, b) = (size_of(element), @rng.below(length), @rng.below(length))
+      var elements = List.filled_by(length, i => copy bytes[i * stride..(i + 1) * stride])
+      match @rng.below(6) {
+        0 => elements.swap(a, b)
+        1 => elements.push(elements.remove(a))
+        2 => elements[a] = copy elements[b]
+        3 => @rng.shuffle(edit elements)
+        else => {}
+      }
+
+      @move_elements(element, edit elements[a])
+      bytes[..length * stride].copy_from(elements.join([]))
+    }
+    :record(_, fields) => for field in fields {
+      if field.name is "id" | "n" | "m" and @rng.below(3) == 0 {
+        bytes[field.offset] = u8(@rng.below(4))
+      }
+
+      @move_elements(field.layout, edit bytes[field.offset..])
+    }
+    :union(_, _, alternatives) => @move_elements(@pick(alternatives).layout, edit bytes)
+    :big_endian(inner) | :little_endian(inner) => @move_elements(inner, edit bytes)
+    else => {}
   }
 }
 
