@@ -357,7 +357,12 @@ pub fn Watcher.update(edit self, block: [u8]) -> List<Event> fails WrongSize | B
     scene.pays_replacements(events, subscriber)
   }
 
-  by_key = if @followers.by_id.is_empty() { [] } else { @followers.report(@root, @block, block) }
+  by_key = if @followers.by_id.is_empty() {
+    []
+  } else {
+    @followers.report(@root, @block, block, @windows.mark_lines(block.size))
+  }
+
   @windows.apply(edit @block, block)
   @accepted = proof_only(block)
   proof equal_bytes_are_same(Part(@root, 0), block, @block, @windows.end)

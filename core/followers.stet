@@ -95,10 +95,16 @@ fn Follower.route_steps(self, root: Node, keys: Span) -> List<Span> {
 
 // Returns their events, in no order except that those of an element that has gone come before any
 // others in its array. The new block has to have been accepted.
-pub fn Followers.report(edit self, root: Node, before: [u8], after: [u8]) -> List<Event> {
+pub fn Followers.report(
+  edit self,
+  root: Node,
+  before: [u8],
+  after: [u8],
+  marks: [u8],
+) -> List<Event> {
   if @index is none { @index = @build_index(root) }
   index = @index else never
-  differences = key_walk.find(root, index.routes.start(), index.slots, before, after)
+  differences = key_walk.find(root, index.routes.start(), index.slots, before, after, marks)
 
   var events = List<Event>()
   events.reserve_exact(differences.size)

@@ -4,6 +4,7 @@
 // Its routes have one more step at each array from the root down to the key's. That step is either
 // `by_position`, or the id of a key field. After a key field, the next step is a key's slot.
 
+import ./changes { line_size }
 import ./keys { KeyField, Roster }
 import ./node { Node, NodeId, Span }
 import ./route { past_every_child }
@@ -33,6 +34,7 @@ pub data Difference {
 type KeyWalk {
   before: [u8],
   after: [u8],
+  marks: [u8],  // 1 for each line that may have changed.
   slots: read Map<i128, Size>,
   found: List<Difference> = [],
 }
@@ -44,8 +46,9 @@ pub fn find(
   slots: Map<i128, Size>,
   before: [u8],
   after: [u8],
+  marks: [u8],
 ) -> List<Difference> {
-  var walk = KeyWalk { before, after, slots }
+  var walk = KeyWalk { before, after, marks, slots }
   walk.visit(root, 0, Track { key: none, was: 0, now: 0 }, trail)
   take walk.found
 }
@@ -120,9 +123,55 @@ fn KeyWalk.visit_children(
 ) {
   from node
 
-  for index in 0..count {
+  for index in @changed_children(node, shift + track.was, shift + track.now, count) {
     @visit(node.child(index), node.child_shift(shift, index), track, trail.child(index))
   }
+}
+
+// Returns those of the first few fields or elements that may differ, given the part's shift in each
+// block.
+fn KeyWalk.changed_children(self, node: Node, was: Size, now: Size, count: Size) -> List<Size> {
+  // The changed bytes can't say which bit field changed, or which child a control has affected.
+  if node.has_bit_fields or @has_new_controls(node, was, now) {
+    return List.filled_by(count, index => index)
+  }
+
+  if count == 0 { return [] }
+
+  var found = List<Size>(), offset = node.offset
+  end = node.child_end(0, count - 1)
+  while @first_change(offset, end, was, now) is some(changed) {
+    index = node.first_child_ending_after(0, changed)
+    found.push(index)
+    offset = node.child_end(0, index)
+  }
+
+  found
+}
+
+inline fn KeyWalk.has_new_controls(self, node: Node, was: Size, now: Size) -> Bool {
+  node.child_controls.any(control => control.read(@before, was) != control.read(@after, now))
+}
+
+// Returns the first offset from `start` up to `end` whose byte differs, once it's shifted for each
+// block.
+fn KeyWalk.first_change(self, start: Size, end: Size, was: Size, now: Size) -> Size? {
+  var offset = start
+  while offset < end {
+    // Where nothing has moved, only the marked lines need a look.
+    var stop = end
+    if was == now {
+      first = (offset + now) / line_size
+      line = first + @marks[first..(end + now).ceil_div(line_size)].find_or_end(1)
+      offset = min(max(offset, line * line_size - now), end)
+      stop = min((line + 1) * line_size - now, end)
+    }
+
+    offset += @before[offset + was..stop + was].common_prefix(@after[offset + now..stop + now]).size
+    if offset < stop { return offset }
+  }
+
+  none
 }
 
 // Compares the elements that have the same key.

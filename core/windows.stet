@@ -177,6 +177,21 @@ pub fn Windows.report(
   events
 }
 
+// Returns a byte for each line of the block, which is 1 if the last survey found a change there.
+pub fn Windows.mark_lines(self, block_size: Size) -> List<u8> {
+  var marks = List.filled(block_size / changes.line_size + 2, u8(0))
+  for k, window in @list {
+    for number in window.lines {
+      // A window's lines needn't be in step with the block's.
+      start = k * @size + Int(number) * changes.line_size
+      marks[start / changes.line_size] = 1
+      marks[start.ceil_div(changes.line_size)] = 1
+    }
+  }
+
+  marks
+}
+
 // Makes all that's active in `after` the same in `before`.
 pub fn Windows.apply(self, edit before: [u8], after: [u8]) {
   proved require @has_compared(before, after)
