@@ -360,7 +360,7 @@ pub fn Watcher.update(edit self, block: [u8]) -> List<Event> fails WrongSize | B
   by_key = if @followers.by_id.is_empty() {
     []
   } else {
-    @followers.report(@root, @block, block, @windows.mark_lines(block.size))
+    @followers.report(@root, @windows.marked(@block, block))
   }
 
   @windows.apply(edit @block, block)

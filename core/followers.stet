@@ -1,17 +1,19 @@
 // The subscribers whose selectors have a key, and the index that says who follows each part.
 
-import ./event { Event, Subscription }
-import ./key_walk { Difference, by_position, other_keys }
+import ./blocks { Blocks }
+import ./event { Event, EventKind, Subscription }
+import ./key_index { KeyIndex, Shape }
+import ./key_walk { Difference, Rosters, Track }
 import ./node { Node, NodeId, Span }
 import ./path { with_key }
-import ./route { Selection, past_every_child }
-import ./routes { Allowance, Routes }
+import ./routes { Allowance }
+import ./scalar { Scalar }
 import ./selector { Key }
 import ./threshold { Threshold }
 import ./value { Value }
 
-// One number in one element, wherever that lies. The shift is a difference's.
-pub data Spot { key: i128, node: NodeId, shift: Size }
+// One number in one element, wherever that lies.
+pub data Spot { key: u64, node: NodeId, home: Size }
 
 pub type Follower {
   pub readonly steps: List<Span>,  // These lead to its key's array.
@@ -22,13 +24,11 @@ pub type Follower {
   pub readonly held: Map<Spot, u64> = Map(),
 }
 
-// A listener is a position in the map of followers.
-type Index { routes: Routes, slots: Map<i128, Size> }
-
 // The index is dropped when anyone starts or ends, and built again when it's next needed.
 pub type Followers {
   pub readonly by_id: Map<Subscription, Follower> = Map(),
-  index: Index? = none,
+  index: KeyIndex? = none,  // It knows each one by its position in the map.
+  rosters: Rosters = Map(),
   allowance: Allowance,
 }
 
@@ -59,58 +59,24 @@ pub fn Followers.note_all(edit self, id: Subscription) {
   @by_id[id].held = Map()
 }
 
-fn Followers.build_index(self, root: Node) -> Index {
-  var selections = List<Selection>(), slots = Map<i128, Size>()
-  for _, follower in @by_id {
-    var keys = Span { start: 0, end: past_every_child }
-    if follower.key.number is some(number) {
-      slot = slots.get_or_insert(number, other_keys + 1 + slots.size)
-      keys = Span { start: slot, end: slot + 1 }
-    }
-
-    selections.push(Selection {
-      listener: selections.size,
-      steps: follower.route_steps(root, keys),
-    })
-  }
-
-  Index { routes: Routes(selections, @allowance), slots }
-}
-
-// Returns its steps in the form that key_walk.stet follows.
-fn Follower.route_steps(self, root: Node, keys: Span) -> List<Span> {
-  var steps = List<Span>()
-  var node: read Node = root
-  for step in @steps {
-    if node.kind is :array(_) {
-      steps.push(Span { start: by_position, end: by_position + 1 })
-    }
-
-    steps.push(step)
-    node = node.child(step.start)
-  }
-
-  steps + [Span { start: @key.field.id, end: Size(@key.field.id) + 1 }, keys] + @key.steps
-}
-
 // Returns their events, in no order except that those of an element that has gone come before any
 // others in its array. The new block has to have been accepted.
-pub fn Followers.report(
-  edit self,
-  root: Node,
-  before: [u8],
-  after: [u8],
-  marks: [u8],
-) -> List<Event> {
-  if @index is none { @index = @build_index(root) }
+pub fn Followers.report(edit self, root: Node, blocks: Blocks) -> List<Event> {
+  if @index is none {
+    shapes = @by_id.map((_, one) => (one.key.bits, Shape(root, one.steps, one.key)))
+    (@index, @rosters) = (KeyIndex(shapes, @allowance), Map())
+  }
+
   index = @index else never
-  differences = key_walk.find(root, index.routes.start(), index.slots, before, after, marks)
+  differences = key_walk.find(root, index, blocks, edit @rosters)
 
   var events = List<Event>()
   events.reserve_exact(differences.size)
   for difference in differences {
-    id = @by_id.key_at(difference.listener)
-    heard = @by_id.value_at(difference.listener).hear(id, difference, before, after)
+    key = difference.track.key else panic("a follower's route passes through its key")
+    position = index.follower(difference.listener, key)
+    id = @by_id.key_at(position)
+    heard = @by_id.value_at(position).hear(id, key, difference, blocks)
     if take heard is some(event) { events.push(event) }
   }
 
@@ -121,57 +87,63 @@ pub fn Followers.report(
 fn Follower.hear(
   edit self,
   id: Subscription,
+  key: u64,
   difference: Difference,
-  before: [u8],
-  after: [u8],
+  blocks: Blocks,
 ) -> Event? {
-  Difference { node, shift, track, transition, .. } = difference
-  key = track.key else panic("a follower's route passes through its key")
-  (was, now) = (shift + track.was, shift + track.now)
-  var old_value = if transition.presence is :after {
-    Value.inactive
-  } else {
-    node.decode(before, was)
-  }
-
-  if transition.kind is :changed and node.kind is :scalar(scalar) {
-    if @threshold is some(threshold) and not node.is_control {
-      spot = Spot { key, node: node.id, shift }
-      reported = @held.get_or_insert(spot, scalar.load(before, node.offset + was))
-      if not threshold.is_reached(scalar, reported, scalar.load(after, node.offset + now)) {
-        return none
+  Difference { node, track, subject, .. } = difference
+  (kind, old_value, new_value) = match subject {
+    :number(old_bits, new_bits) => {
+      :scalar(scalar) = node.kind else never
+      spot = Spot { key, node: node.id, home: track.home }
+      reported = if node.is_control {
+        old_bits
+      } else {
+        try @pass(spot, scalar, old_bits, new_bits)
       }
 
-      old_value = scalar.decode(reported)
-      @held.swap_remove(spot)
+      (EventKind.changed, scalar.decode(reported), scalar.decode(new_bits))
     }
-  } else if transition.presence is not :after {
-    forget(edit @held, key, node, shift, track.was, before)
+    :whole(transition) => {
+      presence = transition.presence
+      if presence is not :after { forget(edit @held, key, node, track, blocks.before) }
+      (
+        transition.kind,
+        if presence is :after { Value.inactive } else { node.decode(blocks.before, track.was) },
+        if presence is :before { Value.inactive } else { node.decode(blocks.after, track.now) },
+      )
+    }
   }
 
-  Event {
-    subscription: id,
-    kind: transition.kind,
-    path: with_key(node.path(now), @key.in_path(@steps.size, key)),
-    old_value,
-    new_value: if transition.presence is :before { :inactive } else { node.decode(after, now) },
-  }
+  path = with_key(node.path(track.now), @key.in_path(@steps.size, key))
+  Event { subscription: id, kind, path, old_value, new_value }
+}
+
+// Returns the number's last reported bits, or none if it's too near them to be reported.
+inline fn Follower.pass(
+  edit self,
+  spot: Spot,
+  scalar: Scalar,
+  old_bits: u64,
+  new_bits: u64,
+) -> u64? {
+  threshold = @threshold else return old_bits
+  reported = copy @held.get_or_insert(spot, old_bits)
+  if not threshold.is_reached(scalar, reported, new_bits) { return none }
+  @held.swap_remove(spot)
+  reported
 }
 
 // Drops the last reported values in a part that has gone or been replaced, so that they start
 // afresh.
-fn forget(
-  edit held: Map<Spot, u64>,
-  key: i128,
-  node: Node,
-  shift: Size,
-  distance: Size,
-  before: [u8],
-) {
+fn forget(edit held: Map<Spot, u64>, key: u64, node: Node, track: Track, before: [u8]) {
   if held.is_empty() { return }
-  if node.kind is :scalar(_) { held.swap_remove(Spot { key, node: node.id, shift }) }
-  active = node.active(before, shift + distance)
+  if node.kind is :scalar(_) {
+    held.swap_remove(Spot { key, node: node.id, home: track.home })
+  }
+
+  active = node.active(before, track.was)
   for index in active.start..active.end {
-    forget(edit held, key, node.child(index), node.child_shift(shift, index), distance, before)
+    forget(edit held, key, node.child(index), track.child(node, index), before)
   }
 }

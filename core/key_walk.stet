@@ -1,210 +1,257 @@
 // Compares each element that's followed by key with its own earlier self. It runs once the block
 // has been accepted, and shares no state with the walk in walk.stet.
-//
-// Its routes have one more step at each array from the root down to the key's. That step is either
-// `by_position`, or the id of a key field. After a key field, the next step is a key's slot.
 
-import ./changes { line_size }
-import ./keys { KeyField, Roster }
+import parallel
+import ./blocks { Blocks }
+import ./key_index { KeyIndex, by_position }
+import ./keys { KeyField, Matching, Roster }
 import ./node { Node, NodeId, Span }
 import ./route { past_every_child }
 import ./routes { Trail }
 import ./walk { Transition, addition, change, removal, replacement, switch_in, switch_out }
 
-// No key field has this id, since it's the root's.
-pub const by_position = 0
-
-// Each key that someone has named has a slot, and all the rest share this one.
-pub const other_keys = 0
-
-// Which element a part is in, and how many bytes that lies after its array's start in each block.
-// One that's in just one block has the same distance for both. Outside the key's array there's no
-// key, and no distance.
-pub data Track { key: i128?, was: Size, now: Size }
-
-// The shift is the one that the part would have if its element were the first in the array.
-pub data Difference {
-  listener: Size,
-  node: read Node,
-  shift: Size,
-  track: Track,
-  transition: Transition,
+// A part of an element that has this key, with its shift in each block. An element that's in just
+// one block has the same shift for both. Outside the key's array there's no key, and nothing moves.
+pub data Track {
+  key: u64?,
+  was: Size,
+  now: Size,
+  home: Size,  // The shift that it would have if its element were the first in the array.
 }
 
-type KeyWalk {
-  before: [u8],
-  after: [u8],
-  marks: [u8],  // 1 for each line that may have changed.
-  slots: read Map<i128, Size>,
-  found: List<Difference> = [],
+pub inline fn Track.child(self, node: Node, index: Size) -> Track {
+  Track {
+    key: @key,
+    was: node.child_shift(@was, index),
+    now: node.child_shift(@now, index),
+    home: node.child_shift(@home, index),
+  }
 }
+
+// The track of an element of the array that has this one, given its position in each block.
+inline fn Track.element(self, array: Node, key: u64, was: Size, now: Size) -> Track {
+  Track { key, was: array.child_shift(@was, was), now: array.child_shift(@now, now), home: @home }
+}
+
+pub type Subject = number(old_bits: u64, new_bits: u64) | whole(Transition)
+pub data Difference { listener: Size, node: read Node, track: Track, subject: Subject }
+
+// The last block's rosters, by the key field's id and the array's shift. They spare a search for
+// repeated keys. A walk keeps them up to date for the arrays that its routes lead to.
+pub type Rosters = Map<(NodeId, Size), Roster>
+
+type KeyWalk { blocks: read Blocks, index: read KeyIndex }
+type Found { differences: List<Difference> = [], rosters: Rosters = Map() }
 
 // In each array, the elements that have gone come first.
 pub fn find(
   root: Node,
-  trail: Trail,
-  slots: Map<i128, Size>,
-  before: [u8],
-  after: [u8],
-  marks: [u8],
+  index: KeyIndex,
+  blocks: Blocks,
+  edit rosters: Rosters,
 ) -> List<Difference> {
-  var walk = KeyWalk { before, after, marks, slots }
-  walk.visit(root, 0, Track { key: none, was: 0, now: 0 }, trail)
-  take walk.found
+  from root
+
+  var found = Found { rosters: replace(edit rosters, Map()) }
+  track = Track { key: none, was: 0, now: 0, home: 0 }
+  KeyWalk { blocks, index }.visit(root, track, index.routes.start(), edit found)
+  rosters = take found.rosters
+  take found.differences
 }
 
 // Visits a part that's active in both blocks.
-fn KeyWalk.visit(edit self, node: Node, shift: Size, track: Track, trail: Trail) {
+fn KeyWalk.visit(self, node: Node, track: Track, trail: Trail, edit found: Found) {
   from node
 
   if not trail.is_watched() { return }
-  (was, now) = (shift + track.was, shift + track.now)
+  (before, after) = (@blocks.before, @blocks.after)
   match node.kind {
     :scalar(scalar) => {
-      old_bits = scalar.load(@before, node.offset + was)
-      if scalar.differs(old_bits, scalar.load(@after, node.offset + now)) {
-        @note(node, shift, track, trail.listeners(), change)
+      old_bits = scalar.load(before, node.offset + track.was)
+      new_bits = scalar.load(after, node.offset + track.now)
+      if scalar.differs(old_bits, new_bits) {
+        found.add(trail.listeners(), node, track, :number(old_bits, new_bits))
       }
     }
-    :text | :bytes => if node.active_bytes(@before, was) != node.active_bytes(@after, now) {
-      @note(node, shift, track, trail.listeners(), change)
+    :text | :bytes => if node.active_bytes(before, track.was)
+        != node.active_bytes(after, track.now) {
+      found.add(trail.listeners(), node, track, :whole(change))
     }
-    :record => @visit_children(node, shift, track, trail, node.children.size)
+    :record => @visit_children(node, track, trail, node.children.size, edit found)
     :array(_) => if track.key is none {
       for field in key_fields(node, trail) {
-        @match_elements(node, shift, field, trail.child(field.id))
+        @visit_keys(node, track, field, trail.child(field.id), edit found)
       }
 
-      @visit_array(node, shift, track, trail.child(by_position))
+      @visit_array(node, track, trail.child(by_position), edit found)
     } else {
-      @visit_array(node, shift, track, trail)
+      @visit_array(node, track, trail, edit found)
     }
-    :union(_) => if node.tag(@before, was) == node.tag(@after, now) {
-      active = node.active(@after, now)
+    :union(_) => if node.tag(before, track.was) == node.tag(after, track.now) {
+      active = node.active(after, track.now)
       if active.start < active.end {
-        @visit(node.child(active.start), shift, track, trail.child(active.start))
+        @visit(node.child(active.start), track, trail.child(active.start), edit found)
       }
     } else {
-      @note(node, shift, track, trail.listeners(), replacement)
-      @switch_inside(node, shift, track, trail, switch_out)
-      @switch_inside(node, shift, track, trail, switch_in)
+      found.add(trail.listeners(), node, track, :whole(replacement))
+      @switch_inside(node, track, trail, switch_out, edit found)
+      @switch_inside(node, track, trail, switch_in, edit found)
     }
   }
 }
 
 // Compares the elements that have the same position.
-fn KeyWalk.visit_array(edit self, node: Node, shift: Size, track: Track, trail: Trail) {
+fn KeyWalk.visit_array(self, node: Node, track: Track, trail: Trail, edit found: Found) {
   from node
 
   if not trail.is_watched() { return }
-  old_count = node.active(@before, shift + track.was).end
-  new_count = node.active(@after, shift + track.now).end
-  @visit_children(node, shift, track, trail, min(old_count, new_count))
+  old_count = node.active(@blocks.before, track.was).end
+  new_count = node.active(@blocks.after, track.now).end
+  @visit_children(node, track, trail, min(old_count, new_count), edit found)
 
   transition = if new_count > old_count { addition } else { removal }
   for index in min(old_count, new_count)..max(old_count, new_count) {
-    @switch(
-      node.child(index),
-      node.child_shift(shift, index),
-      track,
-      trail.child(index),
-      transition,
-    )
+    @switch(node.child(index), track.child(node, index), trail.child(index), transition, edit found)
   }
 }
 
 fn KeyWalk.visit_children(
-  edit self,
+  self,
   node: Node,
-  shift: Size,
   track: Track,
   trail: Trail,
   count: Size,
+  edit found: Found,
 ) {
   from node
 
-  for index in @changed_children(node, shift + track.was, shift + track.now, count) {
-    @visit(node.child(index), node.child_shift(shift, index), track, trail.child(index))
+  var search = @blocks.search(node, track.was, track.now, Span { start: 0, end: count })
+  while @blocks.next_child(node, edit search) is some(index) {
+    @visit(node.child(index), track.child(node, index), trail.child(index), edit found)
   }
 }
 
-// Returns those of the first few fields or elements that may differ, given the part's shift in each
-// block.
-fn KeyWalk.changed_children(self, node: Node, was: Size, now: Size, count: Size) -> List<Size> {
-  // The changed bytes can't say which bit field changed, or which child a control has affected.
-  if node.has_bit_fields or @has_new_controls(node, was, now) {
-    return List.filled_by(count, index => index)
-  }
-
-  if count == 0 { return [] }
-
-  var found = List<Size>(), offset = node.offset
-  end = node.child_end(0, count - 1)
-  while @first_change(offset, end, was, now) is some(changed) {
-    index = node.first_child_ending_after(0, changed)
-    found.push(index)
-    offset = node.child_end(0, index)
-  }
-
-  found
-}
-
-inline fn KeyWalk.has_new_controls(self, node: Node, was: Size, now: Size) -> Bool {
-  node.child_controls.any(control => control.read(@before, was) != control.read(@after, now))
-}
-
-// Returns the first offset from `start` up to `end` whose byte differs, once it's shifted for each
-// block.
-fn KeyWalk.first_change(self, start: Size, end: Size, was: Size, now: Size) -> Size? {
-  var offset = start
-  while offset < end {
-    // Where nothing has moved, only the marked lines need a look.
-    var stop = end
-    if was == now {
-      first = (offset + now) / line_size
-      line = first + @marks[first..(end + now).ceil_div(line_size)].find_or_end(1)
-      offset = min(max(offset, line * line_size - now), end)
-      stop = min((line + 1) * line_size - now, end)
-    }
-
-    offset += @before[offset + was..stop + was].common_prefix(@after[offset + now..stop + now]).size
-    if offset < stop { return offset }
-  }
-
-  none
-}
-
-// Compares the elements that have the same key.
-fn KeyWalk.match_elements(edit self, array: Node, shift: Size, field: KeyField, trail: Trail) {
+// Compares the elements that have the same key. Usually every key is where it was.
+fn KeyWalk.visit_keys(
+  self,
+  array: Node,
+  track: Track,
+  field: KeyField,
+  trail: Trail,
+  edit found: Found,
+) {
   from array
 
+  (before, after, shift) = (@blocks.before, @blocks.after, track.now)
+  var roster =
+    found.rosters.swap_remove((field.id, shift)) else Roster(field.read_all(array, before, shift))
+  count = array.active(after, shift).end
+  length = @blocks.window_size.ceil_div(array.child(0).size)
+  if count == array.active(before, shift).end {
+    parts = in_stretches(
+      count,
+      length,
+      stretch => @compare_in_place(array, track, field, trail, roster, stretch),
+    )
+    if parts.all(part => part is not none) {
+      for part in take parts { found.differences.append(part else never) }
+      found.rosters[(field.id, shift)] = roster
+      return
+    }
+  }
+
+  old_keys = field.read_all(array, before, shift)
+  if roster.keys != old_keys { roster = Roster(old_keys) }
+  matching = roster.match_with(field.read_all(array, after, shift))
+  for index, key in roster.keys {
+    if roster.counts[index] and not matching.stays[index] {
+      @switch(
+        array.child(0),
+        track.element(array, key, index, index),
+        @trail_for(key, trail),
+        removal,
+        edit found,
+      )
+    }
+  }
+
+  parts =
+    in_stretches(count, length, stretch => @compare_moved(array, track, trail, matching, stretch))
+  for part in take parts { found.differences.append(part) }
+  found.rosters[(field.id, shift)] = take matching.roster
+}
+
+// A large array is shared among the cores as the block is, so each finds its stretches in its
+// cache.
+fn in_stretches<T>(count: Size, length: Size, visit: pure fn(Span) -> T) -> List<T> {
+  if count <= length { return [visit(Span { start: 0, end: count })] }
+  parallel.filled_by(count.ceil_div(length), k => visit(Span {
+    start: k * length,
+    end: min(k * length + length, count),
+  }))
+}
+
+// Returns none unless each of these positions has the same key in both blocks.
+fn KeyWalk.compare_in_place(
+  self,
+  array: Node,
+  track: Track,
+  field: KeyField,
+  trail: Trail,
+  roster: Roster,
+  stretch: Span,
+) -> List<Difference>? {
+  from array
+
+  var found = Found {}, search = @blocks.search(array, track.was, track.now, stretch)
+  while @blocks.next_child(array, edit search) is some(index) {
+    shift = array.child_shift(track.now, index)
+    key = field.read(@blocks.after, shift)
+    if key != field.read(@blocks.before, shift) { return none }
+    if not roster.counts[index] { continue }
+    @visit(
+      array.child(0),
+      track.element(array, key, index, index),
+      @trail_for(key, trail),
+      edit found,
+    )
+  }
+
+  take found.differences
+}
+
+// Compares the elements that the new block has at these positions, wherever they were.
+fn KeyWalk.compare_moved(
+  self,
+  array: Node,
+  track: Track,
+  trail: Trail,
+  matching: Matching,
+  stretch: Span,
+) -> List<Difference> {
+  from array
+
+  var found = Found {}
   element = array.child(0)
-  was = Roster(field, array, @before, shift)
-  now = Roster(field, array, @after, shift)
-  for index, key in was.keys {
-    if was.counts(index) and now.find(key) is none {
-      @switch(element, shift, track_of(array, key, index, index), @trail_for(key, trail), removal)
+  has_new_controls = @blocks.have_new_controls(array, track.was, track.now)
+  for index in stretch.start..stretch.end {
+    if not matching.roster.counts[index] { continue }
+    (key, source) = (matching.roster.keys[index], matching.sources[index])
+    inner = track.element(array, key, source else index, index)
+    if source is none {
+      @switch(element, inner, @trail_for(key, trail), addition, edit found)
+    } else if has_new_controls or @blocks.have_new_bytes(element, inner.was, inner.now) {
+      @visit(element, inner, @trail_for(key, trail), edit found)
     }
   }
 
-  for index, key in now.keys {
-    if not now.counts(index) { continue }
-    if was.find(key) is some(earlier) {
-      @visit(element, shift, track_of(array, key, earlier, index), @trail_for(key, trail))
-    } else {
-      @switch(element, shift, track_of(array, key, index, index), @trail_for(key, trail), addition)
-    }
-  }
+  take found.differences
 }
 
-inline fn track_of(array: Node, key: i128, was: Size, now: Size) -> Track {
-  Track { key, was: array.child_shift(0, was), now: array.child_shift(0, now) }
-}
-
-fn KeyWalk.trail_for(self, key: i128, trail: Trail) -> Trail {
+fn KeyWalk.trail_for(self, key: u64, trail: Trail) -> Trail {
   from trail
 
-  trail.child(@slots.get(key) else other_keys)
+  trail.child(@index.slot_of(key))
 }
 
 // Returns the fields by which someone follows the array's elements.
@@ -225,49 +272,50 @@ fn watched_children(trail: Trail, children: Span) -> List<Size> {
 
 // Reports an element that comes or goes.
 fn KeyWalk.switch(
-  edit self,
+  self,
   node: Node,
-  shift: Size,
   track: Track,
   trail: Trail,
   transition: Transition,
+  edit found: Found,
 ) {
   from node
 
   if not trail.is_watched() { return }
-  @note(node, shift, track, trail.listeners(), transition)
-  @switch_inside(node, shift, track, trail, transition)
+  found.add(trail.listeners(), node, track, :whole(transition))
+  @switch_inside(node, track, trail, transition, edit found)
 }
 
 // Those who selected something further inside a part that comes or goes get just that.
 fn KeyWalk.switch_inside(
-  edit self,
+  self,
   node: Node,
-  shift: Size,
   track: Track,
   trail: Trail,
   transition: Transition,
+  edit found: Found,
 ) {
   from node
 
-  (block, distance) = if transition.presence is :after {
-    (@after, track.now)
+  (block, shift) = if transition.presence is :after {
+    (@blocks.after, track.now)
   } else {
-    (@before, track.was)
+    (@blocks.before, track.was)
   }
 
   var inner = trail
   if node.kind is :array(_) and track.key is none {
     for field in key_fields(node, trail) {
-      (roster, by_key) = (Roster(field, node, block, shift), trail.child(field.id))
+      found.rosters.swap_remove((field.id, shift))
+      (roster, by_key) = (Roster(field.read_all(node, block, shift)), trail.child(field.id))
       for index, key in roster.keys {
-        if not roster.counts(index) { continue }
+        if not roster.counts[index] { continue }
         @switch(
           node.child(0),
-          shift,
-          track_of(node, key, index, index),
+          track.element(node, key, index, index),
           @trail_for(key, by_key),
           transition,
+          edit found,
         )
       }
     }
@@ -275,25 +323,17 @@ fn KeyWalk.switch_inside(
     inner = trail.child(by_position)
   }
 
-  for index in watched_children(inner, node.active(block, shift + distance)) {
-    child = node.child(index)
-    child_shift = node.child_shift(shift, index)
-    @note(child, child_shift, track, inner.listeners_at(index), transition)
-    @switch_inside(child, child_shift, track, inner.child(index), transition)
+  for index in watched_children(inner, node.active(block, shift)) {
+    (child, child_track) = (node.child(index), track.child(node, index))
+    found.add(inner.listeners_at(index), child, child_track, :whole(transition))
+    @switch_inside(child, child_track, inner.child(index), transition, edit found)
   }
 }
 
-fn KeyWalk.note(
-  edit self,
-  node: Node,
-  shift: Size,
-  track: Track,
-  listeners: [Size],
-  transition: Transition,
-) {
+fn Found.add(edit self, listeners: [Size], node: Node, track: Track, subject: Subject) {
   from node
 
   for listener in listeners {
-    @found.push(Difference { listener, node, shift, track, transition })
+    @differences.push(Difference { listener, node, track, subject })
   }
 }

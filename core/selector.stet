@@ -31,12 +31,12 @@ pub data Selector { steps: List<Span>, key: Key? }
 pub data Key {
   name: Frozen<Text>,
   field: KeyField,
-  number: i128?,      // None stands for every key.
+  bits: u64?,         // None stands for every key.
   steps: List<Span>,  // From the element down.
 }
 
-pub fn Key.in_path(self, depth: Size, number: i128) -> PathKey {
-  PathKey { depth, name: @name, number }
+pub fn Key.in_path(self, depth: Size, bits: u64) -> PathKey {
+  PathKey { depth, name: @name, number: @field.scalar.integer(bits) }
 }
 
 pub data Reading { path: FieldPath, value: Value }
@@ -69,10 +69,10 @@ fn parse(root: Node, selector: Str) -> Selector fails SelectorProblem {
 
   (name, digits) = text.cut_last('=')
   field = parse_key_field(name, array.child(0))
-  number = if digits == "*" { none } else { parse_key_number(digits else "", field) }
+  bits = if digits == "*" { none } else { parse_key_number(digits else "", field) }
   (inner_steps, _) = parse_steps(edit input, array.child(0))
   if not input.is_at_end() { fail :second_key }
-  Selector { steps, key: Key { name: Frozen.of(copy name), field, number, steps: inner_steps } }
+  Selector { steps, key: Key { name: Frozen.of(copy name), field, bits, steps: inner_steps } }
 }
 
 // Reads up to the end or a key, and returns the steps and the node that they lead to.
@@ -162,13 +162,14 @@ fn parse_key_field(name: Str, element: Node) -> KeyField fails SelectorProblem {
   KeyField.of(element, field.id) else fail :bad_key
 }
 
-fn parse_key_number(text: Str, field: KeyField) -> i128 fails SelectorProblem {
+// Returns the bits that stand for the number in the field.
+fn parse_key_number(text: Str, field: KeyField) -> u64 fails SelectorProblem {
   digits = text.trim_prefix("-")
   check_digits(digits)
   magnitude = i128(digits.to_u64() else fail :key_out_of_range)
   number = if text.starts_with("-") { -magnitude } else { magnitude }
   if not field.scalar.can_equal(number) { fail :key_out_of_range }
-  number
+  u64(if number < 0 { number + (i128(1) << field.scalar.width) } else { number })
 }
 
 // Returns a reading for each active part that the steps and then the key pick, in order.
@@ -185,15 +186,15 @@ pub fn read_by_key(node: Node, shift: Size, steps: [Span], key: Key, block: [u8]
 }
 
 fn read_elements(array: Node, shift: Size, key: Key, block: [u8]) -> List<Reading> {
-  if key.number is some(number) {
-    index = key.field.find(number, array, block, shift) else return []
+  if key.bits is some(bits) {
+    index = key.field.find(bits, array, block, shift) else return []
     return read_element(array, shift, index, key, block)
   }
 
-  roster = Roster(key.field, array, block, shift)
+  roster = Roster(key.field.read_all(array, block, shift))
   var readings = List<Reading>()
   for index in 0..roster.keys.size {
-    if roster.counts(index) {
+    if roster.counts[index] {
       readings.append(read_element(array, shift, index, key, block))
     }
   }

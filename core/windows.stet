@@ -5,6 +5,7 @@
 part proofs/windows
 
 import parallel
+import ./blocks { Blocks }
 import ./changes { LineNumber, list_changes }
 import ./event { Event }
 import ./findings { Findings, can_tell, tell_all }
@@ -27,7 +28,7 @@ type Window { lines: List<LineNumber> = [], findings: Findings, refusal: BadCoun
 
 pub type Windows {
   list: List<Window> = [],
-  size: WindowSize = solo_size,
+  pub readonly size: WindowSize = solo_size,
   // Nothing after this is active in either block, so it isn't compared or copied.
   pub readonly end: Size = 0,
   fixed_size: WindowSize?,
@@ -177,9 +178,11 @@ pub fn Windows.report(
   events
 }
 
-// Returns a byte for each line of the block, which is 1 if the last survey found a change there.
-pub fn Windows.mark_lines(self, block_size: Size) -> List<u8> {
-  var marks = List.filled(block_size / changes.line_size + 2, u8(0))
+// Returns the blocks of the last survey, with the lines that it found marked.
+pub fn Windows.marked(self, before: [u8], after: [u8]) -> Blocks {
+  from before, after
+
+  var marks = List.filled(after.size / changes.line_size + 2, u8(0))
   for k, window in @list {
     for number in window.lines {
       // A window's lines needn't be in step with the block's.
@@ -189,7 +192,7 @@ pub fn Windows.mark_lines(self, block_size: Size) -> List<u8> {
     }
   }
 
-  marks
+  Blocks { before, after, marks, window_size: @size }
 }
 
 // Makes all that's active in `after` the same in `before`.

@@ -7,18 +7,18 @@ import random
 const tries = 20
 const max_ratio = 3
 
-data TooSlow { work: Text, actual: Duration, usual: Duration }
+data TooSlow { work: Text, actual: Duration, ratio: Int, usual: Duration }
 
 TooSlow is Shown {
   fn text(self) -> Text {
-    "{@work} took {@actual}, which is over {max_ratio} times {@usual}"
+    "{@work} took {@actual}, which is over {@ratio} times {@usual}"
   }
 }
 
 data UnexpectedEvent { event: Text }
 
 // `run` does the work, or the usual work that it's compared with.
-fn check_times<E>(work: Str, run: fn(Bool) fails E) fails E | TooSlow {
+fn check_times<E>(work: Str, run: fn(Bool) fails E, ratio: Int = max_ratio) fails E | TooSlow {
   var actual = forever, usual = forever
   for _ in 0..tries {
     start = Clock.monotonic()
@@ -29,7 +29,7 @@ fn check_times<E>(work: Str, run: fn(Bool) fails E) fails E | TooSlow {
     usual = min(usual, Clock.monotonic() - middle)
   }
 
-  if actual > usual * max_ratio { fail TooSlow { work, actual, usual } }
+  if actual > usual * ratio { fail TooSlow { work, actual, ratio, usual } }
 }
 
 // The threshold lets a subscriber cover a change, and still not hear of it.
@@ -137,7 +137,79 @@ fn catching_up() {
   }
 }
 
+const job_count = 60_000
+const max_ratio_by_key = 5
+
+// Job k has an id that's far from the others', and a level that's far from its neighbors'.
+fn block_of_jobs(first: Int, raised: Int = 0, rise: u32 = 0) -> List<u8> {
+  var block = List.filled(64 + job_count * 64, u8(0))
+  block.store_le32(0, job_count)
+  for i in 0..job_count {
+    block.store_le32(64 + i * 64, id_of(first + i))
+    block.store_le32(72 + i * 64, u32((first + i) % 100 * 10))
+  }
+
+  for i in 0..raised {
+    at = 72 + i * (job_count / raised) * 64
+    block.store_le32(at, block.load_le32(at) + rise)
+  }
+
+  block
+}
+
+fn id_of(job: Int) -> u32 { u32(job) *% 2_654_435_761 }
+
+// Subscriptions by key have to cost no more than a few times what the same ones by index do.
+fn following_jobs() {
+  job = Layout.record(64, [Field("id", 0, :u32), Field("level", 8, :u32)])
+  layout = Layout.record(64 + job_count * 64, [
+    Field("count", 0, :u32),
+    Field("jobs", 64, :counted("count", job_count, job)),
+  ])
+
+  first = block_of_jobs(0)
+  for (work, next) in [
+    ("nothing changes", first),
+    ("1,000 levels change", block_of_jobs(0, raised: 1000, rise: 9)),
+    ("1,000 levels change by less than the threshold", block_of_jobs(0, raised: 1000, rise: 1)),
+    ("every job moves up", block_of_jobs(1)),
+  ] {
+    var by_key = watcher_for(layout, first, ["jobs[id=*].level"])
+    var by_index = watcher_for(layout, first, ["jobs[..].level"])
+    for i in 0..10_000 {
+      _ = by_key.subscribe("jobs[id={id_of(i * 7919 % job_count)}].level")
+      _ = by_index.subscribe("jobs[{i * 7919 % job_count}].level")
+    }
+
+    check_times("by key, an update in which {work}", is_usual => {
+      edit watcher = if is_usual { by_index } else { by_key }
+      for _ in 0..3 {
+        _ = watcher.update(next)
+        _ = watcher.update(first)
+      }
+    }, max_ratio_by_key)
+  }
+}
+
+// Ranges on either side of a key, and keys that other elements have, mustn't slow a change either.
+fn changes_beside_keys() {
+  job = Layout.record(1024, [Field("id", 0, :u32), Field("xs", 4, :array(1020, :u8))])
+  layout = Layout.array(2000, :array(2, job))
+  var block = List.filled(4000 * 1024, u8(0))
+  for bus in 1000..2000 { block[bus * 2048 + 1020] = 1 }
+
+  before_key = List.filled_by(6000, i => "[{i % 900}..{i % 900 + i / 60}][id={i % 7}].xs")
+  after_key =
+    List.filled_by(6000, i => "[..][id={["*", "0"][i % 2]}].xs[{i % 900}..{i % 900 + i / 60}]")
+  other_keys = List.filled_by(6000, i => "[..][id={i + 1}].xs[{i % 900}..]")
+  for crowd in [before_key, after_key, other_keys] {
+    check_crowd("a change beside {crowd[1]} and others", layout, crowd, block)
+  }
+}
+
 fn main() {
+  following_jobs()
+  changes_beside_keys()
   catching_up()
   for seed in 0..16 { changes_beside_any_crowd(u32(seed)) }
   changes_beyond_sliding_ranges()

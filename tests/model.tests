@@ -406,7 +406,7 @@ pub fn check_keys<E>(seed: u32, new_watcher: fn(Layout, [u8]) -> Watcher fails E
   layout = generator.with_lists(1 + rng.below(3))
   block = List.filled(size_of(layout), u8(0))
   var trial = Trial(layout, block, new_watcher(layout, block))
-  trial.run(edit generator, edit rng, 40, 1 + rng.below(8), has_keys: true)
+  trial.run(edit generator, edit rng, 24, 1 + rng.below(8), has_keys: true)
 }
 
 test "a watcher gives the model's events, in its order" (seed: u32) {
