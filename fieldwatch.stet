@@ -8,7 +8,9 @@ must terminate
 
 import ./core/baseline { Baseline }
 import ./core/event
-import ./core/followers { Followers }
+import ./core/followers { Followers, differ_only_in, have_terms_of }
+import ./core/key_news { by_index }
+import ./core/key_parts
 import ./core/layout
 import ./core/news { Scene, is_followed }
 import ./core/node { Node, Span, compile }
@@ -18,7 +20,7 @@ import ./core/parts {
 }
 import ./core/path
 import ./core/scalar
-import ./core/selector as selectors { Selector }
+import ./core/selector as selectors { Key, Selector }
 import ./core/subscribers { Filter, Subscribers }
 import ./core/threshold as thresholds { Threshold }
 import ./core/value
@@ -72,6 +74,10 @@ pub type Watcher {
   // The stored block differs from the caller's only in padding and inactive storage.
   claim Part(@root, 0).is_same(@block, @accepted)
   claim Part(@root, 0).counts_fit(@block)
+  claim every id, follower in @followers.by_id {
+    follower.key.suits(@root, follower.steps) and Int(id) < @subscribers.next_id
+  }
+  claim every subscriber in @subscribers.current() { not @followers.by_id.has(subscriber.id) }
   // The layout never changes, and only `update` changes the block.
   claim every method { identical(@root, old @root) }
   claim every method except [update] { @accepted == old @accepted }
@@ -83,7 +89,9 @@ pub fn Watcher.new(description: Layout, first_block: [u8]) -> Watcher
     result.accepted == first_block and Part(result.root, 0).counts_fit(first_block)
   }
 
-  claim if succeeds { result.subscribers.list.is_empty() }
+  claim if succeeds {
+    result.subscribers.list.is_empty() and result.followers.by_id.is_empty()
+  }
 
   root = compile(description)
   check_size(root, first_block)
@@ -117,9 +125,30 @@ pub fn Watcher.read(self, selector: Str) -> List<Reading> fails SelectorError {
     )
   }
 
+  // The same goes for a key, whose readings are of the first active element that has it.
+  claim if succeeds and selectors.resolve(@root, selector).key is some(key) {
+    @has_readings(result, selectors.resolve(@root, selector).steps, key)
+  }
+
   Selector { steps, key } = selectors.resolve(@root, selector)
-  if key is some(own) { return selectors.read_by_key(@root, 0, steps, own, @block) }
-  @read_steps(steps)
+  if key is some(own) { @read_by_key(steps, own) } else { @read_steps(steps) }
+}
+
+spec fn Watcher.has_readings(self, readings: [Reading], steps: [Span], key: Key) -> Bool {
+  key_parts.are_readings_of(
+    readings,
+    key_parts.picked(Part(@root, 0), @accepted, steps, key),
+    @accepted,
+  )
+}
+
+fn Watcher.read_by_key(self, steps: [Span], key: Key) -> List<Reading> {
+  proved require key.suits(@root, steps)
+  claim @has_readings(result, steps, key)
+
+  readings = selectors.read_by_key(@root, 0, steps, key, @block)
+  proof key_parts.same_readings(readings, Part(@root, 0), @block, @accepted, steps, key)
+  readings
 }
 
 fn Watcher.read_steps(self, steps: [Span]) -> List<Reading> {
@@ -147,8 +176,9 @@ fn Watcher.read_steps(self, steps: [Span]) -> List<Reading> {
 pub fn Watcher.subscribe(edit self, selector: Str, threshold: F64 = 0.0) -> Subscription
     fails SelectorError | BadThreshold {
   claim if fails { identical(self, old self) }
-  claim if succeeds {
-    @subscribers.list.last() is some(added)
+  claim if succeeds and selectors.resolve(@root, selector).key is none {
+    identical(@followers.by_id, (old self).followers.by_id)
+      and @subscribers.list.last() is some(added)
       and added.id == result
       and not added.has_left
       and added.steps == selectors.resolve(@root, selector).steps
@@ -156,12 +186,24 @@ pub fn Watcher.subscribe(edit self, selector: Str, threshold: F64 = 0.0) -> Subs
       and identical(@subscribers.list, (old self).subscribers.list + [added])
   }
 
-  claim if succeeds {
-    every other in (old self).subscribers.list { other.id < result }
+  // One by key has had nothing held back, so its threshold is first measured from the last block.
+  claim if succeeds and selectors.resolve(@root, selector).key is some(key) {
+    @followers.by_id.get(result) is some(added)
+      and added.steps == selectors.resolve(@root, selector).steps
+      and identical(added.key, key)
+      and identical(added.threshold, Threshold.of(threshold))
+      and added.held.is_empty()
+      and differ_only_in(result, @followers.by_id, (old self).followers.by_id)
+      and identical(@subscribers.list, (old self).subscribers.list)
   }
 
-  // Its threshold is first measured from the values of the last block.
-  claim if succeeds and threshold > 0.0 {
+  claim if succeeds {
+    (every other in (old self).subscribers.list { other.id < result })
+      and every other, _ in (old self).followers.by_id { other < result }
+  }
+
+  // So is any other's.
+  claim if succeeds and threshold > 0.0 and selectors.resolve(@root, selector).key is none {
     @subscribers.list.last() is some(added) and added.filter is some(own) and every number: Part {
       if number.node.kind is :scalar(scalar)
           and Part(@root, 0).selects(added.steps, number)
@@ -196,30 +238,34 @@ pub fn Watcher.subscribe(edit self, selector: Str, threshold: F64 = 0.0) -> Subs
   @subscribers.add(@root, steps, filter)
 }
 
+spec fn Watcher.is_running(self, subscription: Subscription) -> Bool {
+  @followers.by_id.has(subscription) or any subscriber in @subscribers.list {
+    subscriber.id == subscription and not subscriber.has_left
+  }
+}
+
 // Returns what `read` would for the subscription's selector, and counts that as a report to this
 // subscription alone. So its threshold is next measured from the numbers that are returned.
 pub fn Watcher.catch_up(edit self, subscription: Subscription) -> List<Reading>
     fails SubscriptionEnded {
   spec root = Part(old @root, 0)
-  claim succeeds == any subscriber in (old self).subscribers.list {
-    subscriber.id == subscription and not subscriber.has_left
-  }
-
+  spec is_by_key = (old self).followers.by_id.has(subscription)
+  claim succeeds == (old self).is_running(subscription)
   claim if fails { identical(self, old self) }
 
   // Its readings are those of `read`.
-  claim if succeeds {
+  claim if succeeds and not is_by_key {
     every reading in result { selectors.is_true_reading(reading, root, @accepted) }
   }
 
-  claim if succeeds {
+  claim if succeeds and not is_by_key {
     every own in @subscribers.list {
       own.id != subscription or selectors.are_readings_of(result, root.picked(@accepted, own.steps))
     }
   }
 
   // Every active number that it selected, at any depth, becomes its last reported value.
-  claim if succeeds {
+  claim if succeeds and not is_by_key {
     every own in @subscribers.list {
       if own.id == subscription and own.filter is some(filter) {
         every number: Part {
@@ -231,7 +277,15 @@ pub fn Watcher.catch_up(edit self, subscription: Subscription) -> List<Reading>
     }
   }
 
+  // By key it's the same, since a number that isn't held back was last reported as the block has
+  // it.
+  claim if succeeds and @followers.by_id.get(subscription) is some(own) {
+    @has_readings(result, own.steps, own.key) and own.held.is_empty()
+  }
+
   // Everyone keeps their place and their terms, and nobody else's last reported values move.
+  claim have_terms_of(@followers.by_id, (old self).followers.by_id)
+  claim differ_only_in(subscription, @followers.by_id, (old self).followers.by_id)
   claim @block == old @block and @subscribers.list.size == (old self).subscribers.list.size
   claim every i, was in (old self).subscribers.list {
     @subscribers.list.get(i) is some(now)
@@ -240,7 +294,7 @@ pub fn Watcher.catch_up(edit self, subscription: Subscription) -> List<Reading>
   }
 
   if @followers.by_id.get(subscription) is some(follower) {
-    readings = selectors.read_by_key(@root, 0, follower.steps, follower.key, @block)
+    readings = @read_by_key(follower.steps, follower.key)
     @followers.note_all(subscription)
     return readings
   }
@@ -262,13 +316,10 @@ pub fn Watcher.catch_up(edit self, subscription: Subscription) -> List<Reading>
 
 // Returns false if the subscription had already ended.
 pub fn Watcher.unsubscribe(edit self, subscription: Subscription) -> Bool {
-  claim result == any subscriber in (old self).subscribers.list {
-    subscriber.id == subscription and not subscriber.has_left
-  }
-
-  claim every subscriber in @subscribers.current() { subscriber.id != subscription }
+  claim result == (old self).is_running(subscription) and not @is_running(subscription)
 
   // Nobody else's subscription changes, and none is added.
+  claim differ_only_in(subscription, @followers.by_id, (old self).followers.by_id)
   claim @subscribers.list.size == (old self).subscribers.list.size
   claim every i, other in (old self).subscribers.list {
     other.id == subscription or identical(@subscribers.list.get(i), some(other))
@@ -291,22 +342,24 @@ pub fn Watcher.update(edit self, block: [u8]) -> List<Event> fails WrongSize | B
     @accepted == block and block.starts_with(@block[..@root.active_end_in(block)])
   }
 
-  // Each event is about a part that's active, and has that part's true values.
+  // Each event is about a part that's active, and has that part's true values. The claims about
+  // `subscribers` hold whoever follows a key.
   spec scene = Scene(old @root, old @accepted, block)
   spec subscribers = (old self).subscribers.current()
+  spec followers = (old self).followers.by_id
   claim if succeeds {
-    every event in result { scene.is_true_event(event, subscribers) }
+    every event in by_index(result, followers) { scene.is_true_event(event, subscribers) }
   }
 
   // Each subscriber hears of every change to what it watches, unless its threshold holds that back.
-  claim if succeeds { scene.pays_all(result, subscribers) }
+  claim if succeeds { scene.pays_all(by_index(result, followers), subscribers) }
 
   // So a new tag gives a replacement, whatever the bytes beneath it are.
   claim if succeeds {
     every subscriber in subscribers {
       every union: Part {
         if scene.watches(scene.root, subscriber.steps, union) and scene.has_new_tag(union) {
-          scene.is_told(result, subscriber, union, :whole(:replaced, :both))
+          scene.is_told(by_index(result, followers), subscriber, union, :whole(:replaced, :both))
         }
       }
     }
@@ -317,12 +370,16 @@ pub fn Watcher.update(edit self, block: [u8]) -> List<Event> fails WrongSize | B
 
   // A threshold's last reported values become those that the events gave, and no others move.
   claim if succeeds {
-    every event in result { scene.is_remembered(event, @subscribers.current()) }
+    every event in by_index(result, followers) {
+      scene.is_remembered(event, @subscribers.current())
+    }
   }
 
   claim if succeeds {
     every was in subscribers {
-      any now in @subscribers.current() { is_followed(scene.root, result, was, now) }
+      any now in @subscribers.current() {
+        is_followed(scene.root, by_index(result, followers), was, now)
+      }
     }
   }
 
@@ -330,6 +387,18 @@ pub fn Watcher.update(edit self, block: [u8]) -> List<Event> fails WrongSize | B
   claim every now in @subscribers.current() {
     any was in subscribers { was.id == now.id }
   }
+
+  // An event by key is about one element. Either a part of it differs from its own earlier self,
+  // wherever that was, or the part came or went. So moving gives none.
+  claim if succeeds {
+    every event in result {
+      not followers.has(event.subscription)
+        or key_news.is_true_event(Scene(@root, old @block, block), event, followers)
+    }
+  }
+
+  claim have_terms_of(@followers.by_id, followers)
+  claim if fails { identical(@followers.by_id, followers) }
 
   check_size(@root, block)
   @subscribers.refresh_indexes()
@@ -363,12 +432,23 @@ pub fn Watcher.update(edit self, block: [u8]) -> List<Event> fails WrongSize | B
     @followers.report(@root, @windows.marked(@block, block))
   }
 
+  prove if scene.root.is_same(@accepted, block) { by_key.is_empty() } by {
+    key_news.same_again(scene.root, @block, @accepted, block)
+    if by_key.first() is some(event) {
+      key_news.same_blocks_give_no_event(Scene(@root, @block, block), event, followers)
+    }
+  }
+
+  prove every event in events { not followers.has(event.subscription) } by {
+    scene.event_has_subscriber(event, subscribers)
+  }
+
   @windows.apply(edit @block, block)
   @accepted = proof_only(block)
   proof equal_bytes_are_same(Part(@root, 0), block, @block, @windows.end)
   proof same_is_mutual(Part(@root, 0), block, @block)
   proof same_counts_fit(Part(@root, 0), block, @block)
-  order.merge(@root, block, events, by_key)
+  order.merge(@root, block, events, by_key, proof_only(followers))
 }
 
 fn check_size(root: Node, block: [u8]) {

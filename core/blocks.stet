@@ -2,6 +2,7 @@
 
 import ./changes { line_size }
 import ./node { Node, Span }
+import ./parts { Part }
 import ./windows { WindowSize }
 
 pub data Blocks {
@@ -9,12 +10,36 @@ pub data Blocks {
   after: [u8],
   marks: List<u8>,  // 1 for each line that may have changed.
   window_size: WindowSize,
+} where before.size == after.size, after.size <= marks.size * line_size
+
+// Cuts an array's first few elements up for the cores as the block is, so each finds its own in its
+// cache.
+pub fn Blocks.stretches(self, array: Node, count: Size) -> List<Span> {
+  proved require array.kind is :array(_)
+  claim every stretch in result { stretch.end <= count }
+
+  length = @window_size.ceil_div(array.child(0).size)
+  List.filled_by(count.ceil_div(length), k => Span {
+    start: k * length,
+    end: min(k * length + length, count),
+  })
 }
 
 // The fields or elements that are still to be looked at, in a part that has these shifts.
 pub data Search { was: Size, now: Size, left: Span, takes_all: Bool }
 
+pub spec fn Search.is_of(self, node: Node, was: Int, now: Int) -> Bool {
+  @was == was and @now == now and (@takes_all or not node.has_bit_fields)
+}
+
+spec fn Blocks.have(self, node: Node, was: Int, now: Int) -> Bool {
+  Part(node, was).is_in(@after.size) and Part(node, now).is_in(@after.size)
+}
+
 pub inline fn Blocks.search(self, node: Node, was: Size, now: Size, children: Span) -> Search {
+  proved require @have(node, was, now)
+  claim result.is_of(node, was, now) and result.left == children
+
   // The changed bytes can't say which bit field changed, or which child a control has affected.
   takes_all = node.has_bit_fields or @have_new_controls(node, was, now)
   Search { was, now, left: children, takes_all }
@@ -22,6 +47,14 @@ pub inline fn Blocks.search(self, node: Node, was: Size, now: Size, children: Sp
 
 // Returns the next one that may differ.
 pub inline fn Blocks.next_child(self, node: Node, edit search: Search) -> Size? {
+  proved require @have(node, search.was, search.now), search.is_of(node, search.was, search.now)
+  proved require node.kind is :record | :array(_), search.left.end <= Part(node, 0).child_count()
+  claim search
+    == Search { ..old search, left: Span { start: search.left.start, end: old search.left.end } }
+  claim if result is some(index) {
+    old search.left.start <= index < search.left.start <= search.left.end
+  }
+
   var index = search.left.start
   if index >= search.left.end { return none }
   if not search.takes_all {
@@ -35,10 +68,21 @@ pub inline fn Blocks.next_child(self, node: Node, edit search: Search) -> Size? 
 }
 
 pub inline fn Blocks.have_new_controls(self, node: Node, was: Size, now: Size) -> Bool {
+  proved require @have(node, was, now)
+
+  prove every control in node.child_controls {
+    control.is_before(was, @after.size) and control.is_before(now, @after.size)
+  } by {
+    parts.control_is_placed(Part(node, was), @after.size, control)
+    parts.control_is_placed(Part(node, now), @after.size, control)
+  }
+
   node.child_controls.any(control => control.read(@before, was) != control.read(@after, now))
 }
 
 pub inline fn Blocks.have_new_bytes(self, node: Node, was: Size, now: Size) -> Bool {
+  proved require @have(node, was, now)
+
   (start, end) = (node.offset, node.offset + node.size)
   @before[start + was..end + was] != @after[start + now..end + now]
 }
@@ -46,8 +90,14 @@ pub inline fn Blocks.have_new_bytes(self, node: Node, was: Size, now: Size) -> B
 // Returns the first offset from `start` up to `end` whose byte differs, once it's shifted for each
 // block.
 fn Blocks.first_change(self, start: Size, end: Size, was: Size, now: Size) -> Size? {
+  proved require end + max(was, now) <= @after.size
+  claim if result is some(changed) { start <= changed < end }
+
   var offset = start
   while offset < end {
+    invariant offset >= start
+    decreases max(end - offset, 0)
+
     // Where nothing has moved, only the marked lines need a look.
     var stop = end
     if was == now and end - offset > line_size {

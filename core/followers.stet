@@ -3,8 +3,11 @@
 import ./blocks { Blocks }
 import ./event { Event, EventKind, Subscription }
 import ./key_index { KeyIndex, Shape }
+import ./key_news { is_true_event, tells }
 import ./key_walk { Difference, Rosters, Track }
+import ./news { Scene }
 import ./node { Node, NodeId, Span }
+import ./parts { Part }
 import ./path { with_key }
 import ./routes { Allowance }
 import ./scalar { Scalar }
@@ -22,6 +25,34 @@ pub type Follower {
   // The last reported value of each number whose changes the threshold has held back. Any other's
   // is the one in the last block. So nothing has to move with an element.
   pub readonly held: Map<Spot, u64> = Map(),
+}
+
+// Whether it's the same subscription, though its last reported values may differ.
+pub spec fn Follower.has_terms_of(self, was: Follower) -> Bool {
+  identical(self, Follower { ..was, held: @held })
+}
+
+// Whether they're the same subscriptions, and no others.
+pub spec fn have_terms_of(
+  all: Map<Subscription, Follower>,
+  earlier: Map<Subscription, Follower>,
+) -> Bool {
+  every id: Subscription {
+    if earlier.get(id) is some(was) {
+      all.get(id) is some(now) and now.has_terms_of(was)
+    } else {
+      not all.has(id)
+    }
+  }
+}
+
+// Whether every subscription but this one is just as it was.
+pub spec fn differ_only_in(
+  id: Subscription,
+  all: Map<Subscription, Follower>,
+  earlier: Map<Subscription, Follower>,
+) -> Bool {
+  every other: Subscription { other == id or identical(all.get(other), earlier.get(other)) }
 }
 
 // The index is dropped when anyone starts or ends, and built again when it's next needed.
@@ -62,6 +93,14 @@ pub fn Followers.note_all(edit self, id: Subscription) {
 // Returns their events, in no order except that those of an element that has gone come before any
 // others in its array. The new block has to have been accepted.
 pub fn Followers.report(edit self, root: Node, blocks: Blocks) -> List<Event> {
+  spec scene = Scene(root, blocks.before, blocks.after)
+  proved require scene.has(scene.root), scene.is_acceptable()
+  proved require every _, follower in @by_id { follower.key.suits(root, follower.steps) }
+  claim have_terms_of(@by_id, old @by_id)
+  claim every event in result {
+    (old @by_id).has(event.subscription) and is_true_event(scene, event, old @by_id)
+  }
+
   if @index is none {
     shapes = @by_id.map((_, one) => (one.key.bits, Shape(root, one.steps, one.key)))
     (@index, @rosters) = (KeyIndex(shapes, @allowance), Map())
@@ -73,11 +112,28 @@ pub fn Followers.report(edit self, root: Node, blocks: Blocks) -> List<Event> {
   var events = List<Event>()
   events.reserve_exact(differences.size)
   for difference in differences {
+    invariant have_terms_of(@by_id, old @by_id)
+    invariant every event in events {
+      (old @by_id).has(event.subscription) and is_true_event(scene, event, old @by_id)
+    }
+
     key = difference.track.key else panic("a follower's route passes through its key")
     position = index.follower(difference.listener, key)
+    if position >= @by_id.size { panic("the index is dropped when a follower ends") }
     id = @by_id.key_at(position)
-    heard = @by_id.value_at(position).hear(id, key, difference, blocks)
-    if take heard is some(event) { events.push(event) }
+    spec follower = @by_id[id]
+    heard = @by_id.value_at(position).hear(id, key, difference, blocks, proof_only(scene))
+    event = take heard else continue
+    proof key_news.event_is_true(
+      scene,
+      event,
+      old @by_id,
+      follower,
+      key,
+      difference.track.pair(difference.node),
+      difference.subject,
+    )
+    events.push(event)
   }
 
   events
@@ -90,7 +146,24 @@ fn Follower.hear(
   key: u64,
   difference: Difference,
   blocks: Blocks,
+  scene: ProofOnly<Scene>,
 ) -> Event? {
+  proved require difference.is_true(scene),
+    scene.before == blocks.before,
+    scene.after == blocks.after
+  claim @has_terms_of(old self)
+  claim if result is some(event) {
+    event.subscription == id
+      and tells(
+        scene,
+        event,
+        old self,
+        key,
+        difference.track.pair(difference.node),
+        difference.subject,
+      )
+  }
+
   Difference { node, track, subject, .. } = difference
   (kind, old_value, new_value) = match subject {
     :number(old_bits, new_bits) => {
@@ -137,6 +210,10 @@ inline fn Follower.pass(
 // Drops the last reported values in a part that has gone or been replaced, so that they start
 // afresh.
 fn forget(edit held: Map<Spot, u64>, key: u64, node: Node, track: Track, before: [u8]) {
+  spec part = Part(node, track.was)
+  proved require track.is_in(node, before.size), part.counts_fit(before)
+  decreases part.height()
+
   if held.is_empty() { return }
   if node.kind is :scalar(_) {
     held.swap_remove(Spot { key, node: node.id, home: track.home })
@@ -144,6 +221,8 @@ fn forget(edit held: Map<Spot, u64>, key: u64, node: Node, track: Track, before:
 
   active = node.active(before, track.was)
   for index in active.start..active.end {
+    proof parts.child_is_in(part, before.size, index)
+    proof parts.child_is_in(Part(node, track.now), before.size, index)
     forget(edit held, key, node.child(index), track.child(node, index), before)
   }
 }

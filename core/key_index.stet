@@ -6,6 +6,7 @@
 // of elements makes just one small route, which stays in the cache.
 
 import ./node { Node, Span }
+import ./parts { are_steps_of }
 import ./route { Selection, past_every_child }
 import ./routes { Allowance, Routes }
 import ./selector { Key }
@@ -16,8 +17,10 @@ pub const by_position = 0
 // The slot of the keys that nobody has named.
 const other_keys = 0
 
+pub type Slot = Size where it < past_every_child
+
 // Where a named key's followers start in the list of members.
-data Named { slot: Size, first: Size }
+data Named { slot: Slot, first: Size }
 
 // A route's listener is a position among those who follow every key, or else that many more than a
 // position among those who named the key.
@@ -27,14 +30,19 @@ pub type KeyIndex {
   members: List<Size>,  // The followers of every key, and then those of each named one.
   every_key_count: Size,
 }
+  claim @every_key_count <= @members.size and every _, one in @named { one.first <= @members.size }
 
 // A follower's steps, in the form that the routes have, on either side of its slot.
 pub data Shape { outer: List<Span>, inner: List<Span> }
 
 pub fn Shape.new(root: Node, steps: [Span], key: Key) -> Shape {
+  proved require are_steps_of(root, steps)
+
   var outer = List<Span>()
   var node: read Node = root
-  for step in steps {
+  for done, step in steps {
+    invariant are_steps_of(node, steps[done..])
+
     if node.kind is :array(_) { outer.push(just(by_position)) }
     outer.push(step)
     node = node.child(step.start)
@@ -44,7 +52,7 @@ pub fn Shape.new(root: Node, steps: [Span], key: Key) -> Shape {
   Shape { outer, inner: key.steps }
 }
 
-fn just(index: Size) -> Span { Span { start: index, end: index + 1 } }
+fn just(index: Slot) -> Span { Span { start: index, end: index + 1 } }
 
 fn Shape.selection(self, listener: Size, slots: Span) -> Selection {
   Selection { listener, steps: @outer + [slots] + @inner }
@@ -54,6 +62,8 @@ fn Shape.selection(self, listener: Size, slots: Span) -> Selection {
 pub fn KeyIndex.new(followers: [(u64?, Shape)], allowance: Allowance) -> KeyIndex {
   var selections = List<Selection>(), members = List<Size>(), groups = Map<u64, List<Size>>()
   for position, (key, shape) in followers {
+    invariant every _, group in groups { group.all(member => member < position) }
+
     if key is some(bits) {
       groups.get_or_insert(bits, []).push(position)
     } else {
@@ -63,7 +73,7 @@ pub fn KeyIndex.new(followers: [(u64?, Shape)], allowance: Allowance) -> KeyInde
   }
 
   every_key_count = members.size
-  var named = Map<u64, Named>(), slots = Map<List<Shape>, Size>()
+  var named = Map<u64, Named>(), slots = Map<List<Shape>, Slot>()
   for key, group in groups {
     shapes = group.map(position => followers[position].1)
     unused = other_keys + 1 + slots.size
@@ -82,7 +92,7 @@ pub fn KeyIndex.new(followers: [(u64?, Shape)], allowance: Allowance) -> KeyInde
   KeyIndex { routes: Routes(selections, allowance), named, members, every_key_count }
 }
 
-pub inline fn KeyIndex.slot_of(self, key: u64) -> Size { @named.get(key)?.slot else other_keys }
+pub inline fn KeyIndex.slot_of(self, key: u64) -> Slot { @named.get(key)?.slot else other_keys }
 
 // Returns the follower that a route's listener stands for, in an element with this key.
 pub inline fn KeyIndex.follower(self, listener: Size, key: u64) -> Size {

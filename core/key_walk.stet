@@ -1,11 +1,17 @@
 // Compares each element that's followed by key with its own earlier self. It runs once the block
 // has been accepted, and shares no state with the walk in walk.stet.
 
+part proofs/key_walk
+
 import parallel
 import ./blocks { Blocks }
 import ./key_index { KeyIndex, by_position }
-import ./keys { KeyField, Matching, Roster }
+import ./key_news { Pair, is_kept, is_news, is_switched }
+import ./key_parts { Keyed, is_key_of }
+import ./keys { KeyField, Matching, Roster, is_first }
+import ./news { Presence, Scene }
 import ./node { Node, NodeId, Span }
+import ./parts { Part }
 import ./route { past_every_child }
 import ./routes { Trail }
 import ./walk { Transition, addition, change, removal, replacement, switch_in, switch_out }
@@ -20,6 +26,9 @@ pub data Track {
 }
 
 pub inline fn Track.child(self, node: Node, index: Size) -> Track {
+  proved require any size: Int { @is_in(node, size) }, index < Part(node, 0).child_count()
+  claim @has_child(node, index, result)
+
   Track {
     key: @key,
     was: node.child_shift(@was, index),
@@ -30,6 +39,13 @@ pub inline fn Track.child(self, node: Node, index: Size) -> Track {
 
 // The track of an element of the array that has this one, given its position in each block.
 inline fn Track.element(self, array: Node, key: u64, was: Size, now: Size) -> Track {
+  spec part = Part(array, @now)
+  proved require array.kind is :array(_),
+    @was == @now,
+    part.end() <= Size.max_items(),
+    max(was, now) < part.child_count()
+  claim @has_element(part, key, was, now, result)
+
   Track { key, was: array.child_shift(@was, was), now: array.child_shift(@now, now), home: @home }
 }
 
@@ -40,8 +56,12 @@ pub data Difference { listener: Size, node: read Node, track: Track, subject: Su
 // repeated keys. A walk keeps them up to date for the arrays that its routes lead to.
 pub type Rosters = Map<(NodeId, Size), Roster>
 
-type KeyWalk { blocks: read Blocks, index: read KeyIndex }
-type Found { differences: List<Difference> = [], rosters: Rosters = Map() }
+type KeyWalk { blocks: read Blocks, index: read KeyIndex, scene: ProofOnly<Scene> }
+  claim @scene.before == @blocks.before and @scene.after == @blocks.after
+
+type Found { differences: List<Difference> = [], rosters: Rosters = Map(), scene: ProofOnly<Scene> }
+  // Nothing is found that didn't happen.
+  claim are_true(@differences, @scene)
 
 // In each array, the elements that have gone come first.
 pub fn find(
@@ -51,10 +71,19 @@ pub fn find(
   edit rosters: Rosters,
 ) -> List<Difference> {
   from root
+  spec scene = Scene(root, blocks.before, blocks.after)
+  proved require scene.has(scene.root), scene.is_acceptable()
+  claim are_true(result, scene)
 
-  var found = Found { rosters: replace(edit rosters, Map()) }
+  var found = Found { rosters: replace(edit rosters, Map()), scene: proof_only(scene) }
   track = Track { key: none, was: 0, now: 0, home: 0 }
-  KeyWalk { blocks, index }.visit(root, track, index.routes.start(), edit found)
+  proof key_news.start(scene)
+  KeyWalk { blocks, index, scene: proof_only(scene) }.visit(
+    root,
+    track,
+    index.routes.start(),
+    edit found,
+  )
   rosters = take found.rosters
   take found.differences
 }
@@ -62,6 +91,7 @@ pub fn find(
 // Visits a part that's active in both blocks.
 fn KeyWalk.visit(self, node: Node, track: Track, trail: Trail, edit found: Found) {
   from node
+  proved require @can_visit(node, track), identical(found.scene, @scene)
 
   if not trail.is_watched() { return }
   (before, after) = (@blocks.before, @blocks.after)
@@ -90,6 +120,7 @@ fn KeyWalk.visit(self, node: Node, track: Track, trail: Trail, edit found: Found
     :union(_) => if node.tag(before, track.was) == node.tag(after, track.now) {
       active = node.active(after, track.now)
       if active.start < active.end {
+        proof @enter(node, track, active.start, track)
         @visit(node.child(active.start), track, trail.child(active.start), edit found)
       }
     } else {
@@ -103,6 +134,7 @@ fn KeyWalk.visit(self, node: Node, track: Track, trail: Trail, edit found: Found
 // Compares the elements that have the same position.
 fn KeyWalk.visit_array(self, node: Node, track: Track, trail: Trail, edit found: Found) {
   from node
+  proved require @can_visit(node, track), node.kind is :array(_), identical(found.scene, @scene)
 
   if not trail.is_watched() { return }
   old_count = node.active(@blocks.before, track.was).end
@@ -111,7 +143,9 @@ fn KeyWalk.visit_array(self, node: Node, track: Track, trail: Trail, edit found:
 
   transition = if new_count > old_count { addition } else { removal }
   for index in min(old_count, new_count)..max(old_count, new_count) {
-    @switch(node.child(index), track.child(node, index), trail.child(index), transition, edit found)
+    inner = track.child(node, index)
+    proof @enter_switched(node, track, index, inner, transition)
+    @switch(node.child(index), inner, trail.child(index), transition, edit found)
   }
 }
 
@@ -124,10 +158,19 @@ fn KeyWalk.visit_children(
   edit found: Found,
 ) {
   from node
+  proved require @can_visit(node, track),
+    node.kind is :record | :array(_),
+    identical(found.scene, @scene)
+  proved require every index in 0..count { track.pair(node).keeps_child(@scene, index) }
 
   var search = @blocks.search(node, track.was, track.now, Span { start: 0, end: count })
-  while @blocks.next_child(node, edit search) is some(index) {
-    @visit(node.child(index), track.child(node, index), trail.child(index), edit found)
+  for _ in 0..count {
+    invariant search.is_of(node, track.was, track.now) and search.left.end == count
+
+    index = @blocks.next_child(node, edit search) else break
+    inner = track.child(node, index)
+    proof @enter(node, track, index, inner)
+    @visit(node.child(index), inner, trail.child(index), edit found)
   }
 }
 
@@ -141,54 +184,61 @@ fn KeyWalk.visit_keys(
   edit found: Found,
 ) {
   from array
+  proved require @can_visit_keys(array, track, field), identical(found.scene, @scene)
 
-  (before, after, shift) = (@blocks.before, @blocks.after, track.now)
-  var roster =
-    found.rosters.swap_remove((field.id, shift)) else Roster(field.read_all(array, before, shift))
-  count = array.active(after, shift).end
-  length = @blocks.window_size.ceil_div(array.child(0).size)
-  if count == array.active(before, shift).end {
-    parts = in_stretches(
-      count,
-      length,
+  place = (field.id, track.now)
+  roster =
+    found.rosters.swap_remove(place) else Roster(field.read_all(array, @blocks.before, track.was))
+  count = array.active(@blocks.after, track.now).end
+  if count == array.active(@blocks.before, track.was).end {
+    results = parallel.map(
+      @blocks.stretches(array, count),
       stretch => @compare_in_place(array, track, field, trail, roster, stretch),
     )
-    if parts.all(part => part is not none) {
-      for part in take parts { found.differences.append(part else never) }
-      found.rosters[(field.id, shift)] = roster
+    if results.all(one => one is not none) {
+      for one in take results { found.add_all(one else never) }
+      found.rosters[place] = roster
       return
     }
   }
 
-  old_keys = field.read_all(array, before, shift)
-  if roster.keys != old_keys { roster = Roster(old_keys) }
-  matching = roster.match_with(field.read_all(array, after, shift))
-  for index, key in roster.keys {
-    if roster.counts[index] and not matching.stays[index] {
-      @switch(
-        array.child(0),
-        track.element(array, key, index, index),
-        @trail_for(key, trail),
-        removal,
-        edit found,
-      )
+  later = @match_keys(array, track, field, trail, roster, edit found)
+  found.rosters[place] = later
+}
+
+// Compares them when any may have come, gone or moved, and returns the new block's roster.
+fn KeyWalk.match_keys(
+  self,
+  array: Node,
+  track: Track,
+  field: KeyField,
+  trail: Trail,
+  take roster: Roster,
+  edit found: Found,
+) -> Roster {
+  from array
+  spec keyed = Keyed(Part(array, track.now), field)
+  proved require @can_visit_keys(array, track, field), identical(found.scene, @scene)
+
+  // What's reported here then depends on the blocks alone, and not on how the rosters were kept.
+  old_keys = field.read_all(array, @blocks.before, track.was)
+  earlier = if roster.keys == old_keys { roster } else { Roster(old_keys) }
+  matching = earlier.match_with(field.read_all(array, @blocks.after, track.now))
+  for index, key in earlier.keys {
+    if earlier.counts[index] and not matching.stays[index] {
+      inner = track.element(array, key, index, index)
+      proof has_gone(keyed, @scene, matching, index)
+      proof @enter_switched_element(keyed, track, key, index, inner, removal)
+      @switch(array.child(0), inner, @trail_for(key, trail), removal, edit found)
     }
   }
 
-  parts =
-    in_stretches(count, length, stretch => @compare_moved(array, track, trail, matching, stretch))
-  for part in take parts { found.differences.append(part) }
-  found.rosters[(field.id, shift)] = take matching.roster
-}
-
-// A large array is shared among the cores as the block is, so each finds its stretches in its
-// cache.
-fn in_stretches<T>(count: Size, length: Size, visit: pure fn(Span) -> T) -> List<T> {
-  if count <= length { return [visit(Span { start: 0, end: count })] }
-  parallel.filled_by(count.ceil_div(length), k => visit(Span {
-    start: k * length,
-    end: min(k * length + length, count),
-  }))
+  results = parallel.map(
+    @blocks.stretches(array, matching.roster.keys.size),
+    stretch => @compare_moved(array, track, field, trail, matching, stretch),
+  )
+  for one in take results { found.add_all(one) }
+  take matching.roster
 }
 
 // Returns none unless each of these positions has the same key in both blocks.
@@ -202,19 +252,22 @@ fn KeyWalk.compare_in_place(
   stretch: Span,
 ) -> List<Difference>? {
   from array
+  spec keyed = Keyed(Part(array, track.now), field)
+  proved require @can_visit_keys(array, track, field),
+    stretch.end <= keyed.array.control_in(@scene.before) == keyed.array.control_in(@scene.after)
+  claim if result is some(differences) { are_true(differences, @scene) }
 
-  var found = Found {}, search = @blocks.search(array, track.was, track.now, stretch)
-  while @blocks.next_child(array, edit search) is some(index) {
-    shift = array.child_shift(track.now, index)
-    key = field.read(@blocks.after, shift)
-    if key != field.read(@blocks.before, shift) { return none }
-    if not roster.counts[index] { continue }
-    @visit(
-      array.child(0),
-      track.element(array, key, index, index),
-      @trail_for(key, trail),
-      edit found,
-    )
+  var found = Found { scene: @scene }, search = @blocks.search(array, track.was, track.now, stretch)
+  for _ in stretch.start..stretch.end {
+    invariant search.is_of(array, track.was, track.now) and search.left.end == stretch.end
+
+    index = @blocks.next_child(array, edit search) else break
+    key = field.read(array, @blocks.after, track.now, index)
+    if key != field.read(array, @blocks.before, track.was, index) { return none }
+    if not (roster.counts.get(index) else panic("a roster is kept up to date")) { continue }
+    inner = track.element(array, key, index, index)
+    proof @enter_element(keyed, track, key, index, index, inner)
+    @visit(array.child(0), inner, @trail_for(key, trail), edit found)
   }
 
   take found.differences
@@ -225,22 +278,34 @@ fn KeyWalk.compare_moved(
   self,
   array: Node,
   track: Track,
+  field: KeyField,
   trail: Trail,
   matching: Matching,
   stretch: Span,
 ) -> List<Difference> {
   from array
+  spec keyed = Keyed(Part(array, track.now), field)
+  proved require @can_visit_keys(array, track, field), stretch.end <= matching.roster.keys.size
+  proved require is_matching_of(matching, keyed, @scene)
+  claim are_true(result, @scene)
 
-  var found = Found {}
+  var found = Found { scene: @scene }
   element = array.child(0)
   has_new_controls = @blocks.have_new_controls(array, track.was, track.now)
   for index in stretch.start..stretch.end {
     if not matching.roster.counts[index] { continue }
-    (key, source) = (matching.roster.keys[index], matching.sources[index])
-    inner = track.element(array, key, source else index, index)
-    if source is none {
+    (key, source) = (field.read(array, @blocks.after, track.now, index), matching.sources[index])
+    proof has_source(keyed, @scene, matching, index)
+    earlier = source else {
+      inner = track.element(array, key, index, index)
+      proof @enter_switched_element(keyed, track, key, index, inner, addition)
       @switch(element, inner, @trail_for(key, trail), addition, edit found)
-    } else if has_new_controls or @blocks.have_new_bytes(element, inner.was, inner.now) {
+      continue
+    }
+
+    inner = track.element(array, key, earlier, index)
+    proof @enter_element(keyed, track, key, earlier, index, inner)
+    if has_new_controls or @blocks.have_new_bytes(element, inner.was, inner.now) {
       @visit(element, inner, @trail_for(key, trail), edit found)
     }
   }
@@ -256,6 +321,9 @@ fn KeyWalk.trail_for(self, key: u64, trail: Trail) -> Trail {
 
 // Returns the fields by which someone follows the array's elements.
 fn key_fields(array: Node, trail: Trail) -> List<KeyField> {
+  proved require array.kind is :array(_)
+  claim every field in result { is_key_of(field, array) }
+
   watched_children(trail, Span { start: by_position + 1, end: past_every_child }).map(step => {
     id = NodeId.of(step) else panic("a route has a key field's id here")
     KeyField.of(array.child(0), id) else panic("a route's key field is in its array")
@@ -263,6 +331,8 @@ fn key_fields(array: Node, trail: Trail) -> List<KeyField> {
 }
 
 fn watched_children(trail: Trail, children: Span) -> List<Size> {
+  claim children.has_all(result)
+
   var found = List<Size>()
   trail.find_children(children, edit found)
   found.sort()
@@ -280,6 +350,7 @@ fn KeyWalk.switch(
   edit found: Found,
 ) {
   from node
+  proved require @can_switch(node, track, transition), identical(found.scene, @scene)
 
   if not trail.is_watched() { return }
   found.add(trail.listeners(), node, track, :whole(transition))
@@ -296,6 +367,7 @@ fn KeyWalk.switch_inside(
   edit found: Found,
 ) {
   from node
+  proved require @can_switch_inside(node, track, transition), identical(found.scene, @scene)
 
   (block, shift) = if transition.presence is :after {
     (@blocks.after, track.now)
@@ -310,13 +382,16 @@ fn KeyWalk.switch_inside(
       (roster, by_key) = (Roster(field.read_all(node, block, shift)), trail.child(field.id))
       for index, key in roster.keys {
         if not roster.counts[index] { continue }
-        @switch(
-          node.child(0),
-          track.element(node, key, index, index),
-          @trail_for(key, by_key),
+        element = track.element(node, key, index, index)
+        proof @enter_switched_element(
+          Keyed(Part(node, shift), field),
+          track,
+          key,
+          index,
+          element,
           transition,
-          edit found,
         )
+        @switch(node.child(0), element, @trail_for(key, by_key), transition, edit found)
       }
     }
 
@@ -325,6 +400,7 @@ fn KeyWalk.switch_inside(
 
   for index in watched_children(inner, node.active(block, shift)) {
     (child, child_track) = (node.child(index), track.child(node, index))
+    proof @enter_switched(node, track, index, child_track, transition)
     found.add(inner.listeners_at(index), child, child_track, :whole(transition))
     @switch_inside(child, child_track, inner.child(index), transition, edit found)
   }
@@ -332,8 +408,16 @@ fn KeyWalk.switch_inside(
 
 fn Found.add(edit self, listeners: [Size], node: Node, track: Track, subject: Subject) {
   from node
+  proved require Difference { listener: 0, node, track, subject }.is_true(@scene)
 
   for listener in listeners {
     @differences.push(Difference { listener, node, track, subject })
   }
+}
+
+fn Found.add_all(edit self, take differences: List<Difference>) {
+  from differences
+  proved require are_true(differences, @scene)
+
+  @differences.append(differences)
 }

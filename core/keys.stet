@@ -1,6 +1,8 @@
 // The keys of an array's elements, which say which element is which wherever it lies.
 
+import ./key_parts { Keyed, is_key_of, lies_in }
 import ./node { Node, NodeId }
+import ./parts { Part }
 import ./scalar { Scalar }
 
 // An integer field of an array's element. The offset is that of its first instance.
@@ -8,6 +10,8 @@ pub data KeyField { id: NodeId, offset: Size, scalar: Scalar }
 
 // Returns none unless the id is that of an integer in the node, with only records around it.
 pub fn KeyField.of(node: Node, id: NodeId) -> KeyField? {
+  claim if result is some(field) { lies_in(field, node) }
+
   if node.id == id and node.kind is :scalar(scalar) and scalar.encoding is :unsigned | :signed {
     return KeyField { id, offset: node.offset, scalar }
   }
@@ -16,21 +20,40 @@ pub fn KeyField.of(node: Node, id: NodeId) -> KeyField? {
   KeyField.of(try node.children.get(node.children.partition_point(child => child.id <= id) - 1), id)
 }
 
-// Returns the key of the element that has this shift. Keys are kept as their field's bits.
-pub inline fn KeyField.read(self, block: [u8], shift: Size) -> u64 {
-  @scalar.load(block, @offset + shift)
+// Returns the key of one element of the array that has this shift. Keys are kept as their field's
+// bits.
+pub inline fn KeyField.read(self, array: Node, block: [u8], shift: Size, index: Size) -> u64 {
+  spec keyed = Keyed(Part(array, shift), self)
+  proved require is_key_of(self, array),
+    keyed.array.end() <= block.size,
+    index < keyed.array.child_count()
+  claim result == keyed.key_at(block, index)
+
+  proof key_parts.key_is_inside(self, array.children[0])
+  @scalar.load(block, @offset + array.child_shift(shift, index))
 }
 
 // Returns the key of each active element.
 pub fn KeyField.read_all(self, array: Node, block: [u8], shift: Size) -> List<u64> {
-  stride = array.child(0).size
-  List.filled_by(array.active(block, shift).end, index => @read(block, shift + index * stride))
+  spec keyed = Keyed(Part(array, shift), self)
+  proved require keyed.is_in(block)
+  claim keyed.has_keys(block, result)
+
+  List.filled_by(array.active(block, shift).end, index => @read(array, block, shift, index))
 }
 
 // Returns the position of the first active element that has the key.
 pub fn KeyField.find(self, key: u64, array: Node, block: [u8], shift: Size) -> Size? {
+  spec keyed = Keyed(Part(array, shift), self)
+  proved require keyed.is_in(block)
+  claim every index: Int {
+    (result == index) == (keyed.counts(block, index) and keyed.key_at(block, index) == key)
+  }
+
   for index in 0..array.active(block, shift).end {
-    if @read(block, array.child_shift(shift, index)) == key { return index }
+    invariant every earlier in 0..index { keyed.key_at(block, earlier) != key }
+
+    if @read(array, block, shift, index) == key { return index }
   }
 
   none
@@ -42,22 +65,68 @@ pub type Roster {
   // Whether each element counts. If several have one key, only the first does.
   pub readonly counts: List<Bool> = [],
 }
+  claim @counts.size == @keys.size
+    and every index in 0..@keys.size { @counts[index] == is_first(@keys, index) }
 
-pub fn Roster.new(take keys: List<u64>) -> Roster { Roster {}.match_with(keys).roster }
+pub spec fn is_first(keys: [u64], index: Int) -> Bool {
+  0 <= index < keys.size and every earlier in 0..index { keys[earlier] != keys[index] }
+}
+
+// Whether it's the first position that has the key, or none if there isn't one.
+spec fn is_first_with(position: Size?, keys: [u64], key: u64) -> Bool {
+  if position is some(index) {
+    is_first(keys, index) and keys[index] == key
+  } else {
+    not keys.has(key)
+  }
+}
+
+pub fn Roster.new(take keys: List<u64>) -> Roster {
+  claim result.keys == old keys
+
+  Roster {}.match_with(keys).roster
+}
 
 // Which elements of a later block are which of an earlier one.
 pub data Matching {
-  roster: Roster,        // The later one.
-  sources: List<Size?>,  // For each later element, the first earlier one that has its key.
-  stays: List<Bool>,     // For each earlier element, whether it's the source of any.
+  roster: Roster,                 // The later one.
+  sources: List<Size?>,           // For each later element, the first earlier one that has its key.
+  stays: List<Bool>,              // For each earlier element, whether it's the source of any.
+  earlier: ProofOnly<List<u64>>,  // Their keys.
+}
+
+pub spec fn Matching.is_right(self) -> Bool {
+  are_sources(@sources, @roster.keys, @earlier) and say_who_stays(@stays, @roster.keys, @earlier)
+}
+
+spec fn are_sources(sources: [Size?], keys: [u64], earlier: [u64]) -> Bool {
+  sources.size == keys.size
+    and every index, key in keys { is_first_with(sources[index], earlier, key) }
+}
+
+spec fn say_who_stays(stays: [Bool], keys: [u64], earlier: [u64]) -> Bool {
+  stays.size == earlier.size
+    and every index, key in earlier { stays[index] == (is_first(earlier, index) and keys.has(key)) }
 }
 
 // Most elements still come after the same one, so they're found without a search.
 pub fn Roster.match_with(self, take keys: List<u64>) -> Matching {
+  claim result.roster.keys == old keys and result.earlier == @keys and result.is_right()
+
   var counts = List.filled(keys.size, false), sources = List<Size?>.filled(keys.size, none)
   var stays = List.filled(@keys.size, false), new_keys = Set<u64>()
   var finder = Finder { keys: @keys }, next: Size = 0
   for index, key in keys {
+    invariant finder.keys == @keys and counts.size == keys.size and sources.size == keys.size
+    invariant every i in 0..index {
+      counts[i] == is_first(keys, i) and is_first_with(sources[i], @keys, keys[i])
+    }
+
+    invariant say_who_stays(stays, keys[..index], @keys)
+    invariant every one: u64 {
+      new_keys.has(one) == (keys[..index].has(one) and not @keys.has(one))
+    }
+
     source = if @keys.get(next) == key and @counts[next] { next } else { finder.find(key) }
     sources[index] = source
     if source is some(earlier) {
@@ -70,25 +139,38 @@ pub fn Roster.match_with(self, take keys: List<u64>) -> Matching {
     }
   }
 
-  Matching { roster: Roster { keys, counts }, sources, stays }
+  Matching { roster: Roster { keys, counts }, sources, stays, earlier: proof_only(@keys) }
 }
 
 // This many searches of a list cost less than putting it in a Map.
 const max_searches = 16
 
 type Finder { keys: [u64], searches: Size = 0, firsts: Map<u64, Size> = Map() }
+  claim @firsts.is_empty() or every key: u64 { is_first_with(@firsts.get(key), @keys, key) }
 
 // Returns the first position that has the key.
 fn Finder.find(edit self, key: u64) -> Size? {
+  claim @keys == old @keys and is_first_with(result, @keys, key)
+
   if @searches < max_searches {
     @searches += 1
     return @keys.find(key)
   }
 
-  if @firsts.is_empty() {
-    @firsts.reserve(@keys.size)
-    for index, one in @keys { _ = @firsts.get_or_insert(one, index) }
+  if @firsts.is_empty() { @firsts = first_positions(@keys) }
+  @firsts.get(key)
+}
+
+fn first_positions(keys: [u64]) -> Map<u64, Size> {
+  claim every key: u64 { is_first_with(result.get(key), keys, key) }
+
+  var firsts = Map<u64, Size>()
+  firsts.reserve(keys.size)
+  for index, key in keys {
+    invariant every one: u64 { is_first_with(firsts.get(one), keys[..index], one) }
+
+    _ = firsts.get_or_insert(key, index)
   }
 
-  @firsts.get(key)
+  firsts
 }

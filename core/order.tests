@@ -11,7 +11,7 @@ fn check_merge(layout: Layout, block: [u8], events: [Event], edit rng: random.Rn
   }
 
   rng.shuffle(edit others)
-  expect merge(nodes.compile(layout), block, in_order, others)
+  expect merge(nodes.compile(layout), block, in_order, others, proof_only(Map()))
       .map(event => "{event.subscription} {event}")
     == events.map(event => "{event.subscription} {event}")
 }

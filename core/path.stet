@@ -43,6 +43,15 @@ pub fn with_key(path: FieldPath, take key: PathKey) -> FieldPath {
   FieldPath { template: Frozen.of(Template { ..path.template.value, key }), shift: path.shift }
 }
 
+pub spec fn is_keyed_instance(
+  path: FieldPath,
+  template: Frozen<Template>,
+  shift: Int,
+  key: i128,
+) -> Bool {
+  identical(path.template.steps, template.steps) and path.shift == shift and path.key() == key
+}
+
 // Returns the element's key, if the selector had one. For "jobs[id=42].level" it's 42.
 pub fn FieldPath.key(self) -> i128? { @template.key?.number }
 

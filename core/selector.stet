@@ -2,6 +2,7 @@
 // one key, such as "jobs[id=42].level".
 
 import scan
+import ./key_parts { Keyed, is_key_of, none_taken, picked_before }
 import ./keys { KeyField, Roster }
 import ./node { Node, Span, separators }
 import ./parts { Part, are_steps_of }
@@ -35,6 +36,11 @@ pub data Key {
   steps: List<Span>,  // From the element down.
 }
 
+// Whether the steps lead from the node to an array that has the key's field.
+pub spec fn Key.suits(self, node: Node, steps: [Span]) -> Bool {
+  are_steps_of(node, steps) and is_key_of(@field, parts.node_after(node, steps))
+}
+
 pub fn Key.in_path(self, depth: Size, bits: u64) -> PathKey {
   PathKey { depth, name: @name, number: @field.scalar.integer(bits) }
 }
@@ -53,14 +59,20 @@ pub spec fn are_readings_of(readings: [Reading], picked: [Part]) -> Bool {
   readings.size == picked.size and every i, part in picked { part.has_path(readings[i].path) }
 }
 
+spec fn have_values_of(readings: [Reading], picked: [Part], block: [u8]) -> Bool {
+  readings.size == picked.size and every i, part in picked { part.holds(block, readings[i].value) }
+}
+
 pub fn resolve(root: Node, selector: Str) -> Selector fails SelectorError {
   claim if succeeds { are_steps_of(root, result.steps) }
+  claim if succeeds and result.key is some(key) { key.suits(root, result.steps) }
 
   parse(root, selector) catch problem { fail SelectorError { selector, problem } }
 }
 
 fn parse(root: Node, selector: Str) -> Selector fails SelectorProblem {
   claim if succeeds { are_steps_of(root, result.steps) }
+  claim if succeeds and result.key is some(key) { key.suits(root, result.steps) }
 
   var input = scan.new(selector)
   (steps, array) = parse_steps(edit input, root)
@@ -79,7 +91,9 @@ fn parse(root: Node, selector: Str) -> Selector fails SelectorProblem {
 fn parse_steps(edit input: scan.Scanner, root: Node) -> (List<Span>, read Node)
     fails SelectorProblem {
   from root
-  claim if succeeds { are_steps_of(root, result.0) }
+  claim if succeeds {
+    are_steps_of(root, result.0) and identical(result.1, parts.node_after(root, result.0))
+  }
 
   var steps = List<Span>()
   var parent: read Node = root
@@ -152,6 +166,8 @@ fn eat_key(edit input: scan.Scanner) -> Text? {
 }
 
 fn parse_key_field(name: Str, element: Node) -> KeyField fails SelectorProblem {
+  claim if succeeds { key_parts.lies_in(result, element) }
+
   var field: read Node = element
   for word in name.split('.') {
     if word.is_empty() { fail :malformed }
@@ -174,38 +190,73 @@ fn parse_key_number(text: Str, field: KeyField) -> u64 fails SelectorProblem {
 
 // Returns a reading for each active part that the steps and then the key pick, in order.
 pub fn read_by_key(node: Node, shift: Size, steps: [Span], key: Key, block: [u8]) -> List<Reading> {
+  spec part = Part(node, shift)
+  proved require part.is_in(block.size), part.counts_fit(block), key.suits(node, steps)
+  claim key_parts.are_readings_of(result, key_parts.picked(part, block, steps, key), block)
+
   [step, ..] = steps else return read_elements(node, shift, key, block)
   picked = step.intersection(node.active(block, shift))
   var readings = List<Reading>()
+  proof none_taken(part, block, steps, key, 0, picked.start)
   for index in picked.start..picked.end {
+    invariant key_parts.are_readings_of(
+      readings,
+      picked_before(part, block, steps, key, index),
+      block,
+    )
+
+    proof parts.child_is_in(part, block.size, index)
     child_shift = node.child_shift(shift, index)
     readings.append(read_by_key(node.child(index), child_shift, steps[1..], key, block))
   }
 
+  proof none_taken(
+    part,
+    block,
+    steps,
+    key,
+    if picked.start < picked.end { picked.end } else { 0 },
+    part.child_count(),
+  )
   readings
 }
 
 fn read_elements(array: Node, shift: Size, key: Key, block: [u8]) -> List<Reading> {
+  spec part = Part(array, shift)
+  proved require Keyed(part, key.field).is_in(block)
+  claim key_parts.are_readings_of(result, key_parts.picked(part, block, [], key), block)
+
   if key.bits is some(bits) {
-    index = key.field.find(bits, array, block, shift) else return []
+    found = key.field.find(bits, array, block, shift)
+    proof none_taken(part, block, [], key, 0, found else part.child_count())
+    index = found else return []
+    proof none_taken(part, block, [], key, index + 1, part.child_count())
     return read_element(array, shift, index, key, block)
   }
 
   roster = Roster(key.field.read_all(array, block, shift))
   var readings = List<Reading>()
   for index in 0..roster.keys.size {
+    invariant key_parts.are_readings_of(readings, picked_before(part, block, [], key, index), block)
+
+    prove roster.counts[index] == key_parts.takes(part, block, [], key, index)
     if roster.counts[index] {
       readings.append(read_element(array, shift, index, key, block))
     }
   }
 
+  proof none_taken(part, block, [], key, roster.keys.size, part.child_count())
   readings
 }
 
 fn read_element(array: Node, shift: Size, index: Size, key: Key, block: [u8]) -> List<Reading> {
-  element_shift = array.child_shift(shift, index)
-  own = key.in_path(array.depth, key.field.read(block, element_shift))
-  var readings = read(array.child(index), element_shift, key.steps, block)
+  spec part = Part(array, shift)
+  proved require Keyed(part, key.field).is_in(block), part.uses_child(block, index)
+  claim key_parts.are_readings_of(result, key_parts.picked_in(part, block, key, index), block)
+
+  proof parts.child_is_in(part, block.size, index)
+  own = key.in_path(array.depth, key.field.read(array, block, shift, index))
+  var readings = read(array.child(index), array.child_shift(shift, index), key.steps, block)
   for edit reading in readings { reading.path = with_key(reading.path, own) }
   readings
 }
@@ -216,6 +267,7 @@ pub fn read(node: Node, shift: Size, steps: [Span], block: [u8]) -> List<Reading
   proved require part.is_in(block.size), part.counts_fit(block)
   claim every reading in result { is_true_reading(reading, part, block) }
   claim are_readings_of(result, part.picked(block, steps))
+  claim have_values_of(result, part.picked(block, steps), block)
 
   var readings = List<Reading>()
   collect(proof_only(part), proof_only([]), node, shift, steps, block, edit readings)
@@ -235,8 +287,9 @@ fn collect(
   proved require root.uses(block, part), part.is_in(block.size), part.counts_fit(block)
   proved require every reading in readings { is_true_reading(reading, root, block) }
   claim every reading in readings { is_true_reading(reading, root, block) }
-  proved require are_readings_of(readings, done)
+  proved require are_readings_of(readings, done), have_values_of(readings, done, block)
   claim are_readings_of(readings, done + part.picked(block, steps))
+  claim have_values_of(readings, done + part.picked(block, steps), block)
 
   [step, ..] = steps else {
     readings.push(Reading { path: node.path(shift), value: node.decode(block, shift) })
@@ -247,6 +300,7 @@ fn collect(
   proof parts.none_picked(part, block, steps, 0, picked.start)
   for index in picked.start..picked.end {
     invariant are_readings_of(readings, done + part.picked_before(block, steps, index))
+    invariant have_values_of(readings, done + part.picked_before(block, steps, index), block)
 
     proof parts.keeps_child(root, block, block, part, index)
     proof parts.child_is_in(part, block.size, index)

@@ -36,7 +36,7 @@ pub type Subscribers {
   selections: List<Selection> = [],  // What the routes are built from.
   are_routes_stale: Bool = false,
   left_count: Size = 0,
-  next_id: Size = 0,
+  pub readonly next_id: Size = 0,
   pub readonly root: ProofOnly<Node>,
 }
   claim every subscriber in @list { are_steps_of(@root, subscriber.steps) }
@@ -93,6 +93,7 @@ pub fn Subscribers.add(
     and not added.has_left
     and identical(added.filter, filter)
   claim every earlier in old @list { earlier.id < result }
+  claim Int(result) == old @next_id and @next_id == old @next_id + 1
 
   id = @take_id()
   listener = @list.size

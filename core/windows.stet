@@ -181,6 +181,8 @@ pub fn Windows.report(
 // Returns the blocks of the last survey, with the lines that it found marked.
 pub fn Windows.marked(self, before: [u8], after: [u8]) -> Blocks {
   from before, after
+  proved require @has_compared(before, after)
+  claim result.before == before and result.after == after
 
   var marks = List.filled(after.size / changes.line_size + 2, u8(0))
   for k, window in @list {

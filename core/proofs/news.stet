@@ -91,6 +91,11 @@ pub proof fn Scene.event_is_true(
   claim @is_true_event(event, subscribers)
 }
 
+pub proof fn Scene.event_has_subscriber(self, event: Event, subscribers: [Subscriber]) {
+  require @is_true_event(event, subscribers)
+  claim any subscriber in subscribers { subscriber.id == event.subscription }
+}
+
 // What's true doesn't depend on the padding and the inactive storage of the earlier block.
 pub proof fn Scene.event_ignores_inactive(
   self,
