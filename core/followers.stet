@@ -200,6 +200,19 @@ inline fn Follower.pass(
   old_bits: u64,
   new_bits: u64,
 ) -> u64? {
+  spec last = (old @held).get(spot) else old_bits
+  claim if @threshold is some(own) {
+    if own.is_reached(scalar, last, new_bits) {
+      result == last and not @held.has(spot)
+    } else {
+      result is none and @held.get(spot) == last
+    }
+  } else {
+    result == old_bits
+  }
+
+  claim every other: Spot { other == spot or @held.get(other) == (old @held).get(other) }
+
   threshold = @threshold else return old_bits
   reported = copy @held.get_or_insert(spot, old_bits)
   if not threshold.is_reached(scalar, reported, new_bits) { return none }

@@ -89,7 +89,47 @@ fn every_core() {
   check(edit watcher, block, "")
 }
 
+// A list of 2,000,000 jobs that's followed by key. Their ids differ only in their upper bits.
+fn long_list() {
+  count = 2_000_000
+  job = Layout.record(16, [Field("id", 0, :u64), Field("level", 8, :u32)])
+  var block = List.filled(16 * count, u8(0))
+  for i in 0..count { block.store_le64(16 * i, u64(i) << 40) }
+  var watcher = Watcher(:array(count, job), block)
+  gauge = watcher.subscribe("[id=*].level", threshold: 2.0)
+
+  // The list is turned round, and then each level has drifted twice.
+  for i in 0..count {
+    block.store_le64(16 * i, u64(count - 1 - i) << 40)
+    block[16 * i + 8] = 1
+  }
+
+  check(edit watcher, block, "")
+  block[block.size - 8] = 2
+  check(edit watcher, block, "[id=0].level changed: 0 -> 2")
+
+  // Then every job has the key 0.
+  for i in 0..count { block.store_le64(16 * i, 0) }
+  actual = "{watcher.update(block).size} {watcher.catch_up(gauge).size}"
+  if actual != "{count - 1} 1" { fail Mismatch { expected: "{count - 1} 1", actual } }
+}
+
+// 200,000 short lists, whose two elements change places.
+fn many_lists() {
+  count = 200_000
+  alarm = Layout.record(2, [Field("id", 0, :u8), Field("level", 1, :u8)])
+  var block = List.filled_by(4 * count, i => u8(i % 4))
+  var watcher = Watcher(:array(count, :array(2, alarm)), block)
+  _ = watcher.subscribe("[..][id=*]")
+
+  block = List.filled_by(4 * count, i => u8((i + 2) % 4))
+  block[block.size - 1] = 9
+  check(edit watcher, block, "[199999][id=0].level changed: 1 -> 9")
+}
+
 fn main() {
+  long_list()
+  many_lists()
   every_core()
   long_array()
   huge_block()

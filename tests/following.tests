@@ -1,6 +1,9 @@
 // Subscriptions by key. Each watcher of jobs starts from "7:10 8:20 9:30".
 
-import fieldwatch { BadCount, SubscriptionEnded, Watcher }
+import fieldwatch {
+  Alternative, BadCount, Field, Layout, SelectorError, SubscriptionEnded, Watcher,
+}
+import random
 import ./helpers { feed }
 import ./jobs { bus, jobs, shown, three_jobs, two_buses }
 
@@ -21,6 +24,15 @@ test "moving is no change, and a key that vanishes is removed from where it was"
   var block = jobs("7:10 8:20 9:99")
   block[0] = 2
   expect feed(edit watcher, block) == ""
+}
+
+test "no order of the same jobs gives an event" (seed: u32) {
+  var watcher = following(each("jobs[id=*]", "jobs[id=8].level"), threshold: each(0.0, 5.0))
+  var rng = random.new(seed), list: List<Text> = ["7:10", "8:20", "9:30"]
+  for _ in 0..6 {
+    rng.shuffle(edit list)
+    expect feed(edit watcher, jobs(list.join(" "))) == ""
+  }
 }
 
 test "last reported values move with their element, and start afresh if it comes back" {
@@ -105,6 +117,44 @@ test "a part that goes from an element that moved is at the element's new positi
   [event] = watcher.update(bus("", kind: 1) + bus("-1:10")) else panic("expected one event")
   expect "{event}" == "buses[kind=0].mode.alarms[1].level removed: 20 -> inactive"
   expect event.path.indexes() == [1, 1]
+}
+
+test "an array that comes back may have other keys repeated" {
+  var watcher = two_buses()
+  _ = watcher.subscribe("buses[0].mode.alarms[head.id=*].level")
+  expect watcher.update(bus("-1:11 5:20") + bus("")).size == 1
+  expect watcher.update(bus("", kind: 1) + bus("")).size == 2
+  expect watcher.update(bus("5:1 5:2") + bus("")).size == 1
+  expect feed(edit watcher, bus("5:1 5:3") + bus("")) == ""
+}
+
+test "a threshold by key starts afresh after a replacement" {
+  var watcher = two_buses()
+  _ = watcher.subscribe("buses[n=2].mode", threshold: 5.0)
+  expect feed(edit watcher, bus("-1:14 5:20") + bus("")) == ""
+  for kind in [u8(1), 0] {
+    expect watcher.update(bus("-1:30 5:20", kind) + bus("")).size == 1
+  }
+
+  expect feed(edit watcher, bus("-1:34 5:20") + bus("")) == ""
+}
+
+test "a new tag in an element that moved is a replacement, from the old alternative to the new" {
+  mode = Layout.union("tag", 1, [Alternative(0, "a", :u8), Alternative(1, "b", :u8)])
+  job = Layout.record(3, [Field("id", 0, :u8), Field("tag", 1, :u8), Field("mode", 2, mode)])
+  var watcher = Watcher(:array(2, job), [7, 0, 5, 8, 1, 5])
+  for part in ["mode.a", "mode.b", "mode"] { _ = watcher.subscribe("[id=*].{part}") }
+  expect watcher.update([8, 0, 5, 7, 0, 5]).map(event => "{event}") == [
+    "[id=8].mode replaced: b(5) -> a(5)",
+    "[id=8].mode.b replaced: 5 -> inactive",
+    "[id=8].mode.a replaced: inactive -> 5",
+  ]
+}
+
+test "a key that's refused starts no subscription" {
+  var watcher = three_jobs()
+  expect watcher.subscribe("jobs[id=256]") fails SelectorError { problem: :key_out_of_range, .. }
+  expect feed(edit watcher, jobs("0:1")) == ""
 }
 
 test "a subscription can wait for its key, and can end" {

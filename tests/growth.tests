@@ -25,6 +25,20 @@ test "each row and each column of a table can have a subscription" {
   expect hearers(:array(1000, :array(1000, :u8)), selectors, 700_030) == [61, 1400]
 }
 
+test "thousands of ranges can overlap on both sides of a key" {
+  job = Layout.record(101, [Field("id", 0, :u8), Field("xs", 1, :array(100, :u8))])
+  selectors = List.filled_by(3000, i => {
+    key = if i % 2 == 0 { "*" } else { "{i / 2 % 250}" }
+    "[{i % 1000}..{i % 1000 + 1000}][id={key}].xs[{i % 97}..]"
+  })
+
+  // Every job has the key 0.
+  expect hearers(:array(2000, :array(2, job)), selectors, 1500 * 202 + 1 + 40)
+    == List
+      .filled_by(3000, i => i)
+      .filter(i => (i % 2 == 0 or i / 2 % 250 == 0) and i % 1000 > 500 and i % 97 <= 40)
+}
+
 // The children that a selector picks at one level.
 data Pick { start: Int, end: Int }
 

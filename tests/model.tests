@@ -421,6 +421,19 @@ test "and for subscribers by key, among the others" (seed: u32) {
   check_keys(seed, (layout, block) => Watcher(layout, block))
 }
 
+// With so many, someone is usually inside each alternative of a union.
+test "and for a crowd by key and by index" (seed: u32) {
+  var generator = Generator(seed), rng = random.stream(seed, 1)
+  layout = generator.with_lists(1)
+  block = List.filled(size_of(layout), u8(0))
+  var trial = Trial(layout, block, Watcher(layout, block))
+  for _ in 0..30 {
+    trial.subscribe(any_keyed_selector(edit rng, layout), thresholds[rng.below(thresholds.size)])
+  }
+
+  trial.run(edit generator, edit rng, 8, 30, has_keys: true)
+}
+
 // Subscriptions to one element are filed by pages of 4,096 bytes, and the layouts above seldom have
 // two of those.
 test "and for a crowd in one element, when a page's edge cuts through it" (seed: u32) {
