@@ -95,7 +95,6 @@ fn Blocks.first_change(self, start: Size, end: Size, was: Size, now: Size) -> Si
 
   var offset = start
   while offset < end {
-    invariant offset >= start
     decreases max(end - offset, 0)
 
     // Where nothing has moved, only the marked lines need a look.

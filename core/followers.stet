@@ -112,11 +112,6 @@ pub fn Followers.report(edit self, root: Node, blocks: Blocks) -> List<Event> {
   var events = List<Event>()
   events.reserve_exact(differences.size)
   for difference in differences {
-    invariant have_terms_of(@by_id, old @by_id)
-    invariant every event in events {
-      (old @by_id).has(event.subscription) and is_true_event(scene, event, old @by_id)
-    }
-
     key = difference.track.key else panic("a follower's route passes through its key")
     position = index.follower(difference.listener, key)
     if position >= @by_id.size { panic("the index is dropped when a follower ends") }

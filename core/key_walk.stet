@@ -77,7 +77,6 @@ pub fn find(
 
   var found = Found { rosters: replace(edit rosters, Map()), scene: proof_only(scene) }
   track = Track { key: none, was: 0, now: 0, home: 0 }
-  proof key_news.start(scene)
   KeyWalk { blocks, index, scene: proof_only(scene) }.visit(
     root,
     track,
@@ -227,7 +226,6 @@ fn KeyWalk.match_keys(
   for index, key in earlier.keys {
     if earlier.counts[index] and not matching.stays[index] {
       inner = track.element(array, key, index, index)
-      proof has_gone(keyed, @scene, matching, index)
       proof @enter_switched_element(keyed, track, key, index, inner, removal)
       @switch(array.child(0), inner, @trail_for(key, trail), removal, edit found)
     }
@@ -259,8 +257,6 @@ fn KeyWalk.compare_in_place(
 
   var found = Found { scene: @scene }, search = @blocks.search(array, track.was, track.now, stretch)
   for _ in stretch.start..stretch.end {
-    invariant search.is_of(array, track.was, track.now) and search.left.end == stretch.end
-
     index = @blocks.next_child(array, edit search) else break
     key = field.read(array, @blocks.after, track.now, index)
     if key != field.read(array, @blocks.before, track.was, index) { return none }

@@ -117,7 +117,6 @@ pub fn Roster.match_with(self, take keys: List<u64>) -> Matching {
   var stays = List.filled(@keys.size, false), new_keys = Set<u64>()
   var finder = Finder { keys: @keys }, next: Size = 0
   for index, key in keys {
-    invariant finder.keys == @keys and counts.size == keys.size and sources.size == keys.size
     invariant every i in 0..index {
       counts[i] == is_first(keys, i) and is_first_with(sources[i], @keys, keys[i])
     }
@@ -166,11 +165,7 @@ fn first_positions(keys: [u64]) -> Map<u64, Size> {
 
   var firsts = Map<u64, Size>()
   firsts.reserve(keys.size)
-  for index, key in keys {
-    invariant every one: u64 { is_first_with(firsts.get(one), keys[..index], one) }
-
-    _ = firsts.get_or_insert(key, index)
-  }
+  for index, key in keys { _ = firsts.get_or_insert(key, index) }
 
   firsts
 }

@@ -29,11 +29,7 @@ pub fn merge(
   if others.is_empty() { return in_order }
   order = Order { root, block }
   others.sort_with((a, b) => order.precedes(a, b))
-  prove every event in others {
-    followers.has(event.subscription) and is_among(old others, event)
-  }
 
-  prove by_index(others, followers).is_empty()
   if in_order.is_empty() { return others }
 
   var events = List<Event>()

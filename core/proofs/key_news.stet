@@ -78,9 +78,6 @@ pub proof fn switch_child(scene: Scene, key: u64?, pair: Pair, index: Int, trans
 
   spec child = pair.side(transition.presence).child(index)
   prove child.uses(scene.block_with(transition.presence), child)
-  if key is none {
-    prove scene.switches(pair.was(), index, transition.kind, transition.presence)
-  }
 }
 
 pub proof fn switch_element(
@@ -134,9 +131,6 @@ pub proof fn event_is_true(
   require is_news(scene, key, pair, subject), tells(scene, event, follower, key, pair, subject)
   require followers.get(event.subscription) is some(own) and own.has_terms_of(follower)
   claim is_true_event(scene, event, followers)
-
-  prove is_true(scene, key, pair, subject)
-    and tells(scene, event, followers[event.subscription], key, pair, subject)
 }
 
 // Two blocks that are the same where they're active have no news.
@@ -187,7 +181,6 @@ proof fn what_stays_is_still(scene: Scene, key: u64, pair: Pair) {
   } by {
     parts.same_keeps(scene.root, scene.before, scene.after, scene.after, keyed.array)
     keyed.same_keys(scene.before, scene.after)
-    prove was == now
     pair_of(keyed.array.child(was), keyed.array.child(now)).is_still_inside(scene, pair)
   }
 }

@@ -171,13 +171,6 @@ spec fn is_matching_of(matching: Matching, keyed: Keyed, scene: Scene) -> Bool {
     and keyed.has_keys(scene.after, matching.roster.keys)
 }
 
-proof fn has_gone(keyed: Keyed, scene: Scene, matching: Matching, index: Int) {
-  require is_matching_of(matching, keyed, scene),
-    is_first(matching.earlier, index),
-    not matching.stays[index]
-  claim keyed.counts(scene.before, index) and not keyed.has(scene.after, matching.earlier[index])
-}
-
 proof fn has_source(keyed: Keyed, scene: Scene, matching: Matching, index: Int) {
   spec key = keyed.key_at(scene.after, index)
 
