@@ -35,7 +35,7 @@ None.
 - A count's or a tag's name is looked up in the nearest record that has its first word, and can't lead into an array or a union.
 - A name can't be empty, or contain a dot or a square bracket. Fields can't overlap, and an array's elements can't be of no size.
 - A selector's indexes are checked against an array's capacity and not its count. An empty range is allowed, and selects nothing.
-- A key belongs to one array. An element that goes from `buses[0].alarms` to `buses[1].alarms` is removed from one and added to the other.
+- A key belongs to one array, so an element that goes from `buses[0].alarms` to `buses[1].alarms` is removed from one and added to the other.
 - If the first of several elements with one key goes, the next is the same element, so its differences are changes.
 - A key's number is in decimal, with an optional minus sign. It comes after the last `=`, since a name may contain one.
 - If one subscription has two events at the same place, the one for the element that went comes first.

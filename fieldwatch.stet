@@ -329,7 +329,8 @@ pub fn Watcher.unsubscribe(edit self, subscription: Subscription) -> Bool {
 }
 
 // Compares a block with the last one. The events are in order of position in the block, and those
-// for one path are in order of subscription. A block that's refused is as if it never came.
+// for one path are in order of subscription. An element that's followed by key is where this block
+// has it, or where it was if it has gone. A block that's refused is as if it never came.
 pub fn Watcher.update(edit self, block: [u8]) -> List<Event> fails WrongSize | BadCount {
   // A block is accepted exactly when it has the right size, and all its active counts fit.
   claim succeeds == (block.size == @root.size and Part(@root, 0).counts_fit(block))

@@ -14,9 +14,9 @@ pub SubscriptionEnded is Shown {
 }
 
 pub type EventKind =
-  | changed   // A field has a new value.
-  | added     // A count grew, so this element, or the one around this part, is now active.
-  | removed   // A count shrank, so it no longer is.
+  | changed  // A field has a new value.
+  | added  // A count grew or a key appeared, so this element, or one around this part, is active.
+  | removed  // A count shrank or a key vanished, so it no longer is.
   | replaced  // The tag of this union, or of the one around this part, changed.
 
 pub data Event {
