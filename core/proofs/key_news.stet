@@ -30,8 +30,6 @@ pub spec fn is_news(scene: Scene, key: u64?, pair: Pair, subject: Subject) -> Bo
     or (subject is :whole(transition) and is_switched(scene, key, pair, transition))
 }
 
-pub proof fn start(scene: Scene) { claim is_kept(scene, none, pair_of(scene.root, scene.root)) }
-
 proof fn Pair.keeps_more(self, scene: Scene, pair: Pair, index: Int) {
   decreases @was().height()
   require @keeps(scene, pair), pair.keeps_child(scene, index)
@@ -181,6 +179,9 @@ proof fn what_stays_is_still(scene: Scene, key: u64, pair: Pair) {
   } by {
     parts.same_keeps(scene.root, scene.before, scene.after, scene.after, keyed.array)
     keyed.same_keys(scene.before, scene.after)
+
+    // The same element is the first with the key in both blocks.
+    prove was == now
     pair_of(keyed.array.child(was), keyed.array.child(now)).is_still_inside(scene, pair)
   }
 }
