@@ -1,13 +1,13 @@
 # Notes
 
 ## Open questions
-None.
+- The ticket for `set_threshold` doesn't say what happens to a number that has already drifted as far as a lower threshold, such as one that was reported at 10 and is now 18 when the threshold goes from 10 to 3. Waiting for it to change again would break rules 4 and 11, and reporting it in the next update would break rules 2 and 10 if nothing else had changed. So the call itself returns its event. Is that what the owner wants?
 
 ## Rules that must always hold
 1. I hear of every change to a field that I watch, once, with its true old and new values, and of nothing that I don't watch.
 2. A change in padding or in inactive storage never gives me an event.
 3. When a union's tag changes I'm told that it was replaced, even if the bytes beneath it are the same.
-4. What I show from a subscription's events and catch-ups is never off by as much as its threshold, however slowly the number drifts.
+4. What I show from a subscription's events and catch-ups is never off by as much as its threshold, however slowly the number drifts, and even if I lower the threshold.
 5. My events come in the order of the fields in the block. An element that I follow by key is where the new block has it, or where it was if it has gone.
 6. A block that's refused changes nothing, and no block's contents can crash my program.
 7. However my subscriptions overlap, their index grows only in proportion to how many I have.
@@ -16,6 +16,8 @@ None.
 10. If elements with different keys only change places, a subscription that follows them by key hears nothing.
 11. What I show for a key, from its events and catch-ups, is that element's own value, and is never off by as much as the threshold.
 12. A subscription by key changes nothing that another hears, and never makes a block be refused.
+13. Changing one subscription's threshold changes nothing that another hears.
+14. A change of threshold that's refused changes nothing, and nor does giving a subscription the threshold that it already has.
 
 ## Other rules
 - A count never moves a later field. An array has room for a fixed number of elements, and its count says how many are in use.
@@ -23,7 +25,10 @@ None.
 - A move of exactly the threshold is reported.
 - Someone inside an alternative hears of a new tag only if that alternative comes or goes. They get a replacement at their own path.
 - A catch-up counts as a report of every number that it returns, to that subscription alone. A `read` moves no threshold.
-- A subscription that this watcher never gave out is refused by `catch_up` as one that has ended, unless its number happens to be that of one that's running.
+- A new threshold is measured from the last reported values, and the subscription keeps its selector and its place in the order of events. If it had no threshold, those values are the last block's.
+- Lowering a threshold reports each number that's already that far from its last reported value, and no other. Taking it away reports each one that differs at all. Raising it reports nothing.
+- `set_threshold` refuses the thresholds that `subscribe` does. If the subscription has ended too, that's the reason given.
+- A subscription that this watcher never gave out is refused by `catch_up` and `set_threshold` as one that has ended, unless its number happens to be that of one that's running.
 - A layout is refused if an alternative has a number that its tag field can't hold, by that field's width and sign. A flag holds only 0 and 1. A count field needn't be able to reach its array's capacity.
 - A part that's added, removed or replaced is one event with its whole value. The fields inside it get none of their own, unless they're what was subscribed to.
 - The old value in such an event is what the last block held, even where a threshold had kept that from the subscriber. Thresholds then start again from the new value.
