@@ -6,7 +6,6 @@ pub module
 must only panic explicitly
 must terminate
 
-import ./core/baseline { Baseline }
 import ./core/event
 import ./core/followers { Followers, differ_only_in, have_terms_of }
 import ./core/key_news { by_index }
@@ -21,7 +20,7 @@ import ./core/parts {
 import ./core/path
 import ./core/scalar
 import ./core/selector as selectors { Key, Selector }
-import ./core/subscribers { Filter, Subscribers }
+import ./core/subscribers { Subscribers, new_filter }
 import ./core/threshold as thresholds { Threshold }
 import ./core/value
 import ./core/windows { Windows }
@@ -230,11 +229,7 @@ pub fn Watcher.subscribe(edit self, selector: Str, threshold: F64 = 0.0) -> Subs
     return id
   }
 
-  filter = least_move.map(checked => Box.of(Filter {
-    threshold: checked,
-    baseline: Baseline(@root, steps, @block),
-  }))
-
+  filter = new_filter(least_move, @root, steps, @block)
   @subscribers.add(@root, steps, filter)
 }
 
@@ -312,6 +307,17 @@ pub fn Watcher.catch_up(edit self, subscription: Subscription) -> List<Reading>
   }
 
   @read_steps(steps)
+}
+
+// Gives a running subscription a new threshold, or takes it away if that's 0. It's measured from
+// the last reported values, as the old one was.
+//
+// Some numbers may have drifted as far as a lower threshold already. Their events are returned, in
+// order, and no update repeats them. So handle them as you do an update's.
+pub fn Watcher.set_threshold(edit self, subscription: Subscription, threshold: F64) -> List<Event>
+    fails SubscriptionEnded | BadThreshold {
+  listener = @subscribers.find(subscription) else fail SubscriptionEnded { subscription }
+  @subscribers.set_threshold(listener, Threshold.of(threshold), @root, @block)
 }
 
 // Returns false if the subscription had already ended.

@@ -3,9 +3,10 @@
 part proofs/subscribers
 
 import ./baseline { Baseline }
-import ./event { Subscription }
+import ./event { Event, Subscription }
 import ./news { Note, has_note }
 import ./node { Node, Span }
+import ./overdue { Search }
 import ./parts { Part, are_steps_of }
 import ./route { Selection }
 import ./routes { Allowance, Routes }
@@ -23,6 +24,13 @@ pub data Subscriber {
 
 // A subscriber with no threshold needs no baseline, as it was told of everything in the last block.
 pub data Filter { threshold: Threshold, baseline: Baseline }
+
+// For a subscriber whose last reported values are those in this block.
+pub fn new_filter(threshold: Threshold?, root: Node, steps: [Span], block: [u8]) -> Box<Filter>? {
+  proved require Part(root, 0).is_in(block.size), are_steps_of(root, steps)
+
+  Box.of(Filter { threshold: try threshold, baseline: Baseline(root, steps, block) })
+}
 
 // The indexes know each subscriber by its position in the list, and call that a *listener*. They're
 // brought up to date just before they're next needed, so that many calls of `add` or `remove` in a
@@ -301,4 +309,46 @@ pub fn Subscribers.note_all(edit self, listener: Size, root: Node, block: [u8]) 
   if edit subscriber.filter is some(filter) {
     filter.baseline.catch_up(root, 0, subscriber.steps, block)
   }
+}
+
+// Returns the events that the old threshold has held back and the new one doesn't. The indexes know
+// nothing of thresholds, so they stay as they are.
+pub fn Subscribers.set_threshold(
+  edit self,
+  listener: Size,
+  threshold: Threshold?,
+  root: Node,
+  block: [u8],
+) -> List<Event> {
+  spec whole = Part(root, 0)
+  proved require listener < @list.size, identical(root, @root)
+  proved require whole.is_in(block.size), whole.counts_fit(block)
+
+  @list[listener].set_threshold(threshold, root, block)
+}
+
+fn Subscriber.set_threshold(
+  edit self,
+  threshold: Threshold?,
+  root: Node,
+  block: [u8],
+) -> List<Event> {
+  spec whole = Part(root, 0)
+  proved require whole.is_in(block.size), whole.counts_fit(block), are_steps_of(root, @steps)
+  proved require if @filter is some(own) { own.baseline.covers_all(whole, @steps) }
+
+  edit filter = @filter else {
+    @filter = new_filter(threshold, root, @steps, block)
+    return []
+  }
+
+  var events = List<Event>()
+  if filter.threshold.is_above(threshold) {
+    numbers = Search { block, baseline: filter.baseline, threshold }.find(root, 0, @steps)
+    for number in numbers { filter.baseline.record(number.node, number.shift, block) }
+    events = numbers.map(number => number.event(@id, number.node.path(number.shift)))
+  }
+
+  if threshold is some(own) { filter.threshold = own } else { @filter = none }
+  events
 }

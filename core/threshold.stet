@@ -24,6 +24,11 @@ pub fn Threshold.of(amount: F64) -> Threshold? fails BadThreshold {
   Threshold { for_floats: amount, for_integers: whole_distance(amount) }
 }
 
+// Whether the new one lets through a move that this one holds back. None lets them all through.
+pub fn Threshold.is_above(self, new: Threshold?) -> Bool {
+  @for_floats > (new?.for_floats else 0.0)
+}
+
 // Rounds up. The result stops at 2^64, which is further apart than any two integers in a field.
 fn whole_distance(amount: F64) -> i128 {
   if amount.ceil().to_int() is some(distance) { return distance }

@@ -1,0 +1,66 @@
+// Finds the numbers that a threshold has held back, and that a lower one doesn't. An update only
+// looks at what has changed, so it would never come to them.
+
+import ./baseline { Baseline }
+import ./event { Event, Subscription }
+import ./node { Node, Span }
+import ./parts { Part }
+import ./path { FieldPath }
+import ./scalar { Scalar }
+import ./threshold { Threshold }
+
+pub data Overdue { node: read Node, shift: Size, scalar: Scalar, reported: u64, current: u64 }
+
+pub fn Overdue.event(self, subscription: Subscription, take path: FieldPath) -> Event {
+  Event {
+    subscription,
+    kind: :changed,
+    path,
+    old_value: @scalar.decode(@reported),
+    new_value: @scalar.decode(@current),
+  }
+}
+
+// With no threshold, any difference is overdue.
+pub data Search { block: [u8], baseline: read Baseline, threshold: Threshold? }
+
+// Returns those among the active numbers that the steps select, in order.
+pub fn Search.find(self, node: Node, shift: Size, steps: [Span]) -> List<Overdue> {
+  from node
+  spec part = Part(node, shift)
+  proved require part.is_in(@block.size), part.counts_fit(@block), @baseline.covers_all(part, steps)
+
+  var found = List<Overdue>()
+  @visit(node, shift, steps, edit found)
+  found
+}
+
+fn Search.visit(self, node: Node, shift: Size, steps: [Span], edit found: List<Overdue>) {
+  from node
+  spec part = Part(node, shift)
+  proved require part.is_in(@block.size), part.counts_fit(@block), @baseline.covers_all(part, steps)
+  decreases part.height()
+
+  if node.kind is :scalar(scalar) and steps.is_empty() {
+    reported = @baseline.load(scalar, node.offset + shift)
+    current = scalar.load(@block, node.offset + shift)
+    if is_due(@threshold, scalar, reported, current) {
+      found.push(Overdue { node, shift, scalar, reported, current })
+    }
+
+    return
+  }
+
+  active = node.active(@block, shift)
+  picked = if steps is [step, ..] { step.intersection(active) } else { active }
+  rest = steps[min(1, steps.size)..]
+  for index in picked.start..picked.end {
+    proof parts.child_is_in(part, @block.size, index)
+    @visit(node.child(index), node.child_shift(shift, index), rest, edit found)
+  }
+}
+
+inline fn is_due(threshold: Threshold?, scalar: Scalar, reported: u64, current: u64) -> Bool {
+  own = threshold else return scalar.differs(reported, current)
+  own.is_reached(scalar, reported, current)
+}
