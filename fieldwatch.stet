@@ -316,6 +316,10 @@ pub fn Watcher.catch_up(edit self, subscription: Subscription) -> List<Reading>
 // order, and no update repeats them. So handle them as you do an update's.
 pub fn Watcher.set_threshold(edit self, subscription: Subscription, threshold: F64) -> List<Event>
     fails SubscriptionEnded | BadThreshold {
+  if @followers.by_id.has(subscription) {
+    return @followers.set_threshold(subscription, Threshold.of(threshold), @root, @block)
+  }
+
   listener = @subscribers.find(subscription) else fail SubscriptionEnded { subscription }
   @subscribers.set_threshold(listener, Threshold.of(threshold), @root, @block)
 }

@@ -4,9 +4,12 @@ import ./blocks { Blocks }
 import ./event { Event, EventKind, Subscription }
 import ./key_index { KeyIndex, Shape }
 import ./key_news { is_true_event, tells }
+import ./key_parts { Keyed }
 import ./key_walk { Difference, Rosters, Track }
+import ./keys { Roster }
 import ./news { Scene }
 import ./node { Node, NodeId, Span }
+import ./overdue { Overdue, Search }
 import ./parts { Part }
 import ./path { with_key }
 import ./routes { Allowance }
@@ -88,6 +91,90 @@ pub fn Followers.note_all(edit self, id: Subscription) {
   require @by_id.has(id)
 
   @by_id[id].held = Map()
+}
+
+// Returns the events that the old threshold has held back and the new one doesn't. The index knows
+// nothing of thresholds, so it stays as it is.
+pub fn Followers.set_threshold(
+  edit self,
+  id: Subscription,
+  threshold: Threshold?,
+  root: Node,
+  block: [u8],
+) -> List<Event> {
+  spec whole = Part(root, 0)
+  proved require whole.is_in(block.size), whole.counts_fit(block)
+  proved require @by_id.get(id) is some(own) and own.key.suits(root, own.steps)
+
+  edit follower = @by_id[id]
+  var events = List<Event>()
+  if follower.threshold is some(was) and was.is_above(threshold) and not follower.held.is_empty() {
+    for (spot, number) in follower.find_overdue(threshold, root, 0, follower.steps, block) {
+      follower.held.swap_remove(spot)
+      key = follower.key.in_path(follower.steps.size, spot.key)
+      events.push(number.event(id, with_key(number.node.path(number.shift), key)))
+    }
+  }
+
+  // A number that has drifted back to its last reported value may still have an entry.
+  if threshold is none { follower.held = Map() }
+  follower.threshold = threshold
+  events
+}
+
+// Searches each element that it follows, in the arrays that the steps lead to.
+fn Follower.find_overdue(
+  self,
+  threshold: Threshold?,
+  node: Node,
+  shift: Size,
+  steps: [Span],
+  block: [u8],
+) -> List<(Spot, Overdue)> {
+  from node
+  spec part = Part(node, shift)
+  proved require part.is_in(block.size), part.counts_fit(block), @key.suits(node, steps)
+
+  var found = List<(Spot, Overdue)>()
+  if steps is [step, ..] {
+    picked = step.intersection(node.active(block, shift))
+    for index in picked.start..picked.end {
+      proof parts.child_is_in(part, block.size, index)
+      child_shift = node.child_shift(shift, index)
+      found.append(@find_overdue(threshold, node.child(index), child_shift, steps[1..], block))
+    }
+
+    return found
+  }
+
+  for index in followed_elements(@key, node, shift, block) {
+    proof parts.child_is_in(part, block.size, index)
+    (key, distance) = (@key.field.read(node, block, shift, index), node.child_shift(0, index))
+    search = Search { block, memory: :by_key(@held, key, distance), threshold }
+    for number in search.find(node.child(index), shift + distance, @key.steps) {
+      found.push((Spot { key, node: number.node.id, home: number.shift - distance }, number))
+    }
+  }
+
+  found
+}
+
+// Returns the positions of the elements that the key picks, in order.
+fn followed_elements(key: Key, array: Node, shift: Size, block: [u8]) -> List<Size> {
+  spec keyed = Keyed(Part(array, shift), key.field)
+  proved require keyed.is_in(block)
+
+  if key.bits is some(bits) {
+    index = key.field.find(bits, array, block, shift) else return []
+    return [index]
+  }
+
+  var positions = List<Size>()
+  for index, counts in Roster(key.field.read_all(array, block, shift)).counts {
+    if counts { positions.push(index) }
+  }
+
+  positions
 }
 
 // Returns their events, in no order except that those of an element that has gone come before any

@@ -3,6 +3,7 @@
 
 import ./baseline { Baseline }
 import ./event { Event, Subscription }
+import ./followers { Spot }
 import ./node { Node, Span }
 import ./parts { Part }
 import ./path { FieldPath }
@@ -21,14 +22,27 @@ pub fn Overdue.event(self, subscription: Subscription, take path: FieldPath) -> 
   }
 }
 
+// Where a subscription's last reported values are. By key they're those of one element, which lies
+// `distance` bytes after the first in its array.
+pub type Memory =
+  | by_index(read Baseline)
+  | by_key(held: read Map<Spot, u64>, key: u64, distance: Size)
+
+spec fn Memory.covers_all(self, part: Part, steps: [Span]) -> Bool {
+  match self {
+    :by_index(baseline) => baseline.covers_all(part, steps)
+    :by_key(_, _, distance) => distance <= part.shift
+  }
+}
+
 // With no threshold, any difference is overdue.
-pub data Search { block: [u8], baseline: read Baseline, threshold: Threshold? }
+pub data Search { block: [u8], memory: Memory, threshold: Threshold? }
 
 // Returns those among the active numbers that the steps select, in order.
 pub fn Search.find(self, node: Node, shift: Size, steps: [Span]) -> List<Overdue> {
   from node
   spec part = Part(node, shift)
-  proved require part.is_in(@block.size), part.counts_fit(@block), @baseline.covers_all(part, steps)
+  proved require part.is_in(@block.size), part.counts_fit(@block), @memory.covers_all(part, steps)
 
   var found = List<Overdue>()
   @visit(node, shift, steps, edit found)
@@ -38,12 +52,17 @@ pub fn Search.find(self, node: Node, shift: Size, steps: [Span]) -> List<Overdue
 fn Search.visit(self, node: Node, shift: Size, steps: [Span], edit found: List<Overdue>) {
   from node
   spec part = Part(node, shift)
-  proved require part.is_in(@block.size), part.counts_fit(@block), @baseline.covers_all(part, steps)
+  proved require part.is_in(@block.size), part.counts_fit(@block), @memory.covers_all(part, steps)
   decreases part.height()
 
   if node.kind is :scalar(scalar) and steps.is_empty() {
-    reported = @baseline.load(scalar, node.offset + shift)
     current = scalar.load(@block, node.offset + shift)
+    reported = match @memory {
+      :by_index(baseline) => baseline.load(scalar, node.offset + shift)
+      :by_key(held, key, distance) =>
+        held.get(Spot { key, node: node.id, home: shift - distance }) else current
+    }
+
     if is_due(@threshold, scalar, reported, current) {
       found.push(Overdue { node, shift, scalar, reported, current })
     }

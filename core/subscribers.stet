@@ -344,7 +344,7 @@ fn Subscriber.set_threshold(
 
   var events = List<Event>()
   if filter.threshold.is_above(threshold) {
-    numbers = Search { block, baseline: filter.baseline, threshold }.find(root, 0, @steps)
+    numbers = Search { block, memory: :by_index(filter.baseline), threshold }.find(root, 0, @steps)
     for number in numbers { filter.baseline.record(number.node, number.shift, block) }
     events = numbers.map(number => number.event(@id, number.node.path(number.shift)))
   }

@@ -2,7 +2,7 @@
 
 import fieldwatch { BadThreshold, BitField, Layout, Subscription, SubscriptionEnded, Watcher }
 import ./helpers { feed, zoom }
-import ./jobs { jobs, three_jobs }
+import ./jobs { bus, jobs, three_jobs, two_buses }
 
 fn heard(edit watcher: Watcher, list: Str) -> Text {
   watcher.update(jobs(list)).map(event => "{event.subscription}: {event}").join("; ")
@@ -57,7 +57,8 @@ test "a new threshold doesn't cover a count" {
 
 test "a refusal changes nothing, and nor does the same threshold" {
   var watcher = three_jobs()
-  gauge = watcher.subscribe("jobs[0].level", threshold: 5.0)
+  path = each("jobs[0].level", "jobs[id=7].level")
+  gauge = watcher.subscribe(path, threshold: 5.0)
   expect feed(edit watcher, jobs("7:13 8:20 9:30")) == ""
   for bad in [-1.0, F64.nan(), F64.infinity()] {
     expect watcher.set_threshold(gauge, bad) fails BadThreshold { .. }
@@ -65,7 +66,7 @@ test "a refusal changes nothing, and nor does the same threshold" {
 
   expect zoom(edit watcher, gauge, 5.0) == ""
   expect feed(edit watcher, jobs("7:14 8:20 9:30")) == ""
-  expect feed(edit watcher, jobs("7:15 8:20 9:30")) == "jobs[0].level changed: 10 -> 15"
+  expect feed(edit watcher, jobs("7:15 8:20 9:30")) == "{path} changed: 10 -> 15"
 
   expect watcher.unsubscribe(gauge)
   expect watcher.set_threshold(gauge, each(3.0, -1.0)) fails SubscriptionEnded { .. }
@@ -119,4 +120,44 @@ test "reporting one bit field leaves the others in its word held back" {
   expect feed(edit watcher, [0x25]) == ""
   expect zoom(edit watcher, gauge, 3.0) == "low changed: 0 -> 5"
   expect feed(edit watcher, [0x35]) == "high changed: 0 -> 3"
+}
+
+test "by key, a new threshold is measured from each element's last reported value" {
+  var watcher = three_jobs()
+  gauge = watcher.subscribe("jobs[id=*].level", threshold: 5.0)
+  expect feed(edit watcher, jobs("9:34 7:10 8:20")) == ""
+  expect zoom(edit watcher, gauge, 8.0) == ""
+  expect feed(edit watcher, jobs("7:10 9:37")) == "jobs[id=8].level removed: 20 -> inactive"
+  expect feed(edit watcher, jobs("9:38 7:10")) == "jobs[id=9].level changed: 30 -> 38"
+}
+
+test "what a lower threshold reports by key is in the last block's order, and skips a repeat" {
+  var watcher = three_jobs()
+  gauge = watcher.subscribe("jobs[id=*].level", threshold: 10.0)
+  expect feed(edit watcher, jobs("9:35 8:21 9:99 7:14")) == ""
+  expect watcher.set_threshold(gauge, 3.0).map(event => "{event} at {event.path.indexes()}")
+    == ["jobs[id=9].level changed: 30 -> 35 at [0]", "jobs[id=7].level changed: 10 -> 14 at [3]"]
+  expect feed(edit watcher, jobs("7:14 8:21 9:35")) == ""
+  expect feed(edit watcher, jobs("7:16 8:23 9:38"))
+    == "jobs[id=8].level changed: 20 -> 23; jobs[id=9].level changed: 35 -> 38"
+}
+
+test "a threshold by key that's taken away and given again remembers nothing from before" {
+  var watcher = three_jobs()
+  gauge = watcher.subscribe("jobs[id=8].level", threshold: 5.0)
+  for list in ["8:22", "8:20"] { expect feed(edit watcher, jobs(list)) == "" }
+  expect zoom(edit watcher, gauge, 0.0) == ""
+  expect feed(edit watcher, jobs("8:24")) == "jobs[id=8].level changed: 20 -> 24"
+  expect zoom(edit watcher, gauge, 5.0) == ""
+  expect feed(edit watcher, jobs("8:28")) == ""
+  expect zoom(edit watcher, gauge, 0.0) == "jobs[id=8].level changed: 24 -> 28"
+}
+
+test "one key in two arrays has two last reported values" {
+  var watcher = two_buses()
+  _ = watcher.update(bus("-1:10 5:20") + bus("5:50"))
+  gauge = watcher.subscribe("buses[..].mode.alarms[head.id=5].level", threshold: 10.0)
+  expect feed(edit watcher, bus("5:22 -1:10") + bus("1:0 5:56")) == ""
+  expect zoom(edit watcher, gauge, 4.0) == "buses[1].mode.alarms[head.id=5].level changed: 50 -> 56"
+  expect zoom(edit watcher, gauge, 2.0) == "buses[0].mode.alarms[head.id=5].level changed: 20 -> 22"
 }
