@@ -1,7 +1,7 @@
 // Compares a watcher with a model that decodes both blocks whole and compares the values. The model
 // knows nothing of words, offsets or routes.
 
-import fieldwatch { Field, Layout, Reading, Subscription, Value, Watcher }
+import fieldwatch { BadThreshold, Field, Layout, Reading, Subscription, Value, Watcher }
 import random
 import ./key_model { by_position, is_label, keys_in, place_of, view }
 import ./plain_decoder { controls_in, decode }
@@ -336,6 +336,31 @@ pub fn Trial.catch_up(edit self, position: Size) {
   for part in @select(@subscribers[position].selector) { @subscribers[position].tell(part) }
 }
 
+// Whichever way the threshold goes, each part is compared with what its subscriber was last given.
+pub fn Trial.set_threshold(edit self, position: Size, threshold: F64) {
+  (id, selector) = (@subscribers[position].id, copy @subscribers[position].selector)
+  if threshold < 0.0 or not threshold.is_finite() {
+    expect @watcher.set_threshold(id, threshold) fails BadThreshold { .. }
+    return
+  }
+
+  @subscribers[position].threshold = threshold
+  var expected = List<Text>()
+  for part in @select(selector).flat_map(part => part.with_descendants()) {
+    if part.value is not (:int(_) | :float(_)) { continue }
+    shown = Part { path: part.path, value: @subscribers[position].told[part.path] }
+    for change in differences(shown, part) {
+      event = @subscribers[position].hear(change, @controls) else continue
+      path = by_position(part.path, @root.value) else panic("it was selected in this block")
+      expected.push("{event.text} at {indexes_in(path)}")
+    }
+  }
+
+  expect @watcher.set_threshold(id, threshold)
+      .map(event => "{event.subscription}: {event} at {event.path.indexes()}")
+    == expected
+}
+
 // Checks that no active number is as far as the threshold from what its subscriber was last given.
 fn Trial.check_gauges(self) {
   for subscriber in @subscribers {
@@ -349,6 +374,12 @@ fn Trial.check_gauges(self) {
 }
 
 const thresholds = [0.0, 0.0, 0.25, 1.0, 1.5, 2.0, 2.001, 3.0, 600.0]
+
+// One of those, or now and then one that's refused.
+fn any_new_threshold(edit rng: random.Rng) -> F64 {
+  if rng.below(8) == 0 { return [-1.0, F64.nan(), F64.infinity()][rng.below(3)] }
+  thresholds[rng.below(thresholds.size)]
+}
 
 fn Trial.any_selector(self, edit rng: random.Rng, has_keys: Bool) -> List<Step> {
   if has_keys { any_keyed_selector(edit rng, @layout) } else { any_selector(edit rng, @layout) }
@@ -376,6 +407,10 @@ fn Trial.run(
     if @update(next) { block = next }
     @read(@any_selector(edit rng, has_keys))
     if rng.below(3) == 0 { @catch_up(rng.below(@subscribers.size)) }
+    if rng.below(3) == 0 {
+      @set_threshold(rng.below(@subscribers.size), any_new_threshold(edit rng))
+    }
+
     if rng.below(4) == 0 { @check_gauges() }
   }
 }
@@ -434,6 +469,26 @@ test "and for a crowd by key and by index" (seed: u32) {
   trial.run(edit generator, edit rng, 8, 30, has_keys: true)
 }
 
+// A coarse threshold lets many numbers drift, so that lowering it has plenty to report.
+test "and when thresholds swing between coarse and fine" (seed: u32) {
+  var generator = Generator(seed), rng = random.stream(seed, 1)
+  layout = generator.with_lists(1 + rng.below(3))
+  var block = List.filled(size_of(layout), u8(0))
+  var trial = Trial(layout, block, Watcher(layout, block))
+  for _ in 0..6 { trial.subscribe(any_keyed_selector(edit rng, layout)) }
+
+  for threshold in [600.0, 3.0, 1e30, 2.0, 600.0, 0.0] {
+    for position in 0..6 { trial.set_threshold(position, threshold) }
+    trial.check_gauges()
+    for _ in 0..4 {
+      var next = copy block
+      generator.disturb(layout, edit next)
+      if rng.below(2) == 0 { generator.move_elements(layout, edit next) }
+      if trial.update(next) { block = next }
+    }
+  }
+}
+
 // Subscriptions to one element are filed by pages of 4,096 bytes, and the layouts above seldom have
 // two of those.
 test "and for a crowd in one element, when a page's edge cuts through it" (seed: u32) {
@@ -453,5 +508,8 @@ test "and for a crowd in one element, when a page's edge cuts through it" (seed:
     generator.disturb(inner, edit next[start..])
     if trial.update(next) { block = next }
     for _ in 0..5 { trial.catch_up(rng.below(60)) }
+    for _ in 0..5 {
+      trial.set_threshold(rng.below(60), any_new_threshold(edit rng))
+    }
   }
 }
