@@ -22,6 +22,7 @@ import ./core/scalar
 import ./core/selector as selectors { Key, Selector }
 import ./core/subscribers { Subscribers, new_filter }
 import ./core/threshold as thresholds { Threshold }
+import ./core/threshold_news { has_new_threshold }
 import ./core/value
 import ./core/windows { Windows }
 
@@ -309,6 +310,13 @@ pub fn Watcher.catch_up(edit self, subscription: Subscription) -> List<Reading>
   @read_steps(steps)
 }
 
+spec fn Watcher.has_threshold(self, subscription: Subscription, threshold: Threshold?) -> Bool {
+  if @followers.by_id.get(subscription) is some(own) { return identical(own.threshold, threshold) }
+  any own in @subscribers.list {
+    own.id == subscription and identical(own.filter?.threshold, threshold)
+  }
+}
+
 // Gives a running subscription a new threshold, or takes it away if that's 0. It's measured from
 // the last reported values, as the old one was.
 //
@@ -316,6 +324,42 @@ pub fn Watcher.catch_up(edit self, subscription: Subscription) -> List<Reading>
 // order, and no update repeats them. So handle them as you do an update's.
 pub fn Watcher.set_threshold(edit self, subscription: Subscription, threshold: F64) -> List<Event>
     fails SubscriptionEnded | BadThreshold {
+  spec was_running = (old self).is_running(subscription)
+  claim succeeds == (was_running and threshold.is_finite() and threshold >= 0.0)
+  claim (fails SubscriptionEnded) == not was_running
+  claim if fails { identical(self, old self) }
+
+  // Everyone keeps their place, and nobody else changes or hears anything.
+  claim @block == old @block and @subscribers.list.size == (old self).subscribers.list.size
+  claim every i, other in (old self).subscribers.list {
+    other.id == subscription or identical(@subscribers.list.get(i), some(other))
+  }
+
+  claim differ_only_in(subscription, @followers.by_id, (old self).followers.by_id)
+  claim if succeeds {
+    every event in result { event.subscription == subscription }
+  }
+
+  // It has the new threshold. If that's lower, it's told of just the numbers that have reached it.
+  claim if succeeds {
+    every i, was in (old self).subscribers.list {
+      if was.id == subscription and not was.has_left {
+        @subscribers.list.get(i) is some(now)
+          and has_new_threshold(now, was, Threshold.of(threshold), result, Part(@root, 0), @block)
+      }
+    }
+  }
+
+  claim if succeeds and (old self).followers.by_id.get(subscription) is some(was) {
+    @followers.by_id.get(subscription) is some(now)
+      and now.has_new_threshold(was, Threshold.of(threshold))
+  }
+
+  // The threshold that it already has changes nothing.
+  claim if succeeds and (old self).has_threshold(subscription, Threshold.of(threshold)) {
+    identical(self, old self) and result.is_empty()
+  }
+
   if @followers.by_id.has(subscription) {
     return @followers.set_threshold(subscription, Threshold.of(threshold), @root, @block)
   }

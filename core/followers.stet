@@ -15,7 +15,7 @@ import ./path { with_key }
 import ./routes { Allowance }
 import ./scalar { Scalar }
 import ./selector { Key }
-import ./threshold { Threshold }
+import ./threshold { Threshold, amount_of }
 import ./value { Value }
 
 // One number in one element, wherever that lies.
@@ -33,6 +33,13 @@ pub type Follower {
 // Whether it's the same subscription, though its last reported values may differ.
 pub spec fn Follower.has_terms_of(self, was: Follower) -> Bool {
   identical(self, Follower { ..was, held: @held })
+}
+
+// Whether it's the same subscription with this threshold. Its last reported values only move if
+// that's lower.
+pub spec fn Follower.has_new_threshold(self, was: Follower, threshold: Threshold?) -> Bool {
+  identical(self, Follower { ..was, threshold, held: @held })
+    and (amount_of(threshold) < amount_of(was.threshold) or identical(@held, was.held))
 }
 
 // Whether they're the same subscriptions, and no others.
@@ -105,6 +112,12 @@ pub fn Followers.set_threshold(
   spec whole = Part(root, 0)
   proved require whole.is_in(block.size), whole.counts_fit(block)
   proved require @by_id.get(id) is some(own) and own.key.suits(root, own.steps)
+  claim differ_only_in(id, @by_id, old @by_id)
+  claim @by_id[id].has_new_threshold((old @by_id)[id], threshold)
+  claim every event in result { event.subscription == id }
+  claim if identical((old @by_id)[id].threshold, threshold) {
+    identical(self, old self) and result.is_empty()
+  }
 
   edit follower = @by_id[id]
   var events = List<Event>()
@@ -114,10 +127,11 @@ pub fn Followers.set_threshold(
       key = follower.key.in_path(follower.steps.size, spot.key)
       events.push(number.event(id, with_key(number.node.path(number.shift), key)))
     }
+
+    // A number that has drifted back to its last reported value may still have an entry.
+    if threshold is none { follower.held = Map() }
   }
 
-  // A number that has drifted back to its last reported value may still have an entry.
-  if threshold is none { follower.held = Map() }
   follower.threshold = threshold
   events
 }
@@ -163,6 +177,7 @@ fn Follower.find_overdue(
 fn followed_elements(key: Key, array: Node, shift: Size, block: [u8]) -> List<Size> {
   spec keyed = Keyed(Part(array, shift), key.field)
   proved require keyed.is_in(block)
+  claim every index in result { keyed.array.uses_child(block, index) }
 
   if key.bits is some(bits) {
     index = key.field.find(bits, array, block, shift) else return []

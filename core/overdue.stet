@@ -9,8 +9,15 @@ import ./parts { Part }
 import ./path { FieldPath }
 import ./scalar { Scalar }
 import ./threshold { Threshold }
+import ./threshold_news { is_far }
 
 pub data Overdue { node: read Node, shift: Size, scalar: Scalar, reported: u64, current: u64 }
+
+pub spec fn Overdue.part(self) -> Part { Part(@node, @shift) }
+
+pub spec fn lists(all: [Overdue], number: Part) -> Bool {
+  any one in all { identical(one.part(), number) }
+}
 
 pub fn Overdue.event(self, subscription: Subscription, take path: FieldPath) -> Event {
   Event {
@@ -28,6 +35,13 @@ pub type Memory =
   | by_index(read Baseline)
   | by_key(held: read Map<Spot, u64>, key: u64, distance: Size)
 
+spec fn Memory.covers(self, part: Part) -> Bool {
+  match self {
+    :by_index(baseline) => baseline.covers(part.start(), part.node.size)
+    :by_key(_, _, distance) => distance <= part.shift
+  }
+}
+
 spec fn Memory.covers_all(self, part: Part, steps: [Span]) -> Bool {
   match self {
     :by_index(baseline) => baseline.covers_all(part, steps)
@@ -38,11 +52,40 @@ spec fn Memory.covers_all(self, part: Part, steps: [Span]) -> Bool {
 // With no threshold, any difference is overdue.
 pub data Search { block: [u8], memory: Memory, threshold: Threshold? }
 
+spec fn Search.last_reported(self, number: Part, scalar: Scalar) -> u64 {
+  match @memory {
+    :by_index(baseline) => baseline.bits_at(scalar, number.start())
+    :by_key(held, key, distance) => {
+      home = Size.of(number.shift - distance) else return 0
+      held.get(Spot { key, node: number.node.id, home }) else number.bits_in(@block)
+    }
+  }
+}
+
+spec fn Search.is_overdue(self, number: Part) -> Bool {
+  number.node.kind is :scalar(scalar)
+    and is_far(@threshold, scalar, @last_reported(number, scalar), number.bits_in(@block))
+}
+
+spec fn Search.are_true(self, all: [Overdue]) -> Bool {
+  every one in all {
+    one.node.kind == :scalar(one.scalar)
+      and one.reported == @last_reported(one.part(), one.scalar)
+      and one.current == one.part().bits_in(@block)
+      and one.part().is_in(@block.size)
+      and @memory.covers(one.part())
+  }
+}
+
 // Returns those among the active numbers that the steps select, in order.
 pub fn Search.find(self, node: Node, shift: Size, steps: [Span]) -> List<Overdue> {
   from node
   spec part = Part(node, shift)
   proved require part.is_in(@block.size), part.counts_fit(@block), @memory.covers_all(part, steps)
+  claim @are_true(result)
+  claim every number: Part {
+    lists(result, number) == (part.shows(@block, steps, number) and @is_overdue(number))
+  }
 
   var found = List<Overdue>()
   @visit(node, shift, steps, edit found)
@@ -53,6 +96,13 @@ fn Search.visit(self, node: Node, shift: Size, steps: [Span], edit found: List<O
   from node
   spec part = Part(node, shift)
   proved require part.is_in(@block.size), part.counts_fit(@block), @memory.covers_all(part, steps)
+  proved require @are_true(found)
+  claim @are_true(found)
+  claim every number: Part {
+    lists(found, number)
+      == (lists(old found, number) or (part.shows(@block, steps, number) and @is_overdue(number)))
+  }
+
   decreases part.height()
 
   if node.kind is :scalar(scalar) and steps.is_empty() {
@@ -74,7 +124,18 @@ fn Search.visit(self, node: Node, shift: Size, steps: [Span], edit found: List<O
   picked = if steps is [step, ..] { step.intersection(active) } else { active }
   rest = steps[min(1, steps.size)..]
   for index in picked.start..picked.end {
+    invariant @are_true(found) and every number: Part {
+      lists(found, number)
+        == (lists(old found, number)
+          or (@is_overdue(number)
+            and any done in picked.start..index { part.child(done).shows(@block, rest, number) }))
+    }
+
     proof parts.child_is_in(part, @block.size, index)
+    prove every target: Part {
+      not part.child(index).selects(rest, target) or part.selects(steps, target)
+    }
+
     @visit(node.child(index), node.child_shift(shift, index), rest, edit found)
   }
 }

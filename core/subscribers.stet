@@ -6,13 +6,14 @@ import ./baseline { Baseline }
 import ./event { Event, Subscription }
 import ./news { Note, has_note }
 import ./node { Node, Span }
-import ./overdue { Search }
+import ./overdue { Overdue, Search, lists }
 import ./parts { Part, are_steps_of }
 import ./route { Selection }
 import ./routes { Allowance, Routes }
 import ./scalar { Scalar }
 import ./singles { Singles }
 import ./threshold { Threshold }
+import ./threshold_news { Lowering, has_new_threshold }
 
 pub data Subscriber {
   id: Subscription,
@@ -27,7 +28,15 @@ pub data Filter { threshold: Threshold, baseline: Baseline }
 
 // For a subscriber whose last reported values are those in this block.
 pub fn new_filter(threshold: Threshold?, root: Node, steps: [Span], block: [u8]) -> Box<Filter>? {
-  proved require Part(root, 0).is_in(block.size), are_steps_of(root, steps)
+  spec whole = Part(root, 0)
+  proved require whole.is_in(block.size), are_steps_of(root, steps)
+  claim if result is some(own) { own.baseline.is_caught_up(whole, steps, block) }
+
+  prove every number: Part {
+    if whole.shows(block, steps, number) { whole.selects(steps, number) }
+  } by {
+    parts.shown_is_selected(whole, block, steps, number)
+  }
 
   Box.of(Filter { threshold: try threshold, baseline: Baseline(root, steps, block) })
 }
@@ -321,8 +330,14 @@ pub fn Subscribers.set_threshold(
   block: [u8],
 ) -> List<Event> {
   spec whole = Part(root, 0)
-  proved require listener < @list.size, identical(root, @root)
+  proved require listener < @list.size, not @list[listener].has_left, identical(root, @root)
   proved require whole.is_in(block.size), whole.counts_fit(block)
+  claim identical(self, Subscribers { ..old self, list: @list }) and @list.size == (old @list).size
+  claim every i, was in old @list { i == listener or identical(@list[i], was) }
+  claim has_new_threshold(@list[listener], (old @list)[listener], threshold, result, whole, block)
+  claim if identical((old @list)[listener].filter?.threshold, threshold) {
+    identical(self, old self) and result.is_empty()
+  }
 
   @list[listener].set_threshold(threshold, root, block)
 }
@@ -336,19 +351,63 @@ fn Subscriber.set_threshold(
   spec whole = Part(root, 0)
   proved require whole.is_in(block.size), whole.counts_fit(block), are_steps_of(root, @steps)
   proved require if @filter is some(own) { own.baseline.covers_all(whole, @steps) }
+  claim if @filter is some(own) { own.baseline.covers_all(whole, @steps) }
+  claim has_new_threshold(self, old self, threshold, result, whole, block)
+  claim if identical((old self).filter?.threshold, threshold) {
+    identical(self, old self) and result.is_empty()
+  }
 
   edit filter = @filter else {
     @filter = new_filter(threshold, root, @steps, block)
     return []
   }
 
-  var events = List<Event>()
-  if filter.threshold.is_above(threshold) {
-    numbers = Search { block, memory: :by_index(filter.baseline), threshold }.find(root, 0, @steps)
-    for number in numbers { filter.baseline.record(number.node, number.shift, block) }
-    events = numbers.map(number => number.event(@id, number.node.path(number.shift)))
+  events = if filter.threshold.is_above(threshold) {
+    report_overdue(edit filter.baseline, @id, threshold, root, @steps, block)
+  } else {
+    []
   }
 
   if threshold is some(own) { filter.threshold = own } else { @filter = none }
   events
+}
+
+fn report_overdue(
+  edit baseline: Baseline,
+  id: Subscription,
+  threshold: Threshold?,
+  root: Node,
+  steps: [Span],
+  block: [u8],
+) -> List<Event> {
+  spec whole = Part(root, 0)
+  spec lowering = Lowering { root: whole, block, steps, reported: old baseline, threshold }
+  proved require whole.is_in(block.size), whole.counts_fit(block), baseline.covers_all(whole, steps)
+  claim lowering.is_paid(result, id) and lowering.is_remembered(baseline)
+  claim baseline.keeps_up(old baseline, block)
+
+  numbers = Search { block, memory: :by_index(baseline), threshold }.find(root, 0, steps)
+  prove every number: Part { lists(numbers, number) == lowering.owes(number) }
+  record_all(edit baseline, numbers, block)
+  proof recording_remembers(lowering, baseline, numbers)
+  events = numbers.map(number => number.event(id, number.node.path(number.shift)))
+  prove every i, number in numbers {
+    lowering.owes(number.part()) and lowering.is_event_of(events[i], number.part())
+  }
+
+  events
+}
+
+fn record_all(edit baseline: Baseline, numbers: [Overdue], block: [u8]) {
+  proved require every one in numbers {
+    one.part().end() <= block.size and baseline.covers(one.part().start(), one.node.size)
+  }
+
+  claim has_recorded(baseline, old baseline, numbers, block)
+
+  for done, number in numbers {
+    invariant has_recorded(baseline, old baseline, numbers[..done], block)
+
+    baseline.record(number.node, number.shift, block)
+  }
 }

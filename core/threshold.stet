@@ -13,6 +13,8 @@ pub BadThreshold is Shown {
 // Integers are compared as integers, since a float can't tell large ones apart.
 pub type Threshold { for_floats: F64, for_integers: i128 }
 
+pub spec fn amount_of(threshold: Threshold?) -> F64 { threshold?.for_floats else 0.0 }
+
 // Returns none for 0, which asks for every change.
 pub fn Threshold.of(amount: F64) -> Threshold? fails BadThreshold {
   claim if succeeds {

@@ -157,3 +157,40 @@ proof fn Subscriber.notes_add_up(
   prove every note in earlier { has_note(earlier + later, note) }
   prove every note in later { has_note(earlier + later, note) }
 }
+
+// Whether the baseline now has these numbers as the block does, and is otherwise as it was.
+spec fn has_recorded(now: Baseline, was: Baseline, numbers: [Overdue], block: [u8]) -> Bool {
+  now.keeps_up(was, block)
+    and (every one in numbers { now.has(block, one.part()) })
+    and every scalar: Scalar {
+      every offset: Int {
+        not was.covers(offset, scalar.size)
+          or now.bits_at(scalar, offset) == was.bits_at(scalar, offset)
+          or any one in numbers { one.part().overlaps(offset, scalar.size) }
+      }
+    }
+}
+
+proof fn recording_remembers(lowering: Lowering, now: Baseline, numbers: [Overdue]) {
+  spec was = lowering.reported
+
+  require has_recorded(now, was, numbers, lowering.block)
+  require lowering.root.is_in(lowering.block.size), lowering.block.size <= Size.max_items()
+  require was.covers_all(lowering.root, lowering.steps)
+  require every number: Part { lists(numbers, number) == lowering.owes(number) }
+
+  claim lowering.is_remembered(now)
+
+  prove every one in numbers { lowering.owes(one.part()) }
+  prove every number: Part {
+    if number.node.kind is :scalar(scalar)
+        and lowering.root.selects(lowering.steps, number)
+        and now.bits_at(scalar, number.start()) != lowering.last_reported(number) {
+      any other: Part {
+        lowering.owes(other) and other.overlaps(number.start(), scalar.size)
+      }
+    }
+  } by {
+    parts.selected_is_in(lowering.root, lowering.block.size, lowering.steps, number)
+  }
+}
