@@ -1,11 +1,18 @@
 // Runs the sizes that the generated tests never reach. A step that's quadratic would take minutes.
 
-import fieldwatch { Alternative, Field, Layout, Watcher }
+import fieldwatch { Alternative, Field, Layout, Subscription, Watcher }
 
 data Mismatch { expected: Text, actual: Text }
 
 fn check(edit watcher: Watcher, block: [u8], expected: Str) {
   actual = watcher.update(block).map(event => "{event}").join("; ")
+  if actual != expected { fail Mismatch { expected, actual } }
+}
+
+// Checks how many events the new threshold gives, and the last of them.
+fn check_zoom(edit watcher: Watcher, gauge: Subscription, threshold: F64, expected: Str) {
+  events = watcher.set_threshold(gauge, threshold)
+  actual = if events.last() is some(last) { "{events.size} to {last}" } else { "" }
   if actual != expected { fail Mismatch { expected, actual } }
 }
 
@@ -17,7 +24,7 @@ fn long_array() {
   block.store_le32(0, u32(capacity - 1))
   fields = [Field("n", 0, :u32), Field("log", 4, :counted("n", capacity, sample))]
   var watcher = Watcher(:record(block.size, fields), block)
-  _ = watcher.subscribe("log[..].level", threshold: 2.0)
+  gauge = watcher.subscribe("log[..].level", threshold: 2.0)
 
   for i in 0..capacity { block[4 + 16 * i + 8] = 1 }
   check(edit watcher, block, "")
@@ -29,6 +36,8 @@ fn long_array() {
     block,
     "log[3999998].level changed: 0 -> 2; log[3999999].level added: inactive -> 1",
   )
+  check_zoom(edit watcher, gauge, 1.5, "")
+  check_zoom(edit watcher, gauge, 0.0, "3999998 to log[3999997].level changed: 0 -> 1")
 }
 
 // A block of 200 MiB, which is too large for the usual number of windows.
@@ -107,6 +116,9 @@ fn long_list() {
   check(edit watcher, block, "")
   block[block.size - 8] = 2
   check(edit watcher, block, "[id=0].level changed: 0 -> 2")
+  check_zoom(edit watcher, gauge, 1.5, "")
+  check_zoom(edit watcher, gauge, 1.0, "1999999 to [id={1 << 40}].level changed: 0 -> 1")
+  check_zoom(edit watcher, gauge, 2.0, "")
 
   // Then every job has the key 0.
   for i in 0..count { block.store_le64(16 * i, 0) }

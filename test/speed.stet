@@ -137,6 +137,23 @@ fn catching_up() {
   }
 }
 
+// A new threshold mustn't make the next update rebuild an index, whichever its subscription is in.
+fn zooming() {
+  job = Layout.record(64, [Field("id", 0, :u32), Field("level", 8, :u32)])
+  block = List.filled(20_000 * 64, u8(0))
+  crowd = List.filled_by(15_000, i => "[{["{i}..{i + 50}", "id={i}", "{i}"][i % 3]}].level")
+  var watcher = watcher_for(:array(20_000, job), block, crowd)
+  for selector in ["[7..9].level", "[id=7].level", "[7].level"] {
+    gauge = watcher.subscribe(selector)
+    check_times("an update after a new threshold for '{selector}'", is_usual => {
+      for threshold in [5.0, 9.0, 2.0, 0.0] {
+        if not is_usual { _ = watcher.set_threshold(gauge, threshold) }
+        _ = watcher.update(block)
+      }
+    })
+  }
+}
+
 const job_count = 60_000
 const max_ratio_by_key = 5
 
@@ -211,6 +228,7 @@ fn main() {
   following_jobs()
   changes_beside_keys()
   catching_up()
+  zooming()
   for seed in 0..16 { changes_beside_any_crowd(u32(seed)) }
   changes_beyond_sliding_ranges()
 }
