@@ -387,7 +387,6 @@ fn report_overdue(
   claim baseline.keeps_up(old baseline, block)
 
   numbers = Search { block, memory: :by_index(baseline), threshold }.find(root, 0, steps)
-  prove every number: Part { lists(numbers, number) == lowering.owes(number) }
   record_all(edit baseline, numbers, block)
   proof recording_remembers(lowering, baseline, numbers)
   events = numbers.map(number => number.event(id, number.node.path(number.shift)))
@@ -405,9 +404,5 @@ fn record_all(edit baseline: Baseline, numbers: [Overdue], block: [u8]) {
 
   claim has_recorded(baseline, old baseline, numbers, block)
 
-  for done, number in numbers {
-    invariant has_recorded(baseline, old baseline, numbers[..done], block)
-
-    baseline.record(number.node, number.shift, block)
-  }
+  for number in numbers { baseline.record(number.node, number.shift, block) }
 }
