@@ -25,9 +25,7 @@
 - A move of exactly the threshold is reported.
 - Someone inside an alternative hears of a new tag only if that alternative comes or goes. They get a replacement at their own path.
 - A catch-up counts as a report of every number that it returns, to that subscription alone. A `read` moves no threshold.
-- A new threshold is measured from the last reported values, and the subscription keeps its selector and its place in the order of events. If it had no threshold, those values are the last block's.
-- Lowering a threshold reports each number that's already that far from its last reported value, and no other. Taking it away reports each one that differs at all. Raising it reports nothing.
-- `set_threshold` refuses the thresholds that `subscribe` does. If the subscription has ended too, that's the reason given.
+- Taking a threshold away reports each active number that differs at all from its last reported value.
 - A subscription that this watcher never gave out is refused by `catch_up` and `set_threshold` as one that has ended, unless its number happens to be that of one that's running.
 - A layout is refused if an alternative has a number that its tag field can't hold, by that field's width and sign. A flag holds only 0 and 1. A count field needn't be able to reach its array's capacity.
 - A part that's added, removed or replaced is one event with its whole value. The fields inside it get none of their own, unless they're what was subscribed to.
