@@ -18,6 +18,7 @@
 12. A subscription by key changes nothing that another hears, and never makes a block be refused.
 13. Changing one subscription's threshold changes nothing that another hears.
 14. A change of threshold that's refused changes nothing, and nor does giving a subscription the threshold that it already has.
+15. A list that I'm given takes memory only in proportion to what's in it, however much was held back.
 
 ## Other rules
 - A count never moves a later field. An array has room for a fixed number of elements, and its count says how many are in use.

@@ -211,8 +211,8 @@ pub fn Followers.report(edit self, root: Node, blocks: Blocks) -> List<Event> {
   index = @index else never
   differences = key_walk.find(root, index, blocks, edit @rosters)
 
+  // It reserves no room, since thresholds may hold most of these back, and a caller may keep it.
   var events = List<Event>()
-  events.reserve_exact(differences.size)
   for difference in differences {
     key = difference.track.key else panic("a follower's route passes through its key")
     position = index.follower(difference.listener, key)
