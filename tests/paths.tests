@@ -1,0 +1,47 @@
+// When two paths are equal.
+
+import fieldwatch { Field, FieldPath, Layout, Watcher }
+
+// README.md's device. A block is a count, and then an id and a level for each job.
+fn device(block: [u8]) -> Watcher {
+  job = Layout.record(2, [Field("id", 0, :u8), Field("level", 1, :u8)])
+  Watcher(:record(7, [Field("count", 0, :u8), Field("jobs", 1, :counted("count", 3, job))]), block)
+}
+
+fn paths_of(watcher: Watcher, selector: Str) -> List<FieldPath> {
+  watcher.read(selector).map(reading => reading.path)
+}
+
+test "a kept path finds its job's events after the job has moved" {
+  var watcher = device([3, 7, 10, 8, 20, 9, 30])
+  gauges = watcher.subscribe("jobs[id=*].level")
+  kept = watcher.catch_up(gauges).map(reading => reading.path)
+
+  [gone, moved] = watcher.update([2, 8, 20, 9, 32, 0, 0]) else panic("expected two events")
+  expect "{gone}" == "jobs[id=7].level removed: 10 -> inactive"
+  expect kept.map(path => path == gone.path) == [true, false, false]
+  expect "{moved}" == "jobs[id=9].level changed: 30 -> 32"
+  expect kept.map(path => path == moved.path) == [false, false, true]
+  expect moved.path.indexes() == [1] and kept[2].indexes() == [2]
+}
+
+test "a path by key isn't one by index, by another key or to another field" {
+  watcher = device([1, 9, 9, 0, 0, 0, 0])
+  other = each("jobs[0].level", "jobs[level=9].level", "jobs[id=9].id")
+  (a, b) = (paths_of(watcher, "jobs[id=9].level")[0], paths_of(watcher, other)[0])
+  expect a != b and b != a
+}
+
+test "the indexes on either side of a key still count" {
+  job = Layout.record(3, [Field("id", 0, :u8), Field("samples", 1, :array(2, :u8))])
+  var watcher = Watcher(:array(2, :array(2, job)), [8, 0, 0, 9, 0, 0, 8, 0, 0, 9, 0, 0])
+  kept = paths_of(watcher, "[..][id=9].samples[..]")
+  _ = watcher.update([9, 0, 0, 8, 0, 0, 9, 0, 0, 8, 0, 0])
+  moved = paths_of(watcher, "[..][id=9].samples[..]")
+
+  expect kept.map(path => path.indexes()) == [[0, 1, 0], [0, 1, 1], [1, 1, 0], [1, 1, 1]]
+  expect moved.map(path => path.indexes()) == [[0, 0, 0], [0, 0, 1], [1, 0, 0], [1, 0, 1]]
+  for i, path in moved {
+    for j, other in kept { expect (path == other) == (i == j) }
+  }
+}
