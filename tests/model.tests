@@ -1,7 +1,7 @@
 // Compares a watcher with a model that decodes both blocks whole and compares the values. The model
 // knows nothing of words, offsets or routes.
 
-import fieldwatch { BadThreshold, Field, Layout, Reading, Subscription, Value, Watcher }
+import fieldwatch { BadThreshold, Field, FieldPath, Layout, Reading, Subscription, Value, Watcher }
 import random
 import ./key_model { by_position, is_label, keys_in, place_of, view }
 import ./plain_decoder { controls_in, decode }
@@ -486,6 +486,35 @@ test "and when thresholds swing between coarse and fine" (seed: u32) {
       if rng.below(2) == 0 { generator.move_elements(layout, edit next) }
       if trial.update(next) { block = next }
     }
+  }
+}
+
+// The paths are from every call that gives any, by index and by key, while the elements move about.
+test "two paths from one watcher are equal exactly when they print alike" (seed: u32) {
+  var generator = Generator(seed), rng = random.stream(seed, 1)
+  layout = generator.with_lists(1 + rng.below(2))
+  var block = List.filled(size_of(layout), u8(0))
+  var watcher = Watcher(layout, block), paths = List<FieldPath>()
+  selectors = List.filled_by(6, _ => spell(any_keyed_selector(edit rng, layout)))
+  gauges = selectors.map(selector => watcher.subscribe(selector, threshold: 2.0))
+  for _ in 0..16 {
+    var next = copy block
+    generator.disturb(layout, edit next)
+    generator.move_elements(layout, edit next)
+    events = watcher.update(next) catch _ { continue }
+    block = next
+
+    pick = rng.below(gauges.size)
+    overdue = watcher.set_threshold(gauges[pick], thresholds[rng.below(thresholds.size)])
+    readings = watcher.read(selectors[pick]) + watcher.catch_up(gauges[rng.below(gauges.size)])
+    paths.append((events + overdue).map(event => event.path))
+    paths.append(readings.map(reading => reading.path))
+  }
+
+  rng.shuffle(edit paths)
+  sample = paths.first_items(150).map(path => (path, "{path}"))
+  for (a, a_text) in sample {
+    for (b, b_text) in sample { expect (a == b) == (a_text == b_text) }
   }
 }
 
