@@ -2,6 +2,7 @@
 
 ## Open questions
 - The ticket for `set_threshold` doesn't say what happens to a number that has already drifted as far as a lower threshold, such as one that was reported at 10 and is now 18 when the threshold goes from 10 to 3. Waiting for it to change again would break rules 4 and 11, and reporting it in the next update would break rules 2 and 10 if nothing else had changed. So the call itself returns its event. Is that what the owner wants?
+- A `FieldPath` can't be the key of a Map or a Set. It could before paths by key had to be equal wherever their element is. Each still has to give its own position, so the type needs its own `==`, and Stet lets no such type be a key. A caller can use the path's text instead. Is that enough, or should a path offer a key that's cheaper to make?
 
 ## Rules that must always hold
 1. I hear of every change to a field that I watch, once, with its true old and new values, and of nothing that I don't watch.
@@ -19,6 +20,7 @@
 13. Changing one subscription's threshold changes nothing that another hears.
 14. A change of threshold that's refused changes nothing, and nor does giving a subscription the threshold that it already has.
 15. A list that I'm given takes memory only in proportion to what's in it, however much was held back.
+16. A path by key stays equal to itself wherever its element moves, and never equals another field's.
 
 ## Other rules
 - A count never moves a later field. An array has room for a fixed number of elements, and its count says how many are in use.
@@ -44,3 +46,4 @@
 - A key's number is in decimal, with an optional minus sign. It comes after the last `=`, since a name may contain one.
 - If one subscription has two events at the same place, the one for the element that went comes first.
 - Elements that pass through one position may have had different alternatives of a union. Events inside the one that the new block has there come last, and the others are in the layout's order.
+- Two events or two readings are compared by `==` as their paths are, so the position of an element that's followed by key doesn't count.

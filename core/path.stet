@@ -25,7 +25,26 @@ pub fn Template.new(steps: [Step]) -> Template {
 // turn gives back the indexes.
 pub type FieldPath { template: Frozen<Template>, shift: Size }
 
-FieldPath is Equal
+// Two paths from one layout are equal if they print alike, so a key's position doesn't count.
+FieldPath is Equal {
+  fn equals(self, other: Self) -> Bool {
+    @shift_without_position() == other.shift_without_position() and @template == other.template
+  }
+}
+
+// Returns the shift that it would have if its key's element were the first in its array.
+fn FieldPath.shift_without_position(self) -> Int {
+  key = @template.key else return @shift
+  var rest = @shift
+  for depth, step in @template.steps {
+    if step is :element(stride) {
+      if depth == key.depth { return @shift - rest + rest % stride }
+      rest %= stride
+    }
+  }
+
+  @shift
+}
 
 pub inline fn instance(template: Frozen<Template>, shift: Size) -> FieldPath {
   FieldPath { template, shift }
