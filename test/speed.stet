@@ -39,16 +39,21 @@ fn watcher_for(layout: Layout, zeros: [u8], selectors: [Text]) -> Watcher {
   watcher
 }
 
-// Goes from zeros to the block and back, which nobody should hear of. The whole crowd has to cost
-// about what its first 200 do.
-fn check_crowd(work: Str, layout: Layout, crowd: [Text], block: [u8]) {
+// Takes both watchers from zeros to the block and back, which nobody should hear of.
+fn check_watchers(work: Str, take actual: Watcher, take usual: Watcher, block: [u8]) {
   zeros = List.filled(block.size, u8(0))
-  var all = watcher_for(layout, zeros, crowd), few = watcher_for(layout, zeros, crowd[..200])
   check_times(work, is_usual => {
-    edit watcher = if is_usual { few } else { all }
+    edit watcher = if is_usual { usual } else { actual }
     events = watcher.update(block) + watcher.update(zeros)
     if events.first() is some(event) { fail UnexpectedEvent { event: "{event}" } }
   })
+}
+
+// The whole crowd has to cost about what its first 200 do.
+fn check_crowd(work: Str, layout: Layout, crowd: [Text], block: [u8]) {
+  zeros = List.filled(block.size, u8(0))
+  (all, few) = (watcher_for(layout, zeros, crowd), watcher_for(layout, zeros, crowd[..200]))
+  check_watchers(work, all, few, block)
 }
 
 fn changes_beyond_sliding_ranges() {
@@ -224,7 +229,26 @@ fn changes_beside_keys() {
   }
 }
 
+// A pane on one array is opened and closed 10,000 times, beside as many gauges in the other.
+fn changes_under_closed_panes() {
+  zeros = List.filled(2 * 50_000 * 4, u8(0))
+  gauges = List.filled_by(10_000, i => "[1][{i}]")
+  never_opened = watcher_for(:array(2, :array(50_000, :u32)), zeros, gauges)
+  var watcher = copy never_opened
+  for _ in 0..10_000 {
+    pane = watcher.subscribe("[0]")
+    _ = watcher.update(zeros)
+    _ = watcher.unsubscribe(pane)
+  }
+
+  for _ in 0..1000 { _ = watcher.update(zeros) }
+  var block = copy zeros
+  for i in 0..50_000 { block[4 * i] = 1 }
+  check_watchers("a change under 10,000 closed panes", watcher, never_opened, block)
+}
+
 fn main() {
+  changes_under_closed_panes()
   following_jobs()
   changes_beside_keys()
   catching_up()

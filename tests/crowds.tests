@@ -91,3 +91,25 @@ test "of 10,000 sliding ranges, just those that cover a change hear of it, in or
   block.store_le32(60 * 64, F32(1).bits())
   expect heard(edit watcher, block) == ids[11..61].map(id => "{id} channels[60].level").join(", ")
 }
+
+fn told(edit watcher: Watcher, block: [u8]) -> List<Text> {
+  watcher.update(block).map(event => "{event.subscription} {event}")
+}
+
+test "a pane that was closed 10,000 times hears nothing until it's opened again" {
+  var block = List.filled(2 * 50_000 * 4, u8(0))
+  var watcher = Watcher(:array(2, :array(50_000, :u32)), block)
+  gauges = List.filled_by(10_000, i => watcher.subscribe("[1][{i}]"))
+  for _ in 0..10_000 {
+    closed = watcher.subscribe("[0]")
+    expect watcher.update(block).is_empty() and watcher.unsubscribe(closed)
+  }
+
+  for i in 0..50_000 { block[4 * i] = 1 }
+  block[4 * 50_007] = 1
+  expect told(edit watcher, block) == ["{gauges[7]} [1][7] changed: 0 -> 1"]
+
+  pane = watcher.subscribe("[0]")
+  block[4 * 3] = 2
+  expect told(edit watcher, block) == ["{pane} [0][3] changed: 1 -> 2"]
+}
