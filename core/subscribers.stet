@@ -5,13 +5,13 @@ part proofs/subscribers
 import ./baseline { Baseline }
 import ./event { Event, Subscription }
 import ./news { Note, has_note }
-import ./node { Node, Span }
+import ./node { Node, NodeId, Span }
 import ./overdue { Overdue, Search, lists }
 import ./parts { Part, are_steps_of }
 import ./route { Selection }
 import ./routes { Allowance, Routes }
 import ./scalar { Scalar }
-import ./singles { Singles }
+import ./singles { Single, Singles, ids_along }
 import ./threshold { Threshold }
 import ./threshold_news { Lowering, has_new_threshold }
 
@@ -170,6 +170,7 @@ pub fn Subscribers.remove(edit self, id: Subscription) -> Bool {
 
 pub fn Subscribers.refresh_indexes(edit self) {
   claim @are_all_served() and @are_limited()
+  claim @have_forgotten_those_who_left()
   claim identical(@current(), (old self).current())
 
   if @are_routes_stale {

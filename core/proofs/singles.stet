@@ -27,10 +27,13 @@ pub spec fn picked(part: Part, steps: [Span]) -> Part? {
   picked(part.child(step.start), steps[1..])
 }
 
+// Whether it makes a walk look inside the node.
+pub spec fn Singles.has_interest_in(self, id: NodeId) -> Bool {
+  @interests.get(id) is some(interest) and interest.is_on_the_way
+}
+
 pub spec fn Singles.is_on_the_way(self, node: Node, steps: [Span]) -> Bool {
-  every id in ids_along(node, steps) {
-    @interests.get(id) is some(interest) and interest.is_on_the_way
-  }
+  every id in ids_along(node, steps) { @has_interest_in(id) }
 }
 
 pub spec fn ids_along(node: Node, steps: [Span]) -> [NodeId] {

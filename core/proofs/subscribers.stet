@@ -28,6 +28,22 @@ pub spec fn Subscribers.are_limited(self) -> Bool {
   }
 }
 
+// Whether all that the indexes lead a walk to is there for a subscriber who hasn't left.
+pub spec fn Subscribers.have_forgotten_those_who_left(self) -> Bool {
+  (every listener, subscriber in @list {
+    not subscriber.has_left or @routes.place().limits(none, listener)
+  })
+    and (every page: Int {
+      every single: Single {
+        not @singles.has(page, single) or @list.get(single.listener)?.has_left == false
+      }
+    })
+    and every id: NodeId {
+      not @singles.has_interest_in(id)
+        or any subscriber in @current() { ids_along(@root, subscriber.steps).has(id) }
+    }
+}
+
 spec fn is_among(selections: [Selection], listener: Int, steps: [Span]) -> Bool {
   any selection in selections { selection.listener == listener and selection.steps == steps }
 }
