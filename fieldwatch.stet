@@ -379,7 +379,7 @@ pub fn Watcher.unsubscribe(edit self, subscription: Subscription) -> Bool {
     other.id == subscription or identical(@subscribers.list.get(i), some(other))
   }
 
-  @followers.remove(subscription) or @subscribers.remove(subscription)
+  @followers.remove(subscription) or @subscribers.remove(@root, subscription)
 }
 
 // Compares a block with the last one. The events are in order of position in the block, and those

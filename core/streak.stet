@@ -85,7 +85,6 @@ pub fn Streak.new(
   proof run.has_field(count - 1)
 
   subscriber = subscribers[listener]
-  if subscriber.has_left { return none }
   var threshold: Threshold? = none, baseline = Column.empty()
   if subscriber.filter is some(filter) and not field.is_control {
     threshold = filter.threshold

@@ -11,7 +11,7 @@ import ./parts { Part, are_steps_of }
 import ./route { Selection }
 import ./routes { Allowance, Routes }
 import ./scalar { Scalar }
-import ./singles { Single, Singles, ids_along }
+import ./singles { Single, Singles, ids_along, passes }
 import ./threshold { Threshold }
 import ./threshold_news { Lowering, has_new_threshold }
 
@@ -43,8 +43,8 @@ pub fn new_filter(threshold: Threshold?, root: Node, steps: [Span], block: [u8])
 
 // The indexes know each subscriber by its position in the list, and call that a *listener*. They're
 // brought up to date just before they're next needed, so that many calls of `add` or `remove` in a
-// row cost one rebuild. Those who have left stay in the list, and among the singles, until they
-// outnumber the rest.
+// row cost one rebuild. Those who have left are then in neither index, but they stay in the list
+// until they outnumber the rest.
 pub type Subscribers {
   pub readonly list: List<Subscriber> = [],  // In order of id.
   pub readonly singles: Singles,
@@ -70,14 +70,15 @@ pub type Subscribers {
       or if subscriber.is_routed {
         is_among(@selections, listener, subscriber.steps)
       } else {
-        @singles.serves(Part(@root, 0), subscriber.steps, listener)
+        @singles.holds(Part(@root, 0), subscriber.steps, listener)
       }
   }
   claim @are_routes_stale or every selection in @selections {
     @routes.place().serves(selection.steps, selection.listener)
   }
+  claim every id: NodeId { @singles.interest_in(id) == interest_of(@list, @root, id) }
   // Nobody is in them for anything else.
-  claim @singles.has_only(Part(@root, 0), steps_of(@list))
+  claim @singles.has_only(Part(@root, 0), steps_of(@list)) and @singles.keeps_up_with(@list)
   claim every selection in @selections {
     @list.get(selection.listener) is some(subscriber)
       and subscriber.is_routed
@@ -116,8 +117,8 @@ pub fn Subscribers.add(
   listener = @list.size
   is_routed = not @singles.add(root, steps, listener)
   prove every i, subscriber in @list {
-    if (old @singles).serves(Part(root, 0), subscriber.steps, i) {
-      @singles.serves(Part(root, 0), subscriber.steps, i)
+    if (old @singles).holds(Part(root, 0), subscriber.steps, i) {
+      @singles.holds(Part(root, 0), subscriber.steps, i)
     }
   }
 
@@ -151,7 +152,8 @@ pub fn Subscribers.find(self, id: Subscription) -> Size? {
   if found.id == id and not found.has_left { position } else { none }
 }
 
-pub fn Subscribers.remove(edit self, id: Subscription) -> Bool {
+pub fn Subscribers.remove(edit self, root: Node, id: Subscription) -> Bool {
+  proved require identical(root, @root)
   claim @list.size == (old @list).size
     and every i, subscriber in old @list { subscriber.id == id or identical(@list[i], subscriber) }
 
@@ -162,7 +164,7 @@ pub fn Subscribers.remove(edit self, id: Subscription) -> Bool {
   edit found = @list[listener]
   found.has_left = true
   found.filter = none
-  if found.is_routed { @are_routes_stale = true }
+  if found.is_routed { @are_routes_stale = true } else { @singles.remove(root, found.steps) }
   @left_count += 1
 
   true
@@ -177,10 +179,10 @@ pub fn Subscribers.refresh_indexes(edit self) {
     @selections.retain(selection => not @list[selection.listener].has_left)
   }
 
+  spec untidy = @singles
+  @singles.tidy(@list)
+  proof @singles.has_only_as(untidy, Part(@root, 0), steps_of(@list))
   if 2 * @left_count > @list.size { @drop_those_who_left() }
-  spec unsorted = @singles
-  @singles.sort()
-  proof @singles.has_only_as(unsorted, Part(@root, 0), steps_of(@list))
 
   if @are_routes_stale {
     @routes = Routes(@selections, @allowance)
@@ -190,11 +192,11 @@ pub fn Subscribers.refresh_indexes(edit self) {
 
 fn Subscribers.drop_those_who_left(edit self) {
   proved require every selection in @selections { not @list[selection.listener].has_left }
-  claim every subscriber in @list { not subscriber.has_left }
+  proved require @singles.is_tidy()
+  claim @singles.is_tidy() and every subscriber in @list { not subscriber.has_left }
   claim identical(@current(), (old self).current())
 
   (positions, sources) = new_positions(@list)
-  proof @singles.has_listeners_of(Part(@root, 0), steps_of(@list))
   @singles.renumber(positions)
   for i in 0..@selections.size {
     invariant @selections.size == (old @selections).size and every k, selection in old @selections {
@@ -231,12 +233,12 @@ fn Subscribers.drop_those_who_left(edit self) {
     if subscriber.is_routed {
       is_among(@selections, i, subscriber.steps)
     } else {
-      @singles.serves(Part(@root, 0), subscriber.steps, i)
+      @singles.holds(Part(@root, 0), subscriber.steps, i)
     }
   } by {
     prove identical(subscriber, (old @list)[sources[i]]) and not subscriber.has_left
     if not subscriber.is_routed {
-      @singles.serves_as(old @singles, positions, Part(@root, 0), subscriber.steps, sources[i], i)
+      @singles.holds_as(old @singles, positions, Part(@root, 0), subscriber.steps, sources[i], i)
     }
   }
 }

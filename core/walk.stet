@@ -479,7 +479,6 @@ fn Walk.visit_scalar(edit self, node: Node, scalar: Scalar, shift: Size, audienc
 
     prove @job.plan.covers(listener, stop.part)
     subscriber = @subscribers[listener]
-    if subscriber.has_left { continue }
     var reported = old_bits
     if subscriber.filter is some(filter) and not node.is_control {
       reported = filter.baseline.load(scalar, node.offset + shift)
@@ -534,7 +533,6 @@ fn Walk.announce(
     decreases listeners.count()
 
     prove @job.plan.covers(listener, part)
-    if @subscribers[listener].has_left { continue }
     @findings.add_whole(listener, node, shift, transition.kind, transition.presence)
   }
 }

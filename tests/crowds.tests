@@ -52,6 +52,25 @@ test "single elements are found when each picks a different field" {
   expect heard(edit watcher, [1; 1600]) == List.filled_by(40, i => "{39 - i} [{i}].f{i}").join(", ")
 }
 
+test "they're still found after any of the others have ended" (seed: u32) {
+  fields = List.filled_by(40, i => Field("f{i}", i, :u8))
+  var watcher = Watcher(:array(40, :record(40, fields)), [0; 1600]), rng = random.new(seed)
+  var staying = List<(Int, Subscription)>()
+  for round in 1..=6 {
+    for _ in 0..rng.below(30) {
+      i = rng.below(40)
+      staying.push((i, watcher.subscribe("[{i}].f{i}")))
+    }
+
+    for _ in 0..rng.below(staying.size / 2 + 1) {
+      expect watcher.unsubscribe(staying.remove(rng.below(staying.size)).1)
+    }
+
+    expect heard(edit watcher, [u8(round); 1600])
+      == staying.sorted().map(((i, id)) => "{id} [{i}].f{i}").join(", ")
+  }
+}
+
 test "those who stay hear the same, however many others come and go" (seed: u32) {
   var rng = random.new(seed), watcher = Watcher(pairs(), block_with(3000, 0))
   var staying = List<(Span, Subscription)>()

@@ -21,13 +21,11 @@ pub spec fn Duty.is_for(self, singles: [Single]) -> Bool {
 pub spec data Plan { scene: Scene, subscribers: List<Subscriber>, singles: Singles }
 
 pub spec fn Plan.is_ready(self) -> Bool {
-  @singles.is_sorted()
-    and @singles.reaches(@scene.after.size)
-    and every subscriber in @subscribers {
-      if subscriber.filter is some(filter) {
-        filter.baseline.covers_all(@scene.root, subscriber.steps)
-      }
+  @singles.is_tidy() and @singles.reaches(@scene.after.size) and every subscriber in @subscribers {
+    if subscriber.filter is some(filter) {
+      filter.baseline.covers_all(@scene.root, subscriber.steps)
     }
+  }
 }
 
 pub spec fn Plan.has_single_at(self, part: Part, duty: Duty) -> Bool {
@@ -344,13 +342,14 @@ pub proof fn Plan.has_each_debt(
   }
 }
 
-// Whether the listener selected the part, and so all that's inside it.
+// Whether the listener is running and selected the part, and so all that's inside it.
 pub spec fn Plan.covers(self, listener: Int, part: Part) -> Bool {
   opaque
 
   decreases part.height()
 
   @subscribers.get(listener) is some(subscriber)
+    and not subscriber.has_left
     and @scene.root.selects(subscriber.steps, part)
     and every index in 0..part.child_count() { @covers(listener, part.child(index)) }
 }
@@ -373,6 +372,7 @@ pub spec fn Plan.lists_only_watchers(self, part: Part, place: Place) -> Bool {
 proof fn Plan.covers_selected(self, listener: Int, part: Part) {
   decreases part.height()
   require @subscribers.get(listener) is some(subscriber)
+    and not subscriber.has_left
     and @scene.root.selects(subscriber.steps, part)
   claim @covers(listener, part)
 
@@ -392,9 +392,11 @@ spec fn Plan.is_limited(
 ) -> Bool {
   place.limits(steps, listener)
     and if steps is some(rest) {
-      @subscribers.get(listener) is some(subscriber) and every target: Part {
-        not part.selects(rest, target) or @scene.root.selects(subscriber.steps, target)
-      }
+      @subscribers.get(listener) is some(subscriber)
+        and not subscriber.has_left
+        and every target: Part {
+          not part.selects(rest, target) or @scene.root.selects(subscriber.steps, target)
+        }
     }
 }
 
@@ -406,6 +408,7 @@ proof fn Plan.goes_on_right(self, part: Part, place: Place, remaining: [List<Spa
   require root.is_in(root.end()),
     @singles.has_only(root, steps_of(@subscribers)),
     root.selects([], part)
+  require @singles.is_tidy(), @singles.keeps_up_with(@subscribers)
   require every listener: Size {
     @is_limited(part, place, listener, remaining.get(listener) else none)
   }

@@ -10,8 +10,12 @@ pub spec fn Singles.has(self, page: Int, single: Single) -> Bool {
   @pages.get(page) is some(singles) and singles.has(single)
 }
 
-// Whether the listener selected exactly this part.
+// Whether a lookup finds that the listener selected exactly this part.
 pub spec fn Singles.files(self, part: Part, listener: Size) -> Bool {
+  @has_interest_in(part.node.id) and @has_at(part, listener)
+}
+
+pub spec fn Singles.has_at(self, part: Part, listener: Size) -> Bool {
   start = part.start()
   start >= 0 and @has(start / page_size, Single {
     listener,
@@ -27,9 +31,14 @@ pub spec fn picked(part: Part, steps: [Span]) -> Part? {
   picked(part.child(step.start), steps[1..])
 }
 
+pub spec fn Singles.interest_in(self, id: NodeId) -> Int { @interests.get(id)?.count else 0 }
+
 // Whether it makes a walk look inside the node.
-pub spec fn Singles.has_interest_in(self, id: NodeId) -> Bool {
-  @interests.get(id) is some(interest) and interest.is_on_the_way
+pub spec fn Singles.has_interest_in(self, id: NodeId) -> Bool { @interest_in(id) > 0 }
+
+// How many times the steps pass through the node that has this id.
+pub spec fn passes(node: Node, steps: [Span], id: NodeId) -> Int {
+  ids_along(node, steps).count(one => one == id)
 }
 
 pub spec fn Singles.is_on_the_way(self, node: Node, steps: [Span]) -> Bool {
@@ -43,11 +52,15 @@ pub spec fn ids_along(node: Node, steps: [Span]) -> [NodeId] {
   [node.id] + ids_along(child, steps[1..])
 }
 
-// Whether a walk down from this part will find the listener at what the steps pick.
-pub spec fn Singles.serves(self, part: Part, steps: [Span], listener: Size) -> Bool {
+// Whether it has the listener at what the steps pick.
+pub spec fn Singles.holds(self, part: Part, steps: [Span], listener: Size) -> Bool {
   (every step in steps { step.end == step.start + 1 })
-    and @is_on_the_way(part.node, steps)
-    and if picked(part, steps) is some(target) { @files(target, listener) }
+    and if picked(part, steps) is some(target) { @has_at(target, listener) }
+}
+
+// Whether a walk down from this part will find it there.
+pub spec fn Singles.serves(self, part: Part, steps: [Span], listener: Size) -> Bool {
+  @holds(part, steps, listener) and @is_on_the_way(part.node, steps)
 }
 
 pub proof fn Singles.serves_child(self, part: Part, steps: [Span], listener: Size) {
@@ -64,12 +77,9 @@ pub proof fn Singles.serves_child(self, part: Part, steps: [Span], listener: Siz
 
 // Whether it has all that the other has.
 pub spec fn Singles.includes(self, other: Singles) -> Bool {
-  (every number, page in other.pages {
+  every number, page in other.pages {
     every single in page { @has(number, single) }
-  })
-    and every id, interest in other.interests {
-      not interest.is_on_the_way or (@interests.get(id) is some(own) and own.is_on_the_way)
-    }
+  }
 }
 
 pub spec fn Singles.reaches(self, offset: Int) -> Bool {
@@ -80,14 +90,33 @@ pub spec fn Singles.suits(self, root: Node) -> Bool {
   @reaches(root.size) and (@interests.is_empty() or root.highest_id() < @interests.size)
 }
 
-pub proof fn Singles.has_listeners_of(self, root: Part, selections: [List<Span>]) {
-  require @has_only(root, selections)
-  claim every page in @pages {
-    every single in page { single.listener < selections.size }
+pub spec fn Singles.has_interests_of(self, other: Singles) -> Bool {
+  @interests.size == other.interests.size
+    and every id: NodeId { @interest_in(id) == other.interest_in(id) }
+}
+
+pub spec fn Single.stays(self, subscribers: [Subscriber]) -> Bool {
+  subscribers.get(@listener) is some(subscriber) and not subscriber.has_left
+}
+
+// Whether it lists none of those who are routed, and those who have left only in untidy pages.
+pub spec fn Singles.keeps_up_with(self, subscribers: [Subscriber]) -> Bool {
+  every number, page in @pages {
+    every single in page {
+      subscribers.get(single.listener) is some(subscriber)
+        and not subscriber.is_routed
+        and (not subscriber.has_left or @untidy_pages.has(number))
+    }
   }
 }
 
-pub spec fn Singles.is_sorted(self) -> Bool { @unsorted_pages.is_empty() }
+spec fn are_those_who_stay(page: [Single], was: [Single], subscribers: [Subscriber]) -> Bool {
+  every single: Single {
+    page.has(single) == (was.has(single) and single.stays(subscribers))
+  }
+}
+
+pub spec fn Singles.is_tidy(self) -> Bool { @untidy_pages.is_empty() }
 
 spec fn is_in_order(page: [Single]) -> Bool {
   every j in 0..page.size {
@@ -168,7 +197,7 @@ pub spec fn Singles.is_renumbering_of(self, was: Singles, positions: [Size?]) ->
     and every number, page in was.pages { are_renumbered(@pages[number], page, positions) }
 }
 
-pub proof fn Singles.serves_as(
+pub proof fn Singles.holds_as(
   self,
   was: Singles,
   positions: [Size?],
@@ -177,9 +206,9 @@ pub proof fn Singles.serves_as(
   listener: Size,
   position: Size,
 ) {
-  require @is_renumbering_of(was, positions), was.serves(part, steps, listener)
+  require @is_renumbering_of(was, positions), was.holds(part, steps, listener)
   require positions.get(listener) == some(some(position))
-  claim @serves(part, steps, position)
+  claim @holds(part, steps, position)
 }
 
 // Bitmaps

@@ -14,18 +14,26 @@ pub spec fn steps_of(list: [Subscriber]) -> [List<Span>] {
 }
 
 pub spec fn routed_steps(list: [Subscriber], listener: Int) -> List<Span>? {
-  if list.get(listener) is some(subscriber) and subscriber.is_routed {
+  if list.get(listener) is some(subscriber) and subscriber.is_routed and not subscriber.has_left {
     subscriber.steps
   } else {
     none
   }
 }
 
-// Whether the indexes lead to each subscriber only from what it selected.
+// How many of the running subscribers among the singles have a way through the node.
+spec fn interest_of(list: [Subscriber], root: Node, id: NodeId) -> Int {
+  list.sum(one => if one.is_routed or one.has_left { 0 } else { passes(root, one.steps, id) })
+}
+
+// Whether the indexes lead only to running subscribers, and to each only from what it selected.
 pub spec fn Subscribers.are_limited(self) -> Bool {
-  @singles.has_only(Part(@root, 0), steps_of(@list)) and every listener: Size {
-    @routes.place().limits(routed_steps(@list, listener), listener)
-  }
+  @singles.has_only(Part(@root, 0), steps_of(@list))
+    and @singles.is_tidy()
+    and @singles.keeps_up_with(@list)
+    and every listener: Size {
+      @routes.place().limits(routed_steps(@list, listener), listener)
+    }
 }
 
 // Whether all that the indexes lead a walk to is there for a subscriber who hasn't left.
@@ -50,7 +58,7 @@ spec fn is_among(selections: [Selection], listener: Int, steps: [Span]) -> Bool 
 
 // Whether the indexes lead to everyone who hasn't left, from all that they selected.
 pub spec fn Subscribers.are_all_served(self) -> Bool {
-  @singles.is_sorted() and every listener, subscriber in @list {
+  @singles.is_tidy() and every listener, subscriber in @list {
     subscriber.has_left
       or @routes.place().serves(subscriber.steps, listener)
       or @singles.serves(Part(@root, 0), subscriber.steps, listener)
