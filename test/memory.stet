@@ -17,13 +17,8 @@ fn memory_left() -> Int {
 }
 
 // In each update the threshold holds back every level but job 0's.
-fn keep_history() {
-  job = Layout.record(8, [Field("id", 0, :u32), Field("level", 4, :u32)])
-  var block = List.filled(8 * job_count, u8(0))
-  for i in 0..job_count { block.store_le32(8 * i, u32(i)) }
-  var watcher = Watcher(:array(job_count, job), block), history = List<List<Event>>()
-  _ = watcher.subscribe("[id=*].level", threshold: 5.0)
-
+fn keep_history(take watcher: Watcher, take block: List<u8>) {
+  var history = List<List<Event>>()
   for k in 1..=updates {
     for i in 0..job_count {
       block.store_le32(8 * i + 4, u32(if i == 0 { 10 * k } else { k % 2 }))
@@ -44,5 +39,12 @@ fn keep_history() {
 }
 
 fn main() {
-  tasks.isolated(limits: tasks.Limits { memory: 1 << 40 }, () => keep_history())
+  job = Layout.record(8, [Field("id", 0, :u32), Field("level", 4, :u32)])
+  var block = List.filled(8 * job_count, u8(0))
+  for i in 0..job_count { block.store_le32(8 * i, u32(i)) }
+  var watcher = Watcher(:array(job_count, job), block)
+  _ = watcher.subscribe("[id=*].level", threshold: 5.0)
+  if watcher.update(block) is [event, ..] { fail Mismatch { expected: "", actual: "{event}" } }
+
+  tasks.isolated(limits: tasks.Limits { memory: 1 << 40 }, () => keep_history(watcher, block))
 }
