@@ -294,7 +294,16 @@ fn changes_after_any_have_ended(seed: u32) {
   check_watchers(work, watcher, watcher_for(layout, zeros, staying), block)
 }
 
+// Each of 10,000 ranges is a stretch of an even column, and every odd column changes.
+fn changes_between_columns() {
+  crowd = List.filled_by(10_000, k => "[{k % 499}..{k % 499 + 500}][{2 * (k * 37 % 512)}]")
+  var block = List.filled(1024 * 1024 * 4, u8(0))
+  for i in 1..1024 * 1024 by 2 { block[4 * i] = 1 }
+  check_crowd("a change between 10,000 ranges", :array(1024, :array(1024, :u32)), crowd, block)
+}
+
 fn main() {
+  changes_between_columns()
   changes_under_closed_panes()
   for seed in 0..60 { changes_after_any_have_ended(u32(seed)) }
   following_jobs()

@@ -132,3 +132,19 @@ test "a pane that was closed 10,000 times hears nothing until it's opened again"
   block[4 * 3] = 2
   expect told(edit watcher, block) == ["{pane} [0][3] changed: 1 -> 2"]
 }
+
+test "of 10,000 stretches of even columns, just those that cover a change hear of it, in order" {
+  var block = List.filled(1024 * 1024 * 4, u8(0))
+  var watcher = Watcher(:array(1024, :array(1024, :u32)), block)
+  ids = List.filled_by(10_000, k => {
+    watcher.subscribe("[{k % 499}..{k % 499 + 500}][{2 * (k * 37 % 512)}]")
+  })
+
+  for i in 1..1024 * 1024 by 2 { block[4 * i] = 1 }
+  expect watcher.update(block).is_empty()
+
+  for i in 1..1024 * 1024 by 2 { block[4 * i] = 2 }
+  block[4 * 500 * 1024] = 1
+  expect told(edit watcher, block)
+    == List.filled_by(19, i => "{ids[512 * (i + 1)]} [500][0] changed: 0 -> 1")
+}
