@@ -302,8 +302,67 @@ fn changes_between_columns() {
   check_crowd("a change between 10,000 ranges", :array(1024, :array(1024, :u32)), crowd, block)
 }
 
+// How a crowd lies in a grid. Each of its ranges is a long stretch of one column or one row.
+type Weave = columns | rows | columns_and_rows | staggered_columns
+
+data Stretch { start: Int, end: Int }
+
+fn Stretch.along(edit rng: random.Rng, first: Int, length: Int) -> Stretch {
+  start = first + rng.below(length / 2)
+  Stretch { start, end: start + length / 2 + 1 }
+}
+
+fn Stretch.across(edit rng: random.Rng, first: Int, length: Int, gap: Int) -> Stretch {
+  start = first + gap * rng.below(length / gap)
+  Stretch { start, end: start + 1 }
+}
+
+// Returns the rows and the columns of one range. The lines that have any are `gap` apart.
+fn Weave.pick(self, edit rng: random.Rng, height: Int, width: Int, gap: Int) -> (Stretch, Stretch) {
+  half = rng.below(2)
+  if self is :staggered_columns {
+    rows = Stretch.along(edit rng, half * height / 2, height / 2)
+    return (rows, Stretch.across(edit rng, half, width, gap))
+  }
+
+  if self is :columns or (self is :columns_and_rows and half == 0) {
+    (Stretch.along(edit rng, 0, height), Stretch.across(edit rng, 0, width, gap))
+  } else {
+    (Stretch.across(edit rng, 0, height, gap), Stretch.along(edit rng, 0, width))
+  }
+}
+
+// Every cell changes that none of the crowd covers. The grid may be inside an element that's
+// followed by key, and one more subscriber may cover all of it.
+fn changes_amid_any_crowd(seed: u32) {
+  var rng = random.new(seed)
+  height = [64, 256, 512, 4096][rng.below(4)]
+  (width, gap, weave) = ((1 << 18) / height, 2 << rng.below(2), Weave.all[seed % Weave.all.size])
+  cell = Layout.record(4, [Field("level", 0, :u16), Field("gain", 2, :u16)])
+  size = 4 + 4 * height * width
+  device = Layout.record(size, [
+    Field("id", 0, :u8),
+    Field("grid", 4, :array(height, :array(width, cell))),
+  ])
+  (prefix, suffix) = (["[0]", "[id=*]"][rng.below(2)], ["", ".level"][rng.below(2)])
+
+  var block = List.filled(size, u8(0)), crowd = List<Text>()
+  for i in 0..height * width { block[4 + 4 * i] = 1 }
+  for _ in 0..6000 {
+    (rows, columns) = weave.pick(edit rng, height, width, gap)
+    crowd.push("{prefix}.grid[{rows.start}..{rows.end}][{columns.start}..{columns.end}]{suffix}")
+    for row in rows.start..rows.end {
+      block[4 + 4 * (row * width + columns.start)..4 + 4 * (row * width + columns.end)].fill(0)
+    }
+  }
+
+  if rng.below(4) == 0 { crowd[0] = "{prefix}.grid[..]" }
+  check_crowd("a change amid the {weave.name} of seed {seed}", :array(1, device), crowd, block)
+}
+
 fn main() {
   changes_between_columns()
+  for seed in 0..16 { changes_amid_any_crowd(u32(seed)) }
   changes_under_closed_panes()
   for seed in 0..60 { changes_after_any_have_ended(u32(seed)) }
   following_jobs()
