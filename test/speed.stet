@@ -33,9 +33,9 @@ fn check_times<E>(work: Str, run: fn(Bool) fails E, ratio: Int = max_ratio) fail
 }
 
 // The threshold lets a subscriber cover a change, and still not hear of it.
-fn watcher_for(layout: Layout, zeros: [u8], selectors: [Text]) -> Watcher {
+fn watcher_for(layout: Layout, zeros: [u8], selectors: [Text], threshold: F64 = 2.0) -> Watcher {
   var watcher = Watcher(layout, zeros)
-  for selector in selectors { _ = watcher.subscribe(selector, threshold: 2.0) }
+  for selector in selectors { _ = watcher.subscribe(selector, threshold) }
   watcher
 }
 
@@ -50,10 +50,10 @@ fn check_watchers(work: Str, take actual: Watcher, take usual: Watcher, block: [
 }
 
 // The whole crowd has to cost about what its first 200 do.
-fn check_crowd(work: Str, layout: Layout, crowd: [Text], block: [u8]) {
+fn check_crowd(work: Str, layout: Layout, crowd: [Text], block: [u8], threshold: F64 = 2.0) {
   zeros = List.filled(block.size, u8(0))
-  (all, few) = (watcher_for(layout, zeros, crowd), watcher_for(layout, zeros, crowd[..200]))
-  check_watchers(work, all, few, block)
+  all = watcher_for(layout, zeros, crowd, threshold)
+  check_watchers(work, all, watcher_for(layout, zeros, crowd[..200], threshold), block)
 }
 
 fn changes_beyond_sliding_ranges() {
@@ -360,7 +360,20 @@ fn changes_amid_any_crowd(seed: u32) {
   check_crowd("a change amid the {weave.name} of seed {seed}", :array(1, device), crowd, block)
 }
 
+// Byte 4 of a tank is its head's padding, and byte 20 is after the end of its name.
+fn noise_under_sliding_ranges() {
+  head = Layout.record(8, [Field("level", 0, :u32)])
+  tanks = Layout.array(65_536, :record(64, [Field("head", 0, head), Field("name", 8, :text(16))]))
+  crowd = List.filled_by(10_000, k => "[{3 * k}..{3 * k + 30_000}]")
+  for byte in [4, 20] {
+    var block = List.filled(65_536 * 64, u8(0))
+    for i in 0..65_536 { block[64 * i + byte] = 1 }
+    check_crowd("noise in byte {byte} under 10,000 ranges", tanks, crowd, block, threshold: 0.0)
+  }
+}
+
 fn main() {
+  noise_under_sliding_ranges()
   changes_between_columns()
   for seed in 0..16 { changes_amid_any_crowd(u32(seed)) }
   changes_under_closed_panes()

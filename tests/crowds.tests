@@ -148,3 +148,22 @@ test "of 10,000 stretches of even columns, just those that cover a change hear o
   expect told(edit watcher, block)
     == List.filled_by(19, i => "{ids[512 * (i + 1)]} [500][0] changed: 0 -> 1")
 }
+
+test "under 10,000 ranges, noise gives no event, and hides no change beside it" {
+  head = Layout.record(8, [Field("level", 0, :u32)])
+  tank = Layout.record(64, [Field("head", 0, head), Field("name", 8, :text(16))])
+  var block = List.filled(65_536 * 64, u8(0))
+  var watcher = Watcher(:array(65_536, tank), block)
+  ids = List.filled_by(10_000, k => watcher.subscribe("[{3 * k}..{3 * k + 30_000}]"))
+  for i in 0..65_536 { (block[64 * i + 4], block[64 * i + 20]) = (1, 1) }
+  expect watcher.update(block).is_empty()
+
+  for i in 0..65_536 { (block[64 * i + 4], block[64 * i + 20]) = (2, 2) }
+  (block[8], block[64 * 7]) = ('a', 1)
+  expect told(edit watcher, block) == [
+    "{ids[0]} [0].name changed: \"\" -> \"a\"",
+    "{ids[0]} [7].head.level changed: 0 -> 1",
+    "{ids[1]} [7].head.level changed: 0 -> 1",
+    "{ids[2]} [7].head.level changed: 0 -> 1",
+  ]
+}
