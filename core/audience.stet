@@ -1,32 +1,52 @@
 // Who watches a part: those that the routes lead to, and those whose single is the part or is
-// around it.
+// around it. A crowd can be large, and most changed bytes in a part may be padding. So nobody is
+// listed until there's something to tell.
 
 import ./routes { Trail }
-import ./singles { Single, lists }
+import ./singles { Single }
 
-pub data Audience { trail: Trail, singles: [Single] }
+pub data Audience { trail: Trail, nearest: read Ring? = none }
+
+// The singles of one part, and of the nearest part around it that has any.
+pub type Ring { own: [Single], outer: read Ring? }
+
+spec fn Ring.singles(self) -> [Single] {
+  if @outer is some(outer) { outer.singles() + @own } else { @own }
+}
+
+pub spec fn Audience.singles(self) -> [Single] {
+  if @nearest is some(ring) { ring.singles() } else { [] }
+}
+
+pub inline fn Audience.has_singles(self) -> Bool { @nearest is not none }
 
 pub inline fn Audience.child(self, index: Size) -> Audience {
   proved require index < 1 << 56
 
-  Audience { trail: @trail.child(index), singles: @singles }
+  Audience { trail: @trail.child(index), nearest: @nearest }
 }
 
 // Calls `visit` with the audience and the node's own singles, which are all that it lacks.
 pub inline fn Audience.with_singles<E>(self, own: [Single], visit: fn(Audience) fails E) fails E {
-  var merged = List<Single>()
-  if not own.is_empty() and not @singles.is_empty() { merged = merge(@singles, own) }
-  singles = if own.is_empty() { @singles } else if @singles.is_empty() { own } else { merged[..] }
-
-  visit(Audience { trail: @trail, singles })
+  if own.is_empty() { return visit(self) }
+  ring = Ring { own, outer: @nearest }
+  visit(Audience { trail: @trail, nearest: ring })
 }
 
-fn merge(a: [Single], b: [Single]) -> List<Single> {
-  claim every listener: Int {
-    lists(result, listener) == (lists(a, listener) or lists(b, listener))
-  }
+// Calls `tell` with those that the routes lead to and the singles, each in order.
+pub inline fn Audience.with_lists(self, tell: fn([Size], [Single])) {
+  var merged = List<Single>()
+  if @nearest is some(ring) and ring.outer is not none { merged = ring.merge() }
+  singles = if @nearest is some(ring) and ring.outer is none { ring.own } else { merged[..] }
 
-  (a.list() + b).sorted_by(single => single.listener)
+  @trail.with_listeners(routed => tell(routed, singles))
+}
+
+fn Ring.merge(self) -> List<Single> {
+  claim every single: Single { result.has(single) == @singles().has(single) }
+
+  outer = @outer else return @own.list()
+  (outer.merge() + @own).sorted_by(single => single.listener)
 }
 
 // The listeners in either of two lists that are in order.

@@ -99,12 +99,12 @@ fn KeyWalk.visit(self, node: Node, track: Track, trail: Trail, edit found: Found
       old_bits = scalar.load(before, node.offset + track.was)
       new_bits = scalar.load(after, node.offset + track.now)
       if scalar.differs(old_bits, new_bits) {
-        found.add(trail.listeners(), node, track, :number(old_bits, new_bits))
+        found.add(trail, node, track, :number(old_bits, new_bits))
       }
     }
     :text | :bytes => if node.active_bytes(before, track.was)
         != node.active_bytes(after, track.now) {
-      found.add(trail.listeners(), node, track, :whole(change))
+      found.add(trail, node, track, :whole(change))
     }
     :record => @visit_children(node, track, trail, node.children.size, edit found)
     :array(_) => if track.key is none {
@@ -123,7 +123,7 @@ fn KeyWalk.visit(self, node: Node, track: Track, trail: Trail, edit found: Found
         @visit(node.child(active.start), track, trail.child(active.start), edit found)
       }
     } else {
-      found.add(trail.listeners(), node, track, :whole(replacement))
+      found.add(trail, node, track, :whole(replacement))
       @switch_inside(node, track, trail, switch_out, edit found)
       @switch_inside(node, track, trail, switch_in, edit found)
     }
@@ -349,7 +349,7 @@ fn KeyWalk.switch(
   proved require @can_switch(node, track, transition), identical(found.scene, @scene)
 
   if not trail.is_watched() { return }
-  found.add(trail.listeners(), node, track, :whole(transition))
+  found.add(trail, node, track, :whole(transition))
   @switch_inside(node, track, trail, transition, edit found)
 }
 
@@ -397,12 +397,19 @@ fn KeyWalk.switch_inside(
   for index in watched_children(inner, node.active(block, shift)) {
     (child, child_track) = (node.child(index), track.child(node, index))
     proof @enter_switched(node, track, index, child_track, transition)
-    found.add(inner.listeners_at(index), child, child_track, :whole(transition))
+    found.add_for(inner.listeners_at(index), child, child_track, :whole(transition))
     @switch_inside(child, child_track, inner.child(index), transition, edit found)
   }
 }
 
-fn Found.add(edit self, listeners: [Size], node: Node, track: Track, subject: Subject) {
+fn Found.add(edit self, trail: Trail, node: Node, track: Track, subject: Subject) {
+  from node
+  proved require Difference { listener: 0, node, track, subject }.is_true(@scene)
+
+  trail.with_listeners(listeners => @add_for(listeners, node, track, subject))
+}
+
+fn Found.add_for(edit self, listeners: [Size], node: Node, track: Track, subject: Subject) {
   from node
   proved require Difference { listener: 0, node, track, subject }.is_true(@scene)
 

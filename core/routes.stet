@@ -150,10 +150,9 @@ fn Routes.find_children(self, path: [Size], children: Span, edit found: List<Siz
 // Where a walk has come to, on the routes that still lead to someone.
 pub type Trail = nobody | one(read Route) | several(Box<Several>)
 
-// It doesn't list its routes, since the next step down may rule out all of them at once.
-pub type Several { routes: read Routes, path: List<Size>, listeners: List<Size> }
-  claim is_path(@path) and @routes.place_at(@path).is_watched()
-  claim @listeners == @routes.place_at(@path).listeners()
+// It lists neither its routes nor their listeners, since a walk may find nothing to tell them.
+pub type Several { routes: read Routes, path: List<Size> }
+  claim is_path(@path) and @routes.place_at(@path).routes.size > 1
 
 pub fn Routes.start(self) -> Trail {
   claim identical(result.place(), @place())
@@ -168,11 +167,7 @@ fn Routes.trail_at(self, take path: List<Size>) -> Trail {
   match @reach(path) {
     :nobody => :nobody
     :one(route) => :one(route)
-    :several => {
-      var listeners = List<Size>()
-      @find_listeners(path, edit listeners)
-      :several(Box.of(Several { routes: self, path, listeners: listeners.sorted() }))
-    }
+    :several => :several(Box.of(Several { routes: self, path }))
   }
 }
 
@@ -182,15 +177,26 @@ pub inline fn Trail.is_watched(self) -> Bool {
   self is not :nobody
 }
 
-// Those who selected this part or one around it, in order.
-pub inline fn Trail.listeners(self) -> [Size] {
-  claim result == @place().listeners()
+// Calls `tell` with those who selected this part or one around it, in order.
+pub inline fn Trail.with_listeners(self, tell: fn([Size])) {
+  var found = List<Size>()
+  if self is :several(all) { found = all.listeners() }
+  tell(if self is :one(route) { route.listeners[..] } else { found[..] })
+}
 
-  match self {
-    :nobody => []
-    :one(route) => route.listeners
-    :several(all) => all.listeners
-  }
+fn Several.listeners(self) -> List<Size> {
+  claim result == @routes.place_at(@path).listeners()
+
+  var found = List<Size>()
+  @routes.find_listeners(@path, edit found)
+  found.sorted()
+}
+
+// Returns none unless it's quick to see that there's just one.
+pub inline fn Trail.only_listener(self) -> Size? {
+  claim if result is some(listener) { @place().listeners() == [listener] }
+
+  if self is :one(route) and route.listeners is [listener] { listener } else { none }
 }
 
 pub inline fn Trail.child(self, index: Size) -> Trail {
@@ -261,10 +267,18 @@ pub fn Trail.listeners_at(self, index: Size) -> List<Size> {
   match self {
     :nobody => []
     :one(route) => route.listeners_at(index)
-    :several(all) => all.child(index).listeners().filter(listener => not all.has(listener))
+    :several(all) => {
+      outer = all.listeners()
+      var found = List<Size>()
+      all.child(index).with_listeners(inner => {
+        found = inner.filter(listener => not is_among(outer, listener))
+      })
+
+      found
+    }
   }
 }
 
-fn Several.has(self, listener: Size) -> Bool {
-  @listeners.get(@listeners.partition_point(other => other < listener)) == listener
+fn is_among(sorted: [Size], listener: Size) -> Bool {
+  sorted.get(sorted.partition_point(other => other < listener)) == listener
 }

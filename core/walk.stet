@@ -83,7 +83,7 @@ pub fn find(
     job: proof_only(job),
   }
 
-  walk.visit(root, 0, Audience { trail: subscribers.routes.start(), singles: [] })
+  walk.visit(root, 0, Audience { trail: subscribers.routes.start() })
   findings = take walk.findings
 }
 
@@ -104,15 +104,14 @@ fn Walk.visit(edit self, node: Node, shift: Size, outer: Audience) fails BadCoun
   }
 
   // Counts are checked even where nobody watches, since someone may subscribe or read there later.
-  is_watched =
-    outer.trail.is_watched() or not outer.singles.is_empty() or @singles.may_be_within(node)
+  is_watched = outer.trail.is_watched() or outer.has_singles() or @singles.may_be_within(node)
   if not is_watched and not node.has_counts {
     proof stop.skip_unwatched(@findings.notes)
     return
   }
 
   outer.with_singles(@singles.at(node, shift), audience => {
-    proof stop.joins_right(audience.singles)
+    proof stop.joins_right(audience.singles())
     match node.kind {
       :scalar(scalar) => @visit_scalar(node, scalar, shift, audience)
       :text | :bytes => @visit_string(node, shift, audience)
@@ -125,7 +124,7 @@ fn Walk.visit(edit self, node: Node, shift: Size, outer: Audience) fails BadCoun
       :union(_) => @visit_union(node, shift, audience)
     }
 
-    proof stop.finish(audience.singles, @findings.notes)
+    proof stop.finish(audience.singles(), @findings.notes)
   })
 }
 
@@ -180,8 +179,8 @@ inline fn Walk.switch_element(
   prove identical(Part(element, element_shift), stop.part.child(index))
   if transition.presence is :after { element.check_all_counts(@after, element_shift) }
   audience.child(index).with_singles(@singles.at(element, element_shift), all => {
-    proof stop.child(index).joins_right(all.singles)
-    @announce(element, element_shift, all.trail.listeners(), all.singles, transition)
+    proof stop.child(index).joins_right(all.singles())
+    @announce(element, element_shift, all, transition)
     prove has_switched(stop, @findings.notes, index, index + 1)
   })
 
@@ -214,7 +213,7 @@ fn Walk.visit_union(edit self, node: Node, shift: Size, audience: Audience) {
   prove every index in 0..stop.part.child_count() { not @scene().keeps_child(stop.part, index) }
   if not @starts_here(node, shift) { return }
   node.check_all_counts(@after, shift)
-  @announce(node, shift, audience.trail.listeners(), audience.singles, replacement)
+  @announce(node, shift, audience, replacement)
   proof stop.finish_own(@findings.notes)
 
   // The old alternative goes, and the new one comes.
@@ -428,8 +427,8 @@ fn Walk.visit_changed_records(
     offset = field.offset + record_shift + field.size
 
     if field.kind is :scalar(scalar)
-        and inner.trail.listeners() is [listener]
-        and inner.singles.is_empty()
+        and inner.trail.only_listener() is some(listener)
+        and not inner.has_singles()
         and (streak?.end else 0) <= offset {
       count = min(audience.trail.same_until(index), elements.end) - index
       if count >= min_streak {
@@ -467,17 +466,45 @@ fn Walk.visit_scalar(edit self, node: Node, scalar: Scalar, shift: Size, audienc
   new_bits = scalar.load(@after, node.offset + shift)
   if not scalar.differs(old_bits, new_bits) { return }
 
-  var listeners = Listeners(audience.trail.listeners(), audience.singles)
+  audience.with_lists(
+    (routed, singles) => @announce_number(node, scalar, shift, routed, singles, old_bits, new_bits)
+  )
+  proof stop.finish_own(@findings.notes)
+}
+
+// Reports a number that has changed, to those whose thresholds it has reached.
+inline fn Walk.announce_number(
+  edit self,
+  node: Node,
+  scalar: Scalar,
+  shift: Size,
+  routed: [Size],
+  singles: [Single],
+  old_bits: u64,
+  new_bits: u64,
+) {
+  spec part = Part(node, shift)
+  proved require @scene().has(part),
+    node.kind == :scalar(scalar),
+    scalar.differs(old_bits, new_bits)
+  proved require old_bits == part.bits_in(@before), new_bits == part.bits_in(@after)
+  proved require every listener in routed { @job.plan.covers(listener, part) }
+  proved require every single in singles { @job.plan.covers(single.listener, part) }
+  claim every one: Size {
+    if routed.has(one) or lists(singles, one) { @job.plan.has_told(one, part, @findings.notes) }
+  }
+
+  var listeners = Listeners(routed, singles)
   while listeners.next() is some(listener) {
     invariant @has_kept(old self) and every one: Size {
-      not stop.lists(one)
-        or listeners.has(one)
-        or @job.plan.has_told(one, stop.part, @findings.notes)
+      if routed.has(one) or lists(singles, one) {
+        listeners.has(one) or @job.plan.has_told(one, part, @findings.notes)
+      }
     }
 
     decreases listeners.count()
 
-    prove @job.plan.covers(listener, stop.part)
+    prove @job.plan.covers(listener, part)
     subscriber = @subscribers[listener]
     var reported = old_bits
     if subscriber.filter is some(filter) and not node.is_control {
@@ -487,8 +514,6 @@ fn Walk.visit_scalar(edit self, node: Node, scalar: Scalar, shift: Size, audienc
 
     @findings.add_number(listener, node, scalar, shift, reported, new_bits)
   }
-
-  proof stop.finish_own(@findings.notes)
 }
 
 fn Walk.visit_string(edit self, node: Node, shift: Size, audience: Audience) {
@@ -498,12 +523,26 @@ fn Walk.visit_string(edit self, node: Node, shift: Size, audience: Audience) {
 
   if not @starts_here(node, shift) { return }
   if node.active_bytes(@before, shift) != node.active_bytes(@after, shift) {
-    @announce(node, shift, audience.trail.listeners(), audience.singles, change)
+    @announce(node, shift, audience, change)
   }
 }
 
 // Reports the whole of a part.
-fn Walk.announce(
+fn Walk.announce(edit self, node: Node, shift: Size, audience: Audience, transition: Transition) {
+  spec stop = (old self).stop(node, shift, audience)
+  spec news = News.whole(transition.kind, transition.presence)
+  proved require every subscriber in @subscribers { @scene().is_true(stop.part, news, subscriber) }
+  proved require stop.is_right()
+  claim every listener, subscriber in @subscribers {
+    if stop.lists(listener) and not subscriber.has_left {
+      has_note(@findings.notes, Note { listener, part: stop.part, news })
+    }
+  }
+
+  audience.with_lists((routed, singles) => @announce_to(node, shift, routed, singles, transition))
+}
+
+fn Walk.announce_to(
   edit self,
   node: Node,
   shift: Size,
@@ -562,7 +601,7 @@ fn Walk.announce_inside(edit self, node: Node, shift: Size, trail: Trail, transi
     inner = trail.child(index)
     prove @job.plan.lists_only_watchers(part.child(index), inner.place())
     direct = trail.listeners_at(index)
-    @announce(child, child_shift, direct, @singles.at(child, child_shift), transition)
+    @announce_to(child, child_shift, direct, @singles.at(child, child_shift), transition)
     proof @scene().go_inside(part.child(index), transition.kind, transition.presence)
     @announce_inside(child, child_shift, inner, transition)
   }

@@ -9,7 +9,7 @@ spec fn Walk.stop(self, node: Node, shift: Size, audience: Audience) -> Stop {
     job: @job,
     part: Part(node, shift),
     place: audience.trail.place(),
-    singles: audience.singles,
+    singles: audience.singles(),
   }
 }
 
