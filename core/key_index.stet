@@ -5,7 +5,7 @@
 // whose followers selected the same parts share a slot, so that a gauge for each of many thousands
 // of elements makes just one small route, which stays in the cache.
 
-import ./node { Node, Span }
+import ./node { Node, NodeId, Span }
 import ./parts { are_steps_of }
 import ./route { Selection, past_every_child }
 import ./routes { Allowance, Routes }
@@ -29,11 +29,12 @@ pub type KeyIndex {
   named: Map<u64, Named>,
   members: List<Size>,  // The followers of every key, and then those of each named one.
   every_key_count: Size,
+  key_fields: Map<NodeId, List<NodeId>>,  // For each array, those that anyone uses, in order.
 }
   claim @every_key_count <= @members.size and every _, one in @named { one.first <= @members.size }
 
 // A follower's steps, in the form that the routes have, on either side of its slot.
-pub data Shape { outer: List<Span>, inner: List<Span> }
+pub data Shape { outer: List<Span>, inner: List<Span>, array: NodeId, key_field: NodeId }
 
 pub fn Shape.new(root: Node, steps: [Span], key: Key) -> Shape {
   proved require are_steps_of(root, steps)
@@ -49,7 +50,7 @@ pub fn Shape.new(root: Node, steps: [Span], key: Key) -> Shape {
   }
 
   outer.push(just(key.field.id))
-  Shape { outer, inner: key.steps }
+  Shape { outer, inner: key.steps, array: node.id, key_field: key.field.id }
 }
 
 fn just(index: Slot) -> Span { Span { start: index, end: index + 1 } }
@@ -89,7 +90,25 @@ pub fn KeyIndex.new(followers: [(u64?, Shape)], allowance: Allowance) -> KeyInde
   }
 
   selections.sort_by(selection => selection.listener)
-  KeyIndex { routes: Routes(selections, allowance), named, members, every_key_count }
+  routes = Routes(selections, allowance)
+  KeyIndex { routes, named, members, every_key_count, key_fields: key_fields_of(followers) }
+}
+
+fn key_fields_of(followers: [(u64?, Shape)]) -> Map<NodeId, List<NodeId>> {
+  var fields = Map<NodeId, List<NodeId>>()
+  for (_, shape) in followers {
+    fields.get_or_insert(shape.array, []).push_unique(shape.key_field)
+  }
+
+  for _, edit ids in fields { ids.sort() }
+  fields
+}
+
+// Returns the key fields by which someone follows any instance of the array.
+pub fn KeyIndex.key_fields_in(self, array: Node) -> [NodeId] {
+  from self
+
+  if @key_fields.get(array.id) is some(ids) { ids } else { [] }
 }
 
 pub inline fn KeyIndex.slot_of(self, key: u64) -> Slot { @named.get(key)?.slot else other_keys }

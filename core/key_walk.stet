@@ -12,7 +12,6 @@ import ./keys { KeyField, Matching, Roster, is_first }
 import ./news { Presence, Scene }
 import ./node { Node, NodeId, Span }
 import ./parts { Part }
-import ./route { past_every_child }
 import ./routes { Trail }
 import ./walk { Transition, addition, change, removal, replacement, switch_in, switch_out }
 
@@ -108,7 +107,7 @@ fn KeyWalk.visit(self, node: Node, track: Track, trail: Trail, edit found: Found
     }
     :record => @visit_children(node, track, trail, node.children.size, edit found)
     :array(_) => if track.key is none {
-      for field in key_fields(node, trail) {
+      for field in @key_fields(node, trail) {
         @visit_keys(node, track, field, trail.child(field.id), edit found)
       }
 
@@ -316,14 +315,12 @@ fn KeyWalk.trail_for(self, key: u64, trail: Trail) -> Trail {
 }
 
 // Returns the fields by which someone follows the array's elements.
-fn key_fields(array: Node, trail: Trail) -> List<KeyField> {
+fn KeyWalk.key_fields(self, array: Node, trail: Trail) -> List<KeyField> {
   proved require array.kind is :array(_)
   claim every field in result { is_key_of(field, array) }
 
-  watched_children(trail, Span { start: by_position + 1, end: past_every_child }).map(step => {
-    id = NodeId.of(step) else panic("a route has a key field's id here")
-    KeyField.of(array.child(0), id) else panic("a route's key field is in its array")
-  })
+  followed = @index.key_fields_in(array).filter(id => trail.child(id).is_watched())
+  followed.map(id => KeyField.of(array.child(0), id) else panic("a key field is in its array"))
 }
 
 fn watched_children(trail: Trail, children: Span) -> List<Size> {
@@ -373,7 +370,7 @@ fn KeyWalk.switch_inside(
 
   var inner = trail
   if node.kind is :array(_) and track.key is none {
-    for field in key_fields(node, trail) {
+    for field in @key_fields(node, trail) {
       found.rosters.swap_remove((field.id, shift))
       (roster, by_key) = (Roster(field.read_all(node, block, shift)), trail.child(field.id))
       for index, key in roster.keys {
