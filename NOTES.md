@@ -22,6 +22,7 @@
 15. A list that I'm given takes memory only in proportion to what's in it, however much was held back.
 16. A path by key stays equal to itself wherever its element moves, and never equals another field's.
 17. Subscriptions that have ended don't slow my later updates.
+18. Noise in padding or inactive storage isn't made slow by how many subscriptions cover it.
 
 ## Other rules
 - A count never moves a later field. An array has room for a fixed number of elements, and its count says how many are in use.

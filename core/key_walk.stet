@@ -91,7 +91,7 @@ fn KeyWalk.visit(self, node: Node, track: Track, trail: Trail, edit found: Found
   from node
   proved require @can_visit(node, track), identical(found.scene, @scene)
 
-  if not trail.is_watched() { return }
+  if not trail.may_be_watched() { return }
   (before, after) = (@blocks.before, @blocks.after)
   match node.kind {
     :scalar(scalar) => {
@@ -107,8 +107,8 @@ fn KeyWalk.visit(self, node: Node, track: Track, trail: Trail, edit found: Found
     }
     :record => @visit_children(node, track, trail, node.children.size, edit found)
     :array(_) => if track.key is none {
-      for field in @key_fields(node, trail) {
-        @visit_keys(node, track, field, trail.child(field.id), edit found)
+      for (field, by_key) in @key_fields(node, trail) {
+        @visit_keys(node, track, field, by_key, edit found)
       }
 
       @visit_array(node, track, trail.child(by_position), edit found)
@@ -134,7 +134,7 @@ fn KeyWalk.visit_array(self, node: Node, track: Track, trail: Trail, edit found:
   from node
   proved require @can_visit(node, track), node.kind is :array(_), identical(found.scene, @scene)
 
-  if not trail.is_watched() { return }
+  if not trail.may_be_watched() { return }
   old_count = node.active(@blocks.before, track.was).end
   new_count = node.active(@blocks.after, track.now).end
   @visit_children(node, track, trail, min(old_count, new_count), edit found)
@@ -185,8 +185,11 @@ fn KeyWalk.visit_keys(
   proved require @can_visit_keys(array, track, field), identical(found.scene, @scene)
 
   place = (field.id, track.now)
-  roster =
-    found.rosters.swap_remove(place) else Roster(field.read_all(array, @blocks.before, track.was))
+  kept = found.rosters.swap_remove(place)
+
+  // An array that nobody follows mustn't get a roster, since no walk would see that array go.
+  if kept is none and not trail.is_watched() { return }
+  roster = take kept else Roster(field.read_all(array, @blocks.before, track.was))
   count = array.active(@blocks.after, track.now).end
   if count == array.active(@blocks.before, track.was).end {
     results = parallel.map(
@@ -314,13 +317,21 @@ fn KeyWalk.trail_for(self, key: u64, trail: Trail) -> Trail {
   trail.child(@index.slot_of(key))
 }
 
-// Returns the fields by which someone follows the array's elements.
-fn KeyWalk.key_fields(self, array: Node, trail: Trail) -> List<KeyField> {
+// Returns the fields by which someone may follow the array's elements, each with its trail.
+fn KeyWalk.key_fields(self, array: Node, trail: Trail) -> List<(KeyField, Trail)> {
+  from trail
   proved require array.kind is :array(_)
-  claim every field in result { is_key_of(field, array) }
+  claim every (field, _) in result { is_key_of(field, array) }
 
-  followed = @index.key_fields_in(array).filter(id => trail.child(id).is_watched())
-  followed.map(id => KeyField.of(array.child(0), id) else panic("a key field is in its array"))
+  var fields = List<(KeyField, Trail)>()
+  for id in @index.key_fields_in(array) {
+    by_key = trail.child(id)
+    if not by_key.may_be_watched() { continue }
+    field = KeyField.of(array.child(0), id) else panic("a key field is in its array")
+    fields.push((field, by_key))
+  }
+
+  fields
 }
 
 fn watched_children(trail: Trail, children: Span) -> List<Size> {
@@ -345,7 +356,7 @@ fn KeyWalk.switch(
   from node
   proved require @can_switch(node, track, transition), identical(found.scene, @scene)
 
-  if not trail.is_watched() { return }
+  if not trail.may_be_watched() { return }
   found.add(trail, node, track, :whole(transition))
   @switch_inside(node, track, trail, transition, edit found)
 }
@@ -370,9 +381,9 @@ fn KeyWalk.switch_inside(
 
   var inner = trail
   if node.kind is :array(_) and track.key is none {
-    for field in @key_fields(node, trail) {
+    for (field, by_key) in @key_fields(node, trail) {
       found.rosters.swap_remove((field.id, shift))
-      (roster, by_key) = (Roster(field.read_all(node, block, shift)), trail.child(field.id))
+      roster = Roster(field.read_all(node, block, shift))
       for index, key in roster.keys {
         if not roster.counts[index] { continue }
         element = track.element(node, key, index, index)

@@ -4,7 +4,6 @@
 
 part proofs/route
 
-import ./bounds { admit, enclose }
 import ./node { Span }
 import ./parts { picks, steps_from }
 
@@ -23,6 +22,9 @@ pub type Route {
 pub data Branch { children: Span, route: Route }
 
 pub const past_every_child: Size = 1 << 56
+
+// A selection that has ended picks every child from there on.
+pub const everything = Span { start: 0, end: past_every_child }
 
 pub data NoRoom {}
 
@@ -44,7 +46,7 @@ pub fn build(selections: [read Selection], room: Size?) -> Route fails NoRoom {
     }
   }
 
-  claim if succeeds { result.lies_around(selections, 0) }
+  claim if succeeds { result.lies_along(selections, 0) }
 
   var room_left = room
   build_level(selections, 0, edit room_left)
@@ -59,10 +61,9 @@ fn build_level(members: [read Selection], depth: Size, edit room: Size?) -> Rout
   }
 
   claim if succeeds {
-    is_only_for(result, members, depth) and result.lies_around(members, depth)
+    is_only_for(result, members, depth) and result.lies_along(members, depth)
   }
 
-  claim if succeeds and members.is_empty() { not result.is_watched() }
   decreases (Size.max_items() - depth, 1)
 
   var listeners = List<Size>(), direct_listeners = List<Size>()
@@ -83,6 +84,7 @@ fn build_level(members: [read Selection], depth: Size, edit room: Size?) -> Rout
     route.serves(steps_from(member.steps, depth), member.listener)
   }
 
+  proof route.lies_along_its_branches(members, depth)
   route
 }
 
@@ -92,7 +94,7 @@ fn build_branches(members: [read Selection], depth: Size, edit room: Size?) -> L
     fails NoRoom {
   claim if old room is none { succeeds and room is none }
   claim if succeeds { cover_all(result) and are_only_for(result, members, depth) }
-  claim if succeeds { lie_around(result, members, depth) }
+  claim if succeeds { lie_along(result, members, depth) }
   claim if succeeds {
     result.is_empty() == members.all(member => member.steps.size <= depth)
   }
@@ -105,7 +107,6 @@ fn build_branches(members: [read Selection], depth: Size, edit room: Size?) -> L
 
   if members.all(member => member.steps.size <= depth) { return [] }
 
-  everything = Span { start: 0, end: past_every_child }
   spans = members.map(member => member.steps.get(depth) else everything)
   cuts = cuts_for(spans)
   var pieces = List.filled(cuts.size - 1, List<read Selection>())
@@ -141,7 +142,7 @@ fn build_branches(members: [read Selection], depth: Size, edit room: Size?) -> L
   prove every piece, branch in branches { branch.children.end == cuts[piece + 1] }
 
   proof pieces_limit(branches, pieces, cuts, members, depth)
-  proof pieces_lie_around(branches, pieces, cuts, members, depth)
+  proof pieces_lie_along(branches, pieces, cuts, members, depth)
   prove every i, member in members { lead_to(branches, member, depth) } by {
     prove every index in spans[i].start..spans[i].end {
       at = branch_for(branches, index)
@@ -159,7 +160,7 @@ fn spend(edit room: Size?, pieces: Int, times: Size) fails NoRoom {
 }
 
 // Returns where the spans start and end, in order, from 0 to past every child.
-fn cuts_for(spans: [Span]) -> List<Size> {
+pub fn cuts_for(spans: [Span]) -> List<Size> {
   claim result.size >= 2 and result[0] == 0 and result[result.size - 1] == past_every_child
   claim every j in 0..result.size {
     every i in 0..j { result[i] <= result[j] }

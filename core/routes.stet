@@ -1,20 +1,22 @@
 // A route lists a selection once for each piece that the others cut it into, so one route for a
-// crowd of overlapping ranges would fill the memory. Such a crowd is cut in two by where its
-// selections lie, again and again, until each group fits in a route. A lookup then passes over
-// every group that lies elsewhere. Most watchers need just one route.
+// crowd of overlapping ranges would fill the memory. Such a crowd is cut into groups that are
+// alike, each with routes of its own. A lookup then asks only the groups that get through the
+// crowd's sieve. Most watchers need just one route.
 
 part proofs/routes
 
-import ./bounds { admit, around, enclose, join, meet, next_cut }
+import ./groups as grouping { best_cut, cut_up, share_out }
 import ./node { Span }
 import ./parts { picks, steps_from }
-import ./route as one_route { Route, Selection, has_steps, is_path, past_every_child, steps_inside }
+import ./route as one_route {
+  Route, Selection, Way, follow_path, has_steps, is_path, past_every_child, span_at, steps_inside,
+}
+import ./sieve { GroupSet, Sieve, max_groups }
 
-// The bounds are steps that pick all that any of its selections does.
-pub type Routes { bounds: List<Span>, shape: Shape }
-  claim @shape.lies_within(@bounds)
+pub type Routes = one(Route) | many(Crowd)
 
-type Shape = one(Route) | split(Routes, Routes)
+pub type Crowd { sieve: Sieve, groups: List<Routes> }
+  claim sifts(@sieve, @groups)
 
 // How many times a route may list its selections.
 pub data Allowance {
@@ -35,91 +37,145 @@ pub fn Routes.new(selections: [Selection], allowance: Allowance) -> Routes {
 
   var members = List<read Selection>()
   for selection in selections { members.push(selection) }
-  build_group(members, allowance, 0)
+  build_routes(members, allowance)
 }
 
-// The cuts take the edges in turn, so that the groups lie apart at every level.
-fn build_group(members: [read Selection], allowance: Allowance, edge: Size) -> Routes {
-  claim result.place().is_for(members.map(member => member))
+fn build_routes(members: [read Selection], allowance: Allowance) -> Routes {
+  claim result.place().is_for(members.map(member => member)) and result.lie_along(members)
   claim terminates
   decreases members.size
 
   // Selections that are all alike don't cut each other into pieces, so they need no limit.
-  next = next_cut(members, edge)
-  room = if next is none { none } else { allowance.room_for(members) }
+  cut = best_cut(members)
+  room = if cut is none { none } else { allowance.room_for(members) }
   route = one_route.build(members, room) catch _ {
-    cut = next else never
-    half = Allowance { ..allowance, in_all: allowance.in_all / 2 }
+    lists = cut_up(members, cut else never, max_groups)
+    share = Allowance { ..allowance, in_all: allowance.in_all / max(lists.size, 1) }
 
-    // allow(deep-input): Each cut halves the range of an edge, so an edge is cut at most 57 times.
-    low = build_group(members.filter(member => cut.is_after(member)), half, cut.edge + 1)
-    high = build_group(members.filter(member => not cut.is_after(member)), half, cut.edge + 1)
-    return Routes { bounds: join(low.bounds, high.bounds), shape: :split(low, high) }
+    // allow(deep-input): Each cut halves the range of a measure, so one is cut at most 58 times.
+    groups = lists.map(list => build_routes(list, share))
+    sifter = Sieve(lists)
+    proof sieve_sifts(sifter, groups, lists)
+    crowd = Crowd { sieve: sifter, groups }
+    proof crowd.is_for(lists, members)
+    return :many(crowd)
   }
 
-  Routes { bounds: around(members), shape: :one(route) }
+  :one(route)
 }
 
-// Below, a path is the child to take at each level, from the root down to a part.
+// Below, a path is the child to take at each level, from the root down to a part. A crowd's methods
+// are also given the groups that its sieve lets through to there.
 
 // Which of the routes lead to someone from a part.
 type Reach = nobody | one(read Route) | several
 
-fn Routes.reach(self, path: [Size]) -> Reach {
+inline fn Routes.reach(self, path: [Size]) -> Reach {
   from self
   proved require is_path(path)
-  claim result.describes(@place_at(path))
+  claim result.describes(@routes_at(path))
 
-  proof @keep_within(path)
-  if not meet(@bounds, path) { return :nobody }
-  match @shape {
+  match self {
     :one(route) => {
       inner = route.follow(path)
       if inner.is_watched() { :one(inner) } else { :nobody }
     }
-    :split(low, high) => match low.reach(path) {
-      :nobody => high.reach(path)
-      :one(route) if high.reach(path) is :nobody => :one(route)
-      else => :several
-    }
+    :many(crowd) => crowd.reach(crowd.sieve.along(path), path)
   }
 }
 
-fn Routes.find_listeners(self, path: [Size], edit found: List<Size>) {
-  proved require is_path(path)
-  claim found == old found + @place_at(path).unsorted_listeners()
+fn Crowd.reach(self, groups: GroupSet, path: [Size]) -> Reach {
+  from self
+  proved require @lets_through(groups, path)
+  claim result.describes(routes_in(@groups, path))
 
-  proof @keep_within(path)
-  if path.size < @bounds.size or not meet(@bounds, path) { return }
-  match @shape {
-    :one(route) => found.extend(route.follow(path).listeners)
-    :split(low, high) => {
-      low.find_listeners(path, edit found)
-      high.find_listeners(path, edit found)
+  var found = Reach.nobody, next: Size = 0
+  while groups.first_from(next) is some(group) {
+    invariant next <= @groups.size and found is not :several
+    invariant found.describes(routes_in(@groups[..next], path))
+    decreases @groups.size - next
+
+    proof @pass_over(groups, path, next, group)
+    proof split_at(@groups, path, group)
+    match @groups[group].reach(path) {
+      :nobody => {}
+      :one(route) if found is :nobody => found = :one(route)
+      else => return :several
     }
+
+    next = group + 1
   }
+
+  proof @pass_over(groups, path, next, @groups.size)
+  found
 }
 
-// This and `find_children` do what a trail's methods do, for the part at the path.
+// Adds the routes that lead to someone from the part, as they are there.
+fn Crowd.find_routes(self, groups: GroupSet, path: [Size], edit found: List<read Route>) {
+  from self
+  proved require @lets_through(groups, path)
+  claim identical(
+    found.map(route => route),
+    (old found).map(route => route) + routes_in(@groups, path),
+  )
+
+  var next: Size = 0
+  while groups.first_from(next) is some(group) {
+    invariant next <= @groups.size
+    invariant identical(
+      found.map(route => route),
+      (old found).map(route => route) + routes_in(@groups[..next], path),
+    )
+    decreases @groups.size - next
+
+    proof @pass_over(groups, path, next, group)
+    proof split_at(@groups, path, group)
+    match @groups[group] {
+      :one(route) => {
+        inner = route.follow(path)
+        if inner.is_watched() { found.push(inner) }
+      }
+      :many(crowd) => crowd.find_routes(crowd.sieve.along(path), path, edit found)
+    }
+
+    next = group + 1
+  }
+
+  proof @pass_over(groups, path, next, @groups.size)
+}
+
+// This does what a trail's `same_until` does, for the part at the path.
+fn Crowd.same_until(self, groups: GroupSet, path: [Size], index: Size) -> Size {
+  proved require @lets_through(groups, path), index < past_every_child
+  claim every later in index..result { are_alike(@groups, path + [later], path + [index]) }
+
+  inner = @sieve.narrow(groups, path.size, index)
+  var until = @sieve.same_until(path.size, index), next: Size = 0
+  spec piece_end = until
+  while inner.first_from(next) is some(group) {
+    invariant next <= @groups.size and until <= piece_end
+    invariant every done in 0..next {
+      not inner.has(done) or @groups[done].is_same_until(path, index, until)
+    }
+
+    decreases @groups.size - next
+
+    until = min(until, @groups[group].same_until(path, index))
+    next = group + 1
+  }
+
+  prove every later in index..until { are_alike(@groups, path + [later], path + [index]) } by {
+    @is_alike_at(inner, path, index, later)
+  }
+
+  until
+}
+
 fn Routes.same_until(self, path: [Size], index: Size) -> Size {
   proved require is_path(path), index < past_every_child
-  claim result <= past_every_child and every later in index..result {
-    identical(@place_at(path + [later]), @place_at(path + [index]))
-  }
+  claim @is_same_until(path, index, result)
 
-  prove every later in index..past_every_child {
-    admit(@bounds, path + [later]) or not @place_at(path + [later]).is_watched()
-  } by {
-    @keep_within(path + [later])
-  }
-
-  if not meet(@bounds, path) { return past_every_child }
-  if @bounds.get(path.size) is some(span) {
-    if index < span.start { return span.start }
-    if index >= span.end { return past_every_child }
-  }
-
-  match @shape {
+  match self {
     :one(route) => {
       prove every later in index..past_every_child {
         identical(route.at(path + [later]), route.at(path).for_child(later))
@@ -129,51 +185,53 @@ fn Routes.same_until(self, path: [Size], index: Size) -> Size {
 
       route.follow(path).same_until(index)
     }
-    :split(low, high) => min(low.same_until(path, index), high.same_until(path, index))
+    :many(crowd) => crowd.same_until(crowd.sieve.along(path), path, index)
   }
 }
 
-fn Routes.find_children(self, path: [Size], children: Span, edit found: List<Size>) {
-  proved require is_path(path)
-  claim if children.has_all(old found) { children.has_all(found) }
-
-  if not meet(@bounds, path) { return }
-  match @shape {
-    :one(route) => route.follow(path).find_children(children, edit found)
-    :split(low, high) => {
-      low.find_children(path, children, edit found)
-      high.find_children(path, children, edit found)
-    }
-  }
-}
-
-// Where a walk has come to, on the routes that still lead to someone.
+// Where a walk has come to, on the routes that may still lead to someone.
 pub type Trail = nobody | one(read Route) | several(Box<Several>)
 
 // It lists neither its routes nor their listeners, since a walk may find nothing to tell them.
-pub type Several { routes: read Routes, path: List<Size> }
-  claim is_path(@path) and @routes.place_at(@path).routes.size > 1
+pub type Several { crowd: read Crowd, groups: GroupSet, path: List<Size> }
+  claim @crowd.lets_through(@groups, @path)
+
+// If this many groups get through a sieve, they almost always lead to someone. So they aren't
+// asked.
+const many_groups = 8
 
 pub fn Routes.start(self) -> Trail {
   claim identical(result.place(), @place())
 
-  @trail_at([])
-}
-
-fn Routes.trail_at(self, take path: List<Size>) -> Trail {
-  proved require is_path(path)
-  claim identical(result.place(), @place_at(old path))
-
-  match @reach(path) {
-    :nobody => :nobody
-    :one(route) => :one(route)
-    :several => :several(Box.of(Several { routes: self, path }))
+  match self {
+    :one(route) => if route.is_watched() { :one(route) } else { :nobody }
+    :many(crowd) => crowd.trail_at(crowd.sieve.all, [])
   }
 }
 
-pub inline fn Trail.is_watched(self) -> Bool {
+inline fn Crowd.trail_at(self, groups: GroupSet, take path: List<Size>) -> Trail {
+  from self
+  proved require @lets_through(groups, path)
+  claim identical(result.place().routes, routes_in(@groups, old path))
+
+  match if groups.size() >= many_groups { Reach.several } else { @reach(groups, path) } {
+    :nobody => :nobody
+    :one(route) => :one(route)
+    :several => :several(Box.of(Several { crowd: self, groups, path }))
+  }
+}
+
+// A quick test, which usually returns false if `is_watched` would.
+pub inline fn Trail.may_be_watched(self) -> Bool {
+  claim result or not @place().is_watched()
+
+  self is not :nobody
+}
+
+pub fn Trail.is_watched(self) -> Bool {
   claim result == @place().is_watched()
 
+  if self is :several(all) { return all.crowd.reach(all.groups, all.path) is not :nobody }
   self is not :nobody
 }
 
@@ -184,12 +242,18 @@ pub inline fn Trail.with_listeners(self, tell: fn([Size])) {
   tell(if self is :one(route) { route.listeners[..] } else { found[..] })
 }
 
-fn Several.listeners(self) -> List<Size> {
-  claim result == @routes.place_at(@path).listeners()
+fn Several.routes(self) -> List<read Route> {
+  claim identical(result.map(route => route), @place().routes)
 
-  var found = List<Size>()
-  @routes.find_listeners(@path, edit found)
-  found.sorted()
+  var found = List<read Route>()
+  @crowd.find_routes(@groups, @path, edit found)
+  found
+}
+
+fn Several.listeners(self) -> List<Size> {
+  claim every listener: Size { result.has(listener) == @place().listeners().has(listener) }
+
+  @routes().flat_map(route => route.listeners).sorted()
 }
 
 // Returns none unless it's quick to see that there's just one.
@@ -215,14 +279,21 @@ pub inline fn Trail.child(self, index: Size) -> Trail {
 
 fn Several.child(self, index: Size) -> Trail {
   proved require index < past_every_child
-  claim identical(result.place(), @routes.place_at(@path).for_child(index))
+  claim identical(result.place(), @place().for_child(index))
 
-  proof @routes.one_step_further(@path, index)
+  groups = @crowd.sieve.narrow(@groups, @path.size, index)
+  proof one_step_further(@crowd.groups, @path, index)
+  prove @crowd.lets_through(groups, @path + [index])
+  if groups.is_empty() {
+    proof @crowd.ends_at(groups, @path, index)
+    return :nobody
+  }
+
   var path = List<Size>()
   path.reserve_exact(@path.size + 1)
   path.extend(@path)
   path.push(index)
-  @routes.trail_at(path)
+  @crowd.trail_at(groups, path)
 }
 
 // Returns the index up to which the children from this one on have the same trail.
@@ -237,12 +308,12 @@ pub fn Trail.same_until(self, index: Size) -> Size {
     :one(route) => route.same_until(index)
     :several(all) => {
       prove every later in index..past_every_child {
-        identical(@place().for_child(later), all.routes.place_at(all.path + [later]))
+        identical(@place().for_child(later).routes, routes_in(all.crowd.groups, all.path + [later]))
       } by {
-        all.routes.one_step_further(all.path, later)
+        one_step_further(all.crowd.groups, all.path, later)
       }
 
-      all.routes.same_until(all.path, index)
+      all.crowd.same_until(all.groups, all.path, index)
     }
   }
 }
@@ -255,7 +326,7 @@ pub fn Trail.find_children(self, children: Span, edit found: List<Size>) {
   match self {
     :nobody => {}
     :one(route) => route.find_children(children, edit found)
-    :several(all) => all.routes.find_children(all.path, children, edit found)
+    :several(all) => for route in all.routes() { route.find_children(children, edit found) }
   }
 }
 
@@ -268,17 +339,15 @@ pub fn Trail.listeners_at(self, index: Size) -> List<Size> {
     :nobody => []
     :one(route) => route.listeners_at(index)
     :several(all) => {
-      outer = all.listeners()
       var found = List<Size>()
-      all.child(index).with_listeners(inner => {
-        found = inner.filter(listener => not is_among(outer, listener))
-      })
+      for route in all.routes() {
+        invariant every listener in found { @place().for_child(index).listeners().has(listener) }
 
-      found
+        proof @place().has_listeners_of(route, index)
+        found.extend(route.listeners_at(index))
+      }
+
+      found.sorted()
     }
   }
-}
-
-fn is_among(sorted: [Size], listener: Size) -> Bool {
-  sorted.get(sorted.partition_point(other => other < listener)) == listener
 }

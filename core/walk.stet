@@ -104,7 +104,7 @@ fn Walk.visit(edit self, node: Node, shift: Size, outer: Audience) fails BadCoun
   }
 
   // Counts are checked even where nobody watches, since someone may subscribe or read there later.
-  is_watched = outer.trail.is_watched() or outer.has_singles() or @singles.may_be_within(node)
+  is_watched = outer.trail.may_be_watched() or outer.has_singles() or @singles.may_be_within(node)
   if not is_watched and not node.has_counts {
     proof stop.skip_unwatched(@findings.notes)
     return

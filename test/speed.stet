@@ -40,20 +40,33 @@ fn watcher_for(layout: Layout, zeros: [u8], selectors: [Text], threshold: F64 = 
 }
 
 // Takes both watchers from zeros to the block and back, which nobody should hear of.
-fn check_watchers(work: Str, take actual: Watcher, take usual: Watcher, block: [u8]) {
+fn check_watchers(
+  work: Str,
+  take actual: Watcher,
+  take usual: Watcher,
+  block: [u8],
+  ratio: Int = max_ratio,
+) {
   zeros = List.filled(block.size, u8(0))
   check_times(work, is_usual => {
     edit watcher = if is_usual { usual } else { actual }
     events = watcher.update(block) + watcher.update(zeros)
     if events.first() is some(event) { fail UnexpectedEvent { event: "{event}" } }
-  })
+  }, ratio)
 }
 
 // The whole crowd has to cost about what its first 200 do.
-fn check_crowd(work: Str, layout: Layout, crowd: [Text], block: [u8], threshold: F64 = 2.0) {
+fn check_crowd(
+  work: Str,
+  layout: Layout,
+  crowd: [Text],
+  block: [u8],
+  threshold: F64 = 2.0,
+  ratio: Int = max_ratio,
+) {
   zeros = List.filled(block.size, u8(0))
   all = watcher_for(layout, zeros, crowd, threshold)
-  check_watchers(work, all, watcher_for(layout, zeros, crowd[..200], threshold), block)
+  check_watchers(work, all, watcher_for(layout, zeros, crowd[..200], threshold), block, ratio)
 }
 
 fn changes_beyond_sliding_ranges() {
@@ -332,6 +345,10 @@ fn Weave.pick(self, edit rng: random.Rng, height: Int, width: Int, gap: Int) -> 
   }
 }
 
+// 200 ranges leave a subscriber who covers the whole grid long runs of cells, which the walk takes
+// as streaks. A whole crowd leaves none, whatever its index.
+const max_ratio_if_covered = 8
+
 // Every cell changes that none of the crowd covers. The grid may be inside an element that's
 // followed by key, and one more subscriber may cover all of it.
 fn changes_amid_any_crowd(seed: u32) {
@@ -356,8 +373,11 @@ fn changes_amid_any_crowd(seed: u32) {
     }
   }
 
-  if rng.below(4) == 0 { crowd[0] = "{prefix}.grid[..]" }
-  check_crowd("a change amid the {weave.name} of seed {seed}", :array(1, device), crowd, block)
+  is_covered = rng.below(4) == 0
+  if is_covered { crowd[0] = "{prefix}.grid[..]" }
+  work = "a change amid the {weave.name} of seed {seed}"
+  ratio = if is_covered { max_ratio_if_covered } else { max_ratio }
+  check_crowd(work, :array(1, device), crowd, block, ratio: ratio)
 }
 
 // Byte 4 of a tank is its head's padding, and byte 20 is after the end of its name.

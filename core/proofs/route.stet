@@ -46,9 +46,7 @@ pub spec fn Route.serves(self, steps: [Span], listener: Size) -> Bool {
   }
 }
 
-pub spec fn span_at(steps: [Span], depth: Size) -> Span {
-  steps.get(depth) else Span { start: 0, end: past_every_child }
-}
+pub spec fn span_at(steps: [Span], depth: Size) -> Span { steps.get(depth) else everything }
 
 // Whether it leads to the listener only from what the steps pick, or with none, from nowhere.
 pub spec fn Route.limits(self, steps: List<Span>?, listener: Size) -> Bool {
@@ -152,42 +150,46 @@ spec fn is_in_pieces(
   }
 }
 
-// Whether a route at this depth leads to nobody outside the bounds, or short of their end.
-pub spec fn Route.lies_within(self, bounds: [Span], depth: Size) -> Bool {
-  depth >= bounds.size or (@listeners.is_empty() and lie_within(@branches, bounds, depth))
+// Whether the steps from this depth on pick each child that the path takes.
+pub spec fn follow_path(steps: [Span], depth: Int, path: [Size]) -> Bool {
+  every i, index in path { picks(steps_from(steps, depth + i), index) }
 }
 
-spec fn lie_within(branches: [Branch], bounds: [Span], depth: Size) -> Bool {
-  depth >= bounds.size or every index in 0..past_every_child {
-    at = branch_for(branches, index)
-    at >= branches.size
-      or if bounds[depth].start <= index < bounds[depth].end {
-        branches[at].route.lies_within(bounds, depth + 1)
-      } else {
-        not branches[at].route.is_watched()
-      }
-  }
-}
+// A path of any length. A claim about every List would cover only those that fit in memory.
+pub spec data Way { path: List<Size> }
 
-// Whether it lies within any bounds that its members do.
-pub spec fn Route.lies_around(self, members: [read Selection], depth: Size) -> Bool {
+// Whether a route at this depth leads to someone only on the paths that its members follow.
+pub spec fn Route.lies_along(self, members: [read Selection], depth: Size) -> Bool {
   opaque
 
-  every bounds: List<Span> {
-    not (every member in members { enclose(bounds, member.steps) }) or @lies_within(bounds, depth)
+  every way: Way {
+    path = way.path
+    if is_path(path) and @at(path).is_watched() {
+      any member in members { follow_path(member.steps, depth, path) }
+    }
   }
 }
 
-spec fn lie_around(branches: [Branch], members: [read Selection], depth: Size) -> Bool {
+proof fn Route.has_member_on(self, members: [read Selection], depth: Size, way: Way) {
+  require @lies_along(members, depth), is_path(way.path), @at(way.path).is_watched()
+  claim any member in members { follow_path(member.steps, depth, way.path) }
+}
+
+spec fn lie_along(branches: [Branch], members: [read Selection], depth: Size) -> Bool {
   opaque
 
-  every bounds: List<Span> {
-    not (every member in members { enclose(bounds, member.steps) })
-      or lie_within(branches, bounds, depth)
+  every way: Way {
+    path = way.path
+    if is_path(path)
+        and path is [index, ..]
+        and branches.get(branch_for(branches, index)) is some(branch)
+        and branch.route.at(path[1..]).is_watched() {
+      any member in members { follow_path(member.steps, depth, path) }
+    }
   }
 }
 
-proof fn pieces_lie_around(
+proof fn pieces_lie_along(
   branches: [Branch],
   pieces: [List<read Selection>],
   cuts: [Size],
@@ -200,37 +202,51 @@ proof fn pieces_lie_around(
     cover_all(branches),
     depth < 1 << 56
   require every piece, branch in branches {
-    branch.children.end == cuts[piece + 1]
-      and branch.route.lies_around(pieces[piece], depth + 1)
-      and (pieces[piece].size > 0 or not branch.route.is_watched())
+    branch.children.end == cuts[piece + 1] and branch.route.lies_along(pieces[piece], depth + 1)
   }
 
-  claim lie_around(branches, members, depth)
-}
+  claim lie_along(branches, members, depth)
 
-pub proof fn Route.stays_unwatched(self, path: [Size]) {
-  decreases path.size
-  require not @is_watched()
-  claim identical(@at(path), self)
-
-  if not path.is_empty() { @stays_unwatched(path[1..]) }
-}
-
-pub proof fn Route.keeps_within(self, bounds: [Span], path: [Size], depth: Size) {
-  decreases path.size - depth
-  require @lies_within(bounds, depth), is_path(path), depth <= path.size
-  require admit(bounds, path[..depth])
-
-  spec inner = @at(path[depth..])
-  claim admit(bounds, path) or not inner.is_watched()
-  claim path.size >= bounds.size or inner.listeners.is_empty()
-
-  if depth < min(path.size, bounds.size) {
-    spec child = @for_child(path[depth])
-    if child.is_watched() {
-      child.keeps_within(bounds, path, depth + 1)
-    } else {
-      child.stays_unwatched(path[depth + 1..])
+  prove every way: Way {
+    path = way.path
+    if is_path(path)
+        and path is [index, ..]
+        and branches.get(branch_for(branches, index)) is some(branch)
+        and branch.route.at(path[1..]).is_watched() {
+      any member in members { follow_path(member.steps, depth, path) }
+    }
+  } by {
+    spec path = way.path
+    spec at = branch_for(branches, path[0])
+    branches[at].route.has_member_on(pieces[at], depth + 1, Way { path: path[1..] })
+    prove any one in pieces[at] { follow_path(one.steps, depth + 1, path[1..]) }
+    prove every one in pieces[at] {
+      not follow_path(one.steps, depth + 1, path[1..]) or follow_path(one.steps, depth, path)
     }
   }
+}
+
+proof fn Route.lies_along_its_branches(self, members: [read Selection], depth: Size) {
+  require lie_along(@branches, members, depth), not @is_watched() or not members.is_empty()
+  require not @branches.is_empty() or every member in members { member.steps.size <= depth }
+  claim @lies_along(members, depth)
+
+  prove every way: Way {
+    path = way.path
+    if is_path(path) and @at(path).is_watched() {
+      any member in members { follow_path(member.steps, depth, path) }
+    }
+  } by {
+    spec path = way.path
+    if @branches.is_empty() { @stands_for_all_inside(path) }
+    if @branches.is_empty() or path.is_empty() { prove follow_path(members[0].steps, depth, path) }
+  }
+}
+
+proof fn Route.stands_for_all_inside(self, path: [Size]) {
+  decreases path.size
+  require @branches.is_empty()
+  claim identical(@at(path), self)
+
+  if not path.is_empty() { @stands_for_all_inside(path[1..]) }
 }

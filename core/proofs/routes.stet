@@ -5,17 +5,21 @@ part of routes
 // What a trail stands for.
 pub spec data Place { routes: List<Route> }
 
-pub spec fn Routes.place(self) -> Place { @place_at([]) }
-
-spec fn Routes.place_at(self, path: [Size]) -> Place { Place { routes: @shape.routes_at(path) } }
+pub spec fn Routes.place(self) -> Place { Place { routes: @routes_at([]) } }
 
 // Those that lead to someone from the part at the path, as they are there.
-spec fn Shape.routes_at(self, path: [Size]) -> [Route] {
+spec fn Routes.routes_at(self, path: [Size]) -> [Route] {
   match self {
     :one(route) => if route.at(path).is_watched() { [route.at(path)] } else { [] }
-    :split(low, high) => low.shape.routes_at(path) + high.shape.routes_at(path)
+    :many(crowd) => crowd.groups.flat_map(group => group.routes_at(path))
   }
 }
+
+spec fn routes_in(groups: [Routes], path: [Size]) -> [Route] {
+  groups.flat_map(group => group.routes_at(path))
+}
+
+spec fn Several.place(self) -> Place { Place { routes: routes_in(@crowd.groups, @path) } }
 
 pub spec fn Trail.place(self) -> Place {
   opaque
@@ -23,7 +27,7 @@ pub spec fn Trail.place(self) -> Place {
   match self {
     :nobody => Place { routes: [] }
     :one(route) => Place { routes: [route] }
-    :several(all) => all.routes.place_at(all.path)
+    :several(all) => all.place()
   }
 }
 
@@ -32,12 +36,8 @@ pub spec fn Place.is_watched(self) -> Bool { not @routes.is_empty() }
 pub spec fn Place.listeners(self) -> [Size] {
   opaque
 
-  // One route's are in order already, and no real list is too long to sort.
-  all = @unsorted_listeners()
-  if @routes.size > 1 and all.size <= Size.max_items() { all.sorted() } else { all }
+  @routes.flat_map(route => route.listeners)
 }
-
-spec fn Place.unsorted_listeners(self) -> [Size] { @routes.flat_map(route => route.listeners) }
 
 pub spec fn Place.for_child(self, index: Int) -> Place {
   opaque
@@ -88,44 +88,165 @@ pub proof fn Place.limits_child(self, steps: List<Span>?, listener: Size, index:
   claim @for_child(index).limits(steps_inside(steps, index), listener)
 }
 
-spec fn Reach.describes(self, place: Place) -> Bool {
-  match self {
-    :nobody => place.routes.is_empty()
-    :one(route) => identical(place.routes, [route])
-    :several => place.routes.size > 1
+proof fn Place.has_listeners_of(self, route: Route, index: Int) {
+  require any one in @routes { identical(one, route) }
+  claim every listener in route.for_child(index).listeners {
+    @for_child(index).listeners().has(listener)
+  }
+
+  if route.for_child(index).is_watched() {
+    prove any one in @for_child(index).routes { identical(one, route.for_child(index)) }
   }
 }
 
-spec fn Shape.lies_within(self, bounds: [Span]) -> Bool {
+spec fn Reach.describes(self, routes: [Route]) -> Bool {
   match self {
-    :one(route) => route.lies_within(bounds, 0)
-    :split(low, high) => enclose(bounds, low.bounds) and enclose(bounds, high.bounds)
+    :nobody => routes.is_empty()
+    :one(route) => identical(routes, [route])
+    :several => routes.size > 1
   }
 }
 
-// This is why a lookup can pass over a group by its bounds.
-proof fn Routes.keep_within(self, path: [Size]) {
-  require is_path(path)
-  claim admit(@bounds, path) or not @place_at(path).is_watched()
-  claim path.size >= @bounds.size or @place_at(path).unsorted_listeners().is_empty()
+// Whether they lead to someone only on the paths that their members follow.
+spec fn Routes.lie_along(self, members: [read Selection]) -> Bool {
+  opaque
 
-  match @shape {
-    :one(route) => route.keeps_within(@bounds, path, 0)
-    :split(low, high) => {
-      low.keep_within(path)
-      high.keep_within(path)
+  every way: Way {
+    path = way.path
+    if is_path(path) and not @routes_at(path).is_empty() {
+      any member in members { follow_path(member.steps, 0, path) }
     }
   }
 }
 
-proof fn Routes.one_step_further(self, path: [Size], index: Size) {
-  claim identical(@place_at(path + [index]), @place_at(path).for_child(index))
+// Whether the sieve lets each group through to every part where it leads to someone.
+spec fn sifts(sifter: Sieve, groups: [Routes]) -> Bool {
+  (every group: Int { sifter.all.has(group) == (0 <= group < groups.size) })
+    and every group, routes in groups {
+      every way: Way {
+        path = way.path
+        not is_path(path) or routes.routes_at(path).is_empty() or sifter.passes(group, path)
+      }
+    }
+}
 
-  match @shape {
-    :one(route) => route.one_step_further(path, index)
-    :split(low, high) => {
-      low.one_step_further(path, index)
-      high.one_step_further(path, index)
+proof fn sieve_sifts(sifter: Sieve, groups: [Routes], lists: [List<read Selection>]) {
+  require groups.size == lists.size,
+    every group, routes in groups { routes.lie_along(lists[group]) }
+  require every group: Int { sifter.all.has(group) == (0 <= group < groups.size) }
+  require every group, members in lists {
+    every member in members {
+      every depth: Size {
+        span = span_at(member.steps, depth)
+        every index in span.start..span.end { sifter.admits(group, depth, index) }
+      }
+    }
+  }
+
+  claim sifts(sifter, groups)
+
+  prove every group, members in lists {
+    every member in members {
+      every way: Way {
+        path = way.path
+        if is_path(path) and follow_path(member.steps, 0, path) { sifter.passes(group, path) }
+      }
+    }
+  }
+}
+
+proof fn Crowd.is_for(self, lists: [List<read Selection>], members: [read Selection]) {
+  require share_out(lists, members), @groups.size == lists.size
+  require every group, routes in @groups {
+    routes.place().is_for(lists[group].map(member => member)) and routes.lie_along(lists[group])
+  }
+
+  claim Routes.many(self).place().is_for(members.map(member => member))
+  claim Routes.many(self).lie_along(members)
+}
+
+// Whether these are the groups that its sieve lets through to the part at the path.
+spec fn Crowd.lets_through(self, groups: GroupSet, path: [Size]) -> Bool {
+  is_path(path) and every group: Int { groups.has(group) == @sieve.passes(group, path) }
+}
+
+// This is why a lookup needn't ask the groups that the sieve holds back.
+proof fn Crowd.holds_back(self, groups: GroupSet, way: Way, group: Int) {
+  require @lets_through(groups, way.path), 0 <= group < @groups.size, not groups.has(group)
+  claim @groups[group].routes_at(way.path).is_empty()
+}
+
+proof fn Crowd.pass_over(self, groups: GroupSet, path: [Size], start: Int, end: Int) {
+  decreases end - start
+  require @lets_through(groups, path), 0 <= start <= end <= @groups.size
+  require every group in start..end { not groups.has(group) }
+  claim identical(routes_in(@groups[..end], path), routes_in(@groups[..start], path))
+
+  if start < end {
+    @pass_over(groups, path, start, end - 1)
+    @holds_back(groups, Way { path }, end - 1)
+    split_at(@groups, path, end - 1)
+  }
+}
+
+proof fn Crowd.ends_at(self, inner: GroupSet, path: [Size], index: Size) {
+  require @lets_through(inner, path + [index]), every group: Int { not inner.has(group) }
+  claim routes_in(@groups, path + [index]).is_empty()
+
+  @pass_over(inner, path + [index], 0, @groups.size)
+}
+
+proof fn split_at(groups: [Routes], path: [Size], at: Int) {
+  require 0 <= at < groups.size
+
+  spec so_far = routes_in(groups[..at + 1], path)
+  claim identical(so_far, routes_in(groups[..at], path) + groups[at].routes_at(path))
+  claim so_far.size <= routes_in(groups, path).size
+
+  prove identical(groups, groups[..at + 1] + groups[at + 1..])
+}
+
+spec fn are_alike(groups: [Routes], a: [Size], b: [Size]) -> Bool {
+  identical(routes_in(groups, a), routes_in(groups, b))
+}
+
+spec fn Routes.is_same_until(self, path: [Size], index: Size, until: Int) -> Bool {
+  until <= past_every_child and every later in index..until {
+    identical(@routes_at(path + [later]), @routes_at(path + [index]))
+  }
+}
+
+proof fn Crowd.is_alike_at(self, inner: GroupSet, path: [Size], index: Size, later: Size) {
+  require @lets_through(inner, path + [index]), @lets_through(inner, path + [later])
+  require every group, routes in @groups {
+    not inner.has(group)
+      or identical(routes.routes_at(path + [later]), routes.routes_at(path + [index]))
+  }
+
+  claim are_alike(@groups, path + [later], path + [index])
+
+  spec (a, b) = (path + [later], path + [index])
+  prove every group, routes in @groups { identical(routes.routes_at(a), routes.routes_at(b)) } by {
+    if not inner.has(group) {
+      @holds_back(inner, Way { path: a }, group)
+      @holds_back(inner, Way { path: b }, group)
+    }
+  }
+}
+
+proof fn one_step_further(groups: [Routes], path: [Size], index: Size) {
+  claim identical(
+    routes_in(groups, path + [index]),
+    Place { routes: routes_in(groups, path) }.for_child(index).routes,
+  )
+
+  if groups.last() is some(last) {
+    one_step_further(groups[..groups.size - 1], path, index)
+    split_at(groups, path, groups.size - 1)
+    split_at(groups, path + [index], groups.size - 1)
+    match last {
+      :one(route) => route.one_step_further(path, index)
+      :many(crowd) => one_step_further(crowd.groups, path, index)
     }
   }
 }
