@@ -2,7 +2,7 @@
 // for tiny ones.
 
 import ./core/routes { Allowance }
-import ./tests/model { check_any_layout, check_keys, check_long_arrays }
+import ./tests/model { check_any_layout, check_crowd, check_keys, check_long_arrays }
 
 fn with_windows_of(size: Size, description: Layout, block: [u8]) -> Watcher {
   Watcher { ..Watcher(description, block), windows: Windows(size) }
@@ -40,6 +40,11 @@ test "the events are the model's however the subscribers are shared among routes
 
 test "or however those by key are" (seed: u32) {
   check_keys(seed, (description, block) => with_routes_of(seed % 2, description, block))
+}
+
+test "or when so many groups get through a sieve that they aren't asked" (seed: u32) {
+  set_time_limit(120s)
+  check_crowd(seed, 300, 6, (description, block) => with_routes_of(0, description, block))
 }
 
 test "a part of no size is reported once, at a window's edge or at the block's end" {

@@ -444,6 +444,24 @@ pub fn check_keys<E>(seed: u32, new_watcher: fn(Layout, [u8]) -> Watcher fails E
   trial.run(edit generator, edit rng, 24, 1 + rng.below(8), has_keys: true)
 }
 
+// With so many, someone is usually inside each alternative of a union.
+pub fn check_crowd<E>(
+  seed: u32,
+  size: Size,
+  rounds: Size,
+  new_watcher: fn(Layout, [u8]) -> Watcher fails E,
+) {
+  var generator = Generator(seed), rng = random.stream(seed, 1)
+  layout = generator.with_lists(1)
+  block = List.filled(size_of(layout), u8(0))
+  var trial = Trial(layout, block, new_watcher(layout, block))
+  for _ in 0..size {
+    trial.subscribe(any_keyed_selector(edit rng, layout), thresholds[rng.below(thresholds.size)])
+  }
+
+  trial.run(edit generator, edit rng, rounds, size, has_keys: true)
+}
+
 test "a watcher gives the model's events, in its order" (seed: u32) {
   check_any_layout(seed, (layout, block) => Watcher(layout, block))
 }
@@ -456,17 +474,8 @@ test "and for subscribers by key, among the others" (seed: u32) {
   check_keys(seed, (layout, block) => Watcher(layout, block))
 }
 
-// With so many, someone is usually inside each alternative of a union.
 test "and for a crowd by key and by index" (seed: u32) {
-  var generator = Generator(seed), rng = random.stream(seed, 1)
-  layout = generator.with_lists(1)
-  block = List.filled(size_of(layout), u8(0))
-  var trial = Trial(layout, block, Watcher(layout, block))
-  for _ in 0..30 {
-    trial.subscribe(any_keyed_selector(edit rng, layout), thresholds[rng.below(thresholds.size)])
-  }
-
-  trial.run(edit generator, edit rng, 8, 30, has_keys: true)
+  check_crowd(seed, 30, 8, (layout, block) => Watcher(layout, block))
 }
 
 // A coarse threshold lets many numbers drift, so that lowering it has plenty to report.
