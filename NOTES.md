@@ -1,7 +1,6 @@
 # Notes
 
 ## Open questions
-- The ticket for `set_threshold` doesn't say what happens to a number that has already drifted as far as a lower threshold, such as one that was reported at 10 and is now 18 when the threshold goes from 10 to 3. Waiting for it to change again would break rules 4 and 11, and reporting it in the next update would break rules 2 and 10 if nothing else had changed. So the call itself returns its event. Is that what the owner wants?
 - A `FieldPath` can't be the key of a Map or a Set. It could before paths by key had to be equal wherever their element is. Each still has to give its own position, so the type needs its own `==`, and Stet lets no such type be a key. A caller can use the path's text instead. Is that enough, or should a path offer a key that's cheaper to make?
 
 ## Rules that must always hold
@@ -23,6 +22,7 @@
 16. A path by key stays equal to itself wherever its element moves, and never equals another field's.
 17. Subscriptions that have ended don't slow my later updates.
 18. Noise in padding or inactive storage isn't made slow by how many subscriptions cover it.
+19. Changing a threshold itself returns the events that are already due, and no update repeats them.
 
 ## Other rules
 - A count never moves a later field. An array has room for a fixed number of elements, and its count says how many are in use.
