@@ -77,8 +77,6 @@ pub fn best_cut(selections: [read Selection]) -> Cut? {
 
     overlap = selections.sum(one => F64(Measure { depth, is_length: true }.of(one) - 1))
     for is_length in [true, false] {
-      invariant if best is some(cut) { cut.parts(selections) }
-
       measure = Measure { depth, is_length }
       values = selections.map(selection => measure.of(selection))
       (low, high) = (try values.min(), try values.max())

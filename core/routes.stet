@@ -91,12 +91,10 @@ fn Crowd.reach(self, groups: GroupSet, path: [Size]) -> Reach {
 
   var found = Reach.nobody, next: Size = 0
   while groups.first_from(next) is some(group) {
-    invariant next <= @groups.size and found is not :several
     invariant found.describes(routes_in(@groups[..next], path))
     decreases @groups.size - next
 
     proof @pass_over(groups, path, next, group)
-    proof split_at(@groups, path, group)
     match @groups[group].reach(path) {
       :nobody => {}
       :one(route) if found is :nobody => found = :one(route)
@@ -121,7 +119,6 @@ fn Crowd.find_routes(self, groups: GroupSet, path: [Size], edit found: List<read
 
   var next: Size = 0
   while groups.first_from(next) is some(group) {
-    invariant next <= @groups.size
     invariant identical(
       found.map(route => route),
       (old found).map(route => route) + routes_in(@groups[..next], path),
@@ -129,7 +126,6 @@ fn Crowd.find_routes(self, groups: GroupSet, path: [Size], edit found: List<read
     decreases @groups.size - next
 
     proof @pass_over(groups, path, next, group)
-    proof split_at(@groups, path, group)
     match @groups[group] {
       :one(route) => {
         inner = route.follow(path)
@@ -284,10 +280,7 @@ fn Several.child(self, index: Size) -> Trail {
   groups = @crowd.sieve.narrow(@groups, @path.size, index)
   proof one_step_further(@crowd.groups, @path, index)
   prove @crowd.lets_through(groups, @path + [index])
-  if groups.is_empty() {
-    proof @crowd.ends_at(groups, @path, index)
-    return :nobody
-  }
+  if groups.is_empty() { return :nobody }
 
   var path = List<Size>()
   path.reserve_exact(@path.size + 1)
@@ -341,8 +334,6 @@ pub fn Trail.listeners_at(self, index: Size) -> List<Size> {
     :several(all) => {
       var found = List<Size>()
       for route in all.routes() {
-        invariant every listener in found { @place().for_child(index).listeners().has(listener) }
-
         proof @place().has_listeners_of(route, index)
         found.extend(route.listeners_at(index))
       }

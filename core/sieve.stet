@@ -18,7 +18,6 @@ pub spec fn GroupSet.has(self, group: Int) -> Bool {
 fn GroupSet.new() -> GroupSet {
   claim every group: Int { not result.has(group) }
 
-  proof zero_has_no_bits()
   GroupSet {}
 }
 
@@ -26,20 +25,13 @@ fn GroupSet.add(edit self, group: Size) {
   proved require group < max_groups
   claim every other: Int { @has(other) == ((old self).has(other) or other == group) }
 
-  proof set_bit_if(@words[group / 64], group % 64, true)
   @words[group / 64] |= u64(1) <<% (group % 64)
 }
 
 inline fn GroupSet.keep(edit self, other: GroupSet) {
   claim every group: Int { @has(group) == ((old self).has(group) and other.has(group)) }
 
-  for i in 0..word_count {
-    invariant every k in 0..word_count {
-      @words[k] == if k < i { (old self).words[k] & other.words[k] } else { (old self).words[k] }
-    }
-
-    @words[i] &= other.words[i]
-  }
+  for i in 0..word_count { @words[i] &= other.words[i] }
 }
 
 pub inline fn GroupSet.is_empty(self) -> Bool {
@@ -48,11 +40,7 @@ pub inline fn GroupSet.is_empty(self) -> Bool {
   }
 
   var all: u64 = 0
-  for i in 0..word_count {
-    invariant all != 0 or every k in 0..i { @words[k] == 0 }
-
-    all |= @words[i]
-  }
+  for i in 0..word_count { all |= @words[i] }
 
   all == 0
 }
@@ -129,10 +117,7 @@ fn mark(edit sets: [GroupSet], cuts: [Size], spans: [Span], group: Size) {
   claim have_grown(sets, old sets)
   claim every piece, set in sets { not pick(spans, cuts[piece]) or set.has(group) }
 
-  for done, span in spans {
-    invariant have_grown(sets, old sets)
-    invariant every piece, set in sets { not pick(spans[..done], cuts[piece]) or set.has(group) }
-
+  for span in spans {
     spec earlier = sets
     first = cuts.partition_point(cut => cut < span.start)
     for piece in first..cuts.partition_point(cut => cut < span.end) {
@@ -199,8 +184,6 @@ pub fn Sieve.new(groups: [List<read Selection>]) -> Sieve {
 
   var all = GroupSet(), depths: Size = 0
   for group, members in groups {
-    invariant every other: Int { all.has(other) == (0 <= other < group) }
-
     all.add(group)
     for member in members { depths = max(depths, member.steps.size) }
   }
@@ -226,11 +209,7 @@ pub fn Sieve.along(self, path: [Size]) -> GroupSet {
   claim every group: Int { result.has(group) == @passes(group, path) }
 
   var groups = @all
-  for depth, index in path {
-    invariant every group: Int { groups.has(group) == @passes(group, path[..depth]) }
-
-    groups = @narrow(groups, depth, index)
-  }
+  for depth, index in path { groups = @narrow(groups, depth, index) }
 
   groups
 }

@@ -84,9 +84,7 @@ fn locate(root: Node, steps: [Span]) -> (read Node, Size)? {
   for done, step in steps {
     invariant are_steps_of(node, steps[done..]) and Part(node, shift).is_in(root.size)
     invariant identical(picked(Part(node, shift), steps[done..]), picked(Part(root, 0), steps))
-
     invariant identical(parts.node_after(node, steps[done..]), parts.node_after(root, steps))
-    invariant every earlier in steps[..done] { earlier.end == earlier.start + 1 }
 
     if step.end != step.start + 1 { return none }
     proof parts.child_is_in(Part(node, shift), root.size, step.start)
@@ -272,15 +270,7 @@ pub fn Singles.renumber(edit self, positions: [Size?]) {
 
   claim @is_renumbering_of(old self, positions) and @untidy_pages == old @untidy_pages
 
-  for number in 0..@pages.size {
-    invariant every k, page in @pages { are_marked(page, k, @interests, @bitmaps) }
-    invariant every k, page in @pages { @untidy_pages.has(k) or is_in_order(page) }
-    invariant every k, page in old @pages {
-      if k < number { are_renumbered(@pages[k], page, positions) } else { @pages[k] == page }
-    }
-
-    renumber_page(edit @pages[number], positions)
-  }
+  for number in 0..@pages.size { renumber_page(edit @pages[number], positions) }
 }
 
 fn renumber_page(edit page: List<Single>, positions: [Size?]) {

@@ -188,6 +188,12 @@ pub fn Subscribers.refresh_indexes(edit self) {
     @routes = Routes(@selections, @allowance)
     @are_routes_stale = false
   }
+
+  // The search is slow without this step.
+  prove every id: NodeId {
+    not @singles.has_interest_in(id)
+      or any one in @list { not one.has_left and passes(@root, one.steps, id) > 0 }
+  }
 }
 
 fn Subscribers.drop_those_who_left(edit self) {

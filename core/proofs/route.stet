@@ -170,11 +170,6 @@ pub spec fn Route.lies_along(self, members: [read Selection], depth: Size) -> Bo
   }
 }
 
-proof fn Route.has_member_on(self, members: [read Selection], depth: Size, way: Way) {
-  require @lies_along(members, depth), is_path(way.path), @at(way.path).is_watched()
-  claim any member in members { follow_path(member.steps, depth, way.path) }
-}
-
 spec fn lie_along(branches: [Branch], members: [read Selection], depth: Size) -> Bool {
   opaque
 
@@ -206,24 +201,6 @@ proof fn pieces_lie_along(
   }
 
   claim lie_along(branches, members, depth)
-
-  prove every way: Way {
-    path = way.path
-    if is_path(path)
-        and path is [index, ..]
-        and branches.get(branch_for(branches, index)) is some(branch)
-        and branch.route.at(path[1..]).is_watched() {
-      any member in members { follow_path(member.steps, depth, path) }
-    }
-  } by {
-    spec path = way.path
-    spec at = branch_for(branches, path[0])
-    branches[at].route.has_member_on(pieces[at], depth + 1, Way { path: path[1..] })
-    prove any one in pieces[at] { follow_path(one.steps, depth + 1, path[1..]) }
-    prove every one in pieces[at] {
-      not follow_path(one.steps, depth + 1, path[1..]) or follow_path(one.steps, depth, path)
-    }
-  }
 }
 
 proof fn Route.lies_along_its_branches(self, members: [read Selection], depth: Size) {
@@ -239,7 +216,6 @@ proof fn Route.lies_along_its_branches(self, members: [read Selection], depth: S
   } by {
     spec path = way.path
     if @branches.is_empty() { @stands_for_all_inside(path) }
-    if @branches.is_empty() or path.is_empty() { prove follow_path(members[0].steps, depth, path) }
   }
 }
 

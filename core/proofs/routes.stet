@@ -93,10 +93,6 @@ proof fn Place.has_listeners_of(self, route: Route, index: Int) {
   claim every listener in route.for_child(index).listeners {
     @for_child(index).listeners().has(listener)
   }
-
-  if route.for_child(index).is_watched() {
-    prove any one in @for_child(index).routes { identical(one, route.for_child(index)) }
-  }
 }
 
 spec fn Reach.describes(self, routes: [Route]) -> Bool {
@@ -144,15 +140,6 @@ proof fn sieve_sifts(sifter: Sieve, groups: [Routes], lists: [List<read Selectio
   }
 
   claim sifts(sifter, groups)
-
-  prove every group, members in lists {
-    every member in members {
-      every way: Way {
-        path = way.path
-        if is_path(path) and follow_path(member.steps, 0, path) { sifter.passes(group, path) }
-      }
-    }
-  }
 }
 
 proof fn Crowd.is_for(self, lists: [List<read Selection>], members: [read Selection]) {
@@ -163,6 +150,20 @@ proof fn Crowd.is_for(self, lists: [List<read Selection>], members: [read Select
 
   claim Routes.many(self).place().is_for(members.map(member => member))
   claim Routes.many(self).lie_along(members)
+
+  // The search is slow without these steps.
+  spec place = Routes.many(self).place()
+  prove every list in lists {
+    every one in list { place.serves(one.steps, one.listener) }
+  }
+
+  prove every listener: Size {
+    every steps: List<Span>? {
+      if every member in members { has_steps(member, 0, steps, listener) } {
+        every routes in @groups { routes.place().limits(steps, listener) }
+      }
+    }
+  }
 }
 
 // Whether these are the groups that its sieve lets through to the part at the path.
@@ -182,18 +183,7 @@ proof fn Crowd.pass_over(self, groups: GroupSet, path: [Size], start: Int, end: 
   require every group in start..end { not groups.has(group) }
   claim identical(routes_in(@groups[..end], path), routes_in(@groups[..start], path))
 
-  if start < end {
-    @pass_over(groups, path, start, end - 1)
-    @holds_back(groups, Way { path }, end - 1)
-    split_at(@groups, path, end - 1)
-  }
-}
-
-proof fn Crowd.ends_at(self, inner: GroupSet, path: [Size], index: Size) {
-  require @lets_through(inner, path + [index]), every group: Int { not inner.has(group) }
-  claim routes_in(@groups, path + [index]).is_empty()
-
-  @pass_over(inner, path + [index], 0, @groups.size)
+  if start < end { @pass_over(groups, path, start, end - 1) }
 }
 
 proof fn split_at(groups: [Routes], path: [Size], at: Int) {
@@ -202,8 +192,6 @@ proof fn split_at(groups: [Routes], path: [Size], at: Int) {
   spec so_far = routes_in(groups[..at + 1], path)
   claim identical(so_far, routes_in(groups[..at], path) + groups[at].routes_at(path))
   claim so_far.size <= routes_in(groups, path).size
-
-  prove identical(groups, groups[..at + 1] + groups[at + 1..])
 }
 
 spec fn are_alike(groups: [Routes], a: [Size], b: [Size]) -> Bool {
@@ -227,6 +215,7 @@ proof fn Crowd.is_alike_at(self, inner: GroupSet, path: [Size], index: Size, lat
 
   spec (a, b) = (path + [later], path + [index])
   prove every group, routes in @groups { identical(routes.routes_at(a), routes.routes_at(b)) } by {
+    // A group that's held back leads to nobody from either child.
     if not inner.has(group) {
       @holds_back(inner, Way { path: a }, group)
       @holds_back(inner, Way { path: b }, group)
