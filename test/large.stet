@@ -1,19 +1,12 @@
 // Runs the sizes that the generated tests never reach. A step that's quadratic would take minutes.
 
 import fieldwatch { Alternative, Field, Layout, Subscription, Watcher }
-
-data Mismatch { expected: Text, actual: Text }
-
-fn check(edit watcher: Watcher, block: [u8], expected: Str) {
-  actual = watcher.update(block).map(event => "{event}").join("; ")
-  if actual != expected { fail Mismatch { expected, actual } }
-}
+import ./support/answers { check_events, check_text }
 
 // Checks how many events the new threshold gives, and the last of them.
 fn check_zoom(edit watcher: Watcher, gauge: Subscription, threshold: F64, expected: Str) {
   events = watcher.set_threshold(gauge, threshold)
-  actual = if events.last() is some(last) { "{events.size} to {last}" } else { "" }
-  if actual != expected { fail Mismatch { expected, actual } }
+  check_text(if events.last() is some(last) { "{events.size} to {last}" } else { "" }, expected)
 }
 
 // A block of 64 MB.
@@ -27,13 +20,12 @@ fn long_array() {
   gauge = watcher.subscribe("log[..].level", threshold: 2.0)
 
   for i in 0..capacity { block[4 + 16 * i + 8] = 1 }
-  check(edit watcher, block, "")
+  check_events(watcher.update(block), "")
 
   block.store_le32(0, u32(capacity))
   block[block.size - 24] = 2
-  check(
-    edit watcher,
-    block,
+  check_events(
+    watcher.update(block),
     "log[3999998].level changed: 0 -> 2; log[3999999].level added: inactive -> 1",
   )
   check_zoom(edit watcher, gauge, 1.5, "")
@@ -49,8 +41,11 @@ fn huge_block() {
   _ = watcher.subscribe("")
 
   for i in 1..=count { block[i * stride - 1] = 1 }
-  check(edit watcher, block, List.filled_by(count, i => "[{i}].last changed: 0 -> 1").join("; "))
-  check(edit watcher, block, "")
+  check_events(
+    watcher.update(block),
+    List.filled_by(count, i => "[{i}].last changed: 0 -> 1").join("; "),
+  )
+  check_events(watcher.update(block), "")
 }
 
 // A record of 100,000 fields, with a subscription for each of its unions.
@@ -67,7 +62,7 @@ fn wide_record() {
   for i in 0..unions { _ = watcher.subscribe("mode{i}") }
 
   block[2 * 43_210] = 1
-  check(edit watcher, block, "mode43210 replaced: unknown tag 0 -> on(0)")
+  check_events(watcher.update(block), "mode43210 replaced: unknown tag 0 -> on(0)")
 }
 
 // A block that's shared among the cores, with a change in every element. Elements of 7 bytes lie
@@ -85,17 +80,15 @@ fn every_core() {
 
   for i in 0..capacity { block.store_le32(7 * i, u32(i + 2)) }
   for i in [190_000, 70_000] { block[7 * i + 4] = 3 }
-  actual = watcher.update(block).map(event => "{event}").join("; ") catch error { "{error}" }
-  expected = "[70000].xs has a count of 3, but room for 2"
-  if actual != expected { fail Mismatch { expected, actual } }
+  outcome = "{watcher.update(block).size} events" catch error { "{error}" }
+  check_text(outcome, "[70000].xs has a count of 3, but room for 2")
 
   for i in [190_000, 70_000] { block[7 * i + 4] = 2 }
-  check(
-    edit watcher,
-    block,
+  check_events(
+    watcher.update(block),
     List.filled_by(capacity, i => "[{i}].level changed: 0 -> {i + 2}").join("; "),
   )
-  check(edit watcher, block, "")
+  check_events(watcher.update(block), "")
 }
 
 // A list of 2,000,000 jobs that's followed by key. Their ids differ only in their upper bits.
@@ -113,17 +106,16 @@ fn long_list() {
     block[16 * i + 8] = 1
   }
 
-  check(edit watcher, block, "")
+  check_events(watcher.update(block), "")
   block[block.size - 8] = 2
-  check(edit watcher, block, "[id=0].level changed: 0 -> 2")
+  check_events(watcher.update(block), "[id=0].level changed: 0 -> 2")
   check_zoom(edit watcher, gauge, 1.5, "")
   check_zoom(edit watcher, gauge, 1.0, "1999999 to [id={1 << 40}].level changed: 0 -> 1")
   check_zoom(edit watcher, gauge, 2.0, "")
 
   // Then every job has the key 0.
   for i in 0..count { block.store_le64(16 * i, 0) }
-  actual = "{watcher.update(block).size} {watcher.catch_up(gauge).size}"
-  if actual != "{count - 1} 1" { fail Mismatch { expected: "{count - 1} 1", actual } }
+  check_text("{watcher.update(block).size} {watcher.catch_up(gauge).size}", "{count - 1} 1")
 }
 
 // 200,000 short lists, whose two elements change places.
@@ -136,7 +128,7 @@ fn many_lists() {
 
   block = List.filled_by(4 * count, i => u8((i + 2) % 4))
   block[block.size - 1] = 9
-  check(edit watcher, block, "[199999][id=0].level changed: 1 -> 9")
+  check_events(watcher.update(block), "[199999][id=0].level changed: 1 -> 9")
 }
 
 fn main() {

@@ -4,12 +4,12 @@
 import fieldwatch { Event, Field, Layout, Watcher }
 import runtime
 import tasks
+import ./support/answers { check_events }
 
 const job_count = 60_000
 const updates = 1000
 const max_history = 10_000_000
 
-data Mismatch { expected: Text, actual: Text }
 data HistoryTooLarge { bytes: Int }
 
 fn memory_left() -> Int {
@@ -29,9 +29,7 @@ fn keep_history(take watcher: Watcher, take block: List<u8>) {
 
   left_with_history = memory_left()
   for i, events in take history {
-    actual = events.map(event => "{event}").join("; ")
-    expected = "[id=0].level changed: {10 * i} -> {10 * (i + 1)}"
-    if actual != expected { fail Mismatch { expected, actual } }
+    check_events(events, "[id=0].level changed: {10 * i} -> {10 * (i + 1)}")
   }
 
   bytes = memory_left() - left_with_history
@@ -44,7 +42,7 @@ fn main() {
   for i in 0..job_count { block.store_le32(8 * i, u32(i)) }
   var watcher = Watcher(:array(job_count, job), block)
   _ = watcher.subscribe("[id=*].level", threshold: 5.0)
-  if watcher.update(block) is [event, ..] { fail Mismatch { expected: "", actual: "{event}" } }
+  check_events(watcher.update(block), "")
 
   tasks.isolated(limits: tasks.Limits { memory: 1 << 40 }, () => keep_history(watcher, block))
 }

@@ -1,5 +1,5 @@
-import fieldwatch { BadCount, BitField, Field, Layout, Reading, SubscriptionEnded, Watcher }
-import ./helpers { feed }
+import fieldwatch { BadCount, BitField, Field, Layout, SubscriptionEnded, Watcher }
+import ./helpers { feed, heard, shown }
 
 // README.md's station.
 fn station() -> Watcher {
@@ -12,15 +12,11 @@ fn block(count: u8, first: u8, second: u8 = 0) -> List<u8> {
   [count, 0, first, 0, 0, 0, second, 0, 0, 0]
 }
 
-fn shown(readings: [Reading]) -> Text {
-  readings.map(reading => "{reading.path}={reading.value}").join(" ")
-}
-
 test "a threshold is measured from a catch-up" {
   var watcher = station()
   gauge = watcher.subscribe("tanks[..].level", threshold: 5.0)
   expect feed(edit watcher, block(1, 14)) == ""
-  expect shown(watcher.catch_up(gauge)) == "tanks[0].level=14"
+  expect shown(watcher.catch_up(gauge)) == "tanks[0].level: 14"
   expect feed(edit watcher, block(1, 10)) == ""
   expect feed(edit watcher, block(1, 9)) == "tanks[0].level changed: 14 -> 9"
 }
@@ -29,7 +25,7 @@ test "a read moves no threshold" {
   var watcher = station()
   _ = watcher.subscribe("tanks[..].level", threshold: 5.0)
   expect feed(edit watcher, block(1, 14)) == ""
-  expect shown(watcher.read("tanks[..].level")) == "tanks[0].level=14"
+  expect shown(watcher.read("tanks[..].level")) == "tanks[0].level: 14"
   for level in [u8(10), 9] { expect feed(edit watcher, block(1, level)) == "" }
   expect feed(edit watcher, block(1, 15)) == "tanks[0].level changed: 10 -> 15"
 }
@@ -41,13 +37,10 @@ test "catching up changes nothing for another subscription, and keeps its place"
   expect feed(edit watcher, block(1, 14)) == ""
   _ = watcher.catch_up(a)
 
-  heard = [u8(15), 19, 30].map(level => {
-    watcher.update(block(1, level))
-      .map(event => "{event.subscription}: {event.old_value} -> {event.new_value}")
-      .join(", ")
-  })
-
-  expect heard == ["{b}: 10 -> 15", "{a}: 14 -> 19", "{a}: 19 -> 30, {b}: 15 -> 30"]
+  expect heard(edit watcher, block(1, 15)) == ["{b}: tanks[0].level changed: 10 -> 15"]
+  expect heard(edit watcher, block(1, 19)) == ["{a}: tanks[0].level changed: 14 -> 19"]
+  expect heard(edit watcher, block(1, 30))
+    == ["{a}: tanks[0].level changed: 19 -> 30", "{b}: tanks[0].level changed: 15 -> 30"]
 }
 
 test "a catch-up reports every number inside, from the last accepted block" {
@@ -55,7 +48,7 @@ test "a catch-up reports every number inside, from the last accepted block" {
   tanks = watcher.subscribe("tanks", threshold: 5.0)
   expect feed(edit watcher, block(1, 14)) == ""
   expect watcher.update(block(3, 50)) fails BadCount { .. }
-  expect shown(watcher.catch_up(tanks)) == `tanks=[{level: 14}]`
+  expect shown(watcher.catch_up(tanks)) == `tanks: [{level: 14}]`
   expect feed(edit watcher, block(2, 18, 7)) == `tanks[1] added: inactive -> {level: 7}`
   expect feed(edit watcher, block(2, 19, 7)) == "tanks[0].level changed: 14 -> 19"
 }

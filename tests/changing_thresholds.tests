@@ -1,12 +1,8 @@
 // Each watcher of jobs starts from "7:10 8:20 9:30".
 
 import fieldwatch { BadThreshold, BitField, Layout, Subscription, SubscriptionEnded, Watcher }
-import ./helpers { feed, zoom }
+import ./helpers { feed, heard, zoom }
 import ./jobs { bus, jobs, three_jobs, two_buses }
-
-fn heard(edit watcher: Watcher, list: Str) -> Text {
-  watcher.update(jobs(list)).map(event => "{event.subscription}: {event}").join("; ")
-}
 
 test "a higher threshold is measured from the last reported value" {
   var watcher = three_jobs()
@@ -42,9 +38,9 @@ test "a subscription keeps its place, and another hears what it would have" {
   a = watcher.subscribe("jobs[0].level", threshold: 5.0)
   b = watcher.subscribe("jobs[0].level", threshold: 5.0)
   expect zoom(edit watcher, a, 2.0) == ""
-  expect heard(edit watcher, "7:12 8:20 9:30") == "{a}: jobs[0].level changed: 10 -> 12"
-  expect heard(edit watcher, "7:15 8:20 9:30")
-    == "{a}: jobs[0].level changed: 12 -> 15; {b}: jobs[0].level changed: 10 -> 15"
+  expect heard(edit watcher, jobs("7:12 8:20 9:30")) == ["{a}: jobs[0].level changed: 10 -> 12"]
+  expect heard(edit watcher, jobs("7:15 8:20 9:30"))
+    == ["{a}: jobs[0].level changed: 12 -> 15", "{b}: jobs[0].level changed: 10 -> 15"]
 }
 
 test "a new threshold doesn't cover a count" {

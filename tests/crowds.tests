@@ -2,6 +2,7 @@
 
 import fieldwatch { Field, Layout, Subscription, Watcher }
 import random
+import ./helpers { heard }
 
 type Span { start: Int, end: Int }
 
@@ -17,21 +18,28 @@ fn block_with(count: u16, byte: u8) -> List<u8> {
   block
 }
 
-fn heard(edit watcher: Watcher, block: [u8]) -> Text {
-  watcher.update(block).map(event => "{event.subscription} {event.path}").join(", ")
-}
-
 test "single elements and ranges take their turns in order of subscription" {
   var watcher = Watcher(pairs(), block_with(3000, 0))
   for selector in ["[2999].b", "[2999]", "[2998..].b", "[2999].b", "[7].a", "[2998].a"] {
     _ = watcher.subscribe("pairs{selector}")
   }
 
-  last = "0 pairs[2999].b, 1 pairs[2999].b, 2 pairs[2999].b, 3 pairs[2999].b"
-  expect heard(edit watcher, block_with(3000, 1))
-    == "4 pairs[7].a, 5 pairs[2998].a, 2 pairs[2998].b, 1 pairs[2999].a, {last}"
-  expect heard(edit watcher, block_with(2999, 1))
-    == "1 pairs[2999], 0 pairs[2999].b, 2 pairs[2999].b, 3 pairs[2999].b"
+  expect heard(edit watcher, block_with(3000, 1)) == [
+    "4: pairs[7].a changed: 0 -> 1",
+    "5: pairs[2998].a changed: 0 -> 1",
+    "2: pairs[2998].b changed: 0 -> 1",
+    "1: pairs[2999].a changed: 0 -> 1",
+    "0: pairs[2999].b changed: 0 -> 1",
+    "1: pairs[2999].b changed: 0 -> 1",
+    "2: pairs[2999].b changed: 0 -> 1",
+    "3: pairs[2999].b changed: 0 -> 1",
+  ]
+  expect heard(edit watcher, block_with(2999, 1)) == [
+    `1: pairs[2999] removed: {a: 1, b: 1} -> inactive`,
+    "0: pairs[2999].b removed: 1 -> inactive",
+    "2: pairs[2999].b removed: 1 -> inactive",
+    "3: pairs[2999].b removed: 1 -> inactive",
+  ]
 }
 
 test "one element's subscriber hears of a field that changes in every element" {
@@ -49,7 +57,8 @@ test "single elements are found when each picks a different field" {
   fields = List.filled_by(40, i => Field("f{i}", i, :u8))
   var watcher = Watcher(:array(40, :record(40, fields)), [0; 1600])
   for i in reverse 0..40 { _ = watcher.subscribe("[{i}].f{i}") }
-  expect heard(edit watcher, [1; 1600]) == List.filled_by(40, i => "{39 - i} [{i}].f{i}").join(", ")
+  expect heard(edit watcher, [1; 1600])
+    == List.filled_by(40, i => "{39 - i}: [{i}].f{i} changed: 0 -> 1")
 }
 
 test "they're still found after any of the others have ended" (seed: u32) {
@@ -67,7 +76,7 @@ test "they're still found after any of the others have ended" (seed: u32) {
     }
 
     expect heard(edit watcher, [u8(round); 1600])
-      == staying.sorted().map(((i, id)) => "{id} [{i}].f{i}").join(", ")
+      == staying.sorted().map(((i, id)) => "{id}: [{i}].f{i} changed: {round - 1} -> {round}")
   }
 }
 
@@ -90,11 +99,13 @@ test "those who stay hear the same, however many others come and go" (seed: u32)
     var expected = List<Text>()
     for index in 2030..2072 {
       for (span, id) in staying {
-        if span.start <= index < span.end { expected.push("{id} pairs[{index}].a") }
+        if span.start <= index < span.end {
+          expected.push("{id}: pairs[{index}].a changed: {round - 1} -> {round}")
+        }
       }
     }
 
-    expect heard(edit watcher, block) == expected.join(", ")
+    expect heard(edit watcher, block) == expected
   }
 }
 
@@ -104,15 +115,12 @@ test "of 10,000 sliding ranges, just those that cover a change hear of it, in or
   var watcher = Watcher(:record(block.size, [Field("channels", 0, :array(65_536, channel))]), block)
   ids = List.filled_by(10_000, i => watcher.subscribe("channels[{i}..{i + 50}].level"))
   for i in 35_536..65_536 { block.store_le32(i * 64, F32(1).bits()) }
-  expect heard(edit watcher, block) == ""
+  expect heard(edit watcher, block).is_empty()
 
   for i in 35_536..65_536 { block.store_le32(i * 64, F32(2).bits()) }
   block.store_le32(60 * 64, F32(1).bits())
-  expect heard(edit watcher, block) == ids[11..61].map(id => "{id} channels[60].level").join(", ")
-}
-
-fn told(edit watcher: Watcher, block: [u8]) -> List<Text> {
-  watcher.update(block).map(event => "{event.subscription} {event}")
+  expect heard(edit watcher, block)
+    == ids[11..61].map(id => "{id}: channels[60].level changed: 0 -> 1")
 }
 
 test "a pane that was closed 10,000 times hears nothing until it's opened again" {
@@ -126,11 +134,11 @@ test "a pane that was closed 10,000 times hears nothing until it's opened again"
 
   for i in 0..50_000 { block[4 * i] = 1 }
   block[4 * 50_007] = 1
-  expect told(edit watcher, block) == ["{gauges[7]} [1][7] changed: 0 -> 1"]
+  expect heard(edit watcher, block) == ["{gauges[7]}: [1][7] changed: 0 -> 1"]
 
   pane = watcher.subscribe("[0]")
   block[4 * 3] = 2
-  expect told(edit watcher, block) == ["{pane} [0][3] changed: 1 -> 2"]
+  expect heard(edit watcher, block) == ["{pane}: [0][3] changed: 1 -> 2"]
 }
 
 test "of 10,000 stretches of even columns, just those that cover a change hear of it, in order" {
@@ -145,8 +153,8 @@ test "of 10,000 stretches of even columns, just those that cover a change hear o
 
   for i in 1..1024 * 1024 by 2 { block[4 * i] = 2 }
   block[4 * 500 * 1024] = 1
-  expect told(edit watcher, block)
-    == List.filled_by(19, i => "{ids[512 * (i + 1)]} [500][0] changed: 0 -> 1")
+  expect heard(edit watcher, block)
+    == List.filled_by(19, i => "{ids[512 * (i + 1)]}: [500][0] changed: 0 -> 1")
 }
 
 test "under 10,000 ranges, noise gives no event, and hides no change beside it" {
@@ -160,10 +168,10 @@ test "under 10,000 ranges, noise gives no event, and hides no change beside it" 
 
   for i in 0..65_536 { (block[64 * i + 4], block[64 * i + 20]) = (2, 2) }
   (block[8], block[64 * 7]) = ('a', 1)
-  expect told(edit watcher, block) == [
-    "{ids[0]} [0].name changed: \"\" -> \"a\"",
-    "{ids[0]} [7].head.level changed: 0 -> 1",
-    "{ids[1]} [7].head.level changed: 0 -> 1",
-    "{ids[2]} [7].head.level changed: 0 -> 1",
+  expect heard(edit watcher, block) == [
+    "{ids[0]}: [0].name changed: \"\" -> \"a\"",
+    "{ids[0]}: [7].head.level changed: 0 -> 1",
+    "{ids[1]}: [7].head.level changed: 0 -> 1",
+    "{ids[2]}: [7].head.level changed: 0 -> 1",
   ]
 }

@@ -4,8 +4,8 @@ import fieldwatch {
   Alternative, BadCount, Field, Layout, SelectorError, SubscriptionEnded, Watcher,
 }
 import random
-import ./helpers { feed }
-import ./jobs { bus, jobs, shown, three_jobs, two_buses }
+import ./helpers { feed, heard, shown }
+import ./jobs { bus, jobs, three_jobs, two_buses }
 
 fn following(selector: Str, threshold: F64 = 0.0) -> Watcher {
   var watcher = three_jobs()
@@ -80,12 +80,12 @@ test "events by key and by index are in one order" {
   a = watcher.subscribe("jobs[id=9].level")
   b = watcher.subscribe("jobs[..].level")
   c = watcher.subscribe("jobs[id=*].level")
-  expect watcher.update(jobs("9:31 8:20")).map(event => "{event.subscription} {event}") == [
-    "{a} jobs[id=9].level changed: 30 -> 31",
-    "{b} jobs[0].level changed: 10 -> 31",
-    "{c} jobs[id=7].level removed: 10 -> inactive",
-    "{c} jobs[id=9].level changed: 30 -> 31",
-    "{b} jobs[2].level removed: 30 -> inactive",
+  expect heard(edit watcher, jobs("9:31 8:20")) == [
+    "{a}: jobs[id=9].level changed: 30 -> 31",
+    "{b}: jobs[0].level changed: 10 -> 31",
+    "{c}: jobs[id=7].level removed: 10 -> inactive",
+    "{c}: jobs[id=9].level changed: 30 -> 31",
+    "{b}: jobs[2].level removed: 30 -> inactive",
   ]
 }
 

@@ -1,6 +1,6 @@
 // The layouts that the tests of keys share.
 
-import fieldwatch { Alternative, Field, Layout, Reading, Watcher }
+import fieldwatch { Alternative, Field, Layout, Watcher }
 
 // Returns the block for a list such as "7:10 8:20", in which job 7 has a level of 10.
 pub fn jobs(list: Str) -> List<u8> {
@@ -41,8 +41,4 @@ fn pairs(list: Str) -> List<(Int, Int)> {
     [id, level] = word.split(':').filter_map(digits => digits.to_int()) else panic("not a pair")
     (id, level)
   })
-}
-
-pub fn shown(readings: [Reading]) -> Text {
-  readings.map(reading => "{reading.path}: {reading.value}").join("; ")
 }

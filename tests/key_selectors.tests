@@ -1,5 +1,6 @@
 import fieldwatch { Alternative, BitField, Field, Layout, SelectorError, Watcher }
-import ./jobs { jobs, shown, three_jobs, two_buses }
+import ./helpers { shown }
+import ./jobs { jobs, three_jobs, two_buses }
 
 test "a read by key gives each key's first element, in order of position" {
   var watcher = three_jobs()
@@ -41,22 +42,25 @@ fn every_kind() -> Watcher {
   Watcher(:array(1, element), [0xff; 30])
 }
 
-fn outcome(selector: Str) -> Text {
-  shown(every_kind().read(selector)) catch SelectorError(error) { "{error.problem.name}" }
+// Returns the readings, or the reason that the selector was refused.
+fn outcome(watcher: Watcher, selector: Str) -> Text {
+  shown(watcher.read(selector)) catch SelectorError(error) { "{error.problem.name}" }
 }
 
-test outcome {
-  "[a=b=18446744073709551615].flag" => "[a=b=18446744073709551615].flag: true"
-  "[a=b=18446744073709551616]"      => "key_out_of_range"
-  "[signed=-01].flag"               => "[signed=-1].flag: true"
-  "[signed=-9223372036854775808]"   => ""
-  "[signed=-9223372036854775809]"   => "key_out_of_range"
-  "[signed=9223372036854775808]"    => "key_out_of_range"
-  "[word.id=*].xs[1].id"            => "[word.id=-1].xs[1].id: 255"
-  "[word.id=-4]"                    => ""
-  "[word.id=4]"                     => "key_out_of_range"
-  "[0].xs[id=*]"                    => `[0].xs[id=255]: {id: 255}`
-  "[signed=*].xs[id=*]"             => "second_key"
+test "a key can be any number that its field holds, and no other" {
+  watcher = every_kind()
+  expect outcome(watcher, "[a=b=18446744073709551615].flag")
+    == "[a=b=18446744073709551615].flag: true"
+  expect outcome(watcher, "[a=b=18446744073709551616]") == "key_out_of_range"
+  expect outcome(watcher, "[signed=-01].flag") == "[signed=-1].flag: true"
+  expect outcome(watcher, "[signed=-9223372036854775808]") == ""
+  expect outcome(watcher, "[signed=-9223372036854775809]") == "key_out_of_range"
+  expect outcome(watcher, "[signed=9223372036854775808]") == "key_out_of_range"
+  expect outcome(watcher, "[word.id=*].xs[1].id") == "[word.id=-1].xs[1].id: 255"
+  expect outcome(watcher, "[word.id=-4]") == ""
+  expect outcome(watcher, "[word.id=4]") == "key_out_of_range"
+  expect outcome(watcher, "[0].xs[id=*]") == `[0].xs[id=255]: {id: 255}`
+  expect outcome(watcher, "[signed=*].xs[id=*]") == "second_key"
 }
 
 test "only an integer with just records around it can be a key" {
@@ -73,27 +77,24 @@ test "only an integer with just records around it can be a key" {
     "mode",
     "mode.id",
   )
-  expect outcome("[{name}={each("1", "*")}]") == "bad_key"
+  expect outcome(every_kind(), "[{name}={each("1", "*")}]") == "bad_key"
 }
 
-fn refusal(selector: Str) -> Text {
-  shown(three_jobs().read(selector)) catch SelectorError(error) { "{error.problem.name}" }
-}
-
-test refusal {
-  "jobs[id=256]"      => "key_out_of_range"
-  "jobs[id=-1]"       => "key_out_of_range"
-  "jobs[serial=1]"    => "unknown_name"
-  "jobs[id.low=1]"    => "unknown_name"
-  "jobs[id=1].serial" => "unknown_name"
-  "count[id=1]"       => "not_an_array"
-  "jobs[id=]"         => "malformed"
-  "jobs[id=-]"        => "malformed"
-  "jobs[id=+1]"       => "malformed"
-  "jobs[id=1..3]"     => "malformed"
-  "jobs[=1]"          => "malformed"
-  "jobs[id=1"         => "malformed"
-  "jobs[id=1]level"   => "malformed"
+test "a key that's badly written or doesn't fit the layout is refused" {
+  watcher = three_jobs()
+  expect outcome(watcher, "jobs[id=256]") == "key_out_of_range"
+  expect outcome(watcher, "jobs[id=-1]") == "key_out_of_range"
+  expect outcome(watcher, "jobs[serial=1]") == "unknown_name"
+  expect outcome(watcher, "jobs[id.low=1]") == "unknown_name"
+  expect outcome(watcher, "jobs[id=1].serial") == "unknown_name"
+  expect outcome(watcher, "count[id=1]") == "not_an_array"
+  expect outcome(watcher, "jobs[id=]") == "malformed"
+  expect outcome(watcher, "jobs[id=-]") == "malformed"
+  expect outcome(watcher, "jobs[id=+1]") == "malformed"
+  expect outcome(watcher, "jobs[id=1..3]") == "malformed"
+  expect outcome(watcher, "jobs[=1]") == "malformed"
+  expect outcome(watcher, "jobs[id=1") == "malformed"
+  expect outcome(watcher, "jobs[id=1]level") == "malformed"
 }
 
 test "a second key is refused, and so is a key that's a record" {

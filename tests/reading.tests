@@ -1,21 +1,20 @@
 import fieldwatch { Field, Layout, SelectorError, Watcher, WrongSize }
+import ./helpers { shown }
 
 fn racks() -> Watcher {
   rack = Layout.record(4, [Field("id", 0, :u8), Field("fans", 1, :array(3, :u8))])
   Watcher(:record(9, [Field("racks", 1, :array(2, rack))]), [0, 1, 10, 11, 12, 2, 20, 21, 22])
 }
 
-fn readings(selector: Str) -> Text {
-  racks().read(selector).map(reading => "{reading.path}={reading.value}").join(" ")
-}
+fn readings(selector: Str) -> Text { shown(racks().read(selector)) }
 
 test readings {
-  ""                    => `={racks: [{id: 1, fans: [10, 11, 12]}, {id: 2, fans: [20, 21, 22]}]}`
-  "racks[1].id"         => "racks[1].id=2"
-  "racks[0].fans"       => "racks[0].fans=[10, 11, 12]"
-  "racks[1].fans[1..3]" => "racks[1].fans[1]=21 racks[1].fans[2]=22"
-  "racks[..].fans[2..]" => "racks[0].fans[2]=12 racks[1].fans[2]=22"
-  "racks[..1].id"       => "racks[0].id=1"
+  ""                    => `: {racks: [{id: 1, fans: [10, 11, 12]}, {id: 2, fans: [20, 21, 22]}]}`
+  "racks[1].id"         => "racks[1].id: 2"
+  "racks[0].fans"       => "racks[0].fans: [10, 11, 12]"
+  "racks[1].fans[1..3]" => "racks[1].fans[1]: 21; racks[1].fans[2]: 22"
+  "racks[..].fans[2..]" => "racks[0].fans[2]: 12; racks[1].fans[2]: 22"
+  "racks[..1].id"       => "racks[0].id: 1"
   "racks[2..2].id"      => ""
 }
 
