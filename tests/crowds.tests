@@ -42,6 +42,21 @@ test "single elements and ranges take their turns in order of subscription" {
   ]
 }
 
+test "subscriptions inside one another hear in their own order" {
+  pair = Layout.record(2, [Field("a", 0, :u8), Field("b", 1, :u8)])
+  var watcher = Watcher(:array(2, :array(2, pair)), [0; 8])
+  a = watcher.subscribe("[1][0].b")
+  b = watcher.subscribe("[1]")
+  c = watcher.subscribe("[..][0]")
+  d = watcher.subscribe("[1][0]")
+  expect heard(edit watcher, [0, 0, 0, 0, 0, 1, 0, 0])
+    == [a, b, c, d].map(id => "{id}: [1][0].b changed: 0 -> 1")
+
+  expect watcher.unsubscribe(b)
+  expect heard(edit watcher, [0, 0, 0, 0, 0, 2, 2, 0])
+    == [a, c, d].map(id => "{id}: [1][0].b changed: 1 -> 2")
+}
+
 test "one element's subscriber hears of a field that changes in every element" {
   var watcher = Watcher(pairs(), block_with(3000, 0))
   _ = watcher.subscribe("pairs[..].a")

@@ -4,13 +4,18 @@ import fieldwatch {
   Alternative, BadCount, Field, Layout, SelectorError, SubscriptionEnded, Watcher,
 }
 import random
-import ./helpers { feed, heard, shown }
-import ./jobs { bus, jobs, three_jobs, two_buses }
+import ./helpers { feed, heard, shown, watching }
+import ./jobs { bus, device, jobs, three_jobs, two_buses }
 
 fn following(selector: Str, threshold: F64 = 0.0) -> Watcher {
   var watcher = three_jobs()
   _ = watcher.subscribe(selector, threshold)
   watcher
+}
+
+fn job_with_mode() -> Layout {
+  mode = Layout.union("tag", 1, [Alternative(0, "a", :u8), Alternative(1, "b", :u8)])
+  :record(3, [Field("id", 0, :u8), Field("tag", 1, :u8), Field("mode", 2, mode)])
 }
 
 test "moving is no change, and a key that vanishes is removed from where it was" {
@@ -140,9 +145,7 @@ test "a threshold by key starts afresh after a replacement" {
 }
 
 test "a new tag in an element that moved is a replacement, from the old alternative to the new" {
-  mode = Layout.union("tag", 1, [Alternative(0, "a", :u8), Alternative(1, "b", :u8)])
-  job = Layout.record(3, [Field("id", 0, :u8), Field("tag", 1, :u8), Field("mode", 2, mode)])
-  var watcher = Watcher(:array(2, job), [7, 0, 5, 8, 1, 5])
+  var watcher = Watcher(:array(2, job_with_mode()), [7, 0, 5, 8, 1, 5])
   for part in ["mode.a", "mode.b", "mode"] { _ = watcher.subscribe("[id=*].{part}") }
   expect watcher.update([8, 0, 5, 7, 0, 5]).map(event => "{event}") == [
     "[id=8].mode replaced: b(5) -> a(5)",
@@ -167,4 +170,77 @@ test "a subscription can wait for its key, and can end" {
   expect watcher.unsubscribe(gauge) and not watcher.unsubscribe(gauge)
   expect feed(edit watcher, jobs("255:2")) == ""
   expect watcher.catch_up(gauge) fails SubscriptionEnded { .. }
+}
+
+test "one array can be followed by two keys" {
+  var watcher = device([3, 7, 10, 8, 20, 9, 30])
+  a = watcher.subscribe("jobs[id=*].level")
+  b = watcher.subscribe("jobs[level=20].id")
+  expect heard(edit watcher, [3, 7, 20, 8, 10, 9, 30]) == [
+    "{b}: jobs[level=20].id changed: 8 -> 7",
+    "{a}: jobs[id=7].level changed: 10 -> 20",
+    "{a}: jobs[id=8].level changed: 20 -> 10",
+  ]
+}
+
+test "ending a subscription by key keeps the others in order" {
+  var watcher = device([3, 7, 10, 8, 20, 9, 30])
+  a = watcher.subscribe("jobs[id=9].level")
+  b = watcher.subscribe("jobs[id=*].level")
+  c = watcher.subscribe("jobs[id=9].level")
+  d = watcher.subscribe("jobs[id=9].level")
+  expect heard(edit watcher, [3, 7, 10, 8, 20, 9, 31])
+    == [a, b, c, d].map(id => "{id}: jobs[id=9].level changed: 30 -> 31")
+
+  expect watcher.unsubscribe(a)
+  expect heard(edit watcher, [1, 9, 32, 0, 0, 0, 0]) == [
+    "{b}: jobs[id=7].level removed: 10 -> inactive",
+    "{b}: jobs[id=9].level changed: 31 -> 32",
+    "{c}: jobs[id=9].level changed: 31 -> 32",
+    "{d}: jobs[id=9].level changed: 31 -> 32",
+    "{b}: jobs[id=8].level removed: 20 -> inactive",
+  ]
+}
+
+test "what's held back in an inner list moves with its job" {
+  job = Layout.record(4, [
+    Field("id", 0, :u8),
+    Field("n", 1, :u8),
+    Field("taps", 2, :counted("n", 2, :u8)),
+  ])
+  var watcher = Watcher(:array(2, job), [7, 2, 10, 20, 8, 1, 30, 0])
+  gauge = watcher.subscribe("[id=*].taps", threshold: 5.0)
+  expect feed(edit watcher, [7, 2, 10, 23, 8, 1, 30, 0]) == ""
+
+  [added] = watcher.update([8, 2, 31, 40, 7, 2, 10, 23]) else panic("expected one event")
+  expect "{added}" == "[id=8].taps[1] added: inactive -> 40" and added.path.indexes() == [0, 1]
+
+  [overdue] = watcher.set_threshold(gauge, 3.0) else panic("expected one event")
+  expect "{overdue}" == "[id=7].taps[1] changed: 20 -> 23" and overdue.path.indexes() == [1, 1]
+
+  [moved] = watcher.update([7, 2, 10, 25, 8, 2, 33, 40]) else panic("expected one event")
+  expect "{moved}" == "[id=8].taps[0] changed: 30 -> 33" and moved.path.indexes() == [1, 0]
+}
+
+test "noise after a text's end is silent in a job that moves" {
+  job = Layout.record(4, [Field("id", 0, :u8), Field("name", 1, :text(3))])
+  var watcher = watching(:array(2, job), [7, 97, 0, 0, 8, 98, 0, 0], "[id=*].name")
+  expect feed(edit watcher, [8, 98, 0, 5, 7, 97, 0, 6]) == ""
+  expect feed(edit watcher, [7, 97, 99, 0, 8, 98, 0, 0]) == `[id=7].name changed: "a" -> "ac"`
+}
+
+test "a key can be negative and big-endian" {
+  job = Layout.big_endian(:record(3, [Field("id", 0, :i16), Field("level", 2, :u8)]))
+  var watcher = watching(:array(2, job), [255, 254, 10, 254, 255, 20], "[id=-2].level")
+  [event] = watcher.update([254, 255, 21, 255, 254, 11]) else panic("expected one event")
+  expect "{event}" == "[id=-2].level changed: 10 -> 11"
+  expect event.path.key() == -2 and event.path.indexes() == [1]
+}
+
+test "two jobs can pass through one place with different alternatives" {
+  var watcher = Watcher(:array(1, job_with_mode()), [7, 1, 5])
+  a = watcher.subscribe("[id=*].mode.a")
+  b = watcher.subscribe("[id=*].mode.b")
+  expect heard(edit watcher, [8, 0, 6])
+    == ["{b}: [id=7].mode.b removed: 5 -> inactive", "{a}: [id=8].mode.a added: inactive -> 6"]
 }

@@ -20,6 +20,12 @@ pub fn three_jobs() -> Watcher {
   Watcher(:record(18, fields), jobs("7:10 8:20 9:30"))
 }
 
+// README.md's device. A block is a count, and then an id and a level for each job.
+pub fn device(block: [u8]) -> Watcher {
+  job = Layout.record(2, [Field("id", 0, :u8), Field("level", 1, :u8)])
+  Watcher(:record(7, [Field("count", 0, :u8), Field("jobs", 1, :counted("count", 3, job))]), block)
+}
+
 // Returns the bytes of one bus, whose alarms are listed as jobs are.
 pub fn bus(alarms: Str, kind: u8 = 0) -> List<u8> {
   var bytes = [u8(pairs(alarms).size), kind].list()

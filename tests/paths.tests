@@ -1,12 +1,7 @@
 // When two paths are equal.
 
 import fieldwatch { Field, FieldPath, Layout, Watcher }
-
-// README.md's device. A block is a count, and then an id and a level for each job.
-fn device(block: [u8]) -> Watcher {
-  job = Layout.record(2, [Field("id", 0, :u8), Field("level", 1, :u8)])
-  Watcher(:record(7, [Field("count", 0, :u8), Field("jobs", 1, :counted("count", 3, job))]), block)
-}
+import ./jobs { device }
 
 fn paths_of(watcher: Watcher, selector: Str) -> List<FieldPath> {
   watcher.read(selector).map(reading => reading.path)
