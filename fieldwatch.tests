@@ -2,25 +2,34 @@
 // for tiny ones.
 
 import ./core/routes { Allowance }
-import ./tests/model { check_any_layout, check_crowd, check_keys, check_long_arrays }
+import ./tests/scenarios { check }
 
 fn with_windows_of(size: Size, description: Layout, block: [u8]) -> Watcher {
   Watcher { ..Watcher(description, block), windows: Windows(size) }
 }
 
 test "the events are the model's wherever the windows' edges fall" (seed: u32) {
-  check_any_layout(seed, (description, block) => with_windows_of(1 + seed % 23, description, block))
+  check(
+    :any_layout,
+    seed,
+    (description, block) => with_windows_of(1 + seed % 23, description, block),
+  )
 }
 
-test "so are those in long arrays" (seed: u32) {
-  check_long_arrays(
+test "events in long arrays are the model's wherever the windows' edges fall" (seed: u32) {
+  check(
+    :long_arrays,
     seed,
     (description, block) => with_windows_of(40 + seed % 200, description, block),
   )
 }
 
-test "and those by key" (seed: u32) {
-  check_keys(seed, (description, block) => with_windows_of(1 + seed % 150, description, block))
+test "events by key are the model's wherever the windows' edges fall" (seed: u32) {
+  check(
+    :moving_elements,
+    seed,
+    (description, block) => with_windows_of(1 + seed % 150, description, block),
+  )
 }
 
 fn with_routes_of(per_step: u32, description: Layout, block: [u8]) -> Watcher {
@@ -34,17 +43,21 @@ fn with_routes_of(per_step: u32, description: Layout, block: [u8]) -> Watcher {
 }
 
 test "the events are the model's however the subscribers are shared among routes" (seed: u32) {
-  check_any_layout(seed, (description, block) => with_routes_of(seed % 3, description, block))
-  check_long_arrays(seed, (description, block) => with_routes_of(seed % 2, description, block))
+  check(:any_layout, seed, (description, block) => with_routes_of(seed % 3, description, block))
+  check(:long_arrays, seed, (description, block) => with_routes_of(seed % 2, description, block))
 }
 
-test "or however those by key are" (seed: u32) {
-  check_keys(seed, (description, block) => with_routes_of(seed % 2, description, block))
+test "events by key are the model's however the followers are shared among routes" (seed: u32) {
+  check(
+    :moving_elements,
+    seed,
+    (description, block) => with_routes_of(seed % 2, description, block),
+  )
 }
 
-test "or when so many groups get through a sieve that they aren't asked" (seed: u32) {
+test "the events are the model's when too many groups get through a sieve to be asked" (seed: u32) {
   set_time_limit(120s)
-  check_crowd(seed, 300, 6, (description, block) => with_routes_of(0, description, block))
+  check(:crowd(300, 6), seed, (description, block) => with_routes_of(0, description, block))
 }
 
 test "a part of no size is reported once, at a window's edge or at the block's end" {

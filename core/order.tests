@@ -16,7 +16,7 @@ fn check_merge(layout: Layout, block: [u8], events: [Event], edit rng: random.Rn
     == events.map(event => "{event.subscription} {event}")
 }
 
-test "merging gives the walk's order" (seed: u32) {
+test "merging events by key with the others gives the walk's order" (seed: u32) {
   var generator = Generator(seed), rng = random.stream(seed, 1)
   layout = generator.record(2 + rng.below(4), [])
   var block = List.filled(size_of(layout), u8(0))

@@ -53,7 +53,7 @@ test "a catch-up reports every number inside, from the last accepted block" {
   expect feed(edit watcher, block(2, 19, 7)) == "tanks[0].level changed: 14 -> 19"
 }
 
-test "without a threshold it's just a read" {
+test "without a threshold, a catch-up is just a read" {
   var watcher = station()
   all = watcher.subscribe("")
   expect watcher.catch_up(all) == watcher.read("")

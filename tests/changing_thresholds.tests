@@ -13,7 +13,7 @@ test "a higher threshold is measured from the last reported value" {
   expect feed(edit watcher, jobs("7:20 8:20 9:30")) == "jobs[0].level changed: 10 -> 20"
 }
 
-test "so is a lower one" {
+test "a lower threshold is measured from the last reported value" {
   var watcher = three_jobs()
   gauge = watcher.subscribe("jobs[..].level", threshold: 10.0)
   expect feed(edit watcher, jobs("7:11 8:20 9:30")) == ""
@@ -33,7 +33,7 @@ test "a threshold can be given and taken away" {
   expect feed(edit watcher, jobs("7:10 8:27 9:30")) == "jobs[1].level changed: 26 -> 27"
 }
 
-test "a subscription keeps its place, and another hears what it would have" {
+test "a new threshold keeps its subscription's place, and changes nothing for another" {
   var watcher = three_jobs()
   a = watcher.subscribe("jobs[0].level", threshold: 5.0)
   b = watcher.subscribe("jobs[0].level", threshold: 5.0)
@@ -51,7 +51,7 @@ test "a new threshold doesn't cover a count" {
     == `count changed: 3 -> 2; jobs[2] removed: {id: 9, level: 30} -> inactive`
 }
 
-test "a refusal changes nothing, and nor does the same threshold" {
+test "a threshold that's refused changes nothing, and nor does the same one again" {
   var watcher = three_jobs()
   path = each("jobs[0].level", "jobs[id=7].level")
   gauge = watcher.subscribe(path, threshold: 5.0)
@@ -87,7 +87,7 @@ test "lowering a threshold reports what has drifted that far already, and nothin
     == "jobs[0].level changed: 18 -> 21; jobs[1].level changed: 20 -> 23"
 }
 
-test "taking it away reports all that it held back" {
+test "taking a threshold away reports all that it held back" {
   var watcher = three_jobs()
   gauge = watcher.subscribe("jobs[..].level", threshold: 10.0)
   expect feed(edit watcher, jobs("7:11 8:22 9:35")) == ""

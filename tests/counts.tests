@@ -60,7 +60,7 @@ test "a count has to name an integer outside the array" {
   }
 }
 
-test "the nearest field of that name is the count" {
+test "an array's count is the nearest field that has its name" {
   layout = Layout.record(6, [Field("n", 0, :u8), Field("queue", 1, queue())])
   expect Watcher(layout, [1, 0, 0, 0, 0, 2]).read("queue.jobs[..]").size == 2
 }

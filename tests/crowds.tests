@@ -76,7 +76,7 @@ test "single elements are found when each picks a different field" {
     == List.filled_by(40, i => "{39 - i}: [{i}].f{i} changed: 0 -> 1")
 }
 
-test "they're still found after any of the others have ended" (seed: u32) {
+test "single elements are still found after any of the others have ended" (seed: u32) {
   fields = List.filled_by(40, i => Field("f{i}", i, :u8))
   var watcher = Watcher(:array(40, :record(40, fields)), [0; 1600]), rng = random.new(seed)
   var staying = List<(Int, Subscription)>()

@@ -1,11 +1,9 @@
 // Compares a watcher with a model that decodes both blocks whole and compares the values. The model
 // knows nothing of words, offsets or routes.
 
-import fieldwatch { BadThreshold, Field, FieldPath, Layout, Reading, Subscription, Value, Watcher }
-import random
-import ./key_model { by_position, is_label, keys_in, place_of, view }
+import fieldwatch { BadThreshold, Layout, Reading, Subscription, Value, Watcher }
+import ./key_model { by_position, is_label, place_of, view }
 import ./plain_decoder { controls_in, decode }
-import ./random_layouts { Generator, size_of }
 
 // In a path, each range has one element, and a key is a member that has its label for a name.
 pub type Step = member(Text) | range(Int, Int) | key(name: Text, number: i128?)
@@ -21,7 +19,7 @@ type Subscriber {
   told: Map<List<Step>, Value>,
 }
 
-fn spell(path: [Step]) -> Text {
+pub fn spell(path: [Step]) -> Text {
   text = path
     .map(step => match step {
       :member(name) => if is_label(name) { name } else { ".{name}" }
@@ -182,67 +180,6 @@ fn expected_events(
   events
 }
 
-// Picks any part of the layout, whether or not it's active, with any ranges on the way to it.
-fn any_selector(edit rng: random.Rng, layout: Layout) -> List<Step> {
-  if rng.below(5) == 0 { return [] }
-  match layout {
-    :big_endian(inner) | :little_endian(inner) => any_selector(edit rng, inner)
-    :array(capacity, element) | :counted(_, capacity, element) =>
-      [any_range(edit rng, capacity)] + any_selector(edit rng, element)
-    :record(_, fields) => any_member(edit rng, fields.map(field => (field.name, field.layout)))
-    :union(_, _, options) => any_member(edit rng, options.map(one => (one.name, one.layout)))
-    :bit_fields(_, fields) => any_member(edit rng, fields.map(field => (field.name, Layout.u8)))
-    else => []
-  }
-}
-
-fn any_member(edit rng: random.Rng, members: [(Text, Layout)]) -> List<Step> {
-  (name, layout) = rng.choice(members) else return []
-  [Step.member(name)] + any_selector(edit rng, layout)
-}
-
-// The same, but usually with a key, if the layout has a place for one.
-fn any_keyed_selector(edit rng: random.Rng, layout: Layout) -> List<Step> {
-  for _ in 0..rng.below(8) {
-    var selector = any_selector(edit rng, layout)
-    if add_key(edit rng, layout, edit selector) { return selector }
-  }
-
-  any_selector(edit rng, layout)
-}
-
-fn add_key(edit rng: random.Rng, layout: Layout, edit selector: [Step]) -> Bool {
-  if selector.is_empty() { return false }
-  step = copy selector[0]
-  match layout {
-    :big_endian(inner) | :little_endian(inner) => add_key(edit rng, inner, edit selector)
-    :array(_, element) | :counted(_, _, element) => {
-      if rng.below(2) == 0 and add_key(edit rng, element, edit selector[1..]) { return true }
-      keys = keys_in(element)
-      if keys.is_empty() { return false }
-      key = keys[rng.below(keys.size) * rng.below(2)]
-      selector[0] = :key(key.name, if rng.below(2) == 0 { none } else { rng.choice(key.numbers) })
-      true
-    }
-    :record(_, fields) => fields.any(
-      field => step == :member(field.name) and add_key(edit rng, field.layout, edit selector[1..])
-    )
-    :union(_, _, options) => options.any(
-      one => step == :member(one.name) and add_key(edit rng, one.layout, edit selector[1..])
-    )
-    else => false
-  }
-}
-
-fn any_range(edit rng: random.Rng, capacity: Size) -> Step {
-  (a, b) = (rng.below(capacity + 1), rng.below(capacity + 1))
-  match rng.below(3) {
-    0 if a < capacity => :range(a, a + 1)
-    1 => :range(0, capacity)
-    else => :range(min(a, b), max(a, b))
-  }
-}
-
 // A watcher and the model, which are given the same calls.
 pub type Trial {
   layout: Layout,
@@ -261,6 +198,8 @@ pub fn Trial.new(layout: Layout, block: [u8], take watcher: Watcher) -> Trial {
     root: Part { path: [], value: decode(layout, block, false, Map()) },
   }
 }
+
+pub fn Trial.subscriber_count(self) -> Size { @subscribers.size }
 
 pub fn Trial.subscribe(edit self, selector: [Step], threshold: F64 = 0.0) {
   id = @watcher.subscribe(spell(selector), threshold)
@@ -362,192 +301,13 @@ pub fn Trial.set_threshold(edit self, position: Size, threshold: F64) {
 }
 
 // Checks that no active number is as far as the threshold from what its subscriber was last given.
-fn Trial.check_gauges(self) {
+pub fn Trial.check_gauges(self) {
   for subscriber in @subscribers {
     for part in @select(subscriber.selector).flat_map(part => part.with_descendants()) {
       if part.value is not (:int(_) | :float(_)) { continue }
       shown = Part { path: part.path, value: subscriber.told[part.path] }
       expect differences(shown, part).is_empty()
         or is_near(shown.value, part.value, subscriber.threshold)
-    }
-  }
-}
-
-const thresholds = [0.0, 0.0, 0.25, 1.0, 1.5, 2.0, 2.001, 3.0, 600.0]
-
-// One of those, or now and then one that's refused.
-fn any_new_threshold(edit rng: random.Rng) -> F64 {
-  if rng.below(8) == 0 { return [-1.0, F64.nan(), F64.infinity()][rng.below(3)] }
-  thresholds[rng.below(thresholds.size)]
-}
-
-fn Trial.any_selector(self, edit rng: random.Rng, has_keys: Bool) -> List<Step> {
-  if has_keys { any_keyed_selector(edit rng, @layout) } else { any_selector(edit rng, @layout) }
-}
-
-// Runs random blocks, while up to `crowd` random subscribers come and go.
-fn Trial.run(
-  edit self,
-  edit generator: Generator,
-  edit rng: random.Rng,
-  rounds: Size,
-  crowd: Size,
-  has_keys: Bool = false,
-) {
-  var block = List.filled(size_of(@layout), u8(0))
-  for _ in 0..rounds {
-    if @subscribers.size >= crowd and rng.below(4) == 0 { @unsubscribe(rng.below(crowd)) }
-    if @subscribers.size < crowd {
-      @subscribe(@any_selector(edit rng, has_keys), thresholds[rng.below(thresholds.size)])
-    }
-
-    var next = copy block
-    if not has_keys or rng.below(4) > 0 { generator.disturb(@layout, edit next) }
-    if has_keys and rng.below(2) == 0 { generator.move_elements(@layout, edit next) }
-    if @update(next) { block = next }
-    @read(@any_selector(edit rng, has_keys))
-    if rng.below(3) == 0 { @catch_up(rng.below(@subscribers.size)) }
-    if rng.below(3) == 0 {
-      @set_threshold(rng.below(@subscribers.size), any_new_threshold(edit rng))
-    }
-
-    if rng.below(4) == 0 { @check_gauges() }
-  }
-}
-
-pub fn check_any_layout<E>(seed: u32, new_watcher: fn(Layout, [u8]) -> Watcher fails E) {
-  var generator = Generator(seed), rng = random.stream(seed, 1)
-  layout = generator.record(2 + rng.below(4), [])
-  block = List.filled(size_of(layout), u8(0))
-  var trial = Trial(layout, block, new_watcher(layout, block))
-  trial.run(edit generator, edit rng, 40, 6)
-}
-
-// Rows of small records, with so few subscribers that a field often has just one.
-pub fn check_long_arrays<E>(seed: u32, new_watcher: fn(Layout, [u8]) -> Watcher fails E) {
-  var generator = Generator(seed), rng = random.stream(seed, 1)
-  layout = Layout.array(
-    1 + rng.below(2),
-    :array(12 + rng.below(12), generator.record(1 + rng.below(2), [])),
-  )
-  block = List.filled(size_of(layout), u8(0))
-  var trial = Trial(layout, block, new_watcher(layout, block))
-  trial.run(edit generator, edit rng, 25, 1 + rng.below(4))
-}
-
-// Lists whose elements move about, with subscribers by key and by index.
-pub fn check_keys<E>(seed: u32, new_watcher: fn(Layout, [u8]) -> Watcher fails E) {
-  var generator = Generator(seed), rng = random.stream(seed, 1)
-  layout = generator.with_lists(1 + rng.below(3))
-  block = List.filled(size_of(layout), u8(0))
-  var trial = Trial(layout, block, new_watcher(layout, block))
-  trial.run(edit generator, edit rng, 24, 1 + rng.below(8), has_keys: true)
-}
-
-// With so many, someone is usually inside each alternative of a union.
-pub fn check_crowd<E>(
-  seed: u32,
-  size: Size,
-  rounds: Size,
-  new_watcher: fn(Layout, [u8]) -> Watcher fails E,
-) {
-  var generator = Generator(seed), rng = random.stream(seed, 1)
-  layout = generator.with_lists(1)
-  block = List.filled(size_of(layout), u8(0))
-  var trial = Trial(layout, block, new_watcher(layout, block))
-  for _ in 0..size {
-    trial.subscribe(any_keyed_selector(edit rng, layout), thresholds[rng.below(thresholds.size)])
-  }
-
-  trial.run(edit generator, edit rng, rounds, size, has_keys: true)
-}
-
-test "a watcher gives the model's events, in its order" (seed: u32) {
-  check_any_layout(seed, (layout, block) => Watcher(layout, block))
-}
-
-test "it does so in long arrays too" (seed: u32) {
-  check_long_arrays(seed, (layout, block) => Watcher(layout, block))
-}
-
-test "and for subscribers by key, among the others" (seed: u32) {
-  check_keys(seed, (layout, block) => Watcher(layout, block))
-}
-
-test "and for a crowd by key and by index" (seed: u32) {
-  check_crowd(seed, 30, 8, (layout, block) => Watcher(layout, block))
-}
-
-// A coarse threshold lets many numbers drift, so that lowering it has plenty to report.
-test "and when thresholds swing between coarse and fine" (seed: u32) {
-  var generator = Generator(seed), rng = random.stream(seed, 1)
-  layout = generator.with_lists(1 + rng.below(3))
-  var block = List.filled(size_of(layout), u8(0))
-  var trial = Trial(layout, block, Watcher(layout, block))
-  for _ in 0..6 { trial.subscribe(any_keyed_selector(edit rng, layout)) }
-
-  for threshold in [600.0, 3.0, 1e30, 2.0, 600.0, 0.0] {
-    for position in 0..6 { trial.set_threshold(position, threshold) }
-    trial.check_gauges()
-    for _ in 0..4 {
-      var next = copy block
-      generator.disturb(layout, edit next)
-      if rng.below(2) == 0 { generator.move_elements(layout, edit next) }
-      if trial.update(next) { block = next }
-    }
-  }
-}
-
-// The paths are from every call that gives any, by index and by key, while the elements move about.
-test "two paths from one watcher are equal exactly when they print alike" (seed: u32) {
-  var generator = Generator(seed), rng = random.stream(seed, 1)
-  layout = generator.with_lists(1 + rng.below(2))
-  var block = List.filled(size_of(layout), u8(0))
-  var watcher = Watcher(layout, block), paths = List<FieldPath>()
-  selectors = List.filled_by(6, _ => spell(any_keyed_selector(edit rng, layout)))
-  gauges = selectors.map(selector => watcher.subscribe(selector, threshold: 2.0))
-  for _ in 0..16 {
-    var next = copy block
-    generator.disturb(layout, edit next)
-    generator.move_elements(layout, edit next)
-    events = watcher.update(next) catch _ { continue }
-    block = next
-
-    pick = rng.below(gauges.size)
-    overdue = watcher.set_threshold(gauges[pick], thresholds[rng.below(thresholds.size)])
-    readings = watcher.read(selectors[pick]) + watcher.catch_up(gauges[rng.below(gauges.size)])
-    paths.append((events + overdue).map(event => event.path))
-    paths.append(readings.map(reading => reading.path))
-  }
-
-  rng.shuffle(edit paths)
-  sample = paths.first_items(150).map(path => (path, "{path}"))
-  for (a, a_text) in sample {
-    for (b, b_text) in sample { expect (a == b) == (a_text == b_text) }
-  }
-}
-
-// Subscriptions to one element are filed by pages of 4,096 bytes, and the layouts above seldom have
-// two of those.
-test "and for a crowd in one element, when a page's edge cuts through it" (seed: u32) {
-  var generator = Generator(seed), rng = random.stream(seed, 1)
-  inner = generator.record(3 + rng.below(2), [])
-  start = size_of(inner).round_up(4096) + 4096 - rng.below(size_of(inner))
-  layout = Layout.array(1, :record(start + size_of(inner), [Field("far", start, inner)]))
-  var block = List.filled(size_of(layout), u8(0))
-  var trial = Trial(layout, block, Watcher(layout, block))
-  for _ in 0..60 {
-    selector = [Step.range(0, 1), :member("far")] + any_selector(edit rng, inner)
-    trial.subscribe(selector, thresholds[rng.below(thresholds.size)])
-  }
-
-  for _ in 0..15 {
-    var next = copy block
-    generator.disturb(inner, edit next[start..])
-    if trial.update(next) { block = next }
-    for _ in 0..5 { trial.catch_up(rng.below(60)) }
-    for _ in 0..5 {
-      trial.set_threshold(rng.below(60), any_new_threshold(edit rng))
     }
   }
 }

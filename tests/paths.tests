@@ -1,7 +1,11 @@
 // When two paths are equal.
 
 import fieldwatch { Field, FieldPath, Layout, Watcher }
+import random
 import ./jobs { device }
+import ./model { spell }
+import ./random_layouts { Generator, size_of }
+import ./random_selectors { any_keyed_selector, any_threshold }
 
 fn paths_of(watcher: Watcher, selector: Str) -> List<FieldPath> {
   watcher.read(selector).map(reading => reading.path)
@@ -38,5 +42,34 @@ test "the indexes on either side of a key still count" {
   expect moved.map(path => path.indexes()) == [[0, 0, 0], [0, 0, 1], [1, 0, 0], [1, 0, 1]]
   for i, path in moved {
     for j, other in kept { expect (path == other) == (i == j) }
+  }
+}
+
+// The paths are from every call that gives any, by index and by key, while the elements move about.
+test "two paths from one watcher are equal exactly when they print alike" (seed: u32) {
+  var generator = Generator(seed), rng = random.stream(seed, 1)
+  layout = generator.with_lists(1 + rng.below(2))
+  var block = List.filled(size_of(layout), u8(0))
+  var watcher = Watcher(layout, block), paths = List<FieldPath>()
+  selectors = List.filled_by(6, _ => spell(any_keyed_selector(edit rng, layout)))
+  gauges = selectors.map(selector => watcher.subscribe(selector, threshold: 2.0))
+  for _ in 0..16 {
+    var next = copy block
+    generator.disturb(layout, edit next)
+    generator.move_elements(layout, edit next)
+    events = watcher.update(next) catch _ { continue }
+    block = next
+
+    pick = rng.below(gauges.size)
+    overdue = watcher.set_threshold(gauges[pick], any_threshold(edit rng))
+    readings = watcher.read(selectors[pick]) + watcher.catch_up(gauges[rng.below(gauges.size)])
+    paths.append((events + overdue).map(event => event.path))
+    paths.append(readings.map(reading => reading.path))
+  }
+
+  rng.shuffle(edit paths)
+  sample = paths.first_items(150).map(path => (path, "{path}"))
+  for (a, a_text) in sample {
+    for (b, b_text) in sample { expect (a == b) == (a_text == b_text) }
   }
 }

@@ -25,7 +25,7 @@ test "each subscriber has its own last reported value" {
   expect feed(edit watcher, [4]) == "[0] changed: 2 -> 4; [0] changed: 0 -> 4"
 }
 
-test "so does each element of a range" {
+test "each element of a range has its own last reported value" {
   var watcher = watching(:array(2, :array(3, :u8)), [0, 10, 20, 0, 30, 40], "[..][1..]", 2.0)
   expect feed(edit watcher, [9, 11, 20, 9, 32, 41]) == "[1][1] changed: 30 -> 32"
   expect feed(edit watcher, [9, 11, 21, 9, 33, 42]) == "[1][2] changed: 40 -> 42"

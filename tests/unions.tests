@@ -110,14 +110,14 @@ test "an alternative's number has to be one that its tag field can hold" {
   check_numbers(bit_field(:flag), [0, 1], [-1, 2], "kind.bits")
 }
 
-test "that goes for a bit field of any width" {
+test "an alternative's number has to fit a tag that's a bit field of any width" {
   width = each(1..=64)
   half = i128(1) << (width - 1)
   check_numbers(bit_field(:unsigned(width)), [0, 2 * half - 1], [-1, 2 * half], "kind.bits")
   check_numbers(bit_field(:signed(width)), [-half, half - 1], [-half - 1, half], "kind.bits")
 }
 
-test "the refusal names the alternative, and goes by the nearest field of the tag's name" {
+test "a bad alternative's refusal names it, and goes by the nearest field of the tag's name" {
   inner = tagged([Alternative(0, "off"), Alternative(-1, "fault")])
   layout = Layout.record(7, [Field("tag", 0, :i8), Field("pumps", 1, :array(2, inner))])
   expect Watcher(layout, [0; 7]) fails LayoutError {
