@@ -23,6 +23,7 @@ import ./core/selector as selectors { Key, Selector }
 import ./core/subscribers { Subscribers, new_filter }
 import ./core/threshold as thresholds { Threshold }
 import ./core/threshold_news { has_new_threshold }
+import ./core/transition { Transition }
 import ./core/value
 import ./core/windows { Windows }
 
@@ -414,7 +415,10 @@ pub fn Watcher.update(edit self, block: [u8]) -> List<Event> fails WrongSize | B
     every subscriber in subscribers {
       every union: Part {
         if scene.watches(scene.root, subscriber.steps, union) and scene.has_new_tag(union) {
-          scene.is_told(by_index(result, followers), subscriber, union, :whole(:replaced, :both))
+          scene.is_told(by_index(result, followers), subscriber, union, :whole(Transition {
+            kind: :replaced,
+            presence: :both,
+          }))
         }
       }
     }
@@ -474,7 +478,10 @@ pub fn Watcher.update(edit self, block: [u8]) -> List<Event> fails WrongSize | B
   prove every subscriber in subscribers {
     every union: Part {
       if scene.watches(scene.root, subscriber.steps, union) and scene.has_new_tag(union) {
-        scene.is_told(events, subscriber, union, :whole(:replaced, :both))
+        scene.is_told(events, subscriber, union, :whole(Transition {
+          kind: :replaced,
+          presence: :both,
+        }))
       }
     }
   } by {

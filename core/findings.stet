@@ -3,23 +3,25 @@
 
 part proofs/findings
 
-import ./event { Event, EventKind }
-import ./news { Note, Presence, has_all, has_note, tells }
+import ./event { Event }
+import ./news { Note, has_all, has_note, tells }
 import ./node { Node, NodeId, ids_are_in_range }
 import ./parts { Part }
 import ./scalar { Scalar }
 import ./subscribers { Subscribers }
+import ./transition { Transition }
 
-type Subject =
+// A finding packs the news of many numbers, or has that of one whole part.
+type Contents =
   // A run of changes to instances of one scalar. They're in the list of moves.
   | numbers(is_wide: Bool)
-  | whole(kind: EventKind, presence: Presence)
+  | whole(Transition)
 
 // A finding's moves end where the next one's start.
 type Finding {
   listener: Size,
   node: NodeId,
-  subject: Subject,
+  contents: Contents,
   shift: Size,
   first_move: Size,
   first_note: ProofOnly<Size>,
@@ -55,15 +57,14 @@ pub fn Findings.add_whole(
   listener: Size,
   node: Node,
   shift: Size,
-  kind: EventKind,
-  presence: Presence,
+  transition: Transition,
 ) {
-  spec note = Note { listener, part: Part(node, shift), news: :whole(kind, presence) }
+  spec note = Note { listener, part: Part(node, shift), news: :whole(transition) }
   claim identical(@notes, old @notes + [note])
     and has_note(@notes, note)
     and has_all(@notes, old @notes)
 
-  finding = @next_finding(listener, node, shift, :whole(kind, presence))
+  finding = @next_finding(listener, node, shift, :whole(transition))
   @list.push(finding)
   @event_count += 1
   @notes = proof_only(@notes + [note])
@@ -84,9 +85,9 @@ pub inline fn Findings.add_number(
     and has_note(@notes, note)
     and has_all(@notes, old @notes)
 
-  subject = Subject.numbers(needs_two_moves(scalar))
-  in_run = @distance_in_run(listener, node, shift, subject)
-  if in_run is none { @list.push(@next_finding(listener, node, shift, subject)) }
+  contents = Contents.numbers(needs_two_moves(scalar))
+  in_run = @distance_in_run(listener, node, shift, contents)
+  if in_run is none { @list.push(@next_finding(listener, node, shift, contents)) }
   distance = in_run else 0
   @moves.push(Move { distance, reported: u32.wrap(reported), current: u32.wrap(current) })
   if needs_two_moves(scalar) {
@@ -113,10 +114,10 @@ inline fn Findings.distance_in_run(
   listener: Size,
   node: Node,
   shift: Size,
-  subject: Subject,
+  contents: Contents,
 ) -> u32? {
   last = try @list.last()
-  if last.listener != listener or last.node != node.id or last.subject != subject { return none }
+  if last.listener != listener or last.node != node.id or last.contents != contents { return none }
   u32.of(shift - last.shift)
 }
 
@@ -125,12 +126,12 @@ fn Findings.next_finding(
   listener: Size,
   node: Node,
   shift: Size,
-  subject: Subject,
+  contents: Contents,
 ) -> Finding {
   Finding {
     listener,
     node: node.id,
-    subject,
+    contents,
     shift,
     first_move: @moves.size,
     first_note: proof_only(@event_count),
@@ -192,7 +193,7 @@ inline fn Finding.report(
   claim subscribers.has_noted(old subscribers, notes, after)
 
   prove @stands_for(moves, 0, notes[0]) and can_tell(notes[0], subscribers, before, after)
-  :whole(kind, presence) = @subject else {
+  :whole(transition) = @contents else {
     :scalar(general) = node.kind else never
     general.specialize(
       scalar => @report_numbers(
@@ -210,12 +211,13 @@ inline fn Finding.report(
   }
 
   subscribers.note_part(@listener, node, @shift, after, proof_only(notes[0]))
+  (old_value, new_value) = transition.values(node, before, @shift, after, @shift)
   events.push(Event {
     subscription: subscribers.list[@listener].id,
-    kind,
+    kind: transition.kind,
     path: node.path(@shift),
-    old_value: if presence is :after { :inactive } else { node.decode(before, @shift) },
-    new_value: if presence is :before { :inactive } else { node.decode(after, @shift) },
+    old_value,
+    new_value,
   })
 }
 
@@ -231,7 +233,7 @@ inline fn Finding.report_numbers(
   edit events: List<Event>,
 ) {
   proved require @can_report(node, moves, notes, subscribers, before, after)
-  proved require @subject is :numbers(_), node.kind == :scalar(scalar)
+  proved require @contents is :numbers(_), node.kind == :scalar(scalar)
   claim have_grown(events, old events, notes, old subscribers, before, after)
   claim subscribers.has_noted(old subscribers, notes, after)
 

@@ -16,7 +16,6 @@ import ./routes { Allowance }
 import ./scalar { Scalar }
 import ./selector { Key }
 import ./threshold { Threshold, amount_of }
-import ./value { Value }
 
 // One number in one element, wherever that lies.
 pub data Spot { key: u64, node: NodeId, home: Size }
@@ -228,7 +227,7 @@ pub fn Followers.report(edit self, root: Node, blocks: Blocks) -> List<Event> {
       follower,
       key,
       difference.track.pair(difference.node),
-      difference.subject,
+      difference.news,
     )
     events.push(event)
   }
@@ -257,12 +256,12 @@ fn Follower.hear(
         old self,
         key,
         difference.track.pair(difference.node),
-        difference.subject,
+        difference.news,
       )
   }
 
-  Difference { node, track, subject, .. } = difference
-  (kind, old_value, new_value) = match subject {
+  Difference { node, track, news, .. } = difference
+  (kind, old_value, new_value) = match news {
     :number(old_bits, new_bits) => {
       :scalar(scalar) = node.kind else never
       spot = Spot { key, node: node.id, home: track.home }
@@ -275,13 +274,9 @@ fn Follower.hear(
       (EventKind.changed, scalar.decode(reported), scalar.decode(new_bits))
     }
     :whole(transition) => {
-      presence = transition.presence
-      if presence is not :after { forget(edit @held, key, node, track, blocks.before) }
-      (
-        transition.kind,
-        if presence is :after { Value.inactive } else { node.decode(blocks.before, track.was) },
-        if presence is :before { Value.inactive } else { node.decode(blocks.after, track.now) },
-      )
+      if transition.presence is not :after { forget(edit @held, key, node, track, blocks.before) }
+      (was, now) = transition.values(node, blocks.before, track.was, blocks.after, track.now)
+      (transition.kind, was, now)
     }
   }
 

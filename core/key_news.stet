@@ -6,11 +6,10 @@ part proofs/key_news
 import ./event { Event, EventKind, Subscription }
 import ./followers { Follower }
 import ./key_parts { Keyed, Pick, is_key_of }
-import ./key_walk { Subject }
-import ./news { Presence, Scene }
+import ./news { Scene }
 import ./node { Node }
 import ./parts { Part }
-import ./walk { Transition }
+import ./transition { News, Presence, Transition }
 
 // One part, with its shift in each block.
 pub spec data Pair { node: Node, old_shift: Int, new_shift: Int }
@@ -72,17 +71,17 @@ pub spec fn stays(scene: Scene, key: u64, pair: Pair) -> Bool {
 }
 
 // What has happened to such a part itself, leaving aside its children.
-pub spec fn Pair.news(self, scene: Scene) -> Subject? {
+pub spec fn Pair.news(self, scene: Scene) -> News? {
   (was, now) = (@was(), @now())
   match @node.kind {
     :scalar(scalar) => {
       (old_bits, new_bits) = (was.bits_in(scene.before), now.bits_in(scene.after))
-      if scalar.differs(old_bits, new_bits) { Subject.number(old_bits, new_bits) } else { none }
+      if scalar.differs(old_bits, new_bits) { News.number(old_bits, new_bits) } else { none }
     }
     :text | :bytes if was.string_in(scene.before) != now.string_in(scene.after) =>
-      Subject.whole(Transition { kind: :changed, presence: :both })
+      News.whole(Transition { kind: :changed, presence: :both })
     :union(_) if was.control_in(scene.before) != now.control_in(scene.after) =>
-      Subject.whole(Transition { kind: :replaced, presence: :both })
+      News.whole(Transition { kind: :replaced, presence: :both })
     else => none
   }
 }
@@ -113,7 +112,7 @@ pub spec fn switches_key(
     and presence is not :both
     and keyed.counts(scene.block_with(presence), index)
     and keyed.key_at(scene.block_with(presence), index) == key
-    and (scene.comes_or_goes(keyed.array, transition.kind, presence)
+    and (scene.comes_or_goes(keyed.array, transition)
       or (scene.keeps(keyed.array)
         and not keyed.has(scene.block_without(presence), key)
         and transition.kind == kind_of_switch(keyed.array.node, presence)))
@@ -138,23 +137,23 @@ pub spec fn comes_or_goes(scene: Scene, key: u64, part: Part, transition: Transi
     }
 }
 
-pub spec fn is_true(scene: Scene, key: u64, pair: Pair, subject: Subject) -> Bool {
-  (stays(scene, key, pair) and pair.news(scene) == subject)
-    or (subject is :whole(transition)
+pub spec fn is_true(scene: Scene, key: u64, pair: Pair, news: News) -> Bool {
+  (stays(scene, key, pair) and pair.news(scene) == news)
+    or (news is :whole(transition)
       and comes_or_goes(scene, key, pair.side(transition.presence), transition))
 }
 
-// Whether the event has the part's path and key, and the values that go with the subject.
+// Whether the event has the part's path and key, and the values that go with the news.
 pub spec fn tells(
   scene: Scene,
   event: Event,
   follower: Follower,
   key: u64,
   pair: Pair,
-  subject: Subject,
+  news: News,
 ) -> Bool {
   Pick { part: pair.now(), key: follower.key.field.scalar.integer(key) }.has_path(event.path)
-    and match subject {
+    and match news {
       :number(old_bits, new_bits) => event.kind is :changed
         and pair.node.kind is :scalar(scalar)
         and identical(event.new_value, scalar.decode(new_bits))
@@ -190,8 +189,8 @@ pub spec fn is_true_event(
 
   followers.get(event.subscription) is some(follower) and any key: u64 {
     any pair: Pair {
-      any subject: Subject {
-        is_true(scene, key, pair, subject) and tells(scene, event, follower, key, pair, subject)
+      any news: News {
+        is_true(scene, key, pair, news) and tells(scene, event, follower, key, pair, news)
       }
     }
   }

@@ -9,11 +9,13 @@ import ./key_index { KeyIndex, by_position }
 import ./key_news { Pair, is_kept, is_news, is_switched }
 import ./key_parts { Keyed, is_key_of }
 import ./keys { KeyField, Matching, Roster, is_first }
-import ./news { Presence, Scene }
+import ./news { Scene }
 import ./node { Node, NodeId, Span }
 import ./parts { Part }
 import ./routes { Trail }
-import ./walk { Transition, addition, change, removal, replacement, switch_in, switch_out }
+import ./transition as transitions {
+  News, Presence, Transition, addition, change, removal, replacement, switch_in, switch_out,
+}
 
 // A part of an element that has this key, with its shift in each block. An element that's in just
 // one block has the same shift for both. Outside the key's array there's no key, and nothing moves.
@@ -48,8 +50,7 @@ inline fn Track.element(self, array: Node, key: u64, was: Size, now: Size) -> Tr
   Track { key, was: array.child_shift(@was, was), now: array.child_shift(@now, now), home: @home }
 }
 
-pub type Subject = number(old_bits: u64, new_bits: u64) | whole(Transition)
-pub data Difference { listener: Size, node: read Node, track: Track, subject: Subject }
+pub data Difference { listener: Size, node: read Node, track: Track, news: News }
 
 // The last block's rosters, by the key field's id and the array's shift. They spare a search for
 // repeated keys. A walk keeps them up to date for the arrays that its routes lead to.
@@ -410,19 +411,19 @@ fn KeyWalk.switch_inside(
   }
 }
 
-fn Found.add(edit self, trail: Trail, node: Node, track: Track, subject: Subject) {
+fn Found.add(edit self, trail: Trail, node: Node, track: Track, news: News) {
   from node
-  proved require Difference { listener: 0, node, track, subject }.is_true(@scene)
+  proved require Difference { listener: 0, node, track, news }.is_true(@scene)
 
-  trail.with_listeners(listeners => @add_for(listeners, node, track, subject))
+  trail.with_listeners(listeners => @add_for(listeners, node, track, news))
 }
 
-fn Found.add_for(edit self, listeners: [Size], node: Node, track: Track, subject: Subject) {
+fn Found.add_for(edit self, listeners: [Size], node: Node, track: Track, news: News) {
   from node
-  proved require Difference { listener: 0, node, track, subject }.is_true(@scene)
+  proved require Difference { listener: 0, node, track, news }.is_true(@scene)
 
   for listener in listeners {
-    @differences.push(Difference { listener, node, track, subject })
+    @differences.push(Difference { listener, node, track, news })
   }
 }
 

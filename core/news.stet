@@ -1,4 +1,5 @@
 // What a subscriber should be told about two blocks. The claims on `update` are stated in this.
+// None of it runs.
 
 part proofs/news
 
@@ -7,13 +8,7 @@ import ./node { Node, Span }
 import ./parts { Part, picks, steps_from }
 import ./scalar { Scalar }
 import ./subscribers { Subscriber, Subscribers }
-
-// The blocks in which a part is active.
-pub type Presence = before | after | both
-
-pub spec type News =
-  | number(reported: u64, current: u64)
-  | whole(kind: EventKind, presence: Presence)
+import ./transition { News, Presence, Transition }
 
 // A listener is a position in the list of subscribers.
 pub spec data Note { listener: Int, part: Part, news: News }
@@ -40,8 +35,8 @@ pub spec fn Scene.news_of(self, part: Part, subscriber: Subscriber) -> News? {
   if not part.differs(@before, @after) { return none }
   match part.node.kind {
     :scalar(scalar) => @news_of_number(part, scalar, subscriber)
-    :text | :bytes => News.whole(:changed, :both)
-    :union(_) => News.whole(:replaced, :both)
+    :text | :bytes => News.whole(Transition { kind: :changed, presence: :both })
+    :union(_) => News.whole(Transition { kind: :replaced, presence: :both })
     :record | :array(_) => none
   }
 }
@@ -75,13 +70,8 @@ pub spec fn Scene.block_without(self, presence: Presence) -> [u8] {
 }
 
 // Whether a new count or tag has made this child of a part active, or inactive.
-pub spec fn Scene.switches(
-  self,
-  outer: Part,
-  index: Int,
-  kind: EventKind,
-  presence: Presence,
-) -> Bool {
+pub spec fn Scene.switches(self, outer: Part, index: Int, transition: Transition) -> Bool {
+  Transition { kind, presence } = transition
   presence is not :both
     and outer.uses_child(@block_with(presence), index)
     and not outer.uses_child(@block_without(presence), index)
@@ -96,20 +86,20 @@ pub spec fn Scene.switches(
 }
 
 // Whether the part is such a child, or is active inside one.
-pub spec fn Scene.comes_or_goes(self, part: Part, kind: EventKind, presence: Presence) -> Bool {
+pub spec fn Scene.comes_or_goes(self, part: Part, transition: Transition) -> Bool {
   opaque
 
   any outer: Part {
     @keeps(outer) and any index in 0..outer.child_count() {
-      @switches(outer, index, kind, presence)
-        and outer.child(index).uses(@block_with(presence), part)
+      @switches(outer, index, transition)
+        and outer.child(index).uses(@block_with(transition.presence), part)
     }
   }
 }
 
 pub spec fn Scene.is_true(self, part: Part, news: News, subscriber: Subscriber) -> Bool {
   (@keeps(part) and @news_of(part, subscriber) == news)
-    or (news is :whole(kind, presence) and @comes_or_goes(part, kind, presence))
+    or (news is :whole(transition) and @comes_or_goes(part, transition))
 }
 
 // Whether a subscriber who selected these steps from the part has to be given this news of the
@@ -148,8 +138,8 @@ pub spec fn Scene.adds_or_removes(
   news: News,
 ) -> Bool {
   array.node.kind is :array(_)
-    and news is :whole(kind, presence)
-    and @switches(array, index, kind, presence)
+    and news is :whole(transition)
+    and @switches(array, index, transition)
     and identical(element, array.child(index))
 }
 
@@ -264,7 +254,7 @@ pub spec fn tells(event: Event, part: Part, news: News, before: [u8], after: [u8
       and part.node.kind is :scalar(scalar)
       and identical(event.old_value, scalar.decode(reported))
       and identical(event.new_value, scalar.decode(current))
-    :whole(kind, presence) => event.kind == kind
+    :whole(Transition { kind, presence }) => event.kind == kind
       and (if presence is :after {
         event.old_value is :inactive
       } else {

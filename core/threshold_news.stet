@@ -3,12 +3,13 @@
 
 import ./baseline { Baseline }
 import ./event { Event, Subscription }
-import ./news { News, tells }
+import ./news { tells }
 import ./node { Span }
 import ./parts { Part }
 import ./scalar { Scalar }
 import ./subscribers { Subscriber }
 import ./threshold { Threshold, amount_of }
+import ./transition { News }
 
 // Whether it's the same subscriber with this threshold, and these are the events that it was owed.
 pub spec fn has_new_threshold(

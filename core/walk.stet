@@ -8,9 +8,8 @@ part proofs/walk
 
 import ./audience { Audience, Listeners }
 import ./changes { ChangedLine, Cursor }
-import ./event { EventKind }
 import ./findings { Findings }
-import ./news { News, Note, Presence, Scene, has_all, has_note }
+import ./news { Note, Scene, has_all, has_note }
 import ./node { BadCount, Control, Node, Span }
 import ./parts { Part }
 import ./proofs/duties { Duty, Job, Plan, Stop }
@@ -21,6 +20,9 @@ import ./shortcuts { Shortcuts }
 import ./singles { Single, Singles, lists }
 import ./streak { Streak }
 import ./subscribers { Subscriber, Subscribers }
+import ./transition as transitions {
+  News, Transition, addition, change, removal, replacement, switch_in, switch_out,
+}
 
 // A streak of fewer records wouldn't repay the work of starting it.
 const min_streak = 8
@@ -42,16 +44,6 @@ type Walk {
   claim @job.plan.scene.are_true(@findings.notes, @subscribers)
   claim every method { @has_kept(old self) }
   claim every method { succeeds or not @scene().is_acceptable() }
-
-// What happened to the whole of a part, and which of the blocks it's active in.
-pub data Transition { kind: EventKind, presence: Presence }
-
-pub const change = Transition { kind: :changed, presence: :both }
-pub const replacement = Transition { kind: :replaced, presence: :both }
-pub const addition = Transition { kind: :added, presence: :after }
-pub const removal = Transition { kind: :removed, presence: :before }
-pub const switch_out = Transition { kind: :replaced, presence: :before }
-pub const switch_in = Transition { kind: :replaced, presence: :after }
 
 pub fn find(
   root: Node,
@@ -169,10 +161,10 @@ inline fn Walk.switch_element(
 ) {
   spec stop = (old self).stop(array, shift, audience)
   proved require @scene().has(stop.part), stop.is_right(), array.kind is :array(_)
-  proved require @scene().switches(stop.part, index, transition.kind, transition.presence)
+  proved require @scene().switches(stop.part, index, transition)
   claim if succeeds { has_switched(stop, @findings.notes, index, index + 1) }
 
-  proof @scene().switch(stop.part, index, transition.kind, transition.presence)
+  proof @scene().switch(stop.part, index, transition)
   proof stop.child_is_right(index)
   element = array.child(0)
   element_shift = array.child_shift(shift, index)
@@ -184,7 +176,7 @@ inline fn Walk.switch_element(
     prove has_switched(stop, @findings.notes, index, index + 1)
   })
 
-  proof @scene().go_inside(stop.part.child(index), transition.kind, transition.presence)
+  proof @scene().go_inside(stop.part.child(index), transition)
   @announce_inside(element, element_shift, audience.trail.child(index), transition)
 }
 
@@ -217,8 +209,8 @@ fn Walk.visit_union(edit self, node: Node, shift: Size, audience: Audience) {
   proof stop.finish_own(@findings.notes)
 
   // The old alternative goes, and the new one comes.
-  proof switch_all(@scene(), stop.part, :before)
-  proof switch_all(@scene(), stop.part, :after)
+  proof switch_all(@scene(), stop.part, switch_out)
+  proof switch_all(@scene(), stop.part, switch_in)
   @announce_inside(node, shift, audience.trail, switch_out)
   @announce_inside(node, shift, audience.trail, switch_in)
 }
@@ -530,7 +522,7 @@ fn Walk.visit_string(edit self, node: Node, shift: Size, audience: Audience) {
 // Reports the whole of a part.
 fn Walk.announce(edit self, node: Node, shift: Size, audience: Audience, transition: Transition) {
   spec stop = (old self).stop(node, shift, audience)
-  spec news = News.whole(transition.kind, transition.presence)
+  spec news = News.whole(transition)
   proved require every subscriber in @subscribers { @scene().is_true(stop.part, news, subscriber) }
   proved require stop.is_right()
   claim every listener, subscriber in @subscribers {
@@ -551,7 +543,7 @@ fn Walk.announce_to(
   transition: Transition,
 ) {
   spec part = Part(node, shift)
-  spec news = News.whole(transition.kind, transition.presence)
+  spec news = News.whole(transition)
   proved require every subscriber in @subscribers { @scene().is_true(part, news, subscriber) }
   proved require every listener in routed { @job.plan.covers(listener, part) }
   proved require every single in singles { @job.plan.covers(single.listener, part) }
@@ -572,7 +564,7 @@ fn Walk.announce_to(
     decreases listeners.count()
 
     prove @job.plan.covers(listener, part)
-    @findings.add_whole(listener, node, shift, transition.kind, transition.presence)
+    @findings.add_whole(listener, node, shift, transition)
   }
 }
 
@@ -581,7 +573,7 @@ fn Walk.announce_inside(edit self, node: Node, shift: Size, trail: Trail, transi
   spec part = Part(node, shift)
   proved require @job.plan.lists_only_watchers(part, trail.place())
   proved require part.is_in(@after.size), part.counts_fit(@scene().block_with(transition.presence))
-  proved require @scene().children_come_or_go(part, transition.kind, transition.presence)
+  proved require @scene().children_come_or_go(part, transition)
   decreases part.height()
 
   if node.children.is_empty() { return }
@@ -602,7 +594,7 @@ fn Walk.announce_inside(edit self, node: Node, shift: Size, trail: Trail, transi
     prove @job.plan.lists_only_watchers(part.child(index), inner.place())
     direct = trail.listeners_at(index)
     @announce_to(child, child_shift, direct, @singles.at(child, child_shift), transition)
-    proof @scene().go_inside(part.child(index), transition.kind, transition.presence)
+    proof @scene().go_inside(part.child(index), transition)
     @announce_inside(child, child_shift, inner, transition)
   }
 }

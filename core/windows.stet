@@ -9,12 +9,13 @@ import ./blocks { Blocks }
 import ./changes { LineNumber, list_changes }
 import ./event { Event }
 import ./findings { Findings, can_tell, tell_all }
-import ./news { News, Note, Scene, has_all, has_note, is_followed, is_named }
+import ./news { Note, Scene, has_all, has_note, is_followed, is_named }
 import ./node { BadCount, Node, Span }
 import ./parts { Part, are_equal }
 import ./proofs/duties { Duty, Plan }
 import ./routes { Place }
 import ./subscribers { Subscriber, Subscribers }
+import ./transition { News }
 import ./walk
 
 // A block up to this size is one window, since waking other cores would cost more than it saves.

@@ -9,6 +9,7 @@ import ../route { steps_inside }
 import ../routes { Place }
 import ../singles { Single, Singles, lists }
 import ../subscribers { Subscriber, Subscribers, routed_steps, steps_of }
+import ../transition { Transition }
 
 // To make the note, or if there's none, to refuse the block for a bad count.
 pub spec data Duty { byte: Int, note: Note? }
@@ -100,7 +101,8 @@ pub spec fn Plan.has_for_element(
     some(note) => @scene.adds_or_removes(array, index, note.part, note.news)
       and @subscriber_for(note, place.for_child(index), is_single or @has_single_at(element, duty))
         is not none
-    none => @scene.switches(array, index, :added, :after) and not element.counts_fit(@scene.after)
+    none => @scene.switches(array, index, Transition { kind: :added, presence: :after })
+      and not element.counts_fit(@scene.after)
   }
 }
 

@@ -3,21 +3,21 @@
 part of findings
 
 spec fn Finding.moves_for_each(self) -> Int {
-  if @subject is :numbers(is_wide) { moves_each(is_wide) } else { 0 }
+  if @contents is :numbers(is_wide) { moves_each(is_wide) } else { 0 }
 }
 
 // Whether the note is the finding's kth, given the finding's own moves.
 spec fn Finding.stands_for(self, moves: [Move], k: Int, note: Note) -> Bool {
   if note.listener != @listener or note.part.node.id != @node { return false }
-  if @subject is :whole(kind, presence) {
-    return k == 0 and note.part.shift == @shift and note.news == :whole(kind, presence)
+  if @contents is :whole(transition) {
+    return k == 0 and note.part.shift == @shift and note.news == :whole(transition)
   }
 
   :number(reported, current) = note.news else return false
   :scalar(scalar) = note.part.node.kind else return false
   is_wide = needs_two_moves(scalar)
   at = if is_wide { 2 * k } else { k }
-  if @subject != :numbers(is_wide) or not 0 <= at <= moves.size - moves_each(is_wide) {
+  if @contents != :numbers(is_wide) or not 0 <= at <= moves.size - moves_each(is_wide) {
     return false
   }
 
@@ -33,7 +33,7 @@ spec fn Finding.covers(self, moves: [Move], notes: [Note]) -> Bool {
   opaque
 
   notes.size > 0
-    and moves.size == (match @subject {
+    and moves.size == (match @contents {
       :numbers(true) => 2 * notes.size
       :numbers(false) => notes.size
       else => 0
@@ -78,7 +78,7 @@ proof fn one_more_move(list: [Finding], moves: [Move], notes: [Note], added: [Mo
 
   spec last = list[list.size - 1]
 
-  require last.subject is :numbers(_),
+  require last.contents is :numbers(_),
     last.stands_for(added, 0, note),
     added.size == last.moves_for_each()
 
@@ -105,7 +105,7 @@ pub spec fn tell_all(
 pub spec fn can_tell(note: Note, subscribers: Subscribers, before: [u8], after: [u8]) -> Bool {
   before.size == after.size and subscribers.can_note(note, after) and match note.news {
     :number(_, current) => current == note.part.bits_in(after)
-    :whole(_, presence) => (presence is :after or note.part.counts_fit(before))
+    :whole(Transition { presence, .. }) => (presence is :after or note.part.counts_fit(before))
       and (presence is :before or note.part.counts_fit(after))
   }
 }

@@ -20,14 +20,13 @@ pub spec fn is_switched(scene: Scene, key: u64?, pair: Pair, transition: Transit
   if key is some(own) {
     comes_or_goes(scene, own, part, transition)
   } else {
-    pair.old_shift == pair.new_shift
-      and scene.comes_or_goes(part, transition.kind, transition.presence)
+    pair.old_shift == pair.new_shift and scene.comes_or_goes(part, transition)
   }
 }
 
-pub spec fn is_news(scene: Scene, key: u64?, pair: Pair, subject: Subject) -> Bool {
-  (is_kept(scene, key, pair) and pair.news(scene) == subject)
-    or (subject is :whole(transition) and is_switched(scene, key, pair, transition))
+pub spec fn is_news(scene: Scene, key: u64?, pair: Pair, news: News) -> Bool {
+  (is_kept(scene, key, pair) and pair.news(scene) == news)
+    or (news is :whole(transition) and is_switched(scene, key, pair, transition))
 }
 
 proof fn Pair.keeps_more(self, scene: Scene, pair: Pair, index: Int) {
@@ -109,7 +108,7 @@ pub proof fn go_inside(scene: Scene, key: u64?, pair: Pair, index: Int, transiti
 
   claim is_switched(scene, key, pair.child(index), transition)
 
-  if key is none { scene.go_inside(part, transition.kind, transition.presence) }
+  if key is none { scene.go_inside(part, transition) }
   prove every outer: Part {
     if outer.uses(block, part) { outer.uses(block, part.child(index)) }
   } by {
@@ -124,9 +123,9 @@ pub proof fn event_is_true(
   follower: Follower,
   key: u64,
   pair: Pair,
-  subject: Subject,
+  news: News,
 ) {
-  require is_news(scene, key, pair, subject), tells(scene, event, follower, key, pair, subject)
+  require is_news(scene, key, pair, news), tells(scene, event, follower, key, pair, news)
   require followers.get(event.subscription) is some(own) and own.has_terms_of(follower)
   claim is_true_event(scene, event, followers)
 }

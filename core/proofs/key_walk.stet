@@ -22,11 +22,8 @@ pub spec fn Track.fits(self, node: Node, scene: Scene, presence: Presence) -> Bo
 }
 
 pub spec fn Difference.is_true(self, scene: Scene) -> Bool {
-  @track.fits(
-    @node,
-    scene,
-    if @subject is :whole(transition) { transition.presence } else { :both },
-  ) and is_news(scene, @track.key, @track.pair(@node), @subject)
+  @track.fits(@node, scene, if @news is :whole(transition) { transition.presence } else { :both })
+    and is_news(scene, @track.key, @track.pair(@node), @news)
 }
 
 pub spec fn are_true(differences: [Difference], scene: Scene) -> Bool {

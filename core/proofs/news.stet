@@ -40,34 +40,29 @@ pub proof fn Scene.enter(self, part: Part, children: Span) {
   }
 }
 
-pub proof fn Scene.switch(self, outer: Part, index: Int, kind: EventKind, presence: Presence) {
-  require @has(outer), @switches(outer, index, kind, presence)
-  claim @comes_or_goes(outer.child(index), kind, presence) and outer.child(index).is_in(@after.size)
+pub proof fn Scene.switch(self, outer: Part, index: Int, transition: Transition) {
+  require @has(outer), @switches(outer, index, transition)
+  claim @comes_or_goes(outer.child(index), transition) and outer.child(index).is_in(@after.size)
 
   parts.child_is_in(outer, @after.size, index)
-  prove outer.child(index).uses(@block_with(presence), outer.child(index))
+  prove outer.child(index).uses(@block_with(transition.presence), outer.child(index))
 }
 
-pub spec fn Scene.children_come_or_go(
-  self,
-  part: Part,
-  kind: EventKind,
-  presence: Presence,
-) -> Bool {
+pub spec fn Scene.children_come_or_go(self, part: Part, transition: Transition) -> Bool {
   every index in 0..part.child_count() {
-    if part.uses_child(@block_with(presence), index) {
-      @comes_or_goes(part.child(index), kind, presence)
+    if part.uses_child(@block_with(transition.presence), index) {
+      @comes_or_goes(part.child(index), transition)
     }
   }
 }
 
-pub proof fn Scene.go_inside(self, part: Part, kind: EventKind, presence: Presence) {
-  require @comes_or_goes(part, kind, presence)
-  claim @children_come_or_go(part, kind, presence)
+pub proof fn Scene.go_inside(self, part: Part, transition: Transition) {
+  require @comes_or_goes(part, transition)
+  claim @children_come_or_go(part, transition)
 
-  spec block = @block_with(presence)
+  spec block = @block_with(transition.presence)
   prove every index in 0..part.child_count() {
-    if part.uses_child(block, index) { @comes_or_goes(part.child(index), kind, presence) }
+    if part.uses_child(block, index) { @comes_or_goes(part.child(index), transition) }
   } by {
     prove every outer: Part {
       if outer.uses(block, part) { outer.uses(block, part.child(index)) }
@@ -126,11 +121,16 @@ pub proof fn Scene.event_ignores_inactive(
       }
     } by {
       @news_ignores_inactive(other, note.part, note.news, subscriber)
-      if note.news is :whole(_, :before | :both) {
+      if note.news is :whole(transition) and transition.presence is not :after {
         parts.same_holds(note.part, @before, other.before, event.old_value)
       }
     }
   }
+}
+
+// Whether the part has just become active, so that the earlier block says nothing of it.
+spec fn is_arrival(news: News) -> Bool {
+  news is :whole(transition) and transition.presence is :after
 }
 
 proof fn Scene.news_ignores_inactive(
@@ -144,30 +144,30 @@ proof fn Scene.news_ignores_inactive(
     @root.is_same(@before, other.before)
   require @is_true(part, news, subscriber)
   claim other.is_true(part, news, subscriber)
-    and (news is :whole(_, :after) or part.is_same(@before, other.before))
+    and (is_arrival(news) or part.is_same(@before, other.before))
 
   if @keeps(part) and @news_of(part, subscriber) == news {
     parts.same_keeps(@root, @before, other.before, @after, part)
-  } else if news is :whole(kind, presence) {
+  } else if news is :whole(transition) {
     prove every outer: Part {
       if @keeps(outer)
           and (any index in 0..outer.child_count() {
-            @switches(outer, index, kind, presence)
-              and outer.child(index).uses(@block_with(presence), part)
+            @switches(outer, index, transition)
+              and outer.child(index).uses(@block_with(transition.presence), part)
           }) {
-        other.comes_or_goes(part, kind, presence)
-          and (presence is :after or part.is_same(@before, other.before))
+        other.comes_or_goes(part, transition)
+          and (transition.presence is :after or part.is_same(@before, other.before))
       }
     } by {
       parts.same_keeps(@root, @before, other.before, @after, outer)
       prove every index in 0..outer.child_count() {
-        if @switches(outer, index, kind, presence)
-            and outer.child(index).uses(@block_with(presence), part) {
-          other.comes_or_goes(part, kind, presence)
-            and (presence is :after or part.is_same(@before, other.before))
+        if @switches(outer, index, transition)
+            and outer.child(index).uses(@block_with(transition.presence), part) {
+          other.comes_or_goes(part, transition)
+            and (transition.presence is :after or part.is_same(@before, other.before))
         }
       } by {
-        if presence is :before {
+        if transition.presence is :before {
           parts.same_keeps(outer.child(index), @before, other.before, @before, part)
         }
       }
@@ -204,7 +204,7 @@ pub spec fn Scene.is_reported(self, events: [Event], was: Subscribers, now: Subs
 
 pub proof fn Scene.counts_fit_where_true(self, part: Part, news: News, subscriber: Subscriber) {
   require @root.counts_fit(@before), @root.counts_fit(@after), @is_true(part, news, subscriber)
-  claim if news is :whole(_, presence) {
+  claim if news is :whole(Transition { presence, .. }) {
     (presence is :after or part.counts_fit(@before))
       and (presence is :before or part.counts_fit(@after))
   }
@@ -238,7 +238,7 @@ pub proof fn Scene.payment_ignores_inactive(
         tells(event, part, news, other.before, @after)
       }
     } by {
-      if news is :whole(_, :before | :both) {
+      if news is :whole(transition) and transition.presence is not :after {
         parts.same_holds(part, @before, other.before, event.old_value)
       }
     }
@@ -259,13 +259,13 @@ proof fn Scene.debts_ignore_inactive(
     part.is_same(@before, other.before),
     @owes(part, steps, subscriber, target, news)
   claim other.owes(part, steps, subscriber, target, news)
-  claim news is :whole(_, :after) or target.is_same(@before, other.before)
+  claim is_arrival(news) or target.is_same(@before, other.before)
 
   spec rest = steps_from(steps, 1)
   prove every index in 0..part.child_count() {
     if @keeps_child(part, index) and @owes(part.child(index), rest, subscriber, target, news) {
       other.owes(part.child(index), rest, subscriber, target, news)
-        and (news is :whole(_, :after) or target.is_same(@before, other.before))
+        and (is_arrival(news) or target.is_same(@before, other.before))
     }
   } by {
     @debts_ignore_inactive(other, part.child(index), rest, subscriber, target, news)
@@ -301,18 +301,21 @@ pub proof fn Scene.owes_what_is_watched(
 }
 
 pub proof fn Scene.pays_replacements(self, events: [Event], subscriber: Subscriber) {
+  spec replaced = News.whole(Transition { kind: :replaced, presence: :both })
+
   require @pays(events, subscriber)
+
   claim every union: Part {
     if @watches(@root, subscriber.steps, union) and @has_new_tag(union) {
-      @is_told(events, subscriber, union, :whole(:replaced, :both))
+      @is_told(events, subscriber, union, replaced)
     }
   }
 
   prove every union: Part {
     if @watches(@root, subscriber.steps, union) and @has_new_tag(union) {
-      @owes(@root, subscriber.steps, subscriber, union, :whole(:replaced, :both))
+      @owes(@root, subscriber.steps, subscriber, union, replaced)
     }
   } by {
-    @owes_what_is_watched(@root, subscriber.steps, subscriber, union, :whole(:replaced, :both))
+    @owes_what_is_watched(@root, subscriber.steps, subscriber, union, replaced)
   }
 }

@@ -114,18 +114,19 @@ proof fn skip_to(stop: Stop, children: Span, next: Int, until: Int, notes: [Note
   }
 }
 
-proof fn switch_all(scene: Scene, union: Part, presence: Presence) {
+proof fn switch_all(scene: Scene, union: Part, transition: Transition) {
   require scene.has(union),
     union.node.kind is :union(_),
     union.differs(scene.before, scene.after),
-    presence is not :both
-  claim scene.children_come_or_go(union, :replaced, presence)
+    transition.kind is :replaced,
+    transition.presence is not :both
+  claim scene.children_come_or_go(union, transition)
 
   prove every index in 0..union.child_count() {
-    if union.uses_child(scene.block_with(presence), index) {
-      scene.comes_or_goes(union.child(index), :replaced, presence)
+    if union.uses_child(scene.block_with(transition.presence), index) {
+      scene.comes_or_goes(union.child(index), transition)
     }
   } by {
-    scene.switch(union, index, :replaced, presence)
+    scene.switch(union, index, transition)
   }
 }
