@@ -11,7 +11,7 @@ import ./core/followers { Followers, differ_only_in, have_terms_of }
 import ./core/key_news { by_index }
 import ./core/key_parts
 import ./core/layout
-import ./core/news { Scene, is_followed }
+import ./core/news { Scene, moves_only_if_told }
 import ./core/node { Node, Span, compile }
 import ./core/order
 import ./core/parts {
@@ -437,7 +437,7 @@ pub fn Watcher.update(edit self, block: [u8]) -> List<Event> fails WrongSize | B
   claim if succeeds {
     every was in subscribers {
       any now in @subscribers.current() {
-        is_followed(scene.root, by_index(result, followers), was, now)
+        moves_only_if_told(scene.root, by_index(result, followers), was, now)
       }
     }
   }

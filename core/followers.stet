@@ -1,6 +1,6 @@
 // The subscribers whose selectors have a key, and the index that says who follows each part.
 
-import ./blocks { Blocks }
+import ./key_blocks { Blocks }
 import ./event { Event, EventKind, Subscription }
 import ./key_index { KeyIndex, Shape }
 import ./key_news { is_true_event, tells }
@@ -184,8 +184,8 @@ fn followed_elements(key: Key, array: Node, shift: Size, block: [u8]) -> List<Si
   }
 
   var positions = List<Size>()
-  for index, counts in Roster(key.field.read_all(array, block, shift)).counts {
-    if counts { positions.push(index) }
+  for index, is_first in Roster(key.field.read_all(array, block, shift)).is_first {
+    if is_first { positions.push(index) }
   }
 
   positions

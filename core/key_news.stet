@@ -51,7 +51,7 @@ pub spec fn are_one(scene: Scene, keyed: Keyed, key: u64, was: Int, now: Int) ->
     and keyed.array.uses_child(scene.after, now)
     and keyed.key_at(scene.before, was) == key
     and keyed.key_at(scene.after, now) == key
-    and (was == now or (keyed.counts(scene.before, was) and keyed.counts(scene.after, now)))
+    and (was == now or (keyed.is_first(scene.before, was) and keyed.is_first(scene.after, now)))
 }
 
 // Whether the part is active in both blocks, in the element that has the key.
@@ -110,7 +110,7 @@ pub spec fn switches_key(
   presence = transition.presence
   is_key_of(keyed.field, keyed.array.node)
     and presence is not :both
-    and keyed.counts(scene.block_with(presence), index)
+    and keyed.is_first(scene.block_with(presence), index)
     and keyed.key_at(scene.block_with(presence), index) == key
     and (scene.comes_or_goes(keyed.array, transition)
       or (scene.keeps(keyed.array)

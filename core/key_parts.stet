@@ -30,7 +30,7 @@ pub spec fn Keyed.key_at(self, block: [u8], index: Int) -> u64 {
 }
 
 // Whether the element is active, and is the first that has its key.
-pub spec fn Keyed.counts(self, block: [u8], index: Int) -> Bool {
+pub spec fn Keyed.is_first(self, block: [u8], index: Int) -> Bool {
   @array.uses_child(block, index)
     and every earlier in 0..index { @key_at(block, earlier) != @key_at(block, index) }
 }
@@ -73,7 +73,7 @@ pub spec fn picked_before(part: Part, block: [u8], steps: [Span], key: Key, end:
 pub spec fn takes(part: Part, block: [u8], steps: [Span], key: Key, index: Int) -> Bool {
   if not steps.is_empty() { return picks(steps, index) and part.uses_child(block, index) }
   keyed = Keyed(part, key.field)
-  keyed.counts(block, index) and (key.bits is none or key.bits == keyed.key_at(block, index))
+  keyed.is_first(block, index) and (key.bits is none or key.bits == keyed.key_at(block, index))
 }
 
 pub spec fn picked_in(array: Part, block: [u8], key: Key, index: Int) -> [Pick] {

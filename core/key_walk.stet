@@ -4,7 +4,7 @@
 part proofs/key_walk
 
 import parallel
-import ./blocks { Blocks }
+import ./key_blocks { Blocks }
 import ./key_index { KeyIndex, by_position }
 import ./key_news { Pair, is_kept, is_news, is_switched }
 import ./key_parts { Keyed, is_key_of }
@@ -162,11 +162,11 @@ fn KeyWalk.visit_children(
     identical(found.scene, @scene)
   proved require every index in 0..count { track.pair(node).keeps_child(@scene, index) }
 
-  var search = @blocks.search(node, track.was, track.now, Span { start: 0, end: count })
+  var scan = @blocks.scan(node, track.was, track.now, Span { start: 0, end: count })
   for _ in 0..count {
-    invariant search.is_of(node, track.was, track.now) and search.left.end == count
+    invariant scan.is_of(node, track.was, track.now) and scan.left.end == count
 
-    index = @blocks.next_child(node, edit search) else break
+    index = @blocks.next_child(node, edit scan) else break
     inner = track.child(node, index)
     proof @enter(node, track, index, inner)
     @visit(node.child(index), inner, trail.child(index), edit found)
@@ -227,7 +227,7 @@ fn KeyWalk.match_keys(
   earlier = if roster.keys == old_keys { roster } else { Roster(old_keys) }
   matching = earlier.match_with(field.read_all(array, @blocks.after, track.now))
   for index, key in earlier.keys {
-    if earlier.counts[index] and not matching.stays[index] {
+    if earlier.is_first[index] and not matching.stays[index] {
       inner = track.element(array, key, index, index)
       proof @enter_switched_element(keyed, track, key, index, inner, removal)
       @switch(array.child(0), inner, @trail_for(key, trail), removal, edit found)
@@ -258,12 +258,12 @@ fn KeyWalk.compare_in_place(
     stretch.end <= keyed.array.control_in(@scene.before) == keyed.array.control_in(@scene.after)
   claim if result is some(differences) { are_true(differences, @scene) }
 
-  var found = Found { scene: @scene }, search = @blocks.search(array, track.was, track.now, stretch)
+  var found = Found { scene: @scene }, scan = @blocks.scan(array, track.was, track.now, stretch)
   for _ in stretch.start..stretch.end {
-    index = @blocks.next_child(array, edit search) else break
+    index = @blocks.next_child(array, edit scan) else break
     key = field.read(array, @blocks.after, track.now, index)
     if key != field.read(array, @blocks.before, track.was, index) { return none }
-    if not (roster.counts.get(index) else panic("a roster is kept up to date")) { continue }
+    if not (roster.is_first.get(index) else panic("a roster is kept up to date")) { continue }
     inner = track.element(array, key, index, index)
     proof @enter_element(keyed, track, key, index, index, inner)
     @visit(array.child(0), inner, @trail_for(key, trail), edit found)
@@ -292,7 +292,7 @@ fn KeyWalk.compare_moved(
   element = array.child(0)
   has_new_controls = @blocks.have_new_controls(array, track.was, track.now)
   for index in stretch.start..stretch.end {
-    if not matching.roster.counts[index] { continue }
+    if not matching.roster.is_first[index] { continue }
     (key, source) = (field.read(array, @blocks.after, track.now, index), matching.sources[index])
     proof has_source(keyed, @scene, matching, index)
     earlier = source else {
@@ -386,7 +386,7 @@ fn KeyWalk.switch_inside(
       found.rosters.swap_remove((field.id, shift))
       roster = Roster(field.read_all(node, block, shift))
       for index, key in roster.keys {
-        if not roster.counts[index] { continue }
+        if not roster.is_first[index] { continue }
         element = track.element(node, key, index, index)
         proof @enter_switched_element(
           Keyed(Part(node, shift), field),

@@ -47,7 +47,7 @@ pub fn KeyField.find(self, key: u64, array: Node, block: [u8], shift: Size) -> S
   spec keyed = Keyed(Part(array, shift), self)
   proved require keyed.is_in(block)
   claim every index: Int {
-    (result == index) == (keyed.counts(block, index) and keyed.key_at(block, index) == key)
+    (result == index) == (keyed.is_first(block, index) and keyed.key_at(block, index) == key)
   }
 
   for index in 0..array.active(block, shift).end {
@@ -62,11 +62,11 @@ pub fn KeyField.find(self, key: u64, array: Node, block: [u8], shift: Size) -> S
 // The keys of one array's active elements, in one block.
 pub type Roster {
   pub readonly keys: List<u64> = [],
-  // Whether each element counts. If several have one key, only the first does.
-  pub readonly counts: List<Bool> = [],
+  // Whether each element is the first that has its key. The others are as good as inactive.
+  pub readonly is_first: List<Bool> = [],
 }
-  claim @counts.size == @keys.size
-    and every index in 0..@keys.size { @counts[index] == is_first(@keys, index) }
+  claim @is_first.size == @keys.size
+    and every index in 0..@keys.size { @is_first[index] == is_first(@keys, index) }
 
 pub spec fn is_first(keys: [u64], index: Int) -> Bool {
   0 <= index < keys.size and every earlier in 0..index { keys[earlier] != keys[index] }
@@ -113,12 +113,12 @@ spec fn say_who_stays(stays: [Bool], keys: [u64], earlier: [u64]) -> Bool {
 pub fn Roster.match_with(self, take keys: List<u64>) -> Matching {
   claim result.roster.keys == old keys and result.earlier == @keys and result.is_right()
 
-  var counts = List.filled(keys.size, false), sources = List<Size?>.filled(keys.size, none)
+  var are_first = List.filled(keys.size, false), sources = List<Size?>.filled(keys.size, none)
   var stays = List.filled(@keys.size, false), new_keys = Set<u64>()
   var finder = Finder { keys: @keys }, next: Size = 0
   for index, key in keys {
     invariant every i in 0..index {
-      counts[i] == is_first(keys, i) and is_first_with(sources[i], @keys, keys[i])
+      are_first[i] == is_first(keys, i) and is_first_with(sources[i], @keys, keys[i])
     }
 
     invariant say_who_stays(stays, keys[..index], @keys)
@@ -126,19 +126,24 @@ pub fn Roster.match_with(self, take keys: List<u64>) -> Matching {
       new_keys.has(one) == (keys[..index].has(one) and not @keys.has(one))
     }
 
-    source = if @keys.get(next) == key and @counts[next] { next } else { finder.find(key) }
+    source = if @keys.get(next) == key and @is_first[next] { next } else { finder.find(key) }
     sources[index] = source
     if source is some(earlier) {
-      counts[index] = not stays[earlier]
+      are_first[index] = not stays[earlier]
       stays[earlier] = true
       next = earlier + 1
     } else {
-      counts[index] = not new_keys.has(key)
+      are_first[index] = not new_keys.has(key)
       new_keys.add(key)
     }
   }
 
-  Matching { roster: Roster { keys, counts }, sources, stays, earlier: proof_only(@keys) }
+  Matching {
+    roster: Roster { keys, is_first: are_first },
+    sources,
+    stays,
+    earlier: proof_only(@keys),
+  }
 }
 
 // This many searches of a list cost less than putting it in a Map.

@@ -209,7 +209,12 @@ pub spec fn Scene.is_true_event(self, event: Event, subscribers: [Subscriber]) -
 
 // Whether the subscription is the same, and so is its last reported value for each number that
 // shares no byte with one of its events.
-pub spec fn is_followed(root: Part, events: [Event], was: Subscriber, now: Subscriber) -> Bool {
+pub spec fn moves_only_if_told(
+  root: Part,
+  events: [Event],
+  was: Subscriber,
+  now: Subscriber,
+) -> Bool {
   opaque
 
   if not now.has_terms_of(was) { return false }

@@ -239,8 +239,8 @@ fn read_elements(array: Node, shift: Size, key: Key, block: [u8]) -> List<Readin
   for index in 0..roster.keys.size {
     invariant key_parts.are_readings_of(readings, picked_before(part, block, [], key, index), block)
 
-    prove roster.counts[index] == key_parts.takes(part, block, [], key, index)
-    if roster.counts[index] {
+    prove roster.is_first[index] == key_parts.takes(part, block, [], key, index)
+    if roster.is_first[index] {
       readings.append(read_element(array, shift, index, key, block))
     }
   }

@@ -66,17 +66,17 @@ pub inline fn GroupSet.first_from(self, start: Size) -> Size? {
 }
 
 // The children at one depth, cut into pieces that the same groups pick.
-type Level { cuts: List<Size>, sets: List<GroupSet> }
+type Layer { cuts: List<Size>, sets: List<GroupSet> }
   claim @cuts.size == @sets.size + 1 and @cuts[0] == 0 and @cuts[@sets.size] == past_every_child
   claim every j in 0..@cuts.size {
     every i in 0..j { @cuts[i] <= @cuts[j] }
   }
 
-spec fn Level.admits(self, group: Int, index: Int) -> Bool {
+spec fn Layer.admits(self, group: Int, index: Int) -> Bool {
   @sets.get(@cuts.partition_point(cut => cut <= index) - 1) is some(set) and set.has(group)
 }
 
-inline fn Level.piece_at(self, index: Size) -> Size {
+inline fn Layer.piece_at(self, index: Size) -> Size {
   proved require index < past_every_child
   claim result < @sets.size and result == @cuts.partition_point(cut => cut <= index) - 1
 
@@ -88,7 +88,7 @@ spec fn pick(spans: [Span], index: Int) -> Bool {
 }
 
 // Each group has the spans that it picks.
-fn Level.new(groups: [List<Span>]) -> Level {
+fn Layer.new(groups: [List<Span>]) -> Layer {
   proved require groups.size <= max_groups
   claim every group, spans in groups {
     every index: Int { not pick(spans, index) or result.admits(group, index) }
@@ -104,7 +104,7 @@ fn Level.new(groups: [List<Span>]) -> Level {
     mark(edit sets, cuts, spans, group)
   }
 
-  Level { cuts, sets }
+  Layer { cuts, sets }
 }
 
 // Adds the group to each piece that starts in one of the spans.
@@ -158,11 +158,11 @@ fn spans_at(members: [read Selection], depth: Size) -> List<Span> {
   joined
 }
 
-// No selection is deeper than its levels.
-pub type Sieve { pub readonly all: GroupSet, levels: List<Level> }
+// No selection is deeper than its layers.
+pub type Sieve { pub readonly all: GroupSet, layers: List<Layer> }
 
 pub spec fn Sieve.admits(self, group: Int, depth: Int, index: Int) -> Bool {
-  if @levels.get(depth) is some(level) { level.admits(group, index) } else { true }
+  if @layers.get(depth) is some(layer) { layer.admits(group, index) } else { true }
 }
 
 // A path is the child to take at each level, from the root down to a part.
@@ -188,8 +188,8 @@ pub fn Sieve.new(groups: [List<read Selection>]) -> Sieve {
     for member in members { depths = max(depths, member.steps.size) }
   }
 
-  levels = List.filled_by(depths, depth => Level(groups.map(members => spans_at(members, depth))))
-  Sieve { all, levels }
+  layers = List.filled_by(depths, depth => Layer(groups.map(members => spans_at(members, depth))))
+  Sieve { all, layers }
 }
 
 // Returns those of the groups that may have selected this child, or a part inside it.
@@ -200,7 +200,7 @@ pub inline fn Sieve.narrow(self, groups: GroupSet, depth: Size, index: Size) -> 
   }
 
   var kept = groups
-  if @levels.get(depth) is some(level) { kept.keep(level.sets[level.piece_at(index)]) }
+  if @layers.get(depth) is some(layer) { kept.keep(layer.sets[layer.piece_at(index)]) }
   kept
 }
 
@@ -221,6 +221,6 @@ pub fn Sieve.same_until(self, depth: Size, index: Size) -> Size {
     every group: Int { @admits(group, depth, later) == @admits(group, depth, index) }
   }
 
-  level = @levels.get(depth) else return past_every_child
-  level.cuts[level.piece_at(index) + 1]
+  layer = @layers.get(depth) else return past_every_child
+  layer.cuts[layer.piece_at(index) + 1]
 }

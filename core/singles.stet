@@ -127,7 +127,7 @@ pub fn Singles.add(edit self, root: Node, steps: [Span], listener: Size) -> Bool
   spec noted = self
   page = offset / page_size
   single = Single { listener, node: node.id, offset: u16(offset % page_size) }
-  if @pages[page].last() is some(last) and last.key() > single.key() { @untidy_pages.add(page) }
+  if @pages[page].last() is some(last) and last.rank() > single.rank() { @untidy_pages.add(page) }
   mark(edit @bitmaps, @interests, page, single)
   @pages[page].push(single)
   prove is_in_order(@pages[page]) or @untidy_pages.has(page)
@@ -207,8 +207,9 @@ fn mark(edit bitmaps: [List<u64>], interests: [Interest], page: Size, single: Si
   bitmaps[bitmap][page] = word | line_bit(single.offset)
 }
 
-inline fn Single.key(self) -> Int { place_key(@offset, @node) }
-inline fn place_key(offset: Size, node: NodeId) -> Int { ((offset % page_size) << 32) + node }
+// A page is in order of this.
+inline fn Single.rank(self) -> Int { rank_of(@offset, @node) }
+inline fn rank_of(offset: Size, node: NodeId) -> Int { ((offset % page_size) << 32) + node }
 inline fn line_bit(offset: Size) -> u64 { u64(1) << (offset % page_size / line_size) }
 
 // Puts each page in order, without those who have left.
@@ -230,7 +231,7 @@ pub fn Singles.tidy(edit self, subscribers: [Subscriber]) {
     }
 
     @pages[number].retain(single => not subscribers[single.listener].has_left)
-    @pages[number].sort_by(single => single.key())
+    @pages[number].sort_by(single => single.rank())
     remark(edit @bitmaps, @interests, number, @pages[number])
   }
 
@@ -333,17 +334,17 @@ pub fn Singles.at(self, node: Node, shift: Size) -> [Single] {
   if not @may_be_at(node, shift) { return [] }
   offset = node.offset + shift
   page = @pages[offset / page_size][..]
-  key = place_key(offset, node.id)
-  start = page.partition_point(single => single.key() < key)
+  rank = rank_of(offset, node.id)
+  start = page.partition_point(single => single.rank() < rank)
   var end = start
-  while end < page.size and page[end].key() == key {
-    invariant every i in start..end { page[i].key() == key }
+  while end < page.size and page[end].rank() == rank {
+    invariant every i in start..end { page[i].rank() == rank }
 
     end += 1
   }
 
   prove if @is_tidy() {
-    every i, single in page { single.key() != key or start <= i < end }
+    every i, single in page { single.rank() != rank or start <= i < end }
   }
 
   page[start..end]

@@ -5,11 +5,11 @@
 part proofs/windows
 
 import parallel
-import ./blocks { Blocks }
+import ./key_blocks { Blocks }
 import ./changes { LineNumber, list_changes }
 import ./event { Event }
 import ./findings { Findings, can_tell, tell_all }
-import ./news { Note, Scene, has_all, has_note, is_followed, is_named }
+import ./news { Note, Scene, has_all, has_note, moves_only_if_told, is_named }
 import ./node { BadCount, Node, Span }
 import ./parts { Part, are_equal }
 import ./proofs/duties { Duty, Plan }
@@ -179,7 +179,7 @@ pub fn Windows.report(
   events
 }
 
-// Returns the blocks of the last survey, with the lines that it found marked.
+// Returns the blocks of the last survey for the walk by key, with the changed lines marked.
 pub fn Windows.marked(self, before: [u8], after: [u8]) -> Blocks {
   from before, after
   proved require @has_compared(before, after)

@@ -54,9 +54,9 @@ fn Habit.pick(self, edit rng: random.Rng, length: Size) -> Pick {
   }
 }
 
-data Level { length: Size, is_record: Bool }
+data Nesting { length: Size, is_record: Bool }
 
-fn Level.around(self, inner: Layout) -> Layout {
+fn Nesting.around(self, inner: Layout) -> Layout {
   if not @is_record { return :array(@length, inner) }
   size = inner.size() else panic("these layouts are small")
   :record(@length * size, List.filled_by(@length, i => Field("f{i}", i * size, inner)))
@@ -71,7 +71,7 @@ test "a crowd of any habits fits, and just those who picked a byte hear of it" (
   }
 
   record_depth = rng.below(lengths.size + 2)
-  levels = List.filled_by(lengths.size, depth => Level {
+  levels = List.filled_by(lengths.size, depth => Nesting {
     length: lengths[depth],
     is_record: depth > 0 and depth == record_depth,
   })

@@ -87,7 +87,7 @@ pub proof fn switch_element(
   spec (array, presence) = (pair_of(keyed.array, keyed.array), transition.presence)
 
   require is_key_of(keyed.field, keyed.array.node), presence is not :both
-  require keyed.counts(scene.block_with(presence), index),
+  require keyed.is_first(scene.block_with(presence), index),
     keyed.key_at(scene.block_with(presence), index) == key
   require is_switched(scene, none, array, transition)
     or (is_kept(scene, none, array)

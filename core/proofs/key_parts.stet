@@ -42,7 +42,7 @@ pub proof fn Keyed.same_keys(self, a: [u8], b: [u8]) {
     not @array.uses_child(a, index) or @key_at(a, index) == @key_at(b, index)
   }
 
-  claim every index: Int { @counts(a, index) == @counts(b, index) }
+  claim every index: Int { @is_first(a, index) == @is_first(b, index) }
 
   prove every index in 0..@array.child_count() {
     if @array.uses_child(a, index) { @key_at(a, index) == @key_at(b, index) }

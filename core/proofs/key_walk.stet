@@ -145,7 +145,7 @@ proof fn KeyWalk.enter_switched_element(
   spec (array, block) = (keyed.array.node, @scene.block_with(transition.presence))
 
   require is_key_of(keyed.field, array), keyed.array.shift == track.now, track.key is none
-  require keyed.counts(block, index), keyed.key_at(block, index) == key
+  require keyed.is_first(block, index), keyed.key_at(block, index) == key
   require track.has_element(keyed.array, key, index, index, inner)
   require @can_switch(array, track, transition)
     or (@can_visit(array, track)
@@ -173,7 +173,7 @@ proof fn has_source(keyed: Keyed, scene: Scene, matching: Matching, index: Int) 
 
   require is_matching_of(matching, keyed, scene), is_first(matching.roster.keys, index)
 
-  claim keyed.counts(scene.after, index)
+  claim keyed.is_first(scene.after, index)
   claim if matching.sources[index] is some(earlier) {
     key_news.are_one(scene, keyed, key, earlier, index)
   } else {

@@ -198,7 +198,7 @@ pub spec fn Scene.is_reported(self, events: [Event], was: Subscribers, now: Subs
       @is_true_event(event, was.current()) and @is_remembered(event, now.current())
     })
     and every subscriber in was.current() {
-      any kept in now.current() { is_followed(@root, events, subscriber, kept) }
+      any kept in now.current() { moves_only_if_told(@root, events, subscriber, kept) }
     }
 }
 

@@ -120,7 +120,7 @@ pub spec fn Singles.is_tidy(self) -> Bool { @untidy_pages.is_empty() }
 
 spec fn is_in_order(page: [Single]) -> Bool {
   every j in 0..page.size {
-    every i in 0..j { page[i].key() <= page[j].key() }
+    every i in 0..j { page[i].rank() <= page[j].rank() }
   }
 }
 

@@ -184,16 +184,16 @@ proof fn Windows.report_all(
 
   prove every listener, subscriber in was.list {
     if not subscriber.has_left {
-      any kept in now.current() { is_followed(scene.root, events, subscriber, kept) }
+      any kept in now.current() { moves_only_if_told(scene.root, events, subscriber, kept) }
     }
   } by {
     spec kept = now.list[listener]
 
-    follows_its_notes(scene.root, events, subscriber, kept, listener, told, scene.after)
+    moves_with_its_notes(scene.root, events, subscriber, kept, listener, told, scene.after)
   }
 }
 
-proof fn follows_its_notes(
+proof fn moves_with_its_notes(
   root: Part,
   events: [Event],
   was: Subscriber,
@@ -210,7 +210,7 @@ proof fn follows_its_notes(
   }
 
   require if was.filter is some(filter) { filter.baseline.covers_all(root, was.steps) }
-  claim is_followed(root, events, was, now)
+  claim moves_only_if_told(root, events, was, now)
 
   if was.filter is some(earlier) and now.filter is some(later) {
     prove every number: Part {

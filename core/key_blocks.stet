@@ -1,4 +1,5 @@
-// Finds the children that may differ between two instances of a node, one in each block.
+// The two blocks, as the walk by key sees them. It finds the children that may differ between two
+// instances of a node, one in each block.
 
 import ./changes { line_size }
 import ./node { Node, Span }
@@ -26,9 +27,9 @@ pub fn Blocks.stretches(self, array: Node, count: Size) -> List<Span> {
 }
 
 // The fields or elements that are still to be looked at, in a part that has these shifts.
-pub data Search { was: Size, now: Size, left: Span, takes_all: Bool }
+pub data Scan { was: Size, now: Size, left: Span, takes_all: Bool }
 
-pub spec fn Search.is_of(self, node: Node, was: Int, now: Int) -> Bool {
+pub spec fn Scan.is_of(self, node: Node, was: Int, now: Int) -> Bool {
   @was == was and @now == now and (@takes_all or not node.has_bit_fields)
 }
 
@@ -36,34 +37,33 @@ spec fn Blocks.have(self, node: Node, was: Int, now: Int) -> Bool {
   Part(node, was).is_in(@after.size) and Part(node, now).is_in(@after.size)
 }
 
-pub inline fn Blocks.search(self, node: Node, was: Size, now: Size, children: Span) -> Search {
+pub inline fn Blocks.scan(self, node: Node, was: Size, now: Size, children: Span) -> Scan {
   proved require @have(node, was, now)
   claim result.is_of(node, was, now) and result.left == children
 
   // The changed bytes can't say which bit field changed, or which child a control has affected.
   takes_all = node.has_bit_fields or @have_new_controls(node, was, now)
-  Search { was, now, left: children, takes_all }
+  Scan { was, now, left: children, takes_all }
 }
 
 // Returns the next one that may differ.
-pub inline fn Blocks.next_child(self, node: Node, edit search: Search) -> Size? {
-  proved require @have(node, search.was, search.now), search.is_of(node, search.was, search.now)
-  proved require node.kind is :record | :array(_), search.left.end <= Part(node, 0).child_count()
-  claim search
-    == Search { ..old search, left: Span { start: search.left.start, end: old search.left.end } }
+pub inline fn Blocks.next_child(self, node: Node, edit scan: Scan) -> Size? {
+  proved require @have(node, scan.was, scan.now), scan.is_of(node, scan.was, scan.now)
+  proved require node.kind is :record | :array(_), scan.left.end <= Part(node, 0).child_count()
+  claim scan == Scan { ..old scan, left: Span { start: scan.left.start, end: old scan.left.end } }
   claim if result is some(index) {
-    old search.left.start <= index < search.left.start <= search.left.end
+    old scan.left.start <= index < scan.left.start <= scan.left.end
   }
 
-  var index = search.left.start
-  if index >= search.left.end { return none }
-  if not search.takes_all {
+  var index = scan.left.start
+  if index >= scan.left.end { return none }
+  if not scan.takes_all {
     start = node.child(index).offset + node.child_shift(0, index)
-    end = node.child_end(0, search.left.end - 1)
-    index = node.first_child_ending_after(0, try @first_change(start, end, search.was, search.now))
+    end = node.child_end(0, scan.left.end - 1)
+    index = node.first_child_ending_after(0, try @first_change(start, end, scan.was, scan.now))
   }
 
-  search.left.start = index + 1
+  scan.left.start = index + 1
   index
 }
 
