@@ -68,6 +68,7 @@ pub type Watcher {
   block: List<u8>,  // The last one that was accepted, though its inactive bytes may be older.
   subscribers: Subscribers,
   followers: Followers,  // Those whose selectors have a key. The rest are the subscribers.
+  next_id: Size = 0,     // Both kinds are numbered together, in order of subscription.
   windows: Windows,
   accepted: ProofOnly<List<u8>>,  // That block as the caller gave it.
 } where block.size == root.size
@@ -76,8 +77,9 @@ pub type Watcher {
   claim Part(@root, 0).is_same(@block, @accepted)
   claim Part(@root, 0).counts_fit(@block)
   claim every id, follower in @followers.by_id {
-    follower.key.suits(@root, follower.steps) and Int(id) < @subscribers.next_id
+    follower.key.suits(@root, follower.steps) and Int(id) < @next_id
   }
+  claim every subscriber in @subscribers.list { Int(subscriber.id) < @next_id }
   claim every subscriber in @subscribers.current() { not @followers.by_id.has(subscriber.id) }
   // The layout never changes, and only `update` changes the block.
   claim every method { identical(@root, old @root) }
@@ -225,14 +227,15 @@ pub fn Watcher.subscribe(edit self, selector: Str, threshold: F64 = 0.0) -> Subs
 
   Selector { steps, key } = selectors.resolve(@root, selector)
   least_move = Threshold.of(threshold)
+  id = Subscription(@next_id)
+  @next_id += 1
   if key is some(own) {
-    id = @subscribers.take_id()
     @followers.add(id, steps, own, least_move)
-    return id
+  } else {
+    @subscribers.add(id, @root, steps, new_filter(least_move, @root, steps, @block))
   }
 
-  filter = new_filter(least_move, @root, steps, @block)
-  @subscribers.add(@root, steps, filter)
+  id
 }
 
 spec fn Watcher.is_running(self, subscription: Subscription) -> Bool {

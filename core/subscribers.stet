@@ -53,7 +53,6 @@ pub type Subscribers {
   selections: List<Selection> = [],  // What the routes are built from.
   are_routes_stale: Bool = false,
   left_count: Size = 0,
-  pub readonly next_id: Size = 0,
   pub readonly root: ProofOnly<Node>,
 }
   claim every subscriber in @list { are_steps_of(@root, subscriber.steps) }
@@ -63,7 +62,7 @@ pub type Subscribers {
     }
   }
   claim @root.is_root() and @singles.suits(@root)
-  claim are_in_order(@list) and every subscriber in @list { Int(subscriber.id) < @next_id }
+  claim are_in_order(@list)
   // Nobody is lost from the indexes.
   claim every listener, subscriber in @list {
     subscriber.has_left
@@ -98,22 +97,21 @@ pub fn Subscribers.new(root: ProofOnly<Node>, allowance: Allowance = Allowance {
 
 pub fn Subscribers.add(
   edit self,
+  id: Subscription,
   root: Node,
   take steps: List<Span>,
   take filter: Box<Filter>?,
-) -> Subscription {
+) {
   proved require identical(root, @root), are_steps_of(root, steps)
+  proved require every earlier in @list { earlier.id < id }
   proved require if filter is some(own) { own.baseline.covers_all(Part(root, 0), steps) }
   claim @list.size == (old @list).size + 1 and identical(@list[..@list.size - 1], old @list)
   claim @list.last() is some(added)
-    and added.id == result
+    and added.id == id
     and added.steps == steps
     and not added.has_left
     and identical(added.filter, filter)
-  claim every earlier in old @list { earlier.id < result }
-  claim Int(result) == old @next_id and @next_id == old @next_id + 1
 
-  id = @take_id()
   listener = @list.size
   is_routed = not @singles.add(root, steps, listener)
   prove every i, subscriber in @list {
@@ -128,13 +126,6 @@ pub fn Subscribers.add(
   }
 
   @list.push(Subscriber { id, filter, is_routed, steps })
-  id
-}
-
-// Those who follow a key get their ids here too, so that ids are in order of subscription.
-pub inline fn Subscribers.take_id(edit self) -> Subscription {
-  @next_id += 1
-  Subscription(@next_id - 1)
 }
 
 // Returns its position in the list, or none if it has ended.
@@ -172,7 +163,7 @@ pub fn Subscribers.remove(edit self, root: Node, id: Subscription) -> Bool {
 
 pub fn Subscribers.refresh_indexes(edit self) {
   claim @are_all_served() and @are_limited()
-  claim @have_forgotten_those_who_left()
+  claim @have_forgotten_those_who_left() and @has_only_ids_of(old self)
   claim identical(@current(), (old self).current())
 
   if @are_routes_stale {
@@ -200,7 +191,7 @@ fn Subscribers.drop_those_who_left(edit self) {
   proved require every selection in @selections { not @list[selection.listener].has_left }
   proved require @singles.is_tidy()
   claim @singles.is_tidy() and every subscriber in @list { not subscriber.has_left }
-  claim identical(@current(), (old self).current())
+  claim identical(@current(), (old self).current()) and @has_only_ids_of(old self)
 
   (positions, sources) = new_positions(@list)
   @singles.renumber(positions)

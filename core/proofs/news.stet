@@ -190,6 +190,7 @@ pub proof fn Scene.same_blocks_give_no_event(self, event: Event, subscribers: [S
 // Whether the events are just those that were due, and the subscribers have moved on with them.
 pub spec fn Scene.is_reported(self, events: [Event], was: Subscribers, now: Subscribers) -> Bool {
   identical(now.root, was.root)
+    and now.has_only_ids_of(was)
     and (every kept in now.current() {
       any subscriber in was.current() { subscriber.id == kept.id }
     })

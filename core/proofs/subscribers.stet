@@ -65,6 +65,13 @@ pub spec fn Subscribers.are_all_served(self) -> Bool {
   }
 }
 
+// Whether nobody is in the list, running or not, who wasn't in the earlier one.
+pub spec fn Subscribers.has_only_ids_of(self, earlier: Subscribers) -> Bool {
+  every now in @list {
+    any was in earlier.list { was.id == now.id }
+  }
+}
+
 // Those who haven't left, with their baselines.
 pub spec fn Subscribers.current(self) -> [Subscriber] {
   @list.filter(subscriber => not subscriber.has_left)
