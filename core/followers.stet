@@ -5,10 +5,11 @@ import ./event { Event, EventKind, Subscription }
 import ./key_index { KeyIndex, Shape }
 import ./key_news { is_true_event, tells }
 import ./key_parts { Keyed }
+import ./key_spots { Element, Spot }
 import ./key_walk { Difference, Rosters, Track }
 import ./keys { Roster }
 import ./news { Scene }
-import ./node { Node, NodeId, Span }
+import ./node { Node, Span }
 import ./overdue { Overdue, Search }
 import ./parts { Part }
 import ./path { with_key }
@@ -16,9 +17,6 @@ import ./routes { Allowance }
 import ./scalar { Scalar }
 import ./selector { Key }
 import ./threshold { Threshold, amount_of }
-
-// One number in one element, wherever that lies.
-pub data Spot { key: u64, node: NodeId, home: Size }
 
 pub type Follower {
   pub readonly steps: List<Span>,  // These lead to its key's array.
@@ -162,10 +160,10 @@ fn Follower.find_overdue(
 
   for index in followed_elements(@key, node, shift, block) {
     proof parts.child_is_in(part, block.size, index)
-    (key, distance) = (@key.field.read(node, block, shift, index), node.child_shift(0, index))
-    search = Search { block, memory: :by_key(@held, key, distance), threshold }
-    for number in search.find(node.child(index), shift + distance, @key.steps) {
-      found.push((Spot { key, node: number.node.id, home: number.shift - distance }, number))
+    element = Element(node, index, @key.field.read(node, block, shift, index))
+    search = Search { block, memory: :by_key(@held, element), threshold }
+    for number in search.find(node.child(index), node.child_shift(shift, index), @key.steps) {
+      found.push((element.spot(number.node, number.shift), number))
     }
   }
 
@@ -213,19 +211,19 @@ pub fn Followers.report(edit self, root: Node, blocks: Blocks) -> List<Event> {
   // It reserves no room, since thresholds may hold most of these back, and a caller may keep it.
   var events = List<Event>()
   for difference in differences {
-    key = difference.track.key else panic("a follower's route passes through its key")
-    position = index.follower(difference.listener, key)
+    element = difference.track.element else panic("a follower's route passes through its key")
+    position = index.follower(difference.listener, element.key)
     if position >= @by_id.size { panic("the index is dropped when a follower ends") }
     id = @by_id.key_at(position)
     spec follower = @by_id[id]
-    heard = @by_id.value_at(position).hear(id, key, difference, blocks, proof_only(scene))
+    heard = @by_id.value_at(position).hear(id, element, difference, blocks, proof_only(scene))
     event = take heard else continue
     proof key_news.event_is_true(
       scene,
       event,
       old @by_id,
       follower,
-      key,
+      element.key,
       difference.track.pair(difference.node),
       difference.news,
     )
@@ -239,12 +237,13 @@ pub fn Followers.report(edit self, root: Node, blocks: Blocks) -> List<Event> {
 fn Follower.hear(
   edit self,
   id: Subscription,
-  key: u64,
+  element: Element,
   difference: Difference,
   blocks: Blocks,
   scene: ProofOnly<Scene>,
 ) -> Event? {
   proved require difference.is_true(scene),
+    difference.track.element == element,
     scene.before == blocks.before,
     scene.after == blocks.after
   claim @has_terms_of(old self)
@@ -254,7 +253,7 @@ fn Follower.hear(
         scene,
         event,
         old self,
-        key,
+        element.key,
         difference.track.pair(difference.node),
         difference.news,
       )
@@ -264,7 +263,7 @@ fn Follower.hear(
   (kind, old_value, new_value) = match news {
     :number(old_bits, new_bits) => {
       :scalar(scalar) = node.kind else never
-      spot = Spot { key, node: node.id, home: track.home }
+      spot = element.spot(node, track.now)
       reported = if node.is_control {
         old_bits
       } else {
@@ -274,13 +273,16 @@ fn Follower.hear(
       (EventKind.changed, scalar.decode(reported), scalar.decode(new_bits))
     }
     :whole(transition) => {
-      if transition.presence is not :after { forget(edit @held, key, node, track, blocks.before) }
+      if transition.presence is not :after {
+        forget(edit @held, element, node, track, blocks.before)
+      }
+
       (was, now) = transition.values(node, blocks.before, track.was, blocks.after, track.now)
       (transition.kind, was, now)
     }
   }
 
-  path = with_key(node.path(track.now), @key.in_path(@steps.size, key))
+  path = with_key(node.path(track.now), @key.in_path(@steps.size, element.key))
   Event { subscription: id, kind, path, old_value, new_value }
 }
 
@@ -314,20 +316,18 @@ inline fn Follower.pass(
 
 // Drops the last reported values in a part that has gone or been replaced, so that they start
 // afresh.
-fn forget(edit held: Map<Spot, u64>, key: u64, node: Node, track: Track, before: [u8]) {
+fn forget(edit held: Map<Spot, u64>, element: Element, node: Node, track: Track, before: [u8]) {
   spec part = Part(node, track.was)
-  proved require track.is_in(node, before.size), part.counts_fit(before)
+  proved require track.is_in(node, before.size), track.element == element, part.counts_fit(before)
   decreases part.height()
 
   if held.is_empty() { return }
-  if node.kind is :scalar(_) {
-    held.swap_remove(Spot { key, node: node.id, home: track.home })
-  }
+  if node.kind is :scalar(_) { held.swap_remove(element.spot(node, track.now)) }
 
   active = node.active(before, track.was)
   for index in active.start..active.end {
     proof parts.child_is_in(part, before.size, index)
     proof parts.child_is_in(Part(node, track.now), before.size, index)
-    forget(edit held, key, node.child(index), track.child(node, index), before)
+    forget(edit held, element, node.child(index), track.child(node, index), before)
   }
 }

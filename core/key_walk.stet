@@ -8,6 +8,7 @@ import ./key_blocks { Blocks }
 import ./key_index { KeyIndex, by_position }
 import ./key_news { Pair, is_kept, is_news, is_switched }
 import ./key_parts { Keyed, is_key_of }
+import ./key_spots { Element }
 import ./keys { KeyField, Matching, Roster, is_first }
 import ./news { Scene }
 import ./node { Node, NodeId, Span }
@@ -17,29 +18,19 @@ import ./transition as transitions {
   News, Presence, Transition, addition, change, removal, replacement, switch_in, switch_out,
 }
 
-// A part of an element that has this key, with its shift in each block. An element that's in just
-// one block has the same shift for both. Outside the key's array there's no key, and nothing moves.
-pub data Track {
-  key: u64?,
-  was: Size,
-  now: Size,
-  home: Size,  // The shift that it would have if its element were the first in the array.
-}
+// A part of an element, with its shift in each block. An element that's in just one block has the
+// same shift for both. Outside the key's array there's no element, and nothing moves.
+pub data Track { element: Element?, was: Size, now: Size }
 
 pub inline fn Track.child(self, node: Node, index: Size) -> Track {
   proved require any size: Int { @is_in(node, size) }, index < Part(node, 0).child_count()
   claim @has_child(node, index, result)
 
-  Track {
-    key: @key,
-    was: node.child_shift(@was, index),
-    now: node.child_shift(@now, index),
-    home: node.child_shift(@home, index),
-  }
+  Track { ..self, was: node.child_shift(@was, index), now: node.child_shift(@now, index) }
 }
 
 // The track of an element of the array that has this one, given its position in each block.
-inline fn Track.element(self, array: Node, key: u64, was: Size, now: Size) -> Track {
+inline fn Track.to_element(self, array: Node, key: u64, was: Size, now: Size) -> Track {
   spec part = Part(array, @now)
   proved require array.kind is :array(_),
     @was == @now,
@@ -47,7 +38,11 @@ inline fn Track.element(self, array: Node, key: u64, was: Size, now: Size) -> Tr
     max(was, now) < part.child_count()
   claim @has_element(part, key, was, now, result)
 
-  Track { key, was: array.child_shift(@was, was), now: array.child_shift(@now, now), home: @home }
+  Track {
+    element: Element(array, now, key),
+    was: array.child_shift(@was, was),
+    now: array.child_shift(@now, now),
+  }
 }
 
 pub data Difference { listener: Size, node: read Node, track: Track, news: News }
@@ -76,7 +71,7 @@ pub fn find(
   claim are_true(result, scene)
 
   var found = Found { rosters: replace(edit rosters, Map()), scene: proof_only(scene) }
-  track = Track { key: none, was: 0, now: 0, home: 0 }
+  track = Track { element: none, was: 0, now: 0 }
   KeyWalk { blocks, index, scene: proof_only(scene) }.visit(
     root,
     track,
@@ -107,7 +102,7 @@ fn KeyWalk.visit(self, node: Node, track: Track, trail: Trail, edit found: Found
       found.add(trail, node, track, :whole(change))
     }
     :record => @visit_children(node, track, trail, node.children.size, edit found)
-    :array(_) => if track.key is none {
+    :array(_) => if track.element is none {
       for (field, by_key) in @key_fields(node, trail) {
         @visit_keys(node, track, field, by_key, edit found)
       }
@@ -228,7 +223,7 @@ fn KeyWalk.match_keys(
   matching = earlier.match_with(field.read_all(array, @blocks.after, track.now))
   for index, key in earlier.keys {
     if earlier.is_first[index] and not matching.stays[index] {
-      inner = track.element(array, key, index, index)
+      inner = track.to_element(array, key, index, index)
       proof @enter_switched_element(keyed, track, key, index, inner, removal)
       @switch(array.child(0), inner, @trail_for(key, trail), removal, edit found)
     }
@@ -264,7 +259,7 @@ fn KeyWalk.compare_in_place(
     key = field.read(array, @blocks.after, track.now, index)
     if key != field.read(array, @blocks.before, track.was, index) { return none }
     if not (roster.is_first.get(index) else panic("a roster is kept up to date")) { continue }
-    inner = track.element(array, key, index, index)
+    inner = track.to_element(array, key, index, index)
     proof @enter_element(keyed, track, key, index, index, inner)
     @visit(array.child(0), inner, @trail_for(key, trail), edit found)
   }
@@ -296,13 +291,13 @@ fn KeyWalk.compare_moved(
     (key, source) = (field.read(array, @blocks.after, track.now, index), matching.sources[index])
     proof has_source(keyed, @scene, matching, index)
     earlier = source else {
-      inner = track.element(array, key, index, index)
+      inner = track.to_element(array, key, index, index)
       proof @enter_switched_element(keyed, track, key, index, inner, addition)
       @switch(element, inner, @trail_for(key, trail), addition, edit found)
       continue
     }
 
-    inner = track.element(array, key, earlier, index)
+    inner = track.to_element(array, key, earlier, index)
     proof @enter_element(keyed, track, key, earlier, index, inner)
     if has_new_controls or @blocks.have_new_bytes(element, inner.was, inner.now) {
       @visit(element, inner, @trail_for(key, trail), edit found)
@@ -381,13 +376,13 @@ fn KeyWalk.switch_inside(
   }
 
   var inner = trail
-  if node.kind is :array(_) and track.key is none {
+  if node.kind is :array(_) and track.element is none {
     for (field, by_key) in @key_fields(node, trail) {
       found.rosters.swap_remove((field.id, shift))
       roster = Roster(field.read_all(node, block, shift))
       for index, key in roster.keys {
         if not roster.is_first[index] { continue }
-        element = track.element(node, key, index, index)
+        element = track.to_element(node, key, index, index)
         proof @enter_switched_element(
           Keyed(Part(node, shift), field),
           track,

@@ -3,7 +3,7 @@
 
 import ./baseline { Baseline }
 import ./event { Event, Subscription }
-import ./followers { Spot }
+import ./key_spots { Element, Spot }
 import ./node { Node, Span }
 import ./parts { Part }
 import ./path { FieldPath }
@@ -29,23 +29,20 @@ pub fn Overdue.event(self, subscription: Subscription, take path: FieldPath) -> 
   }
 }
 
-// Where a subscription's last reported values are. By key they're those of one element, which lies
-// `distance` bytes after the first in its array.
-pub type Memory =
-  | by_index(read Baseline)
-  | by_key(held: read Map<Spot, u64>, key: u64, distance: Size)
+// Where a subscription's last reported values are. By key they're those of one element.
+pub type Memory = by_index(read Baseline) | by_key(held: read Map<Spot, u64>, element: Element)
 
 spec fn Memory.covers(self, part: Part) -> Bool {
   match self {
     :by_index(baseline) => baseline.covers(part.start(), part.node.size)
-    :by_key(_, _, distance) => distance <= part.shift
+    :by_key(_, element) => element.distance <= part.shift
   }
 }
 
 spec fn Memory.covers_all(self, part: Part, steps: [Span]) -> Bool {
   match self {
     :by_index(baseline) => baseline.covers_all(part, steps)
-    :by_key(_, _, distance) => distance <= part.shift
+    :by_key(_, element) => element.distance <= part.shift
   }
 }
 
@@ -55,7 +52,7 @@ pub data Search { block: [u8], memory: Memory, threshold: Threshold? }
 spec fn Search.last_reported(self, number: Part, scalar: Scalar) -> u64 {
   match @memory {
     :by_index(baseline) => baseline.bits_at(scalar, number.start())
-    :by_key(held, key, distance) => {
+    :by_key(held, Element { key, distance }) => {
       home = Size.of(number.shift - distance) else return 0
       held.get(Spot { key, node: number.node.id, home }) else number.bits_in(@block)
     }
@@ -109,8 +106,7 @@ fn Search.visit(self, node: Node, shift: Size, steps: [Span], edit found: List<O
     current = scalar.load(@block, node.offset + shift)
     reported = match @memory {
       :by_index(baseline) => baseline.load(scalar, node.offset + shift)
-      :by_key(held, key, distance) =>
-        held.get(Spot { key, node: node.id, home: shift - distance }) else current
+      :by_key(held, element) => held.get(element.spot(node, shift)) else current
     }
 
     if is_due(@threshold, scalar, reported, current) {

@@ -2,15 +2,15 @@
 
 part of key_walk
 
+pub spec fn Track.key(self) -> u64? { @element?.key }
 pub spec fn Track.pair(self, node: Node) -> Pair { Pair { node, old_shift: @was, new_shift: @now } }
 
 // The part is in both blocks, though it needn't be active.
 pub spec fn Track.is_in(self, node: Node, size: Int) -> Bool {
   Part(node, @was).is_in(size)
     and Part(node, @now).is_in(size)
-    and @home <= @now
     and size <= Size.max_items()
-    and (@key is not none or @was == @now)
+    and if @element is some(own) { own.distance <= @now } else { @was == @now }
 }
 
 // Whether its counts fit in the blocks where it's active.
@@ -23,7 +23,7 @@ pub spec fn Track.fits(self, node: Node, scene: Scene, presence: Presence) -> Bo
 
 pub spec fn Difference.is_true(self, scene: Scene) -> Bool {
   @track.fits(@node, scene, if @news is :whole(transition) { transition.presence } else { :both })
-    and is_news(scene, @track.key, @track.pair(@node), @news)
+    and is_news(scene, @track.key(), @track.pair(@node), @news)
 }
 
 pub spec fn are_true(differences: [Difference], scene: Scene) -> Bool {
@@ -31,17 +31,17 @@ pub spec fn are_true(differences: [Difference], scene: Scene) -> Bool {
 }
 
 spec fn KeyWalk.can_visit(self, node: Node, track: Track) -> Bool {
-  track.fits(node, @scene, :both) and is_kept(@scene, track.key, track.pair(node))
+  track.fits(node, @scene, :both) and is_kept(@scene, track.key(), track.pair(node))
 }
 
 spec fn KeyWalk.can_visit_keys(self, array: Node, track: Track, field: KeyField) -> Bool {
-  @can_visit(array, track) and track.key is none and is_key_of(field, array)
+  @can_visit(array, track) and track.element is none and is_key_of(field, array)
 }
 
 spec fn KeyWalk.can_switch(self, node: Node, track: Track, transition: Transition) -> Bool {
   transition.presence is not :both
     and track.fits(node, @scene, transition.presence)
-    and is_switched(@scene, track.key, track.pair(node), transition)
+    and is_switched(@scene, track.key(), track.pair(node), transition)
 }
 
 // The part has come or gone, or else it's a union with a new tag.
@@ -58,10 +58,9 @@ spec fn KeyWalk.can_switch_inside(self, node: Node, track: Track, transition: Tr
 // Whether `inner` is the track of this child.
 pub spec fn Track.has_child(self, node: Node, index: Int, inner: Track) -> Bool {
   0 <= index < Part(node, @was).child_count()
-    and inner.key == @key
+    and inner.element == @element
     and inner.was == Part(node, @was).child(index).shift
     and inner.now == Part(node, @now).child(index).shift
-    and inner.home == Part(node, @home).child(index).shift
 }
 
 proof fn KeyWalk.enter(self, node: Node, track: Track, index: Int, inner: Track) {
@@ -75,7 +74,7 @@ proof fn KeyWalk.enter(self, node: Node, track: Track, index: Int, inner: Track)
 
   parts.child_is_in(pair.was(), @scene.after.size, index)
   parts.child_is_in(pair.now(), @scene.after.size, index)
-  key_news.keep_child(@scene, track.key, pair, index)
+  key_news.keep_child(@scene, track.key(), pair, index)
 }
 
 proof fn KeyWalk.enter_switched(
@@ -98,9 +97,9 @@ proof fn KeyWalk.enter_switched(
   parts.child_is_in(pair.was(), @scene.after.size, index)
   parts.child_is_in(pair.now(), @scene.after.size, index)
   if @can_visit(node, track) and pair.switches(@scene, index, transition) {
-    key_news.switch_child(@scene, track.key, pair, index, transition)
+    key_news.switch_child(@scene, track.key(), pair, index, transition)
   } else {
-    key_news.go_inside(@scene, track.key, pair, index, transition)
+    key_news.go_inside(@scene, track.key(), pair, index, transition)
   }
 }
 
@@ -108,10 +107,10 @@ proof fn KeyWalk.enter_switched(
 spec fn Track.has_element(self, array: Part, key: u64, was: Int, now: Int, inner: Track) -> Bool {
   0 <= was < array.child_count()
     and 0 <= now < array.child_count()
-    and inner.key == key
+    and inner.key() == key
     and inner.was == array.child(was).shift
     and inner.now == array.child(now).shift
-    and inner.home == @home
+    and inner.element?.distance == inner.now - @now
 }
 
 proof fn KeyWalk.enter_element(
@@ -144,7 +143,7 @@ proof fn KeyWalk.enter_switched_element(
 ) {
   spec (array, block) = (keyed.array.node, @scene.block_with(transition.presence))
 
-  require is_key_of(keyed.field, array), keyed.array.shift == track.now, track.key is none
+  require is_key_of(keyed.field, array), keyed.array.shift == track.now, track.element is none
   require keyed.is_first(block, index), keyed.key_at(block, index) == key
   require track.has_element(keyed.array, key, index, index, inner)
   require @can_switch(array, track, transition)
