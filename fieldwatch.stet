@@ -15,9 +15,11 @@ import ./core/news { Scene, moves_only_if_told }
 import ./core/node { Node, Span, compile }
 import ./core/order
 import ./core/parts {
-  Part, equal_bytes_are_same, same_counts_fit, same_is_mutual, same_keeps, same_picked, same_shows,
+  Part, are_readings_of, same_readings, equal_bytes_are_same, same_counts_fit, same_is_mutual,
+  same_keeps, same_shows,
 }
 import ./core/path
+import ./core/readings as reader
 import ./core/scalar
 import ./core/selector as selectors { Key, Selector }
 import ./core/subscribers { Subscribers, new_filter }
@@ -41,7 +43,7 @@ pub type ScalarSize = scalar.ScalarSize
 pub type Subscription = event.Subscription
 pub type Event = event.Event
 pub type EventKind = event.EventKind
-pub type Reading = selectors.Reading
+pub type Reading = event.Reading
 pub type FieldPath = path.FieldPath
 pub type Value = value.Value
 
@@ -113,62 +115,38 @@ pub fn Watcher.new(description: Layout, first_block: [u8]) -> Watcher
 // Returns the current value of each active part that the selector picks, in order. It moves no
 // threshold, so redraw what a subscription shows from `catch_up`.
 pub fn Watcher.read(self, selector: Str) -> List<Reading> fails SelectorError {
-  // No reading comes from the stored block's stale bytes.
-  claim if succeeds and selectors.resolve(@root, selector).key is none {
-    every reading in result {
-      selectors.is_true_reading(reading, Part(@root, 0), @accepted)
-    }
-  }
-
-  // There's one for each active part that's selected, and for no other, in order.
-  claim if succeeds and selectors.resolve(@root, selector).key is none {
-    selectors.are_readings_of(
-      result,
-      Part(@root, 0).picked(@accepted, selectors.resolve(@root, selector).steps),
-    )
-  }
-
-  // The same goes for a key, whose readings are of the first active element that has it.
-  claim if succeeds and selectors.resolve(@root, selector).key is some(key) {
-    @has_readings(result, selectors.resolve(@root, selector).steps, key)
-  }
+  claim if succeeds { @has_readings(result, selectors.resolve(@root, selector)) }
 
   Selector { steps, key } = selectors.resolve(@root, selector)
-  if key is some(own) { @read_by_key(steps, own) } else { @read_steps(steps) }
+  if key is some(own) { @read_by_key(steps, own) } else { @read_by_index(steps) }
 }
 
-spec fn Watcher.has_readings(self, readings: [Reading], steps: [Span], key: Key) -> Bool {
-  key_parts.are_readings_of(
-    readings,
-    key_parts.picked(Part(@root, 0), @accepted, steps, key),
-    @accepted,
-  )
+// Whether there's one reading for each active part that's selected, and for no other, in order. A
+// key's are of the first active element that has it. Their values are those in the block that the
+// caller gave, so none comes from the stored block's stale bytes.
+spec fn Watcher.has_readings(self, readings: [Reading], selector: Selector) -> Bool {
+  (root, steps) = (Part(@root, 0), selector.steps)
+  if selector.key is some(key) {
+    key_parts.are_readings_of(readings, key_parts.picked(root, @accepted, steps, key), @accepted)
+  } else {
+    are_readings_of(readings, root.picked(@accepted, steps), @accepted)
+  }
+}
+
+fn Watcher.read_by_index(self, steps: [Span]) -> List<Reading> {
+  claim @has_readings(result, Selector { steps, key: none })
+
+  readings = reader.read(@root, steps, @block)
+  proof same_readings(readings, Part(@root, 0), @block, @accepted, steps)
+  readings
 }
 
 fn Watcher.read_by_key(self, steps: [Span], key: Key) -> List<Reading> {
   proved require key.suits(@root, steps)
-  claim @has_readings(result, steps, key)
+  claim @has_readings(result, Selector { steps, key })
 
-  readings = selectors.read_by_key(@root, 0, steps, key, @block)
+  readings = reader.read_by_key(@root, steps, key, @block)
   proof key_parts.same_readings(readings, Part(@root, 0), @block, @accepted, steps, key)
-  readings
-}
-
-fn Watcher.read_steps(self, steps: [Span]) -> List<Reading> {
-  claim every reading in result {
-    selectors.is_true_reading(reading, Part(@root, 0), @accepted)
-  }
-
-  claim selectors.are_readings_of(result, Part(@root, 0).picked(@accepted, steps))
-
-  readings = selectors.read(@root, 0, steps, @block)
-  proof same_picked(Part(@root, 0), @block, @accepted, steps, Part(@root, 0).child_count())
-  prove every reading in readings {
-    selectors.is_true_reading(reading, Part(@root, 0), @accepted)
-  } by {
-    selectors.same_reading(reading, Part(@root, 0), @block, @accepted)
-  }
-
   readings
 }
 
@@ -255,12 +233,8 @@ pub fn Watcher.catch_up(edit self, subscription: Subscription) -> List<Reading>
 
   // Its readings are those of `read`.
   claim if succeeds and not is_by_key {
-    every reading in result { selectors.is_true_reading(reading, root, @accepted) }
-  }
-
-  claim if succeeds and not is_by_key {
     every own in @subscribers.list {
-      own.id != subscription or selectors.are_readings_of(result, root.picked(@accepted, own.steps))
+      own.id != subscription or @has_readings(result, Selector { steps: own.steps, key: none })
     }
   }
 
@@ -280,7 +254,7 @@ pub fn Watcher.catch_up(edit self, subscription: Subscription) -> List<Reading>
   // By key it's the same, since a number that isn't held back was last reported as the block has
   // it.
   claim if succeeds and @followers.by_id.get(subscription) is some(own) {
-    @has_readings(result, own.steps, own.key) and own.held.is_empty()
+    @has_readings(result, Selector { steps: own.steps, key: own.key }) and own.held.is_empty()
   }
 
   // Everyone keeps their place and their terms, and nobody else's last reported values move.
@@ -311,7 +285,7 @@ pub fn Watcher.catch_up(edit self, subscription: Subscription) -> List<Reading>
     same_shows(root, @accepted, @block, steps, number)
   }
 
-  @read_steps(steps)
+  @read_by_index(steps)
 }
 
 spec fn Watcher.has_threshold(self, subscription: Subscription, threshold: Threshold?) -> Bool {

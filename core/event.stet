@@ -30,3 +30,6 @@ pub data Event {
 pub Event is Shown {
   fn text(self) -> Text { "{@path} {@kind.name}: {@old_value} -> {@new_value}" }
 }
+
+// A part and its current value.
+pub data Reading { path: FieldPath, value: Value }

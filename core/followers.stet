@@ -4,10 +4,8 @@ import ./key_blocks { Blocks }
 import ./event { Event, EventKind, Subscription }
 import ./key_index { KeyIndex, Shape }
 import ./key_news { is_true_event, tells }
-import ./key_parts { Keyed }
 import ./key_spots { Element, Spot }
 import ./key_walk { Difference, Rosters, Track }
-import ./keys { Roster }
 import ./news { Scene }
 import ./node { Node, Span }
 import ./overdue { Overdue, Search }
@@ -158,7 +156,9 @@ fn Follower.find_overdue(
     return found
   }
 
-  for index in followed_elements(@key, node, shift, block) {
+  elements = @key.field.pick(@key.bits, node, block, shift)
+  for index in elements.span.start..elements.span.end {
+    if not elements.has(index) { continue }
     proof parts.child_is_in(part, block.size, index)
     element = Element(node, index, @key.field.read(node, block, shift, index))
     search = Search { block, memory: :by_key(@held, element), threshold }
@@ -168,25 +168,6 @@ fn Follower.find_overdue(
   }
 
   found
-}
-
-// Returns the positions of the elements that the key picks, in order.
-fn followed_elements(key: Key, array: Node, shift: Size, block: [u8]) -> List<Size> {
-  spec keyed = Keyed(Part(array, shift), key.field)
-  proved require keyed.is_in(block)
-  claim every index in result { keyed.array.uses_child(block, index) }
-
-  if key.bits is some(bits) {
-    index = key.field.find(bits, array, block, shift) else return []
-    return [index]
-  }
-
-  var positions = List<Size>()
-  for index, is_first in Roster(key.field.read_all(array, block, shift)).is_first {
-    if is_first { positions.push(index) }
-  }
-
-  positions
 }
 
 // Returns their events, in no order except that those of an element that has gone come before any

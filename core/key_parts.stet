@@ -3,11 +3,12 @@
 
 part proofs/key_parts
 
+import ./event { Reading }
 import ./keys { KeyField }
 import ./node { Node, Span }
 import ./parts { Part, picks }
 import ./path { FieldPath, is_keyed_instance }
-import ./selector { Key, Reading }
+import ./selector { Key }
 
 // Whether the field is in the node, with only records around it.
 pub spec fn lies_in(field: KeyField, node: Node) -> Bool {
@@ -33,6 +34,11 @@ pub spec fn Keyed.key_at(self, block: [u8], index: Int) -> u64 {
 pub spec fn Keyed.is_first(self, block: [u8], index: Int) -> Bool {
   @array.uses_child(block, index)
     and every earlier in 0..index { @key_at(block, earlier) != @key_at(block, index) }
+}
+
+// Whether a selector with this key picks the element. None stands for every key.
+pub spec fn Keyed.picks(self, block: [u8], key: u64?, index: Int) -> Bool {
+  @is_first(block, index) and (key is none or key == @key_at(block, index))
 }
 
 pub spec fn Keyed.has(self, block: [u8], key: u64) -> Bool {
@@ -72,8 +78,7 @@ pub spec fn picked_before(part: Part, block: [u8], steps: [Span], key: Key, end:
 
 pub spec fn takes(part: Part, block: [u8], steps: [Span], key: Key, index: Int) -> Bool {
   if not steps.is_empty() { return picks(steps, index) and part.uses_child(block, index) }
-  keyed = Keyed(part, key.field)
-  keyed.is_first(block, index) and (key.bits is none or key.bits == keyed.key_at(block, index))
+  Keyed(part, key.field).picks(block, key.bits, index)
 }
 
 pub spec fn picked_in(array: Part, block: [u8], key: Key, index: Int) -> [Pick] {

@@ -1,7 +1,7 @@
 // The keys of an array's elements, which say which element is which wherever it lies.
 
 import ./key_parts { Keyed, is_key_of, lies_in }
-import ./node { Node, NodeId }
+import ./node { Node, NodeId, Span }
 import ./parts { Part }
 import ./scalar { Scalar }
 
@@ -42,8 +42,33 @@ pub fn KeyField.read_all(self, array: Node, block: [u8], shift: Size) -> List<u6
   List.filled_by(array.active(block, shift).end, index => @read(array, block, shift, index))
 }
 
+// The elements that a key picks, which are all in the span. It isn't a list of their positions,
+// since one key in each of many short arrays would then cost an allocation for each.
+pub type Picked { pub readonly span: Span, roster: Roster? = none }
+
+pub inline fn Picked.has(self, index: Int) -> Bool {
+  @span.start <= index < @span.end
+    and if @roster is some(all) { all.is_first.get(index) == true } else { true }
+}
+
+// None stands for every key.
+pub inline fn KeyField.pick(self, key: u64?, array: Node, block: [u8], shift: Size) -> Picked {
+  spec keyed = Keyed(Part(array, shift), self)
+  proved require keyed.is_in(block)
+  claim result.span.start <= result.span.end <= keyed.array.child_count()
+  claim every index: Int { result.has(index) == keyed.picks(block, key, index) }
+
+  if key is some(bits) {
+    index = @find(bits, array, block, shift) else return Picked { span: Span { start: 0, end: 0 } }
+    return Picked { span: Span { start: index, end: index + 1 } }
+  }
+
+  roster = Roster(@read_all(array, block, shift))
+  Picked { span: Span { start: 0, end: roster.keys.size }, roster }
+}
+
 // Returns the position of the first active element that has the key.
-pub fn KeyField.find(self, key: u64, array: Node, block: [u8], shift: Size) -> Size? {
+fn KeyField.find(self, key: u64, array: Node, block: [u8], shift: Size) -> Size? {
   spec keyed = Keyed(Part(array, shift), self)
   proved require keyed.is_in(block)
   claim every index: Int {

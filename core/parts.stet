@@ -3,6 +3,7 @@
 
 part proofs/parts
 
+import ./event { Reading }
 import ./node { Control, Node, Span }
 import ./path { FieldPath, is_instance }
 import ./value { Value }
@@ -192,4 +193,11 @@ pub spec fn Part.picked_before(self, block: [u8], steps: [Span], end: Int) -> [P
   (last, earlier) = (end - 1, @picked_before(block, steps, end - 1))
   if not picks(steps, last) or not @uses_child(block, last) { return earlier }
   earlier + @child(last).picked(block, steps[1..])
+}
+
+// Whether there's one reading for each of the parts, in order, with its path and its value.
+pub spec fn are_readings_of(readings: [Reading], all: [Part], block: [u8]) -> Bool {
+  readings.size == all.size and every i, part in all {
+    part.has_path(readings[i].path) and part.holds(block, readings[i].value)
+  }
 }

@@ -1,13 +1,12 @@
-// Reads a selector, which is a path that may have ranges in it, such as "tanks[2..5].level", and
+// Parses a selector, which is a path that may have ranges in it, such as "tanks[2..5].level", and
 // one key, such as "jobs[id=42].level".
 
 import scan
-import ./key_parts { Keyed, is_key_of, none_taken, picked_before }
-import ./keys { KeyField, Roster }
+import ./key_parts { is_key_of }
+import ./keys { KeyField }
 import ./node { Node, Span, separators }
-import ./parts { Part, are_steps_of }
-import ./path { FieldPath, PathKey, with_key }
-import ./value { Value }
+import ./parts { are_steps_of }
+import ./path { PathKey }
 
 pub table SelectorProblem | description: Str {
   malformed               | "isn't written as in a.b[2].c[0..4]"
@@ -43,24 +42,6 @@ pub spec fn Key.suits(self, node: Node, steps: [Span]) -> Bool {
 
 pub fn Key.in_path(self, depth: Size, bits: u64) -> PathKey {
   PathKey { depth, name: @name, number: @field.scalar.integer(bits) }
-}
-
-pub data Reading { path: FieldPath, value: Value }
-
-// Whether the reading has the path and the value of an active part of the block.
-pub spec fn is_true_reading(reading: Reading, root: Part, block: [u8]) -> Bool {
-  any part: Part {
-    root.uses(block, part) and part.has_path(reading.path) and part.holds(block, reading.value)
-  }
-}
-
-// Whether there's one reading for each of the parts, in their order.
-pub spec fn are_readings_of(readings: [Reading], picked: [Part]) -> Bool {
-  readings.size == picked.size and every i, part in picked { part.has_path(readings[i].path) }
-}
-
-spec fn have_values_of(readings: [Reading], picked: [Part], block: [u8]) -> Bool {
-  readings.size == picked.size and every i, part in picked { part.holds(block, readings[i].value) }
 }
 
 pub fn resolve(root: Node, selector: Str) -> Selector fails SelectorError {
@@ -186,154 +167,4 @@ fn parse_key_number(text: Str, field: KeyField) -> u64 fails SelectorProblem {
   number = if text.starts_with("-") { -magnitude } else { magnitude }
   if not field.scalar.can_equal(number) { fail :key_out_of_range }
   u64(if number < 0 { number + (i128(1) << field.scalar.width) } else { number })
-}
-
-// Returns a reading for each active part that the steps and then the key pick, in order.
-pub fn read_by_key(node: Node, shift: Size, steps: [Span], key: Key, block: [u8]) -> List<Reading> {
-  spec part = Part(node, shift)
-  proved require part.is_in(block.size), part.counts_fit(block), key.suits(node, steps)
-  claim key_parts.are_readings_of(result, key_parts.picked(part, block, steps, key), block)
-
-  [step, ..] = steps else return read_elements(node, shift, key, block)
-  picked = step.intersection(node.active(block, shift))
-  var readings = List<Reading>()
-  proof none_taken(part, block, steps, key, 0, picked.start)
-  for index in picked.start..picked.end {
-    invariant key_parts.are_readings_of(
-      readings,
-      picked_before(part, block, steps, key, index),
-      block,
-    )
-
-    proof parts.child_is_in(part, block.size, index)
-    child_shift = node.child_shift(shift, index)
-    readings.append(read_by_key(node.child(index), child_shift, steps[1..], key, block))
-  }
-
-  proof none_taken(
-    part,
-    block,
-    steps,
-    key,
-    if picked.start < picked.end { picked.end } else { 0 },
-    part.child_count(),
-  )
-  readings
-}
-
-fn read_elements(array: Node, shift: Size, key: Key, block: [u8]) -> List<Reading> {
-  spec part = Part(array, shift)
-  proved require Keyed(part, key.field).is_in(block)
-  claim key_parts.are_readings_of(result, key_parts.picked(part, block, [], key), block)
-
-  if key.bits is some(bits) {
-    found = key.field.find(bits, array, block, shift)
-    proof none_taken(part, block, [], key, 0, found else part.child_count())
-    index = found else return []
-    proof none_taken(part, block, [], key, index + 1, part.child_count())
-    return read_element(array, shift, index, key, block)
-  }
-
-  roster = Roster(key.field.read_all(array, block, shift))
-  var readings = List<Reading>()
-  for index in 0..roster.keys.size {
-    invariant key_parts.are_readings_of(readings, picked_before(part, block, [], key, index), block)
-
-    prove roster.is_first[index] == key_parts.takes(part, block, [], key, index)
-    if roster.is_first[index] {
-      readings.append(read_element(array, shift, index, key, block))
-    }
-  }
-
-  proof none_taken(part, block, [], key, roster.keys.size, part.child_count())
-  readings
-}
-
-fn read_element(array: Node, shift: Size, index: Size, key: Key, block: [u8]) -> List<Reading> {
-  spec part = Part(array, shift)
-  proved require Keyed(part, key.field).is_in(block), part.uses_child(block, index)
-  claim key_parts.are_readings_of(result, key_parts.picked_in(part, block, key, index), block)
-
-  proof parts.child_is_in(part, block.size, index)
-  own = key.in_path(array.depth, key.field.read(array, block, shift, index))
-  var readings = read(array.child(index), array.child_shift(shift, index), key.steps, block)
-  for edit reading in readings { reading.path = with_key(reading.path, own) }
-  readings
-}
-
-// Returns a reading for each active part that the steps pick.
-pub fn read(node: Node, shift: Size, steps: [Span], block: [u8]) -> List<Reading> {
-  spec part = Part(node, shift)
-  proved require part.is_in(block.size), part.counts_fit(block)
-  claim every reading in result { is_true_reading(reading, part, block) }
-  claim are_readings_of(result, part.picked(block, steps))
-  claim have_values_of(result, part.picked(block, steps), block)
-
-  var readings = List<Reading>()
-  collect(proof_only(part), proof_only([]), node, shift, steps, block, edit readings)
-  readings
-}
-
-fn collect(
-  root: ProofOnly<Part>,
-  done: ProofOnly<List<Part>>,
-  node: Node,
-  shift: Size,
-  steps: [Span],
-  block: [u8],
-  edit readings: List<Reading>,
-) {
-  spec part = Part(node, shift)
-  proved require root.uses(block, part), part.is_in(block.size), part.counts_fit(block)
-  proved require every reading in readings { is_true_reading(reading, root, block) }
-  claim every reading in readings { is_true_reading(reading, root, block) }
-  proved require are_readings_of(readings, done), have_values_of(readings, done, block)
-  claim are_readings_of(readings, done + part.picked(block, steps))
-  claim have_values_of(readings, done + part.picked(block, steps), block)
-
-  [step, ..] = steps else {
-    readings.push(Reading { path: node.path(shift), value: node.decode(block, shift) })
-    return
-  }
-
-  picked = step.intersection(node.active(block, shift))
-  proof parts.none_picked(part, block, steps, 0, picked.start)
-  for index in picked.start..picked.end {
-    invariant are_readings_of(readings, done + part.picked_before(block, steps, index))
-    invariant have_values_of(readings, done + part.picked_before(block, steps, index), block)
-
-    proof parts.keeps_child(root, block, block, part, index)
-    proof parts.child_is_in(part, block.size, index)
-    collect(
-      root,
-      proof_only(done + part.picked_before(block, steps, index)),
-      node.child(index),
-      node.child_shift(shift, index),
-      steps[1..],
-      block,
-      edit readings,
-    )
-  }
-
-  proof parts.none_picked(
-    part,
-    block,
-    steps,
-    if picked.start < picked.end { picked.end } else { 0 },
-    part.child_count(),
-  )
-}
-
-pub proof fn same_reading(reading: Reading, root: Part, a: [u8], b: [u8]) {
-  require root.is_same(a, b), is_true_reading(reading, root, a)
-  claim is_true_reading(reading, root, b)
-
-  prove every part: Part {
-    if root.uses(a, part) and part.holds(a, reading.value) {
-      root.uses(b, part) and part.holds(b, reading.value)
-    }
-  } by {
-    parts.same_keeps(root, a, b, a, part)
-    parts.same_holds(part, a, b, reading.value)
-  }
 }

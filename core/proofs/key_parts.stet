@@ -63,20 +63,6 @@ pub proof fn none_taken(part: Part, block: [u8], steps: [Span], key: Key, start:
   if start < end { none_taken(part, block, steps, key, start, end - 1) }
 }
 
-pub proof fn picked_are_same(part: Part, a: [u8], b: [u8], steps: [Span], end: Int) {
-  decreases (steps.size, max(end, 0))
-  require part.is_same(a, b)
-  claim every inner in part.picked_before(a, steps, end) { inner.is_same(a, b) }
-
-  if end > 0 and not steps.is_empty() {
-    picked_are_same(part, a, b, steps, end - 1)
-    if part.uses_child(a, end - 1) {
-      spec child = part.child(end - 1)
-      picked_are_same(child, a, b, steps[1..], child.child_count())
-    }
-  }
-}
-
 proof fn same_picks(part: Part, a: [u8], b: [u8], steps: [Span], key: Key, end: Int) {
   decreases (steps.size, max(end, 0))
   require part.is_same(a, b), key.suits(part.node, steps)
@@ -91,7 +77,7 @@ proof fn same_picks(part: Part, a: [u8], b: [u8], steps: [Span], key: Key, end: 
       spec child = part.child(end - 1)
       if steps.is_empty() {
         parts.same_picked(child, a, b, key.steps, child.child_count())
-        picked_are_same(child, a, b, key.steps, child.child_count())
+        parts.picked_are_same(child, a, b, key.steps, child.child_count())
       } else {
         same_picks(child, a, b, steps[1..], key, child.child_count())
       }

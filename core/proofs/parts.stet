@@ -356,6 +356,52 @@ pub proof fn same_picked(part: Part, a: [u8], b: [u8], steps: [Span], end: Int) 
   }
 }
 
+pub proof fn picked_are_same(part: Part, a: [u8], b: [u8], steps: [Span], end: Int) {
+  decreases (steps.size, max(end, 0))
+  require part.is_same(a, b)
+  claim every inner in part.picked_before(a, steps, end) { inner.is_same(a, b) }
+
+  if end > 0 and not steps.is_empty() {
+    picked_are_same(part, a, b, steps, end - 1)
+    if part.uses_child(a, end - 1) {
+      spec child = part.child(end - 1)
+      picked_are_same(child, a, b, steps[1..], child.child_count())
+    }
+  }
+}
+
+pub proof fn same_readings(readings: [Reading], root: Part, a: [u8], b: [u8], steps: [Span]) {
+  require root.is_same(a, b), are_readings_of(readings, root.picked(a, steps), a)
+  claim are_readings_of(readings, root.picked(b, steps), b)
+
+  same_picked(root, a, b, steps, root.child_count())
+  picked_are_same(root, a, b, steps, root.child_count())
+  prove every i, part in root.picked(a, steps) { part.holds(b, readings[i].value) } by {
+    same_holds(part, a, b, readings[i].value)
+  }
+}
+
+// No proof needs this. It checks the spec: whatever is picked is active, so no reading is of
+// inactive storage.
+pub proof fn picked_are_active(part: Part, block: [u8], steps: [Span]) {
+  claim every inner in part.picked(block, steps) { part.uses(block, inner) }
+
+  picked_before_are_active(part, block, steps, part.child_count())
+}
+
+proof fn picked_before_are_active(part: Part, block: [u8], steps: [Span], end: Int) {
+  decreases (steps.size, max(end, 0))
+  claim every inner in part.picked_before(block, steps, end) { part.uses(block, inner) }
+
+  if end > 0 and not steps.is_empty() {
+    picked_before_are_active(part, block, steps, end - 1)
+    if part.uses_child(block, end - 1) {
+      spec child = part.child(end - 1)
+      picked_before_are_active(child, block, steps[1..], child.child_count())
+    }
+  }
+}
+
 pub proof fn same_shows(part: Part, a: [u8], b: [u8], steps: [Span], target: Part) {
   decreases part.height()
   require part.is_same(a, b), part.shows(a, steps, target)
