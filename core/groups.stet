@@ -1,6 +1,6 @@
 // Cuts a crowd of selections into groups that are alike.
 
-import ./route { Selection, everything }
+import ./route_tree { Selection, everything }
 
 // A smaller group would save less than it costs to ask one more route.
 const min_size = 16

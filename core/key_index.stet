@@ -7,7 +7,7 @@
 
 import ./node { Node, NodeId, Span }
 import ./parts { are_steps_of }
-import ./route { Selection, past_every_child }
+import ./route_tree { Selection, past_every_child }
 import ./routes { Allowance, Routes }
 import ./selector { Key }
 

@@ -8,7 +8,7 @@ part proofs/routes
 import ./groups as grouping { best_cut, cut_up, share_out }
 import ./node { Span }
 import ./parts { picks, steps_from }
-import ./route as one_route {
+import ./route_tree {
   Route, Selection, Way, follow_path, has_steps, is_path, past_every_child, span_at, steps_inside,
 }
 import ./sieve { GroupSet, Sieve, max_groups }
@@ -48,7 +48,7 @@ fn build_routes(members: [read Selection], allowance: Allowance) -> Routes {
   // Selections that are all alike don't cut each other into pieces, so they need no limit.
   cut = best_cut(members)
   room = if cut is none { none } else { allowance.room_for(members) }
-  route = one_route.build(members, room) catch _ {
+  route = route_tree.build(members, room) catch _ {
     lists = cut_up(members, cut else never, max_groups)
     share = Allowance { ..allowance, in_all: allowance.in_all / max(lists.size, 1) }
 

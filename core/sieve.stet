@@ -3,7 +3,7 @@
 // gets through at every depth on the way to it, so most groups needn't be asked.
 
 import ./node { Span }
-import ./route { Selection, cuts_for, everything, past_every_child, span_at }
+import ./route_tree { Selection, cuts_for, everything, past_every_child, span_at }
 
 // A set of groups is one cache line.
 const word_count = 8

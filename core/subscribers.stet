@@ -8,7 +8,7 @@ import ./news { Note, has_note }
 import ./node { Node, NodeId, Span }
 import ./overdue { Overdue, Search, lists }
 import ./parts { Part, are_steps_of }
-import ./route { Selection }
+import ./route_tree { Selection }
 import ./routes { Allowance, Routes }
 import ./scalar { Scalar }
 import ./singles { Single, Singles, ids_along, passes }

@@ -5,7 +5,7 @@ import ../changes { ChangedLine, are_in_order, is_marked }
 import ../news { Note, Scene, has_note }
 import ../node { Node, Span }
 import ../parts { Part, picks, steps_from }
-import ../route { steps_inside }
+import ../route_tree { steps_inside }
 import ../routes { Place }
 import ../singles { Single, Singles, lists }
 import ../subscribers { Subscriber, Subscribers, routed_steps, steps_of }

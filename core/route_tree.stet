@@ -1,8 +1,8 @@
-// Says who watches each part of a block. The selectors that aren't singles are merged into one
-// tree, so finding the subscribers for a change takes a binary search at each level, however many
-// of them there are.
+// One route, which is a tree that says who watches each part of a block. It merges some selections,
+// so finding the subscribers for a change takes a binary search at each level. It can grow much
+// faster than they do if they overlap, so routes.stet decides how many selections each one gets.
 
-part proofs/route
+part proofs/route_tree
 
 import ./node { Span }
 import ./parts { picks, steps_from }

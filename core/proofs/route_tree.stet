@@ -1,6 +1,6 @@
 // What it means for a route to lead to the right listeners, and to no others.
 
-part of route
+part of route_tree
 
 spec fn cover_all(branches: [Branch]) -> Bool {
   (branches.is_empty() or branches[branches.size - 1].children.end == past_every_child)
