@@ -67,44 +67,84 @@ fn build_routes(members: [read Selection], allowance: Allowance) -> Routes {
 // Below, a path is the child to take at each level, from the root down to a part. A crowd's methods
 // are also given the groups that its sieve lets through to there.
 
-// Which of the routes lead to someone from a part.
-type Reach = nobody | one(read Route) | several
+// Goes through those groups, in order. The others lead to nobody from there.
+type Asking {
+  crowd: read Crowd,
+  groups: GroupSet,
+  next_group: Size = 0,
+  path: ProofOnly<List<Size>>,
+}
+  claim @crowd.lets_through(@groups, @path) and @next_group <= @crowd.groups.size
 
-inline fn Routes.reach(self, path: [Size]) -> Reach {
+inline fn Crowd.ask(self, groups: GroupSet, path: ProofOnly<List<Size>>) -> Asking {
+  from self
+  proved require @lets_through(groups, path)
+
+  Asking { crowd: self, groups, path }
+}
+
+Asking is Iterator {
+  inline fn next(edit self) -> read Routes? {
+    claim identical(self, Asking { ..old self, next_group: @next_group })
+    claim if result is some(routes) {
+      @next_group > old @next_group
+        and identical(routes, @crowd.groups[@next_group - 1])
+        and identical(@passed(), (old self).passed() + routes.routes_at(@path))
+    } else {
+      @next_group == old @next_group and identical(@passed(), routes_in(@crowd.groups, @path))
+    }
+
+    claim every group in old @next_group..if result is none {
+      @crowd.groups.size
+    } else {
+      @next_group - 1
+    } {
+      not @groups.has(group)
+    }
+
+    found = @groups.first_from(@next_group)
+    proof @crowd.pass_over(@groups, @path, @next_group, found else @crowd.groups.size)
+    group = try found
+    @next_group = group + 1
+    @crowd.groups[group]
+  }
+}
+
+data MoreThanOne {}
+
+// Returns the route that leads to someone from the part, as it is there, or none if none does.
+inline fn Routes.only_route(self, path: [Size]) -> read Route? fails MoreThanOne {
   from self
   proved require is_path(path)
-  claim result.describes(@routes_at(path))
+  claim if fails { @routes_at(path).size > 1 } else { is_all_of(result, @routes_at(path)) }
 
   match self {
     :one(route) => {
       inner = route.follow(path)
-      if inner.is_watched() { :one(inner) } else { :nobody }
+      if inner.is_watched() { inner } else { none }
     }
-    :many(crowd) => crowd.reach(crowd.sieve.along(path), path)
+    :many(crowd) => crowd.only_route(crowd.sieve.along(path), path)
   }
 }
 
-fn Crowd.reach(self, groups: GroupSet, path: [Size]) -> Reach {
+fn Crowd.only_route(self, groups: GroupSet, path: [Size]) -> read Route? fails MoreThanOne {
   from self
   proved require @lets_through(groups, path)
-  claim result.describes(routes_in(@groups, path))
-
-  var found = Reach.nobody, next: Size = 0
-  while groups.first_from(next) is some(group) {
-    invariant found.describes(routes_in(@groups[..next], path))
-    decreases @groups.size - next
-
-    proof @pass_over(groups, path, next, group)
-    match @groups[group].reach(path) {
-      :nobody => {}
-      :one(route) if found is :nobody => found = :one(route)
-      else => return :several
-    }
-
-    next = group + 1
+  claim if fails {
+    routes_in(@groups, path).size > 1
+  } else {
+    is_all_of(result, routes_in(@groups, path))
   }
 
-  proof @pass_over(groups, path, next, @groups.size)
+  var found: read Route? = none
+  for group in @ask(groups, proof_only(path)) {
+    invariant _rest.is_of(self, groups, path) and is_all_of(found, _rest.passed())
+
+    route = group.only_route(path) else continue
+    if found is not none { fail MoreThanOne {} }
+    found = route
+  }
+
   found
 }
 
@@ -112,32 +152,19 @@ fn Crowd.reach(self, groups: GroupSet, path: [Size]) -> Reach {
 fn Crowd.find_routes(self, groups: GroupSet, path: [Size], edit found: List<read Route>) {
   from self
   proved require @lets_through(groups, path)
-  claim identical(
-    found.map(route => route),
-    (old found).map(route => route) + routes_in(@groups, path),
-  )
+  claim extends(found, old found, routes_in(@groups, path))
 
-  var next: Size = 0
-  while groups.first_from(next) is some(group) {
-    invariant identical(
-      found.map(route => route),
-      (old found).map(route => route) + routes_in(@groups[..next], path),
-    )
-    decreases @groups.size - next
+  for group in @ask(groups, proof_only(path)) {
+    invariant _rest.is_of(self, groups, path) and extends(found, old found, _rest.passed())
 
-    proof @pass_over(groups, path, next, group)
-    match @groups[group] {
+    match group {
       :one(route) => {
         inner = route.follow(path)
         if inner.is_watched() { found.push(inner) }
       }
       :many(crowd) => crowd.find_routes(crowd.sieve.along(path), path, edit found)
     }
-
-    next = group + 1
   }
-
-  proof @pass_over(groups, path, next, @groups.size)
 }
 
 // This does what a trail's `same_until` does, for the part at the path.
@@ -146,18 +173,15 @@ fn Crowd.same_until(self, groups: GroupSet, path: [Size], index: Size) -> Size {
   claim every later in index..result { are_alike(@groups, path + [later], path + [index]) }
 
   inner = @sieve.narrow(groups, path.size, index)
-  var until = @sieve.same_until(path.size, index), next: Size = 0
+  var until = @sieve.same_until(path.size, index)
   spec piece_end = until
-  while inner.first_from(next) is some(group) {
-    invariant next <= @groups.size and until <= piece_end
-    invariant every done in 0..next {
+  for group in @ask(inner, proof_only(path + [index])) {
+    invariant _rest.is_of(self, inner, path + [index]) and until <= piece_end
+    invariant every done in 0.._rest.next_group {
       not inner.has(done) or @groups[done].is_same_until(path, index, until)
     }
 
-    decreases @groups.size - next
-
-    until = min(until, @groups[group].same_until(path, index))
-    next = group + 1
+    until = min(until, group.same_until(path, index))
   }
 
   prove every later in index..until { are_alike(@groups, path + [later], path + [index]) } by {
@@ -210,11 +234,16 @@ inline fn Crowd.trail_at(self, groups: GroupSet, take path: List<Size>) -> Trail
   proved require @lets_through(groups, path)
   claim identical(result.place().routes, routes_in(@groups, old path))
 
-  match if groups.size() >= many_groups { Reach.several } else { @reach(groups, path) } {
-    :nobody => :nobody
-    :one(route) => :one(route)
-    :several => :several(Box.of(Several { crowd: self, groups, path }))
-  }
+  if groups.size() >= many_groups { return @several_at(groups, path) }
+  only = @only_route(groups, path) catch _ { return @several_at(groups, path) }
+  if only is some(route) { :one(route) } else { :nobody }
+}
+
+inline fn Crowd.several_at(self, groups: GroupSet, take path: List<Size>) -> Trail {
+  from self
+  proved require @lets_through(groups, path)
+
+  :several(Box.of(Several { crowd: self, groups, path }))
 }
 
 // A quick test, which usually returns false if `is_watched` would.
@@ -227,8 +256,9 @@ pub inline fn Trail.may_be_watched(self) -> Bool {
 pub fn Trail.is_watched(self) -> Bool {
   claim result == @place().is_watched()
 
-  if self is :several(all) { return all.crowd.reach(all.groups, all.path) is not :nobody }
-  self is not :nobody
+  :several(all) = self else return self is not :nobody
+  only = all.crowd.only_route(all.groups, all.path) catch _ { return true }
+  only is not none
 }
 
 // Calls `tell` with those who selected this part or one around it, in order.
@@ -282,6 +312,7 @@ fn Several.child(self, index: Size) -> Trail {
   prove @crowd.lets_through(groups, @path + [index])
   if groups.is_empty() { return :nobody }
 
+  // This allocates once. `@path + [index]` made an update amid a crowd a quarter slower.
   var path = List<Size>()
   path.reserve_exact(@path.size + 1)
   path.extend(@path)

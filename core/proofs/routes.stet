@@ -95,13 +95,20 @@ proof fn Place.has_listeners_of(self, route: Route, index: Int) {
   }
 }
 
-spec fn Reach.describes(self, routes: [Route]) -> Bool {
-  match self {
-    :nobody => routes.is_empty()
-    :one(route) => identical(routes, [route])
-    :several => routes.size > 1
-  }
+spec fn is_all_of(only: Route?, routes: [Route]) -> Bool {
+  if only is some(route) { identical(routes, [route]) } else { routes.is_empty() }
 }
+
+spec fn extends(found: [read Route], earlier: [read Route], added: [Route]) -> Bool {
+  identical(found.map(route => route), earlier.map(route => route) + added)
+}
+
+spec fn Asking.is_of(self, crowd: Crowd, groups: GroupSet, path: [Size]) -> Bool {
+  identical(@crowd, crowd) and identical(@groups, groups) and @path == path
+}
+
+// The routes of the groups that it has passed, whether or not they were asked.
+spec fn Asking.passed(self) -> [Route] { routes_in(@crowd.groups[..@next_group], @path) }
 
 // Whether they lead to someone only on the paths that their members follow.
 spec fn Routes.lie_along(self, members: [read Selection]) -> Bool {
