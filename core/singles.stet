@@ -4,66 +4,44 @@
 
 part proofs/singles
 
+import ./bitmaps { Bitmaps, LineSet, page_size }
+import ./interests { Interests, ids_along, passes }
 import ./node { Node, NodeId, Span, id_is_unique }
 import ./parts { Part, are_steps_of }
 import ./subscribers { Subscriber }
 
-// A page has as many lines as a u64 has bits.
-const line_size = 64
-const page_size = 64 * line_size
-
 // The offset is that of the selected part, from the start of its page.
 pub data Single { listener: Size, node: NodeId, offset: u16 } where offset < page_size
 
-// Each selected node has a bitmap of the lines in which its selected instances start, which spares
-// most lookups the search of a page. Once there are this many bitmaps, nodes share them.
-const max_bitmaps = 16
-
-type Interest {
-  bitmap: u8? = none,
-  count: Size = 0,  // How many have selected an instance, or any part inside one.
-}
-
-// One node's bitmap, which is empty if it has none.
-pub type LineSet { words: [u64] }
-
-pub spec fn LineSet.includes(self, offset: Int) -> Bool {
-  offset >= 0
-    and @words.get(offset / page_size) is some(word)
-    and has_bit(word, offset % page_size / line_size)
-}
-
-pub spec fn LineSet.reaches(self, offset: Int) -> Bool {
-  @words.is_empty() or offset / page_size < @words.size
-}
-
-pub inline fn LineSet.has(self, offset: Size) -> Bool {
-  proved require @reaches(offset)
-  claim result == @includes(offset)
-
-  not @words.is_empty() and (@words[offset / page_size] & line_bit(offset)) != 0
-}
-
-// The lists are empty until there's something to put in them.
+// It has no pages, and room for no nodes, until there's something to put in it.
 pub type Singles {
   pages: List<List<Single>> = [],  // Each is in order of offset, then node, then listener.
-  bitmaps: List<List<u64>> = [],   // Each has a word for each page.
-  interests: List<Interest> = [],  // For each node.
-  holders: List<NodeId> = [],      // The nodes that have a bitmap, in the order that they got it.
   // These may be out of order, or still list someone who has been removed.
   untidy_pages: Set<Size> = Set(),
+  interests: Interests,
+  bitmaps: Bitmaps,
 }
-  claim every bitmap in @bitmaps { bitmap.size == @pages.size }
-  claim every interest in @interests {
-    if interest.bitmap is some(bitmap) { bitmap < @bitmaps.size }
-  }
-  claim every node in @holders { node < @interests.size }
+  claim @bitmaps.page_count == @pages.size and @bitmaps.node_count() == @interests.node_count()
+  claim @pages.is_empty() == (@interests.node_count() == 0)
   claim every page in @untidy_pages { page < @pages.size }
-  claim @interests.size > 0 or (@pages.is_empty() and @bitmaps.is_empty())
-  claim every number, page in @pages { are_marked(page, number, @interests, @bitmaps) }
+  claim every number, page in @pages { are_marked(page, number, @bitmaps) }
   claim every number, page in @pages { @untidy_pages.has(number) or is_in_order(page) }
 
-pub fn Singles.new() -> Singles { Singles {} }
+pub fn Singles.new() -> Singles { Singles { interests: Interests(0), bitmaps: Bitmaps(0, 0) } }
+
+fn Singles.with_room_for(root: Node) -> Singles {
+  proved require root.is_root()
+  claim result.suits(root) and result.is_tidy() and not result.pages.is_empty()
+  claim (every page in result.pages { page.is_empty() })
+    and every id: NodeId { result.interest_in(id) == 0 }
+
+  (node_count, page_count) = (Int(root.last_id()) + 1, root.size / page_size + 1)
+  Singles {
+    pages: List.filled(page_count, []),
+    interests: Interests(node_count),
+    bitmaps: Bitmaps(node_count, page_count),
+  }
+}
 
 // Returns the node of the one part that the steps pick, and where that starts in the block. Returns
 // none if they pick several parts, or none.
@@ -118,52 +96,17 @@ pub fn Singles.add(edit self, root: Node, steps: [Span], listener: Size) -> Bool
   is_in_array = not node.strides.is_empty()
   if not is_in_array or node.size == 0 { return false }
 
-  if @interests.is_empty() {
-    @pages = List.filled(root.size / page_size + 1, [])
-    @interests = List.filled(root.last_id() + 1, Interest {})
-  }
-
-  @note_interest(root, steps)
+  if @pages.is_empty() { self = Singles.with_room_for(root) }
+  @interests.add(root, steps)
   spec noted = self
   page = offset / page_size
   single = Single { listener, node: node.id, offset: u16(offset % page_size) }
   if @pages[page].last() is some(last) and last.rank() > single.rank() { @untidy_pages.add(page) }
-  mark(edit @bitmaps, @interests, page, single)
+  @bitmaps.mark(node.id, page, single.offset)
   @pages[page].push(single)
   prove is_in_order(@pages[page]) or @untidy_pages.has(page)
   prove @has(page, single) and @includes(noted)
   true
-}
-
-fn Singles.note_interest(edit self, node: Node, steps: [Span]) {
-  proved require are_steps_of(node, steps), node.is_linked(), node.highest_id() < @interests.size
-  claim @pages == old @pages and @untidy_pages == old @untidy_pages
-  claim @interests.size == (old @interests).size
-  claim every id: NodeId {
-    @interest_in(id) == (old self).interest_in(id) + passes(node, steps, id)
-  }
-
-  claim @interests.get(parts.node_after(node, steps).id)?.bitmap is not none
-
-  @interests[node.id].count += 1
-  if steps is [step, ..] {
-    @note_interest(node.child(step.start), steps[1..])
-  } else {
-    @give_bitmap(node.id)
-  }
-}
-
-fn Singles.give_bitmap(edit self, node: NodeId) {
-  proved require node < @interests.size
-
-  if @interests[node].bitmap is not none { return }
-  @holders.push(node)
-  if @bitmaps.size < max_bitmaps {
-    @interests[node].bitmap = u8(@bitmaps.size)
-    @bitmaps.push(List.filled(@pages.size, 0))
-  } else {
-    @interests[node].bitmap = u8(node % max_bitmaps)
-  }
 }
 
 // Notes that one who was added with these steps has left. It stays in its page until `tidy` is
@@ -180,37 +123,13 @@ pub fn Singles.remove(edit self, root: Node, steps: [Span]) {
   }
 
   (_, offset) = locate(root, steps) else never
-  @lose_interest(root, steps)
+  @interests.remove(root, steps)
   @untidy_pages.add(offset / page_size)
-}
-
-fn Singles.lose_interest(edit self, node: Node, steps: [Span]) {
-  proved require are_steps_of(node, steps)
-  proved require every id: NodeId { @interest_in(id) >= passes(node, steps, id) }
-  claim identical(self, Singles { ..old self, interests: @interests })
-  claim @interests.size == (old @interests).size
-  claim every id: NodeId {
-    @interest_in(id) == (old self).interest_in(id) - passes(node, steps, id)
-  }
-
-  @interests[node.id].count -= 1
-  if steps is [step, ..] { @lose_interest(node.child(step.start), steps[1..]) }
-}
-
-fn mark(edit bitmaps: [List<u64>], interests: [Interest], page: Size, single: Single) {
-  proved require single.can_be_marked(page, interests, bitmaps)
-  claim single.is_marked(page, interests, bitmaps) and has_marks_of(bitmaps, old bitmaps)
-  claim differ_only_at(bitmaps, old bitmaps, page)
-
-  bitmap = interests[single.node].bitmap else never
-  word = bitmaps[bitmap][page]
-  bitmaps[bitmap][page] = word | line_bit(single.offset)
 }
 
 // A page is in order of this.
 inline fn Single.rank(self) -> Int { rank_of(@offset, @node) }
 inline fn rank_of(offset: Size, node: NodeId) -> Int { ((offset % page_size) << 32) + node }
-inline fn line_bit(offset: Size) -> u64 { u64(1) << (offset % page_size / line_size) }
 
 // Puts each page in order, without those who have left.
 pub fn Singles.tidy(edit self, subscribers: [Subscriber]) {
@@ -220,8 +139,8 @@ pub fn Singles.tidy(edit self, subscribers: [Subscriber]) {
 
   if @untidy_pages.is_empty() { return }
   for number in @untidy_pages {
-    invariant every bitmap in @bitmaps { bitmap.size == @pages.size }
-    invariant every k, page in @pages { are_marked(page, k, @interests, @bitmaps) }
+    invariant @bitmaps.has_size_of(old @bitmaps)
+    invariant every k, page in @pages { are_marked(page, k, @bitmaps) }
     invariant every k, page in old @pages {
       if @untidy_pages.has(k) and _rest.has(k) {
         @pages[k] == page
@@ -232,34 +151,41 @@ pub fn Singles.tidy(edit self, subscribers: [Subscriber]) {
 
     @pages[number].retain(single => not subscribers[single.listener].has_left)
     @pages[number].sort_by(single => single.rank())
-    remark(edit @bitmaps, @interests, number, @pages[number])
+    remark(edit @bitmaps, number, @pages[number])
   }
 
   @untidy_pages = Set()
-  if @holders.size > max_bitmaps and @holders[..max_bitmaps].any(id => @interests[id].count == 0) {
-    @deal_bitmaps_again()
-  }
+  if @bitmaps.are_badly_dealt(@interests) { @deal_bitmaps_again() }
 }
 
-// This is for when some nodes share a bitmap, though another has one that it no longer needs.
+// Only the nodes that still have singles get one.
 fn Singles.deal_bitmaps_again(edit self) {
-  proved require @is_tidy()
-  claim @pages == old @pages and @is_tidy() and @has_interests_of(old self)
+  claim identical(self, Singles { ..old self, bitmaps: @bitmaps })
 
-  pages = replace(edit @pages, List.filled(@pages.size, []))
-  self = Singles { pages: @pages, interests: @interests.map(one => Interest { count: one.count }) }
-  for number, page in pages {
-    invariant @is_tidy() and @has_interests_of(old self) and @pages.size == pages.size
-    invariant every k in 0..number { @pages[k] == pages[k] }
+  var fresh = @bitmaps.blank()
+  for number, page in @pages {
+    invariant fresh.has_size_of(@bitmaps)
+      and every k in 0..number { are_marked(@pages[k], k, fresh) }
 
-    for done, single in page {
-      invariant every earlier in page[..done] { @interests.get(earlier.node)?.bitmap is not none }
+    remark(edit fresh, number, page)
+  }
 
-      @give_bitmap(single.node)
-    }
+  @bitmaps = fresh
+}
 
-    remark(edit @bitmaps, @interests, number, page)
-    @pages[number] = page
+// Makes a page have the marks of these singles, and no others.
+fn remark(edit marks: Bitmaps, number: Size, page: [Single]) {
+  proved require number < marks.page_count,
+    every single in page { single.node < marks.node_count() }
+  claim marks.has_size_of(old marks) and are_marked(page, number, marks)
+  claim every other: Int { other == number or marks.keeps(old marks, other) }
+
+  marks.clear_page(number)
+  for done, single in page {
+    invariant marks.has_size_of(old marks) and are_marked(page[..done], number, marks)
+    invariant every other: Int { other == number or marks.keeps(old marks, other) }
+
+    marks.mark(single.node, number, single.offset)
   }
 }
 
@@ -282,22 +208,8 @@ fn renumber_page(edit page: List<Single>, positions: [Size?]) {
   for i in 0..page.size { page[i].listener = positions[page[i].listener] else never }
 }
 
-// Makes a page's words have the marks of these singles, and no others.
-fn remark(edit bitmaps: [List<u64>], interests: [Interest], number: Size, page: [Single]) {
-  proved require every bitmap in bitmaps { number < bitmap.size }
-  proved require every single in page { single.can_be_marked(number, interests, bitmaps) }
-  claim are_marked(page, number, interests, bitmaps)
-    and differ_only_at(bitmaps, old bitmaps, number)
-
-  for i in 0..bitmaps.size { bitmaps[i][number] = 0 }
-
-  for single in page { mark(edit bitmaps, interests, number, single) }
-}
-
 // Returns false if nobody here watches any instance of the node, or anything inside one.
-pub inline fn Singles.may_be_within(self, node: Node) -> Bool {
-  (@interests.get(node.id)?.count else 0) > 0
-}
+pub inline fn Singles.may_be_within(self, node: Node) -> Bool { @interests.has(node.id) }
 
 pub inline fn Singles.lines_of(self, node: Node) -> LineSet {
   claim every offset: Size { not @reaches(offset) or result.reaches(offset) }
@@ -308,8 +220,7 @@ pub inline fn Singles.lines_of(self, node: Node) -> LineSet {
   }
 
   // A node that nobody wants any more still has its bitmap, which may have other nodes' marks.
-  bitmap = if @may_be_within(node) { @interests[node.id].bitmap } else { none }
-  LineSet { words: if bitmap is some(own) { @bitmaps[own][..] } else { [] } }
+  if @may_be_within(node) { @bitmaps.lines_of(node.id) } else { LineSet.empty() }
 }
 
 // A quick test, which usually returns false if `at` would return nothing.

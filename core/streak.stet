@@ -3,6 +3,7 @@
 // once, and deals with them until it meets one of any other kind.
 
 import ./baseline { Column }
+import ./bitmaps { LineSet }
 import ./changes { Cursor }
 import ./findings { Findings }
 import ./news { has_all }
@@ -10,7 +11,7 @@ import ./node { Node }
 import ./proofs/rows { Run }
 import ./scalar { Scalar }
 import ./shortcuts { Shortcuts }
-import ./singles { LineSet, Singles }
+import ./singles { Singles }
 import ./subscribers { Subscriber }
 import ./threshold { Threshold }
 

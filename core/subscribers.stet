@@ -4,6 +4,7 @@ part proofs/subscribers
 
 import ./baseline { Baseline }
 import ./event { Event, Subscription }
+import ./interests { ids_along, passes }
 import ./news { Note, has_note }
 import ./node { Node, NodeId, Span }
 import ./overdue { Overdue, Search, lists }
@@ -11,7 +12,7 @@ import ./parts { Part, are_steps_of }
 import ./route_tree { Selection }
 import ./routes { Allowance, Routes }
 import ./scalar { Scalar }
-import ./singles { Single, Singles, ids_along, passes }
+import ./singles { Single, Singles }
 import ./threshold { Threshold }
 import ./threshold_news { Lowering, has_new_threshold }
 

@@ -31,25 +31,13 @@ pub spec fn picked(part: Part, steps: [Span]) -> Part? {
   picked(part.child(step.start), steps[1..])
 }
 
-pub spec fn Singles.interest_in(self, id: NodeId) -> Int { @interests.get(id)?.count else 0 }
+pub spec fn Singles.interest_in(self, id: NodeId) -> Int { @interests.count_of(id) }
 
 // Whether it makes a walk look inside the node.
 pub spec fn Singles.has_interest_in(self, id: NodeId) -> Bool { @interest_in(id) > 0 }
 
-// How many times the steps pass through the node that has this id.
-pub spec fn passes(node: Node, steps: [Span], id: NodeId) -> Int {
-  ids_along(node, steps).count(one => one == id)
-}
-
 pub spec fn Singles.is_on_the_way(self, node: Node, steps: [Span]) -> Bool {
   every id in ids_along(node, steps) { @has_interest_in(id) }
-}
-
-pub spec fn ids_along(node: Node, steps: [Span]) -> [NodeId] {
-  [step, ..] = steps else return [node.id]
-  child =
-    node.children.get(if node.kind is :array(_) { 0 } else { step.start }) else return [node.id]
-  [node.id] + ids_along(child, steps[1..])
 }
 
 // Whether it has the listener at what the steps pick.
@@ -83,15 +71,15 @@ pub spec fn Singles.includes(self, other: Singles) -> Bool {
 }
 
 pub spec fn Singles.reaches(self, offset: Int) -> Bool {
-  @interests.is_empty() or offset / page_size < @pages.size
+  @pages.is_empty() or offset / page_size < @pages.size
 }
 
 pub spec fn Singles.suits(self, root: Node) -> Bool {
-  @reaches(root.size) and (@interests.is_empty() or root.highest_id() < @interests.size)
+  @reaches(root.size) and (@pages.is_empty() or root.highest_id() < @interests.node_count())
 }
 
 pub spec fn Singles.has_interests_of(self, other: Singles) -> Bool {
-  @interests.size == other.interests.size
+  @interests.node_count() == other.interests.node_count()
     and every id: NodeId { @interest_in(id) == other.interest_in(id) }
 }
 
@@ -211,43 +199,8 @@ pub proof fn Singles.holds_as(
   claim @holds(part, steps, position)
 }
 
-// Bitmaps
-
-spec fn Single.is_marked(self, page: Int, interests: [Interest], bitmaps: [List<u64>]) -> Bool {
-  interests.get(@node)?.bitmap is some(number)
-    and bitmaps.get(number) is some(bitmap)
-    and bitmap.get(page) is some(word)
-    and has_bit(word, @offset % page_size / line_size)
-}
-
-spec fn Single.can_be_marked(self, page: Int, interests: [Interest], bitmaps: [List<u64>]) -> Bool {
-  interests.get(@node)?.bitmap is some(number)
-    and bitmaps.get(number) is some(bitmap)
-    and page < bitmap.size
-}
-
-spec fn are_marked(
-  singles: [Single],
-  page: Int,
-  interests: [Interest],
-  bitmaps: [List<u64>],
-) -> Bool {
-  every single in singles { single.is_marked(page, interests, bitmaps) }
-}
-
-spec fn has_marks_of(bitmaps: [List<u64>], was: [List<u64>]) -> Bool {
-  bitmaps.size == was.size and every i, bitmap in was {
-    bitmaps[i].size == bitmap.size and every page, word in bitmap {
-      every k in 0..64 { not has_bit(word, k) or has_bit(bitmaps[i][page], k) }
-    }
-  }
-}
-
-spec fn differ_only_at(bitmaps: [List<u64>], was: [List<u64>], page: Int) -> Bool {
-  bitmaps.size == was.size and every i, bitmap in was {
-    bitmaps[i].size == bitmap.size
-      and every k, word in bitmap { k == page or bitmaps[i][k] == word }
-  }
+spec fn are_marked(singles: [Single], page: Int, marks: Bitmaps) -> Bool {
+  every single in singles { marks.has(single.node, page, single.offset) }
 }
 
 pub proof fn Singles.has_only_as(self, was: Singles, root: Part, selections: [List<Span>]) {
