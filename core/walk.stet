@@ -525,8 +525,8 @@ fn Walk.announce(edit self, node: Node, shift: Size, audience: Audience, transit
   spec news = News.whole(transition)
   proved require every subscriber in @subscribers { @scene().is_true(stop.part, news, subscriber) }
   proved require stop.is_right()
-  claim every listener, subscriber in @subscribers {
-    if stop.lists(listener) and not subscriber.has_left {
+  claim every listener: Size {
+    if stop.lists(listener) {
       has_note(@findings.notes, Note { listener, part: stop.part, news })
     }
   }
@@ -547,16 +547,16 @@ fn Walk.announce_to(
   proved require every subscriber in @subscribers { @scene().is_true(part, news, subscriber) }
   proved require every listener in routed { @job.plan.covers(listener, part) }
   proved require every single in singles { @job.plan.covers(single.listener, part) }
-  claim every listener, subscriber in @subscribers {
-    if (routed.has(listener) or lists(singles, listener)) and not subscriber.has_left {
+  claim every listener: Size {
+    if routed.has(listener) or lists(singles, listener) {
       has_note(@findings.notes, Note { listener, part, news })
     }
   }
 
   var listeners = Listeners(routed, singles)
   while listeners.next() is some(listener) {
-    invariant @has_kept(old self) and every one, subscriber in @subscribers {
-      if (routed.has(one) or lists(singles, one)) and not subscriber.has_left {
+    invariant @has_kept(old self) and every one: Size {
+      if routed.has(one) or lists(singles, one) {
         listeners.has(one) or has_note(@findings.notes, Note { listener: one, part, news })
       }
     }

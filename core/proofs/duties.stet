@@ -36,7 +36,7 @@ pub spec fn Plan.has_single_at(self, part: Part, duty: Duty) -> Bool {
 pub spec fn Plan.subscriber_for(self, note: Note, place: Place, is_single: Bool) -> Subscriber? {
   subscriber = @subscribers.get(note.listener) else return none
   is_listed = is_single or any listener in place.listeners() { listener == note.listener }
-  if is_listed and not subscriber.has_left { subscriber } else { none }
+  if is_listed { subscriber } else { none }
 }
 
 // Whether a visit to the part has the duty. `is_single` says that its listener has a single around
@@ -634,7 +634,7 @@ pub proof fn Stop.skip_unmarked(self, children: Span, index: Int, notes: [Note])
 pub spec fn Plan.has_told(self, listener: Int, part: Part, notes: [Note]) -> Bool {
   subscriber = @subscribers.get(listener) else return true
   news = @scene.news_of(part, subscriber) else return true
-  subscriber.has_left or has_note(notes, Note { listener, part, news })
+  has_note(notes, Note { listener, part, news })
 }
 
 pub spec fn Stop.lists(self, listener: Int) -> Bool {
