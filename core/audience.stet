@@ -20,6 +20,11 @@ pub spec fn Audience.singles(self) -> [Single] {
 
 pub inline fn Audience.has_singles(self) -> Bool { @nearest is not none }
 
+// Returns none unless it's quick to see that there's just one, who isn't a single.
+pub inline fn Audience.only_listener(self) -> Size? {
+  if @has_singles() { none } else { @trail.only_listener() }
+}
+
 pub inline fn Audience.child(self, index: Size) -> Audience {
   proved require index < 1 << 56
 

@@ -2,18 +2,76 @@
 // that one subscriber watches throughout. A streak looks up all that's the same for those changes
 // once, and deals with them until it meets one of any other kind.
 
+import ./audience { Audience }
 import ./baseline { Column }
 import ./bitmaps { LineSet }
 import ./changes { Cursor }
 import ./findings { Findings }
 import ./news { has_all }
-import ./node { Node }
-import ./proofs/rows { Run }
+import ./node { Node, Span }
+import ./proofs/rows { Rows, Run }
+import ./routes { Trail }
 import ./scalar { Scalar }
 import ./shortcuts { Shortcuts }
 import ./singles { Singles }
 import ./subscribers { Subscriber }
 import ./threshold { Threshold }
+
+// A streak of fewer records wouldn't repay the work of starting it.
+const min_streak = 8
+
+// One field in some elements of an array of small records. The array starts at `base` in the block.
+pub data Stripe { record: read Node, position: Size, base: Size, elements: Span }
+
+// Whether it's a field in some of the rows.
+spec fn Stripe.is_in(self, rows: Rows) -> Bool {
+  identical(@record, rows.node())
+    and @position < @record.children.size
+    and @base == rows.stop.part.start()
+    and rows.elements.start <= @elements.start < @elements.end <= rows.elements.end
+}
+
+spec fn Stripe.is_of(self, run: Run) -> Bool {
+  @is_in(run.rows)
+    and @position == run.position
+    and @elements.start == run.first
+    and @elements.end == run.first + run.count
+}
+
+// Returns a streak from its first record on, if its field is a number that one subscriber alone
+// watches in enough records in a row. The trail is the array's, and the audience is that of the
+// field in the first record.
+pub inline fn Stripe.start_streak(
+  self,
+  rows: ProofOnly<Rows>,
+  trail: Trail,
+  audience: Audience,
+  subscribers: [Subscriber],
+  singles: Singles,
+) -> Streak? {
+  from self, subscribers, singles
+  spec plan = rows.stop.job.plan
+  proved require rows.is_ready(), @is_in(rows), identical(trail.place(), rows.stop.place)
+  proved require identical(
+    audience.trail.place(),
+    trail.place().for_child(@elements.start).for_child(@position),
+  )
+  proved require audience.singles() == rows.stop.singles
+  proved require identical(plan.subscribers, subscribers), identical(plan.singles, singles)
+  claim if result is some(streak) {
+    identical(streak.run.rows, rows) and streak.start == rows.edge(@elements.start)
+  }
+
+  if @record.children[@position].kind is not :scalar(_) { return none }
+  listener = try audience.only_listener()
+  first = @elements.start
+  end = min(trail.same_until(first), @elements.end)
+  if end - first < min_streak { return none }
+
+  spec run = Run { rows, first, count: end - first, position: @position, listener }
+  alike = Stripe { ..self, elements: Span { start: first, end } }
+  Streak(proof_only(run), alike, listener, subscribers, singles)
+}
 
 pub type Streak {
   record: read Node,
@@ -53,37 +111,35 @@ spec fn has_terms(run: Run, scalar: Scalar, threshold: Threshold?, baseline: Col
     }
 }
 
-// The listener has to be the only one that the route gives for the field, in all of these records.
-pub fn Streak.new(
+// The field has to be a number, and the listener the only one that the route gives for it in all of
+// these records.
+fn Streak.new(
   run: ProofOnly<Run>,
-  record: Node,
-  shortcuts: Shortcuts,
-  field: Node,
-  scalar: Scalar,
-  start: Size,
-  count: Size,
+  stripe: Stripe,
   listener: Size,
   subscribers: [Subscriber],
   singles: Singles,
 ) -> Streak? {
-  from record, shortcuts, field, subscribers, singles
-  proved require run.is_ready(),
-    run.is_of(record, shortcuts, field, scalar),
-    run.listener == listener
-  proved require start == run.rows.edge(run.first), count == run.count > 0
+  from stripe, subscribers, singles
+  proved require run.is_ready(), stripe.is_of(run), run.listener == listener
+  proved require run.field(0).node.kind is :scalar(_)
   proved require identical(run.plan().subscribers, subscribers),
     identical(run.plan().singles, singles)
   claim if result is some(streak) { identical(streak.run, run) }
 
+  proof run.has_field(0)
+  proof run.has_field(run.count - 1)
+  Stripe { record, position, base, elements } = stripe
+  (start, count) = (base + elements.start * record.size, elements.end - elements.start)
+  field = record.children[position]
+  :scalar(scalar) = field.kind else never
+  shortcuts = record.shortcuts else never
   prove every k in 0..count {
     run.field(k).start() == start + field.offset - record.offset + k * record.size
       and run.plan().covers(listener, run.field(k))
   } by {
     run.has_field(k)
   }
-
-  proof run.has_field(0)
-  proof run.has_field(count - 1)
 
   subscriber = subscribers[listener]
   var threshold: Threshold? = none, baseline = Column.empty()

@@ -13,19 +13,16 @@ import ./news { Note, Scene, has_all, has_note }
 import ./node { BadCount, Control, Node, Span }
 import ./parts { Part }
 import ./proofs/duties { Duty, Job, Plan, Stop }
-import ./proofs/rows { Rows, Run }
+import ./proofs/rows { Rows }
 import ./routes { Trail }
 import ./scalar { Scalar }
 import ./shortcuts { Shortcuts }
 import ./singles { Single, Singles, lists }
-import ./streak { Streak }
+import ./streak { Streak, Stripe }
 import ./subscribers { Subscriber, Subscribers }
 import ./transition as transitions {
   News, Transition, addition, change, removal, replacement, switch_in, switch_out,
 }
-
-// A streak of fewer records wouldn't repay the work of starting it.
-const min_streak = 8
 
 type Walk {
   before: [u8],
@@ -418,26 +415,9 @@ fn Walk.visit_changed_records(
     proof rows.advance(earlier, @findings.notes, offset, changed)
     offset = field.offset + record_shift + field.size
 
-    if field.kind is :scalar(scalar)
-        and inner.trail.only_listener() is some(listener)
-        and not inner.has_singles()
-        and (streak?.end else 0) <= offset {
-      count = min(audience.trail.same_until(index), elements.end) - index
-      if count >= min_streak {
-        spec run = Run { rows, first: index, count, position, listener }
-        streak = Streak(
-          proof_only(run),
-          record,
-          shortcuts,
-          field,
-          scalar,
-          start,
-          count,
-          listener,
-          @subscribers,
-          @singles,
-        )
-      }
+    if (streak?.end else 0) <= offset {
+      rest = Stripe { record, position, base, elements: Span { start: index, end: elements.end } }
+      streak = rest.start_streak(proof_only(rows), audience.trail, inner, @subscribers, @singles)
     }
   }
 }
