@@ -15,17 +15,17 @@ import ./core/news { Scene, moves_only_if_told }
 import ./core/node { Node, Span, compile }
 import ./core/order
 import ./core/parts {
-  Part, are_readings_of, same_readings, equal_bytes_are_same, same_counts_fit, same_is_mutual,
-  same_keeps, same_shows,
+  Part, are_readings_of, same_readings, equal_bytes_are_same, same_is_mutual, same_keeps,
+  same_shows,
 }
 import ./core/path
+import ./core/proofs/update { active_bytes_are_enough, stale_bytes_change_no_event }
 import ./core/readings as reader
 import ./core/scalar
 import ./core/selector as selectors { Key, Selector }
-import ./core/subscribers { Subscribers, new_filter }
+import ./core/subscribers { Subscriber, Subscribers, have_ids_among, new_filter }
 import ./core/threshold as thresholds { Threshold }
 import ./core/threshold_news { has_new_threshold }
-import ./core/transition { Transition }
 import ./core/value
 import ./core/windows { Windows }
 
@@ -364,130 +364,70 @@ pub fn Watcher.unsubscribe(edit self, subscription: Subscription) -> Bool {
 // for one path are in order of subscription. An element that's followed by key is where this block
 // has it, or where it was if it has gone. A block that's refused is as if it never came.
 pub fn Watcher.update(edit self, block: [u8]) -> List<Event> fails WrongSize | BadCount {
+  spec scene = Scene(old @root, old @accepted, block)
+  spec subscribers = (old self).subscribers.current()
+  spec followers = (old self).followers.by_id
+
   // A block is accepted exactly when it has the right size, and all its active counts fit.
   claim succeeds == (block.size == @root.size and Part(@root, 0).counts_fit(block))
   claim if fails { @block == old @block and @accepted == old @accepted }
   claim if fails {
-    identical(@subscribers.current(), (old self).subscribers.current())
+    identical(@subscribers.current(), subscribers) and identical(@followers.by_id, followers)
   }
 
   claim if succeeds {
     @accepted == block and block.starts_with(@block[..@root.active_end_in(block)])
   }
 
-  // Each event is about a part that's active, and has that part's true values. The claims about
-  // `subscribers` hold whoever follows a key.
-  spec scene = Scene(old @root, old @accepted, block)
-  spec subscribers = (old self).subscribers.current()
-  spec followers = (old self).followers.by_id
-  claim if succeeds {
-    every event in by_index(result, followers) { scene.is_true_event(event, subscribers) }
-  }
-
-  // Each subscriber hears of every change to what it watches, unless its threshold holds that back.
-  claim if succeeds { scene.pays_all(by_index(result, followers), subscribers) }
-
-  // So a new tag gives a replacement, whatever the bytes beneath it are.
-  claim if succeeds {
-    every subscriber in subscribers {
-      every union: Part {
-        if scene.watches(scene.root, subscriber.steps, union) and scene.has_new_tag(union) {
-          scene.is_told(by_index(result, followers), subscriber, union, :whole(Transition {
-            kind: :replaced,
-            presence: :both,
-          }))
-        }
-      }
-    }
-  }
-
   // Changes in padding and inactive storage give no event.
   claim if succeeds and scene.root.is_same(old @accepted, block) { result.is_empty() }
 
-  // A threshold's last reported values become those that the events gave, and no others move.
-  claim if succeeds {
-    every event in by_index(result, followers) {
-      scene.is_remembered(event, @subscribers.current())
-    }
-  }
-
-  claim if succeeds {
-    every was in subscribers {
-      any now in @subscribers.current() {
-        moves_only_if_told(scene.root, by_index(result, followers), was, now)
-      }
-    }
-  }
-
-  // No subscription that has ended comes back.
-  claim every now in @subscribers.current() {
-    any was in subscribers { was.id == now.id }
-  }
+  // Those by index hear just what they should, whoever follows a key.
+  claim if succeeds { @has_told(scene, by_index(result, followers), subscribers) }
 
   // An event by key is about one element. Either a part of it differs from its own earlier self,
   // wherever that was, or the part came or went. So moving gives none.
   claim if succeeds {
-    every event in result {
-      not followers.has(event.subscription)
-        or key_news.is_true_event(Scene(@root, old @block, block), event, followers)
-    }
+    key_news.are_true_events(Scene(@root, old @block, block), result, followers)
   }
 
-  claim have_terms_of(@followers.by_id, followers)
-  claim if fails { identical(@followers.by_id, followers) }
+  // No subscription that has ended comes back.
+  claim have_ids_among(@subscribers.current(), subscribers)
+    and have_terms_of(@followers.by_id, followers)
 
   check_size(@root, block)
   @subscribers.refresh_indexes()
   @windows.survey(@root, @subscribers, @block, block)
+
+  // The block has been accepted, and nothing below can fail.
   events = @windows.report(@root, edit @subscribers, @block, block)
-  prove every event in events { scene.is_true_event(event, subscribers) } by {
-    Scene(@root, @block, block).event_ignores_inactive(scene, event, subscribers)
-  }
-
-  prove if scene.root.is_same(@accepted, block) { events.is_empty() } by {
-    if events.first() is some(event) { scene.same_blocks_give_no_event(event, subscribers) }
-  }
-
-  prove every subscriber in subscribers { scene.pays(events, subscriber) } by {
-    Scene(@root, @block, block).payment_ignores_inactive(scene, events, subscriber)
-  }
-
-  prove every subscriber in subscribers {
-    every union: Part {
-      if scene.watches(scene.root, subscriber.steps, union) and scene.has_new_tag(union) {
-        scene.is_told(events, subscriber, union, :whole(Transition {
-          kind: :replaced,
-          presence: :both,
-        }))
-      }
-    }
-  } by {
-    scene.pays_replacements(events, subscriber)
-  }
-
   by_key = if @followers.by_id.is_empty() {
     []
   } else {
     @followers.report(@root, @windows.marked(@block, block))
   }
 
-  prove if scene.root.is_same(@accepted, block) { by_key.is_empty() } by {
-    key_news.same_again(scene.root, @block, @accepted, block)
-    if by_key.first() is some(event) {
-      key_news.same_blocks_give_no_event(Scene(@root, @block, block), event, followers)
-    }
-  }
-
-  prove every event in events { not followers.has(event.subscription) } by {
-    scene.event_has_subscriber(event, subscribers)
-  }
-
+  proof stale_bytes_change_no_event(scene, @block, events, subscribers, by_key, followers)
   @windows.apply(edit @block, block)
   @accepted = proof_only(block)
-  proof equal_bytes_are_same(Part(@root, 0), block, @block, @windows.end)
-  proof same_is_mutual(Part(@root, 0), block, @block)
-  proof same_counts_fit(Part(@root, 0), block, @block)
+  proof active_bytes_are_enough(@root, block, @block, @windows.end)
   order.merge(@root, block, events, by_key, proof_only(followers))
+}
+
+// Whether these events are right for those who were subscribed by index before an update.
+spec fn Watcher.has_told(self, scene: Scene, events: [Event], subscribers: [Subscriber]) -> Bool {
+  // Each event is about a part that's active, and has that part's true values.
+  (every event in events { scene.is_true_event(event, subscribers) })
+    // Each subscriber hears of every change to what it watches, unless its threshold holds that
+    // back.
+    and scene.pays_all(events, subscribers)
+    // So a new tag gives a replacement, whatever the bytes beneath it are.
+    and (every subscriber in subscribers { scene.tells_of_new_tags(events, subscriber) })
+    // A threshold's last reported values become those that the events gave, and no others move.
+    and (every event in events { scene.is_remembered(event, @subscribers.current()) })
+    and every was in subscribers {
+      any now in @subscribers.current() { moves_only_if_told(scene.root, events, was, now) }
+    }
 }
 
 fn check_size(root: Node, block: [u8]) {

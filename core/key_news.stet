@@ -196,6 +196,17 @@ pub spec fn is_true_event(
   }
 }
 
+// Whether that goes for each of the events that's for a follower.
+pub spec fn are_true_events(
+  scene: Scene,
+  events: [Event],
+  followers: Map<Subscription, Follower>,
+) -> Bool {
+  every event in events {
+    not followers.has(event.subscription) or is_true_event(scene, event, followers)
+  }
+}
+
 // The events that go to those who don't follow a key, in their order.
 pub spec fn by_index(events: [Event], followers: Map<Subscription, Follower>) -> [Event] {
   events.filter(event => not followers.has(event.subscription))

@@ -7,7 +7,7 @@ import ./event { Event, EventKind }
 import ./node { Node, Span }
 import ./parts { Part, picks, steps_from }
 import ./scalar { Scalar }
-import ./subscribers { Subscriber, Subscribers }
+import ./subscribers { Subscriber, Subscribers, have_ids_among }
 import ./transition { News, Presence, Transition }
 
 // A listener is a position in the list of subscribers.
@@ -182,6 +182,16 @@ pub spec fn Scene.watches(self, part: Part, steps: [Span], target: Part) -> Bool
 
 pub spec fn Scene.has_new_tag(self, part: Part) -> Bool {
   part.node.kind is :union(_) and part.control_in(@before) != part.control_in(@after)
+}
+
+// Whether the events have a replacement for each union with a new tag that the subscriber watches.
+pub spec fn Scene.tells_of_new_tags(self, events: [Event], subscriber: Subscriber) -> Bool {
+  replaced = News.whole(Transition { kind: :replaced, presence: :both })
+  every union: Part {
+    if @watches(@root, subscriber.steps, union) and @has_new_tag(union) {
+      @is_told(events, subscriber, union, replaced)
+    }
+  }
 }
 
 pub spec fn Scene.are_true(self, notes: [Note], subscribers: [Subscriber]) -> Bool {

@@ -164,7 +164,7 @@ pub fn Subscribers.remove(edit self, root: Node, id: Subscription) -> Bool {
 
 pub fn Subscribers.refresh_indexes(edit self) {
   claim @are_all_served() and @are_limited()
-  claim @have_forgotten_those_who_left() and @has_only_ids_of(old self)
+  claim @have_forgotten_those_who_left() and have_ids_among(@list, old @list)
   claim identical(@current(), (old self).current())
 
   if @are_routes_stale {
@@ -192,7 +192,7 @@ fn Subscribers.drop_those_who_left(edit self) {
   proved require every selection in @selections { not @list[selection.listener].has_left }
   proved require @singles.is_tidy()
   claim @singles.is_tidy() and every subscriber in @list { not subscriber.has_left }
-  claim identical(@current(), (old self).current()) and @has_only_ids_of(old self)
+  claim identical(@current(), (old self).current()) and have_ids_among(@list, old @list)
 
   (positions, sources) = new_positions(@list)
   @singles.renumber(positions)

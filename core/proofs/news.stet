@@ -190,10 +190,8 @@ pub proof fn Scene.same_blocks_give_no_event(self, event: Event, subscribers: [S
 // Whether the events are just those that were due, and the subscribers have moved on with them.
 pub spec fn Scene.is_reported(self, events: [Event], was: Subscribers, now: Subscribers) -> Bool {
   identical(now.root, was.root)
-    and now.has_only_ids_of(was)
-    and (every kept in now.current() {
-      any subscriber in was.current() { subscriber.id == kept.id }
-    })
+    and have_ids_among(now.list, was.list)
+    and have_ids_among(now.current(), was.current())
     and @pays_all(events, was.current())
     and (every event in events {
       @is_true_event(event, was.current()) and @is_remembered(event, now.current())
@@ -306,11 +304,7 @@ pub proof fn Scene.pays_replacements(self, events: [Event], subscriber: Subscrib
 
   require @pays(events, subscriber)
 
-  claim every union: Part {
-    if @watches(@root, subscriber.steps, union) and @has_new_tag(union) {
-      @is_told(events, subscriber, union, replaced)
-    }
-  }
+  claim @tells_of_new_tags(events, subscriber)
 
   prove every union: Part {
     if @watches(@root, subscriber.steps, union) and @has_new_tag(union) {

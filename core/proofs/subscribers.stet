@@ -65,10 +65,10 @@ pub spec fn Subscribers.are_all_served(self) -> Bool {
   }
 }
 
-// Whether nobody is in the list, running or not, who wasn't in the earlier one.
-pub spec fn Subscribers.has_only_ids_of(self, earlier: Subscribers) -> Bool {
-  every now in @list {
-    any was in earlier.list { was.id == now.id }
+// Whether nobody is in the list who wasn't in the earlier one.
+pub spec fn have_ids_among(list: [Subscriber], earlier: [Subscriber]) -> Bool {
+  every now in list {
+    any was in earlier { was.id == now.id }
   }
 }
 
