@@ -288,19 +288,23 @@ fn KeyWalk.compare_moved(
   has_new_controls = @blocks.have_new_controls(array, track.was, track.now)
   for index in stretch.start..stretch.end {
     if not matching.roster.is_first[index] { continue }
-    (key, source) = (field.read(array, @blocks.after, track.now, index), matching.sources[index])
     proof has_source(keyed, @scene, matching, index)
-    earlier = source else {
-      inner = track.to_element(array, key, index, index)
-      proof @enter_switched_element(keyed, track, key, index, inner, addition)
-      @switch(element, inner, @trail_for(key, trail), addition, edit found)
-      continue
+    source = matching.sources[index]
+    if source is some(earlier) and not has_new_controls {
+      proof parts.child_is_in(keyed.array, @scene.after.size, earlier)
+      proof parts.child_is_in(keyed.array, @scene.after.size, index)
+      (was, now) = (array.child_shift(track.was, earlier), array.child_shift(track.now, index))
+      if not @blocks.have_new_bytes(element, was, now) { continue }
     }
 
-    inner = track.to_element(array, key, earlier, index)
-    proof @enter_element(keyed, track, key, earlier, index, inner)
-    if has_new_controls or @blocks.have_new_bytes(element, inner.was, inner.now) {
+    key = field.read(array, @blocks.after, track.now, index)
+    inner = track.to_element(array, key, source else index, index)
+    if source is some(earlier) {
+      proof @enter_element(keyed, track, key, earlier, index, inner)
       @visit(element, inner, @trail_for(key, trail), edit found)
+    } else {
+      proof @enter_switched_element(keyed, track, key, index, inner, addition)
+      @switch(element, inner, @trail_for(key, trail), addition, edit found)
     }
   }
 

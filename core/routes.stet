@@ -67,46 +67,42 @@ fn build_routes(members: [read Selection], allowance: Allowance) -> Routes {
 // Below, a path is the child to take at each level, from the root down to a part. A crowd's methods
 // are also given the groups that its sieve lets through to there.
 
-// Goes through those groups, in order. The others lead to nobody from there.
+// Gives the position of each of those groups, in order. The others lead to nobody from there. It
+// borrows the set, since a copy would slow each step of a walk.
 type Asking {
-  crowd: read Crowd,
-  groups: GroupSet,
+  groups: read GroupSet,
   next_group: Size = 0,
+  crowd: ProofOnly<Crowd>,
   path: ProofOnly<List<Size>>,
 }
   claim @crowd.lets_through(@groups, @path) and @next_group <= @crowd.groups.size
 
 inline fn Crowd.ask(self, groups: GroupSet, path: ProofOnly<List<Size>>) -> Asking {
-  from self
+  from groups
   proved require @lets_through(groups, path)
 
-  Asking { crowd: self, groups, path }
+  Asking { groups, crowd: proof_only(self), path }
 }
 
 Asking is Iterator {
-  inline fn next(edit self) -> read Routes? {
+  inline fn next(edit self) -> Size? {
     claim identical(self, Asking { ..old self, next_group: @next_group })
-    claim if result is some(routes) {
-      @next_group > old @next_group
-        and identical(routes, @crowd.groups[@next_group - 1])
-        and identical(@passed(), (old self).passed() + routes.routes_at(@path))
+    claim every skipped in old @next_group..(result else @crowd.groups.size) {
+      not @groups.has(skipped)
+    }
+
+    claim if result is some(group) {
+      old @next_group <= group
+        and @next_group == group + 1
+        and identical(@passed(), (old self).passed() + @crowd.groups[group].routes_at(@path))
     } else {
       @next_group == old @next_group and identical(@passed(), routes_in(@crowd.groups, @path))
     }
 
-    claim every group in old @next_group..if result is none {
-      @crowd.groups.size
-    } else {
-      @next_group - 1
-    } {
-      not @groups.has(group)
-    }
-
     found = @groups.first_from(@next_group)
     proof @crowd.pass_over(@groups, @path, @next_group, found else @crowd.groups.size)
-    group = try found
-    @next_group = group + 1
-    @crowd.groups[group]
+    if found is some(group) { @next_group = group + 1 }
+    found
   }
 }
 
@@ -140,7 +136,7 @@ fn Crowd.only_route(self, groups: GroupSet, path: [Size]) -> read Route? fails M
   for group in @ask(groups, proof_only(path)) {
     invariant _rest.is_of(self, groups, path) and is_all_of(found, _rest.passed())
 
-    route = group.only_route(path) else continue
+    route = @groups[group].only_route(path) else continue
     if found is not none { fail MoreThanOne {} }
     found = route
   }
@@ -157,7 +153,7 @@ fn Crowd.find_routes(self, groups: GroupSet, path: [Size], edit found: List<read
   for group in @ask(groups, proof_only(path)) {
     invariant _rest.is_of(self, groups, path) and extends(found, old found, _rest.passed())
 
-    match group {
+    match @groups[group] {
       :one(route) => {
         inner = route.follow(path)
         if inner.is_watched() { found.push(inner) }
@@ -181,7 +177,7 @@ fn Crowd.same_until(self, groups: GroupSet, path: [Size], index: Size) -> Size {
       not inner.has(done) or @groups[done].is_same_until(path, index, until)
     }
 
-    until = min(until, group.same_until(path, index))
+    until = min(until, @groups[group].same_until(path, index))
   }
 
   prove every later in index..until { are_alike(@groups, path + [later], path + [index]) } by {

@@ -62,8 +62,8 @@ pub inline fn Stripe.start_streak(
     identical(streak.run.rows, rows) and streak.start == rows.edge(@elements.start)
   }
 
-  if @record.children[@position].kind is not :scalar(_) { return none }
   listener = try audience.only_listener()
+  if @record.children[@position].kind is not :scalar(_) { return none }
   first = @elements.start
   end = min(trail.same_until(first), @elements.end)
   if end - first < min_streak { return none }
