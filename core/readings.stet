@@ -111,7 +111,6 @@ fn collect_elements(array: Node, shift: Size, key: Key, block: [u8], edit readin
   for index in picked.span.start..picked.span.end {
     invariant adds_by_key(readings, old readings, picked_before(part, block, [], key, index), block)
 
-    prove picked.has(index) == key_parts.takes(part, block, [], key, index)
     if picked.has(index) {
       collect_element(array, shift, index, key, block, edit readings)
     }

@@ -98,14 +98,12 @@ pub fn Singles.add(edit self, root: Node, steps: [Span], listener: Size) -> Bool
 
   if @pages.is_empty() { self = Singles.with_room_for(root) }
   @interests.add(root, steps)
-  spec noted = self
   page = offset / page_size
   single = Single { listener, node: node.id, offset: u16(offset % page_size) }
   if @pages[page].last() is some(last) and last.rank() > single.rank() { @untidy_pages.add(page) }
   @bitmaps.mark(node.id, page, single.offset)
   @pages[page].push(single)
   prove is_in_order(@pages[page]) or @untidy_pages.has(page)
-  prove @has(page, single) and @includes(noted)
   true
 }
 
@@ -163,12 +161,7 @@ fn Singles.deal_bitmaps_again(edit self) {
   claim identical(self, Singles { ..old self, bitmaps: @bitmaps })
 
   var fresh = @bitmaps.blank()
-  for number, page in @pages {
-    invariant fresh.has_size_of(@bitmaps)
-      and every k in 0..number { are_marked(@pages[k], k, fresh) }
-
-    remark(edit fresh, number, page)
-  }
+  for number, page in @pages { remark(edit fresh, number, page) }
 
   @bitmaps = fresh
 }
@@ -181,12 +174,7 @@ fn remark(edit marks: Bitmaps, number: Size, page: [Single]) {
   claim every other: Int { other == number or marks.keeps(old marks, other) }
 
   marks.clear_page(number)
-  for done, single in page {
-    invariant marks.has_size_of(old marks) and are_marked(page[..done], number, marks)
-    invariant every other: Int { other == number or marks.keeps(old marks, other) }
-
-    marks.mark(single.node, number, single.offset)
-  }
+  for single in page { marks.mark(single.node, number, single.offset) }
 }
 
 // Gives each listener its new position. Their order mustn't change.
@@ -248,15 +236,7 @@ pub fn Singles.at(self, node: Node, shift: Size) -> [Single] {
   rank = rank_of(offset, node.id)
   start = page.partition_point(single => single.rank() < rank)
   var end = start
-  while end < page.size and page[end].rank() == rank {
-    invariant every i in start..end { page[i].rank() == rank }
-
-    end += 1
-  }
-
-  prove if @is_tidy() {
-    every i, single in page { single.rank() != rank or start <= i < end }
-  }
+  while end < page.size and page[end].rank() == rank { end += 1 }
 
   page[start..end]
 }

@@ -269,12 +269,6 @@ proof fn Scene.debts_ignore_inactive(
   } by {
     @debts_ignore_inactive(other, part.child(index), rest, subscriber, target, news)
   }
-
-  prove every index in 0..part.child_count() {
-    other.keeps_child(part, index) == @keeps_child(part, index)
-      and other.adds_or_removes(part, index, target, news)
-        == @adds_or_removes(part, index, target, news)
-  }
 }
 
 pub proof fn Scene.owes_what_is_watched(

@@ -39,6 +39,8 @@ pub proof fn stale_bytes_change_no_event(
     scene.is_true_event(event, subscribers) and not followers.has(event.subscription)
   } by {
     walked.event_ignores_inactive(scene, event, subscribers)
+
+    // Its subscription is one by index, and none of those is a follower.
     scene.event_has_subscriber(event, subscribers)
   }
 
