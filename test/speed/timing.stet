@@ -1,9 +1,11 @@
 // Compares the times of calls that should cost about the same. Each is the best of many tries,
-// taken in turn, so that a busy machine slows both alike.
+// taken in turn. On a busy machine, a try that has the cores to itself is several times as fast as
+// the rest, so both sides need the same chance of one.
 
 import fieldwatch { Layout, Watcher }
 
-const tries = 20
+const min_tries = 20
+const patience = 30s
 pub const max_ratio = 3
 
 pub data TooSlow { work: Text, actual: Duration, ratio: Int, usual: Duration }
@@ -18,14 +20,21 @@ pub data UnexpectedEvent { event: Text }
 
 // `run` does the work, or the usual work that it's compared with.
 pub fn check_times<E>(work: Str, run: fn(Bool) fails E, ratio: Int = max_ratio) fails E | TooSlow {
-  var actual = forever, usual = forever
-  for _ in 0..tries {
+  var actual = forever, usual = forever, tries = 0
+  deadline = Clock.monotonic() + patience
+
+  // If only the usual work has had a quiet try, go on. More tries can't raise the limit.
+  while tries < min_tries or (actual > usual * ratio and Clock.monotonic() < deadline) {
     start = Clock.monotonic()
     run(false)
     middle = Clock.monotonic()
-    run(true)
+
+    // A shorter try is likelier to be left alone, so this one lasts as long as the other may.
+    for _ in 0..ratio { run(true) }
+
     actual = min(actual, middle - start)
-    usual = min(usual, Clock.monotonic() - middle)
+    usual = min(usual, (Clock.monotonic() - middle) / ratio)
+    tries += 1
   }
 
   if actual > usual * ratio { fail TooSlow { work, actual, ratio, usual } }
