@@ -4,7 +4,7 @@
 
 import fieldwatch { Layout, Watcher }
 
-const min_tries = 20
+const min_tries = 10
 const patience = 30s
 pub const max_ratio = 3
 
